@@ -1,0 +1,138 @@
+// The diary: its entries, its counts of the purse, and every way in which they can change.
+import json { Json }
+import time { Date }
+import ./entries { Entry, When }
+import ./money { Cash, Money }
+
+// What was found in the purse. Its turn is also its id.
+pub data Count { when: When, cash: Cash, note: Text = "" }
+
+pub type Refusal =
+  | missing         // The entry or the count is no longer in the diary.
+  | before_opening  // It's dated before the diary's first count.
+  | not_owed        // It wasn't paid for with her money, or she has been paid back already.
+  | repaid_early    // She would be paid back before she had paid.
+  | is_repaid       // The change would alter a repayment, which has to be taken back first.
+
+pub type Diary {
+  pub readonly entries: Map<Int, Entry>,
+  pub readonly counts: List<Count>,  // The first is the cash that the diary opened with.
+  pub readonly next_number: Int,
+  pub readonly next_turn: Int,  // Something at this turn follows every count so far on its day.
+}
+  claim @counts.size > 0
+  claim every number, entry in @entries { entry.number == number and number < @next_number }
+  claim every _, entry in @entries { not entry.when.is_by(@counts[0].when) }
+  // Only her own spending is ever paid back, and never before she has spent it.
+  claim every _, entry in @entries { has_fair_repayment(entry, @counts[0].when) }
+  // No edit or removal makes something that was paid back look as if it were owed again.
+  claim every method except [take_back_repayment] { keeps_repayments(old self, self) }
+
+pub Diary is Json
+
+fn has_fair_repayment(entry: Entry, opening: When) -> Bool {
+  repaid = entry.repaid else return true
+  entry.kind is :outlay(_) and entry.when.date <= repaid.date and not repaid.is_by(opening)
+}
+
+pub fn Diary.new(date: Date, cash: Cash) -> Diary {
+  opening = Count { when: When { date, turn: 0 }, cash }
+  Diary { entries: Map(), counts: [opening], next_number: 1, next_turn: 1 }
+}
+
+pub fn Diary.opening(self) -> Count { @counts[0] }
+
+// The place after everything that has been counted on that day so far.
+pub fn Diary.end_of(self, date: Date) -> When { When { date, turn: @next_turn } }
+
+// All that the entries have put into the purse, less all that they've taken out.
+pub fn Diary.purse_change(self) -> Money { @entries.values().sum(entry => entry.purse_change()) }
+
+pub fn Diary.owed(self) -> Money { @entries.values().sum(entry => entry.owed()) }
+
+// Writes a new entry, and returns its number.
+pub fn Diary.add(edit self, entry: Entry) -> Int {
+  claim succeeds == (entry.repaid is none and not entry.when.is_by(old @opening().when))
+  claim if fails { identical(self, old self) }
+  claim if succeeds { @entries.get(result) == Entry { ..entry, number: result } }
+  claim every number, other in old @entries { @entries.get(number) == other }
+
+  // What she pays for never touches the purse, and nothing else adds to what she's owed.
+  claim if succeeds and entry.kind is :outlay(_) {
+    @purse_change() == old @purse_change() and @owed() == old @owed() + entry.amount
+  }
+
+  claim if entry.kind is not :outlay(_) { @owed() == old @owed() }
+
+  if entry.repaid is not none { fail Refusal.is_repaid }
+  if entry.when.is_by(@opening().when) { fail Refusal.before_opening }
+  number = @next_number
+  @entries[number] = Entry { ..entry, number }
+  @next_number += 1
+  number
+}
+
+// Replaces the entry that has the same number. Its repayment, if any, stays as it was.
+pub fn Diary.amend(edit self, entry: Entry) {
+  claim if fails { identical(self, old self) }
+  claim if succeeds {
+    (old @entries).get(entry.number) is some(was)
+      and @entries.get(entry.number) == Entry { ..entry, repaid: was.repaid }
+  }
+
+  was = @entries.get(entry.number) else fail Refusal.missing
+  if entry.when.is_by(@opening().when) { fail Refusal.before_opening }
+  if was.repaid is some(repaid) {
+    if entry.amount != was.amount or entry.kind is not :outlay(_) { fail Refusal.is_repaid }
+    if repaid.date < entry.when.date { fail Refusal.repaid_early }
+  }
+
+  @entries[entry.number] = Entry { ..entry, repaid: was.repaid }
+}
+
+pub fn Diary.remove(edit self, number: Int) {
+  claim if fails { identical(self, old self) } else { not @entries.has(number) }
+
+  entry = @entries.get(number) else fail Refusal.missing
+  if entry.repaid is not none { fail Refusal.is_repaid }
+  _ = @entries.swap_remove(number)
+}
+
+// Pays the guardian back from the purse for one outlay.
+pub fn Diary.repay(edit self, number: Int, when: When) {
+  // It's refused for anything that she isn't owed, and afterward she isn't owed it.
+  spec is_due =
+    (old @entries).get(number) is some(entry) and entry.owed() > 0 and entry.when.date <= when.date
+  claim succeeds == (is_due and not when.is_by(old @opening().when))
+  claim if succeeds { @entries.get(number) is some(entry) and entry.owed() == 0 }
+  claim if fails { identical(self, old self) }
+
+  // The purse loses exactly the price, and her claim on it falls by the same.
+  claim if succeeds and (old @entries).get(number) is some(entry) {
+    @owed() == old @owed() - entry.amount and @purse_change() == old @purse_change() - entry.amount
+  }
+
+  entry = @entries.get(number) else fail Refusal.missing
+  if entry.kind is not :outlay(_) or entry.repaid is not none { fail Refusal.not_owed }
+  if when.date < entry.when.date { fail Refusal.repaid_early }
+  if when.is_by(@opening().when) { fail Refusal.before_opening }
+  @entries[number] = Entry { ..entry, repaid: when }
+}
+
+// Takes back a repayment that was written down by mistake, which puts its cash back in the purse.
+pub fn Diary.take_back_repayment(edit self, number: Int) {
+  claim @owed() - old @owed() == @purse_change() - old @purse_change()
+
+  entry = @entries.get(number) else fail Refusal.missing
+  @entries[number] = Entry { ..entry, repaid: none }
+}
+
+// Whether each repayment is still there, on the same day and for the same amount.
+fn keeps_repayments(was: Diary, now: Diary) -> Bool {
+  every number, entry in was.entries {
+    entry.repaid is none
+      or (now.entries.get(number) is some(kept)
+        and kept.repaid == entry.repaid
+        and kept.amount == entry.amount)
+  }
+}

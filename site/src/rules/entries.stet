@@ -1,0 +1,85 @@
+// One line of the diary, and what it does to his money and to hers.
+import time { Date }
+import ./money { Amount, Money }
+
+// A place in the diary's order. The turn orders things within a day, since a purchase may come
+// before or after that day's count. A count covers whatever is at its own turn or earlier.
+pub data When { date: Date, turn: Int }
+
+pub fn When.is_by(self, other: When) -> Bool {
+  @date < other.date or (@date == other.date and @turn <= other.turn)
+}
+
+pub table Category | label: Str {
+  food             | "Food and drink"
+  clothes          | "Clothes"
+  care             | "Health and care"
+  travel           | "Travel"
+  leisure          | "Outings and hobbies"
+  household        | "Household"
+  gifts            | "Gifts"
+  pocket_money     | "Pocket money"
+  other            | "Other"
+}
+
+pub table Source | label: Str {
+  allowance      | "Allowance"
+  gift           | "Gift received"
+  refund         | "Refund"
+  other          | "Other money in"
+}
+
+pub type Kind =
+  | income(Source)      // Money that was put into his purse.
+  | purchase(Category)  // Something that was paid for from his purse.
+  | outlay(Category)    // Something that the guardian paid for with her own money.
+
+// An outlay has room for one repayment, of its whole amount, so a second can't be written down.
+pub data Entry {
+  key number: Int = 0,  // The diary gives out the numbers, from 1.
+  when: When,
+  title: Text,
+  amount: Amount,
+  kind: Kind,
+  has_receipt: Bool = false,
+  note: Text = "",
+  repaid: When? = none,
+}
+
+pub fn Entry.category(self) -> Category? {
+  match @kind {
+    :income(_) => none
+    :purchase(category) | :outlay(category) => category
+  }
+}
+
+pub fn Entry.is_undocumented(self) -> Bool { @kind is not :income(_) and not @has_receipt }
+
+// When cash went into or out of the purse. Her own money never does, until she's paid back.
+pub fn Entry.moved_at(self) -> When? {
+  if @kind is :outlay(_) { @repaid } else { @when }
+}
+
+// How much the purse gained by this entry, which is negative for spending.
+pub fn Entry.purse_change(self) -> Money {
+  match @kind {
+    :income(_) => @amount
+    :purchase(_) => -@amount
+    :outlay(_) => if @repaid is none { 0 } else { -@amount }
+  }
+}
+
+// What the guardian is still owed for this entry.
+pub fn Entry.owed(self) -> Money {
+  if @kind is :outlay(_) and @repaid is none { @amount } else { 0 }
+}
+
+// Each thing that's bought for him is paid for exactly once, by the purse or by her.
+pub proof fn is_paid_for_once(entry: Entry) {
+  claim if entry.kind is :income(_) {
+    entry.purse_change() == entry.amount and entry.owed() == 0
+  } else {
+    entry.owed() - entry.purse_change() == entry.amount
+      and (entry.owed() == 0 or entry.purse_change() == 0)
+  }
+}

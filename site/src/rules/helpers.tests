@@ -1,0 +1,33 @@
+// Short ways to write dates, entries and diaries in tests.
+import time { Date }
+import ./diary { Diary }
+import ./entries { Entry, Kind }
+import ./money { Amount, Cash }
+
+// Day 1 is Friday, January 1, 2027, and the numbers run on past the end of the month.
+pub fn day(number: Int) -> Date {
+  Date { year: 2027, month: 1, day: 1 }.plus_days(number - 1) else panic("there's no such day")
+}
+
+pub fn opened_with(cash: Cash) -> Diary { Diary(day(1), cash) }
+
+// Writes an entry at the end of a day, and returns its number.
+pub fn write(edit diary: Diary, on: Int, title: Str, amount: Amount, kind: Kind) -> ignorable Int {
+  diary.add(Entry { when: diary.end_of(day(on)), title, amount, kind })
+}
+
+pub fn buy(edit diary: Diary, on: Int, title: Str, amount: Amount) -> ignorable Int {
+  write(edit diary, on, title, amount, :purchase(:food))
+}
+
+pub fn lay_out(edit diary: Diary, on: Int, title: Str, amount: Amount) -> ignorable Int {
+  write(edit diary, on, title, amount, :outlay(:clothes))
+}
+
+pub fn receive(edit diary: Diary, on: Int, amount: Amount) -> ignorable Int {
+  write(edit diary, on, "Allowance", amount, :income(:allowance))
+}
+
+pub fn numbered(diary: Diary, number: Int) -> Entry {
+  diary.entries.get(number) else panic("no entry has that number")
+}
