@@ -4,14 +4,18 @@ import time { Date }
 import ./entries { Entry, When }
 import ./money { Cash, Money }
 
-// What was found in the purse. Its turn is also its id.
+// What was found in the purse.
 pub data Count { when: When, cash: Cash, note: Text = "" }
+
+pub fn Count.id(self) -> Int { @when.turn }
 
 pub type Refusal =
   | missing         // The entry or the count is no longer in the diary.
   | before_opening  // It's dated before the diary's first count.
   | not_owed        // It wasn't paid for with her money, or she has been paid back already.
   | repaid_early    // She would be paid back before she had paid.
+  | opens_late      // The diary would open after something that's in it.
+  | is_opening      // The first count can't be removed.
   | is_repaid       // The change would alter a repayment, which has to be taken back first.
 
 pub type Diary {
@@ -21,6 +25,12 @@ pub type Diary {
   pub readonly next_turn: Int,  // Something at this turn follows every count so far on its day.
 }
   claim @counts.size > 0
+  // The counts are in order, and no two share an id.
+  // allow(slow-guard): Ten years of weekly counts are only about 500.
+  claim every later in 0..@counts.size {
+    every earlier in 0..later { comes_before(@counts[earlier], @counts[later]) }
+  }
+  claim every count in @counts { count.when.turn < @next_turn }
   claim every number, entry in @entries { entry.number == number and number < @next_number }
   claim every _, entry in @entries { not entry.when.is_by(@counts[0].when) }
   // Only her own spending is ever paid back, and never before she has spent it.
@@ -29,6 +39,10 @@ pub type Diary {
   claim every method except [take_back_repayment] { keeps_repayments(old self, self) }
 
 pub Diary is Json
+
+fn comes_before(earlier: Count, later: Count) -> Bool {
+  earlier.id() != later.id() and earlier.when.is_by(later.when)
+}
 
 fn has_fair_repayment(entry: Entry, opening: When) -> Bool {
   repaid = entry.repaid else return true
@@ -125,6 +139,56 @@ pub fn Diary.take_back_repayment(edit self, number: Int) {
 
   entry = @entries.get(number) else fail Refusal.missing
   @entries[number] = Entry { ..entry, repaid: none }
+}
+
+pub fn Diary.position_of(self, count_id: Int) -> Size? {
+  @counts.find_where(count => count.id() == count_id)
+}
+
+// Writes down a count, after all else that the diary has for that day, and returns its id.
+pub fn Diary.add_count(edit self, date: Date, cash: Cash) -> Int {
+  claim succeeds == (old @opening().when.date <= date)
+  claim identical(@entries, old @entries)
+
+  if date < @opening().when.date { fail Refusal.before_opening }
+  var at = @counts.size
+  while date < @counts[at - 1].when.date {
+    invariant 1 <= at <= @counts.size
+    invariant every later in at..@counts.size { date < @counts[later].when.date }
+
+    at -= 1
+  }
+
+  count = Count { when: @end_of(date), cash }
+  @counts.insert(at, count)
+  @next_turn += 1
+  count.id()
+}
+
+pub fn Diary.amend_count(edit self, id: Int, cash: Cash, note: Str) {
+  claim identical(@entries, old @entries)
+
+  at = @position_of(id) else fail Refusal.missing
+  @counts[at] = Count { when: @counts[at].when, cash, note }
+}
+
+pub fn Diary.remove_count(edit self, id: Int) {
+  claim identical(@entries, old @entries)
+
+  at = @position_of(id) else fail Refusal.missing
+  if at == 0 { fail Refusal.is_opening }
+  _ = @counts.remove(at)
+}
+
+// Moves the first count to another day, as when she goes back to enter older receipts.
+pub fn Diary.move_opening(edit self, date: Date) {
+  when = When { date, turn: @opening().id() }
+  if @counts[1..].any(count => count.when.is_by(when)) { fail Refusal.opens_late }
+  if @entries.any((_, entry) => entry.when.is_by(when) or not has_fair_repayment(entry, when)) {
+    fail Refusal.opens_late
+  }
+
+  @counts[0].when = when
 }
 
 // Whether each repayment is still there, on the same day and for the same amount.

@@ -69,6 +69,12 @@ pub fn Entry.purse_change(self) -> Money {
   }
 }
 
+// Whether its cash moved after one count and by the next.
+pub fn Entry.moved_between(self, after: When, until: When) -> Bool {
+  moved = @moved_at() else return false
+  not moved.is_by(after) and moved.is_by(until)
+}
+
 // What the guardian is still owed for this entry.
 pub fn Entry.owed(self) -> Money {
   if @kind is :outlay(_) and @repaid is none { @amount } else { 0 }

@@ -1,8 +1,9 @@
 // Short ways to write dates, entries and diaries in tests.
 import time { Date }
+import ./checks
 import ./diary { Diary }
 import ./entries { Entry, Kind }
-import ./money { Amount, Cash }
+import ./money { Amount, Cash, Money }
 
 // Day 1 is Friday, January 1, 2027, and the numbers run on past the end of the month.
 pub fn day(number: Int) -> Date {
@@ -30,4 +31,13 @@ pub fn receive(edit diary: Diary, on: Int, amount: Amount) -> ignorable Int {
 
 pub fn numbered(diary: Diary, number: Int) -> Entry {
   diary.entries.get(number) else panic("no entry has that number")
+}
+
+// Counts the purse at the end of a day, and returns the count's id.
+pub fn count(edit diary: Diary, on: Int, cash: Cash) -> ignorable Int {
+  diary.add_count(day(on), cash)
+}
+
+pub fn differences(diary: Diary) -> List<Money> {
+  checks.all_checks(diary).map(check => check.difference())
 }

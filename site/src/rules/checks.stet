@@ -1,0 +1,82 @@
+// Checks each count against the one before it and the entries between the two. Every check starts
+// from cash that was really counted, so a mistake shows up in one check and no other.
+import time
+import ./diary { Count, Diary }
+import ./entries { Entry, When }
+import ./money { Money }
+
+pub data Check { from: Count, to: Count, expected: Money }
+
+pub fn Check.id(self) -> Int { @to.id() }
+
+// This is positive if the purse had more in it than the diary says, and negative if it was short.
+pub fn Check.difference(self) -> Money { @to.cash - @expected }
+
+pub fn Check.is_unresolved(self) -> Bool { @to.cash != @expected }
+
+pub fn Check.covers(self, entry: Entry) -> Bool { entry.moved_between(@from.when, @to.when) }
+
+fn change_between(entry: Entry, after: When, until: When) -> Money {
+  if entry.moved_between(after, until) { entry.purse_change() } else { 0 }
+}
+
+// Checks the count at this position in the diary's counts.
+pub fn check_at(diary: Diary, at: Int) -> Check {
+  require 1 <= at < diary.counts.size
+
+  (from, to) = (diary.counts[at - 1], diary.counts[at])
+  change = diary.entries.values().sum(entry => change_between(entry, from.when, to.when))
+  Check { from, to, expected: from.cash + change }
+}
+
+// A check for each count but the first, oldest first.
+pub fn all_checks(diary: Diary) -> List<Check> {
+  claim result.size == diary.counts.size - 1
+  claim every at in 1..diary.counts.size { result[at - 1] == check_at(diary, at) }
+
+  List.filled_by(diary.counts.size - 1, index => check_at(diary, index + 1))
+}
+
+pub fn check_of(diary: Diary, count_id: Int) -> Check? {
+  at = try diary.position_of(count_id)
+  if at == 0 { none } else { check_at(diary, at) }
+}
+
+// What should be in the purse at some point: the latest count by then, and all that has moved
+// since.
+pub fn purse_at(diary: Diary, when: When) -> Money {
+  count = diary.counts.last_where(count => count.when.is_by(when)) else diary.opening()
+  count.cash + diary.entries.values().sum(entry => change_between(entry, count.when, when))
+}
+
+// What should be in the purse after everything in the diary.
+pub fn purse_now(diary: Diary) -> Money {
+  purse_at(diary, diary.end_of(time.Date { year: 9999, month: 12, day: 31 }))
+}
+
+// No entry is weighed by two checks, and none that moved cash between the first count and the last
+// is missed by all of them.
+pub proof fn each_entry_has_one_check(diary: Diary, entry: Entry, one: Int, other: Int) {
+  require 1 <= one < other < diary.counts.size
+  claim not (check_at(diary, one).covers(entry) and check_at(diary, other).covers(entry))
+}
+
+pub proof fn no_entry_is_missed(diary: Diary, entry: Entry, last: Int) {
+  require 0 <= last < diary.counts.size
+  require entry.moved_between(diary.counts[0].when, diary.counts[last].when)
+  claim any at in 1..=last {
+    entry.moved_between(diary.counts[at - 1].when, diary.counts[at].when)
+  }
+
+  if last > 0 and entry.moved_between(diary.counts[0].when, diary.counts[last - 1].when) {
+    no_entry_is_missed(diary, entry, last - 1)
+  }
+}
+
+// Leaving an entry out throws off the check that covers it by exactly its amount, and no other.
+pub proof fn a_mistake_is_confined(full: Diary, lacking: Diary, entry: Entry, at: Int) {
+  require full.counts == lacking.counts and 1 <= at < full.counts.size
+  require is_permutation(full.entries.values(), lacking.entries.values() + [entry])
+  claim check_at(lacking, at).difference() - check_at(full, at).difference()
+    == if check_at(full, at).covers(entry) { entry.purse_change() } else { 0 }
+}
