@@ -1,0 +1,37 @@
+// The amounts that someone may have meant, if two digits were typed in each other's places.
+import ./money { Money }
+
+// An amount under 1.00 is written with a leading zero, which can be swapped like any other digit.
+pub fn swaps_of(amount: Money) -> List<Money> {
+  cents = amount.units
+  length = max(3, "{cents}".size)
+  var swaps = List<Money>()
+  for high_place in 1..length {
+    for low_place in 0..high_place {
+      (high, low) = (10.pow(high_place), 10.pow(low_place))
+      gap = cents / low % 10 - cents / high % 10
+
+      // A swap keeps the length, since nobody writes 05.00.
+      swapped = cents + gap * (high - low)
+      if gap != 0 and max(3, "{swapped}".size) == length { swaps.push(Money.units(swapped)) }
+    }
+  }
+
+  swaps
+}
+
+expect swaps_of(12.34).sorted() == [12.43, 13.24, 14.32, 21.34, 32.14, 42.31]
+expect swaps_of(0.45).sorted() == [0.54, 4.05, 5.40]
+expect swaps_of(50.00).is_empty() and swaps_of(7.77).is_empty()
+
+test "a swap has the same digits, differs in two places, and can be swapped back" (
+  amount: money.Amount,
+) {
+  written = "{amount}"
+  for swap in swaps_of(amount) {
+    other = "{swap}"
+    expect other.bytes.sorted() == written.bytes.sorted()
+    expect List.filled_by(written.size, at => other[at] != written[at]).count(it => it) == 2
+    expect swaps_of(swap).has(amount)
+  }
+}

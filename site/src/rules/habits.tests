@@ -1,0 +1,44 @@
+import ./helpers { buy, day, lay_out, opened_with }
+
+fn bought_on(days: [Int]) -> Diary {
+  var diary = opened_with(50.00)
+  for on in days { buy(edit diary, on, "Swimming", 4.50) }
+  diary
+}
+
+fn missed(diary: Diary, until: Int) -> List<Int> {
+  misses = find_habits(diary).flat_map(habit => habit.misses(day(until)))
+  misses.map(miss => time.days_between(day(0), miss.date))
+}
+
+test "a gap in a rhythm is a miss, whatever order the entries were written in" {
+  expect missed(bought_on([22, 1, 8]), 30) == [15, 29]
+  expect missed(bought_on([1, 15, 43]), 50) == [29]
+
+  // These are January 31 and February 28, and then April 28.
+  expect missed(bought_on([31, 59, 118]), 120) == [87]
+}
+
+test "being a day or two off isn't a miss" { expect missed(bought_on([1, 8, 17, 22]), 28) == [] }
+
+test "one entry, a duplicate or days with no rhythm make no habit" {
+  for days in [[1].list(), [1, 1].list(), [1, 2, 3, 4].list(), [1, 4, 24, 70].list()] {
+    expect find_habits(bought_on(days)).is_empty()
+  }
+}
+
+test "a week that she paid for, at another price and spelled otherwise, isn't missing" {
+  var diary = bought_on([1, 8])
+  lay_out(edit diary, 15, "SWIMMING", 5.00)
+  expect missed(diary, 22) == [22]
+  expect due_by(diary, day(22)).map(miss => miss.usual.amount) == [5.00]
+}
+
+test "a reminder needs three entries, and stops when the habit has lapsed" {
+  expect due_by(bought_on([1, 8]), day(16)).is_empty()
+  diary = bought_on([1, 8, 15])
+  expect due_by(diary, day(21)).is_empty()
+  expect due_by(diary, day(30)).map(miss => miss.date) == [day(22)]
+  expect due_by(diary, day(50)).is_empty()
+  expect missed(diary, 100) == [22, 29, 36, 43]
+}
