@@ -1,0 +1,155 @@
+// Things in the diary that look like slips. This file only guesses, and explanations.stet decides
+// which guesses may be shown.
+import time { Date }
+import ./checks { Check }
+import ./diary { Count, Diary }
+import ./digits
+import ./entries { Entry, When }
+import ./habits { Rhythm }
+import ./money { Amount, Cash, Money }
+
+// A clue holds its entries as they were when it was found, so an edit since then makes it stale.
+pub type Clue =
+  | duplicate(extra: Entry, twin: Entry)
+  | missing(entry: Entry, rhythm: Rhythm, times_seen: Int)
+  | swapped(entry: Entry, meant: Amount)
+  | miscounted(count: Count, meant: Cash)
+  | wrong_payer(entry: Entry)
+  | unwritten_repayment(entry: Entry, when: When)
+
+// A receipt that's found in a pocket a few days later is easily written down again.
+const duplicate_days = 3
+
+// Makes the correction that the clue calls for.
+pub fn Clue.correct(self, edit diary: Diary) {
+  claim diary.counts.size == old diary.counts.size
+
+  match self {
+    :duplicate(extra, _) => diary.remove(extra.number)
+    :missing(entry, _, _) => _ = diary.add(entry)
+    :swapped(entry, meant) => diary.amend(Entry { ..entry, amount: meant })
+    :miscounted(count, meant) => diary.amend_count(count.id(), meant, count.note)
+    :wrong_payer(entry) => diary.amend(with_other_payer(entry))
+    :unwritten_repayment(entry, when) => diary.repay(entry.number, when)
+  }
+}
+
+// The difference that this slip would cause in the check, if it were the only one.
+pub fn Clue.accounts_for(self, check: Check) -> Money {
+  match self {
+    :duplicate(extra, _) => -extra.purse_change()
+    :missing(entry, _, _) => entry.purse_change()
+    :swapped(entry, meant) => Entry { ..entry, amount: meant }.purse_change() - entry.purse_change()
+    :miscounted(count, meant) => {
+      if count.id() == check.id() { count.cash - meant } else { meant - count.cash }
+    }
+    :wrong_payer(entry) => with_other_payer(entry).purse_change() - entry.purse_change()
+    :unwritten_repayment(entry, _) => -entry.amount
+  }
+}
+
+fn with_other_payer(entry: Entry) -> Entry {
+  match entry.kind {
+    :purchase(category) => Entry { ..entry, kind: :outlay(category) }
+    :outlay(category) => Entry { ..entry, kind: :purchase(category) }
+    :income(_) => entry
+  }
+}
+
+fn days_apart(one: Entry, other: Entry) -> Int {
+  time.days_between(one.when.date, other.when.date).abs()
+}
+
+// Whether two entries could be the same thing, written twice. It doesn't matter who paid.
+pub fn look_alike(one: Entry, other: Entry) -> Bool {
+  one.number != other.number
+    and one.amount == other.amount
+    and (one.kind is :income(_)) == (other.kind is :income(_))
+    and days_apart(one, other) <= duplicate_days
+    and (habits.title_key(one) == habits.title_key(other)
+      or (days_apart(one, other) == 0 and one.category() == other.category()))
+}
+
+// The entry that's most like this one, if any looks like the same thing.
+pub fn twin_of(diary: Diary, entry: Entry) -> Entry? {
+  twins = diary.entries.values().filter(other => look_alike(entry, other))
+  twins.min_by(twin => (days_apart(entry, twin), twin.number))
+}
+
+// The purchases and income that the check covers, in the order that they were written.
+fn purse_entries(diary: Diary, check: Check) -> List<Entry> {
+  covered =
+    diary.entries.values().filter(entry => entry.kind is not :outlay(_) and check.covers(entry))
+  covered.sorted_by(entry => entry.number)
+}
+
+// Of two twins that are both in question, the one to keep has the receipt, or else came first.
+pub fn duplicates(diary: Diary, check: Check) -> List<Clue> {
+  var pairs = List<(Entry, Entry)>()
+  for entry in purse_entries(diary, check) {
+    twin = twin_of(diary, entry) else continue
+    is_keeper = (not entry.has_receipt, entry.number) < (not twin.has_receipt, twin.number)
+    if is_keeper and twin.kind is not :outlay(_) and check.covers(twin) { continue }
+    pairs.push((entry, twin))
+  }
+
+  pairs.sort_by(((extra, twin)) => days_apart(extra, twin))
+  pairs.map(((extra, twin)) => Clue.duplicate(extra, twin))
+}
+
+// The place on that day which is inside the check, even if it's the day of one of its counts.
+fn inside(diary: Diary, check: Check, date: Date) -> When {
+  if date == check.to.when.date { check.to.when } else { diary.end_of(date) }
+}
+
+// One list for each habit, with the days in the check on which it was missed.
+pub fn missed_habits(diary: Diary, check: Check) -> List<List<Clue>> {
+  habits.find_habits(diary).map(habit => {
+    misses = habit.misses(check.to.when.date).filter(miss => miss.date >= check.from.when.date)
+    misses.map(miss => {
+      usual = miss.usual
+      kind = if usual.kind is :outlay(category) {
+        entries.Kind.purchase(category)
+      } else {
+        usual.kind
+      }
+
+      when = inside(diary, check, miss.date)
+      entry = Entry { when, title: usual.title, amount: usual.amount, kind }
+      Clue.missing(entry, miss.rhythm, miss.times_seen)
+    })
+  })
+}
+
+pub fn swaps(diary: Diary, check: Check) -> List<Clue> {
+  var clues = List<Clue>()
+  for entry in purse_entries(diary, check) {
+    for meant in digits.swaps_of(entry.amount).filter_map(swap => Amount.of(swap)) {
+      clues.push(:swapped(entry, meant))
+    }
+  }
+
+  for count in [check.to, check.from] {
+    for meant in digits.swaps_of(count.cash).filter_map(swap => Cash.of(swap)) {
+      clues.push(:miscounted(count, meant))
+    }
+  }
+
+  clues
+}
+
+// Ways in which her money and his may have been confused.
+pub fn mix_ups(diary: Diary, check: Check) -> List<Clue> {
+  var clues = List<Clue>()
+  for entry in diary.entries.values().sorted_by(entry => entry.number) {
+    if entry.kind is :income(_) or entry.repaid is not none { continue }
+    if not entry.when.is_by(check.to.when) { continue }
+    if not entry.when.is_by(check.from.when) {
+      clues.push(:wrong_payer(entry))
+    } else if entry.kind is :outlay(_) {
+      clues.push(:unwritten_repayment(entry, check.to.when))
+    }
+  }
+
+  clues
+}

@@ -1,0 +1,102 @@
+// Decides which guesses explain a difference. Each is tried out on a copy of the diary, and is
+// offered only if the count then agrees to the cent.
+import ./checks { Check, check_at }
+import ./clues { Clue }
+import ./diary { Diary }
+
+// One slip, or a few that add up to the difference together.
+pub data Explanation { clues: List<Clue> }
+
+// The explanation doesn't fit the diary, which may have changed since it was offered.
+pub data DoesNotFit {}
+
+// Whether the count at `at` now agrees exactly, and no other difference was made or altered, unless
+// it was cleared too.
+pub fn is_settled(was: Diary, now: Diary, at: Int) -> Bool {
+  now.counts.size == was.counts.size
+    and 1 <= at < now.counts.size
+    and check_at(now, at).difference() == 0
+    and every other in 1..now.counts.size {
+      check_at(now, other).difference() == 0
+        or check_at(now, other).difference() == check_at(was, other).difference()
+    }
+}
+
+// The diary as it would be with the explanation's corrections made.
+pub fn corrected(diary: Diary, explanation: Explanation) -> Diary? {
+  var trial = copy diary
+  for clue in explanation.clues {
+    clue.correct(edit trial) catch _ { return none }
+  }
+
+  trial
+}
+
+// What might explain the difference at one of the diary's counts, likeliest first.
+pub fn explain(diary: Diary, at: Int) -> List<Explanation> {
+  require 1 <= at < diary.counts.size
+  claim every explanation in result {
+    corrected(diary, explanation) is some(now) and is_settled(diary, now, at)
+  }
+
+  claim if check_at(diary, at).difference() == 0 { result.is_empty() }
+
+  check = check_at(diary, at)
+  if not check.is_unresolved() { return [] }
+  guesses(diary, check).filter(guess => settles(diary, guess, at))
+}
+
+fn settles(diary: Diary, explanation: Explanation, at: Int) -> Bool {
+  corrected(diary, explanation) is some(now) and is_settled(diary, now, at)
+}
+
+// Makes an explanation's corrections, but only if it's one that the diary would offer right now.
+pub fn apply(edit diary: Diary, count_id: Int, explanation: Explanation) {
+  claim if fails { identical(diary, old diary) }
+  claim if succeeds {
+    (old diary).position_of(count_id) is some(at) and is_settled(old diary, diary, at)
+  }
+
+  at = diary.position_of(count_id) else fail DoesNotFit {}
+  if at == 0 or not explain(diary, at).has(explanation) { fail DoesNotFit {} }
+  diary = corrected(diary, explanation) else fail DoesNotFit {}
+}
+
+// A duplicate or a missed habit is suspicious in itself, so a few may be put together. Almost any
+// amount has digits to swap, and sums of those would match by chance, so they're only tried alone.
+fn guesses(diary: Diary, check: Check) -> List<Explanation> {
+  by_habit = clues.missed_habits(diary, check)
+  strong = clues.duplicates(diary, check) + by_habit.flat_map(missed => missed)
+  weak = clues.swaps(diary, check) + clues.mix_ups(diary, check)
+
+  var found = alone(strong, check)
+  if found.is_empty() { found = in_pairs(strong, check) }
+  for missed in by_habit {
+    if missed.size > 2 and adds_up(missed, check) { found.push(Explanation { clues: missed }) }
+  }
+
+  found + alone(weak, check)
+}
+
+fn adds_up(slips: [Clue], check: Check) -> Bool {
+  slips.sum(clue => clue.accounts_for(check)) == check.difference()
+}
+
+fn alone(slips: [Clue], check: Check) -> List<Explanation> {
+  slips.filter(clue => adds_up([clue], check)).map(clue => Explanation { clues: [clue] })
+}
+
+// A purchase that's made every day has many twins, so only the first few pairs are worth showing.
+const max_pairs = 3
+
+fn in_pairs(slips: [Clue], check: Check) -> List<Explanation> {
+  var found = List<Explanation>()
+  for at, first in slips {
+    for second in slips[at + 1..] {
+      if adds_up([first, second], check) { found.push(Explanation { clues: [first, second] }) }
+      if found.size == max_pairs { return found }
+    }
+  }
+
+  found
+}

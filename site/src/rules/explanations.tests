@@ -1,0 +1,163 @@
+import ./digits
+import ./entries { Entry }
+import ./helpers { buy, count, day, differences, lay_out, numbered, opened_with, receive }
+import ./money { Money }
+
+fn short_name(clue: Clue) -> Text {
+  match clue {
+    :duplicate(extra, twin) => "{extra.number} repeats {twin.number}"
+    :missing(entry, _, _) => "{entry.title} missing on {entry.when.date.day}"
+    :swapped(entry, meant) => "{entry.number} is {meant}"
+    :miscounted(_, meant) => "count is {meant}"
+    :wrong_payer(entry) => "{entry.number} has the wrong payer"
+    :unwritten_repayment(entry, _) => "{entry.number} was repaid"
+  }
+}
+
+// What's offered for the last count.
+fn offered(diary: Diary) -> List<Text> {
+  found = explain(diary, diary.counts.size - 1)
+  found.map(explanation => explanation.clues.map(short_name).join(" and "))
+}
+
+fn with_swimming_weekly() -> Diary {
+  var diary = opened_with(100.00)
+  buy(edit diary, 2, "Swimming", 4.50)
+  buy(edit diary, 9, "Swimming", 4.50)
+  count(edit diary, 10, 91.00)
+  diary
+}
+
+test "a duplicate is offered only if it matches to the cent" {
+  var diary = opened_with(50.00)
+  buy(edit diary, 2, "Lunch", 8.40)
+  buy(edit diary, 3, "lunch", 8.40)
+  id = count(edit diary, 5, 41.60)
+  expect offered(diary).first() == "2 repeats 1"
+  for cents in [4159, 4161, 3320] {
+    diary.amend_count(id, Money.units(cents), "")
+    expect offered(diary).is_empty()
+  }
+}
+
+test "of two twins, the one with the receipt is kept" {
+  var diary = opened_with(50.00)
+  buy(edit diary, 2, "Lunch", 8.40)
+  second = buy(edit diary, 2, "Café", 8.40)
+  diary.amend(Entry { ..numbered(diary, second), has_receipt: true })
+  count(edit diary, 5, 41.60)
+  expect offered(diary).first() == "1 repeats 2"
+}
+
+test "a twin may be before the last count, or have been paid by her" {
+  var diary = opened_with(50.00)
+  buy(edit diary, 2, "Lunch", 8.40)
+  count(edit diary, 2, 41.60)
+  buy(edit diary, 3, "Lunch", 8.40)
+  buy(edit diary, 4, "Socks", 7.00)
+  lay_out(edit diary, 4, "Socks", 7.00)
+  count(edit diary, 5, 41.60)
+  expect offered(diary) == ["3 repeats 4 and 2 repeats 1"]
+}
+
+test "swapped digits are found in spending, in income and in the count" {
+  var diary = opened_with(50.00)
+  buy(edit diary, 2, "Haircut", 21.50)
+  receive(edit diary, 3, 46.00)
+  id = count(edit diary, 5, 83.50)
+  expect offered(diary) == ["1 is 12.50"]
+  diary.amend_count(id, 92.50, "")
+  expect offered(diary) == ["2 is 64.00"]
+  diary.amend_count(id, 47.50, "")
+  expect offered(diary) == ["count is 74.50"]
+}
+
+test "a count isn't blamed if that would upset the next one" {
+  var diary = opened_with(74.50)
+  count(edit diary, 5, 47.50)
+  next = count(edit diary, 9, 47.50)
+  expect explain(diary, 1).map(it => short_name(it.clues[0])) == ["count is 47.50"]
+  diary.amend_count(next, 74.50, "")
+
+  // Now either the last count was mistyped, or the middle one was, which would clear both checks.
+  expect offered(diary) == ["count is 47.50", "count is 74.50"]
+  apply(edit diary, next, explain(diary, 2)[1])
+  expect differences(diary) == [0.00, 0.00]
+}
+
+test "one missed week is found, or two, or all of them" {
+  for (on, cents, expected) in [
+    (16, 8650, "Swimming missing on 16"),
+    (23, 8200, "Swimming missing on 16 and Swimming missing on 23"),
+    (30, 7750, "Swimming missing on 16 and Swimming missing on 23 and Swimming missing on 30"),
+  ] {
+    var diary = with_swimming_weekly()
+    count(edit diary, on, Money.units(cents))
+    expect offered(diary) == [expected]
+  }
+}
+
+test "a regular expense that isn't due between the counts isn't blamed" {
+  var diary = with_swimming_weekly()
+  count(edit diary, 15, 86.50)
+  expect offered(diary).is_empty()
+}
+
+test "her money may have been taken for his, or his for hers" {
+  var diary = opened_with(50.00)
+  lay_out(edit diary, 2, "Hat", 11.11)
+  count(edit diary, 3, 50.00)
+  buy(edit diary, 4, "Lunch", 8.88)
+  lay_out(edit diary, 4, "Socks", 7.77)
+  id = count(edit diary, 5, 50.00)
+  expect offered(diary) == ["2 has the wrong payer"]
+  diary.amend_count(id, 33.35, "")
+  expect offered(diary) == ["3 has the wrong payer"]
+  diary.amend_count(id, 30.01, "")
+  expect offered(diary) == ["1 was repaid"]
+}
+
+test "an explanation can't be applied twice, or after its entry has been edited" {
+  var diary = opened_with(50.00)
+  haircut = buy(edit diary, 2, "Haircut", 21.50)
+  id = count(edit diary, 5, 37.50)
+  stale = explain(diary, 1)[0]
+  diary.amend(Entry { ..numbered(diary, haircut), has_receipt: true })
+  expect apply(edit diary, id, stale) fails DoesNotFit {}
+
+  fresh = explain(diary, 1)[0]
+  apply(edit diary, id, fresh)
+  expect numbered(diary, haircut).has_receipt and numbered(diary, haircut).amount == 12.50
+  expect apply(edit diary, id, fresh) fails DoesNotFit {}
+}
+
+type Price = Int where 1 <= it <= 9999
+type Shopping = List<Price> where 1 <= it.size <= 12
+
+test "whichever purchase was written twice or mistyped, the truth is offered" (
+  prices: Shopping,
+  pick: u8,
+  is_doubled: Bool,
+) {
+  wrong = Int(pick) % prices.size
+  var diary = opened_with(2000.00), truth = ""
+  for at, cents in prices {
+    price = Money.units(cents)
+    typed = if at == wrong and not is_doubled {
+      digits.swaps_of(price).last() else return
+    } else {
+      price
+    }
+
+    number = buy(edit diary, 1 + at, "Thing {at}", typed)
+    if at == wrong { truth = "{number} is {price}" }
+    if at == wrong and is_doubled {
+      truth = "{buy(edit diary, 1 + at, "Thing {at}", price)} repeats {number}"
+    }
+  }
+
+  id = count(edit diary, 20, 2000.00 - Money.units(prices.sum()))
+  at = offered(diary).find(truth) else panic("{truth} wasn't offered")
+  apply(edit diary, id, explain(diary, 1)[at])
+  expect diary.purse_change() == -Money.units(prices.sum())
+}
