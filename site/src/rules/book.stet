@@ -1,0 +1,57 @@
+// All that's saved about one relative.
+import json { Json }
+import time { Date }
+import ./checks
+import ./diary { Diary }
+import ./explanations { DoesNotFit, Explanation }
+import ./money { Money }
+
+pub table Currency | code: Str | label: Str {
+  usd              | "USD"     | "US dollars"
+  eur              | "EUR"     | "Euros"
+  gbp              | "GBP"     | "Pounds sterling"
+  cad              | "CAD"     | "Canadian dollars"
+  aud              | "AUD"     | "Australian dollars"
+  nzd              | "NZD"     | "New Zealand dollars"
+  chf              | "CHF"     | "Swiss francs"
+}
+
+pub data Profile {
+  relative: Text,
+  guardian: Text = "",
+  currency: Currency = :usd,
+  first_month: time.Month = 1,  // The month in which the accounting year begins.
+}
+
+// An explanation that she approved. It's kept for the report, so that no difference just vanishes.
+pub data Correction {
+  approved_on: Date,
+  counted_on: Date,
+  count_id: Int,
+  difference: Money,
+  explanation: Explanation,
+}
+
+pub data Book {
+  profile: Profile,
+  diary: Diary,
+  corrections: List<Correction> = [],
+  is_sample: Bool = false,
+}
+
+pub Book is Json { is_saved = true }
+
+pub fn Book.approve(edit self, count_id: Int, explanation: Explanation, today: Date) {
+  claim if fails { identical(self, old self) }
+  claim if succeeds { @corrections.size == old @corrections.size + 1 }
+
+  check = checks.check_of(@diary, count_id) else fail DoesNotFit {}
+  explanations.apply(edit @diary, count_id, explanation)
+  @corrections.push(Correction {
+    approved_on: today,
+    counted_on: check.to.when.date,
+    count_id,
+    difference: check.difference(),
+    explanation,
+  })
+}
