@@ -53,6 +53,13 @@ pub fn Entry.category(self) -> Category? {
   }
 }
 
+pub fn Entry.label(self) -> Str {
+  match @kind {
+    :income(source) => source.label
+    :purchase(category) | :outlay(category) => category.label
+  }
+}
+
 pub fn Entry.is_undocumented(self) -> Bool { @kind is not :income(_) and not @has_receipt }
 
 // When cash went into or out of the purse. Her own money never does, until she's paid back.

@@ -1,0 +1,28 @@
+// How the page writes money and dates.
+import locale
+import time { Date }
+import ./rules/checks { Check }
+import ./rules/money { Money, magnitude }
+import ./store
+
+pub live currency = store.book?.profile.currency else :usd
+
+pub fn money(amount: Money) -> Text { locale.money(amount, @currency.code) }
+
+pub fn signed(amount: Money) -> Text {
+  sign = if amount < 0 { "−" } else if amount > 0 { "+" } else { "" }
+  "{sign}{money(magnitude(amount))}"
+}
+
+// The year is left out if it's this one.
+pub fn day(date: Date) -> Text {
+  locale.date(date, if date.year == store.today.year { :month_and_day } else { :medium })
+}
+
+pub fn difference(amount: Money) -> Text {
+  "{money(magnitude(amount))} {if amount < 0 { "short" } else { "over" }}"
+}
+
+pub fn verdict(check: Check) -> Text {
+  if check.is_unresolved() { difference(check.difference()) } else { "Agrees" }
+}
