@@ -42,7 +42,9 @@ h2 { font-size: 1.3rem; font-weight: 600; }
 .pair > * { min-width: 0; }
 
 /* A count is ruled off from the entries, as it would be in a cash book. */
-.ledger { background: var(--card); }
 .ledger tr:has(.counted) { --row-background: var(--success-soft); font-weight: 600; }
 .ledger tr:has(.counted.off) { --row-background: var(--destructive-soft); }
 .counted { display: inline-flex; align-items: center; gap: 0.5rem; }
+
+/* A button that stands apart from the others in a form's footer. */
+footer > .apart { margin-inline-end: auto; }

@@ -6,6 +6,7 @@ import widgets/toasts
 import ./rules/book { Book }
 import ./store
 import ./views/diary_screen { DiaryScreen }
+import ./views/entry_dialog { EntryDialog }
 import ./views/welcome { Welcome }
 
 // The screen is in the query string, so that any host of plain files can serve a link to it.
@@ -20,6 +21,7 @@ view Page() at "/" {
         <DiaryScreen book={book}/>
       </main>
     </div>
+    <EntryDialog book={book}/>
   } else {
     <Welcome/>
   }

@@ -1,5 +1,5 @@
 // What a person does on the page, for the page tests. Their clock starts on Monday, March 1, 2027.
-import test_tabs { BrowserTab, css, open_tab }
+import test_tabs { BrowserTab, css, open_tab, role }
 
 // Opens a diary for Daniel, who had $100.00 on February 1.
 pub fn open_diary() -> BrowserTab {
@@ -21,3 +21,35 @@ pub fn open_sample() -> BrowserTab {
 pub fn standing(tab: BrowserTab) -> List<Text> { tab.texts(css(".stats dt + dd")) }
 
 pub fn ledger_rows(tab: BrowserTab) -> List<Text> { tab.texts(css(".ledger tbody tr")) }
+
+// Fills in the entry form without saving it. `day` is a day in February.
+pub fn fill_entry(
+  tab: BrowserTab,
+  form: Str,
+  day: Int,
+  title: Str,
+  amount: Str,
+  category: Str = "",
+) {
+  tab.click(css("dialog .segmented button", text: form))
+  tab.type("What was it?", title)
+  tab.type("Amount", amount)
+  tab.type(css("dialog input[type=date]"), "2027-02-{day.zero_pad(2)}")
+  if not category.is_empty() { tab.type(role(:field, "Category"), category) }
+}
+
+pub fn write(tab: BrowserTab, form: Str, day: Int, title: Str, amount: Str, category: Str = "") {
+  tab.click("Write an entry")
+  fill_entry(tab, form, day, title, amount, category: category)
+  tab.click("Save")
+}
+
+pub fn buy(tab: BrowserTab, day: Int, title: Str, amount: Str) {
+  write(tab, "Purchase", day, title, amount, category: "Food and drink")
+}
+
+pub fn lay_out(tab: BrowserTab, day: Int, title: Str, amount: Str) {
+  write(tab, "I paid", day, title, amount, category: "Clothes")
+}
+
+pub fn problems(tab: BrowserTab) -> List<Text> { tab.texts(css("form .alert.danger")) }

@@ -3,7 +3,9 @@ import json { Json }
 import locale
 import storage
 import time { Date }
+import widgets/toasts
 import ./rules/book { Book }
+import ./rules/diary { Diary, Refusal }
 
 data Saved { book: Book? = none }
 Saved is Json
@@ -32,5 +34,45 @@ pub fn begin(first: Book) {
 }
 
 pub fn leave_sample() {
+  announce.stop()
   @saved.change(it => if it.book?.is_sample == true { it.book = none })
+}
+
+// The book before and after this tab's latest change.
+var last_change: (Book, Book)? = none
+
+fn change<R: Owned, E>(make_change: pure fn(edit Book) -> R fails E) -> R fails E | Refusal {
+  (was, now, result) = @saved.change(it => {
+    was = copy (it.book else fail Refusal.missing)
+    var now = copy was
+    result = make_change(edit now)
+    it.book = copy now
+    (was, now, result)
+  })
+
+  @last_change = (was, now)
+  result
+}
+
+pub fn change_diary<R: Owned>(make_change: pure fn(edit Diary) -> R fails Refusal) -> R
+    fails Refusal {
+  change(it => make_change(edit it.diary))
+}
+
+// Says what the latest change was, and offers to undo it. That's refused once anything else has
+// changed, in this tab or another, since it would erase that too.
+pub action announce(message: Text) {
+  restart if running
+
+  (was, now) = @last_change.take() else return
+  if not await toasts.show_with_button(message, "Undo") { return }
+  is_undone = @saved.change(it => {
+    if it.book != now { return false }
+    it.book = copy was
+    true
+  })
+
+  if not is_undone {
+    toasts.show("That can't be undone, since the diary has changed again.")
+  }
 }

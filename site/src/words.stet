@@ -2,6 +2,7 @@
 import locale
 import time { Date }
 import ./rules/checks { Check }
+import ./rules/entries { Entry }
 import ./rules/money { Money, magnitude }
 import ./store
 
@@ -25,4 +26,8 @@ pub fn difference(amount: Money) -> Text {
 
 pub fn verdict(check: Check) -> Text {
   if check.is_unresolved() { difference(check.difference()) } else { "Agrees" }
+}
+
+pub fn entry(named: Entry) -> Text {
+  "No. {named.number}, “{named.title}”, {money(named.amount)} on {day(named.when.date)}"
 }

@@ -59,6 +59,21 @@ pub fn Diary.opening(self) -> Count { @counts[0] }
 // The place after everything that has been counted on that day so far.
 pub fn Diary.end_of(self, date: Date) -> When { When { date, turn: @next_turn } }
 
+// The counts on a day that something could come before, which leaves out the opening.
+pub fn Diary.counts_on(self, date: Date) -> List<Count> {
+  @counts[1..].filter(count => count.when.date == date)
+}
+
+// The id of the next count on the same day, if there is one.
+pub fn Diary.count_after(self, when: When) -> Int? {
+  @counts_on(when.date).first_where(count => when.is_by(count.when))?.id()
+}
+
+// The place just before one of a day's counts, or else at the end of that day.
+pub fn Diary.place(self, date: Date, before_count: Int?) -> When {
+  @counts_on(date).first_where(count => count.id() == before_count)?.when else @end_of(date)
+}
+
 // All that the entries have put into the purse, less all that they've taken out.
 pub fn Diary.purse_change(self) -> Money { @entries.values().sum(entry => entry.purse_change()) }
 

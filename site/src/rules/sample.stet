@@ -45,11 +45,11 @@ type Story { diary: Diary, purse: Money }
 
 pub fn sample_book(today: Date) -> Book {
   opened = after(today.monday(), -7 * weeks)
-  var story = Story { diary: Diary(opened, 42.60), purse: 42.60 }
+  var story = Story { diary: Diary(opened, 64.20), purse: 64.20 }
   for week in 0..weeks { story.live_week(week, after(opened, 7 * week)) }
 
   // This week's pocket money is left out, so that there's a reminder to see.
-  story.record(today.monday(), "Weekly allowance", 55.00, :income(:allowance))
+  story.record(today.monday(), "Weekly allowance", 50.00, :income(:allowance))
   profile = Profile { relative: "Daniel", guardian: "Maria Keller", first_month: opened.month }
   Book { profile, diary: story.diary, is_sample: true }
 }
@@ -57,8 +57,8 @@ pub fn sample_book(today: Date) -> Book {
 fn after(date: Date, days: Int) -> Date { date.plus_days(days) else panic("today is out of range") }
 
 fn Story.live_week(edit self, week: Int, monday: Date) {
-  @record(monday, "Weekly allowance", 55.00, :income(:allowance))
-  @record(monday, "Pocket money", 15.00, :purchase(:pocket_money), has_receipt: week % 13 != 6)
+  @record(monday, "Weekly allowance", 50.00, :income(:allowance))
+  @record(monday, "Pocket money", 18.00, :purchase(:pocket_money), has_receipt: week % 13 != 6)
   @run_errand(after(monday, 1), 2 * week)
   if week == skipped_week {
     @purse -= 6.50

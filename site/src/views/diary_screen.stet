@@ -1,9 +1,11 @@
 // The main screen: how things stand, and everything that has been written down.
+import icons { Icon }
 import extra/data_table
 import ../rules/book { Book }
 import ../rules/checks
 import ../rules/ledger
 import ../words
+import ./entry_dialog
 import ./ledger_table { LedgerTable }
 
 pub view DiaryScreen(book: Book) {
@@ -14,6 +16,9 @@ pub view DiaryScreen(book: Book) {
   <title>"{book.profile.relative}'s purse"</title>
   <header>
     <h1>"{book.profile.relative}'s purse"</h1>
+    <button class="primary" on.click={entry_dialog.new_entry()}>
+      <Icon name={icons.plus}/>"Write an entry"
+    </button>
   </header>
   <Standing book={book}/>
   <div class="stack">

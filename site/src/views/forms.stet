@@ -1,6 +1,8 @@
 // What the forms share.
 import time { Date }
+import ../rules/diary { Diary, Refusal }
 import ../store
+import ../words
 
 // Why a form wasn't accepted, in words for the person who filled it in.
 pub data Problem { message: Text }
@@ -11,6 +13,44 @@ pub fn past_day(entered: Date?) -> Date {
   date = entered else fail Problem("Enter the date.")
   if date > store.today { fail Problem("That day hasn't come yet.") }
   date
+}
+
+pub table explain(refusal: Refusal) -> Str {
+  :missing        => "That's no longer in the diary. It may have been removed in another tab."
+  :before_opening => "That's before the diary opens. To go back further, edit the diary's first line."
+  :not_owed       => "You've already been paid back for that, or it wasn't your money."
+  :repaid_early   => "You can't be paid back before the day that you paid."
+  :opens_late     => "The diary has to open before everything that's in it."
+  :is_opening     => "The opening count can't be removed."
+  :is_repaid      => "You've been paid back for this. Take that back first, under Owed to you."
+}
+
+// Changes the diary, or fails with the reason why not.
+pub fn save<R: Owned>(make_change: pure fn(edit Diary) -> R fails Refusal) -> R fails Problem {
+  store.change_diary(make_change) catch refusal { fail Problem(explain(refusal)) }
+}
+
+// Something that's written up days later most likely came before that day's count, and something
+// from today most likely came after it.
+pub fn likely_next_count(diary: Diary, date: Date?) -> Int? {
+  day = try date
+  if day == store.today { none } else { diary.counts_on(day).last()?.id() }
+}
+
+// Asks which side of a count something was on, if the purse was counted that day.
+pub view SideOfCount(diary: Diary, date: Date?, edit before_count: Int?) {
+  counts = diary.counts_on(date else return)
+
+  if counts.is_empty() { return }
+  <label>
+    "Before or after that day's count?"
+    <select value={edit @before_count}>
+      for count in counts key count.id() {
+        <option value="{count.id()}">"Before I counted {words.money(count.cash)}"</option>
+      }
+      <option value="">"After I counted"</option>
+    </select>
+  </label>
 }
 
 pub view ProblemAlert(problem: Problem?) {

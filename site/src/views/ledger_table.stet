@@ -7,6 +7,7 @@ import ../rules/entries { Entry }
 import ../rules/ledger { Line }
 import ../rules/money { Money }
 import ../words
+import ./entry_dialog
 
 pub data Row {
   id: Text,
@@ -120,8 +121,14 @@ view Title(row: Row, line: Line) {
         </span>
       </span>
     }
-    :entry(_) | :repayment(_) => {
-      {row.title}
+    :entry(entry) | :repayment(entry) => {
+      <button
+        class="plain row-link"
+        aria-label="Edit {row.title}, No. {entry.number}"
+        on.click={entry_dialog.edit_entry(entry)}
+      >
+        {row.title}
+      </button>
       " "
       <small class="muted">{row.detail}</small>
     }

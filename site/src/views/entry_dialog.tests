@@ -1,0 +1,109 @@
+import test_tabs { css, open_tab, role }
+import ../steps { buy, fill_entry, lay_out, ledger_rows, open_diary, problems, standing, write }
+
+with test_tabs
+
+test "each kind of entry goes in the right column, newest first" {
+  tab = open_diary()
+  buy(tab, 4, "Lunch", "8.40")
+  write(tab, "Money in", 2, "", "50")
+  lay_out(tab, 5, "Socks", "12.99")
+  write(tab, "Pocket money", 3, "", "15")
+  expect ledger_rows(tab) == [
+    "Socks No. 3 Feb 5 Clothes Missing −$12.99 $126.60",
+    "Lunch No. 1 Feb 4 Food and drink Missing −$8.40 $126.60",
+    "Pocket money No. 4 Feb 3 Pocket money Missing −$15.00 $135.00",
+    "Allowance No. 2 Feb 2 Allowance +$50.00 $150.00",
+    "Opened the diary Feb 1 Count $100.00",
+  ]
+  expect standing(tab) == ["$126.60", "$12.99", "0"]
+}
+
+test "a form with a gap or an impossible day says so, and keeps what was typed" {
+  tab = open_diary()
+  tab.click("Write an entry")
+  for (field, text, message) in [
+    ("Note", "At the market", "Say what it was."),
+    ("What was it?", "Apples", "Enter the amount."),
+    ("Amount", "3.20", "Choose a category."),
+  ] {
+    tab.type(field, text)
+    tab.click("Save")
+    expect problems(tab) == [message]
+  }
+
+  tab.type(role(:field, "Category"), "Food and drink")
+  tab.type(role(:field, "Date"), "2027-03-02")
+  tab.click("Save")
+  expect problems(tab) == ["That day hasn't come yet."]
+  tab.type(role(:field, "Date"), "2027-01-31")
+  tab.click("Save")
+  expect problems(tab)[0].starts_with("That's before the diary opens.")
+  tab.type(role(:field, "Date"), "2027-02-01")
+  tab.click("Save")
+  expect ledger_rows(tab)[0]
+    == "Apples No. 1 · At the market Feb 1 Food and drink Missing −$3.20 $96.80"
+}
+
+test "an amount that isn't a price is never saved" {
+  tab = open_diary()
+  tab.click("Write an entry")
+  fill_entry(tab, "Pocket money", 2, "", each("0", "-5", "1.234", "five", "1000000"))
+  tab.click("Save and write another")
+  tab.click("Save")
+  tab.click("Cancel")
+  expect ledger_rows(tab).size == 1
+}
+
+test "an entry can be changed or deleted, and either can be undone" {
+  tab = open_diary()
+  buy(tab, 4, "Lunch", "8.40")
+  tab.click("Edit Lunch, No. 1")
+  tab.click("I paid")
+  tab.click("I have the receipt")
+  tab.click("Save")
+  expect ledger_rows(tab)[0] == "Lunch No. 1 Feb 4 Food and drink Kept −$8.40 $100.00"
+  tab.click("Undo")
+  expect standing(tab) == ["$91.60", "$0.00", "0"]
+
+  tab.click("Edit Lunch, No. 1")
+  tab.click("Delete")
+  expect standing(tab)[0] == "$100.00"
+  tab.click("Undo")
+  expect standing(tab)[0] == "$91.60"
+}
+
+test "a pile of receipts is written in one go, and an earlier title fills in the rest" {
+  tab = open_diary()
+  tab.click("Write an entry")
+  fill_entry(tab, "Purchase", 4, "Café lunch", "8.40", category: "Food and drink")
+  tab.click("I have the receipt")
+  tab.double_click("Save and write another")
+  expect tab.value("Amount") == "" and not tab.is_checked("I have the receipt")
+
+  tab.type("What was it?", "cafe")
+  tab.click(role(:option, "Café lunch $8.40"))
+  expect tab.texts(css(".alert.warning"))
+    == ["This looks like No. 1, “Café lunch”, $8.40 on Feb 4. Is it the same thing?"]
+  tab.click("Save")
+  expect standing(tab)[0] == "$83.20"
+}
+
+test "two tabs both keep their entries, and Undo can't erase the other's" {
+  tab = open_diary()
+  other = open_tab("/")
+  other.click("Write an entry")
+  fill_entry(other, "Pocket money", 3, "", "15")
+  buy(tab, 4, "Lunch", "8.40")
+  other.click("Save")
+  tab.click("Undo")
+  expect tab.is_visible("That can't be undone, since the diary has changed again.")
+  expect standing(tab)[0] == "$76.60" and standing(other)[0] == "$76.60"
+}
+
+test "the page says so when it can't save" {
+  tab = open_diary()
+  tab.set_storage_full(true)
+  buy(tab, 4, "Lunch", "8.40")
+  expect tab.has_text(css("main > .alert"), "couldn't save")
+}
