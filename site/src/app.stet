@@ -1,32 +1,61 @@
 // Guardian's Cash Diary. The rules are in rules/, what's saved is in store.stet, and the screens
 // are in views/.
 import icons { Icon }
+import router
+import site
 import widgets/dialog
 import widgets/toasts
 import ./rules/book { Book }
+import ./screens { Screen }
 import ./store
+import ./views/count_dialog { CountDialog }
+import ./views/counts_screen { CountsScreen }
 import ./views/diary_screen { DiaryScreen }
 import ./views/entry_dialog { EntryDialog }
 import ./views/welcome { Welcome }
 
-// The screen is in the query string, so that any host of plain files can serve a link to it.
-view Page() at "/" {
-  if store.book is some(book) {
-    <div class="shell">
-      <header>
-        <a class="brand" href="/"><Icon name={icons.book_open_check}/>"Cash Diary"</a>
-      </header>
-      <main class="flow">
-        <Banners book={book}/>
-        <DiaryScreen book={book}/>
-      </main>
-    </div>
-    <EntryDialog book={book}/>
-  } else {
-    <Welcome/>
-  }
+const config = site.Config { base: "./" }
+
+view Page() {
+  if store.book is some(book) { <Shell book={book}/> } else { <Welcome/> }
   <dialog.ConfirmDialog/>
   <toasts.ToastList class="no-print"/>
+}
+
+view Shell(book: Book) {
+  live screen = Screen.from_name(router.query("screen") else "") else :diary
+
+  <div class="shell">
+    <header>
+      <a class="brand" href={Screen.diary.link()}>
+        <Icon name={icons.book_open_check}/>"Cash Diary"
+      </a>
+      <nav>
+        for other in Screen.all {
+          <a href={other.link()} aria-current={if other == @screen { "page" }}>
+            <ScreenIcon screen={other}/>
+            {other.label}
+          </a>
+        }
+      </nav>
+    </header>
+    <main class="flow">
+      <Banners book={book}/>
+      match @screen {
+        :diary => <DiaryScreen book={book}/>
+        :counts => <CountsScreen book={book} count_id={router.query("count")?.to_int()}/>
+      }
+    </main>
+  </div>
+  <EntryDialog book={book}/>
+  <CountDialog book={book}/>
+}
+
+view ScreenIcon(screen: Screen) {
+  match screen {
+    :diary => <Icon name={icons.notebook_pen}/>
+    :counts => <Icon name={icons.coins}/>
+  }
 }
 
 view Banners(book: Book) {

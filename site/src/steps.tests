@@ -53,3 +53,15 @@ pub fn lay_out(tab: BrowserTab, day: Int, title: Str, amount: Str) {
 }
 
 pub fn problems(tab: BrowserTab) -> List<Text> { tab.texts(css("form .alert.danger")) }
+
+pub fn go_to(tab: BrowserTab, screen: Str) { tab.click(css("nav a", showing: screen)) }
+
+// This leaves the page on the count's own screen.
+pub fn count(tab: BrowserTab, day: Int, cash: Str) {
+  tab.click("Count the purse")
+  tab.type("Cash in the purse", cash)
+  tab.type(css("dialog input[type=date]"), "2027-02-{day.zero_pad(2)}")
+  tab.click("Check it")
+}
+
+pub fn verdicts(tab: BrowserTab) -> List<Text> { tab.texts(css(".count-list a")) }

@@ -31,3 +31,9 @@ pub fn verdict(check: Check) -> Text {
 pub fn entry(named: Entry) -> Text {
   "No. {named.number}, “{named.title}”, {money(named.amount)} on {day(named.when.date)}"
 }
+
+// The days of a check's two counts, as in "on Feb 14 and Feb 28".
+pub fn span(check: Check) -> Text {
+  (from, to) = (check.from.when.date, check.to.when.date)
+  if from == to { "on {day(to)}" } else { "on {day(from)} and {day(to)}" }
+}

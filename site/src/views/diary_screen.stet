@@ -5,6 +5,7 @@ import ../rules/book { Book }
 import ../rules/checks
 import ../rules/ledger
 import ../words
+import ./count_dialog
 import ./entry_dialog
 import ./ledger_table { LedgerTable }
 
@@ -16,6 +17,7 @@ pub view DiaryScreen(book: Book) {
   <title>"{book.profile.relative}'s purse"</title>
   <header>
     <h1>"{book.profile.relative}'s purse"</h1>
+    <button on.click={count_dialog.new_count()}><Icon name={icons.coins}/>"Count the purse"</button>
     <button class="primary" on.click={entry_dialog.new_entry()}>
       <Icon name={icons.plus}/>"Write an entry"
     </button>

@@ -6,7 +6,9 @@ import extra/data_table { Column }
 import ../rules/entries { Entry }
 import ../rules/ledger { Line }
 import ../rules/money { Money }
+import ../screens
 import ../words
+import ./count_dialog
 import ./entry_dialog
 
 pub data Row {
@@ -110,11 +112,18 @@ pub view LedgerTable(table: data_table.table<Row>, lines: [Line], label: Str, em
 
 view Title(row: Row, line: Line) {
   match line.event {
-    :opening(_) => <span class="counted"><Icon name={icons.coins}/>{row.title}</span>
+    :opening(count) => {
+      <span class="counted">
+        <Icon name={icons.coins}/>
+        <button class="plain row-link" on.click={count_dialog.edit_count(count)}>
+          {row.title}
+        </button>
+      </span>
+    }
     :count(check) => {
       <span class="counted" class.off={check.is_unresolved()}>
         <Icon name={icons.coins}/>
-        {row.title}
+        <a class="row-link" href={screens.count_link(check.id())}>{row.title}</a>
         " "
         <span class="badge {if check.is_unresolved() { "danger" } else { "success" }}">
           {words.verdict(check)}
