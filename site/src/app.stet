@@ -6,6 +6,8 @@ import site
 import widgets/dialog
 import widgets/toasts
 import ./rules/book { Book }
+import ./rules/clues { Clue }
+import ./rules/explanations
 import ./screens { Screen }
 import ./store
 import ./views/count_dialog { CountDialog }
@@ -13,6 +15,11 @@ import ./views/counts_screen { CountsScreen }
 import ./views/diary_screen { DiaryScreen }
 import ./views/entry_dialog { EntryDialog }
 import ./views/welcome { Welcome }
+
+// No explanation is applied without a yes, and there's no way round the function that asks for one.
+// `explain` only tries corrections out, on a copy.
+claim before store.approve(_, _) { dialog.confirm returned true }
+claim never uses Clue.correct except [store.approve, explanations.explain]
 
 const config = site.Config { base: "./" }
 

@@ -6,6 +6,7 @@ import time { Date }
 import widgets/toasts
 import ./rules/book { Book }
 import ./rules/diary { Diary, Refusal }
+import ./rules/explanations { Explanation }
 
 data Saved { book: Book? = none }
 Saved is Json
@@ -57,6 +58,11 @@ fn change<R: Owned, E>(make_change: pure fn(edit Book) -> R fails E) -> R fails 
 pub fn change_diary<R: Owned>(make_change: pure fn(edit Diary) -> R fails Refusal) -> R
     fails Refusal {
   change(it => make_change(edit it.diary))
+}
+
+pub fn approve(count_id: Int, explanation: Explanation) {
+  date = @today
+  change(it => it.approve(count_id, explanation, date))
 }
 
 // Says what the latest change was, and offers to undo it. That's refused once anything else has

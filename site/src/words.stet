@@ -20,6 +20,8 @@ pub fn day(date: Date) -> Text {
   locale.date(date, if date.year == store.today.year { :month_and_day } else { :medium })
 }
 
+pub fn full_day(date: Date) -> Text { locale.date(date) }
+
 pub fn difference(amount: Money) -> Text {
   "{money(magnitude(amount))} {if amount < 0 { "short" } else { "over" }}"
 }
@@ -29,7 +31,7 @@ pub fn verdict(check: Check) -> Text {
 }
 
 pub fn entry(named: Entry) -> Text {
-  "No. {named.number}, “{named.title}”, {money(named.amount)} on {day(named.when.date)}"
+  "No. {named.number}, “{named.title}”, {money(named.amount)} on {full_day(named.when.date)}"
 }
 
 // The days of a check's two counts, as in "on Feb 14 and Feb 28".

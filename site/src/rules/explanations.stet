@@ -23,7 +23,7 @@ pub fn is_settled(was: Diary, now: Diary, at: Int) -> Bool {
 }
 
 // The diary as it would be with the explanation's corrections made.
-pub fn corrected(diary: Diary, explanation: Explanation) -> Diary? {
+fn corrected(diary: Diary, explanation: Explanation) -> Diary? {
   var trial = copy diary
   for clue in explanation.clues {
     clue.correct(edit trial) catch _ { return none }
@@ -46,6 +46,11 @@ pub fn explain(diary: Diary, at: Int) -> List<Explanation> {
   guesses(diary, check).filter(guess => settles(diary, guess, at))
 }
 
+pub fn explain_count(diary: Diary, count_id: Int) -> List<Explanation> {
+  at = diary.position_of(count_id) else return []
+  if at == 0 { [] } else { explain(diary, at) }
+}
+
 fn settles(diary: Diary, explanation: Explanation, at: Int) -> Bool {
   corrected(diary, explanation) is some(now) and is_settled(diary, now, at)
 }
@@ -57,8 +62,7 @@ pub fn apply(edit diary: Diary, count_id: Int, explanation: Explanation) {
     (old diary).position_of(count_id) is some(at) and is_settled(old diary, diary, at)
   }
 
-  at = diary.position_of(count_id) else fail DoesNotFit {}
-  if at == 0 or not explain(diary, at).has(explanation) { fail DoesNotFit {} }
+  if not explain_count(diary, count_id).has(explanation) { fail DoesNotFit {} }
   diary = corrected(diary, explanation) else fail DoesNotFit {}
 }
 

@@ -10,6 +10,7 @@ import ../words
 import ./count_dialog
 import ./entry_dialog
 import ./ledger_table { LedgerTable }
+import ./suggestions { Approved, Suggestions }
 
 pub view CountsScreen(book: Book, count_id: Int?) {
   live all = checks.all_checks(book.diary).reversed()
@@ -60,6 +61,8 @@ view Working(book: Book, check: Check) {
     <Verdict check={check}/>
     <Sum check={check} lines={@lines}/>
     if not check.to.note.is_empty() { <p class="note">"Your note: {check.to.note}"</p> }
+    <Approved book={book} check={check}/>
+    if check.is_unresolved() { <Suggestions book={book} check={check}/> }
     <div class="row">
       <h2>"Between the two counts"</h2>
       <button class="end" on.click={add_forgotten(check)}>"Add a forgotten entry"</button>

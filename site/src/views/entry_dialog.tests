@@ -84,7 +84,7 @@ test "a pile of receipts is written in one go, and an earlier title fills in the
   tab.type("What was it?", "cafe")
   tab.click(role(:option, "Café lunch $8.40"))
   expect tab.texts(css(".alert.warning"))
-    == ["This looks like No. 1, “Café lunch”, $8.40 on Feb 4. Is it the same thing?"]
+    == ["This looks like No. 1, “Café lunch”, $8.40 on Feb 4, 2027. Is it the same thing?"]
   tab.click("Save")
   expect standing(tab)[0] == "$83.20"
 }

@@ -1,0 +1,56 @@
+// How the page puts a clue to her.
+import ./rules/clues { Clue }
+import ./words { entry, full_day, money }
+
+pub fn question(clue: Clue) -> Text {
+  match clue {
+    :duplicate(extra, _) => "Was “{extra.title}” written down twice?"
+    :missing(usual, _, _) => "Was “{usual.title}” left out?"
+    :swapped(typed, meant) => "Was “{typed.title}” really {money(meant)}?"
+    :miscounted(count, meant) =>
+      "Did you really count {money(meant)} on {words.day(count.when.date)}?"
+    :wrong_payer(paid) if paid.kind is :outlay(_) => "Was “{paid.title}” paid for from the purse?"
+    :wrong_payer(paid) => "Did you pay for “{paid.title}” yourself?"
+    :unwritten_repayment(paid, _) => "Did you already pay yourself back for “{paid.title}”?"
+  }
+}
+
+pub fn evidence(clue: Clue) -> Text {
+  match clue {
+    :duplicate(_, twin) => "It looks just like {entry(twin)}."
+    :missing(usual, rhythm, times) => {
+      "It comes {rhythm.label} and is in the diary {times} times, but not around {words.day(usual.when.date)}."
+    }
+    :swapped(typed, _) => {
+      advice = if typed.has_receipt and typed.kind is not :income(_) {
+        " The receipt will tell you."
+      } else {
+        ""
+      }
+
+      "It's written as {money(typed.amount)}, which has two of those digits swapped.{advice}"
+    }
+    :miscounted(count, _) =>
+      "It's written as {money(count.cash)}, which has two of those digits swapped."
+    :wrong_payer(_) | :unwritten_repayment(_, _) => {
+      "Only the amount points to this, so go by what you remember. It changes what you're owed."
+    }
+  }
+}
+
+// Exactly what approving it does to the diary.
+pub fn correction(clue: Clue) -> Text {
+  match clue {
+    :duplicate(extra, twin) => "Delete {entry(extra)}, as a duplicate of No. {twin.number}."
+    :missing(usual, _, _) => {
+      "Add “{usual.title}”, {money(usual.amount)} on {full_day(usual.when.date)}, with no receipt."
+    }
+    :swapped(typed, meant) => "Change {entry(typed)}, to {money(meant)}."
+    :miscounted(count, meant) => {
+      "Change the count of {full_day(count.when.date)} from {money(count.cash)} to {money(meant)}."
+    }
+    :wrong_payer(paid) if paid.kind is :outlay(_) => "Mark {entry(paid)}, as paid from the purse."
+    :wrong_payer(paid) => "Mark {entry(paid)}, as paid by the guardian."
+    :unwritten_repayment(paid, when) => "Mark {entry(paid)}, as paid back on {full_day(when.date)}."
+  }
+}

@@ -1,0 +1,19 @@
+.suggestions { display: grid; gap: 0.75rem; }
+
+.suggestion {
+  display: flex;
+  flex-wrap: wrap;
+  align-items: center;
+  gap: 0.75rem 1.5rem;
+  padding: 1rem 1.1rem;
+  border: 1px solid light-dark(#ead9a0, #574a1e);
+  border-radius: var(--radius);
+  background: light-dark(#fdf5d5, #2b2612);
+}
+
+ul { display: grid; flex: 1 1 20rem; gap: 0.75rem; min-width: 0; margin: 0; padding: 0; }
+li { display: flex; gap: 0.8rem; margin: 0; overflow-wrap: anywhere; }
+h3 { font: 600 1.2rem var(--font-heading); }
+li p { margin-top: 0.2rem; }
+.clue-icon { color: var(--warning); font-size: 1.3rem; line-height: 1.1; }
+.suggestion > button { background: var(--primary); color: var(--primary-foreground); }

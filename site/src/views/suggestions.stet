@@ -1,0 +1,112 @@
+// What might explain a difference, and the question that has to be answered before one is applied.
+import icons { Icon }
+import widgets/dialog
+import widgets/toasts
+import ../clue_words
+import ../rules/book { Book }
+import ../rules/checks { Check }
+import ../rules/clues { Clue }
+import ../rules/explanations { Explanation }
+import ../store
+import ../words
+
+const shown_at_first = 3
+
+pub view Suggestions(book: Book, check: Check) {
+  var shows_all = false
+  live found = explanations.explain_count(book.diary, check.id())
+  live shown = if @shows_all { @found.size } else { min(@found.size, shown_at_first) }
+
+  <section class="suggestions">
+    if @found.is_empty() {
+      <h2>"Nothing in the diary explains it to the cent"</h2>
+      <p class="muted">{advice(check)}</p>
+    } else {
+      <hgroup>
+        <h2>"What might explain it"</h2>
+        <p>"A match to the cent can still be chance. Nothing changes unless you approve it."</p>
+      </hgroup>
+      for at, explanation in @found[..@shown] key at {
+        <Suggestion check={check} explanation={explanation}/>
+      }
+      if @shown < @found.size {
+        <button class="ghost" on.click={@shows_all = true}>
+          "Show {@found.size - @shown} more"
+        </button>
+      }
+    }
+  </section>
+}
+
+fn advice(check: Check) -> Text {
+  cause = if check.difference() < 0 {
+    "a purchase that wasn't written down"
+  } else {
+    "money that was put in, or something that you paid for yourself"
+  }
+
+  "There's no duplicate, swap of digits or missed regular expense that fits. Think about {cause}. Until it's found, it stays in the report, along with any note that you add."
+}
+
+view Suggestion(check: Check, explanation: Explanation) {
+  <div class="suggestion">
+    <ul>
+      for at, clue in explanation.clues key at {
+        <li>
+          <span class="clue-icon"><ClueIcon clue={clue}/></span>
+          <div>
+            <h3>{clue_words.question(clue)}</h3>
+            <p>{clue_words.evidence(clue)}</p>
+          </div>
+        </li>
+      }
+    </ul>
+    <button on.click={ask_to_approve(check, explanation)}>
+      if explanation.clues.size == 1 { "Review this fix" } else { "Review these together" }
+    </button>
+  </div>
+}
+
+view ClueIcon(clue: Clue) {
+  match clue {
+    :duplicate(_, _) => <Icon name={icons.files}/>
+    :missing(_, _, _) => <Icon name={icons.calendar_clock}/>
+    :swapped(_, _) | :miscounted(_, _) => <Icon name={icons.arrow_left_right}/>
+    :wrong_payer(_) | :unwritten_repayment(_, _) => <Icon name={icons.hand_coins}/>
+  }
+}
+
+action ask_to_approve(check: Check, explanation: Explanation) {
+  skip if running
+
+  changes = explanation.clues.map(clue => clue_words.correction(clue)).join(" ")
+  detail = "{changes} The count will then agree, and the report will list this correction."
+  if not await dialog.confirm(
+    "Is this what happened?",
+    detail: detail,
+    accept: "Approve",
+    decline: "No, leave it",
+  ) {
+    return
+  }
+
+  store.approve(check.id(), explanation) catch _ {
+    toasts.show(
+      "The diary has changed, and that no longer fits. Nothing was corrected.",
+      kind: :warning,
+    )
+    return
+  }
+
+  store.announce("Corrected. The count of {words.day(check.to.when.date)} now agrees.")
+}
+
+pub view Approved(book: Book, check: Check) {
+  for at, correction in book.corrections key at {
+    if correction.count_id != check.id() { continue }
+    changes = correction.explanation.clues.map(clue => clue_words.correction(clue)).join(" ")
+    <p class="alert success">
+      "It was {words.difference(correction.difference)}. On {words.day(correction.approved_on)} you approved this: {changes}"
+    </p>
+  }
+}

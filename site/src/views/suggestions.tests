@@ -1,0 +1,91 @@
+import test_tabs { BrowserTab, css, open_tab }
+import ../steps { buy, count, go_to, lay_out, open_diary, standing, verdicts, write }
+
+with test_tabs
+
+fn questions(tab: BrowserTab) -> List<Text> { tab.texts(css(".suggestion h3")) }
+
+fn with_a_mistyped_haircut() -> BrowserTab {
+  tab = open_diary()
+  buy(tab, 3, "Haircut", "21.50")
+  count(tab, 7, "87.50")
+  tab
+}
+
+test "a suggestion changes nothing until it's approved" {
+  tab = with_a_mistyped_haircut()
+  expect questions(tab)[0] == "Was “Haircut” really $12.50?"
+  review = css(".suggestion:first-of-type button")
+  tab.click(review)
+  expect tab.has_text(css("dialog"), "Change No. 1, “Haircut”, $21.50 on Feb 3, 2027, to $12.50.")
+  tab.click("No, leave it")
+  tab.click(review)
+  tab.press("escape")
+  tab.reload()
+  expect verdicts(tab) == ["Feb 7 $9.00 over"]
+
+  tab.click(review)
+  tab.click("Approve")
+  expect verdicts(tab) == ["Feb 7 Agrees"] and questions(tab).is_empty()
+  expect tab.texts(css(".sum dd"))[2] == "−$12.50"
+  expect tab.has_text(css(".working .alert"), "It was $9.00 over. On Mar 1 you approved this")
+
+  tab.click("Undo")
+  expect verdicts(tab) == ["Feb 7 $9.00 over"] and tab.count(css(".working .alert")) == 0
+}
+
+test "an approval is refused if another tab has changed the entry meanwhile" {
+  tab = with_a_mistyped_haircut()
+  tab.click(css(".suggestion:first-of-type button"))
+  other = open_tab("/")
+  other.click("Edit Haircut, No. 1")
+  other.type("Amount", "20")
+  other.click("Save")
+  tab.click("Approve")
+  expect tab.is_visible("The diary has changed, and that no longer fits. Nothing was corrected.")
+  expect verdicts(tab) == ["Feb 7 $7.50 over"]
+}
+
+test "a duplicate and a missed week are offered together, and the added entry has no receipt" {
+  tab = open_diary()
+  write(tab, "Pocket money", 1, "", "15")
+  write(tab, "Pocket money", 8, "", "15")
+  buy(tab, 12, "Lunch", "8.88")
+  buy(tab, 12, "Lunch", "8.88")
+  count(tab, 16, "46.12")
+  expect questions(tab) == ["Was “Lunch” written down twice?", "Was “Pocket money” left out?"]
+  tab.click("Review these together")
+  tab.click("Approve")
+  expect tab.texts(css(".ledger tbody tr"))[2..] == [
+    "Lunch No. 3 Feb 12 Missing −$8.88 $61.12",
+    "Pocket money No. 5 Feb 15 Missing −$15.00 $46.12",
+  ]
+}
+
+test "a purchase that she really paid for becomes owed to her" {
+  tab = open_diary()
+  buy(tab, 3, "Lunch", "8.88")
+  count(tab, 7, "100")
+  expect questions(tab) == ["Did you pay for “Lunch” yourself?"]
+  tab.click("Review this fix")
+  tab.click("Approve")
+  go_to(tab, "Diary")
+  expect standing(tab) == ["$100.00", "$8.88", "0"]
+}
+
+test "a near miss gets no suggestion" {
+  tab = open_diary()
+  buy(tab, 3, "Haircut", "21.50")
+  count(tab, 7, "87.51")
+  expect questions(tab).is_empty()
+    and tab.is_visible("Nothing in the diary explains it to the cent")
+}
+
+test "three suggestions are shown at first, and the rest on request" {
+  tab = open_diary()
+  for day in 2..=5 { buy(tab, day, "Thing {day}", "{day}.12") }
+  count(tab, 7, "85.43")
+  expect questions(tab).size == 3
+  tab.click("Show 1 more")
+  expect questions(tab)[3..] == ["Was “Thing 5” really $5.21?"]
+}
