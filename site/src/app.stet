@@ -14,6 +14,7 @@ import ./views/count_dialog { CountDialog }
 import ./views/counts_screen { CountsScreen }
 import ./views/diary_screen { DiaryScreen }
 import ./views/entry_dialog { EntryDialog }
+import ./views/owed_screen { OwedScreen }
 import ./views/welcome { Welcome }
 
 // No explanation is applied without a yes, and there's no way round the function that asks for one.
@@ -51,6 +52,7 @@ view Shell(book: Book) {
       match @screen {
         :diary => <DiaryScreen book={book}/>
         :counts => <CountsScreen book={book} count_id={router.query("count")?.to_int()}/>
+        :owed => <OwedScreen book={book}/>
       }
     </main>
   </div>
@@ -62,6 +64,7 @@ view ScreenIcon(screen: Screen) {
   match screen {
     :diary => <Icon name={icons.notebook_pen}/>
     :counts => <Icon name={icons.coins}/>
+    :owed => <Icon name={icons.hand_coins}/>
   }
 }
 

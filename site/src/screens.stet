@@ -4,6 +4,7 @@
 pub table Screen | label: Str {
   diary          | "Diary"
   counts         | "Counts"
+  owed           | "Owed to you"
 }
 
 pub fn Screen.link(self) -> Href { "?screen={@name}" }

@@ -1,0 +1,26 @@
+import ./helpers { buy, day, lay_out, numbered, opened_with }
+
+test "naming a purchase twice in one repayment pays for nothing" {
+  var diary = opened_with(50.00)
+  socks = lay_out(edit diary, 3, "Socks", 12.99)
+  hat = lay_out(edit diary, 2, "Hat", 5.00)
+  expect repay_all(edit diary, [hat, socks, hat], diary.end_of(day(4))) fails :not_owed
+  expect unpaid(diary).map(entry => entry.title) == ["Hat", "Socks"]
+}
+
+test "a lookalike is raised once the purse has paid for it, or is about to" {
+  var diary = opened_with(50.00)
+  first = lay_out(edit diary, 3, "Socks", 12.99)
+  lay_out(edit diary, 5, "socks", 12.99)
+  second = numbered(diary, 2)
+  expect paid_twin(diary, second, [second.number]) is none
+  expect paid_twin(diary, second, [first, second.number])?.number == first
+
+  diary.repay(first, diary.end_of(day(6)))
+  expect paid_twin(diary, second, [second.number])?.number == first
+
+  from_purse = buy(edit diary, 20, "Hat", 5.00)
+  lay_out(edit diary, 20, "Hat", 5.00)
+  hat = numbered(diary, 4)
+  expect paid_twin(diary, hat, [hat.number])?.number == from_purse
+}

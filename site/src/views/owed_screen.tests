@@ -1,0 +1,84 @@
+import test_tabs { BrowserTab, css, open_tab, role }
+import ../steps { buy, go_to, lay_out, ledger_rows, open_diary, problems, standing }
+
+with test_tabs
+
+fn owed_for_socks_and_a_hat() -> BrowserTab {
+  tab = open_diary()
+  lay_out(tab, 5, "Socks", "12.99")
+  lay_out(tab, 3, "Hat", "7")
+  buy(tab, 4, "Lunch", "8.40")
+  go_to(tab, "Owed to you")
+  tab
+}
+
+fn heading(tab: BrowserTab) -> Text { tab.texts(css("h1"))[0] }
+
+test "she pays herself back for what she ticks, and then for the rest" {
+  tab = owed_for_socks_and_a_hat()
+  expect heading(tab) == "You're owed $19.99"
+  expect tab.texts(css(".unpaid tbody tr"))
+    == ["Hat No. 2 Feb 3 Missing $7.00", "Socks No. 1 Feb 5 Missing $12.99"]
+  tab.click(css(".unpaid tbody tr:last-child input"))
+  tab.click("Pay back $12.99")
+  tab.type(role(:field, "Date"), "2027-02-04")
+  tab.click("I've taken it")
+  expect problems(tab) == ["You can't be paid back before the day that you paid."]
+  tab.type(role(:field, "Date"), "2027-02-06")
+  tab.click("I've taken it")
+  expect heading(tab) == "You're owed $7.00"
+  expect tab.texts(css(".repaid tbody tr")) == ["Socks No. 1 Feb 5 Feb 6 $12.99 Take back"]
+
+  tab.click("Pay it all back")
+  tab.click("I've taken it")
+  expect heading(tab) == "You aren't owed anything"
+  go_to(tab, "Diary")
+  expect standing(tab) == ["$71.61", "$0.00", "0"]
+  expect ledger_rows(tab)[0]
+    == "Paid back: Hat For No. 2 Mar 1 Paid back to you +$7.00 −$7.00 $71.61"
+}
+
+test "two tabs can't both pay her back for the same things" {
+  tab = owed_for_socks_and_a_hat()
+  other = open_tab("/?screen=owed")
+  for each_tab in [tab, other] { each_tab.click("Pay it all back") }
+  for each_tab in [tab, other] { each_tab.click("I've taken it") }
+  expect problems(other) == ["You've already been paid back for that, or it wasn't your money."]
+  go_to(tab, "Diary")
+  expect standing(tab) == ["$71.61", "$0.00", "0"]
+}
+
+test "a repaid entry is locked until its repayment is taken back" {
+  tab = owed_for_socks_and_a_hat()
+  tab.click("Pay it all back")
+  tab.click("I've taken it")
+  tab.click("Socks")
+  expect tab.is_disabled("Amount") and tab.is_disabled("Purchase")
+  expect tab.count(role(:button, "Delete")) == 0
+  tab.click("I have the receipt")
+  tab.click("Save")
+  expect heading(tab) == "You aren't owed anything"
+
+  tab.click("Take back the repayment of No. 1")
+  tab.click("Take it back")
+  expect tab.texts(css(".unpaid tbody tr")) == ["Socks No. 1 Feb 5 Kept $12.99"]
+  go_to(tab, "Diary")
+  expect standing(tab) == ["$84.60", "$12.99", "0"]
+}
+
+test "she's stopped if the purse has already paid for what looks like the same thing" {
+  tab = open_diary()
+  buy(tab, 4, "Coat", "80")
+  lay_out(tab, 5, "Coat", "80")
+  go_to(tab, "Owed to you")
+  tab.click("Pay it all back")
+  expect tab.texts(css(".alert.warning")) == [
+    "By the diary, the purse has only $20.00 in it then.",
+    "No. 2 looks like No. 1, “Coat”, $80.00 on Feb 4, 2027. The purse would pay for both.",
+  ]
+  tab.click("I've taken it")
+  expect problems(tab).size == 1 and heading(tab) == "You're owed $80.00"
+  tab.click("These are different purchases")
+  tab.click("I've taken it")
+  expect heading(tab) == "You aren't owed anything"
+}

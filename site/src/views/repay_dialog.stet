@@ -1,0 +1,76 @@
+// The form with which she pays herself back from the purse.
+import time { Date }
+import widgets/dialog
+import ../rules/checks
+import ../rules/diary { Diary }
+import ../rules/entries { Entry }
+import ../rules/repayments
+import ../rules/report { total }
+import ../store
+import ../words
+import ./forms { Problem, ProblemAlert, SideOfCount }
+
+pub view RepayDialog(diary: Diary, numbers: List<Int>, on.close, on.paid) {
+  var date: Date? = store.today
+  var before_count: Int? = none
+  var is_sure = false
+  var problem: Problem? = none
+  live outlays = numbers.filter_map(number => diary.entries.get(number))
+  live doubts = @outlays.filter_map(outlay => doubt_about(diary, outlay, numbers))
+  live in_purse = @date.map(day => checks.purse_at(diary, diary.place(day, @before_count)))
+
+  fn repay() {
+    when = diary.place(forms.past_day(@date), @before_count)
+    if not @doubts.is_empty() and not @is_sure {
+      fail Problem("Check that these are different purchases, or delete the extra entry.")
+    }
+
+    (paying, sum) = (copy numbers, total(@outlays))
+    forms.save(it => repayments.repay_all(edit it, paying, when))
+    store.announce("Paid you back {words.money(sum)}.")
+    on.paid()
+  }
+
+  <dialog.AlertDialog aria-labelledby="repay-heading" on.close={on.close()}>
+    <form on.submit={repay() catch found { @problem = found }}>
+      <h2 id="repay-heading">"Take {words.money(total(@outlays))} from the purse"</h2>
+      <ul class="list">
+        for outlay in @outlays {
+          <li>
+            <div>"{outlay.title} "</div><span class="money">{words.money(outlay.amount)}</span>
+          </li>
+        }
+      </ul>
+      <label>
+        "Date"
+        <input
+          type="date"
+          value={edit @date}
+          on.input={@before_count = forms.likely_next_count(diary, @date)}
+        />
+      </label>
+      <SideOfCount diary={diary} date={@date} before_count={edit @before_count}/>
+      if @in_purse is some(cash) and cash < total(@outlays) {
+        <p class="alert warning">
+          "By the diary, the purse has only {words.money(cash)} in it then."
+        </p>
+      }
+      for doubt in @doubts { <p class="alert warning">{doubt}</p> }
+      if not @doubts.is_empty() {
+        <label>
+          <input type="checkbox" checked={edit @is_sure}/>"These are different purchases"
+        </label>
+      }
+      <ProblemAlert problem={@problem}/>
+      <footer>
+        <button type="button" class="ghost" on.click={on.close()}>"Cancel"</button>
+        <button class="primary">"I've taken it"</button>
+      </footer>
+    </form>
+  </dialog.AlertDialog>
+}
+
+fn doubt_about(diary: Diary, outlay: Entry, paying: [Int]) -> Text? {
+  twin = try repayments.paid_twin(diary, outlay, paying)
+  "No. {outlay.number} looks like {words.entry(twin)}. The purse would pay for both."
+}
