@@ -11,7 +11,8 @@
   --sidebar: light-dark(#f3eee2, #121310);
   --card: light-dark(#fffefb, #1e1f1b);
   --hers: light-dark(#7a3a75, #e3abdd);
-  --hers-soft: light-dark(#f7edf5, #312430);
+  --memo: light-dark(#fdf5d5, #2b2612);
+  --memo-edge: light-dark(#ead9a0, #574a1e);
 }
 
 h1 { font-size: 2rem; font-weight: 600; }
@@ -22,6 +23,8 @@ h2 { font-size: 1.3rem; font-weight: 600; }
 .hers { color: var(--hers); }
 
 @media print {
+  :root { --background: #fff; }
+  .shell > header { display: none; }
   .no-print { display: none !important; }
 }
 

@@ -15,6 +15,7 @@ import ./views/counts_screen { CountsScreen }
 import ./views/diary_screen { DiaryScreen }
 import ./views/entry_dialog { EntryDialog }
 import ./views/owed_screen { OwedScreen }
+import ./views/report_screen { ReportScreen }
 import ./views/welcome { Welcome }
 
 // No explanation is applied without a yes, and there's no way round the function that asks for one.
@@ -53,6 +54,7 @@ view Shell(book: Book) {
         :diary => <DiaryScreen book={book}/>
         :counts => <CountsScreen book={book} count_id={router.query("count")?.to_int()}/>
         :owed => <OwedScreen book={book}/>
+        :report => <ReportScreen book={book}/>
       }
     </main>
   </div>
@@ -65,6 +67,7 @@ view ScreenIcon(screen: Screen) {
     :diary => <Icon name={icons.notebook_pen}/>
     :counts => <Icon name={icons.coins}/>
     :owed => <Icon name={icons.hand_coins}/>
+    :report => <Icon name={icons.file_text}/>
   }
 }
 

@@ -1,5 +1,6 @@
 // How the page puts a clue to her.
 import ./rules/clues { Clue }
+import ./rules/explanations { Explanation }
 import ./words { entry, full_day, money }
 
 pub fn question(clue: Clue) -> Text {
@@ -39,7 +40,11 @@ pub fn evidence(clue: Clue) -> Text {
 }
 
 // Exactly what approving it does to the diary.
-pub fn correction(clue: Clue) -> Text {
+pub fn corrections(explanation: Explanation) -> Text {
+  explanation.clues.map(clue => correction(clue)).join(" ")
+}
+
+fn correction(clue: Clue) -> Text {
   match clue {
     :duplicate(extra, twin) => "Delete {entry(extra)}, as a duplicate of No. {twin.number}."
     :missing(usual, _, _) => {

@@ -5,6 +5,7 @@ pub table Screen | label: Str {
   diary          | "Diary"
   counts         | "Counts"
   owed           | "Owed to you"
+  report         | "Report"
 }
 
 pub fn Screen.link(self) -> Href { "?screen={@name}" }

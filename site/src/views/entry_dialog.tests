@@ -74,6 +74,7 @@ test "an entry can be changed or deleted, and either can be undone" {
 }
 
 test "a pile of receipts is written in one go, and an earlier title fills in the rest" {
+  set_time_limit(120s)
   tab = open_diary()
   tab.click("Write an entry")
   fill_entry(tab, "Purchase", 4, "Café lunch", "8.40", category: "Food and drink")

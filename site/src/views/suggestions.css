@@ -6,9 +6,9 @@
   align-items: center;
   gap: 0.75rem 1.5rem;
   padding: 1rem 1.1rem;
-  border: 1px solid light-dark(#ead9a0, #574a1e);
+  border: 1px solid var(--memo-edge);
   border-radius: var(--radius);
-  background: light-dark(#fdf5d5, #2b2612);
+  background: var(--memo);
 }
 
 ul { display: grid; flex: 1 1 20rem; gap: 0.75rem; min-width: 0; margin: 0; padding: 0; }

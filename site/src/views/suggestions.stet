@@ -79,7 +79,7 @@ view ClueIcon(clue: Clue) {
 action ask_to_approve(check: Check, explanation: Explanation) {
   skip if running
 
-  changes = explanation.clues.map(clue => clue_words.correction(clue)).join(" ")
+  changes = clue_words.corrections(explanation)
   detail = "{changes} The count will then agree, and the report will list this correction."
   if not await dialog.confirm(
     "Is this what happened?",
@@ -104,7 +104,7 @@ action ask_to_approve(check: Check, explanation: Explanation) {
 pub view Approved(book: Book, check: Check) {
   for at, correction in book.corrections key at {
     if correction.count_id != check.id() { continue }
-    changes = correction.explanation.clues.map(clue => clue_words.correction(clue)).join(" ")
+    changes = clue_words.corrections(correction.explanation)
     <p class="alert success">
       "It was {words.difference(correction.difference)}. On {words.day(correction.approved_on)} you approved this: {changes}"
     </p>

@@ -1,0 +1,108 @@
+import test_tabs { BrowserTab, css, role }
+import ../steps { buy, count, fill_entry, go_to, lay_out, open_diary, open_sample, write }
+
+with test_tabs
+
+// The purse should have 100 + 50 − 8.40 − 3.20 − 15 − 12.99 = 110.41, and is found 3.17 short.
+fn a_month() -> BrowserTab {
+  tab = open_diary()
+  write(tab, "Money in", 1, "", "50")
+  tab.click("Write an entry")
+  fill_entry(tab, "Purchase", 9, "Lunch", "8.40", category: "Food and drink")
+  tab.click("I have the receipt")
+  tab.click("Save")
+  buy(tab, 2, "Apples", "3.20")
+  write(tab, "Pocket money", 3, "", "15")
+  lay_out(tab, 4, "Socks", "12.99")
+  go_to(tab, "Owed to you")
+  tab.click("Pay it all back")
+  tab.type(role(:field, "Date"), "2027-02-05")
+  tab.click("I've taken it")
+  go_to(tab, "Diary")
+  lay_out(tab, 6, "Hat", "7")
+  count(tab, 1, "150")
+  count(tab, 14, "107.24")
+  go_to(tab, "Report")
+  tab
+}
+
+test "the report's figures are those worked out by hand" {
+  tab = a_month()
+  expect tab.texts(css(".sheet hgroup p"))
+    == ["Feb 1, 2027 to Dec 31, 2027, as it stood on Mar 1, 2027"]
+  expect tab.texts(css(".unresolved p"))
+    == ["The purse agreed with the diary at 1 of this year's 2 counts."]
+  expect tab.texts(css(".unresolved tbody tr"))
+    == ["Feb 1, 2027 and Feb 14, 2027 $110.41 $107.24 $3.17 short"]
+  expect tab.texts(css(".purse dd"))
+    == ["$100.00", "+$50.00", "−$26.60", "−$12.99", "−$3.17", "$107.24"]
+  expect tab.texts(css(".guardian dd")) == ["$0.00", "+$19.99", "−$12.99", "$7.00"]
+  expect tab.texts(css(".categories tr"))[1..] == [
+    "Food and drink $3.20 $11.60",
+    "Clothes $19.99 $19.99",
+    "Pocket money $15.00 $15.00",
+    "All spending $38.19 $46.59",
+  ]
+  expect tab.attribute(css(".categories tr:first-child .bar > div"), "style")?.contains("58%")
+    == true
+  expect tab.texts(css(".items tr")) == [
+    "Food and drink $11.60",
+    "No. 3 Feb 2, 2027 Apples Undocumented $3.20",
+    "No. 2 Feb 9, 2027 Lunch $8.40",
+    "Clothes $19.99",
+    "No. 5 Feb 4, 2027 Socks Undocumented Paid by the guardian, and paid back on Feb 5, 2027. $12.99",
+    "No. 6 Feb 6, 2027 Hat Undocumented Paid by the guardian, and still owed. $7.00",
+    "Pocket money $15.00",
+    "No. 4 Feb 3, 2027 Pocket money Undocumented $15.00",
+    "Money in $50.00",
+    "No. 1 Feb 1, 2027 Allowance $50.00",
+  ]
+}
+
+test "the short report still has the difference and all that's undocumented" {
+  tab = a_month()
+  tab.click("List every entry")
+  expect tab.texts(css(".unresolved tbody strong")) == ["$3.17 short"]
+  expect tab.texts(css(".items p")) == ["Of 5 expenses, 4 had no receipt or signature."]
+  expect tab.texts(css(".items .reference")) == ["No. 3", "No. 5", "No. 6", "No. 4"]
+}
+
+test "on paper, the controls go and the differences stay" {
+  set_time_limit(120s)
+  tab = open_sample()
+  go_to(tab, "Report")
+  expect tab.is_visible("Print") and tab.is_visible(css("nav"))
+  tab.set_printing(true)
+  expect not tab.is_visible(css("button")) and not tab.is_visible(css("nav"))
+  expect tab.texts(css(".unresolved tbody strong"))
+    == ["$3.17 short", "$6.50 short", "$18.00 short", "$13.80 over"]
+}
+
+test "a difference across the new year is in both years' reports" {
+  tab = open_diary()
+  tab.click("Opened the diary")
+  tab.type(role(:field, "Date"), "2026-12-20")
+  tab.click("Save")
+  count(tab, 1, "97")
+  go_to(tab, "Report")
+  expect tab.texts(css(".purse dd")) == ["$100.00", "$0.00", "$0.00", "−$3.00", "$97.00"]
+  tab.type("Year", "2026")
+  expect tab.texts(css(".unresolved tbody tr")) == [
+    "Dec 20, 2026 and Feb 1, 2027 Found after this year ended, so not in the totals below. $100.00 $97.00 $3.00 short",
+  ]
+  expect tab.texts(css(".purse dd")) == ["$100.00", "$0.00", "$0.00", "$100.00"]
+  expect tab.is_visible("Nothing was spent in this year.")
+}
+
+test "an approved correction takes its difference's place" {
+  tab = open_diary()
+  for _ in 0..2 { buy(tab, 3, "Lunch", "8.88") }
+  count(tab, 7, "91.12")
+  tab.click(css(".suggestion:first-of-type button"))
+  tab.click("Approve")
+  go_to(tab, "Report")
+  expect tab.has_text(css(".unresolved"), "There are none.")
+  expect tab.texts(css(".corrections li")) == [
+    "The count of Feb 7, 2027 was $8.88 over. Approved on Mar 1, 2027: Delete No. 2, “Lunch”, $8.88 on Feb 3, 2027, as a duplicate of No. 1.",
+  ]
+}
