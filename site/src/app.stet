@@ -16,12 +16,16 @@ import ./views/diary_screen { DiaryScreen }
 import ./views/entry_dialog { EntryDialog }
 import ./views/owed_screen { OwedScreen }
 import ./views/report_screen { ReportScreen }
+import ./views/settings_screen { SettingsScreen }
 import ./views/welcome { Welcome }
 
 // No explanation is applied without a yes, and there's no way round the function that asks for one.
 // `explain` only tries corrections out, on a copy.
 claim before store.approve(_, _) { dialog.confirm returned true }
 claim never uses Clue.correct except [store.approve, explanations.explain]
+
+// Nor is a diary erased, or replaced by a backup, without a yes.
+claim before store.replace_book(_) { dialog.confirm returned true }
 
 const config = site.Config { base: "./" }
 
@@ -48,13 +52,14 @@ view Shell(book: Book) {
         }
       </nav>
     </header>
-    <main class="flow">
+    <main class="flow" class.narrow={@screen == :settings}>
       <Banners book={book}/>
       match @screen {
         :diary => <DiaryScreen book={book}/>
         :counts => <CountsScreen book={book} count_id={router.query("count")?.to_int()}/>
         :owed => <OwedScreen book={book}/>
         :report => <ReportScreen book={book}/>
+        :settings => <SettingsScreen book={book}/>
       }
     </main>
   </div>
@@ -68,6 +73,7 @@ view ScreenIcon(screen: Screen) {
     :counts => <Icon name={icons.coins}/>
     :owed => <Icon name={icons.hand_coins}/>
     :report => <Icon name={icons.file_text}/>
+    :settings => <Icon name={icons.settings}/>
   }
 }
 

@@ -6,6 +6,7 @@ pub table Screen | label: Str {
   counts         | "Counts"
   owed           | "Owed to you"
   report         | "Report"
+  settings       | "Settings"
 }
 
 pub fn Screen.link(self) -> Href { "?screen={@name}" }

@@ -4,18 +4,23 @@ import locale
 import storage
 import time { Date }
 import widgets/toasts
-import ./rules/book { Book }
+import ./rules/book { Book, Profile }
 import ./rules/diary { Diary, Refusal }
 import ./rules/explanations { Explanation }
+
+const storage_key = "cash-diary"
 
 data Saved { book: Book? = none }
 Saved is Json
 
 // A year's records mustn't be lost when a browser crashes, which is what the :unsent area is for.
-live saved = storage.slot("cash-diary", Saved {}, area: :unsent, shows_notice: false)
+live saved = storage.slot(storage_key, Saved {}, area: :unsent, shows_notice: false)
 
 pub live book = @saved.value.book
 pub live has_save_failed = @saved.has_failed
+pub live is_unreadable = @saved.is_unreadable
+
+pub fn saved_text() -> Text { Storage.get(:unsent, storage_key) else "" }
 
 pub var today = read_today()
 
@@ -39,6 +44,11 @@ pub fn leave_sample() {
   @saved.change(it => if it.book?.is_sample == true { it.book = none })
 }
 
+pub fn replace_book(other: Book?) {
+  announce.stop()
+  @saved.set(Saved { book: other })
+}
+
 // The book before and after this tab's latest change.
 var last_change: (Book, Book)? = none
 
@@ -59,6 +69,8 @@ pub fn change_diary<R: Owned>(make_change: pure fn(edit Diary) -> R fails Refusa
     fails Refusal {
   change(it => make_change(edit it.diary))
 }
+
+pub fn set_profile(profile: Profile) { change(it => it.profile = copy profile) }
 
 pub fn approve(count_id: Int, explanation: Explanation) {
   date = @today

@@ -18,6 +18,15 @@ pub fn Event.purse_change(self) -> Money? {
   }
 }
 
+// What the event does to the guardian's own money.
+pub fn Event.guardian_change(self) -> Money? {
+  match self {
+    :entry(entry) if entry.kind is :outlay(_) => -entry.amount
+    :repayment(entry) => entry.amount
+    else => none
+  }
+}
+
 // At the same turn, entries come first and the count that covers them comes last.
 fn Event.rank(self) -> (Int, Int) {
   match self {

@@ -48,6 +48,7 @@ fn row_of(line: Line, position: Int) -> Row {
     title: "Counted the purse",
     kind: "Count",
     purse: line.event.purse_change(),
+    hers: line.event.guardian_change(),
     balance: line.balance,
   }
 
@@ -61,7 +62,6 @@ fn row_of(line: Line, position: Int) -> Row {
       detail: detail_of(entry),
       kind: entry.label(),
       receipt: receipt_of(entry),
-      hers: if entry.kind is :outlay(_) { -entry.amount } else { none },
     }
     :repayment(entry) => Row {
       ..row,
@@ -69,7 +69,6 @@ fn row_of(line: Line, position: Int) -> Row {
       title: "Paid back: {entry.title}",
       detail: "For No. {entry.number}",
       kind: "Paid back to you",
-      hers: entry.amount,
     }
   }
 }

@@ -1,11 +1,14 @@
 // The first screen, which says what the page is for and opens a diary.
 import icons { Icon }
+import router
 import time { Date }
 import ../rules/book { Book, Currency, Profile }
 import ../rules/diary { Diary }
 import ../rules/money { Cash }
 import ../rules/sample
+import ../screens { Screen }
 import ../store
+import ./backups { RestoreButton, UnreadableAlert }
 import ./forms { Problem, ProblemAlert }
 
 pub view Welcome() {
@@ -19,14 +22,22 @@ pub view Welcome() {
       <Illustration/>
     </section>
     <section class="start">
+      <UnreadableAlert/>
       <OpeningForm/>
-      <button on.click={store.begin(sample.sample_book(store.today))}>
+      <button on.click={begin(sample.sample_book(store.today))}>
         "Look around a sample diary"
         <Icon name={icons.arrow_right}/>
       </button>
       <p class="muted">"There's no account. The diary stays in this browser."</p>
+      <RestoreButton class="ghost"/>
     </section>
   </main>
+}
+
+// The address may still name the screen on which an earlier diary was left.
+fn begin(book: Book) {
+  store.begin(book)
+  router.replace(Screen.diary.link())
 }
 
 view Illustration() {
@@ -59,7 +70,7 @@ view OpeningForm() {
 
     counted = @cash else fail Problem("Enter the cash in the purse, even if it's 0.")
     profile = Profile { relative: @relative.trim(), currency: @currency }
-    store.begin(Book { profile, diary: Diary(forms.past_day(@date), counted) })
+    begin(Book { profile, diary: Diary(forms.past_day(@date), counted) })
   }
 
   <form class="card stack" on.submit={open() catch problem { @problem = problem }}>

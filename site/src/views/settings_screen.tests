@@ -1,0 +1,85 @@
+import csv
+import test_tabs { css, open_tab }
+import ../steps { buy, count, go_to, lay_out, open_diary, standing }
+
+with test_tabs
+
+test "the year can begin in another month, and the report names her" {
+  tab = open_diary()
+  buy(tab, 28, "Lunch", "8.40")
+  go_to(tab, "Settings")
+  tab.type("Your name, for the report", "Maria Keller")
+  tab.type("The year begins in", "March")
+  tab.type("Currency Amounts aren't converted.", "Pounds sterling")
+  tab.click("Save")
+  go_to(tab, "Report")
+  expect tab.is_visible("Nothing was spent in this year.")
+  tab.type("Year", "March 2026 to February 2027")
+  expect tab.texts(css(".sheet hgroup p")) == ["Feb 1, 2027 to Feb 28, 2027 · Kept by Maria Keller"]
+  expect tab.texts(css(".categories tfoot")) == ["All spending £8.40 £8.40"]
+}
+
+test "a backup restores the diary on another device, and a damaged one is refused" {
+  tab = open_diary()
+  lay_out(tab, 3, "Socks", "12.99")
+  count(tab, 7, "97")
+  go_to(tab, "Settings")
+  tab.click("Download a backup")
+  backup = tab.downloads()[0].text()
+
+  phone = open_tab("/", browser: "phone")
+  phone.add_file("damaged.json", "application/json", backup.replace("12.99", "-12.99").bytes)
+  phone.type(css("input[type=file]"), "damaged.json")
+  expect phone.has_text(css(".toast"), "Nothing was changed.") and phone.is_visible("Start a diary")
+
+  phone.add_file("backup.json", "application/json", backup.bytes)
+  phone.type(css("input[type=file]"), "backup.json")
+  expect phone.has_text(css("dialog"), "It's Daniel's diary, with 1 entry.")
+  phone.click("Restore it")
+  expect standing(phone) == ["$97.00", "$12.99", "1"]
+
+  // It replaces a diary only if she says so, and she can choose the same file again.
+  buy(phone, 9, "Tea", "2")
+  for (answer, purse) in [("Cancel", "$95.00"), ("Restore it", "$97.00")] {
+    go_to(phone, "Settings")
+    phone.type(css("input[type=file]"), "backup.json")
+    phone.click(answer)
+    go_to(phone, "Diary")
+    expect standing(phone)[0] == purse
+  }
+}
+
+test "the spreadsheet has every line, and no formula" {
+  tab = open_diary()
+  buy(tab, 2, "=1+1", "8.40")
+  lay_out(tab, 3, "Socks, wool", "12.99")
+  count(tab, 7, "90")
+  go_to(tab, "Settings")
+  tab.click("Export for a spreadsheet")
+  expect csv.rows(tab.downloads()[0].text(), ',').map(row => row.join("|"))[1..] == [
+    "2027-02-01||Opened the diary||||||100.00|",
+    "2027-02-02|1|'=1+1|Food and drink|yes||-8.40||91.60|",
+    "2027-02-03|2|Socks, wool|Clothes|yes|-12.99|||91.60|",
+    "2027-02-07||Counted the purse|||||-1.60|90.00|",
+  ]
+}
+
+test "erasing asks first" {
+  tab = open_diary()
+  go_to(tab, "Settings")
+  tab.click("Erase this diary")
+  tab.click("Cancel")
+  expect tab.is_visible("Keep a copy")
+  tab.click("Erase this diary")
+  tab.click("Erase it")
+  tab.click("Look around a sample diary")
+  expect tab.texts(css("h1")) == ["Daniel's purse"]
+}
+
+test "a saved diary that can't be read is offered as a file" {
+  tab = open_tab("/")
+  tab.store(:unsent, "cash-diary", `{"book": 7}`)
+  tab.reload()
+  tab.click("Download it as it is")
+  expect tab.downloads()[0].text() == `{"book": 7}`
+}
