@@ -16,7 +16,7 @@
 }
 
 h1 { font-size: 2rem; font-weight: 600; }
-h2 { font-size: 1.3rem; font-weight: 600; }
+h2 { font-family: var(--font-heading); font-size: 1.3rem; font-weight: 600; }
 .brand { font-family: var(--font-heading); font-size: 1.2rem; }
 
 .money { font-variant-numeric: tabular-nums; white-space: nowrap; }
@@ -51,3 +51,9 @@ h2 { font-size: 1.3rem; font-weight: 600; }
 
 /* A button that stands apart from the others in a form's footer. */
 footer > .apart { margin-inline-end: auto; }
+
+.overview { display: grid; grid-template-columns: minmax(0, 1fr); gap: 1.25rem; }
+.overview .stats > div { padding-top: 0; border-top: 0; }
+.first-steps { margin: 0; color: var(--muted-foreground); }
+.first-steps strong { color: var(--foreground); }
+.reminders button { background: var(--memo); box-shadow: inset 0 0 0 1px var(--memo-edge); }

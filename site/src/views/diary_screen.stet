@@ -2,17 +2,15 @@
 import icons { Icon }
 import extra/data_table
 import ../rules/book { Book }
-import ../rules/checks
-import ../rules/ledger
-import ../words
+import ../rules/ledger { Line }
 import ./count_dialog
 import ./entry_dialog
 import ./ledger_table { LedgerTable }
+import ./overview { Reminders, Standing }
+import ./purse_chart { PurseChart }
 
 pub view DiaryScreen(book: Book) {
-  live lines = ledger.lines(book.diary).reversed()
-  live rows = ledger_table.rows_of(@lines)
-  live table = data_table.table(@rows, row => row.id, ledger_table.columns)
+  live lines = ledger.lines(book.diary)
 
   <title>"{book.profile.relative}'s purse"</title>
   <header>
@@ -22,21 +20,38 @@ pub view DiaryScreen(book: Book) {
       <Icon name={icons.plus}/>"Write an entry"
     </button>
   </header>
-  <Standing book={book}/>
-  <div class="stack">
-    <data_table.Toolbar table={@table} class="no-print"/>
-    <LedgerTable table={@table} lines={@lines} label="Diary"/>
-    <data_table.Footer table={@table} class="no-print"/>
+  <div class="overview card">
+    <Standing diary={book.diary}/>
+    if @lines.size > 1 {
+      <PurseChart lines={@lines}/>
+    } else {
+      <FirstSteps relative={book.profile.relative}/>
+    }
   </div>
+  <Reminders diary={book.diary}/>
+  <Ledger lines={@lines.reversed()}/>
 }
 
-view Standing(book: Book) {
-  live purse = checks.purse_now(book.diary)
-  live unresolved = checks.all_checks(book.diary).count(check => check.is_unresolved())
+view FirstSteps(relative: Str) {
+  <ol class="first-steps">
+    <li>
+      <strong>"Write an entry"</strong>
+      " for each purchase, for pocket money, and when {relative}'s allowance goes into the purse."
+    </li>
+    <li>
+      <strong>"Count the purse"</strong>" every week or two. The diary checks itself against it."
+    </li>
+    <li><strong>"Print the report"</strong>" when the year's account is due."</li>
+  </ol>
+}
 
-  <dl class="stats">
-    <div><dt>"Should be in the purse"</dt><dd>{words.money(@purse)}</dd></div>
-    <div><dt>"Owed to you"</dt><dd class="hers">{words.money(book.diary.owed())}</dd></div>
-    <div><dt>"Unresolved differences"</dt><dd>"{@unresolved}"</dd></div>
-  </dl>
+view Ledger(lines: [Line]) {
+  live rows = ledger_table.rows_of(lines)
+  live table = data_table.table(@rows, row => row.id, ledger_table.columns)
+
+  <div class="stack">
+    <data_table.Toolbar table={@table} class="no-print"/>
+    <LedgerTable table={@table} lines={lines} label="Diary"/>
+    if @rows.size > 10 { <data_table.Footer table={@table} class="no-print"/> }
+  </div>
 }

@@ -9,6 +9,8 @@
 }
 
 .pitch, .start { display: grid; gap: 1.1rem; }
+.pitch > :is(h1, p), .start > p { margin: 0; }
+form .primary { width: 100%; }
 .eyebrow { display: flex; align-items: center; gap: 0.5rem; color: var(--primary-text); font-weight: 600; }
 h1 { font-size: clamp(2rem, 4vw, 2.9rem); line-height: 1.08; }
 .lead { color: var(--muted-foreground); font-size: 1.1rem; }

@@ -1,0 +1,56 @@
+import test_tabs { css, role, wait }
+import ../steps { buy, count, go_to, lay_out, ledger_rows, open_diary, standing, write }
+
+with test_tabs
+
+test "the chart steps with the purse, and shades only the days of a mismatch" {
+  tab = open_diary()
+
+  // From February 10 to today is 20 days, so each is 5% wide, and each dollar is 1% high.
+  tab.click("Opened the diary")
+  tab.type(role(:field, "Date"), "2027-02-10")
+  tab.click("Save")
+  buy(tab, 12, "Lunch", "30")
+  lay_out(tab, 13, "Socks", "12")
+  count(tab, 14, "70")
+  count(tab, 20, "65")
+  go_to(tab, "Diary")
+  expect tab.attribute(css("polyline"), "points")?.replace(".00", "")
+    == "0,0 10,0 10,30 15,30 15,30 20,30 20,30 50,30 50,35 100,35"
+  expect tab.attribute(css(".period.off"), "style") == "left: 20%; width: 30%;"
+  expect tab.texts(css(".scale span")) == ["$100", "$0"]
+  tab.click("Count of Feb 14: Agrees")
+  expect tab.is_visible("The purse agreed to the cent")
+}
+
+test "a regular entry that has fallen due is offered, and only saved if she saves it" {
+  tab = open_diary()
+  for day in [1, 8, 15] { write(tab, "Pocket money", day, "", "15") }
+  tab.click("Pocket money · $15.00 · Feb 22")
+  tab.click("Cancel")
+  expect standing(tab)[0] == "$55.00"
+  for day in ["Feb 22", "Mar 1"] {
+    tab.click("Pocket money · $15.00 · {day}")
+    tab.click("Save")
+  }
+
+  expect standing(tab)[0] == "$25.00" and tab.count(css(".reminders")) == 0
+}
+
+test "a search finds an entry, which opens as itself" {
+  tab = open_diary()
+  buy(tab, 2, "Lunch", "8.40")
+  buy(tab, 3, "Coat", "120")
+  expect tab.is_visible("That's below zero. Is some money in missing?")
+  tab.type("Search", "lunch")
+  expect ledger_rows(tab) == ["Lunch No. 1 Feb 2 Food and drink Missing −$8.40 $91.60"]
+  tab.click("Edit Lunch, No. 1")
+  expect tab.value("Amount") == "8.40"
+}
+
+test "a page that's left open overnight moves on to the new day" {
+  tab = open_diary()
+  wait(16h)
+  tab.click("Write an entry")
+  expect tab.value(role(:field, "Date")) == "2027-03-02"
+}
