@@ -18,7 +18,7 @@ pub fn question(clue: Clue) -> Text {
 
 pub fn evidence(clue: Clue) -> Text {
   match clue {
-    :duplicate(_, twin) => "It looks just like {entry(twin)}."
+    :duplicate(extra, twin) => "No. {extra.number} looks just like {entry(twin)}."
     :missing(usual, rhythm, times) => {
       "It comes {rhythm.label} and is in the diary {times} times, but not around {words.day(usual.when.date)}."
     }
@@ -29,12 +29,12 @@ pub fn evidence(clue: Clue) -> Text {
         ""
       }
 
-      "It's written as {money(typed.amount)}, which has two of those digits swapped.{advice}"
+      "No. {typed.number}, on {words.day(typed.when.date)}, is written as {money(typed.amount)}, which has two of those digits swapped.{advice}"
     }
     :miscounted(count, _) =>
       "It's written as {money(count.cash)}, which has two of those digits swapped."
-    :wrong_payer(_) | :unwritten_repayment(_, _) => {
-      "Only the amount points to this, so go by what you remember. It changes what you're owed."
+    :wrong_payer(paid) | :unwritten_repayment(paid, _) => {
+      "No. {paid.number}, on {words.day(paid.when.date)}, is for just that amount. Nothing else points to this, and it changes what you're owed, so go by what you remember."
     }
   }
 }

@@ -145,7 +145,10 @@ pub fn mix_ups(diary: Diary, check: Check) -> List<Clue> {
     if entry.kind is :income(_) or entry.repaid is not none { continue }
     if not entry.when.is_by(check.to.when) { continue }
     if not entry.when.is_by(check.from.when) {
-      clues.push(:wrong_payer(entry))
+      // To say that she paid for one of two twins would have the purse pay for the thing twice.
+      if entry.kind is :outlay(_) or twin_of(diary, entry) is none {
+        clues.push(:wrong_payer(entry))
+      }
     } else if entry.kind is :outlay(_) {
       clues.push(:unwritten_repayment(entry, check.to.when))
     }

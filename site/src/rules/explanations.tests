@@ -33,7 +33,7 @@ test "a duplicate is offered only if it matches to the cent" {
   buy(edit diary, 2, "Lunch", 8.40)
   buy(edit diary, 3, "lunch", 8.40)
   id = count(edit diary, 5, 41.60)
-  expect offered(diary).first() == "2 repeats 1"
+  expect offered(diary) == ["2 repeats 1"]
   for cents in [4159, 4161, 3320] {
     diary.amend_count(id, Money.units(cents), "")
     expect offered(diary).is_empty()
@@ -46,7 +46,7 @@ test "of two twins, the one with the receipt is kept" {
   second = buy(edit diary, 2, "Café", 8.40)
   diary.amend(Entry { ..numbered(diary, second), has_receipt: true })
   count(edit diary, 5, 41.60)
-  expect offered(diary).first() == "1 repeats 2"
+  expect offered(diary) == ["1 repeats 2"]
 }
 
 test "a twin may be before the last count, or have been paid by her" {
