@@ -23,7 +23,7 @@ h2 { font-family: var(--font-heading); font-size: 1.3rem; font-weight: 600; }
 .hers { color: var(--hers); }
 
 @media print {
-  :root { --background: #fff; }
+  :root { --background: #fff; color-scheme: light !important; }
   .shell > header { display: none; }
   .no-print { display: none !important; }
 }
@@ -57,3 +57,13 @@ footer > .apart { margin-inline-end: auto; }
 .first-steps { margin: 0; color: var(--muted-foreground); }
 .first-steps strong { color: var(--foreground); }
 .reminders button { background: var(--memo); box-shadow: inset 0 0 0 1px var(--memo-edge); }
+
+@media (max-width: 44rem) {
+  .actions { flex: 1 1 100%; }
+  .actions > button { flex: 1 1 auto; }
+
+  /* Each figure has a row to itself, with its label and its link beside it. */
+  .overview .stats { display: grid; grid-template-columns: 1fr; gap: 0.9rem; }
+  .overview .stats > div { display: grid; grid-template-columns: 1fr auto; gap: 0 1rem; align-items: center; }
+  .overview .stats dt + dd { grid-area: 1 / 2 / 3; }
+}

@@ -86,9 +86,10 @@ view Banners(book: Book) {
   if book.is_sample {
     <div class="sample-banner no-print">
       <span>
-        "This is a made-up sample. Try anything: nothing you do in it is kept when you start your own."
+        "This is a made-up sample."
+        <span class="wide-only">" Try anything, since it's cleared when you start your own."</span>
       </span>
-      <button class="small" on.click={store.leave_sample()}>"Start my own diary"</button>
+      <button class="small" on.click={store.leave_sample()}>"Start my own"</button>
     </div>
   }
 }

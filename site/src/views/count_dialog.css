@@ -5,4 +5,5 @@
   padding-block: 0.5rem;
 }
 
+details { border-bottom: 0; }
 .tally input { width: 100%; min-width: 0; }

@@ -27,6 +27,8 @@
 .count-list a[aria-current] { background: var(--accent); font-weight: 600; }
 
 .working { display: grid; grid-template-columns: minmax(0, 1fr); gap: 1.25rem; }
+.working > * { margin-block: 0; }
+.between h2 { flex: 1 1 18rem; }
 .verdict h2 { color: var(--success); font: 600 1.7rem var(--font-heading); }
 .verdict.off h2 { color: var(--destructive); }
 .note { padding-inline-start: 0.8rem; border-inline-start: 3px solid var(--input); white-space: pre-line; overflow-wrap: anywhere; }

@@ -63,10 +63,10 @@ view Working(book: Book, check: Check) {
     if not check.to.note.is_empty() { <p class="note">"Your note: {check.to.note}"</p> }
     <Approved book={book} check={check}/>
     if check.is_unresolved() { <Suggestions book={book} check={check}/> }
-    <div class="row">
+    <div class="row between">
       <h2>"Between the two counts"</h2>
-      <button class="end" on.click={add_forgotten(check)}>"Add a forgotten entry"</button>
-      <button on.click={count_dialog.edit_count(check.to)}>"Edit the count or its note"</button>
+      <button on.click={add_forgotten(check)}>"Add a forgotten entry"</button>
+      <button on.click={count_dialog.edit_count(check.to)}>"Edit count or note"</button>
     </div>
     <Entries lines={@lines}/>
   </article>
@@ -80,7 +80,7 @@ view Verdict(check: Check) {
   <hgroup class="verdict" class.off={check.is_unresolved()}>
     if check.is_unresolved() {
       <h2>"The purse was {words.verdict(check)}"</h2>
-      <p>"Whatever caused it is between your counts {words.span(check)}."</p>
+      <p>"It arose between your counts {words.span(check)}."</p>
     } else {
       <h2>"The purse agreed to the cent"</h2>
       <p>"The entries add up between your counts {words.span(check)}."</p>

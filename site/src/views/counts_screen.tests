@@ -17,10 +17,8 @@ test "a count shows its working, with just the entries since the count before" {
   expect tab.is_visible("The purse agreed to the cent")
   count(tab, 14, "136.43")
 
-  expect tab.texts(css(".verdict > *")) == [
-    "The purse was $3.17 short",
-    "Whatever caused it is between your counts on Feb 7 and Feb 14.",
-  ]
+  expect tab.texts(css(".verdict > *"))
+    == ["The purse was $3.17 short", "It arose between your counts on Feb 7 and Feb 14."]
   expect tab.texts(css(".sum dd")) == ["$98.00", "+$50.00", "−$8.40", "$139.60", "$136.43"]
   expect tab.texts(css(".ledger .row-link")) == ["Allowance", "Lunch", "Socks"]
   expect verdicts(tab) == ["Feb 14 $3.17 short", "Feb 7 Agrees"]
@@ -80,17 +78,17 @@ test "notes and coins are added up" {
 test "a note leaves a difference unresolved, and a count can be corrected or deleted" {
   tab = open_diary()
   count(tab, 7, "97")
-  tab.click("Edit the count or its note")
+  tab.click("Edit count or note")
   tab.type("Note for the report", "Coins fell out.")
   tab.click("Save")
   expect tab.is_visible("Your note: Coins fell out.") and verdicts(tab) == ["Feb 7 $3.00 short"]
 
-  tab.click("Edit the count or its note")
+  tab.click("Edit count or note")
   tab.type("Cash in the purse", "101")
   tab.click("Save")
   expect verdicts(tab) == ["Feb 7 $1.00 over"]
 
-  tab.click("Edit the count or its note")
+  tab.click("Edit count or note")
   tab.click("Delete")
   expect tab.has_text(css(".empty"), "You haven't counted the purse")
 }

@@ -15,10 +15,14 @@ pub view DiaryScreen(book: Book) {
   <title>"{book.profile.relative}'s purse"</title>
   <header>
     <h1>"{book.profile.relative}'s purse"</h1>
-    <button on.click={count_dialog.new_count()}><Icon name={icons.coins}/>"Count the purse"</button>
-    <button class="primary" on.click={entry_dialog.new_entry()}>
-      <Icon name={icons.plus}/>"Write an entry"
-    </button>
+    <div class="row actions no-print">
+      <button on.click={count_dialog.new_count()}>
+        <Icon name={icons.coins}/>"Count the purse"
+      </button>
+      <button class="primary" on.click={entry_dialog.new_entry()}>
+        <Icon name={icons.plus}/>"Write an entry"
+      </button>
+    </div>
   </header>
   <div class="overview card">
     <Standing diary={book.diary}/>

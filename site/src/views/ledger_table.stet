@@ -31,8 +31,8 @@ pub const columns: List<Column> = [
   data_table.column("date", "Date"),
   data_table.column("kind", "Category", filter: true, cell_class: "wide-only"),
   data_table.column("receipt", "Receipt", filter: true),
-  data_table.column("hers", "Your money"),
-  data_table.column("purse", "Purse"),
+  data_table.column("hers", "Your money", cell_class: "card-top"),
+  data_table.column("purse", "Purse", cell_class: "card-top"),
   data_table.column("balance", "Balance", sortable: false),
 ]
 
@@ -97,7 +97,11 @@ pub view LedgerTable(table: data_table.table<Row>, lines: [Line], label: Str, em
         "kind" => <span class="muted">{row.kind}</span>
         "receipt" if row.receipt == "Missing" => <span class="badge warning">"Missing"</span>
         "receipt" => if not row.receipt.is_empty() { <span class="muted">{row.receipt}</span> }
-        "hers" => if row.hers is some(change) { <span class="hers">{words.signed(change)}</span> }
+        "hers" => if row.hers is some(change) {
+          <span class="hers">
+            <small class="narrow-only">"Yours "</small>{words.signed(change)}
+          </span>
+        }
         "purse" => if row.purse is some(change) {
           <span class.success={change > 0}>{words.signed(change)}</span>
         }

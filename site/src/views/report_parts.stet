@@ -107,7 +107,7 @@ pub view Categories(account: Report) {
       <thead>
         <tr>
           <th>"Category"</th>
-          <td class="wide-only"></td>
+          <th class="wide-only"></th>
           <th class="number">"Undocumented"</th>
           <th class="number">"Total"</th>
         </tr>

@@ -25,4 +25,6 @@
 
 @media print {
   .sheet { max-width: none; font-size: 10pt; }
+  .sheet :global(:is(small, thead th)) { font-size: 9pt; }
+  .sheet :global(.wide-only) { display: table-cell !important; }
 }

@@ -58,7 +58,7 @@ view ProfileForm(saved: Profile) {
   <form on.submit={save() catch found { @problem = found }}>
     <div class="pair">
       <label>"Whose money is it?" <input value={edit @profile.relative}/></label>
-      <label>"Your name, for the report" <input value={edit @profile.guardian}/></label>
+      <label>"Your name" <input value={edit @profile.guardian}/></label>
     </div>
     <div class="pair">
       <label>

@@ -8,7 +8,7 @@ test "the year can begin in another month, and the report names her" {
   tab = open_diary()
   buy(tab, 28, "Lunch", "8.40")
   go_to(tab, "Settings")
-  tab.type("Your name, for the report", "Maria Keller")
+  tab.type("Your name", "Maria Keller")
   tab.type("The year begins in", "March")
   tab.type("Currency Amounts aren't converted.", "Pounds sterling")
   tab.click("Save")

@@ -1,4 +1,7 @@
 .suggestions { display: grid; gap: 0.75rem; }
+.suggestions > * { margin: 0; }
+
+.approved { margin: 0; }
 
 .suggestion {
   display: flex;

@@ -17,7 +17,7 @@ pub view Suggestions(book: Book, check: Check) {
   live found = explanations.explain_count(book.diary, check.id())
   live shown = if @shows_all { @found.size } else { min(@found.size, shown_at_first) }
 
-  <section class="suggestions">
+  <div class="suggestions">
     if @found.is_empty() {
       <h2>"Nothing in the diary explains it to the cent"</h2>
       <p class="muted">{advice(check)}</p>
@@ -35,7 +35,7 @@ pub view Suggestions(book: Book, check: Check) {
         </button>
       }
     }
-  </section>
+  </div>
 }
 
 fn advice(check: Check) -> Text {
@@ -105,7 +105,7 @@ pub view Approved(book: Book, check: Check) {
   for at, correction in book.corrections key at {
     if correction.count_id != check.id() { continue }
     changes = clue_words.corrections(correction.explanation)
-    <p class="alert success">
+    <p class="alert success approved">
       "It was {words.difference(correction.difference)}. On {words.day(correction.approved_on)} you approved this: {changes}"
     </p>
   }

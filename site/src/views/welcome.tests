@@ -31,6 +31,6 @@ test "a diary needs a name, an amount and a day that has come" {
 test "the sample gives way to her own diary" {
   tab = open_sample()
   expect standing(tab)[1..] == ["$36.63", "4"]
-  tab.click("Start my own diary")
+  tab.click("Start my own")
   expect tab.is_visible("Start a diary")
 }
