@@ -4,7 +4,7 @@ import time { Date }
 import widgets/dialog
 import ../rules/book { Book }
 import ../rules/coins { Pile }
-import ../rules/diary { Count }
+import ../rules/diary { Count, Diary }
 import ../rules/money { Cash }
 import ../screens
 import ../store
@@ -24,10 +24,7 @@ pub view CountDialog(book: Book) {
     <dialog.AlertDialog aria-labelledby="count-heading" on.close={@opened = none}>
       match chosen {
         :new => <NewCount/>
-        :change(count) => <ChangeCount
-          count={count}
-          is_opening={count.id() == book.diary.opening().id()}
-        />
+        :change(count) => <ChangeCount count={count} diary={book.diary}/>
       }
     </dialog.AlertDialog>
   }
@@ -92,15 +89,17 @@ view Tally(on.total: Cash?) {
   </details>
 }
 
-view ChangeCount(count: Count, is_opening: Bool) {
+view ChangeCount(count: Count, diary: Diary) {
   var cash: Cash? = count.cash
   var date: Date? = count.when.date
   var note = count.note
   var problem: Problem? = none
+  live is_opening = count.id() == diary.opening().id()
 
   fn save() {
+    if not diary.counts.has(count) { fail forms.changed_meanwhile }
     found = @cash else fail Problem("Enter the cash in the purse, even if it's 0.")
-    opened_on = if is_opening { forms.past_day(@date) } else { none }
+    opened_on = if @is_opening { forms.past_day(@date) } else { none }
     (id, remark) = (count.id(), @note.trim())
     forms.save(it => {
       it.amend_count(id, found, remark)
@@ -120,17 +119,20 @@ view ChangeCount(count: Count, is_opening: Bool) {
 
   <form on.submit={save() catch found { @problem = found }}>
     <h2 id="count-heading">
-      if is_opening { "The opening count" } else { "The count of {words.day(count.when.date)}" }
+      if @is_opening { "The opening count" } else { "The count of {words.day(count.when.date)}" }
     </h2>
     <CashField cash={edit @cash}/>
-    if is_opening {
+    if @is_opening {
       <label>"Date" <input type="date" value={edit @date}/></label>
     } else {
+      <small class="muted">
+        "Change this only if you wrote it down wrongly. If the cash really was off, leave it and add a note."
+      </small>
       <label>"Note for the report" <textarea value={edit @note}></textarea></label>
     }
     <ProblemAlert problem={@problem}/>
     <footer>
-      if not is_opening {
+      if not @is_opening {
         <button
           type="button"
           class="ghost danger apart"

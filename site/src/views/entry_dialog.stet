@@ -39,6 +39,7 @@ view EntryForm(diary: Diary, relative: Str, first: EntryDraft) {
       number = forms.save(it => it.add(entry))
       store.announce("“{entry.title}” is No. {number} in the diary.")
     } else {
+      if diary.entries.get(entry.number) != first.original { fail forms.changed_meanwhile }
       forms.save(it => it.amend(entry))
       store.announce("Changed No. {entry.number}.")
     }

@@ -102,6 +102,24 @@ test "two tabs both keep their entries, and Undo can't erase the other's" {
   expect standing(tab)[0] == "$76.60" and standing(other)[0] == "$76.60"
 }
 
+test "a form that was left open doesn't take back another tab's change" {
+  tab = open_diary()
+  buy(tab, 4, "Lunch", "8.40")
+  other = open_tab("/")
+  for (opener, field) in [
+    ("Edit Lunch, No. 1", "Amount"),
+    ("Opened the diary", "Cash in the purse"),
+  ] {
+    for each_tab in [tab, other] { each_tab.click(opener) }
+    other.type(field, "50")
+    for each_tab in [other, tab] { each_tab.click("Save") }
+    expect problems(tab) == ["This has changed since you opened it. Cancel, and open it again."]
+    tab.click("Cancel")
+  }
+
+  expect standing(tab)[0] == "$0.00"
+}
+
 test "the page says so when it can't save" {
   tab = open_diary()
   tab.set_storage_full(true)

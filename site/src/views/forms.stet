@@ -25,6 +25,10 @@ pub table explain(refusal: Refusal) -> Str {
   :is_repaid      => "You've been paid back for this. Take that back first, under Owed to you."
 }
 
+// Saving a form that was opened before someone else's change would silently take that change back.
+pub const changed_meanwhile =
+  Problem("This has changed since you opened it. Cancel, and open it again.")
+
 // Changes the diary, or fails with the reason why not.
 pub fn save<R: Owned>(make_change: pure fn(edit Diary) -> R fails Refusal) -> R fails Problem {
   store.change_diary(make_change) catch refusal { fail Problem(explain(refusal)) }
