@@ -23,6 +23,7 @@ fn change_between(entry: Entry, after: When, until: When) -> Money {
 // Checks the count at this position in the diary's counts.
 pub fn check_at(diary: Diary, at: Int) -> Check {
   require 1 <= at < diary.counts.size
+  claim result.from == diary.counts[at - 1] and result.to == diary.counts[at]
 
   (from, to) = (diary.counts[at - 1], diary.counts[at])
   change = diary.entries.values().sum(entry => change_between(entry, from.when, to.when))
@@ -54,13 +55,12 @@ pub fn purse_now(diary: Diary) -> Money {
   purse_at(diary, diary.end_of(time.Date { year: 9999, month: 12, day: 31 }))
 }
 
-// No entry is weighed by two checks, and none that moved cash between the first count and the last
-// is missed by all of them.
-pub proof fn each_entry_has_one_check(diary: Diary, entry: Entry, one: Int, other: Int) {
+pub proof fn no_entry_is_checked_twice(diary: Diary, entry: Entry, one: Int, other: Int) {
   require 1 <= one < other < diary.counts.size
   claim not (check_at(diary, one).covers(entry) and check_at(diary, other).covers(entry))
 }
 
+// Cash that moved between the first count and the one at `last` is covered by some check.
 pub proof fn no_entry_is_missed(diary: Diary, entry: Entry, last: Int) {
   require 0 <= last < diary.counts.size
   require entry.moved_between(diary.counts[0].when, diary.counts[last].when)

@@ -36,7 +36,9 @@ fn corrected(diary: Diary, explanation: Explanation) -> Diary? {
 pub fn explain(diary: Diary, at: Int) -> List<Explanation> {
   require 1 <= at < diary.counts.size
   claim every explanation in result {
-    corrected(diary, explanation) is some(now) and is_settled(diary, now, at)
+    corrected(diary, explanation) is some(now)
+      and is_settled(diary, now, at)
+      and check_at(now, at).expected == now.counts[at].cash
   }
 
   claim if check_at(diary, at).difference() == 0 { result.is_empty() }
@@ -60,6 +62,17 @@ pub fn apply(edit diary: Diary, count_id: Int, explanation: Explanation) {
   claim if fails { identical(diary, old diary) }
   claim if succeeds {
     (old diary).position_of(count_id) is some(at) and is_settled(old diary, diary, at)
+  }
+
+  // The same in her terms, without the helper that the code uses: this count now agrees to the
+  // cent, and so does every count that agreed before.
+  claim if succeeds {
+    every at in 1..diary.counts.size {
+      spec had_agreed = check_at(old diary, at).expected == (old diary).counts[at].cash
+      if had_agreed or (old diary).position_of(count_id) == at {
+        check_at(diary, at).expected == diary.counts[at].cash
+      }
+    }
   }
 
   if not explain_count(diary, count_id).has(explanation) { fail DoesNotFit {} }
