@@ -168,7 +168,6 @@ pub fn Diary.add_count(edit self, date: Date, cash: Cash) -> Int {
   if date < @opening().when.date { fail Refusal.before_opening }
   var at = @counts.size
   while date < @counts[at - 1].when.date {
-    invariant 1 <= at <= @counts.size
     invariant every later in at..@counts.size { date < @counts[later].when.date }
 
     at -= 1

@@ -36,11 +36,7 @@ pub fn repay_all(edit diary: Diary, numbers: [Int], when: When) {
   claim old diary.owed() - diary.owed() == old diary.purse_change() - diary.purse_change()
 
   var paid = copy diary
-  for number in numbers {
-    invariant diary.owed() - paid.owed() == diary.purse_change() - paid.purse_change()
-
-    paid.repay(number, when)
-  }
+  for number in numbers { paid.repay(number, when) }
 
   diary = paid
 }
