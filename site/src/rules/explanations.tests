@@ -97,6 +97,13 @@ test "one missed week is found, or two, or all of them" {
   }
 }
 
+test "a regular expense may have been missed just after the earlier count, on the same day" {
+  var diary = with_swimming_weekly()
+  count(edit diary, 16, 91.00)
+  count(edit diary, 20, 86.50)
+  expect offered(diary) == ["Swimming missing on 16"]
+}
+
 test "a regular expense that isn't due between the counts isn't blamed" {
   var diary = with_swimming_weekly()
   count(edit diary, 15, 86.50)

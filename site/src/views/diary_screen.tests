@@ -18,6 +18,8 @@ test "the chart steps with the purse, and shades only the days of a mismatch" {
   expect tab.attribute(css("polyline"), "points")?.replace(".00", "")
     == "0,0 10,0 10,30 15,30 15,30 20,30 20,30 50,30 50,35 100,35"
   expect tab.attribute(css(".period.off"), "style") == "left: 20%; width: 30%;"
+  expect tab.attribute(css(".period.off .dot"), "style") == "top: 35%;"
+  expect tab.is_visible("Last counted Feb 20")
   expect tab.texts(css(".scale span")) == ["$100", "$0"]
   tab.click("Count of Feb 14: Agrees")
   expect tab.is_visible("The purse agreed to the cent")

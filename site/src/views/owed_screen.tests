@@ -1,5 +1,5 @@
 import test_tabs { BrowserTab, css, open_tab, role }
-import ../steps { buy, go_to, lay_out, ledger_rows, open_diary, problems, standing }
+import ../steps { buy, count, go_to, lay_out, ledger_rows, open_diary, problems, standing }
 
 with test_tabs
 
@@ -81,4 +81,16 @@ test "she's stopped if the purse has already paid for what looks like the same t
   tab.click("These are different purchases")
   tab.click("I've taken it")
   expect heading(tab) == "You aren't owed anything"
+}
+
+test "a repayment that's written up late can go before that day's count" {
+  tab = open_diary()
+  lay_out(tab, 3, "Hat", "7")
+  count(tab, 7, "93")
+  go_to(tab, "Owed to you")
+  tab.click("Pay it all back")
+  tab.type(role(:field, "Date"), "2027-02-07")
+  tab.click("I've taken it")
+  go_to(tab, "Diary")
+  expect standing(tab) == ["$93.00", "$0.00", "0"]
 }

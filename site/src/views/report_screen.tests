@@ -45,6 +45,7 @@ test "the report's figures are those worked out by hand" {
   ]
   expect tab.attribute(css(".categories tr:first-child .bar > div"), "style")?.contains("58%")
     == true
+  expect tab.attribute(css(".categories tr:first-child .bar > div > div"), "style") == "width: 27%;"
   expect tab.texts(css(".items tr")) == [
     "Food and drink $11.60",
     "No. 3 Feb 2, 2027 Apples Undocumented $3.20",
@@ -105,4 +106,21 @@ test "an approved correction takes its difference's place" {
   expect tab.texts(css(".corrections li")) == [
     "The count of Feb 7, 2027 was $8.88 over. Approved on Mar 1, 2027: Delete No. 2, “Lunch”, $8.88 on Feb 3, 2027, as a duplicate of No. 1.",
   ]
+}
+
+test "what she's owed carries into the next year, and a correction stays with its count's year" {
+  tab = open_diary()
+  lay_out(tab, 2, "Hat", "7")
+  for _ in 0..2 { buy(tab, 3, "Lunch", "8.88") }
+  count(tab, 7, "91.12")
+  tab.click("Review this fix")
+  tab.click("Approve")
+  go_to(tab, "Settings")
+  tab.type("The year begins in", "March")
+  tab.click("Save")
+  go_to(tab, "Report")
+  expect tab.texts(css(".guardian dd")) == ["$7.00", "$0.00", "$0.00", "$7.00"]
+  expect tab.count(css(".corrections li")) == 0
+  tab.type("Year", "March 2026 to February 2027")
+  expect tab.count(css(".corrections li")) == 1
 }

@@ -89,3 +89,12 @@ test "three suggestions are shown at first, and the rest on request" {
   tab.click("Show 1 more")
   expect questions(tab)[3..] == ["Was “Thing 5” really $5.21?"]
 }
+
+test "an approval is shown with its own count, and no other" {
+  tab = with_a_mistyped_haircut()
+  tab.click(css(".suggestion:first-of-type button"))
+  tab.click("Approve")
+  expect tab.count(css(".approved")) == 1
+  count(tab, 9, "87.50")
+  expect tab.count(css(".approved")) == 0
+}
