@@ -48,7 +48,8 @@ That the dialog describes the change correctly is only tested.
 
 **Unresolved differences always appear in the report.** It's proved that a year's report holds every
 difference that has a day in that year or an earlier one, and each of the year's expenses once,
-under its own category. The totals, the undocumented marks and the printed sheet are only tested.
+under its own category. Where a year begins and ends, the totals, the undocumented marks and the
+printed sheet are only tested.
 
 ## What was decided where the brief is silent
 

@@ -151,6 +151,9 @@ pub fn Diary.repay(edit self, number: Int, when: When) {
 // Takes back a repayment that was written down by mistake, which puts its cash back in the purse.
 pub fn Diary.take_back_repayment(edit self, number: Int) {
   claim @owed() - old @owed() == @purse_change() - old @purse_change()
+  claim if (old @entries).get(number) is some(entry) and entry.repaid is not none {
+    @purse_change() == old @purse_change() + entry.amount
+  }
 
   entry = @entries.get(number) else fail Refusal.missing
   @entries[number] = Entry { ..entry, repaid: none }

@@ -81,6 +81,10 @@ pub fn report(diary: Diary, year: Year) -> Report {
     )
   }
 
+  claim every category: Category {
+    result.sections.count(section => section.category == category) <= 1
+  }
+
   all = diary.entries.values()
   dated = entries_in(diary, year)
   all_checks = checks.all_checks(diary)
@@ -111,6 +115,16 @@ fn entries_in(diary: Diary, year: Year) -> List<Entry> {
 }
 
 fn by_category(dated: [Entry]) -> List<Section> {
+  // These are steps toward the report's claims, which take a long search without them.
+  claim every category: Category { result.count(section => section.category == category) <= 1 }
+  claim every entry in dated {
+    entry.kind is :income(_) or result.any(section => section.entries.has(entry))
+  }
+
+  claim every section in result {
+    section.entries == dated.filter(entry => entry.category() == section.category)
+  }
+
   sections = Category.all.map(category => Section {
     category,
     entries: dated.filter(entry => entry.category() == category),
