@@ -7,7 +7,10 @@ import widgets/dialog
 import widgets/toasts
 import ./rules/book { Book }
 import ./rules/clues { Clue }
+import ./rules/diary { Diary }
 import ./rules/explanations
+import ./rules/repayments
+import ./rules/sample
 import ./screens { Screen }
 import ./store
 import ./views/count_dialog { CountDialog }
@@ -17,14 +20,28 @@ import ./views/entry_dialog { EntryDialog }
 import ./views/owed_screen { OwedScreen }
 import ./views/report_screen { ReportScreen }
 import ./views/settings_screen { SettingsScreen }
+import ./views/suggestions { says_it_happened, says_they_differ }
 import ./views/welcome { Welcome }
 
 // No explanation is applied without a yes, and there's no way round the function that asks for one.
-// `explain` only tries corrections out, on a copy.
-claim before store.approve(_, _) { dialog.confirm returned true }
-claim never uses Clue.correct except [store.approve, explanations.explain]
+// `explain` and `doubts_about` only try corrections out, on a copy.
+claim before store.approve(_, _, _) { dialog.confirm returned true }
 
-// Nor is a diary erased, or replaced by a backup, without a yes.
+claim never uses Clue.correct except [
+  store.approve,
+  explanations.explain,
+  explanations.doubts_about,
+]
+
+// The yes is to that very explanation, and a yes about lookalikes is another question's.
+claim before store.approve(_, approved, are_different) {
+  says_it_happened(approved) returned true and (not are_different or says_they_differ returned true)
+}
+
+// Every repayment goes through one of the two functions that look for lookalikes.
+claim never uses Diary.repay except [repayments.repay_all, Clue.correct, sample.sample_book]
+
+// No diary is erased, or replaced by a backup, without a yes.
 claim before store.replace_book(_) { dialog.confirm returned true }
 
 const config = site.Config { base: "./" }

@@ -72,9 +72,9 @@ pub fn change_diary<R: Owned>(make_change: pure fn(edit Diary) -> R fails Refusa
 
 pub fn set_profile(profile: Profile) { change(it => it.profile = copy profile) }
 
-pub fn approve(count_id: Int, explanation: Explanation) {
+pub fn approve(count_id: Int, explanation: Explanation, are_different: Bool) {
   date = @today
-  change(it => it.approve(count_id, explanation, date))
+  change(it => it.approve(count_id, explanation, date, are_different: are_different))
 }
 
 // Says what the latest change was, and offers to undo it. That's refused once anything else has

@@ -4,6 +4,7 @@ import time { Date }
 import ./rules/checks { Check }
 import ./rules/entries { Entry }
 import ./rules/money { Money, magnitude }
+import ./rules/repayments { Doubt }
 import ./store
 
 pub live currency = store.book?.profile.currency else :usd
@@ -34,6 +35,10 @@ pub fn verdict(check: Check) -> Text {
 
 pub fn entry(named: Entry) -> Text {
   "No. {named.number}, “{named.title}”, {money(named.amount)} on {full_day(named.when.date)}"
+}
+
+pub fn doubt(raised: Doubt) -> Text {
+  "No. {raised.entry.number} looks like {entry(raised.twin)}. The purse would pay for both."
 }
 
 // The days of a check's two counts, as in "on Feb 14 and Feb 28".

@@ -41,12 +41,18 @@ pub data Book {
 
 pub Book is Json { is_saved = true }
 
-pub fn Book.approve(edit self, count_id: Int, explanation: Explanation, today: Date) {
+pub fn Book.approve(
+  edit self,
+  count_id: Int,
+  explanation: Explanation,
+  today: Date,
+  are_different: Bool = false,
+) {
   claim if fails { identical(self, old self) }
   claim if succeeds { @corrections.size == old @corrections.size + 1 }
 
   check = checks.check_of(@diary, count_id) else fail DoesNotFit {}
-  explanations.apply(edit @diary, count_id, explanation)
+  explanations.apply(edit @diary, count_id, explanation, are_different: are_different)
   @corrections.push(Correction {
     approved_on: today,
     counted_on: check.to.when.date,

@@ -70,6 +70,10 @@ pub fn look_alike(one: Entry, other: Entry) -> Bool {
       or (days_apart(one, other) == 0 and one.category() == other.category()))
 }
 
+pub proof fn likeness_is_mutual(one: Entry, other: Entry) {
+  claim look_alike(one, other) == look_alike(other, one)
+}
+
 // The entry that's most like this one, if any looks like the same thing.
 pub fn twin_of(diary: Diary, entry: Entry) -> Entry? {
   twins = diary.entries.values().filter(other => look_alike(entry, other))

@@ -17,6 +17,7 @@ pub type Refusal =
   | opens_late      // The diary would open after something that's in it.
   | is_opening      // The first count can't be removed.
   | is_repaid       // The change would alter a repayment, which has to be taken back first.
+  | looks_paid      // The purse would pay for two lookalikes, and she hasn't said that they differ.
 
 pub type Diary {
   pub readonly entries: Map<Int, Entry>,
@@ -37,6 +38,8 @@ pub type Diary {
   claim every _, entry in @entries { has_fair_repayment(entry, @counts[0].when) }
   // No edit or removal makes something that was paid back look as if it were owed again.
   claim every method except [take_back_repayment] { keeps_repayments(old self, self) }
+  // Nor does anything but `repay` mark an entry as paid back.
+  claim every method except [repay] { keeps_repayments(self, old self) }
 
 pub Diary is Json
 

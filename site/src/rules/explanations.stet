@@ -3,6 +3,7 @@
 import ./checks { Check, check_at }
 import ./clues { Clue }
 import ./diary { Diary }
+import ./repayments { Doubt }
 
 // One slip, or a few that add up to the difference together.
 pub data Explanation { clues: List<Clue> }
@@ -57,9 +58,21 @@ fn settles(diary: Diary, explanation: Explanation, at: Int) -> Bool {
   corrected(diary, explanation) is some(now) and is_settled(diary, now, at)
 }
 
+// What to ask her first, if the explanation would have the purse pay for two lookalikes.
+pub fn doubts_about(diary: Diary, explanation: Explanation) -> List<Doubt> {
+  repayments.doubts_between(diary, corrected(diary, explanation) else return [])
+}
+
 // Makes an explanation's corrections, but only if it's one that the diary would offer right now.
-pub fn apply(edit diary: Diary, count_id: Int, explanation: Explanation) {
+// `are_different` is her word that any lookalikes are different purchases.
+pub fn apply(
+  edit diary: Diary,
+  count_id: Int,
+  explanation: Explanation,
+  are_different: Bool = false,
+) {
   claim if fails { identical(diary, old diary) }
+  claim are_different or repayments.pays_for_no_new_twins(old diary, diary)
   claim if succeeds {
     (old diary).position_of(count_id) is some(at) and is_settled(old diary, diary, at)
   }
@@ -76,7 +89,12 @@ pub fn apply(edit diary: Diary, count_id: Int, explanation: Explanation) {
   }
 
   if not explain_count(diary, count_id).has(explanation) { fail DoesNotFit {} }
-  diary = corrected(diary, explanation) else fail DoesNotFit {}
+  now = corrected(diary, explanation) else fail DoesNotFit {}
+  if not are_different and not repayments.doubts_between(diary, now).is_empty() {
+    fail DoesNotFit {}
+  }
+
+  diary = now
 }
 
 // A duplicate or a missed habit is suspicious in itself, so a few may be put together. Almost any

@@ -138,6 +138,43 @@ test "an explanation can't be applied twice, or after its entry has been edited"
   expect apply(edit diary, id, fresh) fails DoesNotFit {}
 }
 
+// The numbers of the lookalikes that the last count's first explanation would have the purse pay
+// for.
+fn doubted(diary: Diary) -> List<(Int, Int)> {
+  doubts = doubts_about(diary, explain(diary, diary.counts.size - 1)[0])
+  doubts.map(doubt => (doubt.entry.number, doubt.twin.number))
+}
+
+test "whichever slip would pay again for something of hers, it takes her word" {
+  slip = each("2 was repaid", "2 has the wrong payer", "2 is 12.99")
+  var diary = opened_with(100.00)
+  diary.repay(lay_out(edit diary, 2, "Socks", 12.99), diary.end_of(day(2)))
+  if slip == "2 was repaid" { lay_out(edit diary, 2, "Socks", 12.99) }
+  count(edit diary, 2, 87.01)
+  if slip == "2 has the wrong payer" { lay_out(edit diary, 3, "Socks", 12.99) }
+  if slip == "2 is 12.99" { buy(edit diary, 3, "Socks", 21.99) }
+  id = count(edit diary, 9, 74.02)
+  expect offered(diary)[0] == slip and doubted(diary) == [(2, 1)]
+
+  explanation = explain(diary, 2)[0]
+  expect apply(edit diary, id, explanation) fails DoesNotFit {}
+  apply(edit diary, id, explanation, are_different: true)
+  expect differences(diary) == [0.00, 0.00]
+}
+
+test "she's asked if the purse bought the same thing, but not about his own two coffees" {
+  var diary = opened_with(100.00)
+  buy(edit diary, 2, "Coffee", 3.40)
+  var with_hers = copy diary
+  lay_out(edit with_hers, 3, "Coffee", 3.40)
+  count(edit with_hers, 9, 93.20)
+  expect offered(with_hers) == ["2 has the wrong payer"] and doubted(with_hers) == [(2, 1)]
+
+  buy(edit diary, 3, "Coffee", 4.30)
+  count(edit diary, 9, 93.20)
+  expect offered(diary) == ["2 is 3.40", "count is 92.30"] and doubted(diary) == []
+}
+
 type Price = Int where 1 <= it <= 9999
 type Shopping = List<Price> where 1 <= it.size <= 12
 

@@ -1,6 +1,6 @@
 // What the guardian is owed, and what to ask her before she pays herself back.
 import ./clues
-import ./diary { Diary }
+import ./diary { Diary, Refusal }
 import ./entries { Entry, When }
 
 // Oldest first.
@@ -28,15 +28,111 @@ pub fn paid_twin(diary: Diary, outlay: Entry, paying: [Int]) -> Entry? {
   })
 }
 
-// Pays her back for all of these, or for none if any is refused.
-pub fn repay_all(edit diary: Diary, numbers: [Int], when: When) {
+// An entry that the purse is about to pay for, and a lookalike that it would pay for too.
+pub data Doubt { entry: Entry, twin: Entry }
+
+// What to ask her before she's paid back for these entries.
+pub fn doubts_about(diary: Diary, numbers: [Int]) -> List<Doubt> {
+  claim if result.is_empty() {
+    every _, outlay in diary.entries {
+      every _, other in diary.entries {
+        spec is_paid = other.owed() == 0 or numbers.has(other.number)
+        if numbers.has(outlay.number) and is_paid { not clues.look_alike(outlay, other) }
+      }
+    }
+  }
+
+  outlays = numbers.filter_map(number => diary.entries.get(number))
+  found = outlays.filter_map(entry => Doubt { entry, twin: try paid_twin(diary, entry, numbers) })
+  prove every _, outlay in diary.entries {
+    if found.is_empty() and numbers.has(outlay.number) { paid_twin(diary, outlay, numbers) is none }
+  } by {
+    prove outlays.has(outlay)
+  }
+
+  found
+}
+
+// What to ask her before `was` becomes `now`. His own purchases often repeat, so two of them raise
+// no doubt, unless one had been written down as hers.
+pub fn doubts_between(was: Diary, now: Diary) -> List<Doubt> {
+  claim if result.is_empty() { pays_for_no_new_twins(was, now) }
+
+  paid = now.entries.values().filter(entry => entry.owed() == 0)
+  changed = paid.filter(entry => was.entries.get(entry.number) != entry)
+  found = changed.filter_map(entry => {
+    is_hers = entry.kind is :outlay(_) or was.entries.get(entry.number)?.kind is some(:outlay(_))
+    twin = try paid.first_where(other => {
+      (is_hers or other.kind is :outlay(_)) and clues.look_alike(entry, other)
+    })
+
+    Doubt { entry, twin }
+  })
+
+  prove every hers in paid {
+    every other in paid {
+      if found.is_empty() and hers.kind is :outlay(_) and clues.look_alike(hers, other) {
+        not changed.has(hers) and not changed.has(other)
+      }
+    }
+  } by {
+    clues.likeness_is_mutual(hers, other)
+  }
+
+  found
+}
+
+// If she has been paid back for an entry, and the purse has also paid for one that looks like it,
+// then both were already just so.
+pub spec fn pays_for_no_new_twins(was: Diary, now: Diary) -> Bool {
+  every _, hers in now.entries {
+    every _, other in now.entries {
+      if hers.repaid is not none and other.owed() == 0 and clues.look_alike(hers, other) {
+        was.entries.get(hers.number) == hers and was.entries.get(other.number) == other
+      }
+    }
+  }
+}
+
+// Pays her back for all of these, or for none if any is refused. `are_different` is her word that
+// any lookalikes are different purchases.
+pub fn repay_all(edit diary: Diary, numbers: [Int], when: When, are_different: Bool = false) {
   claim if fails { identical(diary, old diary) }
+  claim are_different or pays_for_no_new_twins(old diary, diary)
 
   // The purse pays out just what comes off her claim, so neither of them gains a cent.
   claim old diary.owed() - diary.owed() == old diary.purse_change() - diary.purse_change()
 
   var paid = copy diary
-  for number in numbers { paid.repay(number, when) }
+  for at, number in numbers {
+    invariant every other: Int {
+      paid.entries.get(other)
+        == if numbers[..at].has(other) {
+          diary.entries.get(other).map(entry => Entry { ..entry, repaid: when })
+        } else {
+          diary.entries.get(other)
+        }
+    }
+
+    paid.repay(number, when)
+  }
+
+  if not are_different and not doubts_about(diary, numbers).is_empty() { fail Refusal.looks_paid }
+  prove every _, hers in paid.entries {
+    every _, other in paid.entries {
+      if not are_different
+          and hers.repaid is not none
+          and other.owed() == 0
+          and clues.look_alike(hers, other) {
+        not numbers.has(hers.number) and not numbers.has(other.number)
+      }
+    }
+  } by {
+    spec one = diary.entries[hers.number]
+    spec two = diary.entries[other.number]
+    prove clues.look_alike(one, two)
+    clues.likeness_is_mutual(one, two)
+  }
 
   diary = paid
 }

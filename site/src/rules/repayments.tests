@@ -24,3 +24,15 @@ test "a lookalike is raised once the purse has paid for it, or is about to" {
   hat = numbered(diary, 4)
   expect paid_twin(diary, hat, [hat.number])?.number == from_purse
 }
+
+test "two lookalikes are both paid for only on her word, together or one after the other" {
+  var diary = opened_with(50.00)
+  first = lay_out(edit diary, 3, "Socks", 12.99)
+  second = lay_out(edit diary, 3, "Socks", 12.99)
+  when = diary.end_of(day(4))
+  expect repay_all(edit diary, [second, first], when) fails :looks_paid
+  repay_all(edit diary, [second], when)
+  expect repay_all(edit diary, [first], when) fails :looks_paid
+  repay_all(edit diary, [first], when, are_different: true)
+  expect diary.owed() == 0 and diary.purse_change() == -25.98
+}

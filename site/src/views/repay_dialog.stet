@@ -3,7 +3,6 @@ import time { Date }
 import widgets/dialog
 import ../rules/checks
 import ../rules/diary { Diary }
-import ../rules/entries { Entry }
 import ../rules/repayments
 import ../rules/report { total }
 import ../store
@@ -16,17 +15,13 @@ pub view RepayDialog(diary: Diary, numbers: List<Int>, on.close, on.paid) {
   var is_sure = false
   var problem: Problem? = none
   live outlays = numbers.filter_map(number => diary.entries.get(number))
-  live doubts = @outlays.filter_map(outlay => doubt_about(diary, outlay, numbers))
+  live doubts = repayments.doubts_about(diary, numbers).map(words.doubt)
   live in_purse = @date.map(day => checks.purse_at(diary, diary.place(day, @before_count)))
 
   fn repay() {
     when = diary.place(forms.past_day(@date), @before_count)
-    if not @doubts.is_empty() and not @is_sure {
-      fail Problem("Check that these are different purchases, or delete the extra entry.")
-    }
-
-    (paying, sum) = (copy numbers, total(@outlays))
-    forms.save(it => repayments.repay_all(edit it, paying, when))
+    (paying, sum, are_different) = (copy numbers, total(@outlays), @is_sure)
+    forms.save(it => repayments.repay_all(edit it, paying, when, are_different: are_different))
     store.announce("Paid you back {words.money(sum)}.")
     on.paid()
   }
@@ -68,9 +63,4 @@ pub view RepayDialog(diary: Diary, numbers: List<Int>, on.close, on.paid) {
       </footer>
     </form>
   </dialog.AlertDialog>
-}
-
-fn doubt_about(diary: Diary, outlay: Entry, paying: [Int]) -> Text? {
-  twin = try repayments.paid_twin(diary, outlay, paying)
-  "No. {outlay.number} looks like {words.entry(twin)}. The purse would pay for both."
 }

@@ -6,7 +6,9 @@ import ../clue_words
 import ../rules/book { Book }
 import ../rules/checks { Check }
 import ../rules/clues { Clue }
+import ../rules/diary { Diary }
 import ../rules/explanations { Explanation }
+import ../rules/repayments { Doubt }
 import ../store
 import ../words
 
@@ -27,7 +29,7 @@ pub view Suggestions(book: Book, check: Check) {
         <p>"A match to the cent can still be chance. Nothing changes unless you approve it."</p>
       </hgroup>
       for at, explanation in @found[..@shown] key at {
-        <Suggestion check={check} explanation={explanation}/>
+        <Suggestion diary={book.diary} check={check} explanation={explanation}/>
       }
       if @shown < @found.size {
         <button class="ghost" on.click={@shows_all = true}>
@@ -48,7 +50,9 @@ fn advice(check: Check) -> Text {
   "There's no duplicate, swap of digits or missed regular expense that fits. Think about {cause}. Until it's found, it stays in the report, along with any note that you add."
 }
 
-view Suggestion(check: Check, explanation: Explanation) {
+view Suggestion(diary: Diary, check: Check, explanation: Explanation) {
+  live doubts = explanations.doubts_about(diary, explanation)
+
   <div class="suggestion">
     <ul>
       for at, clue in explanation.clues key at {
@@ -60,8 +64,9 @@ view Suggestion(check: Check, explanation: Explanation) {
           </div>
         </li>
       }
+      for at, doubt in @doubts key at { <li class="alert warning">{words.doubt(doubt)}</li> }
     </ul>
-    <button on.click={ask_to_approve(check, explanation)}>
+    <button on.click={ask_to_approve(check, explanation, @doubts)}>
       if explanation.clues.size == 1 { "Review this fix" } else { "Review these together" }
     </button>
   </div>
@@ -76,21 +81,39 @@ view ClueIcon(clue: Clue) {
   }
 }
 
-action ask_to_approve(check: Check, explanation: Explanation) {
-  skip if running
+pub fn says_they_differ(doubts: [Doubt]) -> Bool {
+  claim if result { dialog.confirm returned true }
+
+  alike = doubts.map(words.doubt).join(" ")
+  detail = "{alike} If it's one purchase, delete the extra entry, and put back any cash that was taken twice."
+  await dialog.confirm(
+    "Are these different purchases?",
+    detail: detail,
+    accept: "They're different",
+    decline: "No, leave it",
+  )
+}
+
+pub fn says_it_happened(explanation: Explanation) -> Bool {
+  claim if result { dialog.confirm returned true }
 
   changes = clue_words.corrections(explanation)
   detail = "{changes} The count will then agree, and the report will list this correction."
-  if not await dialog.confirm(
+  await dialog.confirm(
     "Is this what happened?",
     detail: detail,
     accept: "Approve",
     decline: "No, leave it",
-  ) {
-    return
-  }
+  )
+}
 
-  store.approve(check.id(), explanation) catch _ {
+action ask_to_approve(check: Check, explanation: Explanation, doubts: List<Doubt>) {
+  skip if running
+
+  has_doubts = not doubts.is_empty()
+  if has_doubts and not await says_they_differ(doubts) { return }
+  if not await says_it_happened(explanation) { return }
+  store.approve(check.id(), explanation, has_doubts) catch _ {
     toasts.show(
       "The diary has changed, and that no longer fits. Nothing was corrected.",
       kind: :warning,

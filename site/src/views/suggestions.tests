@@ -1,4 +1,4 @@
-import test_tabs { BrowserTab, css, open_tab }
+import test_tabs { BrowserTab, css, open_tab, role }
 import ../steps { buy, count, go_to, lay_out, open_diary, standing, verdicts, write }
 
 with test_tabs
@@ -97,4 +97,61 @@ test "an approval is shown with its own count, and no other" {
   expect tab.count(css(".approved")) == 1
   count(tab, 9, "87.50")
   expect tab.count(css(".approved")) == 0
+}
+
+// The same socks are in the diary twice, No. 1 has been paid back, and the purse is short again.
+fn with_socks_written_twice() -> BrowserTab {
+  tab = open_diary()
+  for _ in 0..2 { lay_out(tab, 2, "Socks", "12.99") }
+  go_to(tab, "Owed to you")
+  tab.click(css(".unpaid tbody tr:first-child input"))
+  tab.click("Pay back $12.99")
+  tab.type(role(:field, "Date"), "2027-02-03")
+  tab.click("I've taken it")
+  go_to(tab, "Diary")
+  count(tab, 4, "87.01")
+  count(tab, 9, "74.02")
+  tab
+}
+
+test "an explanation pays for a lookalike only if she says that it's a different purchase" {
+  tab = with_socks_written_twice()
+  doubt = "No. 2 looks like No. 1, “Socks”, $12.99 on Feb 2, 2027. The purse would pay for both."
+  expect questions(tab) == ["Did you already pay yourself back for “Socks”?"]
+  expect tab.texts(css(".suggestion .alert")) == [doubt]
+  tab.click("Review this fix")
+  expect tab.has_text(css("dialog"), doubt)
+  tab.click("No, leave it")
+  expect tab.count(role(:button, "Approve")) == 0
+
+  // To say that they're different isn't yet to approve.
+  tab.click("Review this fix")
+  tab.click("They're different")
+  tab.click("No, leave it")
+  expect verdicts(tab) == ["Feb 9 $12.99 short", "Feb 4 Agrees"]
+
+  tab.click("Review this fix")
+  tab.click("They're different")
+  tab.click("Approve")
+  go_to(tab, "Diary")
+  expect standing(tab) == ["$74.02", "$0.00", "0"]
+}
+
+test "an approval is refused if another tab has paid for a lookalike meanwhile" {
+  tab = open_diary()
+  lay_out(tab, 2, "Socks", "12.99")
+  count(tab, 4, "100")
+  count(tab, 9, "87.01")
+  tab.click("Review this fix")
+
+  other = open_tab("/")
+  lay_out(other, 1, "Socks", "12.99")
+  go_to(other, "Owed to you")
+  other.click(css(".unpaid tbody tr:first-child input"))
+  other.click("Pay back $12.99")
+  other.click("I've taken it")
+
+  tab.click("Approve")
+  expect tab.is_visible("The diary has changed, and that no longer fits. Nothing was corrected.")
+  expect verdicts(tab) == ["Feb 9 $12.99 short", "Feb 4 Agrees"]
 }
