@@ -82,12 +82,22 @@ pub fn Diary.purse_change(self) -> Money { @entries.values().sum(entry => entry.
 
 pub fn Diary.owed(self) -> Money { @entries.values().sum(entry => entry.owed()) }
 
+// Whether two diaries have the same counts, and the same entries apart from the one of this number.
+pub spec fn differ_only_in(was: Diary, now: Diary, number: Int) -> Bool {
+  now.counts == was.counts and every other: Int {
+    other == number or now.entries.get(other) == was.entries.get(other)
+  }
+}
+
 // Writes a new entry, and returns its number.
 pub fn Diary.add(edit self, entry: Entry) -> Int {
   claim succeeds == (entry.repaid is none and not entry.when.is_by(old @opening().when))
   claim if fails { identical(self, old self) }
   claim if succeeds { @entries.get(result) == Entry { ..entry, number: result } }
   claim every number, other in old @entries { @entries.get(number) == other }
+  claim if succeeds {
+    result == old @next_number and differ_only_in(old self, self, result)
+  }
 
   // What she pays for never touches the purse, and nothing else adds to what she's owed.
   claim if succeeds and entry.kind is :outlay(_) {
@@ -106,6 +116,12 @@ pub fn Diary.add(edit self, entry: Entry) -> Int {
 
 // Replaces the entry that has the same number. Its repayment, if any, stays as it was.
 pub fn Diary.amend(edit self, entry: Entry) {
+  spec is_allowed = (old @entries).get(entry.number) is some(was)
+    and (was.repaid is none
+      or (entry.amount == was.amount
+        and has_fair_repayment(Entry { ..entry, repaid: was.repaid }, old @opening().when)))
+  claim succeeds == (is_allowed and not entry.when.is_by(old @opening().when))
+  claim differ_only_in(old self, self, entry.number)
   claim if fails { identical(self, old self) }
   claim if succeeds {
     (old @entries).get(entry.number) is some(was)
@@ -124,6 +140,8 @@ pub fn Diary.amend(edit self, entry: Entry) {
 
 pub fn Diary.remove(edit self, number: Int) {
   claim if fails { identical(self, old self) } else { not @entries.has(number) }
+  claim succeeds == ((old @entries).get(number) is some(entry) and entry.repaid is none)
+  claim differ_only_in(old self, self, number)
 
   entry = @entries.get(number) else fail Refusal.missing
   if entry.repaid is not none { fail Refusal.is_repaid }
@@ -138,6 +156,10 @@ pub fn Diary.repay(edit self, number: Int, when: When) {
   claim succeeds == (is_due and not when.is_by(old @opening().when))
   claim if succeeds { @entries.get(number) is some(entry) and entry.owed() == 0 }
   claim if fails { identical(self, old self) }
+  claim differ_only_in(old self, self, number)
+  claim if succeeds {
+    @entries.get(number) == Entry { ..(old @entries)[number], repaid: when }
+  }
 
   // The purse loses exactly the price, and her claim on it falls by the same.
   claim if succeeds and (old @entries).get(number) is some(entry) {
@@ -153,6 +175,12 @@ pub fn Diary.repay(edit self, number: Int, when: When) {
 
 // Takes back a repayment that was written down by mistake, which puts its cash back in the purse.
 pub fn Diary.take_back_repayment(edit self, number: Int) {
+  claim succeeds == (old @entries).has(number)
+  claim if succeeds {
+    @entries.get(number) == Entry { ..(old @entries)[number], repaid: none }
+  }
+
+  claim differ_only_in(old self, self, number)
   claim @owed() - old @owed() == @purse_change() - old @purse_change()
   claim if (old @entries).get(number) is some(entry) and entry.repaid is not none {
     @purse_change() == old @purse_change() + entry.amount
@@ -163,6 +191,9 @@ pub fn Diary.take_back_repayment(edit self, number: Int) {
 }
 
 pub fn Diary.position_of(self, count_id: Int) -> Size? {
+  claim every at in 0..@counts.size { (result == at) == (@counts[at].id() == count_id) }
+  claim if result is some(at) { at < @counts.size }
+
   @counts.find_where(count => count.id() == count_id)
 }
 
@@ -170,6 +201,12 @@ pub fn Diary.position_of(self, count_id: Int) -> Size? {
 pub fn Diary.add_count(edit self, date: Date, cash: Cash) -> Int {
   claim succeeds == (old @opening().when.date <= date)
   claim identical(@entries, old @entries)
+  claim if fails { identical(self, old self) }
+  claim if succeeds {
+    @position_of(result) is some(at)
+      and @counts[at] == Count { when: (old self).end_of(date), cash }
+      and @counts.without(at) == old @counts
+  }
 
   if date < @opening().when.date { fail Refusal.before_opening }
   var at = @counts.size
@@ -187,6 +224,11 @@ pub fn Diary.add_count(edit self, date: Date, cash: Cash) -> Int {
 
 pub fn Diary.amend_count(edit self, id: Int, cash: Cash, note: Str) {
   claim identical(@entries, old @entries)
+  claim succeeds == (old @counts).any(count => count.id() == id)
+  claim @counts.size == old @counts.size
+  claim every at, was in old @counts {
+    @counts[at] == if was.id() == id { Count { when: was.when, cash, note } } else { was }
+  }
 
   at = @position_of(id) else fail Refusal.missing
   @counts[at] = Count { when: @counts[at].when, cash, note }
@@ -194,6 +236,11 @@ pub fn Diary.amend_count(edit self, id: Int, cash: Cash, note: Str) {
 
 pub fn Diary.remove_count(edit self, id: Int) {
   claim identical(@entries, old @entries)
+  claim succeeds == (old @counts)[1..].any(count => count.id() == id)
+  claim if fails { identical(self, old self) }
+  claim if succeeds {
+    (old self).position_of(id) is some(at) and @counts == (old @counts).without(at)
+  }
 
   at = @position_of(id) else fail Refusal.missing
   if at == 0 { fail Refusal.is_opening }
@@ -202,6 +249,14 @@ pub fn Diary.remove_count(edit self, id: Int) {
 
 // Moves the first count to another day, as when she goes back to enter older receipts.
 pub fn Diary.move_opening(edit self, date: Date) {
+  spec was = old @opening()
+  claim if date <= was.when.date { succeeds }
+  claim identical(@entries, old @entries) and @counts[1..] == (old @counts)[1..]
+  claim if fails { identical(self, old self) }
+  claim if succeeds {
+    @opening() == Count { ..was, when: When { ..was.when, date } }
+  }
+
   when = When { date, turn: @opening().id() }
   if @counts[1..].any(count => count.when.is_by(when)) { fail Refusal.opens_late }
   if @entries.any((_, entry) => entry.when.is_by(when) or not has_fair_repayment(entry, when)) {

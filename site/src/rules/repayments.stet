@@ -7,6 +7,10 @@ import ./entries { Entry, When }
 pub fn unpaid(diary: Diary) -> List<Entry> {
   claim result.sum(entry => entry.owed()) == diary.owed()
   claim every entry in result { entry.owed() == entry.amount }
+  claim is_permutation(
+    result,
+    diary.entries.values().filter(entry => entry.kind is :outlay(_) and entry.repaid is none),
+  )
 
   var found = diary.entries.values().filter(entry => entry.owed() > 0)
   found.sort_by(entry => (entry.when.date.day_number(), entry.number))
@@ -33,6 +37,13 @@ pub data Doubt { entry: Entry, twin: Entry }
 
 // What to ask her before she's paid back for these entries.
 pub fn doubts_about(diary: Diary, numbers: [Int]) -> List<Doubt> {
+  claim every doubt in result {
+    numbers.has(doubt.entry.number)
+      and diary.entries.get(doubt.twin.number) == doubt.twin
+      and (doubt.twin.owed() == 0 or numbers.has(doubt.twin.number))
+      and clues.look_alike(doubt.entry, doubt.twin)
+  }
+
   claim if result.is_empty() {
     every _, outlay in diary.entries {
       every _, other in diary.entries {
@@ -99,6 +110,30 @@ pub spec fn pays_for_no_new_twins(was: Diary, now: Diary) -> Bool {
 pub fn repay_all(edit diary: Diary, numbers: [Int], when: When, are_different: Bool = false) {
   claim if fails { identical(diary, old diary) }
   claim are_different or pays_for_no_new_twins(old diary, diary)
+
+  // It pays for the entries that she chose, each of which she was owed, and touches nothing else.
+  claim diary.counts == old diary.counts
+  claim every number: Int {
+    spec was = (old diary).entries.get(number)
+    if succeeds and numbers.has(number) {
+      was is some(entry)
+        and entry.owed() > 0
+        and diary.entries.get(number) == Entry { ..entry, repaid: when }
+    } else {
+      diary.entries.get(number) == was
+    }
+  }
+
+  // It isn't refused without cause.
+  spec are_due = every at, number in numbers {
+    (old diary).entries.get(number) is some(entry)
+      and entry.owed() > 0
+      and entry.when.date <= when.date
+      and not when.is_by((old diary).opening().when)
+      and not numbers[..at].has(number)
+  }
+
+  claim if are_due and (are_different or doubts_about(old diary, numbers).is_empty()) { succeeds }
 
   // The purse pays out just what comes off her claim, so neither of them gains a cent.
   claim old diary.owed() - diary.owed() == old diary.purse_change() - diary.purse_change()
