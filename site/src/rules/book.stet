@@ -5,6 +5,7 @@ import ./checks
 import ./diary { Diary }
 import ./explanations { DoesNotFit, Explanation }
 import ./money { Money }
+import ./repayments
 
 pub table Currency | code: Str | label: Str {
   usd              | "USD"     | "US dollars"
@@ -50,6 +51,28 @@ pub fn Book.approve(
 ) {
   claim if fails { identical(self, old self) }
   claim if succeeds { @corrections.size == old @corrections.size + 1 }
+  claim @profile == old @profile and @is_sample == old @is_sample
+  claim if succeeds {
+    explanations.is_corrected(old @diary, explanation.clues, @diary)
+  }
+
+  claim are_different or repayments.pays_for_no_new_twins(old @diary, @diary)
+
+  // The difference is gone, and the record of it follows all the earlier ones.
+  claim if succeeds {
+    (old @diary).position_of(count_id) is some(at)
+      and checks.check_at(@diary, at).difference() == 0
+      and @corrections
+        == old @corrections + [
+          Correction {
+            approved_on: today,
+            counted_on: (old @diary).counts[at].when.date,
+            count_id,
+            difference: checks.check_at(old @diary, at).difference(),
+            explanation,
+          },
+        ]
+  }
 
   check = checks.check_of(@diary, count_id) else fail DoesNotFit {}
   explanations.apply(edit @diary, count_id, explanation, are_different: are_different)

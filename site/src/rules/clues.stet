@@ -2,7 +2,7 @@
 // which guesses may be shown.
 import time { Date }
 import ./checks { Check }
-import ./diary { Count, Diary }
+import ./diary { Count, Diary, Refusal }
 import ./digits
 import ./entries { Entry, When }
 import ./habits { Rhythm }
@@ -20,10 +20,87 @@ pub type Clue =
 // A receipt that's found in a pocket a few days later is easily written down again.
 const duplicate_days = 3
 
+// The entry in the diary that the clue would change, as she's shown it.
+pub fn Clue.subject(self) -> Entry? {
+  match self {
+    :duplicate(entry, _)
+      | :swapped(entry, _)
+      | :wrong_payer(entry)
+      | :unwritten_repayment(entry, _) => entry
+    :missing(_, _, _) | :miscounted(_, _) => none
+  }
+}
+
+// Whether she can go by the clue's wording. The diary has its entry or count just as it's shown,
+// and a clue that says nothing of her money doesn't touch it.
+pub fn Clue.is_true_to(self, diary: Diary) -> Bool {
+  if @subject() is some(entry) and diary.entries.get(entry.number) != entry { return false }
+  match self {
+    :duplicate(entry, _) | :swapped(entry, _) => entry.kind is not :outlay(_)
+    :missing(entry, _, _) => entry.kind is not :outlay(_) and not entry.has_receipt
+    :miscounted(count, _) => diary.counts.has(count)
+    :wrong_payer(_) | :unwritten_repayment(_, _) => true
+  }
+}
+
+// What she approves, as clue_words.stet puts it to her. This is what the entry of some number
+// becomes, if it's `was` until then, and a new entry would be given `fresh`.
+pub spec fn Clue.entry_after(self, number: Int, was: Entry?, fresh: Int) -> Entry? {
+  require Int.min_value() <= number <= Int.max_value()
+
+  match self {
+    :duplicate(extra, _) if extra.number == number => none
+    :missing(entry, _, _) if fresh == number => Entry { ..entry, number }
+    :swapped(entry, meant) if entry.number == number => Entry { ..entry, amount: meant }
+    :unwritten_repayment(entry, when) if entry.number == number => Entry { ..entry, repaid: when }
+    :wrong_payer(entry) if entry.number == number => match entry.kind {
+      :purchase(category) => Entry { ..entry, kind: :outlay(category) }
+      :outlay(category) => Entry { ..entry, kind: :purchase(category) }
+      :income(_) => entry
+    }
+    else => was
+  }
+}
+
+pub spec fn Clue.count_after(self, was: Count) -> Count {
+  if self is :miscounted(count, meant) and count == was {
+    Count { ..was, cash: meant }
+  } else {
+    was
+  }
+}
+
+// What it adds to what she's owed. Only the two clues that tell her so change that.
+pub spec fn Clue.owed_change(self) -> Money {
+  match self {
+    :wrong_payer(entry) if entry.kind is :purchase(_) => entry.amount
+    :wrong_payer(entry) if entry.kind is :outlay(_) => -entry.amount
+    :unwritten_repayment(entry, _) => -entry.amount
+    else => 0
+  }
+}
+
 // Makes the correction that the clue calls for.
 pub fn Clue.correct(self, edit diary: Diary) {
   claim diary.counts.size == old diary.counts.size
+  claim if succeeds { @is_true_to(old diary) }
+  claim if succeeds {
+    every number: Int {
+      diary.entries.get(number)
+        == @entry_after(number, (old diary).entries.get(number), old diary.next_number)
+    }
+  }
 
+  claim if succeeds {
+    every at, was in old diary.counts { diary.counts[at] == @count_after(was) }
+  }
+
+  claim if succeeds { diary.owed() == old diary.owed() + @owed_change() }
+  claim if succeeds {
+    diary.next_number == old diary.next_number + if self is :missing(_, _, _) { 1 } else { 0 }
+  }
+
+  if not @is_true_to(diary) { fail Refusal.missing }
   match self {
     :duplicate(extra, _) => diary.remove(extra.number)
     :missing(entry, _, _) => _ = diary.add(entry)

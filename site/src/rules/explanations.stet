@@ -2,7 +2,8 @@
 // offered only if the count then agrees to the cent.
 import ./checks { Check, check_at }
 import ./clues { Clue }
-import ./diary { Diary }
+import ./diary { Count, Diary }
+import ./entries { Entry }
 import ./repayments { Doubt }
 
 // One slip, or a few that add up to the difference together.
@@ -23,10 +24,42 @@ pub fn is_settled(was: Diary, now: Diary, at: Int) -> Bool {
     }
 }
 
+// The entry of some number, once these corrections have been made one after another.
+pub spec fn entry_after(was: Diary, made: [Clue], number: Int) -> Entry? {
+  require Int.min_value() <= number <= Int.max_value()
+
+  last = made.last() else return was.entries.get(number)
+  earlier = made[..made.size - 1]
+  fresh = was.next_number + earlier.count(clue => clue is :missing(_, _, _))
+  last.entry_after(number, entry_after(was, earlier, number), fresh)
+}
+
+pub spec fn count_after(was: Count, made: [Clue]) -> Count {
+  last = made.last() else return was
+  last.count_after(count_after(was, made[..made.size - 1]))
+}
+
+// Whether `now` is `was` with these corrections, and with no other change.
+pub spec fn is_corrected(was: Diary, made: [Clue], now: Diary) -> Bool {
+  now.counts.size == was.counts.size
+    and every at, count in was.counts { now.counts[at] == count_after(count, made) }
+    and every number: Int { now.entries.get(number) == entry_after(was, made, number) }
+}
+
 // The diary as it would be with the explanation's corrections made.
 fn corrected(diary: Diary, explanation: Explanation) -> Diary? {
+  claim if result is some(now) { is_corrected(diary, explanation.clues, now) }
+  claim if result is some(now) {
+    now.owed() == diary.owed() + explanation.clues.sum(clue => clue.owed_change())
+  }
+
   var trial = copy diary
-  for clue in explanation.clues {
+  for at, clue in explanation.clues {
+    invariant is_corrected(diary, explanation.clues[..at], trial)
+    invariant trial.next_number
+      == diary.next_number + explanation.clues[..at].count(made => made is :missing(_, _, _))
+    invariant trial.owed() == diary.owed() + explanation.clues[..at].sum(made => made.owed_change())
+
     clue.correct(edit trial) catch _ { return none }
   }
 
@@ -86,6 +119,27 @@ pub fn apply(
         check_at(diary, at).expected == diary.counts[at].cash
       }
     }
+  }
+
+  // The diary changes in just the way that she approved.
+  claim if succeeds { is_corrected(old diary, explanation.clues, diary) }
+
+  // The same in her terms: an entry or a count that no clue names is as it was, and what she's owed
+  // moves only by a clue that says so.
+  claim every number, entry in old diary.entries {
+    if not explanation.clues.any(clue => clue.subject()?.number == number) {
+      diary.entries.get(number) == entry
+    }
+  }
+
+  claim every at, count in old diary.counts {
+    if not explanation.clues.any(clue => clue is :miscounted(named, _) and named == count) {
+      diary.counts[at] == count
+    }
+  }
+
+  claim if succeeds {
+    diary.owed() == old diary.owed() + explanation.clues.sum(clue => clue.owed_change())
   }
 
   if not explain_count(diary, count_id).has(explanation) { fail DoesNotFit {} }

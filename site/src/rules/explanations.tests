@@ -1,5 +1,4 @@
 import ./digits
-import ./entries { Entry }
 import ./helpers { buy, count, day, differences, lay_out, numbered, opened_with, receive }
 import ./money { Money }
 
@@ -136,6 +135,21 @@ test "an explanation can't be applied twice, or after its entry has been edited"
   apply(edit diary, id, fresh)
   expect numbered(diary, haircut).has_receipt and numbered(diary, haircut).amount == 12.50
   expect apply(edit diary, id, fresh) fails DoesNotFit {}
+}
+
+test "a clue that misstates the diary, or hides a change to her money, corrects nothing" {
+  var diary = opened_with(50.00)
+  buy(edit diary, 2, "Lunch", 8.40)
+  lay_out(edit diary, 2, "Socks", 12.99)
+  (lunch, socks) = (numbered(diary, 1), numbered(diary, 2))
+  misleading: List<Clue> = [
+    :duplicate(Entry { ..lunch, title: "Tea" }, lunch),
+    :swapped(socks, 21.99),
+    :missing(socks, :weekly, 2),
+    :miscounted(Count { ..diary.opening(), cash: 5.00 }, 0.50),
+  ]
+
+  for clue in misleading { expect clue.correct(edit diary) fails :missing }
 }
 
 // The numbers of the lookalikes that the last count's first explanation would have the purse pay

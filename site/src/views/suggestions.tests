@@ -55,6 +55,10 @@ test "a duplicate and a missed week are offered together, and the added entry ha
   count(tab, 16, "46.12")
   expect questions(tab) == ["Was “Lunch” written down twice?", "Was “Pocket money” left out?"]
   tab.click("Review these together")
+  expect tab.has_text(
+    css("dialog"),
+    "Delete No. 4, “Lunch”, $8.88 on Feb 12, 2027, as a duplicate of No. 3. Add “Pocket money”, $15.00 on Feb 15, 2027, with no receipt.",
+  )
   tab.click("Approve")
   expect tab.texts(css(".ledger tbody tr"))[2..] == [
     "Lunch No. 3 Feb 12 Missing −$8.88 $61.12",
@@ -97,6 +101,39 @@ test "an approval is shown with its own count, and no other" {
   expect tab.count(css(".approved")) == 1
   count(tab, 9, "87.50")
   expect tab.count(css(".approved")) == 0
+}
+
+test "a change to who paid, a repayment or a count is put to her just as it's then made" {
+  (cash, change, after): (Str, Str, List<Text>) = each(
+    (
+      "100",
+      "Mark No. 2, “Lunch”, $8.88 on Feb 4, 2027, as paid by the guardian.",
+      ["$100.00", "$27.76", "0"],
+    ),
+    (
+      "83.35",
+      "Mark No. 3, “Socks”, $7.77 on Feb 5, 2027, as paid from the purse.",
+      ["$83.35", "$11.11", "0"],
+    ),
+    (
+      "80.01",
+      "Mark No. 1, “Hat”, $11.11 on Feb 2, 2027, as paid back on Feb 7, 2027.",
+      ["$80.01", "$7.77", "0"],
+    ),
+    ("19.12", "Change the count of Feb 7, 2027 from $19.12 to $91.12.", ["$91.12", "$18.88", "0"]),
+  )
+
+  tab = open_diary()
+  lay_out(tab, 2, "Hat", "11.11")
+  buy(tab, 4, "Lunch", "8.88")
+  lay_out(tab, 5, "Socks", "7.77")
+  count(tab, 3, "100")
+  count(tab, 7, cash)
+  tab.click("Review this fix")
+  expect tab.has_text(css("dialog"), change)
+  tab.click("Approve")
+  go_to(tab, "Diary")
+  expect standing(tab) == after
 }
 
 // The same socks are in the diary twice, No. 1 has been paid back, and the purse is short again.
