@@ -1,7 +1,7 @@
 // Things in the diary that look like slips. This file only guesses, and explanations.stet decides
 // which guesses may be shown.
 import time { Date }
-import ./checks { Check }
+import ./checks { Check, check_at }
 import ./diary { Count, Diary, Refusal }
 import ./digits
 import ./entries { Entry, When }
@@ -80,6 +80,29 @@ pub spec fn Clue.owed_change(self) -> Money {
   }
 }
 
+// The entry that a duplicate, swapped digits or a missed habit would have been a slip in.
+pub spec fn Clue.slip(self) -> Entry? {
+  match self {
+    :duplicate(entry, _) | :swapped(entry, _) | :missing(entry, _, _) => entry
+    else => none
+  }
+}
+
+// Whether it's one of those three slips, and is inside the check.
+pub spec fn Clue.is_slip_in(self, diary: Diary, check: Check) -> Bool {
+  @slip() is some(entry) and entry.repaid is none and check.covers(entry) and @is_true_to(diary)
+}
+
+// Whether correcting a slip has moved its own check by just its amount, and no other.
+pub spec fn Clue.is_confined(self, was: Diary, now: Diary) -> Bool {
+  entry = @slip() else return true
+  now.counts == was.counts and every at in 1..was.counts.size {
+    spec check = check_at(was, at)
+    check_at(now, at).expected
+      == check.expected + if check.covers(entry) { @accounts_for(check) } else { 0 }
+  }
+}
+
 // Makes the correction that the clue calls for.
 pub fn Clue.correct(self, edit diary: Diary) {
   claim diary.counts.size == old diary.counts.size
@@ -99,6 +122,13 @@ pub fn Clue.correct(self, edit diary: Diary) {
   claim if succeeds {
     diary.next_number == old diary.next_number + if self is :missing(_, _, _) { 1 } else { 0 }
   }
+
+  // A slip can always be corrected.
+  claim every at in 1..old diary.counts.size {
+    if @is_slip_in(old diary, check_at(old diary, at)) { succeeds }
+  }
+
+  claim if succeeds { @is_confined(old diary, diary) }
 
   if not @is_true_to(diary) { fail Refusal.missing }
   match self {
@@ -139,6 +169,13 @@ fn days_apart(one: Entry, other: Entry) -> Int {
 
 // Whether two entries could be the same thing, written twice. It doesn't matter who paid.
 pub fn look_alike(one: Entry, other: Entry) -> Bool {
+  // Whatever else may look alike, the same words and price within three days do.
+  claim if one.number != other.number
+      and (one.title, one.amount, one.kind) == (other.title, other.amount, other.kind)
+      and -3 <= one.when.date.day_number() - other.when.date.day_number() <= 3 {
+    result
+  }
+
   one.number != other.number
     and one.amount == other.amount
     and (one.kind is :income(_)) == (other.kind is :income(_))
@@ -153,29 +190,99 @@ pub proof fn likeness_is_mutual(one: Entry, other: Entry) {
 
 // The entry that's most like this one, if any looks like the same thing.
 pub fn twin_of(diary: Diary, entry: Entry) -> Entry? {
+  claim (result is not none) == diary.entries.values().any(other => look_alike(entry, other))
+  claim if result is some(twin) {
+    diary.entries.get(twin.number) == twin and look_alike(entry, twin)
+  }
+
   twins = diary.entries.values().filter(other => look_alike(entry, other))
   twins.min_by(twin => (days_apart(entry, twin), twin.number))
 }
 
+// Whether the diary has this purchase or income, between the check's two counts.
+pub spec fn is_in_question(diary: Diary, check: Check, entry: Entry) -> Bool {
+  diary.entries.get(entry.number) == entry and entry.kind is not :outlay(_) and check.covers(entry)
+}
+
 // The purchases and income that the check covers, in the order that they were written.
 fn purse_entries(diary: Diary, check: Check) -> List<Entry> {
+  claim every entry: Entry { result.has(entry) == is_in_question(diary, check, entry) }
+
   covered =
     diary.entries.values().filter(entry => entry.kind is not :outlay(_) and check.covers(entry))
   covered.sorted_by(entry => entry.number)
 }
 
-// Of two twins that are both in question, the one to keep has the receipt, or else came first.
-pub fn duplicates(diary: Diary, check: Check) -> List<Clue> {
-  var pairs = List<(Entry, Entry)>()
-  for entry in purse_entries(diary, check) {
-    twin = twin_of(diary, entry) else continue
-    is_keeper = (not entry.has_receipt, entry.number) < (not twin.has_receipt, twin.number)
-    if is_keeper and twin.kind is not :outlay(_) and check.covers(twin) { continue }
-    pairs.push((entry, twin))
+// The twin that this entry would be an extra copy of. Of two that are both in question, the one to
+// keep has the receipt, or else came first.
+fn original_of(diary: Diary, check: Check, entry: Entry) -> Entry? {
+  twin = try twin_of(diary, entry)
+  is_keeper = (not entry.has_receipt, entry.number) < (not twin.has_receipt, twin.number)
+  if is_keeper and twin.kind is not :outlay(_) and check.covers(twin) { none } else { twin }
+}
+
+spec fn has_extra(diary: Diary, check: Check, change: Money) -> Bool {
+  any _, extra in diary.entries {
+    is_in_question(diary, check, extra)
+      and extra.purse_change() == change
+      and original_of(diary, check, extra) is not none
+  }
+}
+
+// An entry is kept only against a later twin, or one with no receipt, so some twin is the extra.
+proof fn one_twin_is_extra(diary: Diary, check: Check, entry: Entry) {
+  require every _, other in diary.entries {
+    if is_in_question(diary, check, other) { twin_of(diary, other) returns _ }
   }
 
+  require is_in_question(diary, check, entry) and twin_of(diary, entry) is not none
+  decreases (if entry.has_receipt { 1 } else { 0 }, diary.next_number - entry.number)
+  claim has_extra(diary, check, entry.purse_change())
+
+  if twin_of(diary, entry) is some(twin) and original_of(diary, check, entry) is none {
+    likeness_is_mutual(entry, twin)
+    prove twin.purse_change() == entry.purse_change()
+    one_twin_is_extra(diary, check, twin)
+  } else {
+    prove original_of(diary, check, entry) is not none
+    prove diary.entries.get(entry.number) == entry
+  }
+}
+
+pub fn duplicates(diary: Diary, check: Check) -> List<Clue> {
+  claim every clue in result {
+    clue is :duplicate(extra, _) and is_in_question(diary, check, extra)
+  }
+
+  claim every _, entry in diary.entries {
+    if is_in_question(diary, check, entry)
+        and diary.entries.values().any(other => look_alike(entry, other)) {
+      result.any(clue => clue.accounts_for(check) == -entry.purse_change())
+    }
+  }
+
+  var pairs =
+    purse_entries(diary, check).filter_map(entry => (entry, try original_of(diary, check, entry)))
   pairs.sort_by(((extra, twin)) => days_apart(extra, twin))
-  pairs.map(((extra, twin)) => Clue.duplicate(extra, twin))
+  found = pairs.map(((extra, twin)) => Clue.duplicate(extra, twin))
+  prove every _, extra in diary.entries {
+    if is_in_question(diary, check, extra) and original_of(diary, check, extra) is some(twin) {
+      found.has(:duplicate(extra, twin))
+    }
+  } by {
+    prove purse_entries(diary, check).has(extra)
+    prove original_of(diary, check, extra) is some(twin) and pairs.has((extra, twin))
+  }
+
+  prove every _, entry in diary.entries {
+    if is_in_question(diary, check, entry) and twin_of(diary, entry) is not none {
+      found.any(clue => clue.accounts_for(check) == -entry.purse_change())
+    }
+  } by {
+    one_twin_is_extra(diary, check, entry)
+  }
+
+  found
 }
 
 // The place on that day which is inside the check, even if it's the day of one of its counts.
@@ -203,20 +310,23 @@ pub fn missed_habits(diary: Diary, check: Check) -> List<List<Clue>> {
 }
 
 pub fn swaps(diary: Diary, check: Check) -> List<Clue> {
-  var clues = List<Clue>()
-  for entry in purse_entries(diary, check) {
-    for meant in digits.swaps_of(entry.amount).filter_map(swap => Amount.of(swap)) {
-      clues.push(:swapped(entry, meant))
+  claim every _, entry in diary.entries {
+    every meant: Amount {
+      if is_in_question(diary, check, entry) and digits.swaps_of(entry.amount).has(meant) {
+        result.has(:swapped(entry, meant))
+      }
     }
   }
 
-  for count in [check.to, check.from] {
-    for meant in digits.swaps_of(count.cash).filter_map(swap => Cash.of(swap)) {
-      clues.push(:miscounted(count, meant))
-    }
-  }
+  in_entries = purse_entries(diary, check).flat_map(entry => {
+    digits.swaps_of(entry.amount).filter_map(swap => Clue.swapped(entry, try Amount.of(swap)))
+  })
 
-  clues
+  in_counts = [check.to, check.from].flat_map(count => {
+    digits.swaps_of(count.cash).filter_map(swap => Clue.miscounted(count, try Cash.of(swap)))
+  })
+
+  in_entries + in_counts
 }
 
 // Ways in which her money and his may have been confused.

@@ -35,3 +35,16 @@ test "a swap has the same digits, differs in two places, and can be swapped back
     expect swaps_of(swap).has(amount)
   }
 }
+
+test "no swap is left out" (amount: money.Amount) {
+  written = "{amount.units.zero_pad(3)}"
+  for second in 1..written.size {
+    for first in 0..second {
+      var digits = written.bytes.list()
+      digits.swap(first, second)
+      if digits == written.bytes.list() or (digits[0] == '0' and digits.size > 3) { continue }
+      cents = digits.utf8()?.to_int() else panic("they're all digits")
+      expect swaps_of(amount).has(Money.units(cents))
+    }
+  }
+}

@@ -3,7 +3,9 @@
 import ./checks { Check, check_at }
 import ./clues { Clue }
 import ./diary { Count, Diary }
+import ./digits
 import ./entries { Entry }
+import ./money { Amount }
 import ./repayments { Doubt }
 
 // One slip, or a few that add up to the difference together.
@@ -53,9 +55,20 @@ fn corrected(diary: Diary, explanation: Explanation) -> Diary? {
     now.owed() == diary.owed() + explanation.clues.sum(clue => clue.owed_change())
   }
 
+  claim if explanation.clues is [clue] {
+    every at in 1..diary.counts.size {
+      spec check = check_at(diary, at)
+      if clue.is_slip_in(diary, check) and clue.accounts_for(check) == check.difference() {
+        result is some(now) and is_settled(diary, now, at)
+      }
+    }
+  }
+
   var trial = copy diary
   for at, clue in explanation.clues {
     invariant is_corrected(diary, explanation.clues[..at], trial)
+    invariant if at == 0 { identical(trial, diary) }
+    invariant if at == 1 { explanation.clues[0].is_confined(diary, trial) }
     invariant trial.next_number
       == diary.next_number + explanation.clues[..at].count(made => made is :missing(_, _, _))
     invariant trial.owed() == diary.owed() + explanation.clues[..at].sum(made => made.owed_change())
@@ -77,9 +90,59 @@ pub fn explain(diary: Diary, at: Int) -> List<Explanation> {
 
   claim if check_at(diary, at).difference() == 0 { result.is_empty() }
 
+  // A duplicate or a swap that's there to be found is offered.
+  claim offers_a_duplicate(result, diary, check_at(diary, at))
+  claim offers_each_swap(result, diary, check_at(diary, at))
+
   check = check_at(diary, at)
   if not check.is_unresolved() { return [] }
-  guesses(diary, check).filter(guess => settles(diary, guess, at))
+  tried = guesses(diary, check)
+  found = tried.filter(guess => settles(diary, guess, at))
+  prove every clue: Clue {
+    if clue.is_slip_in(diary, check)
+        and clue.accounts_for(check) == check.difference()
+        and has_alone(tried, clue) {
+      has_alone(found, clue)
+    }
+  }
+
+  found
+}
+
+spec fn has_alone(found: [Explanation], clue: Clue) -> Bool {
+  found.any(explanation => explanation.clues is [only] and only == clue)
+}
+
+// If an entry between the two counts has a lookalike, and the difference is its amount, then a
+// duplicate of that amount is offered.
+spec fn offers_a_duplicate(found: [Explanation], diary: Diary, check: Check) -> Bool {
+  every _, entry in diary.entries {
+    if clues.is_in_question(diary, check, entry)
+        and diary.entries.values().any(other => clues.look_alike(entry, other))
+        and check.difference() == -entry.purse_change() {
+      any clue: Clue {
+        clue is :duplicate(extra, _)
+          and clues.is_in_question(diary, check, extra)
+          and extra.purse_change() == entry.purse_change()
+          and has_alone(found, clue)
+      }
+    }
+  }
+}
+
+// Each swap of an entry's digits that would make up the difference is offered.
+spec fn offers_each_swap(found: [Explanation], diary: Diary, check: Check) -> Bool {
+  every _, entry in diary.entries {
+    every meant: Amount {
+      spec change = Entry { ..entry, amount: meant }.purse_change() - entry.purse_change()
+      if clues.is_in_question(diary, check, entry)
+          and digits.swaps_of(entry.amount).has(meant)
+          and change != 0
+          and check.difference() == change {
+        has_alone(found, :swapped(entry, meant))
+      }
+    }
+  }
 }
 
 pub fn explain_count(diary: Diary, count_id: Int) -> List<Explanation> {
@@ -88,6 +151,11 @@ pub fn explain_count(diary: Diary, count_id: Int) -> List<Explanation> {
 }
 
 fn settles(diary: Diary, explanation: Explanation, at: Int) -> Bool {
+  claim if 1 <= at < diary.counts.size and explanation.clues is [clue] {
+    spec check = check_at(diary, at)
+    if clue.is_slip_in(diary, check) and clue.accounts_for(check) == check.difference() { result }
+  }
+
   corrected(diary, explanation) is some(now) and is_settled(diary, now, at)
 }
 
@@ -154,24 +222,45 @@ pub fn apply(
 // A duplicate or a missed habit is suspicious in itself, so a few may be put together. Almost any
 // amount has digits to swap, and sums of those would match by chance, so they're only tried alone.
 fn guesses(diary: Diary, check: Check) -> List<Explanation> {
+  claim offers_a_duplicate(result, diary, check)
+  claim offers_each_swap(result, diary, check)
+
   by_habit = clues.missed_habits(diary, check)
   strong = clues.duplicates(diary, check) + by_habit.flat_map(missed => missed)
   weak = clues.swaps(diary, check) + clues.mix_ups(diary, check)
 
   var found = alone(strong, check)
   if found.is_empty() { found = in_pairs(strong, check) }
+  prove every missed in by_habit {
+    every clue in missed { strong.has(clue) }
+  }
+
   for missed in by_habit {
+    invariant every clue in strong { is_tried(found, clue, check) }
+
     if missed.size > 2 and adds_up(missed, check) { found.push(Explanation { clues: missed }) }
   }
 
-  found + alone(weak, check)
+  all = found + alone(weak, check)
+  prove every clue in strong { is_tried(all, clue, check) }
+  prove every clue in weak { is_tried(all, clue, check) }
+  prove every clue in clues.duplicates(diary, check) { is_tried(all, clue, check) }
+  prove every clue in clues.swaps(diary, check) { is_tried(all, clue, check) }
+  all
 }
 
 fn adds_up(slips: [Clue], check: Check) -> Bool {
   slips.sum(clue => clue.accounts_for(check)) == check.difference()
 }
 
+// Whether the clue is among the guesses by itself, if it's of the right size.
+spec fn is_tried(found: [Explanation], clue: Clue, check: Check) -> Bool {
+  clue.accounts_for(check) != check.difference() or has_alone(found, clue)
+}
+
 fn alone(slips: [Clue], check: Check) -> List<Explanation> {
+  claim every clue in slips { is_tried(result, clue, check) }
+
   slips.filter(clue => adds_up([clue], check)).map(clue => Explanation { clues: [clue] })
 }
 

@@ -1,4 +1,3 @@
-import ./digits
 import ./helpers { buy, count, day, differences, lay_out, numbered, opened_with, receive }
 import ./money { Money }
 
