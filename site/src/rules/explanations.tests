@@ -1,4 +1,7 @@
-import ./helpers { buy, count, day, differences, lay_out, numbered, opened_with, receive }
+import time { Date }
+import ./entries { Kind }
+import ./habits { Rhythm }
+import ./helpers { buy, count, day, differences, lay_out, numbered, opened_with, receive, write }
 import ./money { Money }
 
 fn short_name(clue: Clue) -> Text {
@@ -217,4 +220,90 @@ test "whichever purchase was written twice or mistyped, the truth is offered" (
   at = offered(diary).find(truth) else panic("{truth} wasn't offered")
   apply(edit diary, id, explain(diary, 1)[at])
   expect diary.purse_change() == -Money.units(prices.sum())
+}
+
+type Offset = Int where 0 <= it <= 800
+type Times = Int where 4 <= it <= 9
+type Margin = Int where 0 <= it <= 6
+
+// The day on which something regular comes round, by the calendar alone.
+fn due_on(first: Date, rhythm: Rhythm, turn: Int) -> Int {
+  date = match rhythm {
+    :weekly => first.plus_days(7 * turn)
+    :fortnightly => first.plus_days(14 * turn)
+    :monthly => first.plus_months(turn)
+  }
+
+  time.days_between(day(0), date else panic("that's too far off"))
+}
+
+// The purse is counted up to six days before the one that's left out, and up to six days after.
+fn expect_the_miss_is_found(
+  first: Date,
+  rhythm: Rhythm,
+  times: Int,
+  skipped: Int,
+  margins: (Int, Int),
+  price: Amount,
+  is_income: Bool,
+) {
+  missed_on = due_on(first, rhythm, skipped)
+  kind: Kind = if is_income { :income(:allowance) } else { :purchase(:leisure) }
+  change: Money = if is_income { price } else { -price }
+  var diary = opened_with(2000.00)
+  for turn in 0..times {
+    if turn != skipped {
+      write(edit diary, due_on(first, rhythm, turn), "Club", price, kind)
+    }
+  }
+
+  count(edit diary, missed_on - margins.0, 2000.00 + change * skipped)
+  buy(edit diary, missed_on, "Stamp", 0.77)
+  id = count(edit diary, missed_on + margins.1, 2000.00 + change * (skipped + 1) - 0.77)
+  expect offered(diary).first() == "Club missing on {day(missed_on).day}"
+
+  apply(edit diary, id, explain(diary, 2)[0])
+  added = numbered(diary, times + 1)
+  expect (added.when.date, added.title, added.amount, added.kind)
+    == (day(missed_on), "Club", price, kind)
+  expect differences(diary) == [0.00, 0.00] and diary.entries.size == times + 1
+}
+
+test "whichever turn of a regular entry was left out, after the first, the truth is offered" (
+  start: Offset,
+  rhythm: Rhythm,
+  times: Times,
+  pick: u8,
+  margins: (Margin, Margin),
+  cents: Price,
+  is_income: Bool,
+) {
+  skipped = 1 + Int(pick) % (times - 1)
+  expect_the_miss_is_found(
+    day(1 + start),
+    rhythm,
+    times,
+    skipped,
+    margins,
+    Money.units(cents),
+    is_income,
+  )
+}
+
+test "a monthly entry is looked for on its own day, whichever that is and after a short month too" {
+  for start in 1..=62 {
+    for skipped in 1..6 {
+      expect_the_miss_is_found(day(start), :monthly, 6, skipped, (0, 0), 4.50, false)
+    }
+  }
+}
+
+test "a regular entry that she paid for last time is put down to the purse" {
+  var diary = with_swimming_weekly()
+  lay_out(edit diary, 16, "Swimming", 4.50)
+  count(edit diary, 17, 91.00)
+  id = count(edit diary, 23, 86.50)
+  expect offered(diary) == ["Swimming missing on 23", "3 was repaid"]
+  apply(edit diary, id, explain(diary, 3)[0])
+  expect diary.owed() == 4.50 and diary.purse_change() == -13.50
 }

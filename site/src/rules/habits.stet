@@ -64,13 +64,26 @@ fn gaps_that_fit(dates: [Date], rhythm: Rhythm) -> Int {
   fitting
 }
 
+// The day on which it's due, some steps after the entry at `at`. A short month brings the 31st
+// forward, so this counts from the entry before, if this one came just on time after it.
+fn Habit.due_after(self, at: Int, steps: Int) -> Date? {
+  date = @entries[at].when.date
+  if @entries.get(at - 1)?.when.date is some(before) and @rhythm.after(before, 1) == date {
+    return @rhythm.after(before, steps + 1)
+  }
+
+  @rhythm.after(date, steps)
+}
+
 // The days, up to `until`, on which it was due and has no entry.
 pub fn Habit.misses(self, until: Date) -> List<Miss> {
+  claim every miss in result { miss.date <= until }
+
   var misses = List<Miss>()
   for at, usual in @entries {
     next = @entries.get(at + 1)?.when.date
     for step in 1..=max_misses {
-      date = @rhythm.after(usual.when.date, step) else break
+      date = @due_after(at, step) else break
       if date > until { break }
       if next is some(seen) and (seen < date or @rhythm.is_near(date, seen)) { break }
       misses.push(Miss { date, usual, rhythm: @rhythm, times_seen: @entries.size })

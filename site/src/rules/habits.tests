@@ -15,8 +15,8 @@ test "a gap in a rhythm is a miss, whatever order the entries were written in" {
   expect missed(bought_on([22, 1, 8]), 30) == [15, 29]
   expect missed(bought_on([1, 15, 43]), 50) == [29]
 
-  // These are January 31 and February 28, and then April 28.
-  expect missed(bought_on([31, 59, 118]), 120) == [87]
+  // These are January 31 and February 28, and then April 28. The miss is on March 31.
+  expect missed(bought_on([31, 59, 118]), 120) == [90]
 }
 
 test "being a day or two off isn't a miss" { expect missed(bought_on([1, 8, 17, 22]), 28) == [] }
