@@ -16,6 +16,11 @@ pub fn Check.is_unresolved(self) -> Bool { @to.cash != @expected }
 
 pub fn Check.covers(self, entry: Entry) -> Bool { entry.moved_between(@from.when, @to.when) }
 
+// Whether it runs from one of this diary's counts to a later one.
+pub spec fn Check.is_of(self, diary: Diary) -> Bool {
+  diary.counts.has(@from) and diary.counts.has(@to) and not @to.when.is_by(@from.when)
+}
+
 fn change_between(entry: Entry, after: When, until: When) -> Money {
   if entry.moved_between(after, until) { entry.purse_change() } else { 0 }
 }

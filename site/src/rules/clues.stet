@@ -5,7 +5,7 @@ import ./checks { Check, check_at }
 import ./diary { Count, Diary, Refusal }
 import ./digits
 import ./entries { Entry, When }
-import ./habits { Rhythm }
+import ./habits { Habit, Miss, Rhythm }
 import ./money { Amount, Cash, Money }
 
 // A clue holds its entries as they were when it was found, so an edit since then makes it stale.
@@ -290,23 +290,57 @@ fn inside(diary: Diary, check: Check, date: Date) -> When {
   if date == check.to.when.date { check.to.when } else { diary.end_of(date) }
 }
 
-// One list for each habit, with the days in the check on which it was missed.
-pub fn missed_habits(diary: Diary, check: Check) -> List<List<Clue>> {
-  habits.find_habits(diary).map(habit => {
-    misses = habit.misses(check.to.when.date).filter(miss => miss.date >= check.from.when.date)
-    misses.map(miss => {
-      usual = miss.usual
-      kind = if usual.kind is :outlay(category) {
-        entries.Kind.purchase(category)
-      } else {
-        usual.kind
-      }
+// The entry that would have been left out. Cash has gone missing, so it wasn't she who paid.
+fn left_out(diary: Diary, check: Check, miss: Miss) -> Clue {
+  usual = miss.usual
+  kind = if usual.kind is :outlay(category) { entries.Kind.purchase(category) } else { usual.kind }
+  entry = Entry {
+    when: inside(diary, check, miss.date),
+    title: usual.title,
+    amount: usual.amount,
+    kind,
+  }
 
-      when = inside(diary, check, miss.date)
-      entry = Entry { when, title: usual.title, amount: usual.amount, kind }
-      Clue.missing(entry, miss.rhythm, miss.times_seen)
-    })
-  })
+  :missing(entry, miss.rhythm, miss.times_seen)
+}
+
+// Whether the clue is to add what was missed, on its day, at its usual price and inside the check.
+pub spec fn Clue.makes_up_for(self, miss: Miss, check: Check) -> Bool {
+  self is :missing(entry, _, _)
+    and (entry.title, entry.amount, entry.when.date)
+      == (miss.usual.title, miss.usual.amount, miss.date)
+    and (entry.kind is :income(_)) == (miss.usual.kind is :income(_))
+    and entry.kind is not :outlay(_)
+    and entry.repaid is none
+    and not entry.has_receipt
+    and check.covers(entry)
+}
+
+// The days in the check on which this habit was missed.
+fn misses_of(diary: Diary, check: Check, habit: Habit) -> List<Clue> {
+  claim if check.is_of(diary) {
+    every miss in habit.misses(check.to.when.date) {
+      if miss.date >= check.from.when.date { result.any(clue => clue.makes_up_for(miss, check)) }
+    }
+  }
+
+  misses = habit.misses(check.to.when.date).filter(miss => miss.date >= check.from.when.date)
+  misses.map(miss => left_out(diary, check, miss))
+}
+
+// One list for each habit.
+pub fn missed_habits(diary: Diary, check: Check) -> List<List<Clue>> {
+  claim if check.is_of(diary) {
+    every habit in habits.find_habits(diary) {
+      every miss in habit.misses(check.to.when.date) {
+        if miss.date >= check.from.when.date {
+          result.any(missed => missed.any(clue => clue.makes_up_for(miss, check)))
+        }
+      }
+    }
+  }
+
+  habits.find_habits(diary).map(habit => misses_of(diary, check, habit))
 }
 
 pub fn swaps(diary: Diary, check: Check) -> List<Clue> {

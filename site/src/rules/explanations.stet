@@ -5,6 +5,7 @@ import ./clues { Clue }
 import ./diary { Count, Diary }
 import ./digits
 import ./entries { Entry }
+import ./habits
 import ./money { Amount }
 import ./repayments { Doubt }
 
@@ -90,9 +91,10 @@ pub fn explain(diary: Diary, at: Int) -> List<Explanation> {
 
   claim if check_at(diary, at).difference() == 0 { result.is_empty() }
 
-  // A duplicate or a swap that's there to be found is offered.
+  // A duplicate, a swap or a missed habit that's there to be found is offered.
   claim offers_a_duplicate(result, diary, check_at(diary, at))
   claim offers_each_swap(result, diary, check_at(diary, at))
+  claim offers_each_miss(result, diary, check_at(diary, at))
 
   check = check_at(diary, at)
   if not check.is_unresolved() { return [] }
@@ -140,6 +142,24 @@ spec fn offers_each_swap(found: [Explanation], diary: Diary, check: Check) -> Bo
           and change != 0
           and check.difference() == change {
         has_alone(found, :swapped(entry, meant))
+      }
+    }
+  }
+}
+
+// Each day between the two counts on which a habit was missed is offered, if the difference is its
+// usual amount.
+spec fn offers_each_miss(found: [Explanation], diary: Diary, check: Check) -> Bool {
+  every habit in habits.find_habits(diary) {
+    every miss in habit.misses(check.to.when.date) {
+      spec change = if miss.usual.kind is :income(_) {
+        miss.usual.amount
+      } else {
+        -miss.usual.amount
+      }
+
+      if miss.date >= check.from.when.date and check.difference() == change {
+        any clue: Clue { clue.makes_up_for(miss, check) and has_alone(found, clue) }
       }
     }
   }
@@ -224,6 +244,7 @@ pub fn apply(
 fn guesses(diary: Diary, check: Check) -> List<Explanation> {
   claim offers_a_duplicate(result, diary, check)
   claim offers_each_swap(result, diary, check)
+  claim if check.is_of(diary) { offers_each_miss(result, diary, check) }
 
   by_habit = clues.missed_habits(diary, check)
   strong = clues.duplicates(diary, check) + by_habit.flat_map(missed => missed)
@@ -243,6 +264,10 @@ fn guesses(diary: Diary, check: Check) -> List<Explanation> {
 
   all = found + alone(weak, check)
   prove every clue in strong { is_tried(all, clue, check) }
+  prove every missed in by_habit {
+    every clue in missed { is_tried(all, clue, check) }
+  }
+
   prove every clue in weak { is_tried(all, clue, check) }
   prove every clue in clues.duplicates(diary, check) { is_tried(all, clue, check) }
   prove every clue in clues.swaps(diary, check) { is_tried(all, clue, check) }
