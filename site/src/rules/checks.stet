@@ -5,6 +5,8 @@ import ./diary { Count, Diary }
 import ./entries { Entry, When }
 import ./money { Money }
 
+part proofs/checks
+
 pub data Check { from: Count, to: Count, expected: Money }
 
 pub fn Check.id(self) -> Int { @to.id() }
@@ -29,6 +31,7 @@ fn change_between(entry: Entry, after: When, until: When) -> Money {
 pub fn check_at(diary: Diary, at: Int) -> Check {
   require 1 <= at < diary.counts.size
   claim result.from == diary.counts[at - 1] and result.to == diary.counts[at]
+  claim result.to.cash - result.expected == difference_at(diary, at)
 
   (from, to) = (diary.counts[at - 1], diary.counts[at])
   change = diary.entries.values().sum(entry => change_between(entry, from.when, to.when))
@@ -51,13 +54,44 @@ pub fn check_of(diary: Diary, count_id: Int) -> Check? {
 // What should be in the purse at some point: the latest count by then, and all that has moved
 // since.
 pub fn purse_at(diary: Diary, when: When) -> Money {
-  count = diary.counts.last_where(count => count.when.is_by(when)) else diary.opening()
+  // That's the opening cash, and all that has moved, and every difference that a count has found.
+  claim result
+    == diary.opening().cash
+      + moved(diary, diary.opening().when, when)
+      + found_by(diary, diary.counts.size - 1, when)
+
+  at = diary.counts.find_last_where(count => count.when.is_by(when)) else 0
+  proof counts_carry_on(diary, at, when)
+  proof later_counts_are_left_out(diary, at, diary.counts.size - 1, when)
+  proof moves_join(diary, diary.opening().when, diary.counts[at].when, when)
+  count = diary.counts[at]
   count.cash + diary.entries.values().sum(entry => change_between(entry, count.when, when))
+}
+
+// All that the entries did to the purse, after one point and by another.
+pub spec fn moved(diary: Diary, after: When, until: When) -> Money {
+  diary.entries.values().sum(entry => change_between(entry, after, until))
+}
+
+pub spec fn difference_at(diary: Diary, at: Int) -> Money {
+  require 1 <= at < diary.counts.size
+
+  (from, to) = (diary.counts[at - 1], diary.counts[at])
+  to.cash - from.cash - moved(diary, from.when, to.when)
+}
+
+// The sum of the differences that were found by some point, at the counts up to `last`.
+pub spec fn found_by(diary: Diary, last: Int, when: When) -> Money {
+  require 0 <= last < diary.counts.size
+
+  if last == 0 { return 0 }
+  found_by(diary, last - 1, when)
+    + if diary.counts[last].when.is_by(when) { difference_at(diary, last) } else { 0 }
 }
 
 // What should be in the purse after everything in the diary.
 pub fn purse_now(diary: Diary) -> Money {
-  purse_at(diary, diary.end_of(time.Date { year: 9999, month: 12, day: 31 }))
+  purse_at(diary, When.close_of(time.Date { year: 9999, month: 12, day: 31 }))
 }
 
 pub proof fn no_entry_is_checked_twice(diary: Diary, entry: Entry, one: Int, other: Int) {

@@ -8,6 +8,8 @@ import ./entries { Entry, When }
 import ./habits { Habit, Miss, Rhythm }
 import ./money { Amount, Cash, Money }
 
+part proofs/clues
+
 // A clue holds its entries as they were when it was found, so an edit since then makes it stale.
 pub type Clue =
   | duplicate(extra: Entry, twin: Entry)
@@ -219,34 +221,6 @@ fn original_of(diary: Diary, check: Check, entry: Entry) -> Entry? {
   twin = try twin_of(diary, entry)
   is_keeper = (not entry.has_receipt, entry.number) < (not twin.has_receipt, twin.number)
   if is_keeper and twin.kind is not :outlay(_) and check.covers(twin) { none } else { twin }
-}
-
-spec fn has_extra(diary: Diary, check: Check, change: Money) -> Bool {
-  any _, extra in diary.entries {
-    is_in_question(diary, check, extra)
-      and extra.purse_change() == change
-      and original_of(diary, check, extra) is not none
-  }
-}
-
-// An entry is kept only against a later twin, or one with no receipt, so some twin is the extra.
-proof fn one_twin_is_extra(diary: Diary, check: Check, entry: Entry) {
-  require every _, other in diary.entries {
-    if is_in_question(diary, check, other) { twin_of(diary, other) returns _ }
-  }
-
-  require is_in_question(diary, check, entry) and twin_of(diary, entry) is not none
-  decreases (if entry.has_receipt { 1 } else { 0 }, diary.next_number - entry.number)
-  claim has_extra(diary, check, entry.purse_change())
-
-  if twin_of(diary, entry) is some(twin) and original_of(diary, check, entry) is none {
-    likeness_is_mutual(entry, twin)
-    prove twin.purse_change() == entry.purse_change()
-    one_twin_is_extra(diary, check, twin)
-  } else {
-    prove original_of(diary, check, entry) is not none
-    prove diary.entries.get(entry.number) == entry
-  }
 }
 
 pub fn duplicates(diary: Diary, check: Check) -> List<Clue> {

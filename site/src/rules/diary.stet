@@ -82,6 +82,13 @@ pub fn Diary.purse_change(self) -> Money { @entries.values().sum(entry => entry.
 
 pub fn Diary.owed(self) -> Money { @entries.values().sum(entry => entry.owed()) }
 
+// Whether no count, entry or repayment is dated after that day.
+pub spec fn Diary.ends_by(self, date: Date) -> Bool {
+  @counts.all(count => count.when.date <= date) and every _, entry in @entries {
+    entry.when.date <= date and (entry.repaid else entry.when).date <= date
+  }
+}
+
 // Whether two diaries have the same counts, and the same entries apart from the one of this number.
 pub spec fn differ_only_in(was: Diary, now: Diary, number: Int) -> Bool {
   now.counts == was.counts and every other: Int {

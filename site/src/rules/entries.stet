@@ -6,6 +6,9 @@ import ./money { Amount, Money }
 // before or after that day's count. A count covers whatever is at its own turn or earlier.
 pub data When { date: Date, turn: Int }
 
+// The place after all that a day has, or will ever have.
+pub fn When.close_of(date: Date) -> When { When { date, turn: Int.max_value() } }
+
 pub fn When.is_by(self, other: When) -> Bool {
   @date < other.date or (@date == other.date and @turn <= other.turn)
 }

@@ -5,10 +5,34 @@ import ./diary { Diary }
 import ./entries { Category, Entry, Source, When }
 import ./money { Money }
 
+part proofs/report
+
 // An accounting year, which needn't begin in January. Both days are part of it.
 pub data Year { first: Date, last: Date } where first <= last
 
 pub fn Year.has(self, date: Date) -> Bool { @first <= date and date <= @last }
+
+pub spec fn Year.follows(self, earlier: Year) -> Bool { @first.plus_days(-1) == earlier.last }
+
+// A year starts as the day before it closes. The calendar's very first day has no such day.
+fn Year.start(self) -> When {
+  claim starts_day(result, @first)
+  claim if @first.plus_days(-1) is some(eve) { result == When.close_of(eve) }
+
+  eve = @first.plus_days(-1) else return When { date: @first, turn: Int.min_value() }
+  When.close_of(eve)
+}
+
+fn Year.end(self) -> When { When.close_of(@last) }
+
+// Whether what comes by `start` is just what's dated before that day. That's asked only of things
+// that follow something, as all in a diary follow its opening.
+spec fn starts_day(start: When, date: Date) -> Bool {
+  every when: When {
+    when.is_by(start) == (when.date < date)
+      or (when.turn == Int.min_value() and when.date == Date { year: 0, month: 1, day: 1 })
+  }
+}
 
 // The years from the diary's opening to today, oldest first.
 pub fn years(opened: Date, today: Date, first_month: time.Month) -> List<Year> {
@@ -85,22 +109,51 @@ pub fn report(diary: Diary, year: Year) -> Report {
     result.sections.count(section => section.category == category) <= 1
   }
 
+  // Each total is of just the entries that it's named for.
+  claim result.income.sum(entry => entry.amount) == received_in(diary, year)
+  claim result.paid_from_purse == spent_in(diary, year)
+  claim result.paid_by_guardian == laid_out_in(diary, year)
+  claim result.repaid == repaid_in(diary, year)
+
+  // The purse and her own money each add up, from the start of the year to its end.
+  claim result.closing_cash
+    == result.opening_cash
+      + result.income.sum(entry => entry.amount)
+      - result.paid_from_purse
+      - result.repaid
+      + result.counted_difference
+  claim result.owed_at_end == result.owed_at_start + result.paid_by_guardian - result.repaid
+
+  // The first year starts with the opening count and no debt. A year that nothing comes after ends
+  // with what the diary shows today.
+  claim if year.first <= diary.opening().when.date {
+    result.opening_cash == diary.opening().cash and result.owed_at_start == 0
+  }
+
+  claim if diary.ends_by(year.last) {
+    result.closing_cash == checks.purse_now(diary) and result.owed_at_end == diary.owed()
+  }
+
   all = diary.entries.values()
   dated = entries_in(diary, year)
   all_checks = checks.all_checks(diary)
   counted = all_checks.filter(check => year.has(check.to.when.date))
+  proof nothing_comes_earlier(diary, year)
+  proof nothing_comes_later(diary, year, diary.counts.size - 1)
+  proof the_purse_adds_up(diary, year, year.start())
+  proof her_money_adds_up(diary, year, year.start())
   Report {
     year,
-    opening_cash: checks.purse_at(diary, When { date: year.first, turn: -1 }),
+    opening_cash: checks.purse_at(diary, year.start()),
     income: dated.filter(entry => entry.kind is :income(_)),
     sections: by_category(dated),
     paid_from_purse: total(dated.filter(entry => entry.kind is :purchase(_))),
     paid_by_guardian: total(dated.filter(entry => entry.kind is :outlay(_))),
-    repaid: total(all.filter(entry => entry.repaid is some(repaid) and year.has(repaid.date))),
-    counted_difference: counted.sum(check => check.difference()),
-    closing_cash: checks.purse_at(diary, diary.end_of(year.last)),
-    owed_at_start: owed_at(all, When { date: year.first, turn: -1 }),
-    owed_at_end: owed_at(all, diary.end_of(year.last)),
+    repaid: total_repaid(diary, year),
+    counted_difference: net_difference(diary, year, all_checks),
+    closing_cash: checks.purse_at(diary, year.end()),
+    owed_at_start: owed_at(all, year.start()),
+    owed_at_end: owed_at(all, year.end()),
     checks: counted,
     unresolved: all_checks.filter(
       check => check.is_unresolved() and check.from.when.date <= year.last
@@ -108,9 +161,43 @@ pub fn report(diary: Diary, year: Year) -> Report {
   }
 }
 
+fn total_repaid(diary: Diary, year: Year) -> Money {
+  claim result == repaid_in(diary, year)
+
+  total(
+    diary.entries.values().filter(entry => entry.repaid is some(repaid) and year.has(repaid.date))
+  )
+}
+
+// The sum of the differences at the year's counts.
+fn net_difference(diary: Diary, year: Year, all: [Check]) -> Money {
+  proved require all.size == diary.counts.size - 1
+  proved require every at in 1..diary.counts.size {
+    all[at - 1].to == diary.counts[at]
+      and all[at - 1].to.cash - all[at - 1].expected == checks.difference_at(diary, at)
+  }
+
+  claim result
+    == checks.found_by(diary, all.size, year.end()) - checks.found_by(diary, all.size, year.start())
+
+  proof differences_add_up(diary, year, year.start(), all, all.size)
+  all.filter(check => year.has(check.to.when.date)).sum(check => check.difference())
+}
+
 fn entries_in(diary: Diary, year: Year) -> List<Entry> {
+  claim is_permutation(result, diary.entries.values().filter(entry => year.has(entry.when.date)))
+  claim result.filter(entry => entry.kind is :income(_)).sum(entry => entry.amount)
+    == received_in(diary, year)
+  claim result.filter(entry => entry.kind is :purchase(_)).sum(entry => entry.amount)
+    == spent_in(diary, year)
+  claim result.filter(entry => entry.kind is :outlay(_)).sum(entry => entry.amount)
+    == laid_out_in(diary, year)
+
   var dated = diary.entries.values().filter(entry => year.has(entry.when.date))
   dated.sort_by(entry => (entry.when.date.day_number(), entry.when.turn, entry.number))
+  proof order_is_ignored(diary.entries.values(), year, dated, entry => entry.kind is :income(_))
+  proof order_is_ignored(diary.entries.values(), year, dated, entry => entry.kind is :purchase(_))
+  proof order_is_ignored(diary.entries.values(), year, dated, entry => entry.kind is :outlay(_))
   dated
 }
 
@@ -134,6 +221,56 @@ fn by_category(dated: [Entry]) -> List<Section> {
 }
 
 fn owed_at(all: [Entry], when: When) -> Money {
+  claim result == all.sum(entry => owed_for(entry, when))
+
   outlays = all.filter(entry => entry.kind is :outlay(_) and entry.when.is_by(when))
   total(outlays.filter(entry => not (entry.repaid is some(repaid) and repaid.is_by(when))))
+}
+
+spec fn owed_for(entry: Entry, when: When) -> Money {
+  is_repaid = entry.repaid is some(repaid) and repaid.is_by(when)
+  if entry.kind is :outlay(_) and entry.when.is_by(when) and not is_repaid {
+    entry.amount
+  } else {
+    0
+  }
+}
+
+spec fn received_in(diary: Diary, year: Year) -> Money {
+  diary.entries.values().sum(entry => if entry.kind is :income(_) and year.has(entry.when.date) {
+    entry.amount
+  } else {
+    0
+  })
+}
+
+spec fn spent_in(diary: Diary, year: Year) -> Money {
+  diary.entries.values().sum(entry => if entry.kind is :purchase(_) and year.has(entry.when.date) {
+    entry.amount
+  } else {
+    0
+  })
+}
+
+spec fn laid_out_in(diary: Diary, year: Year) -> Money {
+  diary.entries.values().sum(entry => if entry.kind is :outlay(_) and year.has(entry.when.date) {
+    entry.amount
+  } else {
+    0
+  })
+}
+
+spec fn repaid_in(diary: Diary, year: Year) -> Money {
+  diary.entries.values().sum(entry => if entry.repaid is some(repaid) and year.has(repaid.date) {
+    entry.amount
+  } else {
+    0
+  })
+}
+
+// Each year starts with the cash and the debt that the one before it ended with.
+pub proof fn years_carry_over(diary: Diary, earlier: Year, later: Year) {
+  require later.follows(earlier)
+  claim report(diary, later).opening_cash == report(diary, earlier).closing_cash
+  claim report(diary, later).owed_at_start == report(diary, earlier).owed_at_end
 }

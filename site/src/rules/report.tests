@@ -52,6 +52,19 @@ test "differences that cancel out, span the new year or are old are all listed" 
   expect report(diary, calendar_year(2027)).counted_difference == 0
 }
 
+test "an entry from a backup is in its day's year, whatever its turn on that day" {
+  var diary = opened_with(50.00)
+  for (on, turn) in [(365, 99), (366, -5)] {
+    for kind in [entries.Kind.purchase(:food), :outlay(:food)] {
+      _ = diary.add(Entry { when: When { date: day(on), turn }, title: "Tea", amount: 2.00, kind })
+    }
+  }
+
+  (first, second) = (report(diary, calendar_year(2027)), report(diary, calendar_year(2028)))
+  expect [first.closing_cash, second.opening_cash, second.closing_cash] == [48.00, 48.00, 46.00]
+  expect [first.owed_at_end, second.owed_at_start, second.owed_at_end] == [2.00, 2.00, 4.00]
+}
+
 type Price = Int where 1 <= it <= 9999
 type Days = Int where 0 <= it <= 400
 
