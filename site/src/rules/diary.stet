@@ -89,6 +89,14 @@ pub spec fn Diary.ends_by(self, date: Date) -> Bool {
   }
 }
 
+pub fn Diary.last_day(self) -> Date {
+  claim @ends_by(result)
+
+  var last = @counts[@counts.size - 1].when.date
+  for _, entry in @entries { last = max(last, (entry.repaid else entry.when).date) }
+  last
+}
+
 // Whether two diaries have the same counts, and the same entries apart from the one of this number.
 pub spec fn differ_only_in(was: Diary, now: Diary, number: Int) -> Bool {
   now.counts == was.counts and every other: Int {

@@ -34,16 +34,51 @@ spec fn starts_day(start: When, date: Date) -> Bool {
   }
 }
 
-// The years from the diary's opening to today, oldest first.
-pub fn years(opened: Date, today: Date, first_month: time.Month) -> List<Year> {
-  var found = List<Year>()
-  for number in (opened.year - 1)..=max(opened.year, today.year) {
-    first = Date.of(number, first_month, 1) else continue
-    last = first.plus_months(12)?.plus_days(-1) else continue
-    if opened <= last and first <= max(opened, today) { found.push(Year { first, last }) }
+// The calendar year in which this day's accounting year begins.
+fn year_number(date: Date, first_month: time.Month) -> Int {
+  if date.month >= first_month { date.year } else { date.year - 1 }
+}
+
+// A year at either end of the calendar is cut short.
+fn year_from(number: Int, first_month: time.Month) -> Year {
+  proved require 1 <= number * 12 + first_month + 11 and number <= 9999
+  claim every date: Date {
+    result.has(date) == (year_number(date, first_month) == number)
   }
 
-  found
+  claim if number >= 0 { result.first == Date.of(number, first_month, 1) }
+  claim if number < 9999 {
+    Date.of(number + 1, first_month, 1)?.plus_days(-1) == result.last
+  }
+
+  first = Date.of(number, first_month, 1) else Date { year: 0, month: 1, day: 1 }
+  next = Date.of(number + 1, first_month, 1)
+  Year { first, last: next?.plus_days(-1) else Date { year: 9999, month: 12, day: 31 } }
+}
+
+// The years from the diary's opening to today, oldest first.
+pub fn years(opened: Date, today: Date, first_month: time.Month) -> List<Year> {
+  claim result.size > 0
+    and result[0].has(opened)
+    and result[result.size - 1].has(max(opened, today))
+
+  // No day is between two years, or in both, and each begins on the day that she chose.
+  claim every at in 1..result.size {
+    result[at].follows(result[at - 1])
+      and result[at].first == Date.of(year_number(opened, first_month) + at, first_month, 1)
+  }
+
+  (first, last) = (year_number(opened, first_month), year_number(max(opened, today), first_month))
+  List.filled_by(last - first + 1, at => year_from(first + at, first_month))
+}
+
+// The years that she can print. The diary may go on past today, if this device's clock is behind.
+pub fn years_of(diary: Diary, today: Date, first_month: time.Month) -> List<Year> {
+  claim result.size > 0 and result[0].has(diary.opening().when.date)
+  claim diary.ends_by(result[result.size - 1].last)
+  claim every at in 1..result.size { result[at].follows(result[at - 1]) }
+
+  years(diary.opening().when.date, max(today, diary.last_day()), first_month)
 }
 
 pub fn total(entries: [Entry]) -> Money { entries.sum(entry => entry.amount) }
@@ -273,4 +308,13 @@ pub proof fn years_carry_over(diary: Diary, earlier: Year, later: Year) {
   require later.follows(earlier)
   claim report(diary, later).opening_cash == report(diary, earlier).closing_cash
   claim report(diary, later).owed_at_start == report(diary, earlier).owed_at_end
+}
+
+// The latest year's report has every difference in the diary.
+pub proof fn no_difference_is_hidden(diary: Diary, today: Date, first_month: time.Month, at: Int) {
+  require 1 <= at < diary.counts.size
+  claim if years_of(diary, today, first_month).last() is some(latest)
+      and checks.check_at(diary, at).difference() != 0 {
+    report(diary, latest).unresolved.has(checks.check_at(diary, at))
+  }
 }

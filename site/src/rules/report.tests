@@ -17,6 +17,17 @@ test "the years run from the opening to today, from any month" {
   expect years(day(1), day(-500), 1) == [calendar_year(2027)]
 }
 
+test "a diary's years stop at today, or at its last count, entry or repayment if that's later" {
+  var diary = opened_with(50.00)
+  socks = lay_out(edit diary, 2, "Socks", 12.00)
+  expect years_of(diary, day(3), 1).size == 1 and years_of(diary, day(366), 1).size == 2
+  diary.repay(socks, diary.end_of(day(366)))
+  expect years_of(diary, day(3), 1).size == 2
+  _ = diary.add_count(Date { year: 9999, month: 12, day: 31 }, 38.00)
+  expect years_of(diary, day(3), 4).last().map(year => "{year.first} {year.last}")
+    == "9999-04-01 9999-12-31"
+}
+
 test "a purchase belongs to the year it was made, and its repayment to the year it was paid" {
   var diary = opened_with(50.00)
   receive(edit diary, 1, 60.00)

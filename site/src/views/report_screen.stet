@@ -11,8 +11,7 @@ import ./report_parts { Categories, Corrections, Summary, Unresolved }
 pub view ReportScreen(book: Book) {
   var years_back = 0
   var lists_all = true
-  live years =
-    report.years(book.diary.opening().when.date, store.today, book.profile.first_month).reversed()
+  live years = report.years_of(book.diary, store.today, book.profile.first_month).reversed()
   live year = @years.get(@years_back) else @years.first()
 
   <title>"Account of {book.profile.relative}'s money"</title>

@@ -1,4 +1,7 @@
-import test_tabs { BrowserTab, css, role }
+import json
+import test_tabs { BrowserTab, css, open_tab, role }
+import ../rules/book { Book, Profile }
+import ../rules/helpers
 import ../steps { buy, count, fill_entry, go_to, lay_out, open_diary, open_sample, write }
 
 with test_tabs
@@ -123,4 +126,14 @@ test "what she's owed carries into the next year, and a correction stays with it
   expect tab.count(css(".corrections li")) == 0
   tab.type("Year", "March 2026 to February 2027")
   expect tab.count(css(".corrections li")) == 1
+}
+
+test "a difference is in the report even if this device's clock is a year behind the diary" {
+  var diary = helpers.opened_with(50.00)
+  helpers.count(edit diary, 370, 50.00)
+  helpers.count(edit diary, 380, 45.00)
+  tab = open_tab("/?screen=report")
+  book = Book { profile: Profile { relative: "Daniel" }, diary }
+  tab.store(:unsent, "cash-diary", "\{\"book\":{json.encode(book)}}")
+  expect tab.texts(css(".unresolved tbody strong")) == ["$5.00 short"]
 }
