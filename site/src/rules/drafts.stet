@@ -84,6 +84,20 @@ fn EntryDraft.kind(self) -> Kind? {
 }
 
 pub fn EntryDraft.finish(self, diary: Diary, today: Date) -> Entry fails Gap {
+  // The entry says what she typed. It's her money only if she chose "I paid".
+  claim if succeeds {
+    @amount == result.amount
+      and @date == result.when.date
+      and result.when.date <= today
+      and result.has_receipt == @has_receipt
+      and result.repaid is none
+      and result.number == (@original?.number else 0)
+      and (result.kind is :outlay(_)) == (@form == :outlay)
+      and (result.kind is :income(_)) == (@form == :income)
+  }
+
+  claim if succeeds and @form is :purchase | :outlay { result.category() == @category }
+
   typed = unicode.trim(@title)
   title = if typed.is_empty() { @usual_title() else fail Gap.title } else { typed }
   amount = @amount else fail Gap.amount

@@ -10,6 +10,8 @@ pub data When { date: Date, turn: Int }
 pub fn When.close_of(date: Date) -> When { When { date, turn: Int.max_value() } }
 
 pub fn When.is_by(self, other: When) -> Bool {
+  claim result == ((@date.day_number(), @turn) <= (other.date.day_number(), other.turn))
+
   @date < other.date or (@date == other.date and @turn <= other.turn)
 }
 
@@ -50,6 +52,10 @@ pub data Entry {
 }
 
 pub fn Entry.category(self) -> Category? {
+  claim every category: Category {
+    (result == category) == (@kind == :purchase(category) or @kind == :outlay(category))
+  }
+
   match @kind {
     :income(_) => none
     :purchase(category) | :outlay(category) => category

@@ -105,6 +105,13 @@ pub data Report {
 pub fn Report.spending(self) -> List<Entry> { @sections.flat_map(section => section.entries) }
 
 pub fn Report.undocumented(self) -> List<Entry> {
+  claim every entry: Entry {
+    result.has(entry)
+      == (@sections.any(section => section.entries.has(entry))
+        and entry.kind is not :income(_)
+        and not entry.has_receipt)
+  }
+
   @spending().filter(entry => entry.is_undocumented())
 }
 
@@ -149,6 +156,10 @@ pub fn report(diary: Diary, year: Year) -> Report {
   claim result.paid_from_purse == spent_in(diary, year)
   claim result.paid_by_guardian == laid_out_in(diary, year)
   claim result.repaid == repaid_in(diary, year)
+
+  // The categories come to all that the purse and she spent.
+  claim result.sections.sum(section => section.entries.sum(entry => entry.amount))
+    == result.paid_from_purse + result.paid_by_guardian
 
   // The purse and her own money each add up, from the start of the year to its end.
   claim result.closing_cash
@@ -247,11 +258,18 @@ fn by_category(dated: [Entry]) -> List<Section> {
     section.entries == dated.filter(entry => entry.category() == section.category)
   }
 
+  claim result.sum(section => section.entries.sum(entry => entry.amount))
+    == dated.filter(entry => entry.kind is :purchase(_)).sum(entry => entry.amount)
+      + dated.filter(entry => entry.kind is :outlay(_)).sum(entry => entry.amount)
+
   sections = Category.all.map(category => Section {
     category,
     entries: dated.filter(entry => entry.category() == category),
   })
 
+  proof categories_add_up(dated)
+  prove sections.sum(section => section.entries.sum(entry => entry.amount))
+    == Category.all.sum(category => spent_on(dated, category))
   sections.filter(section => not section.entries.is_empty())
 }
 

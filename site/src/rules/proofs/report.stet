@@ -77,3 +77,29 @@ proof fn nothing_comes_later(diary: Diary, year: Year, last: Int) {
 
   if last > 0 { nothing_comes_later(diary, year, last - 1) }
 }
+
+spec fn spent_on(dated: [Entry], category: Category) -> Money {
+  dated.filter(entry => entry.category() == category).sum(entry => entry.amount)
+}
+
+// Each expense is in exactly one category.
+proof fn categories_add_up(dated: [Entry]) {
+  claim Category.all.sum(category => spent_on(dated, category))
+    == dated.filter(entry => entry.kind is :purchase(_)).sum(entry => entry.amount)
+      + dated.filter(entry => entry.kind is :outlay(_)).sum(entry => entry.amount)
+
+  if dated.last() is some(last) {
+    spec earlier = dated[..dated.size - 1]
+    categories_add_up(earlier)
+    prove every category: Category {
+      spent_on(dated, category)
+        == spent_on(earlier, category) + if last.category() == category { last.amount } else { 0 }
+    }
+
+    prove Category.all.sum(category => if last.category() == category { last.amount } else { 0 })
+      == if last.kind is :income(_) { 0 } else { last.amount }
+    prove Category.all.sum(category => spent_on(dated, category))
+      == Category.all.sum(category => spent_on(earlier, category))
+        + if last.kind is :income(_) { 0 } else { last.amount }
+  }
+}
