@@ -317,6 +317,14 @@ pub fn missed_habits(diary: Diary, check: Check) -> List<List<Clue>> {
   habits.find_habits(diary).map(habit => misses_of(diary, check, habit))
 }
 
+fn swaps_in(entry: Entry) -> List<Clue> {
+  claim every meant: Amount {
+    if digits.swaps_of(entry.amount).has(meant) { result.has(:swapped(entry, meant)) }
+  }
+
+  digits.swaps_of(entry.amount).filter_map(swap => Clue.swapped(entry, try Amount.of(swap)))
+}
+
 pub fn swaps(diary: Diary, check: Check) -> List<Clue> {
   claim every _, entry in diary.entries {
     every meant: Amount {
@@ -326,10 +334,7 @@ pub fn swaps(diary: Diary, check: Check) -> List<Clue> {
     }
   }
 
-  in_entries = purse_entries(diary, check).flat_map(entry => {
-    digits.swaps_of(entry.amount).filter_map(swap => Clue.swapped(entry, try Amount.of(swap)))
-  })
-
+  in_entries = purse_entries(diary, check).flat_map(entry => swaps_in(entry))
   in_counts = [check.to, check.from].flat_map(count => {
     digits.swaps_of(count.cash).filter_map(swap => Clue.miscounted(count, try Cash.of(swap)))
   })

@@ -165,7 +165,6 @@ pub fn repay_all(edit diary: Diary, numbers: [Int], when: When, are_different: B
   } by {
     spec one = diary.entries[hers.number]
     spec two = diary.entries[other.number]
-    prove clues.look_alike(one, two)
     clues.likeness_is_mutual(one, two)
   }
 

@@ -23,8 +23,5 @@ proof fn one_twin_is_extra(diary: Diary, check: Check, entry: Entry) {
     likeness_is_mutual(entry, twin)
     prove twin.purse_change() == entry.purse_change()
     one_twin_is_extra(diary, check, twin)
-  } else {
-    prove original_of(diary, check, entry) is not none
-    prove diary.entries.get(entry.number) == entry
   }
 }

@@ -41,13 +41,6 @@ proof fn order_is_ignored(all: [Entry], year: Year, dated: [Entry], is_wanted: f
     } else {
       0
     })
-
-  prove dated.filter(is_wanted).sum(entry => entry.amount)
-    == dated.sum(entry => if is_wanted(entry) { entry.amount } else { 0 })
-  prove dated.sum(entry => if is_wanted(entry) { entry.amount } else { 0 })
-    == all
-      .filter(entry => year.has(entry.when.date))
-      .sum(entry => if is_wanted(entry) { entry.amount } else { 0 })
 }
 
 proof fn nothing_comes_earlier(diary: Diary, year: Year) {
@@ -58,7 +51,6 @@ proof fn nothing_comes_earlier(diary: Diary, year: Year) {
   }
 
   if year.first <= diary.opening().when.date {
-    prove year.start().is_by(diary.opening().when)
     checks.later_counts_are_left_out(diary, 0, diary.counts.size - 1, year.start())
   }
 }
@@ -96,8 +88,6 @@ proof fn categories_add_up(dated: [Entry]) {
         == spent_on(earlier, category) + if last.category() == category { last.amount } else { 0 }
     }
 
-    prove Category.all.sum(category => if last.category() == category { last.amount } else { 0 })
-      == if last.kind is :income(_) { 0 } else { last.amount }
     prove Category.all.sum(category => spent_on(dated, category))
       == Category.all.sum(category => spent_on(earlier, category))
         + if last.kind is :income(_) { 0 } else { last.amount }
