@@ -171,6 +171,8 @@ fn days_apart(one: Entry, other: Entry) -> Int {
 
 // Whether two entries could be the same thing, written twice. It doesn't matter who paid.
 pub fn look_alike(one: Entry, other: Entry) -> Bool {
+  claim if result { one.number != other.number and one.amount == other.amount }
+
   // Whatever else may look alike, the same words and price within three days do.
   claim if one.number != other.number
       and (one.title, one.amount, one.kind) == (other.title, other.amount, other.kind)

@@ -171,6 +171,10 @@ pub fn explain_count(diary: Diary, count_id: Int) -> List<Explanation> {
 }
 
 fn settles(diary: Diary, explanation: Explanation, at: Int) -> Bool {
+  claim if result {
+    corrected(diary, explanation) is some(now) and is_settled(diary, now, at)
+  }
+
   claim if 1 <= at < diary.counts.size and explanation.clues is [clue] {
     spec check = check_at(diary, at)
     if clue.is_slip_in(diary, check) and clue.accounts_for(check) == check.difference() { result }
