@@ -20,18 +20,32 @@ differences to investigate.
 
 ## The rules, and what's proved
 
-"Proved" means that `stet prove` shows it for every input. No proof covers what a screen draws or
-what a form passes on, so page tests read those back against answers worked out by hand.
+"Proved" means that `stet prove` shows it for every input, in any call that returns. No proof covers
+what a screen draws, what a form hands to the rules, or the browser's storage, so page tests read
+those back against answers worked out by hand. Proofs about what the page may do rest on Stet's
+experimental model of a page.
 
-**Her money and his are kept apart.** It's proved that writing down something she paid for leaves
-the purse alone and adds just its price to what she's owed, and that no other new entry changes what
-she's owed. A repayment takes just the price from the purse, and the same from what she's owed.
+**Her money and his are kept apart.** It's proved that an entry is hers just when its form says
+"I paid", that writing it down leaves the purse alone and adds just its price to what she's owed, and
+that no other new entry changes what she's owed. A repayment takes just the price from the purse, and
+the same from what she's owed. Paying back several entries pays for those she chose and no others,
+or for none. Writing, changing or deleting one entry or count leaves all the others alone.
 
 **No purchase is reimbursed twice.** It's proved that she can be paid back only for an entry that
-she's still owed for, and isn't owed for it afterward. No edit or removal alters a repayment's day
-or amount. Taking one back returns its cash to the purse, and Undo and restoring a backup replace
-the whole diary. If one purchase was written as two entries, the page asks before it pays for the
-second. That goes by likeness, so it can miss one, and it's only tested.
+she's still owed for, and isn't owed for it afterward. No edit or removal makes a repayment, or alters
+one's day or amount. Taking one back returns its cash to the purse, and Undo and restoring a backup
+replace the whole diary.
+
+One purchase may have been written as two entries, so the page asks before it pays for the second.
+That's checked on every repayment and every approval. It's proved that, unless she says they differ,
+neither leaves her paid back for an entry whose lookalike the purse has paid for too, where that's
+new, and that only the sample repays in any other way. Two entries of one kind with the same title
+and price, within three days, are proved to look alike. These are only tested:
+
+- Any other likeness. One that's less close is missed, such as two entries a week apart.
+- That the repayment form passes on her tick. For an explanation, it's proved that she said yes.
+- That she's asked when an explanation turns her entry into a second purchase from the purse.
+- The entry form's warning about a lookalike, which doesn't stop her from saving.
 
 **A mismatch is confined to the days between two counts.** It's proved that each movement of cash
 between the first count and the last is in exactly one check, and that leaving an entry out throws
@@ -39,17 +53,37 @@ off that check by its amount, and no other. The running balance and the chart ar
 
 **An explanation matches to the cent.** This is checked on every call: each guess is tried on a copy
 of the diary, and again when it's approved. It's proved that nothing gets past that check, so the
-count then agrees exactly, and so does every count that agreed before. Finding the explanations is
-only tested, and one that fits can still be a coincidence.
+count then agrees exactly, and so does every count that agreed before. One that fits can still be a
+coincidence.
+
+It's also proved that a single slip between the two counts is offered whenever it's the size of the
+difference: a duplicate among lookalikes, a swap of an entry's digits, or a day on which a regular
+entry was missed. That starts from the list of an amount's swaps and the list of missed days, and
+working those out is only tested, as is learning what's regular. So are finding a miscount, a mix-up
+of payers or several slips together, and the order of the suggestions.
 
 **None is applied without her approval.** It's proved that the page applies one only after a yes in
-its confirmation dialog, and has no other way to. That rests on Stet's experimental model of a page.
-That the dialog describes the change correctly is only tested.
+the dialog about that very explanation, and has no other way to. It's proved that the diary then
+changes in just the way that the explanation says. Any entry or count that it doesn't name stays as
+it was, what she's owed moves only by a change of payer or a repayment that it names, and the
+correction is added to the record. That the dialog puts each kind of change into the right words is
+only tested.
 
 **Unresolved differences always appear in the report.** It's proved that a year's report holds every
-difference that has a day in that year or an earlier one, and each of the year's expenses once,
-under its own category. Where a year begins and ends, the totals, the undocumented marks and the
-printed sheet are only tested.
+difference that has a day in that year or an earlier one, and that the latest year's holds them all.
+
+**The figures that she signs add up.** It's proved that:
+
+- The years run from the opening to the diary's last day or later, with no gap or overlap.
+- A report has each of the year's expenses once, under its own category, and the categories come to
+  what the purse and she spent. The undocumented expenses are just those with no receipt.
+- The purse at the end is the purse at the start, plus money in, less spending and repayments, plus
+  the differences at that year's counts. What she's owed adds up in the same way.
+- The first year starts with the opening count and no debt, each later one starts where the last
+  ended, and the latest ends with the diary's own purse and debt.
+
+The split of money in by source, the totals that the sheet works out as it's drawn, the mark beside
+an undocumented entry, the printed sheet and the spreadsheet are only tested.
 
 ## What was decided where the brief is silent
 
@@ -59,9 +93,14 @@ printed sheet are only tested.
   until the entries or the count are corrected. A note goes in the report, and doesn't resolve it.
 - On the day of a count, an entry is before it or after it, and the form asks which.
 - Regular entries are learned, from one title that comes every week, two weeks or month. Two entries
-  are enough for an explanation, and three for a reminder.
+  are enough for an explanation, and three for a reminder. A monthly one goes back to its own day
+  after a short month.
 - Duplicates and missed entries are also tried in pairs, and all of one habit's misses together.
   Other slips are only tried alone.
+- An explanation that would pay for two lookalikes is still offered, since they may be different
+  purchases. It names the other entry, and asks about that first. It doesn't ask about two of his own
+  purchases, which often repeat.
+- If the diary has a later date than this device's clock, the report goes on to that year.
 - The report lists approved corrections. Changes that are made by hand aren't logged.
 - Something she paid for is spending in the year she paid, and is paid back whole or not at all. A
   repayment that's more than the purse should hold gets a warning, since an entry may be missing.
@@ -77,7 +116,8 @@ printed sheet are only tested.
     stet release                      # writes site/dist, for any host of plain files
 
 In site/src, rules/ has the rules and their claims, with no vars or views. Begin with entries.stet,
-diary.stet and checks.stet. store.stet has what's saved, and views/ has the screens.
+diary.stet and checks.stet. rules/proofs/ has the longer proofs' steps. store.stet has what's saved,
+app.stet has the claims about the whole page, and views/ has the screens.
 
 The page uses Stet's look, icons, data_table, dialog, toasts, combobox and uploads. It leaves these:
 
