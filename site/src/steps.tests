@@ -65,3 +65,13 @@ pub fn count(tab: BrowserTab, day: Int, cash: Str) {
 }
 
 pub fn verdicts(tab: BrowserTab) -> List<Text> { tab.texts(css(".count-list a")) }
+
+// Pays her back for all that she's owed, on her word that any lookalikes differ.
+pub fn pay_back(tab: BrowserTab, day: Int) {
+  go_to(tab, "Owed to you")
+  tab.click("Pay it all back")
+  tab.type(role(:field, "Date"), "2027-02-{day.zero_pad(2)}")
+  if tab.is_visible("These are different purchases") { tab.click("These are different purchases") }
+  tab.click("I've taken it")
+  go_to(tab, "Diary")
+}

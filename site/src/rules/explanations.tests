@@ -50,6 +50,13 @@ test "of two twins, the one with the receipt is kept" {
   expect offered(diary) == ["1 repeats 2"]
 }
 
+test "a duplicate is matched with the entry of its own title, and not another at that price" {
+  var diary = opened_with(50.00)
+  for title in ["Cake", "Lunch", "Lunch"] { buy(edit diary, 2, title, 8.40) }
+  count(edit diary, 5, 33.20)
+  expect offered(diary) == ["3 repeats 2"]
+}
+
 test "a twin may be before the last count, or have been paid by her" {
   var diary = opened_with(50.00)
   buy(edit diary, 2, "Lunch", 8.40)

@@ -126,3 +126,13 @@ test "the page says so when it can't save" {
   buy(tab, 4, "Lunch", "8.40")
   expect tab.has_text(css("main > .alert"), "couldn't save")
 }
+
+test "the warning names the entry with the same title, and not another at that price" {
+  tab = open_diary()
+  lay_out(tab, 2, "Hat", "12.99")
+  lay_out(tab, 2, "Socks", "12.99")
+  tab.click("Write an entry")
+  fill_entry(tab, "I paid", 2, "Socks", "12.99", category: "Clothes")
+  expect tab.texts(css(".alert.warning"))
+    == ["This looks like No. 2, “Socks”, $12.99 on Feb 2, 2027. Is it the same thing?"]
+}

@@ -1,5 +1,7 @@
 import test_tabs { BrowserTab, css, open_tab, role }
-import ../steps { buy, count, go_to, lay_out, ledger_rows, open_diary, problems, standing }
+import ../steps {
+  buy, count, go_to, lay_out, ledger_rows, open_diary, pay_back, problems, standing,
+}
 
 with test_tabs
 
@@ -93,4 +95,23 @@ test "a repayment that's written up late can go before that day's count" {
   tab.click("I've taken it")
   go_to(tab, "Diary")
   expect standing(tab) == ["$93.00", "$0.00", "0"]
+}
+
+test "a hat at the same price doesn't hide the socks that she has been paid for" {
+  tab = open_diary()
+  lay_out(tab, 2, "Hat", "12.99")
+  lay_out(tab, 2, "Socks", "12.99")
+  pay_back(tab, 3)
+  lay_out(tab, 2, "Socks", "12.99")
+  count(tab, 4, "74.02")
+  if each(true, false) {
+    go_to(tab, "Owed to you")
+    tab.click("Pay it all back")
+  } else {
+    count(tab, 9, "61.03")
+  }
+
+  expect tab.texts(css(".alert.warning")) == [
+    "No. 3 looks like No. 1, “Hat”, $12.99 on Feb 2, 2027, and like No. 2, “Socks”, $12.99 on Feb 2, 2027. The purse would pay for them all.",
+  ]
 }
