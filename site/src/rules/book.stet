@@ -56,7 +56,7 @@ pub fn Book.approve(
     explanations.is_corrected(old @diary, explanation.clues, @diary)
   }
 
-  claim are_different or repayments.pays_for_no_new_twins(old @diary, @diary)
+  claim are_different or repayments.pays_for_no_new_twins(old @diary, @diary, [])
 
   // The difference is gone, and the record of it follows all the earlier ones.
   claim if succeeds {

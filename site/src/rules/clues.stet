@@ -169,6 +169,10 @@ fn days_apart(one: Entry, other: Entry) -> Int {
   time.days_between(one.when.date, other.when.date).abs()
 }
 
+fn share_title(one: Entry, other: Entry) -> Bool {
+  habits.title_key(one) == habits.title_key(other)
+}
+
 // Whether two entries could be the same thing, written twice. It doesn't matter who paid.
 pub fn look_alike(one: Entry, other: Entry) -> Bool {
   claim if result { one.number != other.number and one.amount == other.amount }
@@ -184,7 +188,7 @@ pub fn look_alike(one: Entry, other: Entry) -> Bool {
     and one.amount == other.amount
     and (one.kind is :income(_)) == (other.kind is :income(_))
     and days_apart(one, other) <= duplicate_days
-    and (habits.title_key(one) == habits.title_key(other)
+    and (share_title(one, other)
       or (days_apart(one, other) == 0 and one.category() == other.category()))
 }
 
@@ -197,6 +201,13 @@ pub fn twin_of(diary: Diary, entry: Entry) -> Entry? {
   claim (result is not none) == diary.entries.values().any(other => look_alike(entry, other))
   claim if result is some(twin) {
     diary.entries.get(twin.number) == twin and look_alike(entry, twin)
+  }
+
+  // A lookalike with the same title is never passed over for one that only shares the price.
+  claim every _, other in diary.entries {
+    if look_alike(entry, other) and share_title(entry, other) {
+      result is some(twin) and share_title(entry, twin)
+    }
   }
 
   twins = diary.entries.values().filter(other => look_alike(entry, other))

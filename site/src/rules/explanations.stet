@@ -197,7 +197,7 @@ pub fn apply(
   are_different: Bool = false,
 ) {
   claim if fails { identical(diary, old diary) }
-  claim are_different or repayments.pays_for_no_new_twins(old diary, diary)
+  claim are_different or repayments.pays_for_no_new_twins(old diary, diary, [])
   claim if succeeds {
     (old diary).position_of(count_id) is some(at) and is_settled(old diary, diary, at)
   }

@@ -35,6 +35,14 @@ pub fn paid_twin(diary: Diary, outlay: Entry, paying: [Int]) -> Entry? {
 // An entry that the purse is about to pay for, and a lookalike that it would pay for too.
 pub data Doubt { entry: Entry, twin: Entry }
 
+// Whether one of the doubts is about these two entries.
+pub spec fn names_pair(doubts: [Doubt], one: Entry, other: Entry) -> Bool {
+  any doubt in doubts {
+    (doubt.entry.number == one.number and doubt.twin.number == other.number)
+      or (doubt.entry.number == other.number and doubt.twin.number == one.number)
+  }
+}
+
 // What to ask her before she's paid back for these entries.
 pub fn doubts_about(diary: Diary, numbers: [Int]) -> List<Doubt> {
   claim every doubt in result {
@@ -44,11 +52,12 @@ pub fn doubts_about(diary: Diary, numbers: [Int]) -> List<Doubt> {
       and clues.look_alike(doubt.entry, doubt.twin)
   }
 
-  claim if result.is_empty() {
-    every _, outlay in diary.entries {
-      every _, other in diary.entries {
-        spec is_paid = other.owed() == 0 or numbers.has(other.number)
-        if numbers.has(outlay.number) and is_paid { not clues.look_alike(outlay, other) }
+  // She's asked about every lookalike, since one that's harmless says nothing of the next.
+  claim every _, outlay in diary.entries {
+    every _, other in diary.entries {
+      spec is_paid = other.owed() == 0 or numbers.has(other.number)
+      if numbers.has(outlay.number) and is_paid and clues.look_alike(outlay, other) {
+        names_pair(result, outlay, other)
       }
     }
   }
@@ -67,7 +76,7 @@ pub fn doubts_about(diary: Diary, numbers: [Int]) -> List<Doubt> {
 // What to ask her before `was` becomes `now`. His own purchases often repeat, so two of them raise
 // no doubt, unless one had been written down as hers.
 pub fn doubts_between(was: Diary, now: Diary) -> List<Doubt> {
-  claim if result.is_empty() { pays_for_no_new_twins(was, now) }
+  claim pays_for_no_new_twins(was, now, result)
 
   paid = now.entries.values().filter(entry => entry.owed() == 0)
   changed = paid.filter(entry => was.entries.get(entry.number) != entry)
@@ -94,12 +103,13 @@ pub fn doubts_between(was: Diary, now: Diary) -> List<Doubt> {
 }
 
 // If she has been paid back for an entry, and the purse has also paid for one that looks like it,
-// then both were already just so.
-pub spec fn pays_for_no_new_twins(was: Diary, now: Diary) -> Bool {
+// then both were already just so, or they're one of the pairs that are named.
+pub spec fn pays_for_no_new_twins(was: Diary, now: Diary, apart_from: [Doubt]) -> Bool {
   every _, hers in now.entries {
     every _, other in now.entries {
       if hers.repaid is not none and other.owed() == 0 and clues.look_alike(hers, other) {
-        was.entries.get(hers.number) == hers and was.entries.get(other.number) == other
+        (was.entries.get(hers.number) == hers and was.entries.get(other.number) == other)
+          or names_pair(apart_from, hers, other)
       }
     }
   }
@@ -109,7 +119,7 @@ pub spec fn pays_for_no_new_twins(was: Diary, now: Diary) -> Bool {
 // any lookalikes are different purchases.
 pub fn repay_all(edit diary: Diary, numbers: [Int], when: When, are_different: Bool = false) {
   claim if fails { identical(diary, old diary) }
-  claim are_different or pays_for_no_new_twins(old diary, diary)
+  claim are_different or pays_for_no_new_twins(old diary, diary, [])
 
   // It pays for the entries that she chose, each of which she was owed, and touches nothing else.
   claim diary.counts == old diary.counts
