@@ -37,8 +37,17 @@ pub fn entry(named: Entry) -> Text {
   "No. {named.number}, “{named.title}”, {money(named.amount)} on {full_day(named.when.date)}"
 }
 
-pub fn doubt(raised: Doubt) -> Text {
-  "No. {raised.entry.number} looks like {entry(raised.twin)}. The purse would pay for both."
+// One warning for each entry, which names all of its lookalikes.
+pub fn doubts(raised: [Doubt]) -> List<Text> {
+  var by_number = Map<Int, List<Text>>()
+  for doubt in raised {
+    by_number.get_or_insert(doubt.entry.number, []).push(entry(doubt.twin))
+  }
+
+  by_number.map((number, twins) => {
+    paid_for = if twins.size == 1 { "both" } else { "them all" }
+    "No. {number} looks like {twins.join(", and like ")}. The purse would pay for {paid_for}."
+  })
 }
 
 // The days of a check's two counts, as in "on Feb 14 and Feb 28".

@@ -211,7 +211,7 @@ pub fn twin_of(diary: Diary, entry: Entry) -> Entry? {
   }
 
   twins = diary.entries.values().filter(other => look_alike(entry, other))
-  twins.min_by(twin => (days_apart(entry, twin), twin.number))
+  twins.min_by(twin => (not share_title(entry, twin), days_apart(entry, twin), twin.number))
 }
 
 // Whether the diary has this purchase or income, between the check's two counts.

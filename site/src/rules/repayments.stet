@@ -23,15 +23,6 @@ pub fn repaid(diary: Diary) -> List<Entry> {
   found.sorted_by(entry => ((entry.repaid else entry.when).date, entry.number)).reversed()
 }
 
-// The diary can't repay one entry twice, but one purchase may have been written as two entries.
-// This finds a lookalike that the purse has paid for, or is about to along with this one.
-pub fn paid_twin(diary: Diary, outlay: Entry, paying: [Int]) -> Entry? {
-  diary.entries.values().first_where(other => {
-    is_paid = other.owed() == 0 or (paying.has(other.number) and other.number < outlay.number)
-    is_paid and clues.look_alike(outlay, other)
-  })
-}
-
 // An entry that the purse is about to pay for, and a lookalike that it would pay for too.
 pub data Doubt { entry: Entry, twin: Entry }
 
@@ -41,6 +32,27 @@ pub spec fn names_pair(doubts: [Doubt], one: Entry, other: Entry) -> Bool {
     (doubt.entry.number == one.number and doubt.twin.number == other.number)
       or (doubt.entry.number == other.number and doubt.twin.number == one.number)
   }
+}
+
+// The diary can't repay one entry twice, but one purchase may have been written as two entries.
+fn lookalikes(entries: [Entry], others: [Entry]) -> List<Doubt> {
+  claim every doubt: Doubt {
+    result.has(doubt)
+      == (entries.has(doubt.entry)
+        and others.has(doubt.twin)
+        and clues.look_alike(doubt.entry, doubt.twin))
+  }
+
+  entries.flat_map(entry => lookalikes_of(entry, others))
+}
+
+fn lookalikes_of(entry: Entry, others: [Entry]) -> List<Doubt> {
+  claim every doubt: Doubt {
+    result.has(doubt)
+      == (doubt.entry == entry and others.has(doubt.twin) and clues.look_alike(entry, doubt.twin))
+  }
+
+  others.filter(other => clues.look_alike(entry, other)).map(twin => Doubt { entry, twin })
 }
 
 // What to ask her before she's paid back for these entries.
@@ -63,11 +75,22 @@ pub fn doubts_about(diary: Diary, numbers: [Int]) -> List<Doubt> {
   }
 
   outlays = numbers.filter_map(number => diary.entries.get(number))
-  found = outlays.filter_map(entry => Doubt { entry, twin: try paid_twin(diary, entry, numbers) })
-  prove every _, outlay in diary.entries {
-    if found.is_empty() and numbers.has(outlay.number) { paid_twin(diary, outlay, numbers) is none }
+  found = lookalikes(outlays, diary.entries.values()).filter(doubt => {
+    twin = doubt.twin
+    twin.owed() == 0 or (numbers.has(twin.number) and twin.number < doubt.entry.number)
+  })
+
+  prove every _, one in diary.entries {
+    every _, other in diary.entries {
+      spec is_paid = other.owed() == 0 or numbers.has(other.number)
+      if numbers.has(one.number) and is_paid and clues.look_alike(one, other) {
+        found.has(Doubt { entry: one, twin: other }) or found.has(Doubt { entry: other, twin: one })
+      }
+    }
   } by {
-    prove outlays.has(outlay)
+    prove outlays.has(one)
+    prove if numbers.has(other.number) { outlays.has(other) }
+    clues.likeness_is_mutual(one, other)
   }
 
   found
@@ -80,19 +103,17 @@ pub fn doubts_between(was: Diary, now: Diary) -> List<Doubt> {
 
   paid = now.entries.values().filter(entry => entry.owed() == 0)
   changed = paid.filter(entry => was.entries.get(entry.number) != entry)
-  found = changed.filter_map(entry => {
-    is_hers = entry.kind is :outlay(_) or was.entries.get(entry.number)?.kind is some(:outlay(_))
-    twin = try paid.first_where(other => {
-      (is_hers or other.kind is :outlay(_)) and clues.look_alike(entry, other)
-    })
-
-    Doubt { entry, twin }
+  found = lookalikes(changed, paid).filter(doubt => {
+    doubt.entry.kind is :outlay(_)
+      or doubt.twin.kind is :outlay(_)
+      or was.entries.get(doubt.entry.number)?.kind is some(:outlay(_))
   })
 
   prove every hers in paid {
     every other in paid {
-      if found.is_empty() and hers.kind is :outlay(_) and clues.look_alike(hers, other) {
-        not changed.has(hers) and not changed.has(other)
+      if hers.kind is :outlay(_) and clues.look_alike(hers, other) {
+        (not changed.has(hers) or found.has(Doubt { entry: hers, twin: other }))
+          and (not changed.has(other) or found.has(Doubt { entry: other, twin: hers }))
       }
     }
   } by {

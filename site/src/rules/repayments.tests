@@ -8,21 +8,23 @@ test "naming a purchase twice in one repayment pays for nothing" {
   expect unpaid(diary).map(entry => entry.title) == ["Hat", "Socks"]
 }
 
+fn paid_twins(diary: Diary, paying: [Int]) -> List<Int> {
+  doubts_about(diary, paying).map(doubt => doubt.twin.number)
+}
+
 test "a lookalike is raised once the purse has paid for it, or is about to" {
   var diary = opened_with(50.00)
   first = lay_out(edit diary, 3, "Socks", 12.99)
-  lay_out(edit diary, 5, "socks", 12.99)
-  second = numbered(diary, 2)
-  expect paid_twin(diary, second, [second.number]) is none
-  expect paid_twin(diary, second, [first, second.number])?.number == first
+  second = lay_out(edit diary, 5, "socks", 12.99)
+  expect paid_twins(diary, [second]) == []
+  expect paid_twins(diary, [first, second]) == [first]
 
   diary.repay(first, diary.end_of(day(6)))
-  expect paid_twin(diary, second, [second.number])?.number == first
+  expect paid_twins(diary, [second]) == [first]
 
   from_purse = buy(edit diary, 20, "Hat", 5.00)
-  lay_out(edit diary, 20, "Hat", 5.00)
-  hat = numbered(diary, 4)
-  expect paid_twin(diary, hat, [hat.number])?.number == from_purse
+  hat = lay_out(edit diary, 20, "Hat", 5.00)
+  expect paid_twins(diary, [hat]) == [from_purse]
 }
 
 test "two lookalikes are both paid for only on her word, together or one after the other" {

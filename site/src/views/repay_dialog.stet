@@ -15,7 +15,7 @@ pub view RepayDialog(diary: Diary, numbers: List<Int>, on.close, on.paid) {
   var is_sure = false
   var problem: Problem? = none
   live outlays = numbers.filter_map(number => diary.entries.get(number))
-  live doubts = repayments.doubts_about(diary, numbers).map(words.doubt)
+  live doubts = repayments.doubts_about(diary, numbers)
   live in_purse = @date.map(day => checks.purse_at(diary, diary.place(day, @before_count)))
 
   fn repay() {
@@ -50,7 +50,7 @@ pub view RepayDialog(diary: Diary, numbers: List<Int>, on.close, on.paid) {
           "By the diary, the purse has only {words.money(cash)} in it then."
         </p>
       }
-      for doubt in @doubts { <p class="alert warning">{doubt}</p> }
+      for warning in words.doubts(@doubts) { <p class="alert warning">{warning}</p> }
       if not @doubts.is_empty() {
         <label>
           <input type="checkbox" checked={edit @is_sure}/>"These are different purchases"

@@ -64,7 +64,7 @@ view Suggestion(diary: Diary, check: Check, explanation: Explanation) {
           </div>
         </li>
       }
-      for at, doubt in @doubts key at { <li class="alert warning">{words.doubt(doubt)}</li> }
+      for warning in words.doubts(@doubts) { <li class="alert warning">{warning}</li> }
     </ul>
     <button on.click={ask_to_approve(check, explanation, @doubts)}>
       if explanation.clues.size == 1 { "Review this fix" } else { "Review these together" }
@@ -84,7 +84,7 @@ view ClueIcon(clue: Clue) {
 pub fn says_they_differ(doubts: [Doubt]) -> Bool {
   claim if result { dialog.confirm returned true }
 
-  alike = doubts.map(words.doubt).join(" ")
+  alike = words.doubts(doubts).join(" ")
   detail = "{alike} If it's one purchase, delete the extra entry, and put back any cash that was taken twice."
   await dialog.confirm(
     "Are these different purchases?",
