@@ -1,6 +1,6 @@
 import test_tabs { BrowserTab, css, open_tab, role }
 import ../steps {
-  buy, count, go_to, lay_out, ledger_rows, open_diary, pay_back, problems, standing,
+  buy, count, go_to, lay_out, ledger_rows, open_diary, pay_back, problems, standing, write,
 }
 
 with test_tabs
@@ -114,4 +114,20 @@ test "a hat at the same price doesn't hide the socks that she has been paid for"
   expect tab.texts(css(".alert.warning")) == [
     "No. 3 looks like No. 1, “Hat”, $12.99 on Feb 2, 2027, and like No. 2, “Socks”, $12.99 on Feb 2, 2027. The purse would pay for them all.",
   ]
+}
+
+test "her tick doesn't cover a lookalike that turns up afterward" {
+  tab = open_diary()
+  write(tab, "Purchase", 2, "Hat", "12.99", category: "Clothes")
+  lay_out(tab, 2, "Socks", "12.99")
+  go_to(tab, "Owed to you")
+  tab.click("Pay it all back")
+  tab.click("These are different purchases")
+  buy(open_tab("/"), 3, "Socks", "12.99")
+  tab.click("I've taken it")
+  expect heading(tab) == "You're owed $12.99"
+  expect not tab.is_checked("These are different purchases")
+  tab.click("These are different purchases")
+  tab.click("I've taken it")
+  expect heading(tab) == "You aren't owed anything"
 }

@@ -192,3 +192,23 @@ test "an approval is refused if another tab has paid for a lookalike meanwhile" 
   expect tab.is_visible("The diary has changed, and that no longer fits. Nothing was corrected.")
   expect verdicts(tab) == ["Feb 9 $12.99 short", "Feb 4 Agrees"]
 }
+
+test "her word about one lookalike doesn't cover another that turns up before she approves" {
+  tab = open_diary()
+  write(tab, "Purchase", 2, "Hat", "12.99", category: "Clothes")
+  buy(tab, 3, "Market", "12.99")
+  lay_out(tab, 2, "Socks", "12.99")
+  count(tab, 4, "74.02")
+  count(tab, 8, "61.03")
+  tab.click("Review this fix")
+  tab.click("They're different")
+
+  other = open_tab("/")
+  other.click("Edit Market, No. 2")
+  other.type("What was it?", "Socks")
+  other.click("Save")
+
+  tab.click("Approve")
+  expect verdicts(tab) == ["Feb 8 $12.99 short", "Feb 4 Agrees"]
+  expect tab.is_visible("The diary has changed, and that no longer fits. Nothing was corrected.")
+}
