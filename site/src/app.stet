@@ -33,9 +33,10 @@ claim never uses Clue.correct except [
   explanations.doubts_about,
 ]
 
-// The yes is to that very explanation, and a yes about lookalikes is another question's.
-claim before store.approve(_, approved, are_different) {
-  says_it_happened(approved) returned true and (not are_different or says_they_differ returned true)
+// The yes is to that very explanation, and another question's yes is to those very lookalikes.
+claim before store.approve(_, approved, cleared) {
+  says_it_happened(approved) returned true
+    and (cleared.is_empty() or says_they_differ(cleared) returned true)
 }
 
 // Every repayment goes through one of the two functions that look for lookalikes.

@@ -7,6 +7,7 @@ import widgets/toasts
 import ./rules/book { Book, Profile }
 import ./rules/diary { Diary, Refusal }
 import ./rules/explanations { Explanation }
+import ./rules/repayments { Doubt }
 
 const storage_key = "cash-diary"
 
@@ -72,9 +73,9 @@ pub fn change_diary<R: Owned>(make_change: pure fn(edit Diary) -> R fails Refusa
 
 pub fn set_profile(profile: Profile) { change(it => it.profile = copy profile) }
 
-pub fn approve(count_id: Int, explanation: Explanation, are_different: Bool) {
+pub fn approve(count_id: Int, explanation: Explanation, cleared: List<Doubt>) {
   date = @today
-  change(it => it.approve(count_id, explanation, date, are_different: are_different))
+  change(it => it.approve(count_id, explanation, date, cleared: cleared))
 }
 
 // Says what the latest change was, and offers to undo it. That's refused once anything else has

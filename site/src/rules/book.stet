@@ -5,7 +5,7 @@ import ./checks
 import ./diary { Diary }
 import ./explanations { DoesNotFit, Explanation }
 import ./money { Money }
-import ./repayments
+import ./repayments { Doubt }
 
 pub table Currency | code: Str | label: Str {
   usd              | "USD"     | "US dollars"
@@ -47,7 +47,7 @@ pub fn Book.approve(
   count_id: Int,
   explanation: Explanation,
   today: Date,
-  are_different: Bool = false,
+  cleared: [Doubt] = [],
 ) {
   claim if fails { identical(self, old self) }
   claim if succeeds { @corrections.size == old @corrections.size + 1 }
@@ -56,7 +56,7 @@ pub fn Book.approve(
     explanations.is_corrected(old @diary, explanation.clues, @diary)
   }
 
-  claim are_different or repayments.pays_for_no_new_twins(old @diary, @diary, [])
+  claim repayments.pays_for_no_new_twins(old @diary, @diary, cleared)
 
   // The difference is gone, and the record of it follows all the earlier ones.
   claim if succeeds {
@@ -75,7 +75,7 @@ pub fn Book.approve(
   }
 
   check = checks.check_of(@diary, count_id) else fail DoesNotFit {}
-  explanations.apply(edit @diary, count_id, explanation, are_different: are_different)
+  explanations.apply(edit @diary, count_id, explanation, cleared: cleared)
   @corrections.push(Correction {
     approved_on: today,
     counted_on: check.to.when.date,

@@ -189,15 +189,10 @@ pub fn doubts_about(diary: Diary, explanation: Explanation) -> List<Doubt> {
 }
 
 // Makes an explanation's corrections, but only if it's one that the diary would offer right now.
-// `are_different` is her word that any lookalikes are different purchases.
-pub fn apply(
-  edit diary: Diary,
-  count_id: Int,
-  explanation: Explanation,
-  are_different: Bool = false,
-) {
+// `cleared` has the lookalikes that she has said are different purchases.
+pub fn apply(edit diary: Diary, count_id: Int, explanation: Explanation, cleared: [Doubt] = []) {
   claim if fails { identical(diary, old diary) }
-  claim are_different or repayments.pays_for_no_new_twins(old diary, diary, [])
+  claim repayments.pays_for_no_new_twins(old diary, diary, cleared)
   claim if succeeds {
     (old diary).position_of(count_id) is some(at) and is_settled(old diary, diary, at)
   }
@@ -236,7 +231,7 @@ pub fn apply(
 
   if not explain_count(diary, count_id).has(explanation) { fail DoesNotFit {} }
   now = corrected(diary, explanation) else fail DoesNotFit {}
-  if not are_different and not repayments.doubts_between(diary, now).is_empty() {
+  if cleared.is_empty() and not repayments.doubts_between(diary, now).is_empty() {
     fail DoesNotFit {}
   }
 

@@ -181,7 +181,8 @@ test "whichever slip would pay again for something of hers, it takes her word" {
 
   explanation = explain(diary, 2)[0]
   expect apply(edit diary, id, explanation) fails DoesNotFit {}
-  apply(edit diary, id, explanation, are_different: true)
+  cleared = doubts_about(diary, explanation)
+  apply(edit diary, id, explanation, cleared: cleared)
   expect differences(diary) == [0.00, 0.00]
 }
 

@@ -66,7 +66,8 @@ fn Step.take_in(self, edit diary: Diary) {
     :erase(number) => diary.remove(number + 1)
     :pay_back(number, place) => {
       when = place.within(diary)
-      repayments.repay_all(edit diary, [number + 1], when, are_different: true)
+      doubts = repayments.doubts_about(diary, [number + 1])
+      repayments.repay_all(edit diary, [number + 1], when, cleared: doubts)
     }
     :take_back(number) => diary.take_back_repayment(number + 1)
     :look(on, short_by) => {
@@ -79,12 +80,12 @@ fn Step.take_in(self, edit diary: Diary) {
       offer = explanations.explain_count(diary, id).get(choice) else return
 
       // Whatever is offered can be approved, and takes her word just when she's asked for it.
-      is_asked = not explanations.doubts_about(diary, offer).is_empty()
-      if is_asked {
+      doubts = explanations.doubts_about(diary, offer)
+      if not doubts.is_empty() {
         expect explanations.apply(edit diary, id, offer) fails explanations.DoesNotFit {}
       }
 
-      expect explanations.apply(edit diary, id, offer, are_different: is_asked) succeeds
+      expect explanations.apply(edit diary, id, offer, cleared: doubts) succeeds
     }
   }
 }

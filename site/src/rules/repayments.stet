@@ -136,11 +136,11 @@ pub spec fn pays_for_no_new_twins(was: Diary, now: Diary, apart_from: [Doubt]) -
   }
 }
 
-// Pays her back for all of these, or for none if any is refused. `are_different` is her word that
-// any lookalikes are different purchases.
-pub fn repay_all(edit diary: Diary, numbers: [Int], when: When, are_different: Bool = false) {
+// Pays her back for all of these, or for none if any is refused. `cleared` has the lookalikes that
+// she has said are different purchases.
+pub fn repay_all(edit diary: Diary, numbers: [Int], when: When, cleared: [Doubt] = []) {
   claim if fails { identical(diary, old diary) }
-  claim are_different or pays_for_no_new_twins(old diary, diary, [])
+  claim pays_for_no_new_twins(old diary, diary, cleared)
 
   // It pays for the entries that she chose, each of which she was owed, and touches nothing else.
   claim diary.counts == old diary.counts
@@ -164,7 +164,9 @@ pub fn repay_all(edit diary: Diary, numbers: [Int], when: When, are_different: B
       and not numbers[..at].has(number)
   }
 
-  claim if are_due and (are_different or doubts_about(old diary, numbers).is_empty()) { succeeds }
+  claim if are_due and doubts_about(old diary, numbers).all(doubt => cleared.has(doubt)) {
+    succeeds
+  }
 
   // The purse pays out just what comes off her claim, so neither of them gains a cent.
   claim old diary.owed() - diary.owed() == old diary.purse_change() - diary.purse_change()
@@ -183,6 +185,7 @@ pub fn repay_all(edit diary: Diary, numbers: [Int], when: When, are_different: B
     paid.repay(number, when)
   }
 
+  are_different = not cleared.is_empty()
   if not are_different and not doubts_about(diary, numbers).is_empty() { fail Refusal.looks_paid }
   prove every _, hers in paid.entries {
     every _, other in paid.entries {

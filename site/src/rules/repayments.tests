@@ -35,6 +35,7 @@ test "two lookalikes are both paid for only on her word, together or one after t
   expect repay_all(edit diary, [second, first], when) fails :looks_paid
   repay_all(edit diary, [second], when)
   expect repay_all(edit diary, [first], when) fails :looks_paid
-  repay_all(edit diary, [first], when, are_different: true)
+  cleared = doubts_about(diary, [first])
+  repay_all(edit diary, [first], when, cleared: cleared)
   expect diary.owed() == 0 and diary.purse_change() == -25.98
 }

@@ -20,8 +20,8 @@ pub view RepayDialog(diary: Diary, numbers: List<Int>, on.close, on.paid) {
 
   fn repay() {
     when = diary.place(forms.past_day(@date), @before_count)
-    (paying, sum, are_different) = (copy numbers, total(@outlays), @is_sure)
-    forms.save(it => repayments.repay_all(edit it, paying, when, are_different: are_different))
+    (paying, sum, different) = (copy numbers, total(@outlays), @doubts.filter(_ => @is_sure))
+    forms.save(it => repayments.repay_all(edit it, paying, when, cleared: different))
     store.announce("Paid you back {words.money(sum)}.")
     on.paid()
   }

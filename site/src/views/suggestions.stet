@@ -81,7 +81,7 @@ view ClueIcon(clue: Clue) {
   }
 }
 
-pub fn says_they_differ(doubts: [Doubt]) -> Bool {
+pub fn says_they_differ(doubts: List<Doubt>) -> Bool {
   claim if result { dialog.confirm returned true }
 
   alike = words.doubts(doubts).join(" ")
@@ -110,10 +110,9 @@ pub fn says_it_happened(explanation: Explanation) -> Bool {
 action ask_to_approve(check: Check, explanation: Explanation, doubts: List<Doubt>) {
   skip if running
 
-  has_doubts = not doubts.is_empty()
-  if has_doubts and not await says_they_differ(doubts) { return }
+  if not doubts.is_empty() and not await says_they_differ(doubts) { return }
   if not await says_it_happened(explanation) { return }
-  store.approve(check.id(), explanation, has_doubts) catch _ {
+  store.approve(check.id(), explanation, doubts) catch _ {
     toasts.show(
       "The diary has changed, and that no longer fits. Nothing was corrected.",
       kind: :warning,
