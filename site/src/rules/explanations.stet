@@ -231,7 +231,7 @@ pub fn apply(edit diary: Diary, count_id: Int, explanation: Explanation, cleared
 
   if not explain_count(diary, count_id).has(explanation) { fail DoesNotFit {} }
   now = corrected(diary, explanation) else fail DoesNotFit {}
-  if cleared.is_empty() and not repayments.doubts_between(diary, now).is_empty() {
+  if not repayments.are_cleared(repayments.doubts_between(diary, now), cleared) {
     fail DoesNotFit {}
   }
 

@@ -136,6 +136,11 @@ pub spec fn pays_for_no_new_twins(was: Diary, now: Diary, apart_from: [Doubt]) -
   }
 }
 
+// Whether she has given her word on every one of these doubts.
+pub fn are_cleared(doubts: [Doubt], cleared: [Doubt]) -> Bool {
+  doubts.all(doubt => cleared.has(doubt))
+}
+
 // Pays her back for all of these, or for none if any is refused. `cleared` has the lookalikes that
 // she has said are different purchases.
 pub fn repay_all(edit diary: Diary, numbers: [Int], when: When, cleared: [Doubt] = []) {
@@ -185,15 +190,15 @@ pub fn repay_all(edit diary: Diary, numbers: [Int], when: When, cleared: [Doubt]
     paid.repay(number, when)
   }
 
-  are_different = not cleared.is_empty()
-  if not are_different and not doubts_about(diary, numbers).is_empty() { fail Refusal.looks_paid }
+  doubts = doubts_about(diary, numbers)
+  if not are_cleared(doubts, cleared) { fail Refusal.looks_paid }
   prove every _, hers in paid.entries {
     every _, other in paid.entries {
-      if not are_different
-          and hers.repaid is not none
+      if hers.repaid is not none
           and other.owed() == 0
-          and clues.look_alike(hers, other) {
-        not numbers.has(hers.number) and not numbers.has(other.number)
+          and clues.look_alike(hers, other)
+          and (numbers.has(hers.number) or numbers.has(other.number)) {
+        names_pair(doubts, hers, other)
       }
     }
   } by {

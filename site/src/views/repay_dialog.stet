@@ -3,7 +3,7 @@ import time { Date }
 import widgets/dialog
 import ../rules/checks
 import ../rules/diary { Diary }
-import ../rules/repayments
+import ../rules/repayments { Doubt }
 import ../rules/report { total }
 import ../store
 import ../words
@@ -12,7 +12,7 @@ import ./forms { Problem, ProblemAlert, SideOfCount }
 pub view RepayDialog(diary: Diary, numbers: List<Int>, on.close, on.paid) {
   var date: Date? = store.today
   var before_count: Int? = none
-  var is_sure = false
+  var cleared: List<Doubt> = []
   var problem: Problem? = none
   live outlays = numbers.filter_map(number => diary.entries.get(number))
   live doubts = repayments.doubts_about(diary, numbers)
@@ -20,7 +20,7 @@ pub view RepayDialog(diary: Diary, numbers: List<Int>, on.close, on.paid) {
 
   fn repay() {
     when = diary.place(forms.past_day(@date), @before_count)
-    (paying, sum, different) = (copy numbers, total(@outlays), @doubts.filter(_ => @is_sure))
+    (paying, sum, different) = (copy numbers, total(@outlays), copy @cleared)
     forms.save(it => repayments.repay_all(edit it, paying, when, cleared: different))
     store.announce("Paid you back {words.money(sum)}.")
     on.paid()
@@ -53,7 +53,12 @@ pub view RepayDialog(diary: Diary, numbers: List<Int>, on.close, on.paid) {
       for warning in words.doubts(@doubts) { <p class="alert warning">{warning}</p> }
       if not @doubts.is_empty() {
         <label>
-          <input type="checkbox" checked={edit @is_sure}/>"These are different purchases"
+          <input
+            type="checkbox"
+            checked={repayments.are_cleared(@doubts, @cleared)}
+            on.change={@cleared = if checked { @doubts } else { [] }}
+          />
+          "These are different purchases"
         </label>
       }
       <ProblemAlert problem={@problem}/>
