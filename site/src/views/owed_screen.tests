@@ -131,3 +131,23 @@ test "her tick doesn't cover a lookalike that turns up afterward" {
   tab.click("I've taken it")
   expect heading(tab) == "You aren't owed anything"
 }
+
+test "she can't be paid back before a count for something that she bought after it" {
+  tab = open_diary()
+  count(tab, 7, "100")
+  go_to(tab, "Diary")
+  lay_out(tab, 7, "Hat", "7")
+  is_repaid_first = each(false, true)
+  if is_repaid_first { pay_back(tab, 7) }
+  tab.click("Edit Hat, No. 1")
+  tab.type("Before or after that day's count?", "After I counted")
+  tab.click("Save")
+  if not is_repaid_first {
+    go_to(tab, "Owed to you")
+    tab.click("Pay it all back")
+    tab.type(role(:field, "Date"), "2027-02-07")
+    tab.click("I've taken it")
+  }
+
+  expect problems(tab) == ["If you paid after that day's count, you can't be paid back before it."]
+}
