@@ -104,6 +104,13 @@ pub spec fn differ_only_in(was: Diary, now: Diary, number: Int) -> Bool {
   }
 }
 
+// Whether some count has this entry's repayment before it, and the purchase itself after it.
+spec fn Diary.repays_ahead(self, number: Int) -> Bool {
+  @entries.get(number) is some(entry) and entry.repaid is some(repaid) and any count in @counts {
+    repaid.is_by(count.when) and not entry.when.is_by(count.when)
+  }
+}
+
 // Writes a new entry, and returns its number.
 pub fn Diary.add(edit self, entry: Entry) -> Int {
   claim succeeds == (entry.repaid is none and not entry.when.is_by(old @opening().when))
@@ -137,6 +144,7 @@ pub fn Diary.amend(edit self, entry: Entry) {
         and has_fair_repayment(Entry { ..entry, repaid: was.repaid }, old @opening().when)))
   claim succeeds == (is_allowed and not entry.when.is_by(old @opening().when))
   claim differ_only_in(old self, self, entry.number)
+  claim if @repays_ahead(entry.number) { (old self).repays_ahead(entry.number) }
   claim if fails { identical(self, old self) }
   claim if succeeds {
     (old @entries).get(entry.number) is some(was)
@@ -170,6 +178,7 @@ pub fn Diary.repay(edit self, number: Int, when: When) {
     (old @entries).get(number) is some(entry) and entry.owed() > 0 and entry.when.date <= when.date
   claim succeeds == (is_due and not when.is_by(old @opening().when))
   claim if succeeds { @entries.get(number) is some(entry) and entry.owed() == 0 }
+  claim if succeeds { not @repays_ahead(number) }
   claim if fails { identical(self, old self) }
   claim differ_only_in(old self, self, number)
   claim if succeeds {
