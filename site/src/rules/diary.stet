@@ -14,6 +14,7 @@ pub type Refusal =
   | before_opening  // It's dated before the diary's first count.
   | not_owed        // It wasn't paid for with her money, or she has been paid back already.
   | repaid_early    // She would be paid back before she had paid.
+  | repaid_ahead    // She would be paid back before a count, for something that she paid after it.
   | opens_late      // The diary would open after something that's in it.
   | is_opening      // The first count can't be removed.
   | is_repaid       // The change would alter a repayment, which has to be taken back first.
@@ -34,7 +35,7 @@ pub type Diary {
   claim every count in @counts { count.when.turn < @next_turn }
   claim every number, entry in @entries { entry.number == number and number < @next_number }
   claim every _, entry in @entries { not entry.when.is_by(@counts[0].when) }
-  // Only her own spending is ever paid back, and never before she has spent it.
+  // Only her own spending is ever paid back, and never on a day before she spent it.
   claim every _, entry in @entries { has_fair_repayment(entry, @counts[0].when) }
   // No edit or removal makes something that was paid back look as if it were owed again.
   claim every method except [take_back_repayment] { keeps_repayments(old self, self) }
@@ -70,6 +71,10 @@ pub fn Diary.counts_on(self, date: Date) -> List<Count> {
 // The id of the next count on the same day, if there is one.
 pub fn Diary.count_after(self, when: When) -> Int? {
   @counts_on(when.date).first_where(count => when.is_by(count.when))?.id()
+}
+
+pub fn Diary.has_count_between(self, earlier: When, later: When) -> Bool {
+  @counts.any(count => earlier.is_by(count.when) and not later.is_by(count.when))
 }
 
 // The place just before one of a day's counts, or else at the end of that day.
@@ -141,6 +146,8 @@ pub fn Diary.amend(edit self, entry: Entry) {
   spec is_allowed = (old @entries).get(entry.number) is some(was)
     and (was.repaid is none
       or (entry.amount == was.amount
+        and (entry.when == was.when
+          or not (old self).has_count_between(was.repaid else was.when, entry.when))
         and has_fair_repayment(Entry { ..entry, repaid: was.repaid }, old @opening().when)))
   claim succeeds == (is_allowed and not entry.when.is_by(old @opening().when))
   claim differ_only_in(old self, self, entry.number)
@@ -156,6 +163,9 @@ pub fn Diary.amend(edit self, entry: Entry) {
   if was.repaid is some(repaid) {
     if entry.amount != was.amount or entry.kind is not :outlay(_) { fail Refusal.is_repaid }
     if repaid.date < entry.when.date { fail Refusal.repaid_early }
+    if entry.when != was.when and @has_count_between(repaid, entry.when) {
+      fail Refusal.repaid_ahead
+    }
   }
 
   @entries[entry.number] = Entry { ..entry, repaid: was.repaid }
@@ -174,8 +184,10 @@ pub fn Diary.remove(edit self, number: Int) {
 // Pays the guardian back from the purse for one outlay.
 pub fn Diary.repay(edit self, number: Int, when: When) {
   // It's refused for anything that she isn't owed, and afterward she isn't owed it.
-  spec is_due =
-    (old @entries).get(number) is some(entry) and entry.owed() > 0 and entry.when.date <= when.date
+  spec is_due = (old @entries).get(number) is some(entry)
+    and entry.owed() > 0
+    and entry.when.date <= when.date
+    and not (old self).has_count_between(when, entry.when)
   claim succeeds == (is_due and not when.is_by(old @opening().when))
   claim if succeeds { @entries.get(number) is some(entry) and entry.owed() == 0 }
   claim if succeeds { not @repays_ahead(number) }
@@ -194,6 +206,7 @@ pub fn Diary.repay(edit self, number: Int, when: When) {
   if entry.kind is not :outlay(_) or entry.repaid is not none { fail Refusal.not_owed }
   if when.date < entry.when.date { fail Refusal.repaid_early }
   if when.is_by(@opening().when) { fail Refusal.before_opening }
+  if @has_count_between(when, entry.when) { fail Refusal.repaid_ahead }
   @entries[number] = Entry { ..entry, repaid: when }
 }
 

@@ -165,6 +165,7 @@ pub fn repay_all(edit diary: Diary, numbers: [Int], when: When, cleared: [Doubt]
     (old diary).entries.get(number) is some(entry)
       and entry.owed() > 0
       and entry.when.date <= when.date
+      and not (old diary).has_count_between(when, entry.when)
       and not when.is_by((old diary).opening().when)
       and not numbers[..at].has(number)
   }

@@ -20,6 +20,7 @@ pub table explain(refusal: Refusal) -> Str {
   :before_opening => "That's before the diary opens. To go back further, edit the diary's first line."
   :not_owed       => "You've already been paid back for that, or it wasn't your money."
   :repaid_early   => "You can't be paid back before the day that you paid."
+  :repaid_ahead   => "If you paid after that day's count, you can't be paid back before it."
   :opens_late     => "The diary has to open before everything that's in it."
   :is_opening     => "The opening count can't be removed."
   :is_repaid      => "You've been paid back for this. Take that back first, under Owed to you."
