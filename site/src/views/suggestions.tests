@@ -1,5 +1,5 @@
 import test_tabs { BrowserTab, css, open_tab, role }
-import ../steps { buy, count, go_to, lay_out, open_diary, standing, verdicts, write }
+import ../steps { buy, count, go_to, lay_out, open_diary, pay_back, standing, verdicts, write }
 
 with test_tabs
 
@@ -75,6 +75,22 @@ test "a purchase that she really paid for becomes owed to her" {
   tab.click("Approve")
   go_to(tab, "Diary")
   expect standing(tab) == ["$100.00", "$8.88", "0"]
+}
+
+test "swapped digits are found in something that she has been paid back for" {
+  tab = open_diary()
+  lay_out(tab, 2, "Hat", "21.50")
+  pay_back(tab, 3)
+  count(tab, 7, "87.50")
+  expect questions(tab)[0] == "Was “Hat” really $12.50?"
+  tab.click(css(".suggestion:first-of-type button"))
+  expect tab.has_text(
+    css("dialog"),
+    "Change No. 1, “Hat”, $21.50 on Feb 2, 2027, and its repayment on Feb 3, 2027, to $12.50.",
+  )
+  tab.click("Approve")
+  go_to(tab, "Diary")
+  expect standing(tab) == ["$87.50", "$0.00", "0"]
 }
 
 test "a near miss gets no suggestion" {
