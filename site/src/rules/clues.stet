@@ -341,7 +341,7 @@ fn swaps_in(entry: Entry) -> List<Clue> {
 pub fn swaps(diary: Diary, check: Check) -> List<Clue> {
   claim every _, entry in diary.entries {
     every meant: Amount {
-      if is_in_question(diary, check, entry) and digits.swaps_of(entry.amount).has(meant) {
+      if check.covers(entry) and digits.swaps_of(entry.amount).has(meant) {
         result.has(:swapped(entry, meant))
       }
     }
