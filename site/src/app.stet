@@ -42,6 +42,9 @@ claim before store.approve(_, approved, cleared) {
 // Every repayment goes through one of the two functions that look for lookalikes.
 claim never uses Diary.repay except [repayments.repay_all, Clue.correct, sample.sample_book]
 
+// Only an approved explanation changes what she was paid back.
+claim never uses Diary.reprice except [Clue.correct]
+
 // No diary is erased, or replaced by a backup, without a yes.
 claim before store.replace_book(_) { dialog.confirm returned true }
 

@@ -23,7 +23,9 @@ pub fn evidence(clue: Clue) -> Text {
       "It comes {rhythm.label} and is in the diary {times} times, but not around {words.day(usual.when.date)}."
     }
     :swapped(typed, _) => {
-      advice = if typed.has_receipt and typed.kind is not :income(_) {
+      advice = if typed.repaid is not none {
+        " This fits only if that's also what you took from the purse."
+      } else if typed.has_receipt and typed.kind is not :income(_) {
         " The receipt will tell you."
       } else {
         ""
@@ -49,6 +51,9 @@ fn correction(clue: Clue) -> Text {
     :duplicate(extra, twin) => "Delete {entry(extra)}, as a duplicate of No. {twin.number}."
     :missing(usual, _, _) => {
       "Add “{usual.title}”, {money(usual.amount)} on {full_day(usual.when.date)}, with no receipt."
+    }
+    :swapped(typed, meant) if typed.repaid is some(when) => {
+      "Change {entry(typed)}, and its repayment on {full_day(when.date)}, to {money(meant)}."
     }
     :swapped(typed, meant) => "Change {entry(typed)}, to {money(meant)}."
     :miscounted(count, meant) => {

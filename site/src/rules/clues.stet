@@ -38,7 +38,8 @@ pub fn Clue.subject(self) -> Entry? {
 pub fn Clue.is_true_to(self, diary: Diary) -> Bool {
   if @subject() is some(entry) and diary.entries.get(entry.number) != entry { return false }
   match self {
-    :duplicate(entry, _) | :swapped(entry, _) => entry.kind is not :outlay(_)
+    :duplicate(entry, _) => entry.kind is not :outlay(_)
+    :swapped(entry, _) => entry.owed() == 0
     :missing(entry, _, _) => entry.kind is not :outlay(_) and not entry.has_receipt
     :miscounted(count, _) => diary.counts.has(count)
     :wrong_payer(_) | :unwritten_repayment(_, _) => true
@@ -92,7 +93,10 @@ pub spec fn Clue.slip(self) -> Entry? {
 
 // Whether it's one of those three slips, and is inside the check.
 pub spec fn Clue.is_slip_in(self, diary: Diary, check: Check) -> Bool {
-  @slip() is some(entry) and entry.repaid is none and check.covers(entry) and @is_true_to(diary)
+  @slip() is some(entry)
+    and (entry.repaid is none or self is :swapped(_, _))
+    and check.covers(entry)
+    and @is_true_to(diary)
 }
 
 // Whether correcting a slip has moved its own check by just its amount, and no other.
@@ -136,7 +140,7 @@ pub fn Clue.correct(self, edit diary: Diary) {
   match self {
     :duplicate(extra, _) => diary.remove(extra.number)
     :missing(entry, _, _) => _ = diary.add(entry)
-    :swapped(entry, meant) => diary.amend(Entry { ..entry, amount: meant })
+    :swapped(entry, meant) => diary.reprice(entry.number, meant)
     :miscounted(count, meant) => diary.amend_count(count.id(), meant, count.note)
     :wrong_payer(entry) => diary.amend(with_other_payer(entry))
     :unwritten_repayment(entry, when) => diary.repay(entry.number, when)
@@ -219,13 +223,19 @@ pub spec fn is_in_question(diary: Diary, check: Check, entry: Entry) -> Bool {
   diary.entries.get(entry.number) == entry and entry.kind is not :outlay(_) and check.covers(entry)
 }
 
-// The purchases and income that the check covers, in the order that they were written.
+// The entries whose cash the check covers, in the order that they were written.
+fn covered_entries(diary: Diary, check: Check) -> List<Entry> {
+  claim every entry: Entry {
+    result.has(entry) == (diary.entries.get(entry.number) == entry and check.covers(entry))
+  }
+
+  diary.entries.values().filter(entry => check.covers(entry)).sorted_by(entry => entry.number)
+}
+
 fn purse_entries(diary: Diary, check: Check) -> List<Entry> {
   claim every entry: Entry { result.has(entry) == is_in_question(diary, check, entry) }
 
-  covered =
-    diary.entries.values().filter(entry => entry.kind is not :outlay(_) and check.covers(entry))
-  covered.sorted_by(entry => entry.number)
+  covered_entries(diary, check).filter(entry => entry.kind is not :outlay(_))
 }
 
 // The twin that this entry would be an extra copy of. Of two that are both in question, the one to
@@ -347,7 +357,7 @@ pub fn swaps(diary: Diary, check: Check) -> List<Clue> {
     }
   }
 
-  in_entries = purse_entries(diary, check).flat_map(entry => swaps_in(entry))
+  in_entries = covered_entries(diary, check).flat_map(entry => swaps_in(entry))
   in_counts = [check.to, check.from].flat_map(count => {
     digits.swaps_of(count.cash).filter_map(swap => Clue.miscounted(count, try Cash.of(swap)))
   })

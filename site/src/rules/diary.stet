@@ -2,7 +2,7 @@
 import json { Json }
 import time { Date }
 import ./entries { Entry, When }
-import ./money { Cash, Money }
+import ./money { Amount, Cash, Money }
 
 // What was found in the purse.
 pub data Count { when: When, cash: Cash, note: Text = "" }
@@ -38,9 +38,9 @@ pub type Diary {
   // Only her own spending is ever paid back, and never on a day before she spent it.
   claim every _, entry in @entries { has_fair_repayment(entry, @counts[0].when) }
   // No edit or removal makes something that was paid back look as if it were owed again.
-  claim every method except [take_back_repayment] { keeps_repayments(old self, self) }
+  claim every method except [take_back_repayment, reprice] { keeps_repayments(old self, self) }
   // Nor does anything but `repay` mark an entry as paid back.
-  claim every method except [repay] { keeps_repayments(self, old self) }
+  claim every method except [repay, reprice] { keeps_repayments(self, old self) }
 
 pub Diary is Json
 
@@ -169,6 +169,19 @@ pub fn Diary.amend(edit self, entry: Entry) {
   }
 
   @entries[entry.number] = Entry { ..entry, repaid: was.repaid }
+}
+
+// Corrects an entry's amount, and so that of its repayment, if it has one.
+pub fn Diary.reprice(edit self, number: Int, amount: Amount) {
+  claim succeeds == (old @entries).has(number)
+  claim differ_only_in(old self, self, number)
+  claim if fails { identical(self, old self) }
+  claim if succeeds {
+    @entries.get(number) == Entry { ..(old @entries)[number], amount }
+  }
+
+  entry = @entries.get(number) else fail Refusal.missing
+  @entries[number] = Entry { ..entry, amount }
 }
 
 pub fn Diary.remove(edit self, number: Int) {
