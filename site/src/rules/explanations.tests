@@ -112,6 +112,14 @@ test "a regular expense may have been missed just after the earlier count, on th
   expect offered(diary) == ["Swimming missing on 16"]
 }
 
+test "an extra handout doesn't hide the missed week that follows it" {
+  var diary = opened_with(100.00)
+  for on in [1, 8, 15] { buy(edit diary, on, "Pocket money", 15.00) }
+  buy(edit diary, 18, "Pocket money", 5.00)
+  count(edit diary, 28, 35.00)
+  expect offered(diary) == ["Pocket money missing on 22"]
+}
+
 test "a regular expense that isn't due between the counts isn't blamed" {
   var diary = with_swimming_weekly()
   count(edit diary, 15, 86.50)
