@@ -1,7 +1,7 @@
 import time { Date }
 import ./entries { Kind }
 import ./habits { Rhythm }
-import ./helpers { buy, count, day, differences, lay_out, numbered, opened_with, receive, write }
+import ./helpers { buy, count, day, differences, due_on, lay_out, numbered, opened_with, receive, write }
 import ./money { Money }
 
 fn short_name(clue: Clue) -> Text {
@@ -241,17 +241,6 @@ test "whichever purchase was written twice or mistyped, the truth is offered" (
 type Offset = Int where 0 <= it <= 800
 type Times = Int where 4 <= it <= 9
 type Margin = Int where 0 <= it <= 6
-
-// The day on which something regular comes round, by the calendar alone.
-fn due_on(first: Date, rhythm: Rhythm, turn: Int) -> Int {
-  date = match rhythm {
-    :weekly => first.plus_days(7 * turn)
-    :fortnightly => first.plus_days(14 * turn)
-    :monthly => first.plus_months(turn)
-  }
-
-  time.days_between(day(0), date else panic("that's too far off"))
-}
 
 // The purse is counted up to six days before the one that's left out, and up to six days after.
 fn expect_the_miss_is_found(

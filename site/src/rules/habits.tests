@@ -1,4 +1,4 @@
-import ./helpers { buy, day, lay_out, opened_with }
+import ./helpers { buy, day, due_on, lay_out, opened_with }
 
 fn bought_on(days: [Int]) -> Diary {
   var diary = opened_with(50.00)
@@ -41,4 +41,39 @@ test "a reminder needs three entries, and stops when the habit has lapsed" {
   expect due_by(diary, day(30)).map(miss => miss.date) == [day(22)]
   expect due_by(diary, day(50)).is_empty()
   expect missed(diary, 100) == [22, 29, 36, 43]
+}
+
+type Start = Int where 1 <= it <= 800
+type Upset = moved(days: u8) | extra(days: u8)
+
+test "a turn that's early, late or extra doesn't move the next one, or change its price" (
+  start: Start,
+  rhythm: Rhythm,
+  upset: Upset,
+  goes_on: Bool,
+) {
+  turns = List.filled_by(7, turn => due_on(day(start), rhythm, turn))
+  (last, skipped) = (turns[4], turns[5])
+  var diary = bought_on(turns[..4])
+  match upset {
+    :moved(days) => {
+      off = Int(days) % (2 * rhythm.slack + 1) - rhythm.slack
+      buy(edit diary, last + off, "Swimming", 4.50)
+    }
+    :extra(days) => {
+      // One that's any closer to the next turn would be taken for it.
+      off = Int(days) % (skipped - last - rhythm.slack)
+      buy(edit diary, last, "Swimming", 4.50)
+      buy(edit diary, last + off, "Swimming", 2.00)
+    }
+  }
+
+  if goes_on { buy(edit diary, turns[6], "Swimming", 4.50) }
+  misses = find_habits(diary).flat_map(habit => habit.misses(day(turns[6] - 1)))
+  expect misses.map(miss => (miss.date, miss.usual.amount)) == [(day(skipped), 4.50)]
+}
+
+test "a habit that moves to another day, or starts again after a break, is followed there" {
+  expect missed(bought_on([1, 8, 15, 18, 25]), 33) == [32]
+  expect missed(bought_on([1, 8, 15, 102]), 110) == [22, 29, 36, 43, 109]
 }

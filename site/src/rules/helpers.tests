@@ -3,11 +3,23 @@ import time { Date }
 import ./checks
 import ./diary { Diary }
 import ./entries { Entry, Kind }
+import ./habits { Rhythm }
 import ./money { Amount, Cash, Money }
 
 // Day 1 is Friday, January 1, 2027, and the numbers run on past the end of the month.
 pub fn day(number: Int) -> Date {
   Date { year: 2027, month: 1, day: 1 }.plus_days(number - 1) else panic("there's no such day")
+}
+
+// The day on which something regular comes round, by the calendar alone.
+pub fn due_on(first: Date, rhythm: Rhythm, turn: Int) -> Int {
+  date = match rhythm {
+    :weekly => first.plus_days(7 * turn)
+    :fortnightly => first.plus_days(14 * turn)
+    :monthly => first.plus_months(turn)
+  }
+
+  time.days_between(day(0), date else panic("that's too far off"))
 }
 
 pub fn opened_with(cash: Cash) -> Diary { Diary(day(1), cash) }
