@@ -1,7 +1,9 @@
 import time { Date }
 import ./entries { Kind }
 import ./habits { Rhythm }
-import ./helpers { buy, count, day, differences, due_on, lay_out, numbered, opened_with, receive, write }
+import ./helpers {
+  buy, count, day, differences, due_on, lay_out, numbered, opened_with, receive, write,
+}
 import ./money { Money }
 
 fn short_name(clue: Clue) -> Text {

@@ -5,14 +5,17 @@ import ./diary { Diary }
 import ./entries { Entry }
 
 // `slack` is how many days early or late it may be, and still count as on time.
-pub table Rhythm | label: Str        | slack: Int {
-  weekly         | "every week"      | 2
-  fortnightly    | "every two weeks" | 3
-  monthly        | "every month"     | 5
+pub table Rhythm | label: Str        | days: Int | slack: Int {
+  weekly         | "every week"      | 7         | 2
+  fortnightly    | "every two weeks" | 14        | 3
+  monthly        | "every month"     | 30        | 5
 }
 
 // A habit is taken to have ended once it has been missed this many times in a row.
 const max_misses = 4
+
+// A habit's day and price are taken from no more than this many of its latest entries.
+const recent_entries = 8
 
 fn Rhythm.after(self, date: Date, steps: Int) -> Date? {
   match self {
@@ -26,12 +29,22 @@ fn Rhythm.is_near(self, one: Date, other: Date) -> Bool {
   time.days_between(one, other).abs() <= @slack
 }
 
+// The nearest whole number of steps from one day to another.
+fn Rhythm.steps_between(self, from: Date, to: Date) -> Int {
+  (time.days_between(from, to) + @days / 2).floor_div(@days)
+}
+
+// Of the days that are in step with `anchor`, the nearest to `date`.
+fn Rhythm.nearest_turn(self, anchor: Date, date: Date) -> Date? {
+  @after(anchor, @steps_between(anchor, date))
+}
+
 // Entries that share a title, oldest first. The price may have changed, and either of them may
 // have paid.
 pub type Habit { pub readonly rhythm: Rhythm, pub readonly entries: List<Entry> }
   where entries.size >= 2
 
-// A day on which a habit was due, and its last entry before then, which has the price at the time.
+// A day on which a habit was due, and its last regular entry, which has the price at the time.
 pub data Miss { date: Date, usual: Entry, rhythm: Rhythm, times_seen: Int }
 
 pub fn title_key(entry: Entry) -> Text { unicode.name_key(entry.title) }
@@ -64,15 +77,51 @@ fn gaps_that_fit(dates: [Date], rhythm: Rhythm) -> Int {
   fitting
 }
 
-// The day on which it's due, some steps after the entry at `at`. A short month brings the 31st
-// forward, so this counts from the entry before, if this one came just on time after it.
-fn Habit.due_after(self, at: Int, steps: Int) -> Date? {
-  date = @entries[at].when.date
-  if @entries.get(at - 1)?.when.date is some(before) and @rhythm.after(before, 1) == date {
-    return @rhythm.after(before, steps + 1)
+// The day that most of these entries are exactly in step with, so that neither a late turn, an
+// extra one nor a short month moves the turns that follow. Two in a row on a new day do move them.
+fn Rhythm.anchor_of(self, recent: [Entry]) -> Date {
+  dates = recent.map(entry => entry.when.date)
+  last_two = dates[max(0, dates.size - 2)..]
+  dates.max_by(anchor => {
+    in_step = dates.filter(date => @nearest_turn(anchor, date) == date)
+    is_current = in_step.size >= 2 and last_two.any(date => in_step.has(date))
+    (is_current, in_step.size, anchor)
+  }) else panic("there's at least one entry")
+}
+
+// The entry for the latest turn that was kept. If that has two, it's the one at the commoner price.
+fn Rhythm.usual_of(self, recent: [Entry], anchor: Date) -> Entry {
+  on_time = recent.filter(entry => {
+    @nearest_turn(anchor, entry.when.date) is some(due) and @is_near(due, entry.when.date)
+  })
+
+  on_time.max_by(entry => {
+    (@steps_between(anchor, entry.when.date), recent.count(other => other.amount == entry.amount))
+  }) else panic("the anchor's own entry is on time")
+}
+
+// The turns that were missed between the entry at `at` and the next.
+fn Habit.misses_after(self, at: Int) -> List<Miss> {
+  last = @entries[at].when.date
+  next = @entries.get(at + 1)?.when.date
+  if next == @rhythm.after(last, 1) { return [] }
+
+  recent = @entries[max(0, at + 1 - recent_entries)..=at].filter(entry => {
+    @rhythm.steps_between(entry.when.date, last) <= max_misses
+  })
+
+  anchor = @rhythm.anchor_of(recent)
+  usual = @rhythm.usual_of(recent, anchor)
+  var misses = List<Miss>(), step = @rhythm.steps_between(anchor, last)
+  while misses.size < max_misses {
+    date = @rhythm.after(anchor, step) else break
+    step += 1
+    if date < last or @rhythm.is_near(date, last) { continue }
+    if next is some(seen) and (seen < date or @rhythm.is_near(date, seen)) { break }
+    misses.push(Miss { date, usual, rhythm: @rhythm, times_seen: @entries.size })
   }
 
-  @rhythm.after(date, steps)
+  misses
 }
 
 // The days, up to `until`, on which it was due and has no entry.
@@ -80,17 +129,8 @@ pub fn Habit.misses(self, until: Date) -> List<Miss> {
   claim every miss in result { miss.date <= until }
 
   var misses = List<Miss>()
-  for at, usual in @entries {
-    next = @entries.get(at + 1)?.when.date
-    for step in 1..=max_misses {
-      date = @due_after(at, step) else break
-      if date > until { break }
-      if next is some(seen) and (seen < date or @rhythm.is_near(date, seen)) { break }
-      misses.push(Miss { date, usual, rhythm: @rhythm, times_seen: @entries.size })
-    }
-  }
-
-  misses
+  for at in 0..@entries.size { misses.append(@misses_after(at)) }
+  misses.filter(miss => miss.date <= until)
 }
 
 // What has fallen due since its last entry. Two entries may be chance, so a reminder takes three.

@@ -73,6 +73,11 @@ test "a turn that's early, late or extra doesn't move the next one, or change it
   expect misses.map(miss => (miss.date, miss.usual.amount)) == [(day(skipped), 4.50)]
 }
 
+test "a turn on December 31 doesn't move a habit from the 30th" {
+  // These are the 30th of August to November, and then December 31. The miss is on January 30.
+  expect missed(bought_on([242, 273, 303, 334, 365]), 400) == [395]
+}
+
 test "a habit that moves to another day, or starts again after a break, is followed there" {
   expect missed(bought_on([1, 8, 15, 18, 25]), 33) == [32]
   expect missed(bought_on([1, 8, 15, 102]), 110) == [22, 29, 36, 43, 109]
