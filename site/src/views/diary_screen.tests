@@ -39,6 +39,15 @@ test "a regular entry that has fallen due is offered, and only saved if she save
   expect standing(tab)[0] == "$25.00" and tab.count(css(".reminders")) == 0
 }
 
+test "a reminder isn't put down to her just because she paid last time" {
+  tab = open_diary()
+  for day in [1, 8] { buy(tab, day, "Lunch", "8") }
+  lay_out(tab, 15, "Lunch", "8")
+  tab.click("Lunch · $8.00 · Feb 22")
+  tab.click("Save")
+  expect standing(tab) == ["$76.00", "$8.00", "0"]
+}
+
 test "a search finds an entry, which opens as itself" {
   tab = open_diary()
   buy(tab, 2, "Lunch", "8.40")
