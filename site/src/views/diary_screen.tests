@@ -48,6 +48,18 @@ test "a reminder isn't put down to her just because she paid last time" {
   expect standing(tab) == ["$76.00", "$8.00", "0"]
 }
 
+test "whoever paid for each turn, a reminder opens as hers just if she paid for them all" {
+  tab = open_diary()
+  payers = [each("Purchase", "I paid"), each("Purchase", "I paid"), each("Purchase", "I paid")]
+  for week, form in payers {
+    write(tab, form, 1 + 7 * week, "Lunch", "8", category: "Other")
+  }
+
+  tab.click("Lunch · $8.00 · Feb 22")
+  expected = if payers.has("Purchase") { "Purchase" } else { "I paid" }
+  expect tab.texts(css(".segmented [aria-pressed=true]")) == [expected]
+}
+
 test "a search finds an entry, which opens as itself" {
   tab = open_diary()
   buy(tab, 2, "Lunch", "8.40")
