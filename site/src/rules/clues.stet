@@ -290,12 +290,11 @@ fn inside(diary: Diary, check: Check, date: Date) -> When {
 // The entry that would have been left out. Cash has gone missing, so it wasn't she who paid.
 fn left_out(diary: Diary, check: Check, miss: Miss) -> Clue {
   usual = miss.usual
-  kind = if usual.kind is :outlay(category) { entries.Kind.purchase(category) } else { usual.kind }
   entry = Entry {
     when: inside(diary, check, miss.date),
     title: usual.title,
     amount: usual.amount,
-    kind,
+    kind: usual.kind.through_purse(),
   }
 
   :missing(entry, miss.rhythm, miss.times_seen)

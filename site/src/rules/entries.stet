@@ -39,6 +39,11 @@ pub type Kind =
   | purchase(Category)  // Something that was paid for from his purse.
   | outlay(Category)    // Something that the guardian paid for with her own money.
 
+// The same kind of entry, had the purse paid for it.
+pub fn Kind.through_purse(self) -> Kind {
+  if self is :outlay(category) { :purchase(category) } else { self }
+}
+
 // An outlay has room for one repayment, of its whole amount, so a second can't be written down.
 pub data Entry {
   key number: Int = 0,  // The diary gives out the numbers, from 1.

@@ -134,6 +134,7 @@ pub fn Habit.misses(self, until: Date) -> List<Miss> {
 }
 
 // What has fallen due since its last entry. Two entries may be chance, so a reminder takes three.
+// It's put down to her only if she has always paid, since one favor isn't a habit.
 pub fn due_by(diary: Diary, today: Date) -> List<Miss> {
   var due = List<Miss>()
   for habit in find_habits(diary) {
@@ -141,7 +142,9 @@ pub fn due_by(diary: Diary, today: Date) -> List<Miss> {
     ends = habit.rhythm.after(last.when.date, max_misses + 1) else continue
     if habit.entries.size < 3 or ends <= today { continue }
     if habit.misses(today).first_where(miss => miss.date > last.when.date) is some(miss) {
-      due.push(miss)
+      is_always_hers = habit.entries.all(entry => entry.kind is :outlay(_))
+      kind = if is_always_hers { miss.usual.kind } else { miss.usual.kind.through_purse() }
+      due.push(Miss { ..miss, usual: Entry { ..miss.usual, kind } })
     }
   }
 
