@@ -137,3 +137,21 @@ test "a difference is in the report even if this device's clock is a year behind
   tab.store(:unsent, "cash-diary", "\{\"book\":{json.encode(book)}}")
   expect tab.texts(css(".unresolved tbody strong")) == ["$5.00 short"]
 }
+
+test "a correction is listed in the year whose entry it changed, though its count came later" {
+  tab = open_diary()
+  go_to(tab, "Settings")
+  tab.type("The year begins in", "March")
+  tab.click("Save")
+  go_to(tab, "Diary")
+  buy(tab, 27, "Haircut", "21.50")
+  tab.click("Count the purse")
+  tab.type("Cash in the purse", "87.50")
+  tab.click("Check it")
+  tab.click(css(".suggestion:first-of-type button"))
+  tab.click("Approve")
+  go_to(tab, "Report")
+  expect tab.count(css(".corrections li")) == 1
+  tab.type("Year", "March 2026 to February 2027")
+  expect tab.count(css(".corrections li")) == 1
+}
