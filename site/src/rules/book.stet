@@ -6,6 +6,7 @@ import ./diary { Diary }
 import ./explanations { DoesNotFit, Explanation }
 import ./money { Money }
 import ./repayments { Doubt }
+import ./report { Year }
 
 pub table Currency | code: Str | label: Str {
   usd              | "USD"     | "US dollars"
@@ -41,6 +42,10 @@ pub data Book {
 }
 
 pub Book is Json { is_saved = true }
+
+pub fn Book.corrections_in(self, year: Year) -> List<Correction> {
+  @corrections.filter(correction => year.has(correction.counted_on))
+}
 
 pub fn Book.approve(
   edit self,

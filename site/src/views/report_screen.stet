@@ -41,7 +41,7 @@ view Sheet(book: Book, account: Report, lists_all: Bool) {
     <Unresolved account={account}/>
     <Summary account={account}/>
     <Categories account={account}/>
-    <Corrections corrections={book.corrections.filter(it => account.year.has(it.counted_on))}/>
+    <Corrections corrections={book.corrections_in(account.year)}/>
     <Items account={account} lists_all={lists_all}/>
     <div class="signature">
       <span>

@@ -1,0 +1,33 @@
+import ./helpers { buy, count, day, lay_out, opened_with }
+
+// The year ends on day 365, and the purse should then have 76.27.
+fn december() -> Diary {
+  var diary = opened_with(150.00)
+  lay_out(edit diary, 340, "Hat", 11.11)
+  scarf = lay_out(edit diary, 341, "Scarf", 13.00)
+  for on in [348, 355] { buy(edit diary, on, "Swimming", 4.50) }
+  count(edit diary, 356, 128.53)
+  buy(edit diary, 358, "Haircut", 21.50)
+  for _ in 0..2 { buy(edit diary, 359, "Lunch", 8.88) }
+  lay_out(edit diary, 360, "Socks", 7.77)
+  diary.repay(scarf, diary.end_of(day(361)))
+  diary
+}
+
+test "whatever the slip, each year whose figures its correction changes lists it" {
+  // These are a duplicate, a miss, swaps in two entries and in a count, and the three mix-ups.
+  difference: Money = each(8.88, -4.50, 9.00, -18.00, -0.18, 21.50, -7.77, -11.11)
+  var diary = december()
+  id = count(edit diary, 367, 76.27 + difference)
+  offers = explanations.explain_count(diary, id)
+  expect not offers.is_empty()
+  for offer in offers {
+    var book = Book { profile: Profile { relative: "Daniel" }, diary }
+    book.approve(id, offer, day(800))
+    for year in report.years_of(diary, day(800), 1) {
+      (was, now) = (report.report(diary, year), report.report(book.diary, year))
+      has_changed = (was.sections, was.repaid, was.checks) != (now.sections, now.repaid, now.checks)
+      expect book.corrections_in(year).size == if has_changed { 1 } else { 0 }
+    }
+  }
+}
