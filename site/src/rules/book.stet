@@ -43,8 +43,12 @@ pub data Book {
 
 pub Book is Json { is_saved = true }
 
+// A correction belongs to its count's year, and to any other in which it changed something.
 pub fn Book.corrections_in(self, year: Year) -> List<Correction> {
-  @corrections.filter(correction => year.has(correction.counted_on))
+  @corrections.filter(correction => {
+    year.has(correction.counted_on)
+      or correction.explanation.clues.any(clue => clue.days().any(day => year.has(day)))
+  })
 }
 
 pub fn Book.approve(

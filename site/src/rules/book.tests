@@ -16,7 +16,7 @@ fn december() -> Diary {
 
 test "whatever the slip, each year whose figures its correction changes lists it" {
   // These are a duplicate, a miss, swaps in two entries and in a count, and the three mix-ups.
-  difference: Money = each(8.88, -4.50, 9.00, -18.00, -0.18, 21.50, -7.77, -11.11)
+  difference: Money = each(8.88, -4.50, 9.00, -18.00, 0.45, 21.50, -7.77, -11.11)
   var diary = december()
   id = count(edit diary, 367, 76.27 + difference)
   offers = explanations.explain_count(diary, id)

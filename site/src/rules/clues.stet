@@ -33,6 +33,16 @@ pub fn Clue.subject(self) -> Entry? {
   }
 }
 
+// The days of the lines in the cash book that the clue would add, remove or change.
+pub fn Clue.days(self) -> List<Date> {
+  match self {
+    :duplicate(entry, _) | :missing(entry, _, _) | :wrong_payer(entry) => [entry.when.date]
+    :swapped(entry, _) => [entry.when.date, (entry.repaid else entry.when).date]
+    :unwritten_repayment(entry, when) => [entry.when.date, when.date]
+    :miscounted(count, _) => [count.when.date]
+  }
+}
+
 // Whether she can go by the clue's wording. The diary has its entry or count just as it's shown,
 // and a clue that says nothing of her money doesn't touch it.
 pub fn Clue.is_true_to(self, diary: Diary) -> Bool {
