@@ -155,3 +155,20 @@ test "a correction is listed in the year whose entry it changed, though its coun
   tab.type("Year", "March 2026 to February 2027")
   expect tab.count(css(".corrections li")) == 1
 }
+
+test "a note for the report is in it once, whether its count is off, agrees or was corrected" {
+  (cash, is_corrected) = each(("78.50", false), ("87.50", false), ("87.50", true))
+  tab = open_diary()
+  buy(tab, 3, "Haircut", "21.50")
+  count(tab, 7, cash)
+  tab.click("Edit count or note")
+  tab.type("Note for the report", "Ann counted it too.")
+  tab.click("Save")
+  if is_corrected {
+    tab.click(css(".suggestion:first-of-type button"))
+    tab.click("Approve")
+  }
+
+  go_to(tab, "Report")
+  expect tab.count(css(".sheet section"), showing: "Ann counted it too.") == 1
+}
