@@ -64,6 +64,21 @@ view Difference(check: Check, account: Report) {
   </tr>
 }
 
+// A note on an unresolved count is shown with its difference.
+pub view Notes(account: Report) {
+  noted = account.checks.filter(check => not check.is_unresolved() and not check.to.note.is_empty())
+
+  if noted.is_empty() { return }
+  <section>
+    <h2>"Notes on counts that agreed"</h2>
+    <ul>
+      for check in noted key check.id() {
+        <li>"{full_day(check.to.when.date)}: {check.to.note}"</li>
+      }
+    </ul>
+  </section>
+}
+
 pub view Summary(account: Report) {
   <div class="summary">
     <section class="purse">
