@@ -136,3 +136,16 @@ test "the warning names the entry with the same title, and not another at that p
   expect tab.texts(css(".alert.warning"))
     == ["This looks like No. 2, “Socks”, $12.99 on Feb 2, 2027. Is it the same thing?"]
 }
+
+test "Delete doesn't erase what another tab has made of the entry" {
+  tab = open_diary()
+  buy(tab, 4, "Lunch", "8.40")
+  other = open_tab("/")
+  for each_tab in [tab, other] { each_tab.click("Edit Lunch, No. 1") }
+  other.type("What was it?", "Dinner")
+  other.type("Amount", "50")
+  other.click("Save")
+  tab.click("Delete")
+  expect standing(tab)[0] == "$50.00"
+  expect problems(tab) == ["This has changed since you opened it. Cancel, and open it again."]
+}
