@@ -3,7 +3,7 @@ import test_tabs { css, open_tab }
 import ./rules/book { Profile }
 import ./rules/diary { Diary }
 import ./rules/helpers
-import ./steps { go_to, open_sample, standing }
+import ./steps { buy, count, go_to, lay_out, open_diary, open_sample, pay_back, standing }
 
 with test_tabs
 
@@ -29,6 +29,31 @@ test "Back returns to the screen before, and an address that's wrong still shows
   expect tab.is_visible("The purse was $13.80 over")
   tab.visit("/?screen=nowhere")
   expect tab.texts(css("h1")) == ["Daniel's purse"]
+}
+
+test "no dialog changes or removes something that's no longer as it shows" {
+  (screen, opener, button) = each(
+    ("Diary", "Edit Lunch, No. 1", "Save"),
+    ("Diary", "Edit Lunch, No. 1", "Delete"),
+    ("Counts", "Edit count or note", "Save"),
+    ("Counts", "Edit count or note", "Delete"),
+    ("Owed to you", "Take back the repayment of No. 2", "Take it back"),
+  )
+
+  tab = open_diary()
+  buy(tab, 2, "Lunch", "8.41")
+  lay_out(tab, 9, "Socks", "12.41")
+  pay_back(tab, 10)
+  count(tab, 11, "70.41")
+  go_to(tab, screen)
+  tab.click(opener)
+
+  // Another tab changes all three amounts.
+  changed = tab.stored(:unsent, "cash-diary")?.replace(".41", ".42") else panic("it was saved")
+  tab.store(:unsent, "cash-diary", changed)
+  tab.click(button)
+  is_untouched = tab.stored(:unsent, "cash-diary") == changed
+  expect is_untouched and tab.has_text(css("body"), "This has changed since you opened it.")
 }
 
 test "clicking and typing at random never breaks the page" {
