@@ -111,6 +111,7 @@ view ChangeCount(count: Count, diary: Diary) {
   }
 
   fn remove() {
+    if not diary.counts.has(count) { fail forms.changed_meanwhile }
     id = count.id()
     forms.save(it => it.remove_count(id))
     store.announce("Deleted the count of {words.day(count.when.date)}.")

@@ -66,11 +66,8 @@ view EntryForm(diary: Diary, relative: Str, first: EntryDraft) {
   }
 
   fn remove(entry: Entry) {
-    forms.save(it => it.remove(entry.number)) catch found {
-      @problem = found
-      return
-    }
-
+    if diary.entries.get(entry.number) != entry { fail forms.changed_meanwhile }
+    forms.save(it => it.remove(entry.number))
     store.announce("Deleted “{entry.title}”.")
     @opened = none
   }
@@ -94,7 +91,13 @@ view EntryForm(diary: Diary, relative: Str, first: EntryDraft) {
     <ProblemAlert problem={@problem}/>
     <footer>
       if first.original is some(entry) and @repaid is none {
-        <button type="button" class="ghost danger apart" on.click={remove(entry)}>"Delete"</button>
+        <button
+          type="button"
+          class="ghost danger apart"
+          on.click={remove(entry) catch found { @problem = found }}
+        >
+          "Delete"
+        </button>
       }
       <button type="button" class="ghost" on.click={@opened = none}>"Cancel"</button>
       if first.original is none {

@@ -151,6 +151,11 @@ action take_back(entry: Entry) {
   }
 
   number = entry.number
+  if store.book?.diary.entries.get(number) != entry {
+    toasts.show("This has changed since you opened it. Nothing was taken back.", kind: :warning)
+    return
+  }
+
   forms.save(it => it.take_back_repayment(number)) catch problem {
     toasts.show(problem.message, kind: :warning)
     return
