@@ -28,9 +28,29 @@ test "a diary needs a name, an amount and a day that has come" {
   expect standing(tab) == ["€0.00", "€0.00", "0"]
 }
 
-test "the sample gives way to her own diary" {
+test "the sample gives way to her own diary, after a yes" {
   tab = open_sample()
   expect standing(tab)[1..] == ["$36.63", "4"]
   tab.click("Start my own")
+  expect not tab.is_visible("Start a diary")
+  tab.click("Cancel")
+  tab.click("Start my own")
+  tab.click("Clear it")
   expect tab.is_visible("Start a diary")
+}
+
+test "a saved diary that can't be read is replaced only after a yes" {
+  tab = open_tab("/")
+  tab.store(:unsent, "cash-diary", `{"book": 7}`)
+  tab.reload()
+  tab.type("Whose money is it?", "Daniel")
+  tab.type("Cash in the purse", "100")
+  button = each("Look around a sample diary", "Open the diary")
+  tab.click(button)
+  expect tab.stored(:unsent, "cash-diary") == `{"book": 7}`
+  tab.click("Cancel")
+  expect tab.is_visible("Download it as it is")
+  tab.click(button)
+  tab.click("Replace it")
+  expect tab.texts(css("h1")) == ["Daniel's purse"]
 }
