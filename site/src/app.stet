@@ -45,8 +45,21 @@ claim never uses Diary.repay except [repayments.repay_all, Clue.correct, sample.
 // Only an approved explanation changes what she was paid back.
 claim never uses Diary.reprice except [Clue.correct]
 
-// No diary is erased, or replaced by a backup, without a yes.
+// No diary is erased or replaced without a yes, even if it's the sample.
 claim before store.replace_book(_) { dialog.confirm returned true }
+
+claim before store.leave_sample() { dialog.confirm returned true }
+
+// Apart from those two, only starting a diary, changing it and Undo write what's saved.
+claim never uses Storage.set except [
+  store.replace_book,
+  store.leave_sample,
+  store.begin,
+  store.change_diary,
+  store.set_profile,
+  store.approve,
+  store.announce,
+]
 
 const config = site.Config { base: "./" }
 
