@@ -123,7 +123,16 @@ view Banners(book: Book) {
         "This is a made-up sample."
         <span class="wide-only">" Try anything, since it's cleared when you start your own."</span>
       </span>
-      <button class="small" on.click={store.leave_sample()}>"Start my own"</button>
+      <button class="small" on.click={ask_to_leave_sample()}>"Start my own"</button>
     </div>
+  }
+}
+
+action ask_to_leave_sample() {
+  skip if running
+
+  detail = "Anything that you've written in it goes too."
+  if await dialog.confirm("Clear the sample?", detail: detail, accept: "Clear it") {
+    store.leave_sample()
   }
 }

@@ -35,8 +35,9 @@ task follow_the_calendar {
   }
 }
 
-// Starts a diary, unless another tab has just started one.
+// Starts a diary, unless there's one that can't be read, or another tab has just started one.
 pub fn begin(first: Book) {
+  if @is_unreadable { return }
   @saved.change(it => if it.book is none { it.book = copy first })
 }
 

@@ -2,6 +2,7 @@
 import icons { Icon }
 import router
 import time { Date }
+import widgets/dialog
 import ../rules/book { Book, Currency, Profile }
 import ../rules/diary { Diary }
 import ../rules/money { Cash }
@@ -34,9 +35,26 @@ pub view Welcome() {
   </main>
 }
 
-// The address may still name the screen on which an earlier diary was left.
-fn begin(book: Book) {
-  store.begin(book)
+action begin(book: Book) {
+  skip if running
+
+  if store.is_unreadable {
+    if not await dialog.confirm(
+      "Replace the diary that can't be read?",
+      detail: "You won't be able to download it afterward.",
+      accept: "Replace it",
+      is_destructive: true,
+    ) {
+      return
+    }
+
+    // Another tab may have restored it meanwhile.
+    if store.book is none { store.replace_book(book) }
+  } else {
+    store.begin(book)
+  }
+
+  // The address may still name the screen on which an earlier diary was left.
   router.replace(Screen.diary.link())
 }
 
