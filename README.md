@@ -33,17 +33,20 @@ or for none. Writing, changing or deleting one entry or count leaves all the oth
 
 **No purchase is reimbursed twice.** It's proved that she can be paid back only for an entry that
 she's still owed for, and isn't owed for it afterward. No edit or removal makes a repayment, or alters
-one's day or amount. Taking one back returns its cash to the purse, and Undo and restoring a backup
-replace the whole diary.
+one's day or amount, and only an approved explanation can correct its amount, along with the entry's.
+No change puts a repayment on a day before its purchase, or before a count that the purchase follows.
+Taking one back returns its cash to the purse, and Undo and restoring a backup replace the whole diary.
 
 One purchase may have been written as two entries, so the page asks before it pays for the second.
-That's checked on every repayment and every approval. It's proved that, unless she says they differ,
-neither leaves her paid back for an entry whose lookalike the purse has paid for too, where that's
-new, and that only the sample repays in any other way. Two entries of one kind with the same title
-and price, within three days, are proved to look alike. These are only tested:
+That's checked on every repayment and every approval. It's proved that neither leaves her paid back
+for an entry whose lookalike the purse has paid for too, where that's new, unless she says that those
+very two differ, and that only the sample repays in any other way. Two entries of one kind and
+category with the same title and price, within three days, are proved to look alike. These are only
+tested:
 
-- Any other likeness. One that's less close is missed, such as two entries a week apart.
-- That the repayment form passes on her tick. For an explanation, it's proved that she said yes.
+- Any other likeness. One that's less close is missed, such as two entries four days apart.
+- That the warning names each lookalike that was found, and that the repayment form passes on her
+  tick. For an explanation, it's proved that she said yes.
 - That she's asked when an explanation turns her entry into a second purchase from the purse.
 - The entry form's warning about a lookalike, which doesn't stop her from saving.
 
@@ -57,10 +60,10 @@ count then agrees exactly, and so does every count that agreed before. One that 
 coincidence.
 
 It's also proved that a single slip between the two counts is offered whenever it's the size of the
-difference: a duplicate among lookalikes, a swap of an entry's digits, or a day on which a regular
-entry was missed. That starts from the list of an amount's swaps and the list of missed days, and
-working those out is only tested, as is learning what's regular. So are finding a miscount, a mix-up
-of payers or several slips together, and the order of the suggestions.
+difference: a purchase or money in that has a lookalike, a swap of an entry's digits, or a day on
+which a regular entry was missed. That starts from the list of an amount's swaps and the list of
+missed days, and working those out is only tested, as is learning what's regular. So are finding a
+miscount, a mix-up of payers or several slips together, and the order of the suggestions.
 
 **None is applied without her approval.** It's proved that the page applies one only after a yes in
 the dialog about that very explanation, and has no other way to. It's proved that the diary then
@@ -71,6 +74,8 @@ only tested.
 
 **Unresolved differences always appear in the report.** It's proved that a year's report holds every
 difference that has a day in that year or an earlier one, and that the latest year's holds them all.
+That's of the counts as they now stand, so one that she has changed or deleted leaves no trace. Which
+corrections and notes a year lists is only tested.
 
 **The figures that she signs add up.** It's proved that:
 
@@ -85,6 +90,10 @@ difference that has a day in that year or an earlier one, and that the latest ye
 The split of money in by source, the totals that the sheet works out as it's drawn, the mark beside
 an undocumented entry, the printed sheet and the spreadsheet are only tested.
 
+**No diary is erased without her yes.** That's proved of erasing it, restoring a backup and clearing
+the sample. It's only tested of starting a diary over one that can't be read, and so is that a dialog
+refuses to change or remove an entry or a count that has changed since it opened.
+
 ## What was decided where the brief is silent
 
 - An expense is undocumented if it has no receipt, or for pocket money, no signature. An entry that's
@@ -93,15 +102,20 @@ an undocumented entry, the printed sheet and the spreadsheet are only tested.
   until the entries or the count are corrected. A note goes in the report, and doesn't resolve it.
 - On the day of a count, an entry is before it or after it, and the form asks which.
 - Regular entries are learned, from one title that comes every week, two weeks or month. Two entries
-  are enough for an explanation, and three for a reminder. A monthly one goes back to its own day
-  after a short month.
+  are enough for an explanation, and three for a reminder. One that's early, late or extra doesn't
+  move the next, nor does a short month, but two in a row on a new day do. A missed one is looked for
+  at its latest price, and up to four times in a row. A reminder opens as "I paid" only if she has
+  always paid.
 - Duplicates and missed entries are also tried in pairs, and all of one habit's misses together.
   Other slips are only tried alone.
+- A miscount isn't offered if it would change another count's difference without clearing it. An
+  entry that she has been paid back for is never offered as the duplicate to delete.
 - An explanation that would pay for two lookalikes is still offered, since they may be different
-  purchases. It names the other entry, and asks about that first. It doesn't ask about two of his own
+  purchases. It names each other entry, and asks about them first. It doesn't ask about two of his own
   purchases, which often repeat.
 - If the diary has a later date than this device's clock, the report goes on to that year.
-- The report lists approved corrections. Changes that are made by hand aren't logged.
+- The report lists an approved correction in its count's year, and in any other where it changed
+  something. Changes that are made by hand aren't logged.
 - Something she paid for is spending in the year she paid, and is paid back whole or not at all. A
   repayment that's more than the purse should hold gets a warning, since an entry may be missing.
 - Nothing can be dated in the future, or before the opening count, which can be moved back. To change
