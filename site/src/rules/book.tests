@@ -1,4 +1,5 @@
-import ./helpers { buy, count, day, lay_out, opened_with }
+import ./helpers { buy, count, day, lay_out, numbered, opened_with }
+import ./entries { Entry }
 
 // The year ends on day 365, and the purse should then have 76.27.
 fn december() -> Diary {
@@ -30,4 +31,14 @@ test "whatever the slip, each year whose figures its correction changes lists it
       expect book.corrections_in(year).size == if has_changed { 1 } else { 0 }
     }
   }
+}
+
+// The first version of the page wrote this. Its hat is repaid before a count that it follows.
+const first_backup: [u8] = embed "first_backup.json"
+
+test "an old backup is read, and its entries can still be edited" {
+  var book = json.decode<Book>(first_backup.utf8_lossy())
+  expect checks.purse_now(book.diary) == 29.50 and helpers.differences(book.diary) == [0.00]
+  expect book.corrections[0].explanation.clues is [:missing(_, :weekly, 2)]
+  expect book.diary.amend(Entry { ..numbered(book.diary, 3), has_receipt: true }) succeeds
 }

@@ -49,7 +49,7 @@ action begin(book: Book) {
     }
 
     // Another tab may have restored it meanwhile.
-    if store.book is none { store.replace_book(book) }
+    if store.book is none { store.replace_book(copy book) }
   } else {
     store.begin(book)
   }
