@@ -367,6 +367,10 @@ pub fn swaps(diary: Diary, check: Check) -> List<Clue> {
   }
 
   in_entries = covered_entries(diary, check).flat_map(entry => swaps_in(entry))
+  prove every entry in covered_entries(diary, check) {
+    every clue in swaps_in(entry) { in_entries.has(clue) }
+  }
+
   in_counts = [check.to, check.from].flat_map(count => {
     digits.swaps_of(count.cash).filter_map(swap => Clue.miscounted(count, try Cash.of(swap)))
   })

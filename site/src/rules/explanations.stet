@@ -262,13 +262,6 @@ fn guesses(diary: Diary, check: Check) -> List<Explanation> {
   }
 
   all = found + alone(weak, check)
-  prove every clue in strong { is_tried(all, clue, check) }
-  prove every missed in by_habit {
-    every clue in missed { is_tried(all, clue, check) }
-  }
-
-  prove every clue in weak { is_tried(all, clue, check) }
-  prove every clue in clues.duplicates(diary, check) { is_tried(all, clue, check) }
   prove every clue in clues.swaps(diary, check) { is_tried(all, clue, check) }
   all
 }

@@ -88,8 +88,6 @@ pub fn doubts_about(diary: Diary, numbers: [Int]) -> List<Doubt> {
       }
     }
   } by {
-    prove outlays.has(one)
-    prove if numbers.has(other.number) { outlays.has(other) }
     clues.likeness_is_mutual(one, other)
   }
 
