@@ -1,12 +1,12 @@
 // What a person does on the page, for the page tests. Their clock starts on Monday, March 1, 2027.
 import test_tabs { BrowserTab, css, open_tab, role }
 
-// Opens a diary for Daniel, who had $100.00 on February 1.
-pub fn open_diary() -> BrowserTab {
+// Opens a diary for Daniel, who had $100.00 on February 1, or on some other day.
+pub fn open_diary(on: Str = "2027-02-01") -> BrowserTab {
   tab = open_tab("/")
   tab.type("Whose money is it?", "Daniel")
   tab.type("Cash in the purse", "100")
-  tab.type("Counted on", "2027-02-01")
+  tab.type("Counted on", on)
   tab.click("Open the diary")
   tab
 }
@@ -74,4 +74,17 @@ pub fn pay_back(tab: BrowserTab, day: Int) {
   if tab.is_visible("These are different purchases") { tab.click("These are different purchases") }
   tab.click("I've taken it")
   go_to(tab, "Diary")
+}
+
+// This leaves the page on Settings.
+pub fn download_backup(tab: BrowserTab) -> Text {
+  go_to(tab, "Settings")
+  tab.click("Download a backup")
+  tab.downloads().last()?.text() else panic("nothing was downloaded")
+}
+
+// Chooses a backup to restore, and leaves the question open.
+pub fn offer_backup(tab: BrowserTab, backup: Str) {
+  tab.add_file("backup.json", "application/json", backup.bytes)
+  tab.type(css("input[type=file]"), "backup.json")
 }

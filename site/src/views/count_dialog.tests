@@ -1,0 +1,78 @@
+import test_tabs { BrowserTab, css, open_tab, role }
+import ../steps { count, download_backup, go_to, offer_backup, open_diary }
+
+with test_tabs
+
+fn change_count(tab: BrowserTab, field: Str, text: Str) {
+  go_to(tab, "Counts")
+  tab.click("Edit count or note")
+  tab.type(field, text)
+  tab.click("Save")
+}
+
+fn delete_count(tab: BrowserTab) {
+  go_to(tab, "Counts")
+  tab.click("Edit count or note")
+  tab.click("Delete")
+}
+
+// A year's unresolved differences, and its lines about counts that were changed by hand.
+fn reported(tab: BrowserTab, year: Str) -> (List<Text>, List<Text>) {
+  go_to(tab, "Report")
+  tab.type("Year", year)
+  (tab.texts(css(".unresolved tbody strong")), tab.texts(css(".count-changes li")))
+}
+
+test "a count that's changed to agree leaves a line in the report, and a note adds none" {
+  tab = open_diary()
+  count(tab, 7, "50")
+  change_count(tab, "Cash in the purse", "100")
+  line = "The count of Feb 7, 2027 was changed on Mar 1, 2027 from $50.00 to $100.00. It had been $50.00 short."
+  expect reported(tab, "2027") == ([], [line])
+  expect tab.is_visible("Counts changed by hand")
+  change_count(tab, "Note for the report", "It was in his coat.")
+  expect reported(tab, "2027") == ([], [line])
+}
+
+test "a change to the opening count gives the difference that the next count had" {
+  tab = open_diary()
+  count(tab, 7, "50")
+  go_to(tab, "Diary")
+  tab.click("Opened the diary")
+  tab.type("Cash in the purse", "50")
+  tab.click("Save")
+  line = "The count of Feb 1, 2027 was changed on Mar 1, 2027 from $100.00 to $50.00. The count of Feb 7, 2027 had been $50.00 short."
+  expect reported(tab, "2027") == ([], [line])
+}
+
+fn with_a_deleted_count() -> BrowserTab {
+  tab = open_diary(on: "2026-12-20")
+  tab.click("Count the purse")
+  tab.type("Cash in the purse", "80")
+  tab.type(role(:field, "Date"), "2027-01-03")
+  tab.click("Check it")
+  delete_count(tab)
+  tab
+}
+
+test "a deleted count is in both years' reports, long or short, and in a backup's" {
+  tab = with_a_deleted_count()
+  phone = open_tab("/", browser: "phone")
+  offer_backup(phone, download_backup(tab))
+  phone.click("Restore it")
+  line = "The count of Jan 3, 2027, which found $80.00, was deleted on Mar 1, 2027. It had been $20.00 short."
+  for each_tab in [tab, phone] {
+    for year in ["2026", "2027"] {
+      expect reported(each_tab, year) == ([], [line])
+      each_tab.click("List every entry")
+      expect each_tab.texts(css(".count-changes li")) == [line]
+    }
+  }
+}
+
+test "Undo takes the line away along with its change" {
+  tab = with_a_deleted_count()
+  tab.click("Undo")
+  for year in ["2026", "2027"] { expect reported(tab, year) == (["$20.00 short"], []) }
+  expect not tab.is_visible("Counts changed by hand")
+}
