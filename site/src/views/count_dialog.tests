@@ -1,4 +1,9 @@
+import json
 import test_tabs { BrowserTab, css, open_tab, role }
+import ../rules/book { Book, Profile }
+import ../rules/diary { Diary }
+import ../rules/helpers
+import ../rules/money { Cash }
 import ../steps { count, download_backup, go_to, offer_backup, open_diary }
 
 with test_tabs
@@ -75,4 +80,38 @@ test "Undo takes the line away along with its change" {
   tab.click("Undo")
   for year in ["2026", "2027"] { expect reported(tab, year) == (["$20.00 short"], []) }
   expect not tab.is_visible("Counts changed by hand")
+}
+
+type Choice = Int where 0 <= it <= 2
+
+const cashes: List<Cash> = [100.00, 93.00, 70.00]
+
+test "whichever count is changed or deleted, each year still shows each difference that it did" (
+  found: (Choice, Choice),
+  which: Choice,
+  changed_to: Choice?,
+) {
+  set_time_limit(240s)
+
+  // The counts are in 2025, 2026 and 2027.
+  var diary = Diary(helpers.day(-400), 100.00)
+  helpers.count(edit diary, -100, cashes[found.0])
+  helpers.count(edit diary, 20, cashes[found.1])
+  tab = open_tab("/")
+  book = Book { profile: Profile { relative: "Daniel" }, diary }
+  tab.store(:unsent, "cash-diary", "\{\"book\":{json.encode(book)}}")
+  years = ["2025", "2026", "2027"]
+  before = years.map(year => reported(tab, year).0)
+
+  tab.visit(if which == 0 { "/" } else { "/?screen=counts&count={which}" })
+  tab.click(if which == 0 { "Opened the diary" } else { "Edit count or note" })
+  if changed_to is some(choice) { tab.type("Cash in the purse", "{cashes[choice]}") }
+  tab.click(if changed_to is none and which > 0 { "Delete" } else { "Save" })
+
+  for at, year in years {
+    (unresolved, lines) = reported(tab, year)
+    for difference in before[at] {
+      expect unresolved.has(difference) or lines.any(line => line.contains("been {difference}."))
+    }
+  }
 }
