@@ -74,8 +74,14 @@ only tested.
 
 **Unresolved differences always appear in the report.** It's proved that a year's report holds every
 difference that has a day in that year or an earlier one, and that the latest year's holds them all.
-That's of the counts as they now stand, so one that she has changed or deleted leaves no trace. Which
-corrections and notes a year lists is only tested.
+Which corrections and notes a year lists is only tested.
+
+**No change or deletion of a count takes a difference out of the report without a trace.** The report
+lists each deletion of a count, and each change by hand to a count's cash, under "Counts changed by
+hand". It's proved that every such change adds a line after the earlier ones, and that nothing else
+by hand does. It's proved that each difference is then either as it was, or in a line that prints in
+every year that listed it until then, and that some year always prints each line. That the forms save
+by way of that function is only tested, and so are the lines' words, their backup and Undo.
 
 **The figures that she signs add up.** It's proved that:
 
@@ -115,7 +121,12 @@ refuses to change or remove an entry or a count that has changed since it opened
   purchases, which often repeat.
 - If the diary has a later date than this device's clock, the report goes on to that year.
 - The report lists an approved correction in its count's year, and in any other where it changed
-  something. Changes that are made by hand aren't logged.
+  something. Changes by hand to entries, to a count's note or to the opening day aren't logged.
+- A line about a changed count prints in every year from that of the count before (for the opening
+  count, its own) through that of the change, or of the diary's last day if the clock is behind it.
+  If the diary no longer reaches any of those years, the line goes in the nearest that it does. It
+  gives a difference only if there was one, and the opening's new day if that was moved along with
+  its cash. Undo takes a line away with its change, and leaves none for a count just written.
 - Something she paid for is spending in the year she paid, and is paid back whole or not at all. A
   repayment that's more than the purse should hold gets a warning, since an entry may be missing.
 - Nothing can be dated in the future, or before the opening count, which can be moved back. To change

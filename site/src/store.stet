@@ -69,7 +69,8 @@ fn change<R: Owned, E>(make_change: pure fn(edit Book) -> R fails E) -> R fails 
 
 pub fn change_diary<R: Owned>(make_change: pure fn(edit Diary) -> R fails Refusal) -> R
     fails Refusal {
-  change(it => make_change(edit it.diary))
+  date = @today
+  change(it => it.change_by_hand(date, make_change))
 }
 
 pub fn set_profile(profile: Profile) { change(it => it.profile = copy profile) }

@@ -2,7 +2,8 @@
 import json { Json }
 import time { Date }
 import ./checks
-import ./diary { Diary }
+import ./count_changes { CountChange }
+import ./diary { Diary, Refusal }
 import ./explanations { DoesNotFit, Explanation }
 import ./money { Money }
 import ./repayments { Doubt }
@@ -38,6 +39,7 @@ pub data Book {
   profile: Profile,
   diary: Diary,
   corrections: List<Correction> = [],
+  count_changes: List<CountChange> = [],  // The oldest change is first.
   is_sample: Bool = false,
 }
 
@@ -51,6 +53,36 @@ pub fn Book.corrections_in(self, year: Year) -> List<Correction> {
   })
 }
 
+// If the diary no longer reaches any of a line's years, the line goes in the nearest that it does.
+pub fn Book.count_changes_in(self, year: Year, today: Date) -> List<CountChange> {
+  claim every change in @count_changes {
+    if change.since <= year.last and year.first <= change.until { result.has(change) }
+  }
+
+  (opened, latest) = (@diary.opening().when.date, max(today, @diary.last_day()))
+  @count_changes.filter(change => {
+    min(change.since, latest) <= year.last and year.first <= max(change.until, opened)
+  })
+}
+
+// Makes a change that she has typed in, and records whatever it does to the counts' cash.
+pub fn Book.change_by_hand<R: Owned>(
+  edit self,
+  today: Date,
+  make_change: pure fn(edit Diary) -> R fails Refusal,
+) -> R fails Refusal {
+  claim if fails { identical(self, old self) }
+  claim if succeeds {
+    @count_changes == old @count_changes + count_changes.between(old @diary, @diary, today)
+  }
+
+  var now = copy @diary
+  result = make_change(edit now)
+  @count_changes.append(count_changes.between(@diary, now, today))
+  @diary = now
+  result
+}
+
 pub fn Book.approve(
   edit self,
   count_id: Int,
@@ -61,6 +93,7 @@ pub fn Book.approve(
   claim if fails { identical(self, old self) }
   claim if succeeds { @corrections.size == old @corrections.size + 1 }
   claim @profile == old @profile and @is_sample == old @is_sample
+  claim @count_changes == old @count_changes
   claim if succeeds {
     explanations.is_corrected(old @diary, explanation.clues, @diary)
   }
@@ -92,4 +125,16 @@ pub fn Book.approve(
     difference: check.difference(),
     explanation,
   })
+}
+
+// Whatever becomes of the diary or the clock, some year that she can print has each of these lines.
+pub proof fn no_count_change_is_hidden(book: Book, today: Date, change: CountChange) {
+  require book.count_changes.has(change)
+  claim report.years_of(book.diary, today, book.profile.first_month)
+    .any(year => { book.count_changes_in(year, today).has(change) })
+
+  spec years = report.years_of(book.diary, today, book.profile.first_month)
+  spec day =
+    max(min(change.since, max(today, book.diary.last_day())), book.diary.opening().when.date)
+  report.some_year_has(years, day, years.size - 1)
 }

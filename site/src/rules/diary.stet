@@ -109,6 +109,15 @@ pub spec fn differ_only_in(was: Diary, now: Diary, number: Int) -> Bool {
   }
 }
 
+// Whether the entries are as they were, no count is new, and none but the opening has moved.
+pub spec fn only_edits_counts(was: Diary, now: Diary) -> Bool {
+  identical(now.entries, was.entries)
+    and now.opening().id() == was.opening().id()
+    and every at in 1..now.counts.size {
+      was.counts.any(count => count.when == now.counts[at].when)
+    }
+}
+
 // Whether some count has this entry's repayment before it, and the purchase itself after it.
 spec fn Diary.repays_ahead(self, number: Int) -> Bool {
   @entries.get(number) is some(entry) and entry.repaid is some(repaid) and any count in @counts {
@@ -247,6 +256,8 @@ pub fn Diary.position_of(self, count_id: Int) -> Size? {
   @counts.find_where(count => count.id() == count_id)
 }
 
+pub fn Diary.count_of(self, count_id: Int) -> Count? { @counts[try @position_of(count_id)] }
+
 // Writes down a count, after all else that the diary has for that day, and returns its id.
 pub fn Diary.add_count(edit self, date: Date, cash: Cash) -> Int {
   claim succeeds == (old @opening().when.date <= date)
@@ -273,7 +284,7 @@ pub fn Diary.add_count(edit self, date: Date, cash: Cash) -> Int {
 }
 
 pub fn Diary.amend_count(edit self, id: Int, cash: Cash, note: Str) {
-  claim identical(@entries, old @entries)
+  claim only_edits_counts(old self, self)
   claim succeeds == (old @counts).any(count => count.id() == id)
   claim @counts.size == old @counts.size
   claim every at, was in old @counts {
@@ -285,7 +296,7 @@ pub fn Diary.amend_count(edit self, id: Int, cash: Cash, note: Str) {
 }
 
 pub fn Diary.remove_count(edit self, id: Int) {
-  claim identical(@entries, old @entries)
+  claim only_edits_counts(old self, self)
   claim succeeds == (old @counts)[1..].any(count => count.id() == id)
   claim if fails { identical(self, old self) }
   claim if succeeds {
@@ -301,7 +312,7 @@ pub fn Diary.remove_count(edit self, id: Int) {
 pub fn Diary.move_opening(edit self, date: Date) {
   spec was = old @opening()
   claim if date <= was.when.date { succeeds }
-  claim identical(@entries, old @entries) and @counts[1..] == (old @counts)[1..]
+  claim only_edits_counts(old self, self) and @counts[1..] == (old @counts)[1..]
   claim if fails { identical(self, old self) }
   claim if succeeds {
     @opening() == Count { ..was, when: When { ..was.when, date } }

@@ -336,3 +336,16 @@ pub proof fn no_difference_is_hidden(diary: Diary, today: Date, first_month: tim
     report(diary, latest).unresolved.has(checks.check_at(diary, at))
   }
 }
+
+// Years that follow one another have every day from the first's start to the end of that at `last`.
+pub proof fn some_year_has(all: [Year], date: Date, last: Int) {
+  require 0 <= last < all.size and all[0].first <= date and date <= all[last].last
+  require every at in 1..all.size { all[at].follows(all[at - 1]) }
+  claim all.any(year => year.has(date))
+
+  if last > 0 and date < all[last].first {
+    prove all[last].follows(all[last - 1])
+    prove all[last - 1].last.day_number() == all[last].first.day_number() - 1
+    some_year_has(all, date, last - 1)
+  }
+}

@@ -82,21 +82,14 @@ test "Undo takes the line away along with its change" {
   expect not tab.is_visible("Counts changed by hand")
 }
 
-type Choice = Int where 0 <= it <= 2
-
-const cashes: List<Cash> = [100.00, 93.00, 70.00]
-
-test "whichever count is changed or deleted, each year still shows each difference that it did" (
-  found: (Choice, Choice),
-  which: Choice,
-  changed_to: Choice?,
-) {
+test "whichever count is changed or deleted, each year still shows each difference that it did" {
   set_time_limit(240s)
+  (which, changed_to): (Int, Cash?) = (each(0..3), each(none, 100.00, 93.00, 70.00))
 
   // The counts are in 2025, 2026 and 2027.
   var diary = Diary(helpers.day(-400), 100.00)
-  helpers.count(edit diary, -100, cashes[found.0])
-  helpers.count(edit diary, 20, cashes[found.1])
+  helpers.count(edit diary, -100, each(100.00, 93.00))
+  helpers.count(edit diary, 20, each(100.00, 93.00, 70.00))
   tab = open_tab("/")
   book = Book { profile: Profile { relative: "Daniel" }, diary }
   tab.store(:unsent, "cash-diary", "\{\"book\":{json.encode(book)}}")
@@ -105,7 +98,7 @@ test "whichever count is changed or deleted, each year still shows each differen
 
   tab.visit(if which == 0 { "/" } else { "/?screen=counts&count={which}" })
   tab.click(if which == 0 { "Opened the diary" } else { "Edit count or note" })
-  if changed_to is some(choice) { tab.type("Cash in the purse", "{cashes[choice]}") }
+  if changed_to is some(cash) { tab.type("Cash in the purse", "{cash}") }
   tab.click(if changed_to is none and which > 0 { "Delete" } else { "Save" })
 
   for at, year in years {
@@ -114,4 +107,14 @@ test "whichever count is changed or deleted, each year still shows each differen
       expect unresolved.has(difference) or lines.any(line => line.contains("been {difference}."))
     }
   }
+}
+
+test "an opening that's changed and moved back is listed in both years, with both days" {
+  tab = open_diary()
+  tab.click("Opened the diary")
+  tab.type("Cash in the purse", "60")
+  tab.type(role(:field, "Date"), "2026-12-30")
+  tab.click("Save")
+  line = "The count of Feb 1, 2027 was changed on Mar 1, 2027 from $100.00 to $60.00, and moved to Dec 30, 2026."
+  for year in ["2026", "2027"] { expect reported(tab, year) == ([], [line]) }
 }

@@ -2,6 +2,7 @@
 import ../clue_words
 import ../rules/book { Correction }
 import ../rules/checks { Check }
+import ../rules/count_changes { CountChange }
 import ../rules/entries { Source }
 import ../rules/money { Money }
 import ../rules/report { Report, Section, total }
@@ -175,4 +176,33 @@ pub view Corrections(corrections: List<Correction>) {
       }
     </ul>
   </section>
+}
+
+pub view CountChanges(changes: List<CountChange>) {
+  if changes.is_empty() { return }
+  <section class="count-changes">
+    <h2>"Counts changed by hand"</h2>
+    <ul>
+      for at, change in changes key at {
+        <li>
+          {what_was_done(change)}
+          for check in change.altered key check.id() {
+            if check.id() == change.was.id() {
+              " It had been {words.verdict(check)}."
+            } else {
+              " The count of {full_day(check.to.when.date)} had been {words.verdict(check)}."
+            }
+          }
+        </li>
+      }
+    </ul>
+  </section>
+}
+
+fn what_was_done(change: CountChange) -> Text {
+  count = "The count of {full_day(change.was.when.date)}"
+  (day, cash) = (full_day(change.changed_on), words.money(change.was.cash))
+  now = change.now else return "{count}, which found {cash}, was deleted on {day}."
+  moved = if now.when == change.was.when { "" } else { ", and moved to {full_day(now.when.date)}" }
+  "{count} was changed on {day} from {cash} to {words.money(now.cash)}{moved}."
 }

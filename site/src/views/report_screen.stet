@@ -6,7 +6,7 @@ import ../rules/report { Report, Year }
 import ../store
 import ../words { full_day }
 import ./report_items { Items }
-import ./report_parts { Categories, Corrections, Notes, Summary, Unresolved }
+import ./report_parts { Categories, Corrections, CountChanges, Notes, Summary, Unresolved }
 
 pub view ReportScreen(book: Book) {
   var years_back = 0
@@ -42,6 +42,7 @@ view Sheet(book: Book, account: Report, lists_all: Bool) {
     <Summary account={account}/>
     <Categories account={account}/>
     <Corrections corrections={book.corrections_in(account.year)}/>
+    <CountChanges changes={book.count_changes_in(account.year, store.today)}/>
     <Notes account={account}/>
     <Items account={account} lists_all={lists_all}/>
     <div class="signature">
