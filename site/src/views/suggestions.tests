@@ -228,3 +228,18 @@ test "her word about one lookalike doesn't cover another that turns up before sh
   expect verdicts(tab) == ["Feb 8 $12.99 short", "Feb 4 Agrees"]
   expect tab.is_visible("The diary has changed, and that no longer fits. Nothing was corrected.")
 }
+
+test "an explanation asks about the same socks four days apart, before it asks for approval" {
+  tab = open_diary()
+  lay_out(tab, 2, "Socks", "12.99")
+  pay_back(tab, 7)
+  lay_out(tab, 6, "Socks", "12.99")
+  count(tab, 8, "87.01")
+  count(tab, 13, "74.02")
+  expect questions(tab) == ["Did you already pay yourself back for “Socks”?"]
+  tab.click("Review this fix")
+  expect tab.is_visible("Are these different purchases?")
+  tab.click("They're different")
+  tab.click("Approve")
+  expect verdicts(tab) == ["Feb 13 Agrees", "Feb 8 Agrees"]
+}
