@@ -193,6 +193,7 @@ pub fn doubts_about(diary: Diary, explanation: Explanation) -> List<Doubt> {
 pub fn apply(edit diary: Diary, count_id: Int, explanation: Explanation, cleared: [Doubt] = []) {
   claim if fails { identical(diary, old diary) }
   claim repayments.pays_for_no_new_twins(old diary, diary, cleared)
+  claim repayments.pays_for_no_repeat(old diary, diary, cleared)
   claim if succeeds {
     (old diary).position_of(count_id) is some(at) and is_settled(old diary, diary, at)
   }

@@ -98,6 +98,7 @@ pub fn doubts_about(diary: Diary, numbers: [Int]) -> List<Doubt> {
 // no doubt, unless one had been written down as hers.
 pub fn doubts_between(was: Diary, now: Diary) -> List<Doubt> {
   claim pays_for_no_new_twins(was, now, result)
+  claim pays_for_no_repeat(was, now, result)
 
   paid = now.entries.values().filter(entry => entry.owed() == 0)
   changed = paid.filter(entry => was.entries.get(entry.number) != entry)
@@ -134,6 +135,24 @@ pub spec fn pays_for_no_new_twins(was: Diary, now: Diary, apart_from: [Doubt]) -
   }
 }
 
+// The same in her terms, without the helper that the code uses. If the purse now pays for something
+// that she was owed for, and also for the same title and price within 14 days, the pair is named.
+pub spec fn pays_for_no_repeat(was: Diary, now: Diary, apart_from: [Doubt]) -> Bool {
+  every _, hers in now.entries {
+    every _, other in now.entries {
+      if was.entries.get(hers.number) is some(earlier)
+          and earlier.owed() > 0
+          and hers.purse_change() < 0
+          and other.purse_change() == hers.purse_change()
+          and other.number != hers.number
+          and other.title == hers.title
+          and -14 <= hers.when.date.day_number() - other.when.date.day_number() <= 14 {
+        names_pair(apart_from, hers, other)
+      }
+    }
+  }
+}
+
 // Whether she has given her word on every one of these doubts.
 pub fn are_cleared(doubts: [Doubt], cleared: [Doubt]) -> Bool {
   doubts.all(doubt => cleared.has(doubt))
@@ -144,6 +163,7 @@ pub fn are_cleared(doubts: [Doubt], cleared: [Doubt]) -> Bool {
 pub fn repay_all(edit diary: Diary, numbers: [Int], when: When, cleared: [Doubt] = []) {
   claim if fails { identical(diary, old diary) }
   claim pays_for_no_new_twins(old diary, diary, cleared)
+  claim pays_for_no_repeat(old diary, diary, cleared)
 
   // It pays for the entries that she chose, each of which she was owed, and touches nothing else.
   claim diary.counts == old diary.counts
