@@ -38,16 +38,20 @@ No change puts a repayment on a day before its purchase, or before a count that 
 Taking one back returns its cash to the purse, and Undo and restoring a backup replace the whole diary.
 
 One purchase may have been written as two entries, so the page asks before it pays for the second.
+Two expenses with the same title and price look alike **up to 14 days apart** if either was written as
+"I paid", even if it's a regular purchase. Any other two with the same title and price look alike
+within three days, and so do two at one price in one category on one day. One that's less close is
+missed, such as a coat that's written again 15 days later.
+
 That's checked on every repayment and every approval. It's proved that neither leaves her paid back
 for an entry whose lookalike the purse has paid for too, where that's new, unless she says that those
-very two differ, and that only the sample repays in any other way. Two entries of one kind and
-category with the same title and price, within three days, are proved to look alike. These are only
-tested:
+very two differ, and that only the sample repays in any other way. The 14 days are proved for titles
+that are spelled the same, whether she's paid back or an explanation says that the purse paid. So are
+the three days, for two entries of one kind and category. These are only tested:
 
-- Any other likeness. One that's less close is missed, such as two entries four days apart.
+- Any other likeness, such as titles that differ in their capitals.
 - That the warning names each lookalike that was found, and that the repayment form passes on her
   tick. For an explanation, it's proved that she said yes.
-- That she's asked when an explanation turns her entry into a second purchase from the purse.
 - The entry form's warning about a lookalike, which doesn't stop her from saving.
 
 **A mismatch is confined to the days between two counts.** It's proved that each movement of cash
@@ -60,8 +64,8 @@ count then agrees exactly, and so does every count that agreed before. One that 
 coincidence.
 
 It's also proved that a single slip between the two counts is offered whenever it's the size of the
-difference: a purchase or money in that has a lookalike, a swap of an entry's digits, or a day on
-which a regular entry was missed. That starts from the list of an amount's swaps and the list of
+difference: a purchase or money in that has a lookalike within three days, a swap of an entry's digits,
+or a day on which a regular entry was missed. That starts from the list of an amount's swaps and the list of
 missed days, and working those out is only tested, as is learning what's regular. So are finding a
 miscount, a mix-up of payers or several slips together, and the order of the suggestions.
 

@@ -22,6 +22,9 @@ pub type Clue =
 // A receipt that's found in a pocket a few days later is easily written down again.
 const duplicate_days = 3
 
+// A question costs her less than being paid twice, so it looks further than a guess does.
+const lookalike_days = 14
+
 // The entry in the diary that the clue would change, as she's shown it.
 pub fn Clue.subject(self) -> Entry? {
   match self {
@@ -187,11 +190,12 @@ fn share_title(one: Entry, other: Entry) -> Bool {
   habits.title_key(one) == habits.title_key(other)
 }
 
-// Whether two entries could be the same thing, written twice. It doesn't matter who paid.
-pub fn look_alike(one: Entry, other: Entry) -> Bool {
+// Whether two entries are close enough to guess that one is a duplicate. It doesn't matter who
+// paid.
+pub fn may_be_copies(one: Entry, other: Entry) -> Bool {
   claim if result { one.number != other.number and one.amount == other.amount }
 
-  // Whatever else may look alike, the same words and price within three days do.
+  // Whatever else may be, the same words and price within three days are.
   claim if one.number != other.number
       and (one.title, one.amount, one.kind) == (other.title, other.amount, other.kind)
       and -3 <= one.when.date.day_number() - other.when.date.day_number() <= 3 {
@@ -206,25 +210,61 @@ pub fn look_alike(one: Entry, other: Entry) -> Bool {
       or (days_apart(one, other) == 0 and one.category() == other.category()))
 }
 
+// Whether two expenses have the same title and price within 14 days, and she paid for either.
+pub spec fn is_repeat(one: Entry, other: Entry) -> Bool {
+  one.number != other.number
+    and (one.title, one.amount) == (other.title, other.amount)
+    and one.kind is not :income(_)
+    and other.kind is not :income(_)
+    and (one.kind is :outlay(_) or other.kind is :outlay(_))
+    and -14 <= one.when.date.day_number() - other.when.date.day_number() <= 14
+}
+
+// Whether to ask her if two entries are the same thing, written twice.
+pub fn look_alike(one: Entry, other: Entry) -> Bool {
+  claim if result { one.number != other.number and one.amount == other.amount }
+  claim if may_be_copies(one, other) { result }
+  claim if is_repeat(one, other) { result }
+
+  may_be_copies(one, other)
+    or (one.number != other.number
+      and one.amount == other.amount
+      and (one.kind is :income(_)) == (other.kind is :income(_))
+      and (one.kind is :outlay(_) or other.kind is :outlay(_))
+      and days_apart(one, other) <= lookalike_days
+      and share_title(one, other))
+}
+
 pub proof fn likeness_is_mutual(one: Entry, other: Entry) {
+  claim may_be_copies(one, other) == may_be_copies(other, one)
   claim look_alike(one, other) == look_alike(other, one)
 }
 
-// The entry that's most like this one, if any looks like the same thing.
-pub fn twin_of(diary: Diary, entry: Entry) -> Entry? {
+// The lookalike to warn her about as she writes this entry.
+pub fn lookalike_of(diary: Diary, entry: Entry) -> Entry? {
   claim (result is not none) == diary.entries.values().any(other => look_alike(entry, other))
+
+  most_like(entry, diary.entries.values().filter(other => look_alike(entry, other)))
+}
+
+// The entry that this one is likeliest to be a copy of.
+fn twin_of(diary: Diary, entry: Entry) -> Entry? {
+  claim (result is not none) == diary.entries.values().any(other => may_be_copies(entry, other))
   claim if result is some(twin) {
-    diary.entries.get(twin.number) == twin and look_alike(entry, twin)
+    diary.entries.get(twin.number) == twin and may_be_copies(entry, twin)
   }
 
-  // A lookalike with the same title is never passed over for one that only shares the price.
+  // A twin with the same title is never passed over for one that only shares the price.
   claim every _, other in diary.entries {
-    if look_alike(entry, other) and share_title(entry, other) {
+    if may_be_copies(entry, other) and share_title(entry, other) {
       result is some(twin) and share_title(entry, twin)
     }
   }
 
-  twins = diary.entries.values().filter(other => look_alike(entry, other))
+  most_like(entry, diary.entries.values().filter(other => may_be_copies(entry, other)))
+}
+
+fn most_like(entry: Entry, twins: [Entry]) -> Entry? {
   twins.min_by(twin => (not share_title(entry, twin), days_apart(entry, twin), twin.number))
 }
 
@@ -263,7 +303,7 @@ pub fn duplicates(diary: Diary, check: Check) -> List<Clue> {
 
   claim every _, entry in diary.entries {
     if is_in_question(diary, check, entry)
-        and diary.entries.values().any(other => look_alike(entry, other)) {
+        and diary.entries.values().any(other => may_be_copies(entry, other)) {
       result.any(clue => clue.accounts_for(check) == -entry.purse_change())
     }
   }

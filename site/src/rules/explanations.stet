@@ -115,12 +115,12 @@ spec fn has_alone(found: [Explanation], clue: Clue) -> Bool {
   found.any(explanation => explanation.clues is [only] and only == clue)
 }
 
-// If an entry between the two counts has a lookalike, and the difference is its amount, then a
+// If an entry between the two counts may be a copy, and the difference is its amount, then a
 // duplicate of that amount is offered.
 spec fn offers_a_duplicate(found: [Explanation], diary: Diary, check: Check) -> Bool {
   every _, entry in diary.entries {
     if clues.is_in_question(diary, check, entry)
-        and diary.entries.values().any(other => clues.look_alike(entry, other))
+        and diary.entries.values().any(other => clues.may_be_copies(entry, other))
         and check.difference() == -entry.purse_change() {
       any clue: Clue {
         clue is :duplicate(extra, _)

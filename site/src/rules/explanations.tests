@@ -314,3 +314,20 @@ test "a regular entry that she paid for last time is put down to the purse" {
   apply(edit diary, id, explain(diary, 3)[0])
   expect diary.owed() == 4.50 and diary.purse_change() == -13.50
 }
+
+test "she's asked before her entry becomes a second purchase from the purse, within 14 days" {
+  (on, doubts): (Int, List<(Int, Int)>) = each((16, [(2, 1)]), (17, []))
+  var diary = opened_with(100.00)
+  buy(edit diary, 2, "Coat", 44.44)
+  lay_out(edit diary, on, "Coat", 44.44)
+  count(edit diary, 20, 11.12)
+  expect offered(diary) == ["2 has the wrong payer"] and doubted(diary) == doubts
+}
+
+test "a lookalike that's over three days off isn't guessed to be a duplicate" {
+  var diary = opened_with(100.00)
+  lay_out(edit diary, 2, "Coat", 44.44)
+  buy(edit diary, 6, "Coat", 44.44)
+  count(edit diary, 9, 100.00)
+  expect offered(diary) == ["2 has the wrong payer"]
+}

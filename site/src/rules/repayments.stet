@@ -43,6 +43,12 @@ fn lookalikes(entries: [Entry], others: [Entry]) -> List<Doubt> {
         and clues.look_alike(doubt.entry, doubt.twin))
   }
 
+  claim every entry in entries {
+    every twin in others {
+      if clues.is_repeat(entry, twin) { result.has(Doubt { entry, twin }) }
+    }
+  }
+
   entries.flat_map(entry => lookalikes_of(entry, others))
 }
 
@@ -50,6 +56,10 @@ fn lookalikes_of(entry: Entry, others: [Entry]) -> List<Doubt> {
   claim every doubt: Doubt {
     result.has(doubt)
       == (doubt.entry == entry and others.has(doubt.twin) and clues.look_alike(entry, doubt.twin))
+  }
+
+  claim every twin in others {
+    if clues.is_repeat(entry, twin) { result.has(Doubt { entry, twin }) }
   }
 
   others.filter(other => clues.look_alike(entry, other)).map(twin => Doubt { entry, twin })
@@ -69,6 +79,15 @@ pub fn doubts_about(diary: Diary, numbers: [Int]) -> List<Doubt> {
     every _, other in diary.entries {
       spec is_paid = other.owed() == 0 or numbers.has(other.number)
       if numbers.has(outlay.number) and is_paid and clues.look_alike(outlay, other) {
+        names_pair(result, outlay, other)
+      }
+    }
+  }
+
+  claim every _, outlay in diary.entries {
+    every _, other in diary.entries {
+      spec is_paid = other.owed() == 0 or numbers.has(other.number)
+      if numbers.has(outlay.number) and is_paid and clues.is_repeat(outlay, other) {
         names_pair(result, outlay, other)
       }
     }
@@ -102,24 +121,39 @@ pub fn doubts_between(was: Diary, now: Diary) -> List<Doubt> {
 
   paid = now.entries.values().filter(entry => entry.owed() == 0)
   changed = paid.filter(entry => was.entries.get(entry.number) != entry)
-  found = lookalikes(changed, paid).filter(doubt => {
-    doubt.entry.kind is :outlay(_)
-      or doubt.twin.kind is :outlay(_)
-      or was.entries.get(doubt.entry.number)?.kind is some(:outlay(_))
+  written = changed.map(entry => as_written(was, entry))
+  prove every entry in changed { written.has(as_written(was, entry)) }
+  found = lookalikes(written, paid).filter(doubt => {
+    doubt.entry.kind is :outlay(_) or doubt.twin.kind is :outlay(_)
   })
 
   prove every hers in paid {
     every other in paid {
       if hers.kind is :outlay(_) and clues.look_alike(hers, other) {
         (not changed.has(hers) or found.has(Doubt { entry: hers, twin: other }))
-          and (not changed.has(other) or found.has(Doubt { entry: other, twin: hers }))
+          and (not changed.has(other)
+            or found.has(Doubt { entry: as_written(was, other), twin: hers }))
       }
     }
   } by {
-    clues.likeness_is_mutual(hers, other)
+    clues.likeness_is_mutual(hers, as_written(was, other))
+  }
+
+  prove every hers in changed {
+    every twin in paid {
+      spec entry = as_written(was, hers)
+      if clues.is_repeat(entry, twin) { found.has(Doubt { entry, twin }) }
+    }
   }
 
   found
+}
+
+// An entry that was hers until now still counts as hers, when it comes to asking about it.
+fn as_written(was: Diary, entry: Entry) -> Entry {
+  :purchase(category) = entry.kind else return entry
+  was_hers = was.entries.get(entry.number)?.kind is some(:outlay(_))
+  if was_hers { Entry { ..entry, kind: :outlay(category) } } else { entry }
 }
 
 // If she has been paid back for an entry, and the purse has also paid for one that looks like it,

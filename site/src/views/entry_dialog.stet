@@ -83,7 +83,7 @@ view EntryForm(diary: Diary, relative: Str, first: EntryDraft) {
         "You were paid back for this on {words.day(when.date)}, so the amount and who paid can't change. A repayment can be taken back under Owed to you."
       </p>
     }
-    if @finished is some(entry) and clues.twin_of(diary, entry) is some(twin) {
+    if @finished is some(entry) and clues.lookalike_of(diary, entry) is some(twin) {
       <p class="alert warning" role="status">
         "This looks like {words.entry(twin)}. Is it the same thing?"
       </p>
