@@ -1,5 +1,7 @@
 import test_tabs { BrowserTab, css, role }
-import ../steps { fill_entry, go_to, lay_out, open_diary, pay_back, standing }
+import ../steps {
+  count, fill_entry, go_to, lay_out, open_diary, pay_back, problems, standing, verdicts,
+}
 
 with test_tabs
 
@@ -40,4 +42,72 @@ test "a coat 15 days later raises no question" {
   tab.click("I've taken it")
   go_to(tab, "Diary")
   expect standing(tab) == ["$0.02", "$0.00", "0"]
+}
+
+const not_taken = "I haven't taken this already"
+
+fn with_socks_and_a_hat(counted: Str) -> BrowserTab {
+  tab = open_diary()
+  lay_out(tab, 2, "Socks", "12.99")
+  lay_out(tab, 3, "Hat", "8")
+  count(tab, 7, counted)
+  tab
+}
+
+// Opens the form for the socks, the hat or both.
+fn choose(tab: BrowserTab, chosen: Str) {
+  go_to(tab, "Owed to you")
+  if chosen == "socks" { tab.click(css(".unpaid tbody tr:first-child input")) }
+  if chosen == "hat" { tab.click(css(".unpaid tbody tr:last-child input")) }
+  tab.click(css("main > header button"))
+}
+
+fn shortfall(day: Int, amount: Str) -> Text {
+  "The count of Feb {day}, 2027 was {amount} short, so you may have taken the money already. You can put that right on the count's screen."
+}
+
+test "a count that's short by one price, or by the total, is named, and stops the repayment" {
+  (counted, chosen, short_by) =
+    each(("87.01", "socks", "$12.99"), ("87.01", "both", "$12.99"), ("79.01", "both", "$20.99"))
+
+  tab = with_socks_and_a_hat(counted)
+  choose(tab, chosen)
+  expect warnings(tab) == [shortfall(7, short_by)]
+  tab.click("I've taken it")
+  expect problems(tab) == ["Check that you haven't taken this money already."]
+  expect tab.texts(css("h1")) == ["You're owed $20.99"]
+  tab.click(css("dialog .alert a"))
+  expect tab.is_visible("The purse was {short_by} short")
+}
+
+test "with her tick she's paid, and the count is still short" {
+  tab = with_socks_and_a_hat("87.01")
+  choose(tab, "both")
+  tab.click(not_taken)
+  tab.click("I've taken it")
+  go_to(tab, "Diary")
+  expect standing(tab) == ["$66.02", "$0.00", "1"]
+  go_to(tab, "Counts")
+  expect verdicts(tab) == ["Feb 7 $12.99 short"]
+}
+
+test "any other shortfall raises no question" {
+  (counted, chosen, owed) =
+    each(("87.01", "hat", "$12.99"), ("79.01", "hat", "$12.99"), ("79.01", "socks", "$8.00"))
+
+  tab = with_socks_and_a_hat(counted)
+  choose(tab, chosen)
+  expect warnings(tab).is_empty() and not tab.is_visible(not_taken)
+  tab.click("I've taken it")
+  expect tab.texts(css("h1")) == ["You're owed {owed}"]
+}
+
+test "a count from before she paid raises no question" {
+  tab = open_diary()
+  lay_out(tab, 8, "Socks", "12.99")
+  count(tab, 7, "87.01")
+  choose(tab, "socks")
+  expect warnings(tab).is_empty()
+  tab.click("I've taken it")
+  expect tab.texts(css("h1")) == ["You aren't owed anything"]
 }
