@@ -1,7 +1,9 @@
 // What the guardian is owed, and what to ask her before she pays herself back.
+import ./checks { Check }
 import ./clues
 import ./diary { Diary, Refusal }
 import ./entries { Entry, When }
+import ./money { Money }
 
 // Oldest first.
 pub fn unpaid(diary: Diary) -> List<Entry> {
@@ -192,12 +194,39 @@ pub fn are_cleared(doubts: [Doubt], cleared: [Doubt]) -> Bool {
   doubts.all(doubt => cleared.has(doubt))
 }
 
+// Whether a count is short by the price of one of these entries from before it, or of all of those.
+spec fn may_be_taken(diary: Diary, numbers: [Int], check: Check) -> Bool {
+  check.to.cash < check.expected
+    and (numbers.any(
+      number => check.to.cash + price_by(diary, number, check.to.when) == check.expected
+    )
+      or check.to.cash + numbers.sum(number => price_by(diary, number, check.to.when))
+        == check.expected)
+}
+
+spec fn price_by(diary: Diary, number: Int, when: When) -> Money {
+  if diary.entries.get(number) is some(entry) and entry.when.is_by(when) { entry.amount } else { 0 }
+}
+
 // Pays her back for all of these, or for none if any is refused. `cleared` has the lookalikes that
-// she has said are different purchases.
-pub fn repay_all(edit diary: Diary, numbers: [Int], when: When, cleared: [Doubt] = []) {
+// she has said are different purchases, and `not_taken` the shortfalls that she has said aren't
+// hers.
+pub fn repay_all(
+  edit diary: Diary,
+  numbers: [Int],
+  when: When,
+  cleared: [Doubt] = [],
+  not_taken: [Check] = [],
+) {
   claim if fails { identical(diary, old diary) }
   claim pays_for_no_new_twins(old diary, diary, cleared)
   claim pays_for_no_repeat(old diary, diary, cleared)
+
+  // It never pays against a shortfall that may be this very money, without her word on that count.
+  claim every at in 1..old diary.counts.size {
+    spec check = checks.check_at(old diary, at)
+    if succeeds and may_be_taken(old diary, numbers, check) { not_taken.has(check) }
+  }
 
   // It pays for the entries that she chose, each of which she was owed, and touches nothing else.
   claim diary.counts == old diary.counts
