@@ -54,6 +54,14 @@ the three days, for two entries of one kind and category. These are only tested:
   tick. For an explanation, it's proved that she said yes.
 - The entry form's warning about a lookalike, which doesn't stop her from saving.
 
+She may also have taken the money without writing it down. So the repayment form names each count
+that's short by exactly the price of one chosen entry bought before it, or by the total of the chosen
+entries bought before it, whatever day she gives the repayment. It pays only once she ticks "I haven't
+taken this already". **Other shortfalls raise no question,** such as one that's a cent off, or that's
+the sum of two out of three entries. It's proved that every such count is found, and no other, and that
+she isn't paid without her word on each as it then stands. That the form shows them and passes on her
+tick is only tested.
+
 **A mismatch is confined to the days between two counts.** It's proved that each movement of cash
 between the first count and the last is in exactly one check, and that leaving an entry out throws
 off that check by its amount, and no other. The running balance and the chart are only tested.

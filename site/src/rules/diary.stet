@@ -10,15 +10,16 @@ pub data Count { when: When, cash: Cash, note: Text = "" }
 pub fn Count.id(self) -> Int { @when.turn }
 
 pub type Refusal =
-  | missing         // The entry or the count is no longer in the diary.
+  | missing  // The entry or the count is no longer in the diary.
   | before_opening  // It's dated before the diary's first count.
-  | not_owed        // It wasn't paid for with her money, or she has been paid back already.
-  | repaid_early    // She would be paid back before she had paid.
-  | repaid_ahead    // She would be paid back before a count, for something that she paid after it.
-  | opens_late      // The diary would open after something that's in it.
-  | is_opening      // The first count can't be removed.
-  | is_repaid       // The change would alter a repayment, which has to be taken back first.
-  | looks_paid      // The purse would pay for two lookalikes, and she hasn't said that they differ.
+  | not_owed  // It wasn't paid for with her money, or she has been paid back already.
+  | repaid_early  // She would be paid back before she had paid.
+  | repaid_ahead  // She would be paid back before a count, for something that she paid after it.
+  | opens_late  // The diary would open after something that's in it.
+  | is_opening  // The first count can't be removed.
+  | is_repaid  // The change would alter a repayment, which has to be taken back first.
+  | looks_paid  // The purse would pay for two lookalikes, and she hasn't said that they differ.
+  | looks_taken  // A count is short by this very money, and she hasn't said that it's still owed.
 
 pub type Diary {
   pub readonly entries: Map<Int, Entry>,

@@ -67,7 +67,8 @@ fn Step.take_in(self, edit diary: Diary) {
     :pay_back(number, place) => {
       when = place.within(diary)
       doubts = repayments.doubts_about(diary, [number + 1])
-      repayments.repay_all(edit diary, [number + 1], when, cleared: doubts)
+      short = repayments.shortfalls(diary, [number + 1])
+      repayments.repay_all(edit diary, [number + 1], when, cleared: doubts, not_taken: short)
     }
     :take_back(number) => diary.take_back_repayment(number + 1)
     :look(on, short_by) => {

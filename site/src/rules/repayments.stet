@@ -5,6 +5,8 @@ import ./diary { Diary, Refusal }
 import ./entries { Entry, When }
 import ./money { Money }
 
+part proofs/repayments
+
 // Oldest first.
 pub fn unpaid(diary: Diary) -> List<Entry> {
   claim result.sum(entry => entry.owed()) == diary.owed()
@@ -189,9 +191,9 @@ pub spec fn pays_for_no_repeat(was: Diary, now: Diary, apart_from: [Doubt]) -> B
   }
 }
 
-// Whether she has given her word on every one of these doubts.
-pub fn are_cleared(doubts: [Doubt], cleared: [Doubt]) -> Bool {
-  doubts.all(doubt => cleared.has(doubt))
+// Whether she has given her word on every one of these lookalikes or shortfalls.
+pub fn are_cleared<T: Equal>(raised: [T], cleared: [T]) -> Bool {
+  raised.all(question => cleared.has(question))
 }
 
 // Whether a count is short by the price of one of these entries from before it, or of all of those.
@@ -206,6 +208,29 @@ spec fn may_be_taken(diary: Diary, numbers: [Int], check: Check) -> Bool {
 
 spec fn price_by(diary: Diary, number: Int, when: When) -> Money {
   if diary.entries.get(number) is some(entry) and entry.when.is_by(when) { entry.amount } else { 0 }
+}
+
+// The counts that would be explained if she had already taken this money, oldest first.
+pub fn shortfalls(diary: Diary, numbers: [Int]) -> List<Check> {
+  claim every at in 1..diary.counts.size {
+    spec check = checks.check_at(diary, at)
+    if may_be_taken(diary, numbers, check) { result.has(check) }
+  }
+
+  claim every check in result { may_be_taken(diary, numbers, check) }
+
+  checks.all_checks(diary).filter(check => is_short_by(diary, numbers, check))
+}
+
+fn is_short_by(diary: Diary, numbers: [Int], check: Check) -> Bool {
+  claim result == may_be_taken(diary, numbers, check)
+
+  short = -check.difference()
+  if short <= 0 { return false }
+  outlays = numbers.filter_map(number => diary.entries.get(number))
+  bought = outlays.filter(entry => entry.when.is_by(check.to.when))
+  proof prices_add_up(diary, numbers, check.to.when)
+  bought.any(entry => entry.amount == short) or bought.sum(entry => entry.amount) == short
 }
 
 // Pays her back for all of these, or for none if any is refused. `cleared` has the lookalikes that
@@ -251,7 +276,9 @@ pub fn repay_all(
       and not numbers[..at].has(number)
   }
 
-  claim if are_due and doubts_about(old diary, numbers).all(doubt => cleared.has(doubt)) {
+  claim if are_due
+      and doubts_about(old diary, numbers).all(doubt => cleared.has(doubt))
+      and shortfalls(old diary, numbers).all(check => not_taken.has(check)) {
     succeeds
   }
 
@@ -274,6 +301,7 @@ pub fn repay_all(
 
   doubts = doubts_about(diary, numbers)
   if not are_cleared(doubts, cleared) { fail Refusal.looks_paid }
+  if not are_cleared(shortfalls(diary, numbers), not_taken) { fail Refusal.looks_taken }
   prove every _, hers in paid.entries {
     every _, other in paid.entries {
       if hers.repaid is not none
@@ -287,6 +315,16 @@ pub fn repay_all(
     spec one = diary.entries[hers.number]
     spec two = diary.entries[other.number]
     clues.likeness_is_mutual(one, two)
+  }
+
+  prove every _, hers in paid.entries {
+    every _, other in paid.entries {
+      if numbers.has(hers.number) and other.owed() == 0 and clues.is_repeat(hers, other) {
+        names_pair(doubts, hers, other)
+      }
+    }
+  } by {
+    prove clues.is_repeat(diary.entries[hers.number], diary.entries[other.number])
   }
 
   diary = paid

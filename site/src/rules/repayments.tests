@@ -1,5 +1,5 @@
 import ./entries { Kind }
-import ./helpers { buy, day, lay_out, numbered, opened_with, write }
+import ./helpers { buy, count, day, lay_out, numbered, opened_with, write }
 
 test "naming a purchase twice in one repayment pays for nothing" {
   var diary = opened_with(50.00)
@@ -57,4 +57,17 @@ test "one title and price look alike for 14 days if she paid for either, and oth
       }
     }
   }
+}
+
+test "a shortfall is matched against just what was bought before its count, even on that day" {
+  var diary = opened_with(100.00)
+  socks = lay_out(edit diary, 2, "Socks", 12.00)
+  hat = lay_out(edit diary, 3, "Hat", 5.00)
+  both_taken = count(edit diary, 3, 83.00)
+  scarf = lay_out(edit diary, 3, "Scarf", 17.00)
+  count(edit diary, 4, 88.00)  // This is over by the hat's price.
+  socks_taken = count(edit diary, 5, 76.00)
+  expect shortfalls(diary, [socks, hat, scarf]).map(check => check.id())
+    == [both_taken, socks_taken]
+  expect shortfalls(diary, [hat, scarf]).is_empty()
 }

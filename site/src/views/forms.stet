@@ -25,6 +25,7 @@ pub table explain(refusal: Refusal) -> Str {
   :is_opening     => "The opening count can't be removed."
   :is_repaid      => "You've been paid back for this. Take that back first, under Owed to you."
   :looks_paid     => "Check that these are different purchases, or delete the extra entry."
+  :looks_taken    => "Check that you haven't taken this money already."
 }
 
 // Saving a form that was opened before someone else's change would silently take that change back.

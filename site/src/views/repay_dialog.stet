@@ -1,10 +1,11 @@
 // The form with which she pays herself back from the purse.
 import time { Date }
 import widgets/dialog
-import ../rules/checks
+import ../rules/checks { Check }
 import ../rules/diary { Diary }
 import ../rules/repayments { Doubt }
 import ../rules/report { total }
+import ../screens
 import ../store
 import ../words
 import ./forms { Problem, ProblemAlert, SideOfCount }
@@ -13,15 +14,21 @@ pub view RepayDialog(diary: Diary, numbers: List<Int>, on.close, on.paid) {
   var date: Date? = store.today
   var before_count: Int? = none
   var cleared: List<Doubt> = []
+  var not_taken: List<Check> = []
   var problem: Problem? = none
   live outlays = numbers.filter_map(number => diary.entries.get(number))
   live doubts = repayments.doubts_about(diary, numbers)
+  live shortfalls = repayments.shortfalls(diary, numbers)
   live in_purse = @date.map(day => checks.purse_at(diary, diary.place(day, @before_count)))
 
   fn repay() {
     when = diary.place(forms.past_day(@date), @before_count)
-    (paying, sum, different) = (copy numbers, total(@outlays), copy @cleared)
-    forms.save(it => repayments.repay_all(edit it, paying, when, cleared: different))
+    (paying, sum) = (copy numbers, total(@outlays))
+    (different, unrelated) = (copy @cleared, copy @not_taken)
+    forms.save(it => {
+      repayments.repay_all(edit it, paying, when, cleared: different, not_taken: unrelated)
+    })
+
     store.announce("Paid you back {words.money(sum)}.")
     on.paid()
   }
@@ -61,6 +68,17 @@ pub view RepayDialog(diary: Diary, numbers: List<Int>, on.close, on.paid) {
           "These are different purchases"
         </label>
       }
+      for check in @shortfalls key check.id() { <Shortfall check={check}/> }
+      if not @shortfalls.is_empty() {
+        <label>
+          <input
+            type="checkbox"
+            checked={repayments.are_cleared(@shortfalls, @not_taken)}
+            on.change={@not_taken = if checked { @shortfalls } else { [] }}
+          />
+          "I haven't taken this already"
+        </label>
+      }
       <ProblemAlert problem={@problem}/>
       <footer>
         <button type="button" class="ghost" on.click={on.close()}>"Cancel"</button>
@@ -68,4 +86,11 @@ pub view RepayDialog(diary: Diary, numbers: List<Int>, on.close, on.paid) {
       </footer>
     </form>
   </dialog.AlertDialog>
+}
+
+view Shortfall(check: Check) {
+  <p class="alert warning">
+    "The count of {words.full_day(check.to.when.date)} was {words.verdict(check)}, so you may have taken the money already. "
+    <a href={screens.count_link(check.id())}>"You can put that right on the count's screen."</a>
+  </p>
 }

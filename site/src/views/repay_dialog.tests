@@ -1,4 +1,4 @@
-import test_tabs { BrowserTab, css, role }
+import test_tabs { BrowserTab, css, open_tab }
 import ../steps {
   count, fill_entry, go_to, lay_out, open_diary, pay_back, problems, standing, verdicts,
 }
@@ -108,6 +108,35 @@ test "a count from before she paid raises no question" {
   count(tab, 7, "87.01")
   choose(tab, "socks")
   expect warnings(tab).is_empty()
+  tab.click("I've taken it")
+  expect tab.texts(css("h1")) == ["You aren't owed anything"]
+}
+
+test "her tick doesn't cover a count that turns up afterward" {
+  tab = with_socks_and_a_hat("87.01")
+  choose(tab, "both")
+  tab.click(not_taken)
+  count(open_tab("/"), 9, "79.01")
+  tab.click("I've taken it")
+  expect tab.texts(css("h1")) == ["You're owed $20.99"] and not tab.is_checked(not_taken)
+  expect warnings(tab) == [shortfall(7, "$12.99"), shortfall(9, "$8.00")]
+  tab.click(not_taken)
+  tab.click("I've taken it")
+  expect tab.texts(css("h1")) == ["You aren't owed anything"]
+}
+
+test "a lookalike and a shortfall each take a tick of their own" {
+  (first, second) =
+    each((not_taken, "These are different purchases"), ("These are different purchases", not_taken))
+
+  tab = open_diary()
+  for day in [2, 6] { lay_out(tab, day, "Socks", "12.99") }
+  count(tab, 7, "87.01")
+  choose(tab, "both")
+  tab.click(first)
+  tab.click("I've taken it")
+  expect tab.texts(css("h1")) == ["You're owed $25.98"] and not tab.is_checked(second)
+  tab.click(second)
   tab.click("I've taken it")
   expect tab.texts(css("h1")) == ["You aren't owed anything"]
 }

@@ -202,6 +202,7 @@ test "an approval is refused if another tab has paid for a lookalike meanwhile" 
   go_to(other, "Owed to you")
   other.click(css(".unpaid tbody tr:first-child input"))
   other.click("Pay back $12.99")
+  other.click("I haven't taken this already")
   other.click("I've taken it")
 
   tab.click("Approve")
