@@ -35,3 +35,70 @@ test "with no diary in the browser, the question says nothing of losses" {
   offer_backup(phone, backup)
   expect phone.texts(css("dialog p")) == ["It's Daniel's diary, with 0 entries. {replaces}"]
 }
+
+type Change = entry | receipt | deletion | repayment | count | note | approval | recount | settings
+
+fn Change.make(self, tab: BrowserTab) {
+  go_to(tab, if self is :note | :approval | :recount { "Counts" } else { "Diary" })
+  match self {
+    :entry => buy(tab, 9, "Tea", "2")
+    :receipt => for step in ["Edit Hat, No. 1", "I have the receipt", "Save"] { tab.click(step) }
+    :deletion => for step in ["Edit Hat, No. 1", "Delete"] { tab.click(step) }
+    :repayment => pay_back(tab, 9)
+    :count => count(tab, 9, "50")
+    :note => edit_count(tab, "Note for the report", "Ann counted it too.")
+    :approval => for step in ["Review this fix", "Approve"] { tab.click(step) }
+    // The count ends up as it was, with two more lines about it.
+    :recount => for cash in ["80", "91.12"] { edit_count(tab, "Cash in the purse", cash) }
+    :settings => {
+      go_to(tab, "Settings")
+      tab.type("Your name", "Maria")
+      tab.click("Save")
+    }
+  }
+}
+
+fn edit_count(tab: BrowserTab, field: Str, text: Str) {
+  tab.click("Edit count or note")
+  tab.type(field, text)
+  tab.click("Save")
+}
+
+table Change.loses(self) -> Str {
+  :entry or :receipt => "1 entry and 0 counts would be lost or changed."
+  :deletion          => "Nothing would be lost."
+  :repayment         => "1 entry and 0 counts would be lost or changed. It lacks the repayment of $7.00 for No. 1, “Hat”, on Feb 9, 2027. Don't take that again."
+  :count or :note    => "0 entries and 1 count would be lost or changed."
+  :approval          => "0 entries and 0 counts would be lost or changed. The report would lose lines about approved corrections."
+  :recount           => "0 entries and 0 counts would be lost or changed. The report would lose lines about counts changed by hand."
+  :settings          => "Nothing would be lost but your settings, which it has differently."
+}
+
+fn with_a_hat_and_two_lunches() -> BrowserTab {
+  tab = open_diary()
+  lay_out(tab, 2, "Hat", "7")
+  for _ in 0..2 { buy(tab, 3, "Lunch", "8.88") }
+  count(tab, 7, "91.12")
+  tab
+}
+
+test "whatever was done since the backup, the question says what would be lost" {
+  change = each(Change.all)
+  tab = with_a_hat_and_two_lunches()
+  Change.recount.make(tab)
+  backup = download_backup(tab)
+  change.make(tab)
+  expect losses(tab, backup) == change.loses()
+}
+
+test "whatever another tab does while she's asked, her yes doesn't erase it" {
+  change = each(Change.all)
+  tab = with_a_hat_and_two_lunches()
+  expect losses(tab, download_backup(tab)) == "Nothing would be lost."
+  change.make(open_tab("/"))
+  changed = tab.stored(:unsent, "cash-diary")
+  tab.click("Restore it")
+  is_untouched = tab.stored(:unsent, "cash-diary") == changed
+  expect is_untouched
+    and tab.is_visible("The diary has changed since you were asked. Nothing was restored.")
+}
