@@ -112,6 +112,13 @@ an undocumented entry, the printed sheet and the spreadsheet are only tested.
 the sample. It's only tested of starting a diary over one that can't be read, and so is that a dialog
 refuses to change or remove an entry or a count that has changed since it opened.
 
+**A backup says what it would lose.** Before one replaces a diary, the question says how many of this
+browser's entries and counts it lacks or has differently, names each repayment that it lacks, and says
+if lines about corrections or changed counts would go. It's proved that a repayment is found whenever
+the backup lacks its entry or has that unpaid, and that nothing is found lost only if the backup has
+every entry, count and line. The numbers and the words are only tested, and so is that her yes is
+refused if another tab has changed the diary since she was asked.
+
 ## What was decided where the brief is silent
 
 - An expense is undocumented if it has no receipt, or for pocket money, no signature. An entry that's
@@ -143,6 +150,9 @@ refuses to change or remove an entry or a count that has changed since it opened
   repayment that's more than the purse should hold gets a warning, since an entry may be missing.
 - Nothing can be dated in the future, or before the opening count, which can be moved back. To change
   another count's day, delete it and count again.
+- A backup has a repayment if the entry of that number was paid back on the same day, for the same
+  amount. An entry or a count that only the backup has isn't a loss. If just the settings would be
+  lost, the question says so.
 - An amount is under a million. A browser holds one diary, and receipts stay on paper.
 
 ## The code

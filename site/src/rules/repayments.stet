@@ -23,6 +23,10 @@ pub fn unpaid(diary: Diary) -> List<Entry> {
 
 // The latest repayment is first.
 pub fn repaid(diary: Diary) -> List<Entry> {
+  claim every entry: Entry {
+    result.has(entry) == (diary.entries.get(entry.number) == entry and entry.repaid is not none)
+  }
+
   found = diary.entries.values().filter(entry => entry.repaid is not none)
   found.sorted_by(entry => ((entry.repaid else entry.when).date, entry.number)).reversed()
 }

@@ -6,8 +6,11 @@ import uploads
 import widgets/dialog
 import widgets/toasts
 import ../rules/book { Book }
+import ../rules/entries { Entry }
+import ../rules/losses
 import ../rules/spreadsheet
 import ../store
+import ../words
 
 pub fn download(book: Book) {
   Files.download(File([json.encode(book)], "cash-diary-{store.today}.json"))
@@ -52,18 +55,59 @@ task ask_to_restore {
 
   backup = copy (@offered else return)
   entries = backup.diary.entries.size.with_noun("entry", "entries")
-  detail = "It's {backup.profile.relative}'s diary, with {entries}. It will replace whatever is in this browser."
-  is_destructive = store.book is not none
+  seen = copy store.book
+  var detail = "It's {backup.profile.relative}'s diary, with {entries}. It will replace whatever is in this browser."
+  if seen is some(book) { detail.add(" {what_is_lost(backup, book)}") }
   if await dialog.confirm(
     "Restore this backup?",
     detail: detail,
     accept: "Restore it",
-    is_destructive: is_destructive,
+    is_destructive: seen is not none,
   ) {
-    store.replace_book(backup)
+    // She hasn't been told about anything that another tab has written meanwhile.
+    if store.book == seen {
+      store.replace_book(backup)
+    } else {
+      toasts.show(
+        "The diary has changed since you were asked. Nothing was restored.",
+        kind: :warning,
+      )
+    }
   }
 
   @offered = none
+}
+
+fn what_is_lost(backup: Book, book: Book) -> Text {
+  lost = losses.of_restoring(backup, book)
+  if lost.is_empty() {
+    if backup.profile == book.profile { return "Nothing would be lost." }
+    return "Nothing would be lost but your settings, which it has differently."
+  }
+
+  entries = lost.entries.with_noun("entry", "entries")
+  var text = "{entries} and {lost.counts.with_noun("count", "counts")} would be lost or changed."
+  if not lost.repaid.is_empty() {
+    those = if lost.repaid.size == 1 { "that" } else { "those" }
+    text.add(
+      " It lacks {lost.repaid.map(entry => repayment(entry)).join(", and ")}. Don't take {those} again."
+    )
+  }
+
+  if lost.has_corrections {
+    text.add(" The report would lose lines about approved corrections.")
+  }
+
+  if lost.has_count_changes {
+    text.add(" The report would lose lines about counts changed by hand.")
+  }
+
+  text
+}
+
+fn repayment(entry: Entry) -> Text {
+  when = entry.repaid else panic("it has been paid back")
+  "the repayment of {words.money(entry.amount)} for No. {entry.number}, “{entry.title}”, on {words.full_day(when.date)}"
 }
 
 // What's saved may have been written by a newer version of the page, so it's offered as it is.

@@ -3,7 +3,8 @@ part of repayments
 
 proof fn prices_add_up(diary: Diary, numbers: [Int], when: When) {
   claim numbers.sum(number => price_by(diary, number, when))
-    == numbers.filter_map(number => diary.entries.get(number))
+    == numbers
+      .filter_map(number => diary.entries.get(number))
       .filter(entry => entry.when.is_by(when))
       .sum(entry => entry.amount)
 
