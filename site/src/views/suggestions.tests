@@ -1,5 +1,7 @@
 import test_tabs { BrowserTab, css, open_tab, role }
-import ../steps { buy, count, go_to, lay_out, open_diary, pay_back, standing, verdicts, write }
+import ../steps {
+  buy, count, fill_entry, go_to, lay_out, open_diary, pay_back, standing, verdicts, write,
+}
 
 with test_tabs
 
@@ -243,4 +245,31 @@ test "an explanation asks about the same socks four days apart, before it asks f
   tab.click("They're different")
   tab.click("Approve")
   expect verdicts(tab) == ["Feb 13 Agrees", "Feb 8 Agrees"]
+}
+
+test "a duplicate's receipt or signature goes to the twin that stays" {
+  (form, category, tick, proof_name) = each(
+    ("Purchase", "Clothes", "I have the receipt", "receipt"),
+    ("Pocket money", "", "Daniel signed for it", "signature"),
+  )
+
+  tab = open_diary()
+  write(tab, form, 6, "Scarf", "8.40", category: category)
+  tab.click("Write an entry")
+  fill_entry(tab, form, 8, "Scarf", "8.40", category: category)
+  tab.click(tick)
+  tab.click("Save")
+  count(tab, 7, "91.60")
+  count(tab, 14, "91.60")
+  tab.click(css(".suggestion:first-of-type button"))
+  change = "Delete No. 2, “Scarf”, $8.40 on Feb 8, 2027, as a duplicate of No. 1. No. 1 gets its {proof_name}."
+  expect tab.has_text(css("dialog"), change)
+  tab.click("Approve")
+  expect verdicts(tab) == ["Feb 14 Agrees", "Feb 7 Agrees"]
+    and tab.has_text(css(".approved"), change)
+
+  go_to(tab, "Report")
+  expect tab.texts(css(".categories tfoot")) == ["All spending $0.00 $8.40"]
+  expect tab.texts(css(".corrections li"))
+    == ["The count of Feb 14, 2027 was $8.40 over. Approved on Mar 1, 2027: {change}"]
 }
