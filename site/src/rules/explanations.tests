@@ -331,3 +331,33 @@ test "a lookalike that's over three days off isn't guessed to be a duplicate" {
   count(edit diary, 9, 100.00)
   expect offered(diary) == ["2 has the wrong payer"]
 }
+
+type Lag = Int where 0 <= it <= 5
+data Written { on: Lag, is_hers: Bool, has_receipt: Bool }
+type Copies = List<Written> where 2 <= it.size <= 5
+
+test "however often a purchase was written, no approval deletes its last receipt" (
+  copies: Copies,
+  is_over_by_two: Bool,
+) {
+  var diary = opened_with(100.00)
+  for written in copies {
+    kind: Kind = if written.is_hers { :outlay(:clothes) } else { :purchase(:clothes) }
+    when = diary.end_of(day(2 + written.on))
+    _ = diary.add(Entry {
+      when,
+      title: "Scarf",
+      amount: 8.88,
+      kind,
+      has_receipt: written.has_receipt,
+    })
+  }
+
+  count(edit diary, 3, checks.purse_at(diary, diary.end_of(day(3))))
+  id = count(edit diary, 9, checks.purse_now(diary) + if is_over_by_two { 17.76 } else { 8.88 })
+  for offer in explain_count(diary, id) {
+    var now = copy diary
+    apply(edit now, id, offer, cleared: doubts_about(diary, offer))
+    expect now.entries.values().any(entry => entry.has_receipt) == copies.any(it => it.has_receipt)
+  }
+}
