@@ -81,8 +81,9 @@ miscount, a mix-up of payers or several slips together, and the order of the sug
 the dialog about that very explanation, and has no other way to. It's proved that the diary then
 changes in just the way that the explanation says. Any entry or count that it doesn't name stays as
 it was, what she's owed moves only by a change of payer or a repayment that it names, and the
-correction is added to the record. That the dialog puts each kind of change into the right words is
-only tested.
+correction is added to the record. If it deletes a duplicate expense that has a receipt or signature,
+and the twin has none, the twin gets it, and the dialog and the report say so. That the twin which it
+names is one that stays is only tested, as is that the dialog puts each change into the right words.
 
 **Unresolved differences always appear in the report.** It's proved that a year's report holds every
 difference that has a day in that year or an earlier one, and that the latest year's holds them all.
@@ -135,6 +136,7 @@ refused if another tab has changed the diary since she was asked.
   Other slips are only tried alone.
 - A miscount isn't offered if it would change another count's difference without clearing it. An
   entry that she has been paid back for is never offered as the duplicate to delete.
+- A correction that was approved before receipts were passed on reads as it did, and passes none.
 - An explanation that would pay for two lookalikes is still offered, since they may be different
   purchases. It names each other entry, and asks about them first. It doesn't ask about two of his own
   purchases, which often repeat.

@@ -1,4 +1,5 @@
 // How the page puts a clue to her.
+import ./rules/book { Correction }
 import ./rules/clues { Clue }
 import ./rules/explanations { Explanation }
 import ./words { entry, full_day, money }
@@ -42,8 +43,22 @@ pub fn evidence(clue: Clue) -> Text {
 }
 
 // Exactly what approving it does to the diary.
-pub fn corrections(explanation: Explanation) -> Text {
-  explanation.clues.map(clue => correction(clue)).join(" ")
+pub fn corrections(explanation: Explanation, passes_receipts: Bool = true) -> Text {
+  sentences = explanation.clues.map(clue => {
+    if passes_receipts and clue.heir() is some(twin) {
+      kept = if clue.subject()?.category() == :pocket_money { "signature" } else { "receipt" }
+      "{correction(clue)} No. {twin.number} gets its {kept}."
+    } else {
+      correction(clue)
+    }
+  })
+
+  sentences.join(" ")
+}
+
+// What it did when she approved it.
+pub fn approved(made: Correction) -> Text {
+  corrections(made.explanation, passes_receipts: made.passes_receipts)
 }
 
 fn correction(clue: Clue) -> Text {

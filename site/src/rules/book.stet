@@ -33,6 +33,8 @@ pub data Correction {
   count_id: Int,
   difference: Money,
   explanation: Explanation,
+  // Early versions of the page deleted a duplicate's receipt with it.
+  passes_receipts: Bool = false,
 }
 
 pub data Book {
@@ -50,6 +52,10 @@ pub fn Book.corrections_in(self, year: Year) -> List<Correction> {
   @corrections.filter(correction => {
     year.has(correction.counted_on)
       or correction.explanation.clues.any(clue => clue.days().any(day => year.has(day)))
+      or (correction.passes_receipts
+        and correction.explanation.clues.any(
+          clue => clue.heir() is some(twin) and year.has(twin.when.date)
+        ))
   })
 }
 
@@ -113,6 +119,7 @@ pub fn Book.approve(
             count_id,
             difference: checks.check_at(old @diary, at).difference(),
             explanation,
+            passes_receipts: true,
           },
         ]
   }
@@ -125,6 +132,7 @@ pub fn Book.approve(
     count_id,
     difference: check.difference(),
     explanation,
+    passes_receipts: true,
   })
 }
 

@@ -42,3 +42,17 @@ test "an old backup is read, and its entries can still be edited" {
   expect book.corrections[0].explanation.clues is [:missing(_, :weekly, 2)]
   expect book.diary.amend(Entry { ..numbered(book.diary, 3), has_receipt: true }) succeeds
 }
+
+test "a correction is listed in the year of the twin that gets its receipt" {
+  var diary = opened_with(100.00)
+  buy(edit diary, 364, "Scarf", 8.40)
+  count(edit diary, 365, 91.60)
+  buy(edit diary, 366, "Scarf", 8.40)
+  has_receipt = each(false, true)
+  diary.amend(Entry { ..numbered(diary, 2), has_receipt })
+  id = count(edit diary, 370, 91.60)
+  var book = Book { profile: Profile { relative: "Daniel" }, diary }
+  book.approve(id, explanations.explain_count(diary, id)[0], day(371))
+  expect report.years_of(diary, day(371), 1).map(year => book.corrections_in(year).size)
+    == [if has_receipt { 1 } else { 0 }, 1]
+}

@@ -36,6 +36,12 @@ pub fn Clue.subject(self) -> Entry? {
   }
 }
 
+// The twin that's given the receipt or signature of the duplicate that's deleted, if it needs it.
+pub fn Clue.heir(self) -> Entry? {
+  :duplicate(extra, twin) = self else return none
+  if extra.has_receipt and twin.is_undocumented() { twin } else { none }
+}
+
 // The days of the lines in the cash book that the clue would add, remove or change.
 pub fn Clue.days(self) -> List<Date> {
   match self {
@@ -66,6 +72,11 @@ pub spec fn Clue.entry_after(self, number: Int, was: Entry?, fresh: Int) -> Entr
 
   match self {
     :duplicate(extra, _) if extra.number == number => none
+    :duplicate(extra, twin)
+      if twin.number == number
+        and twin.kind is not :income(_)
+        and extra.has_receipt
+        and not twin.has_receipt => was.map(kept => Entry { ..kept, has_receipt: true })
     :missing(entry, _, _) if fresh == number => Entry { ..entry, number }
     :swapped(entry, meant) if entry.number == number => Entry { ..entry, amount: meant }
     :unwritten_repayment(entry, when) if entry.number == number => Entry { ..entry, repaid: when }
@@ -151,7 +162,12 @@ pub fn Clue.correct(self, edit diary: Diary) {
 
   if not @is_true_to(diary) { fail Refusal.missing }
   match self {
-    :duplicate(extra, _) => diary.remove(extra.number)
+    :duplicate(extra, _) => {
+      diary.remove(extra.number)
+      if @heir() is some(twin) and diary.entries.get(twin.number) is some(kept) {
+        diary.amend(Entry { ..kept, has_receipt: true })
+      }
+    }
     :missing(entry, _, _) => _ = diary.add(entry)
     :swapped(entry, meant) => diary.reprice(entry.number, meant)
     :miscounted(count, meant) => diary.amend_count(count.id(), meant, count.note)

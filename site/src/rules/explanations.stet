@@ -215,7 +215,9 @@ pub fn apply(edit diary: Diary, count_id: Int, explanation: Explanation, cleared
   // The same in her terms: an entry or a count that no clue names is as it was, and what she's owed
   // moves only by a clue that says so.
   claim every number, entry in old diary.entries {
-    if not explanation.clues.any(clue => clue.subject()?.number == number) {
+    if not explanation.clues.any(
+      clue => clue.subject()?.number == number or clue.heir()?.number == number
+    ) {
       diary.entries.get(number) == entry
     }
   }

@@ -361,3 +361,21 @@ test "however often a purchase was written, no approval deletes its last receipt
     expect now.entries.values().any(entry => entry.has_receipt) == copies.any(it => it.has_receipt)
   }
 }
+
+test "a receipt passes to her repaid entry with no question, and money in passes nothing on" {
+  var diary = opened_with(100.00)
+  for on in [2, 9] {
+    diary.repay(lay_out(edit diary, on, "Scarf", 8.88), diary.end_of(day(9)))
+  }
+
+  receive(edit diary, 9, 7.77)
+  count(edit diary, 9, 90.01)
+  for number in [buy(edit diary, 10, "Scarf", 8.88), receive(edit diary, 10, 7.77)] {
+    diary.amend(Entry { ..numbered(diary, number), has_receipt: true })
+  }
+
+  id = count(edit diary, 12, 90.01)
+  expect offered(diary)[0] == "4 repeats 2 and 5 repeats 3" and doubted(diary) == []
+  apply(edit diary, id, explain(diary, 2)[0])
+  expect [1, 2, 3].map(number => numbered(diary, number).has_receipt) == [false, true, false]
+}

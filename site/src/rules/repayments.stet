@@ -122,13 +122,19 @@ pub fn doubts_about(diary: Diary, numbers: [Int]) -> List<Doubt> {
 }
 
 // What to ask her before `was` becomes `now`. His own purchases often repeat, so two of them raise
-// no doubt, unless one had been written down as hers.
+// no doubt, unless one had been written down as hers. Nor does gaining a receipt, which pays
+// nothing.
 pub fn doubts_between(was: Diary, now: Diary) -> List<Doubt> {
   claim pays_for_no_new_twins(was, now, result)
   claim pays_for_no_repeat(was, now, result)
 
   paid = now.entries.values().filter(entry => entry.owed() == 0)
-  changed = paid.filter(entry => was.entries.get(entry.number) != entry)
+  changed = paid.filter(entry => {
+    was.entries.get(entry.number)
+        .map(earlier => Entry { ..earlier, has_receipt: entry.has_receipt })
+      != entry
+  })
+
   written = changed.map(entry => as_written(was, entry))
   prove every entry in changed { written.has(as_written(was, entry)) }
   found = lookalikes(written, paid).filter(doubt => {
@@ -170,11 +176,16 @@ pub spec fn pays_for_no_new_twins(was: Diary, now: Diary, apart_from: [Doubt]) -
   every _, hers in now.entries {
     every _, other in now.entries {
       if hers.repaid is not none and other.owed() == 0 and clues.look_alike(hers, other) {
-        (was.entries.get(hers.number) == hers and was.entries.get(other.number) == other)
-          or names_pair(apart_from, hers, other)
+        (had_already(was, hers) and had_already(was, other)) or names_pair(apart_from, hers, other)
       }
     }
   }
+}
+
+// Whether the diary had this entry just so, with or without its receipt.
+spec fn had_already(was: Diary, entry: Entry) -> Bool {
+  was.entries.get(entry.number) == Entry { ..entry, has_receipt: true }
+    or was.entries.get(entry.number) == Entry { ..entry, has_receipt: false }
 }
 
 // The same in her terms, without the helper that the code uses. If the purse now pays for something

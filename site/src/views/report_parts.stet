@@ -171,7 +171,7 @@ pub view Corrections(corrections: List<Correction>) {
       for at, correction in corrections key at {
         <li>
           "The count of {full_day(correction.counted_on)} was {words.difference(correction.difference)}. "
-          "Approved on {full_day(correction.approved_on)}: {clue_words.corrections(correction.explanation)}"
+          "Approved on {full_day(correction.approved_on)}: {clue_words.approved(correction)}"
         </li>
       }
     </ul>

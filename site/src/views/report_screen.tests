@@ -172,3 +172,20 @@ test "a note for the report is in it once, whether its count is off, agrees or w
   go_to(tab, "Report")
   expect tab.count(css(".sheet section"), showing: "Ann counted it too.") == 1
 }
+
+// The page wrote this before a duplicate's receipt was passed on.
+const lost_receipt_backup: [u8] = embed "lost_receipt_backup.json"
+
+test "a correction from before receipts were passed on reads as it did" {
+  tab = open_tab("/?screen=counts")
+  tab.store(:unsent, "cash-diary", "\{\"book\":{lost_receipt_backup.utf8_lossy()}}")
+  change = "Delete No. 2, “Scarf”, $8.40 on Jan 1, 2028, as a duplicate of No. 1."
+  expect tab.texts(css(".approved"))
+    == ["It was $8.40 over. On Jan 6, 2028 you approved this: {change}"]
+  go_to(tab, "Report")
+  expect tab.texts(css(".corrections li"))
+    == ["The count of Jan 5, 2028 was $8.40 over. Approved on Jan 6, 2028: {change}"]
+  tab.type("Year", "2027")
+  expect tab.count(css(".corrections li")) == 0
+  expect tab.texts(css(".categories tfoot")) == ["All spending $8.40 $8.40"]
+}

@@ -126,7 +126,7 @@ action ask_to_approve(check: Check, explanation: Explanation, doubts: List<Doubt
 pub view Approved(book: Book, check: Check) {
   for at, correction in book.corrections key at {
     if correction.count_id != check.id() { continue }
-    changes = clue_words.corrections(correction.explanation)
+    changes = clue_words.approved(correction)
     <p class="alert success approved">
       "It was {words.difference(correction.difference)}. On {words.day(correction.approved_on)} you approved this: {changes}"
     </p>
