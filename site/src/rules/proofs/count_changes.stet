@@ -12,8 +12,6 @@ proof fn kept_counts_keep_their_difference(was: Diary, now: Diary, at: Int, from
 
   prove to > 0 and now.counts[to].when == was.counts[at].when
   prove (from == 0 and at == 1) or (from > 0 and now.counts[from].when == was.counts[at - 1].when)
-  prove from < to
-  prove to == from + 1
   prove checks.moved(now, now.counts[from].when, now.counts[to].when)
     == checks.moved(was, was.counts[at - 1].when, was.counts[at].when)
 }
