@@ -90,7 +90,9 @@ pub view RepayDialog(diary: Diary, numbers: List<Int>, on.close, on.paid) {
 
 view Shortfall(check: Check) {
   <p class="alert warning">
-    "The count of {words.full_day(check.to.when.date)} was {words.verdict(check)}, so you may have taken the money already. "
-    <a href={screens.count_link(check.id())}>"You can put that right on the count's screen."</a>
+    <span>
+      "The count of {words.full_day(check.to.when.date)} was {words.verdict(check)}, so you may have taken the money already. "
+      <a href={screens.count_link(check.id())}>"You can put that right on the count's screen."</a>
+    </span>
   </p>
 }
