@@ -4,6 +4,15 @@ A diary of small spending on a relative's behalf. It checks itself against count
 suggests what might explain a difference. It's a web page with no server, written in Stet, whose
 pages are experimental. The diary stays in the browser.
 
+## Open questions
+
+- **Should a repayment that's dated before a short count need the tick?** If she writes up a repayment
+  late, and so clears the shortfall, she still has to tick "I haven't taken this already", though she
+  has. The form makes no exception, since she asked for every matching count to be named.
+- **Should a count's screen suggest several repayments together?** If a count is short by the total
+  of several entries, the form sends her there, but no suggestion covers it. She has to change those
+  entries by hand, or date their repayment before the count.
+
 ## Using it
 
 Start a diary with the cash that's in the purse, or look around the sample, which has four
@@ -15,7 +24,8 @@ differences to investigate.
   and the one before, and looks there for a duplicate, swapped digits, a missed regular entry, or a
   mix-up between your money and his.
 - **Owed to you.** See what you're owed, and pay yourself back from the purse.
-- **Report.** Print the year by category, with undocumented items marked.
+- **Report.** Print the year by category, with undocumented items marked, and any counts that you
+  changed or deleted.
 - **Settings.** Choose when the year begins, download or restore a backup, or export a spreadsheet.
 
 ## The rules, and what's proved
@@ -91,10 +101,11 @@ Which corrections and notes a year lists is only tested.
 
 **No change or deletion of a count takes a difference out of the report without a trace.** The report
 lists each deletion of a count, and each change by hand to a count's cash, under "Counts changed by
-hand". It's proved that every such change adds a line after the earlier ones, and that nothing else
-by hand does. It's proved that each difference is then either as it was, or in a line that prints in
-every year that listed it until then, and that some year always prints each line. That the forms save
-by way of that function is only tested, and so are the lines' words, their backup and Undo.
+hand". It's proved that saving such a change adds a line after the earlier ones, and that saving any
+other adds none. It's proved that each difference is then either as it was, or in a line that prints in
+every year that listed it until then, and that some year always prints each line. That the count's form
+saves in that way is only tested, and so are the lines' words, that other years leave them out, and
+their backup and Undo. A count that an approved explanation changes is listed among the corrections.
 
 **The figures that she signs add up.** It's proved that:
 

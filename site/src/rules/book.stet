@@ -140,7 +140,7 @@ pub fn Book.approve(
 pub proof fn no_count_change_is_hidden(book: Book, today: Date, change: CountChange) {
   require book.count_changes.has(change)
   claim report.years_of(book.diary, today, book.profile.first_month)
-    .any(year => { book.count_changes_in(year, today).has(change) })
+    .any(year => book.count_changes_in(year, today).has(change))
 
   spec years = report.years_of(book.diary, today, book.profile.first_month)
   spec day =

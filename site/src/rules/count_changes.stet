@@ -25,7 +25,7 @@ pub fn between(was: Diary, now: Diary, today: Date) -> List<CountChange> {
   }
 
   claim every change in result {
-    was.counts.has(change.was) and change.now?.cash != change.was.cash
+    was.counts.has(change.was) and now.count_of(change.was.id())?.cash != change.was.cash
   }
 
   claim every change in result { change.changed_on == today and today <= change.until }
