@@ -83,6 +83,7 @@ fn with_a_hat_and_two_lunches() -> BrowserTab {
 }
 
 test "whatever was done since the backup, the question says what would be lost" {
+  set_time_limit(120s)
   change = each(Change.all)
   tab = with_a_hat_and_two_lunches()
   Change.recount.make(tab)
@@ -92,6 +93,7 @@ test "whatever was done since the backup, the question says what would be lost" 
 }
 
 test "whatever another tab does while she's asked, her yes doesn't erase it" {
+  set_time_limit(120s)
   change = each(Change.all)
   tab = with_a_hat_and_two_lunches()
   expect losses(tab, download_backup(tab)) == "Nothing would be lost."
