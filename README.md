@@ -6,12 +6,11 @@ pages are experimental. The diary stays in the browser.
 
 ## Open questions
 
-- **Should a repayment that's dated before a short count need the tick?** If she writes up a repayment
-  late, and so clears the shortfall, she still has to tick "I haven't taken this already", though she
-  has. The form makes no exception, since she asked for every matching count to be named.
-- **Should a count's screen suggest several repayments together?** If a count is short by the total
-  of several entries, the form sends her there, but no suggestion covers it. She has to change those
-  entries by hand, or date their repayment before the count.
+- **Does "several repayments" cover just one?** If the count is short by the only thing that she's
+  owed for, that's still everything that she's owed for, so its repayment is suggested. If she bought
+  it since the count before, this comes after the question of whether the purse paid for it.
+- **Should a price that fits one day rule out an estimate for another?** It doesn't now. Each missed
+  day is judged alone, so an estimate is left out only if a known price fits that title on that day.
 
 ## Using it
 
@@ -21,12 +20,45 @@ differences to investigate.
 - **Diary.** Write down purchases, pocket money, money in, and things you paid for yourself. Tick
   whether you have the receipt. Each entry gets a number, which you can write on it.
 - **Counts.** Count the purse now and then. If it's off, the page shows the days between that count
-  and the one before, and looks there for a duplicate, swapped digits, a missed regular entry, or a
-  mix-up between your money and his.
+  and the one before, and looks there for the slips that are listed below.
 - **Owed to you.** See what you're owed, and pay yourself back from the purse.
-- **Report.** Print the year by category, with undocumented items marked, and any counts that you
-  changed or deleted.
+- **Report.** Print the year by category, with undocumented items and estimates marked, and any counts
+  that you changed or deleted.
 - **Settings.** Choose when the year begins, download or restore a backup, or export a spreadsheet.
+
+## What's suggested
+
+In this order, and no fix twice:
+
+1. **Fixes that clear two counts,** which are on both screens. Their dialog and their correction give
+   both differences, and the correction prints in both counts' years.
+   - *Wrong side of a count.* A purchase, pocket money or money in that's dated within seven days of
+     either count moves to that count's day, just before or after it. It never crosses the opening or
+     a second count. The correction also prints in the entry's old and new years.
+   - *Miscount.* If one count's difference and the next one's cancel, the first found what was expected.
+2. **Duplicates and missed entries.**
+   - *Duplicate.* An entry has a lookalike within three days.
+   - *Late duplicate.* Two expenses have the same title and price up to 14 days apart, and no third
+     has those within 14 days of either.
+   - *Regular entry.* A title that comes every week, two weeks or month was missed.
+   - *Set weekdays.* A day lacks an expense's title, which is on that weekday in at least three of the
+     four weeks before. Each price that it had on those days is tried. So are all of the title's missed
+     days between the two counts together, each at its latest such price.
+3. **Swaps and decimal points.** An entry or a count has two digits swapped, or an entry is exactly 10
+   or 100 times too large or small.
+4. **Mix-ups of payer, and repayments.** The other of them paid, or she took one repayment without
+   writing it down. Or the count is short by the total of everything that she bought before it and is
+   still owed for, and she took it all on that day, before counting.
+5. **Other moves,** across the latest count.
+6. **Estimates.** An expense was missed, as a regular entry or on a set weekday, and neither rule's
+   prices fit. If the shortfall is from the lowest to the highest of its last eight prices before that
+   day, it's added at the shortfall.
+
+An estimate is called one in its suggestion, its dialog and its correction. Its entry is marked
+"Estimated" in the diary, the report and the spreadsheet whenever it has no receipt or signature,
+whatever else she changes, and backups keep that. A year's report, long or short, gives the total of
+its marked entries, if it has any. A marked entry counts as a day on which the expense came, but its
+amount is never a price for a suggested entry or a reminder.
 
 ## The rules, and what's proved
 
@@ -66,8 +98,8 @@ the three days, for two entries of one kind and category. These are only tested:
 
 She may also have taken the money without writing it down. So the repayment form names each count
 that's short by exactly the price of one chosen entry bought before it, or by the total of the chosen
-entries bought before it, whatever day she gives the repayment. It pays only once she ticks "I haven't
-taken this already". **Other shortfalls raise no question,** such as one that's a cent off, or that's
+entries bought before it, unless the repayment is dated so that it makes that count agree. It pays only
+once she ticks "I haven't taken this already". **Other shortfalls raise no question,** such as one that's a cent off, or that's
 the sum of two out of three entries. It's proved that every such count is found, and no other, and that
 she isn't paid without her word on each as it then stands. That the form shows them and passes on her
 tick is only tested.
@@ -143,8 +175,8 @@ refused if another tab has changed the diary since she was asked.
   move the next, nor does a short month, but two in a row on a new day do. A missed one is looked for
   at its latest price, and up to four times in a row. A reminder opens as "I paid" only if she has
   always paid.
-- Duplicates and missed entries are also tried in pairs, and all of one habit's misses together.
-  Other slips are only tried alone.
+- Duplicates within three days and missed regular entries are also tried in pairs, and all of one
+  habit's misses together. Other slips are tried alone, unless the list above says otherwise.
 - A miscount isn't offered if it would change another count's difference without clearing it. An
   entry that she has been paid back for is never offered as the duplicate to delete.
 - A correction that was approved before receipts were passed on reads as it did, and passes none.
