@@ -1,6 +1,7 @@
 // How the page puts a clue to her.
 import ./rules/book { Correction }
 import ./rules/clues { Clue }
+import ./rules/digits
 import ./rules/explanations { Explanation }
 import ./words { entry, full_day, money }
 
@@ -23,7 +24,7 @@ pub fn evidence(clue: Clue) -> Text {
     :missing(usual, rhythm, times) => {
       "It comes {rhythm.label} and is in the diary {times} times, but not around {words.day(usual.when.date)}."
     }
-    :swapped(typed, _) => {
+    :swapped(typed, meant) => {
       advice = if typed.repaid is not none {
         " This fits only if that's also what you took from the purse."
       } else if typed.has_receipt and typed.kind is not :income(_) {
@@ -32,7 +33,13 @@ pub fn evidence(clue: Clue) -> Text {
         ""
       }
 
-      "No. {typed.number}, on {words.day(typed.when.date)}, is written as {money(typed.amount)}, which has two of those digits swapped.{advice}"
+      slip = if digits.swaps_of(typed.amount).has(meant) {
+        "two of those digits swapped"
+      } else {
+        "the decimal point in another place"
+      }
+
+      "No. {typed.number}, on {words.day(typed.when.date)}, is written as {money(typed.amount)}, which has {slip}.{advice}"
     }
     :miscounted(count, _) =>
       "It's written as {money(count.cash)}, which has two of those digits swapped."

@@ -1,11 +1,11 @@
 // What a person does on the page, for the page tests. Their clock starts on Monday, March 1, 2027.
 import test_tabs { BrowserTab, css, open_tab, role }
 
-// Opens a diary for Daniel, who had $100.00 on February 1, or on some other day.
-pub fn open_diary(on: Str = "2027-02-01") -> BrowserTab {
+// Opens a diary for Daniel, who had $100.00 on February 1, unless it's told otherwise.
+pub fn open_diary(on: Str = "2027-02-01", cash: Str = "100") -> BrowserTab {
   tab = open_tab("/")
   tab.type("Whose money is it?", "Daniel")
-  tab.type("Cash in the purse", "100")
+  tab.type("Cash in the purse", cash)
   tab.type("Counted on", on)
   tab.click("Open the diary")
   tab

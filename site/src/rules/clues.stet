@@ -14,7 +14,7 @@ part proofs/clues
 pub type Clue =
   | duplicate(extra: Entry, twin: Entry)
   | missing(entry: Entry, rhythm: Rhythm, times_seen: Int)
-  | swapped(entry: Entry, meant: Amount)
+  | swapped(entry: Entry, meant: Amount)  // Two digits, or else the decimal point, are misplaced.
   | miscounted(count: Count, meant: Cash)
   | wrong_payer(entry: Entry)
   | unwritten_repayment(entry: Entry, when: When)
@@ -407,16 +407,21 @@ pub fn missed_habits(diary: Diary, check: Check) -> List<List<Clue>> {
 
 fn swaps_in(entry: Entry) -> List<Clue> {
   claim every meant: Amount {
-    if digits.swaps_of(entry.amount).has(meant) { result.has(:swapped(entry, meant)) }
+    if digits.swaps_of(entry.amount).has(meant) or digits.is_shifted(entry.amount, meant) {
+      result.has(:swapped(entry, meant))
+    }
   }
 
-  digits.swaps_of(entry.amount).filter_map(swap => Clue.swapped(entry, try Amount.of(swap)))
+  // 0.50 for 0.05 is both.
+  swapped = digits.swaps_of(entry.amount)
+  shifted = digits.shifts_of(entry.amount).filter(shift => not swapped.has(shift))
+  (swapped + shifted).filter_map(meant => Clue.swapped(entry, try Amount.of(meant)))
 }
 
 pub fn swaps(diary: Diary, check: Check) -> List<Clue> {
   claim every _, entry in diary.entries {
     every meant: Amount {
-      if check.covers(entry) and digits.swaps_of(entry.amount).has(meant) {
+      if check.covers(entry) and (digits.swaps_of(entry.amount).has(meant) or digits.is_shifted(entry.amount, meant)) {
         result.has(:swapped(entry, meant))
       }
     }

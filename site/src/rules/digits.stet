@@ -1,5 +1,6 @@
-// The amounts that someone may have meant, if two digits were typed in each other's places.
-import ./money { Money }
+// The amounts that someone may have meant, if two digits were typed in each other's places, or the
+// decimal point in the wrong one.
+import ./money { Amount, Money }
 
 // An amount under 1.00 is written with a leading zero, which can be swapped like any other digit.
 pub fn swaps_of(amount: Money) -> List<Money> {
@@ -20,13 +21,28 @@ pub fn swaps_of(amount: Money) -> List<Money> {
   swaps
 }
 
+// Whether one amount is exactly 10 or 100 times the other.
+pub spec fn is_shifted(one: Money, other: Money) -> Bool {
+  one == other * 10 or one == other * 100 or other == one * 10 or other == one * 100
+}
+
+pub fn shifts_of(amount: Amount) -> List<Money> {
+  claim every other: Money { result.has(other) == is_shifted(amount, other) }
+
+  var shifts: List<Money> = [amount * 10, amount * 100]
+  if amount.units % 10 == 0 { shifts.push(Money.units(amount.units / 10)) }
+  if amount.units % 100 == 0 { shifts.push(Money.units(amount.units / 100)) }
+  shifts
+}
+
+expect shifts_of(12.00).sorted() == [0.12, 1.20, 120.00, 1200.00]
+expect shifts_of(1.25) == [12.50, 125.00]
+
 expect swaps_of(12.34).sorted() == [12.43, 13.24, 14.32, 21.34, 32.14, 42.31]
 expect swaps_of(0.45).sorted() == [0.54, 4.05, 5.40]
 expect swaps_of(50.00).is_empty() and swaps_of(7.77).is_empty()
 
-test "a swap has the same digits, differs in two places, and can be swapped back" (
-  amount: money.Amount,
-) {
+test "a swap has the same digits, differs in two places, and can be swapped back" (amount: Amount) {
   written = "{amount}"
   for swap in swaps_of(amount) {
     other = "{swap}"
@@ -36,7 +52,7 @@ test "a swap has the same digits, differs in two places, and can be swapped back
   }
 }
 
-test "no swap is left out" (amount: money.Amount) {
+test "no swap is left out" (amount: Amount) {
   written = "{amount.units.zero_pad(3)}"
   for second in 1..written.size {
     for first in 0..second {

@@ -132,13 +132,14 @@ spec fn offers_a_duplicate(found: [Explanation], diary: Diary, check: Check) -> 
   }
 }
 
-// Each swap of an entry's digits that would make up the difference is offered, whoever paid.
+// Each swap of an entry's digits or shift of its decimal point that would make up the difference is
+// offered, whoever paid.
 spec fn offers_each_swap(found: [Explanation], diary: Diary, check: Check) -> Bool {
   every _, entry in diary.entries {
     every meant: Amount {
       spec change = Entry { ..entry, amount: meant }.purse_change() - entry.purse_change()
       if check.covers(entry)
-          and digits.swaps_of(entry.amount).has(meant)
+          and (digits.swaps_of(entry.amount).has(meant) or digits.is_shifted(entry.amount, meant))
           and change != 0
           and check.difference() == change {
         has_alone(found, :swapped(entry, meant))

@@ -379,3 +379,29 @@ test "a receipt passes to her repaid entry with no question, and money in passes
   apply(edit diary, id, explain(diary, 2)[0])
   expect [1, 2, 3].map(number => numbered(diary, number).has_receipt) == [false, true, false]
 }
+
+test "a decimal point is found in money in and in what she was paid back, and offered once" {
+  var diary = opened_with(500.00)
+  receive(edit diary, 2, 4.60)
+  diary.repay(lay_out(edit diary, 2, "Hat", 111.00), diary.end_of(day(3)))
+  buy(edit diary, 3, "Bag", 0.50)
+  id = count(edit diary, 20, 434.50)
+  expect offered(diary) == ["1 is 46.00"]
+  diary.amend_count(id, 502.99, "")
+  expect offered(diary) == ["2 is 1.11"]
+
+  // This is a swap of digits too.
+  diary.amend_count(id, 393.55, "")
+  expect offered(diary) == ["3 is 0.05"]
+}
+
+test "a decimal point is moved by one or two places, with no rounding, and never in a count" {
+  var diary = opened_with(2000.00)
+  buy(edit diary, 2, "Stamp", 1.25)
+  count(edit diary, 20, each(750.00, 1999.88, 1999.87))
+  expect offered(diary).is_empty()
+
+  var counted = opened_with(12.50)
+  count(edit counted, 20, 125.00)
+  expect offered(counted).is_empty()
+}

@@ -273,3 +273,16 @@ test "a duplicate's receipt or signature goes to the twin that stays" {
   expect tab.texts(css(".corrections li"))
     == ["The count of Feb 14, 2027 was $8.40 over. Approved on Mar 1, 2027: {change}"]
 }
+
+test "a misplaced decimal point is put right" {
+  (typed, shown) = each(("125", "$125.00"), ("1250", "$1,250.00"), ("1.25", "$1.25"))
+  tab = open_diary(cash: "200")
+  buy(tab, 2, "Chemist", typed)
+  count(tab, 7, "187.50")
+  expect tab.texts(css(".suggestion li")) == [
+    "Was “Chemist” really $12.50? No. 1, on Feb 2, is written as {shown}, which has the decimal point in another place.",
+  ]
+  tab.click("Review this fix")
+  tab.click("Approve")
+  expect verdicts(tab) == ["Feb 7 Agrees"]
+}
