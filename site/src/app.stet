@@ -35,7 +35,7 @@ claim never uses Clue.correct except [
 
 // The yes is to that very explanation, and another question's yes is to those very lookalikes.
 claim before store.approve(_, approved, cleared) {
-  says_it_happened(approved) returned true
+  says_it_happened(_, approved) returned true
     and (cleared.is_empty() or says_they_differ(cleared) returned true)
 }
 

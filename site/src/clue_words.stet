@@ -1,4 +1,5 @@
 // How the page puts a clue to her.
+import time { Date }
 import ./rules/book { Correction }
 import ./rules/clues { Clue }
 import ./rules/digits
@@ -41,8 +42,9 @@ pub fn evidence(clue: Clue) -> Text {
 
       "No. {typed.number}, on {words.day(typed.when.date)}, is written as {money(typed.amount)}, which has {slip}.{advice}"
     }
-    :miscounted(count, _) =>
+    :miscounted(count, meant) if digits.swaps_of(count.cash).has(meant) =>
       "It's written as {money(count.cash)}, which has two of those digits swapped."
+    :miscounted(count, _) => "It's written as {money(count.cash)}, and the next count is off by just as much the other way."
     :wrong_payer(paid) | :unwritten_repayment(paid, _) => {
       "No. {paid.number}, on {words.day(paid.when.date)}, is for just that amount. Nothing else points to this, and it changes what you're owed, so go by what you remember."
     }
@@ -61,6 +63,25 @@ pub fn corrections(explanation: Explanation, passes_receipts: Bool = true) -> Te
   })
 
   sentences.join(" ")
+}
+
+// The differences that it clears, beginning with that of the count whose screen offered it.
+pub fn differences(
+  explanation: Explanation,
+  count_id: Int,
+  counted_on: Date,
+  verdict: Str,
+) -> Text {
+  others = explanation.also_clears.map(other => {
+    which = if other.from.id() == count_id { "the next" } else { "the one before" }
+    ", and {which}, of {full_day(other.to.when.date)}, was {words.verdict(other)}"
+  })
+
+  "The count of {full_day(counted_on)} was {verdict}{others.join("")}."
+}
+
+pub fn cleared_by(made: Correction) -> Text {
+  differences(made.explanation, made.count_id, made.counted_on, words.difference(made.difference))
 }
 
 // What it did when she approved it.

@@ -37,6 +37,12 @@ pub data Correction {
   passes_receipts: Bool = false,
 }
 
+// The difference that it cleared at this count, if it cleared one there.
+pub fn Correction.difference_at(self, count_id: Int) -> Money? {
+  if count_id == @count_id { return @difference }
+  @explanation.also_clears.first_where(check => check.id() == count_id)?.difference()
+}
+
 pub data Book {
   profile: Profile,
   diary: Diary,
@@ -47,10 +53,12 @@ pub data Book {
 
 pub Book is Json { is_saved = true }
 
-// A correction belongs to its count's year, and to any other in which it changed something.
+// A correction belongs to the year of each count that it cleared, and to any other in which it
+// changed something.
 pub fn Book.corrections_in(self, year: Year) -> List<Correction> {
   @corrections.filter(correction => {
     year.has(correction.counted_on)
+      or correction.explanation.also_clears.any(check => year.has(check.to.when.date))
       or correction.explanation.clues.any(clue => clue.days().any(day => year.has(day)))
       or (correction.passes_receipts
         and correction.explanation.clues.any(

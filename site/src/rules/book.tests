@@ -56,3 +56,14 @@ test "a correction is listed in the year of the twin that gets its receipt" {
   expect report.years_of(diary, day(371), 1).map(year => book.corrections_in(year).size)
     == [if has_receipt { 1 } else { 0 }, 1]
 }
+
+test "a miscount is listed in both counts' years, from whichever screen it's approved" {
+  var diary = opened_with(100.00)
+  ids = [count(edit diary, 365, 90.00), count(edit diary, 370, 100.00)]
+  id = ids[each(0, 1)]
+  var book = Book { profile: Profile { relative: "Daniel" }, diary }
+  book.approve(id, explanations.explain_count(diary, id)[0], day(800))
+  expect report.years_of(diary, day(800), 1).map(year => book.corrections_in(year).size)
+    == [1, 1, 0]
+  expect ids.map(it => book.corrections[0].difference_at(it)) == [-10.00, 10.00]
+}

@@ -421,7 +421,8 @@ fn swaps_in(entry: Entry) -> List<Clue> {
 pub fn swaps(diary: Diary, check: Check) -> List<Clue> {
   claim every _, entry in diary.entries {
     every meant: Amount {
-      if check.covers(entry) and (digits.swaps_of(entry.amount).has(meant) or digits.is_shifted(entry.amount, meant)) {
+      if check.covers(entry)
+          and (digits.swaps_of(entry.amount).has(meant) or digits.is_shifted(entry.amount, meant)) {
         result.has(:swapped(entry, meant))
       }
     }
@@ -437,6 +438,20 @@ pub fn swaps(diary: Diary, check: Check) -> List<Clue> {
   })
 
   in_entries + in_counts
+}
+
+// The counts at either end of the check at `at` may have found just what was expected, if the next
+// count's difference cancels theirs.
+pub fn miscounts(diary: Diary, at: Int) -> List<Clue> {
+  [at, at - 1].filter(position => is_cancelled(diary, position)).filter_map(position => {
+    check = check_at(diary, position)
+    Clue.miscounted(check.to, try Cash.of(check.expected))
+  })
+}
+
+fn is_cancelled(diary: Diary, at: Int) -> Bool {
+  1 <= at < diary.counts.size - 1
+    and check_at(diary, at).difference() + check_at(diary, at + 1).difference() == 0
 }
 
 // Ways in which her money and his may have been confused.

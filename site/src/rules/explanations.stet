@@ -10,7 +10,12 @@ import ./money { Amount }
 import ./repayments { Doubt }
 
 // One slip, or a few that add up to the difference together.
-pub data Explanation { clues: List<Clue> }
+pub data Explanation {
+  clues: List<Clue>,
+  // Any other count that it would clear, as that stands. She's told of it, so it's part of what she
+  // approves, and a change to it makes the explanation stale.
+  also_clears: List<Check> = [],
+}
 
 // The explanation doesn't fit the diary, which may have changed since it was offered.
 pub data DoesNotFit {}
@@ -98,8 +103,11 @@ pub fn explain(diary: Diary, at: Int) -> List<Explanation> {
 
   check = check_at(diary, at)
   if not check.is_unresolved() { return [] }
-  tried = guesses(diary, check)
-  found = tried.filter(guess => settles(diary, guess, at))
+  tried = with_further_guesses(guesses(diary, check), diary, at)
+  others = checks.all_checks(diary).filter(other => other.is_unresolved() and other != check)
+  fitting = tried.filter(guess => settles(diary, guess, at))
+  found =
+    fitting.map(guess => Explanation { ..guess, also_clears: cleared_by(diary, guess, others) })
   prove every clue: Clue {
     if clue.is_slip_in(diary, check)
         and clue.accounts_for(check) == check.difference()
@@ -108,7 +116,23 @@ pub fn explain(diary: Diary, at: Int) -> List<Explanation> {
     }
   }
 
-  found
+  found.sorted_by(explanation => explanation.rank())
+}
+
+// Which of these checks the explanation would make agree.
+fn cleared_by(diary: Diary, explanation: Explanation, open: [Check]) -> List<Check> {
+  now = corrected(diary, explanation) else return []
+  open.filter(check => checks.check_of(now, check.id())?.difference() == 0)
+}
+
+// Its place in the order that she's shown, where the lowest is first.
+fn Explanation.rank(self) -> Int {
+  match @clues[0] {
+    _ if not @also_clears.is_empty() => 0
+    :duplicate(_, _) | :missing(_, _, _) => 1
+    :swapped(_, _) | :miscounted(_, _) => 2
+    :wrong_payer(_) | :unwritten_repayment(_, _) => 3
+  }
 }
 
 spec fn has_alone(found: [Explanation], clue: Clue) -> Bool {
@@ -210,6 +234,14 @@ pub fn apply(edit diary: Diary, count_id: Int, explanation: Explanation, cleared
     }
   }
 
+  // No other count's difference changes, unless she was told of it as it stood.
+  claim every at in 1..old diary.counts.size {
+    spec was = check_at(old diary, at)
+    check_at(diary, at).difference() == was.difference()
+      or was.id() == count_id
+      or explanation.also_clears.has(was)
+  }
+
   // The diary changes in just the way that she approved.
   claim if succeeds { is_corrected(old diary, explanation.clues, diary) }
 
@@ -268,6 +300,15 @@ fn guesses(diary: Diary, check: Check) -> List<Explanation> {
   all = found + alone(weak, check)
   prove every clue in clues.swaps(diary, check) { is_tried(all, clue, check) }
   all
+}
+
+// Adds the slips that are never paired with others, leaving out any fix that's there already.
+fn with_further_guesses(first: [Explanation], diary: Diary, at: Int) -> List<Explanation> {
+  claim every guess in first { result.has(guess) }
+
+  check = check_at(diary, at)
+  further = alone(clues.miscounts(diary, at), check)
+  first + further.filter(guess => not first.has(guess))
 }
 
 fn adds_up(slips: [Clue], check: Check) -> Bool {

@@ -170,7 +170,7 @@ pub view Corrections(corrections: List<Correction>) {
     <ul>
       for at, correction in corrections key at {
         <li>
-          "The count of {full_day(correction.counted_on)} was {words.difference(correction.difference)}. "
+          "{clue_words.cleared_by(correction)} "
           "Approved on {full_day(correction.approved_on)}: {clue_words.approved(correction)}"
         </li>
       }

@@ -20,4 +20,4 @@ h3 { font: 600 1.2rem var(--font-heading); }
 li p { margin-top: 0.2rem; }
 .clue-icon { color: var(--warning); font-size: 1.3rem; line-height: 1.1; }
 .suggestion > button { background: var(--primary); color: var(--primary-foreground); }
-li.alert { border: 1px solid var(--warning); font-weight: 600; }
+li.alert.warning { border: 1px solid var(--warning); font-weight: 600; }

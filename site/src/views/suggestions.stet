@@ -64,6 +64,11 @@ view Suggestion(diary: Diary, check: Check, explanation: Explanation) {
           </div>
         </li>
       }
+      for other in explanation.also_clears key other.id() {
+        <li class="alert success">
+          "This would also clear the count of {words.day(other.to.when.date)}, which was {words.verdict(other)}."
+        </li>
+      }
       for warning in words.doubts(@doubts) { <li class="alert warning">{warning}</li> }
     </ul>
     <button on.click={ask_to_approve(check, explanation, @doubts)}>
@@ -94,11 +99,18 @@ pub fn says_they_differ(doubts: List<Doubt>) -> Bool {
   )
 }
 
-pub fn says_it_happened(explanation: Explanation) -> Bool {
+pub fn says_it_happened(check: Check, explanation: Explanation) -> Bool {
   claim if result { dialog.confirm returned true }
 
   changes = clue_words.corrections(explanation)
-  detail = "{changes} The count will then agree, and the report will list this correction."
+  outcome = if explanation.also_clears.is_empty() {
+    "The count will then agree"
+  } else {
+    both = clue_words.differences(explanation, check.id(), check.to.when.date, words.verdict(check))
+    "{both} Both will then agree"
+  }
+
+  detail = "{changes} {outcome}, and the report will list this correction."
   await dialog.confirm(
     "Is this what happened?",
     detail: detail,
@@ -111,7 +123,7 @@ action ask_to_approve(check: Check, explanation: Explanation, doubts: List<Doubt
   skip if running
 
   if not doubts.is_empty() and not await says_they_differ(doubts) { return }
-  if not await says_it_happened(explanation) { return }
+  if not await says_it_happened(check, explanation) { return }
   store.approve(check.id(), explanation, doubts) catch _ {
     toasts.show(
       "The diary has changed, and that no longer fits. Nothing was corrected.",
@@ -120,15 +132,25 @@ action ask_to_approve(check: Check, explanation: Explanation, doubts: List<Doubt
     return
   }
 
-  store.announce("Corrected. The count of {words.day(check.to.when.date)} now agrees.")
+  if explanation.also_clears.is_empty() {
+    store.announce("Corrected. The count of {words.day(check.to.when.date)} now agrees.")
+  } else {
+    store.announce("Corrected. Both counts now agree.")
+  }
 }
 
 pub view Approved(book: Book, check: Check) {
   for at, correction in book.corrections key at {
-    if correction.count_id != check.id() { continue }
+    difference = correction.difference_at(check.id()) else continue
+    cleared = if correction.explanation.also_clears.is_empty() {
+      "It was {words.difference(difference)}."
+    } else {
+      clue_words.cleared_by(correction)
+    }
+
     changes = clue_words.approved(correction)
     <p class="alert success approved">
-      "It was {words.difference(correction.difference)}. On {words.day(correction.approved_on)} you approved this: {changes}"
+      "{cleared} On {words.day(correction.approved_on)} you approved this: {changes}"
     </p>
   }
 }

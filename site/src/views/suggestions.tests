@@ -286,3 +286,49 @@ test "a misplaced decimal point is put right" {
   tab.click("Approve")
   expect verdicts(tab) == ["Feb 7 Agrees"]
 }
+
+// The screens of the two latest counts.
+const later_count = ".count-list li:first-child a"
+const earlier_count = ".count-list li:nth-child(2) a"
+
+test "a miscount is on both screens, and its dialog and its correction give both differences" {
+  (screen, both) = each(
+    (
+      later_count,
+      "The count of Feb 7, 2027 was $10.00 over, and the one before, of Feb 7, 2027, was $10.00 short.",
+    ),
+    (
+      earlier_count,
+      "The count of Feb 7, 2027 was $10.00 short, and the next, of Feb 7, 2027, was $10.00 over.",
+    ),
+  )
+
+  tab = open_diary()
+  for cash in ["90", "100"] { count(tab, 7, cash) }
+  tab.click(css(screen))
+  expect questions(tab) == ["Did you really count $100.00 on Feb 7?"]
+  tab.click("Review this fix")
+  change = "Change the count of Feb 7, 2027 from $90.00 to $100.00."
+  expect tab.has_text(css("dialog"), "{change} {both} Both will then agree")
+  tab.click("Approve")
+  expect verdicts(tab) == ["Feb 7 Agrees", "Feb 7 Agrees"]
+  for either in [later_count, earlier_count] {
+    tab.click(css(either))
+    expect tab.texts(css(".approved")) == ["{both} On Mar 1 you approved this: {change}"]
+  }
+
+  go_to(tab, "Report")
+  expect tab.texts(css(".corrections li")) == ["{both} Approved on Mar 1, 2027: {change}"]
+  expect not tab.is_visible("Counts changed by hand")
+}
+
+test "an approval is refused if it would now clear a count that its dialog didn't give" {
+  tab = open_diary(cash: "74.50")
+  count(tab, 5, "47.50")
+  tab.click(css(".suggestion:first-of-type button"))
+  expect tab.has_text(css("dialog"), "from $47.50 to $74.50. The count will then agree")
+  count(open_tab("/"), 9, "74.50")
+  tab.click("Approve")
+  expect tab.is_visible("The diary has changed, and that no longer fits. Nothing was corrected.")
+  expect verdicts(tab) == ["Feb 9 $27.00 over", "Feb 5 $27.00 short"]
+}
