@@ -2,7 +2,9 @@
 import time { Date }
 import ./rules/book { Correction }
 import ./rules/clues { Clue }
+import ./rules/diary { Count }
 import ./rules/digits
+import ./rules/entries { Entry }
 import ./rules/explanations { Explanation }
 import ./words { entry, full_day, money }
 
@@ -16,7 +18,13 @@ pub fn question(clue: Clue) -> Text {
     :wrong_payer(paid) if paid.kind is :outlay(_) => "Was “{paid.title}” paid for from the purse?"
     :wrong_payer(paid) => "Did you pay for “{paid.title}” yourself?"
     :unwritten_repayment(paid, _) => "Did you already pay yourself back for “{paid.title}”?"
+    :wrong_side(dated, count) =>
+      "Did “{dated.title}” come {new_side(dated, count)} the count of {words.day(count.when.date)}?"
   }
+}
+
+fn new_side(dated: Entry, count: Count) -> Str {
+  if dated.when.is_by(count.when) { "after" } else { "before" }
 }
 
 pub fn evidence(clue: Clue) -> Text {
@@ -47,6 +55,9 @@ pub fn evidence(clue: Clue) -> Text {
     :miscounted(count, _) => "It's written as {money(count.cash)}, and the next count is off by just as much the other way."
     :wrong_payer(paid) | :unwritten_repayment(paid, _) => {
       "No. {paid.number}, on {words.day(paid.when.date)}, is for just that amount. Nothing else points to this, and it changes what you're owed, so go by what you remember."
+    }
+    :wrong_side(dated, _) => {
+      "No. {dated.number}, on {words.day(dated.when.date)}, is for just that amount, and within a week of that count."
     }
   }
 }
@@ -105,5 +116,8 @@ fn correction(clue: Clue) -> Text {
     :wrong_payer(paid) if paid.kind is :outlay(_) => "Mark {entry(paid)}, as paid from the purse."
     :wrong_payer(paid) => "Mark {entry(paid)}, as paid by the guardian."
     :unwritten_repayment(paid, when) => "Mark {entry(paid)}, as paid back on {full_day(when.date)}."
+    :wrong_side(dated, count) => {
+      "Move {entry(dated)}, to {full_day(count.when.date)}, just {new_side(dated, count)} the count that found {money(count.cash)}."
+    }
   }
 }

@@ -1,5 +1,6 @@
 // What a person does on the page, for the page tests. Their clock starts on Monday, March 1, 2027.
 import test_tabs { BrowserTab, css, open_tab, role }
+import ./rules/helpers
 
 // Opens a diary for Daniel, who had $100.00 on February 1, unless it's told otherwise.
 pub fn open_diary(on: Str = "2027-02-01", cash: Str = "100") -> BrowserTab {
@@ -22,7 +23,12 @@ pub fn standing(tab: BrowserTab) -> List<Text> { tab.texts(css(".stats dt + dd")
 
 pub fn ledger_rows(tab: BrowserTab) -> List<Text> { tab.texts(css(".ledger tbody tr")) }
 
-// Fills in the entry form without saving it. `day` is a day in February.
+// Days are counted from February 1, so 0 is January 31.
+fn date_of(day: Int) -> Text { "{helpers.day(31 + day)}" }
+
+pub fn january(day: Int) -> Int { day - 31 }
+
+// Fills in the entry form without saving it.
 pub fn fill_entry(
   tab: BrowserTab,
   form: Str,
@@ -34,7 +40,7 @@ pub fn fill_entry(
   tab.click(css("dialog .segmented button", text: form))
   tab.type("What was it?", title)
   tab.type("Amount", amount)
-  tab.type(css("dialog input[type=date]"), "2027-02-{day.zero_pad(2)}")
+  tab.type(css("dialog input[type=date]"), date_of(day))
   if not category.is_empty() { tab.type(role(:field, "Category"), category) }
 }
 
@@ -60,17 +66,19 @@ pub fn go_to(tab: BrowserTab, screen: Str) { tab.click(css("nav a", showing: scr
 pub fn count(tab: BrowserTab, day: Int, cash: Str) {
   tab.click("Count the purse")
   tab.type("Cash in the purse", cash)
-  tab.type(css("dialog input[type=date]"), "2027-02-{day.zero_pad(2)}")
+  tab.type(css("dialog input[type=date]"), date_of(day))
   tab.click("Check it")
 }
 
 pub fn verdicts(tab: BrowserTab) -> List<Text> { tab.texts(css(".count-list a")) }
 
+pub fn review_first(tab: BrowserTab) { tab.click(css(".suggestion:first-of-type button")) }
+
 // Pays her back for all that she's owed, on her word that any lookalikes differ.
 pub fn pay_back(tab: BrowserTab, day: Int) {
   go_to(tab, "Owed to you")
   tab.click("Pay it all back")
-  tab.type(role(:field, "Date"), "2027-02-{day.zero_pad(2)}")
+  tab.type(role(:field, "Date"), date_of(day))
   if tab.is_visible("These are different purchases") { tab.click("These are different purchases") }
   tab.click("I've taken it")
   go_to(tab, "Diary")

@@ -67,3 +67,14 @@ test "a miscount is listed in both counts' years, from whichever screen it's app
     == [1, 1, 0]
   expect ids.map(it => book.corrections[0].difference_at(it)) == [-10.00, 10.00]
 }
+
+test "a move is listed in the entry's old year, though no count is in that" {
+  var diary = opened_with(100.00)
+  buy(edit diary, 364, "Scarf", 8.88)
+  id = count(edit diary, 367, 100.00)
+  var book = Book { profile: Profile { relative: "Daniel" }, diary }
+  book.approve(id, explanations.explain_count(diary, id)[1], day(800))
+  expect numbered(book.diary, 1).when.date == day(367)
+  expect report.years_of(diary, day(800), 1).map(year => book.corrections_in(year).size)
+    == [1, 1, 0]
+}

@@ -18,6 +18,7 @@ pub type Clue =
   | miscounted(count: Count, meant: Cash)
   | wrong_payer(entry: Entry)
   | unwritten_repayment(entry: Entry, when: When)
+  | wrong_side(entry: Entry, count: Count)
 
 // A receipt that's found in a pocket a few days later is easily written down again.
 const duplicate_days = 3
@@ -25,13 +26,17 @@ const duplicate_days = 3
 // A question costs her less than being paid twice, so it looks further than a guess does.
 const lookalike_days = 14
 
+// How far from a count an entry may be dated, and still belong on its other side.
+const misdated_days = 7
+
 // The entry in the diary that the clue would change, as she's shown it.
 pub fn Clue.subject(self) -> Entry? {
   match self {
     :duplicate(entry, _)
       | :swapped(entry, _)
       | :wrong_payer(entry)
-      | :unwritten_repayment(entry, _) => entry
+      | :unwritten_repayment(entry, _)
+      | :wrong_side(entry, _) => entry
     :missing(_, _, _) | :miscounted(_, _) => none
   }
 }
@@ -49,6 +54,7 @@ pub fn Clue.days(self) -> List<Date> {
     :swapped(entry, _) => [entry.when.date, (entry.repaid else entry.when).date]
     :unwritten_repayment(entry, when) => [entry.when.date, when.date]
     :miscounted(count, _) => [count.when.date]
+    :wrong_side(entry, count) => [entry.when.date, count.when.date]
   }
 }
 
@@ -61,6 +67,7 @@ pub fn Clue.is_true_to(self, diary: Diary) -> Bool {
     :swapped(entry, _) => entry.owed() == 0
     :missing(entry, _, _) => entry.kind is not :outlay(_) and not entry.has_receipt
     :miscounted(count, _) => diary.counts.has(count)
+    :wrong_side(entry, count) => entry.kind is not :outlay(_) and diary.counts.has(count)
     :wrong_payer(_) | :unwritten_repayment(_, _) => true
   }
 }
@@ -80,6 +87,10 @@ pub spec fn Clue.entry_after(self, number: Int, was: Entry?, fresh: Int) -> Entr
     :missing(entry, _, _) if fresh == number => Entry { ..entry, number }
     :swapped(entry, meant) if entry.number == number => Entry { ..entry, amount: meant }
     :unwritten_repayment(entry, when) if entry.number == number => Entry { ..entry, repaid: when }
+    :wrong_side(entry, count) if entry.number == number => Entry {
+      ..entry,
+      when: other_side(entry, count),
+    }
     :wrong_payer(entry) if entry.number == number => match entry.kind {
       :purchase(category) => Entry { ..entry, kind: :outlay(category) }
       :outlay(category) => Entry { ..entry, kind: :purchase(category) }
@@ -173,6 +184,7 @@ pub fn Clue.correct(self, edit diary: Diary) {
     :miscounted(count, meant) => diary.amend_count(count.id(), meant, count.note)
     :wrong_payer(entry) => diary.amend(with_other_payer(entry))
     :unwritten_repayment(entry, when) => diary.repay(entry.number, when)
+    :wrong_side(entry, count) => diary.amend(Entry { ..entry, when: other_side(entry, count) })
   }
 }
 
@@ -187,6 +199,22 @@ pub fn Clue.accounts_for(self, check: Check) -> Money {
     }
     :wrong_payer(entry) => with_other_payer(entry).purse_change() - entry.purse_change()
     :unwritten_repayment(entry, _) => -entry.amount
+    :wrong_side(entry, _) => if check.covers(entry) {
+      -entry.purse_change()
+    } else {
+      entry.purse_change()
+    }
+  }
+}
+
+// The place just after the count for an entry that's before it, and otherwise just before it.
+fn other_side(entry: Entry, count: Count) -> When {
+  claim result.date == count.when.date and result.is_by(count.when) != entry.when.is_by(count.when)
+
+  if entry.when.is_by(count.when) {
+    When { ..count.when, turn: count.when.turn + 1 }
+  } else {
+    count.when
   }
 }
 
@@ -447,6 +475,46 @@ pub fn miscounts(diary: Diary, at: Int) -> List<Clue> {
     check = check_at(diary, position)
     Clue.miscounted(check.to, try Cash.of(check.expected))
   })
+}
+
+// The entries that may belong on the other side of a count at either end of the check at `at`. A
+// move shifts a difference to the next count, so there has to be none, or one that it cancels.
+pub fn moves(diary: Diary, at: Int) -> List<Clue> {
+  require 1 <= at < diary.counts.size
+
+  ends = [at, at - 1].filter(end => end == diary.counts.size - 1 or is_cancelled(diary, end))
+  ends.flat_map(end => moves_across(diary, end))
+}
+
+// The nearest to the count is first.
+fn moves_across(diary: Diary, at: Int) -> List<Clue> {
+  require 1 <= at < diary.counts.size
+
+  // Only his own money's entries move, from within seven days, and they cross no other count.
+  claim every clue in result {
+    clue is :wrong_side(entry, count)
+      and entry.kind is not :outlay(_)
+      and -7 <= entry.when.date.day_number() - count.when.date.day_number() <= 7
+      and every position, other in diary.counts {
+        position == at or other_side(entry, count).is_by(other.when) == entry.when.is_by(other.when)
+      }
+  }
+
+  count = diary.counts[at]
+  near = diary.entries.values().filter(entry => {
+    entry.kind is not :outlay(_)
+      and days_from(count, entry) <= misdated_days
+      and not entry.when.is_by(diary.counts[at - 1].when)
+      and (at == diary.counts.size - 1 or entry.when.is_by(diary.counts[at + 1].when))
+  })
+
+  near
+    .sorted_by(entry => (days_from(count, entry), entry.number))
+    .map(entry => Clue.wrong_side(entry, count))
+}
+
+fn days_from(count: Count, entry: Entry) -> Int {
+  time.days_between(count.when.date, entry.when.date).abs()
 }
 
 fn is_cancelled(diary: Diary, at: Int) -> Bool {

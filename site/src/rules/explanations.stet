@@ -128,10 +128,12 @@ fn cleared_by(diary: Diary, explanation: Explanation, open: [Check]) -> List<Che
 // Its place in the order that she's shown, where the lowest is first.
 fn Explanation.rank(self) -> Int {
   match @clues[0] {
-    _ if not @also_clears.is_empty() => 0
-    :duplicate(_, _) | :missing(_, _, _) => 1
-    :swapped(_, _) | :miscounted(_, _) => 2
-    :wrong_payer(_) | :unwritten_repayment(_, _) => 3
+    :wrong_side(_, _) if not @also_clears.is_empty() => 0
+    _ if not @also_clears.is_empty() => 1
+    :duplicate(_, _) | :missing(_, _, _) => 2
+    :swapped(_, _) | :miscounted(_, _) => 3
+    :wrong_payer(_) | :unwritten_repayment(_, _) => 4
+    :wrong_side(_, _) => 5
   }
 }
 
@@ -304,10 +306,11 @@ fn guesses(diary: Diary, check: Check) -> List<Explanation> {
 
 // Adds the slips that are never paired with others, leaving out any fix that's there already.
 fn with_further_guesses(first: [Explanation], diary: Diary, at: Int) -> List<Explanation> {
+  require 1 <= at < diary.counts.size
   claim every guess in first { result.has(guess) }
 
   check = check_at(diary, at)
-  further = alone(clues.miscounts(diary, at), check)
+  further = alone(clues.moves(diary, at) + clues.miscounts(diary, at), check)
   first + further.filter(guess => not first.has(guess))
 }
 

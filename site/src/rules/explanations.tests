@@ -14,6 +14,7 @@ fn short_name(clue: Clue) -> Text {
     :miscounted(_, meant) => "count is {meant}"
     :wrong_payer(entry) => "{entry.number} has the wrong payer"
     :unwritten_repayment(entry, _) => "{entry.number} was repaid"
+    :wrong_side(entry, count) => "{entry.number} crosses {count.when.date.day}"
   }
 }
 
@@ -36,7 +37,7 @@ test "a duplicate is offered only if it matches to the cent" {
   buy(edit diary, 2, "Lunch", 8.40)
   buy(edit diary, 3, "lunch", 8.40)
   id = count(edit diary, 5, 41.60)
-  expect offered(diary) == ["2 repeats 1"]
+  expect offered(diary) == ["2 repeats 1", "2 crosses 5", "1 crosses 5"]
   for cents in [4159, 4161, 3320] {
     diary.amend_count(id, Money.units(cents), "")
     expect offered(diary).is_empty()
@@ -49,14 +50,14 @@ test "of two twins, the one with the receipt is kept" {
   second = buy(edit diary, 2, "Café", 8.40)
   diary.amend(Entry { ..numbered(diary, second), has_receipt: true })
   count(edit diary, 5, 41.60)
-  expect offered(diary) == ["1 repeats 2"]
+  expect offered(diary) == ["1 repeats 2", "1 crosses 5", "2 crosses 5"]
 }
 
 test "a duplicate is matched with the entry of its own title, and not another at that price" {
   var diary = opened_with(50.00)
   for title in ["Cake", "Lunch", "Lunch"] { buy(edit diary, 2, title, 8.40) }
   count(edit diary, 5, 33.20)
-  expect offered(diary) == ["3 repeats 2"]
+  expect offered(diary) == ["3 repeats 2", "1 crosses 5", "2 crosses 5", "3 crosses 5"]
 }
 
 test "a twin may be before the last count, or have been paid by her" {
@@ -135,7 +136,7 @@ test "her money may have been taken for his, or his for hers" {
   buy(edit diary, 4, "Lunch", 8.88)
   lay_out(edit diary, 4, "Socks", 7.77)
   id = count(edit diary, 5, 50.00)
-  expect offered(diary) == ["2 has the wrong payer"]
+  expect offered(diary) == ["2 has the wrong payer", "2 crosses 5"]
   diary.amend_count(id, 33.35, "")
   expect offered(diary) == ["3 has the wrong payer"]
   diary.amend_count(id, 30.01, "")
@@ -329,7 +330,7 @@ test "a lookalike that's over three days off isn't guessed to be a duplicate" {
   lay_out(edit diary, 2, "Coat", 44.44)
   buy(edit diary, 6, "Coat", 44.44)
   count(edit diary, 9, 100.00)
-  expect offered(diary) == ["2 has the wrong payer"]
+  expect offered(diary) == ["2 has the wrong payer", "2 crosses 9"]
 }
 
 type Lag = Int where 0 <= it <= 5
@@ -421,4 +422,35 @@ test "no count is said to have found less than nothing" {
   receive(edit diary, 25, 22.22)
   count(edit diary, 40, 14.34)
   expect differences(diary) == [9.88, -9.88] and offered(diary).is_empty()
+}
+
+test "an entry crosses one count, and never a second or the opening" {
+  var diary = opened_with(100.00)
+  receive(edit diary, 2, 8.88)
+  count(edit diary, 3, 100.00)
+  count(edit diary, 3, 100.00)
+  count(edit diary, 4, 108.88)
+  expect differences(diary) == [-8.88, 0.00, 8.88]
+  for at in 1..=3 { expect explain(diary, at).is_empty() }
+}
+
+test "a move between two counts of one day clears both, and leaves the rest of the entry alone" {
+  is_early = each(false, true)
+  var diary = opened_with(100.00)
+  receive(edit diary, if is_early { 2 } else { 10 }, 8.88)
+  diary.amend(Entry { ..numbered(diary, 1), note: "From Ann", has_receipt: true })
+  was = numbered(diary, 1)
+  count(edit diary, 9, 100.00)
+  id = count(edit diary, 9, 108.88)
+  expect offered(diary)[0] == "1 crosses 9"
+  apply(edit diary, id, explain(diary, 2)[0])
+  expect differences(diary) == [0.00, 0.00]
+  expect numbered(diary, 1) == Entry { ..was, when: diary.place(day(9), id) }
+}
+
+test "what she paid for is never moved, even once she has been paid back" {
+  var diary = opened_with(100.00)
+  diary.repay(lay_out(edit diary, 2, "Hat", 8.88), diary.end_of(day(3)))
+  count(edit diary, 4, 100.00)
+  expect offered(diary).is_empty()
 }

@@ -1,6 +1,7 @@
 import test_tabs { BrowserTab, css, open_tab }
 import ../steps {
-  buy, count, download_backup, go_to, lay_out, offer_backup, open_diary, pay_back, standing,
+  buy, count, download_backup, go_to, lay_out, offer_backup, open_diary, pay_back, review_first,
+  standing,
 }
 
 with test_tabs
@@ -47,7 +48,10 @@ fn Change.make(self, tab: BrowserTab) {
     :repayment => pay_back(tab, 9)
     :count => count(tab, 9, "50")
     :note => edit_count(tab, "Note for the report", "Ann counted it too.")
-    :approval => for step in ["Review this fix", "Approve"] { tab.click(step) }
+    :approval => {
+      review_first(tab)
+      tab.click("Approve")
+    }
     // The count ends up as it was, with two more lines about it.
     :recount => for cash in ["80", "91.12"] { edit_count(tab, "Cash in the purse", cash) }
     :settings => {

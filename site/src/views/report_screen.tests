@@ -2,7 +2,9 @@ import json
 import test_tabs { BrowserTab, css, open_tab, role }
 import ../rules/book { Book, Profile }
 import ../rules/helpers
-import ../steps { buy, count, fill_entry, go_to, lay_out, open_diary, open_sample, write }
+import ../steps {
+  buy, count, fill_entry, go_to, lay_out, open_diary, open_sample, review_first, write,
+}
 
 with test_tabs
 
@@ -116,7 +118,7 @@ test "what she's owed carries into the next year, and a correction stays with it
   lay_out(tab, 2, "Hat", "7")
   for _ in 0..2 { buy(tab, 3, "Lunch", "8.88") }
   count(tab, 7, "91.12")
-  tab.click("Review this fix")
+  review_first(tab)
   tab.click("Approve")
   go_to(tab, "Settings")
   tab.type("The year begins in", "March")

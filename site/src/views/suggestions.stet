@@ -83,6 +83,7 @@ view ClueIcon(clue: Clue) {
     :missing(_, _, _) => <Icon name={icons.calendar_clock}/>
     :swapped(_, _) | :miscounted(_, _) => <Icon name={icons.arrow_left_right}/>
     :wrong_payer(_) | :unwritten_repayment(_, _) => <Icon name={icons.hand_coins}/>
+    :wrong_side(_, _) => <Icon name={icons.calendar_days}/>
   }
 }
 

@@ -1,6 +1,7 @@
 import test_tabs { BrowserTab, css, open_tab, role }
 import ../steps {
-  buy, count, fill_entry, go_to, lay_out, open_diary, pay_back, standing, verdicts, write,
+  buy, count, fill_entry, go_to, january, lay_out, open_diary, pay_back, review_first, standing,
+  verdicts, write,
 }
 
 with test_tabs
@@ -38,7 +39,7 @@ test "a suggestion changes nothing until it's approved" {
 
 test "an approval is refused if another tab has changed the entry meanwhile" {
   tab = with_a_mistyped_haircut()
-  tab.click(css(".suggestion:first-of-type button"))
+  review_first(tab)
   other = open_tab("/")
   other.click("Edit Haircut, No. 1")
   other.type("Amount", "20")
@@ -72,8 +73,9 @@ test "a purchase that she really paid for becomes owed to her" {
   tab = open_diary()
   buy(tab, 3, "Lunch", "8.88")
   count(tab, 7, "100")
-  expect questions(tab) == ["Did you pay for “Lunch” yourself?"]
-  tab.click("Review this fix")
+  expect questions(tab)
+    == ["Did you pay for “Lunch” yourself?", "Did “Lunch” come after the count of Feb 7?"]
+  review_first(tab)
   tab.click("Approve")
   go_to(tab, "Diary")
   expect standing(tab) == ["$100.00", "$8.88", "0"]
@@ -85,7 +87,7 @@ test "swapped digits are found in something that she has been paid back for" {
   pay_back(tab, 3)
   count(tab, 7, "87.50")
   expect questions(tab)[0] == "Was “Hat” really $12.50?"
-  tab.click(css(".suggestion:first-of-type button"))
+  review_first(tab)
   expect tab.has_text(
     css("dialog"),
     "Change No. 1, “Hat”, $21.50 on Feb 2, 2027, and its repayment on Feb 3, 2027, to $12.50.",
@@ -114,7 +116,7 @@ test "three suggestions are shown at first, and the rest on request" {
 
 test "an approval is shown with its own count, and no other" {
   tab = with_a_mistyped_haircut()
-  tab.click(css(".suggestion:first-of-type button"))
+  review_first(tab)
   tab.click("Approve")
   expect tab.count(css(".approved")) == 1
   count(tab, 9, "87.50")
@@ -147,7 +149,7 @@ test "a change to who paid, a repayment or a count is put to her just as it's th
   lay_out(tab, 5, "Socks", "7.77")
   count(tab, 3, "100")
   count(tab, 7, cash)
-  tab.click("Review this fix")
+  review_first(tab)
   expect tab.has_text(css("dialog"), change)
   tab.click("Approve")
   go_to(tab, "Diary")
@@ -261,7 +263,7 @@ test "a duplicate's receipt or signature goes to the twin that stays" {
   tab.click("Save")
   count(tab, 7, "91.60")
   count(tab, 14, "91.60")
-  tab.click(css(".suggestion:first-of-type button"))
+  review_first(tab)
   change = "Delete No. 2, “Scarf”, $8.40 on Feb 8, 2027, as a duplicate of No. 1. No. 1 gets its {proof_name}."
   expect tab.has_text(css("dialog"), change)
   tab.click("Approve")
@@ -325,10 +327,62 @@ test "a miscount is on both screens, and its dialog and its correction give both
 test "an approval is refused if it would now clear a count that its dialog didn't give" {
   tab = open_diary(cash: "74.50")
   count(tab, 5, "47.50")
-  tab.click(css(".suggestion:first-of-type button"))
+  review_first(tab)
   expect tab.has_text(css("dialog"), "from $47.50 to $74.50. The count will then agree")
   count(open_tab("/"), 9, "74.50")
   tab.click("Approve")
   expect tab.is_visible("The diary has changed, and that no longer fits. Nothing was corrected.")
   expect verdicts(tab) == ["Feb 9 $27.00 over", "Feb 5 $27.00 short"]
+}
+
+// The purse was counted on December 31, and found short by the price of the scarf.
+fn with_a_scarf_in_january(day: Int) -> BrowserTab {
+  tab = open_diary(on: "2026-12-20")
+  buy(tab, january(day), "Scarf", "8.40")
+  count(tab, january(0), "91.60")
+  tab
+}
+
+const move_the_scarf = "Did “Scarf” come before the count of Dec 31, 2026?"
+const change_the_count = "Did you really count $100.00 on Dec 31, 2026?"
+
+test "a move that clears two counts is first on both screens, and is in both years' reports" {
+  tab = with_a_scarf_in_january(2)
+  count(tab, january(10), "91.60")
+  expect verdicts(tab) == ["Jan 10 $8.40 over", "Dec 31, 2026 $8.40 short"]
+  expect questions(tab) == [move_the_scarf, change_the_count, "Did you pay for “Scarf” yourself?"]
+  tab.click(css(earlier_count))
+  expect questions(tab) == [move_the_scarf, change_the_count]
+
+  review_first(tab)
+  change = "Move No. 1, “Scarf”, $8.40 on Jan 2, 2027, to Dec 31, 2026, just before the count that found $91.60."
+  both = "The count of Dec 31, 2026 was $8.40 short, and the next, of Jan 10, 2027, was $8.40 over."
+  expect tab.has_text(css("dialog"), "{change} {both}")
+  tab.click("Approve")
+  expect verdicts(tab) == ["Jan 10 Agrees", "Dec 31, 2026 Agrees"]
+
+  go_to(tab, "Report")
+  expect tab.is_visible("Nothing was spent in this year.")
+  expect tab.texts(css(".corrections li")) == ["{both} Approved on Mar 1, 2027: {change}"]
+  tab.type("Year", "2026")
+  expect tab.texts(css(".categories tfoot")) == ["All spending $8.40 $8.40"]
+  expect tab.texts(css(".corrections li")) == ["{both} Approved on Mar 1, 2027: {change}"]
+}
+
+test "an entry is moved from seven days away, and not from eight" {
+  (day, expected): (Int, List<Text>) =
+    each((7, [move_the_scarf, change_the_count]), (8, [change_the_count]))
+  tab = with_a_scarf_in_january(day)
+  count(tab, january(10), "91.60")
+  tab.click(css(earlier_count))
+  expect questions(tab) == expected
+}
+
+test "a move is suggested if there's no next count, but not if it would alter that one's difference" {
+  tab = with_a_scarf_in_january(2)
+  expect questions(tab) == [move_the_scarf]
+  count(tab, january(10), "90")
+  expect questions(tab).is_empty()
+  tab.click(css(earlier_count))
+  expect questions(tab).is_empty()
 }
