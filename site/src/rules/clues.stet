@@ -23,7 +23,10 @@ pub type Clue =
 // A receipt that's found in a pocket a few days later is easily written down again.
 const duplicate_days = 3
 
-// A question costs her less than being paid twice, so it looks further than a guess does.
+// One may turn up later still, but then it's only suspected if the purchase isn't a regular one.
+const late_duplicate_days = 14
+
+// A question costs her less than being paid twice, so it's asked even about a regular purchase.
 const lookalike_days = 14
 
 // How far from a count an entry may be dated, and still belong on its other side.
@@ -45,6 +48,15 @@ pub fn Clue.subject(self) -> Entry? {
 pub fn Clue.heir(self) -> Entry? {
   :duplicate(extra, twin) = self else return none
   if extra.has_receipt and twin.is_undocumented() { twin } else { none }
+}
+
+// Whether two clues come to the same fix, though their reasons may differ.
+pub fn Clue.is_same_fix(self, other: Clue) -> Bool {
+  if self is :duplicate(_, _) and other is :duplicate(_, _) {
+    return @subject() == other.subject() and @heir() == other.heir()
+  }
+
+  self == other
 }
 
 // The days of the lines in the cash book that the clue would add, remove or change.
@@ -332,12 +344,16 @@ fn purse_entries(diary: Diary, check: Check) -> List<Entry> {
   covered_entries(diary, check).filter(entry => entry.kind is not :outlay(_))
 }
 
-// The twin that this entry would be an extra copy of. Of two that are both in question, the one to
-// keep has the receipt, or else came first.
+// Of two twins that are both in question, the one to keep has the receipt, or else came first.
+fn is_kept(check: Check, entry: Entry, twin: Entry) -> Bool {
+  is_keeper = (not entry.has_receipt, entry.number) < (not twin.has_receipt, twin.number)
+  is_keeper and twin.kind is not :outlay(_) and check.covers(twin)
+}
+
+// The twin that this entry would be an extra copy of.
 fn original_of(diary: Diary, check: Check, entry: Entry) -> Entry? {
   twin = try twin_of(diary, entry)
-  is_keeper = (not entry.has_receipt, entry.number) < (not twin.has_receipt, twin.number)
-  if is_keeper and twin.kind is not :outlay(_) and check.covers(twin) { none } else { twin }
+  if is_kept(check, entry, twin) { none } else { twin }
 }
 
 pub fn duplicates(diary: Diary, check: Check) -> List<Clue> {
@@ -374,6 +390,34 @@ pub fn duplicates(diary: Diary, check: Check) -> List<Clue> {
   }
 
   found
+}
+
+// The expenses at the price of the difference that come just twice. The closest pair is first.
+pub fn late_duplicates(diary: Diary, check: Check) -> List<Clue> {
+  priced = diary.entries.values().filter(entry => {
+    entry.amount == check.difference() and entry.kind is not :income(_)
+  })
+
+  pairs = priced.filter_map(extra => {
+    if extra.kind is :outlay(_) or not check.covers(extra) { return none }
+    [twin] = repeats_of(extra, priced) else return none
+    if repeats_of(twin, priced).size > 1 or is_kept(check, extra, twin) {
+      none
+    } else {
+      (extra, twin)
+    }
+  })
+
+  closest = pairs.sorted_by(((extra, twin)) => (days_apart(extra, twin), extra.number))
+  closest.map(((extra, twin)) => Clue.duplicate(extra, twin))
+}
+
+fn repeats_of(entry: Entry, others: [Entry]) -> List<Entry> {
+  others.filter(other => {
+    other.number != entry.number
+      and days_apart(entry, other) <= late_duplicate_days
+      and share_title(entry, other)
+  })
 }
 
 // The place on that day which is inside the check, even if it's the day of one of its counts.

@@ -310,8 +310,18 @@ fn with_further_guesses(first: [Explanation], diary: Diary, at: Int) -> List<Exp
   claim every guess in first { result.has(guess) }
 
   check = check_at(diary, at)
-  further = alone(clues.moves(diary, at) + clues.miscounts(diary, at), check)
-  first + further.filter(guess => not first.has(guess))
+  slips = clues.moves(diary, at) + clues.miscounts(diary, at) + clues.late_duplicates(diary, check)
+  var all = first.list()
+  for guess in alone(slips, check) {
+    if not all.any(earlier => earlier.is_same_fix(guess)) { all.push(guess) }
+  }
+
+  all
+}
+
+fn Explanation.is_same_fix(self, other: Explanation) -> Bool {
+  @clues.size == other.clues.size
+    and @clues.all(clue => other.clues.any(it => it.is_same_fix(clue)))
 }
 
 fn adds_up(slips: [Clue], check: Check) -> Bool {

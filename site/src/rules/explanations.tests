@@ -325,12 +325,64 @@ test "she's asked before her entry becomes a second purchase from the purse, wit
   expect offered(diary) == ["2 has the wrong payer"] and doubted(diary) == doubts
 }
 
-test "a lookalike that's over three days off isn't guessed to be a duplicate" {
+test "a lookalike that's over three days off is guessed to be a duplicate only if there's no third" {
   var diary = opened_with(100.00)
   lay_out(edit diary, 2, "Coat", 44.44)
   buy(edit diary, 6, "Coat", 44.44)
   count(edit diary, 9, 100.00)
+  expect offered(diary) == ["2 repeats 1", "2 has the wrong payer", "2 crosses 9"]
+  lay_out(edit diary, 20, "Coat", 44.44)
   expect offered(diary) == ["2 has the wrong payer", "2 crosses 9"]
+}
+
+fn offered_duplicates(diary: Diary) -> List<Text> {
+  offered(diary).filter(name => name.contains("repeats"))
+}
+
+test "a late duplicate is up to 14 days off, with no third within 14 days of either" {
+  (days, expected): (List<Int>, List<Text>) = each(
+    ([20, 34], ["2 repeats 1"]),
+    ([20, 35], []),
+    ([20, 34, 48], []),
+    ([20, 34, 6], []),
+    ([20, 34, 49, 5], ["2 repeats 1"]),
+  )
+
+  var diary = opened_with(100.00)
+  for on in days {
+    buy(edit diary, on, if on == 20 { "Lunch" } else { "lunch" }, 8.88)
+  }
+
+  count(edit diary, 60, checks.purse_now(diary) + 8.88)
+  expect offered_duplicates(diary) == expected
+}
+
+test "money in is no late duplicate, nor is it the third, and late duplicates aren't paired" {
+  var diary = opened_with(100.00)
+  for on in [2, 12] {
+    buy(edit diary, on, "Lunch", 8.88)
+    buy(edit diary, on, "Cake", 2.22)
+    write(edit diary, on, "Lunch", 8.88, :income(:refund))
+  }
+
+  id = count(edit diary, 20, 104.44)
+  expect offered_duplicates(diary) == ["4 repeats 1"]
+  for cash in [8668, 10666] {
+    diary.amend_count(id, Money.units(cash), "")
+    expect offered_duplicates(diary).is_empty()
+  }
+}
+
+test "of a late duplicate, the one with the receipt stays, or else its twin gets the receipt" {
+  is_counted_between = each(false, true)
+  var diary = opened_with(100.00)
+  for on in [2, 12] { buy(edit diary, on, "Lunch", 8.88) }
+  diary.amend(Entry { ..numbered(diary, 2), has_receipt: true })
+  if is_counted_between { count(edit diary, 3, 91.12) }
+  id = count(edit diary, 20, 91.12)
+  apply(edit diary, id, explain_count(diary, id)[0])
+  expect diary.entries.values().map(entry => (entry.number, entry.has_receipt))
+    == [(if is_counted_between { 1 } else { 2 }, true)]
 }
 
 type Lag = Int where 0 <= it <= 5

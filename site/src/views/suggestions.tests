@@ -386,3 +386,26 @@ test "a move is suggested if there's no next count, but not if it would alter th
   tab.click(css(earlier_count))
   expect questions(tab).is_empty()
 }
+
+test "a lunch that's written again six days later is a duplicate, unless there's a third" {
+  tab = open_diary()
+  for day in [2, 8] { buy(tab, day, "Lunch", "9.50") }
+  count(tab, 14, "90.50")
+  tab.click("Show 1 more")
+  mix_up = "Did you pay for “Lunch” yourself?"
+  others: List<Text> = [mix_up, mix_up, "Did “Lunch” come after the count of Feb 14?"]
+  expect questions(tab) == ["Was “Lunch” written down twice?"] + others
+  expect tab.texts(css(".suggestion p")).map(evidence => evidence.first_bytes(5))
+    == ["No. 2", "No. 1", "No. 2", "No. 2"]
+  review_first(tab)
+  expect tab.has_text(
+    css("dialog"),
+    "Delete No. 2, “Lunch”, $9.50 on Feb 8, 2027, as a duplicate of No. 1.",
+  )
+  tab.click("No, leave it")
+
+  go_to(tab, "Diary")
+  buy(tab, 22, "Lunch", "9.50")
+  go_to(tab, "Counts")
+  expect questions(tab) == others
+}
