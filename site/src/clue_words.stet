@@ -8,7 +8,30 @@ import ./rules/entries { Entry }
 import ./rules/explanations { Explanation }
 import ./words { entry, full_day, money }
 
-pub fn question(clue: Clue) -> Text {
+// One thing that a suggestion asks, and why. The clue gives it its icon.
+pub data Point { clue: Clue, question: Text, evidence: Text }
+
+// Each clue is a point, except that several repayments only fit as a whole.
+pub fn points(explanation: Explanation) -> List<Point> {
+  all = explanation.clues
+  if all is not [:unwritten_repayment(_, _), _, ..] {
+    return all.map(clue => Point { clue, question: question(clue), evidence: evidence(clue) })
+  }
+
+  names = all.filter_map(clue => clue.subject()).map(paid => "“{paid.title}”").join(", ")
+  [
+    Point {
+      clue: all[0],
+      question: "Did you already pay yourself back for these {all.size} purchases?",
+      evidence: "All that you had bought by then and are still owed for comes to just that amount: {names}. {no_other_sign}",
+    },
+  ]
+}
+
+const no_other_sign =
+  "Nothing else points to this, and it changes what you're owed, so go by what you remember."
+
+fn question(clue: Clue) -> Text {
   match clue {
     :duplicate(extra, _) => "Was “{extra.title}” written down twice?"
     :missing(usual, _, _) => "Was “{usual.title}” left out?"
@@ -27,7 +50,7 @@ fn new_side(dated: Entry, count: Count) -> Str {
   if dated.when.is_by(count.when) { "after" } else { "before" }
 }
 
-pub fn evidence(clue: Clue) -> Text {
+fn evidence(clue: Clue) -> Text {
   match clue {
     :duplicate(extra, twin) => "No. {extra.number} looks just like {entry(twin)}."
     :missing(usual, rhythm, times) => {
@@ -54,7 +77,7 @@ pub fn evidence(clue: Clue) -> Text {
       "It's written as {money(count.cash)}, which has two of those digits swapped."
     :miscounted(count, _) => "It's written as {money(count.cash)}, and the next count is off by just as much the other way."
     :wrong_payer(paid) | :unwritten_repayment(paid, _) => {
-      "No. {paid.number}, on {words.day(paid.when.date)}, is for just that amount. Nothing else points to this, and it changes what you're owed, so go by what you remember."
+      "No. {paid.number}, on {words.day(paid.when.date)}, is for just that amount. {no_other_sign}"
     }
     :wrong_side(dated, _) => {
       "No. {dated.number}, on {words.day(dated.when.date)}, is for just that amount, and within a week of that count."

@@ -311,12 +311,19 @@ fn with_further_guesses(first: [Explanation], diary: Diary, at: Int) -> List<Exp
 
   check = check_at(diary, at)
   slips = clues.moves(diary, at) + clues.miscounts(diary, at) + clues.late_duplicates(diary, check)
+  further = alone(slips, check) + together([all_repaid(diary, check)], check)
   var all = first.list()
-  for guess in alone(slips, check) {
+  for guess in further {
     if not all.any(earlier => earlier.is_same_fix(guess)) { all.push(guess) }
   }
 
   all
+}
+
+// A repayment, just before the count, of all that she had bought by then and is still owed for.
+fn all_repaid(diary: Diary, check: Check) -> List<Clue> {
+  bought = repayments.unpaid(diary).filter(entry => entry.when.is_by(check.to.when))
+  bought.map(entry => Clue.unwritten_repayment(entry, check.to.when))
 }
 
 fn Explanation.is_same_fix(self, other: Explanation) -> Bool {
@@ -337,6 +344,10 @@ fn alone(slips: [Clue], check: Check) -> List<Explanation> {
   claim every clue in slips { is_tried(result, clue, check) }
 
   slips.filter(clue => adds_up([clue], check)).map(clue => Explanation { clues: [clue] })
+}
+
+fn together(groups: [List<Clue>], check: Check) -> List<Explanation> {
+  groups.filter(group => adds_up(group, check)).map(group => Explanation { clues: group })
 }
 
 // A purchase that's made every day has many twins, so only the first few pairs are worth showing.

@@ -203,7 +203,8 @@ test "she's asked if the purse bought the same thing, but not about his own two 
   var with_hers = copy diary
   lay_out(edit with_hers, 3, "Coffee", 3.40)
   count(edit with_hers, 9, 93.20)
-  expect offered(with_hers) == ["2 has the wrong payer"] and doubted(with_hers) == [(2, 1)]
+  expect offered(with_hers) == ["2 has the wrong payer", "2 was repaid"]
+    and doubted(with_hers) == [(2, 1)]
 
   buy(edit diary, 3, "Coffee", 4.30)
   count(edit diary, 9, 93.20)
@@ -322,7 +323,7 @@ test "she's asked before her entry becomes a second purchase from the purse, wit
   buy(edit diary, 2, "Coat", 44.44)
   lay_out(edit diary, on, "Coat", 44.44)
   count(edit diary, 20, 11.12)
-  expect offered(diary) == ["2 has the wrong payer"] and doubted(diary) == doubts
+  expect offered(diary) == ["2 has the wrong payer", "2 was repaid"] and doubted(diary) == doubts
 }
 
 test "a lookalike that's over three days off is guessed to be a duplicate only if there's no third" {
@@ -505,4 +506,28 @@ test "what she paid for is never moved, even once she has been paid back" {
   diary.repay(lay_out(edit diary, 2, "Hat", 8.88), diary.end_of(day(3)))
   count(edit diary, 4, 100.00)
   expect offered(diary).is_empty()
+}
+
+test "several repayments are all that she's owed for from before the count, and not just some" {
+  var diary = opened_with(100.00)
+  lay_out(edit diary, 2, "Hat", 11.11)
+  diary.repay(lay_out(edit diary, 2, "Belt", 1.11), diary.end_of(day(2)))
+  count(edit diary, 3, 98.89)
+  lay_out(edit diary, 4, "Socks", 2.22)
+  lay_out(edit diary, 5, "Scarf", 4.44)
+  id = count(edit diary, 5, 85.56)
+  lay_out(edit diary, 5, "Gloves", 8.88)
+  expect offered(diary).is_empty()
+  diary.amend_count(id, 81.12, "")
+  expect offered(diary) == ["1 was repaid and 3 was repaid and 4 was repaid"]
+  apply(edit diary, id, explain(diary, 2)[0])
+  expect diary.owed() == 8.88 and differences(diary) == [0.00, 0.00]
+}
+
+test "two lookalikes among several repayments take her word" {
+  var diary = opened_with(100.00)
+  for on in [2, 12] { lay_out(edit diary, on, "Socks", 8.88) }
+  id = count(edit diary, 20, 82.24)
+  expect offered(diary) == ["1 was repaid and 2 was repaid"] and doubted(diary).has((2, 1))
+  expect apply(edit diary, id, explain(diary, 1)[0]) fails DoesNotFit {}
 }

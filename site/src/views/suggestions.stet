@@ -55,12 +55,12 @@ view Suggestion(diary: Diary, check: Check, explanation: Explanation) {
 
   <div class="suggestion">
     <ul>
-      for at, clue in explanation.clues key at {
+      for at, point in clue_words.points(explanation) key at {
         <li>
-          <span class="clue-icon"><ClueIcon clue={clue}/></span>
+          <span class="clue-icon"><ClueIcon clue={point.clue}/></span>
           <div>
-            <h3>{clue_words.question(clue)}</h3>
-            <p>{clue_words.evidence(clue)}</p>
+            <h3>{point.question}</h3>
+            <p>{point.evidence}</p>
           </div>
         </li>
       }

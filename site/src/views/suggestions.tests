@@ -409,3 +409,20 @@ test "a lunch that's written again six days later is a duplicate, unless there's
   go_to(tab, "Counts")
   expect questions(tab) == others
 }
+
+test "a count that's short by all that she's owed suggests that she took it all" {
+  tab = open_diary()
+  lay_out(tab, 2, "Socks", "12.99")
+  lay_out(tab, 3, "Hat", "8")
+  count(tab, 7, "79.01")
+  expect questions(tab) == ["Did you already pay yourself back for these 2 purchases?"]
+  expect tab.has_text(css(".suggestion p"), "comes to just that amount: “Socks”, “Hat”.")
+  review_first(tab)
+  expect tab.has_text(
+    css("dialog"),
+    "Mark No. 1, “Socks”, $12.99 on Feb 2, 2027, as paid back on Feb 7, 2027. Mark No. 2, “Hat”, $8.00 on Feb 3, 2027, as paid back on Feb 7, 2027.",
+  )
+  tab.click("Approve")
+  go_to(tab, "Diary")
+  expect standing(tab) == ["$79.01", "$0.00", "0"]
+}
