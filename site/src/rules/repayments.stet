@@ -225,16 +225,32 @@ spec fn price_by(diary: Diary, number: Int, when: When) -> Money {
   if diary.entries.get(number) is some(entry) and entry.when.is_by(when) { entry.amount } else { 0 }
 }
 
-// The counts that would be explained if she had already taken this money, oldest first.
-pub fn shortfalls(diary: Diary, numbers: [Int]) -> List<Check> {
+// Whether paying for all of these at that point would make the count agree.
+fn is_put_right(diary: Diary, numbers: [Int], when: When, check: Check) -> Bool {
+  not when.is_by(check.from.when)
+    and when.is_by(check.to.when)
+    and numbers.sum(number => price_of(diary, number)) == -check.difference()
+}
+
+fn price_of(diary: Diary, number: Int) -> Money {
+  if diary.entries.get(number) is some(entry) { entry.amount } else { 0 }
+}
+
+// The counts that would be explained if she had already taken this money, oldest first. If the
+// repayment makes one agree, she's only writing down what she took, so that one is left out.
+pub fn shortfalls(diary: Diary, numbers: [Int], repaid: When? = none) -> List<Check> {
   claim every at in 1..diary.counts.size {
     spec check = checks.check_at(diary, at)
-    if may_be_taken(diary, numbers, check) { result.has(check) }
+    if may_be_taken(diary, numbers, check) {
+      result.has(check) != (repaid is some(when) and is_put_right(diary, numbers, when, check))
+    }
   }
 
   claim every check in result { may_be_taken(diary, numbers, check) }
 
-  checks.all_checks(diary).filter(check => is_short_by(diary, numbers, check))
+  matching = checks.all_checks(diary).filter(check => is_short_by(diary, numbers, check))
+  when = repaid else return matching
+  matching.filter(check => not is_put_right(diary, numbers, when, check))
 }
 
 fn is_short_by(diary: Diary, numbers: [Int], check: Check) -> Bool {
@@ -262,10 +278,13 @@ pub fn repay_all(
   claim pays_for_no_new_twins(old diary, diary, cleared)
   claim pays_for_no_repeat(old diary, diary, cleared)
 
-  // It never pays against a shortfall that may be this very money, without her word on that count.
+  // It never pays against a shortfall that may be this very money, without her word on that count,
+  // unless that count then agrees.
   claim every at in 1..old diary.counts.size {
     spec check = checks.check_at(old diary, at)
-    if succeeds and may_be_taken(old diary, numbers, check) { not_taken.has(check) }
+    if succeeds and may_be_taken(old diary, numbers, check) {
+      not_taken.has(check) or checks.check_at(diary, at).difference() == 0
+    }
   }
 
   // It pays for the entries that she chose, each of which she was owed, and touches nothing else.
@@ -293,7 +312,7 @@ pub fn repay_all(
 
   claim if are_due
       and doubts_about(old diary, numbers).all(doubt => cleared.has(doubt))
-      and shortfalls(old diary, numbers).all(check => not_taken.has(check)) {
+      and shortfalls(old diary, numbers, repaid: when).all(check => not_taken.has(check)) {
     succeeds
   }
 
@@ -316,7 +335,10 @@ pub fn repay_all(
 
   doubts = doubts_about(diary, numbers)
   if not are_cleared(doubts, cleared) { fail Refusal.looks_paid }
-  if not are_cleared(shortfalls(diary, numbers), not_taken) { fail Refusal.looks_taken }
+  if not are_cleared(shortfalls(diary, numbers, repaid: when), not_taken) {
+    fail Refusal.looks_taken
+  }
+
   prove every _, hers in paid.entries {
     every _, other in paid.entries {
       if hers.repaid is not none

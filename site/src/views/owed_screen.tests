@@ -92,7 +92,6 @@ test "a repayment that's written up late can go before that day's count" {
   go_to(tab, "Owed to you")
   tab.click("Pay it all back")
   tab.type(role(:field, "Date"), "2027-02-07")
-  tab.click("I haven't taken this already")
   tab.click("I've taken it")
   go_to(tab, "Diary")
   expect standing(tab) == ["$93.00", "$0.00", "0"]

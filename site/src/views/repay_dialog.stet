@@ -18,8 +18,9 @@ pub view RepayDialog(diary: Diary, numbers: List<Int>, on.close, on.paid) {
   var problem: Problem? = none
   live outlays = numbers.filter_map(number => diary.entries.get(number))
   live doubts = repayments.doubts_about(diary, numbers)
-  live shortfalls = repayments.shortfalls(diary, numbers)
-  live in_purse = @date.map(day => checks.purse_at(diary, diary.place(day, @before_count)))
+  live place = @date.map(day => diary.place(day, @before_count))
+  live shortfalls = repayments.shortfalls(diary, numbers, repaid: @place)
+  live in_purse = @place.map(when => checks.purse_at(diary, when))
 
   fn repay() {
     when = diary.place(forms.past_day(@date), @before_count)

@@ -1,4 +1,4 @@
-import test_tabs { BrowserTab, css, open_tab }
+import test_tabs { BrowserTab, css, open_tab, role }
 import ../steps {
   count, fill_entry, go_to, lay_out, open_diary, pay_back, problems, standing, verdicts,
 }
@@ -139,4 +139,33 @@ test "a lookalike and a shortfall each take a tick of their own" {
   tab.click(second)
   tab.click("I've taken it")
   expect tab.texts(css("h1")) == ["You aren't owed anything"]
+}
+
+test "a repayment that makes a short count agree needs no tick, and a later one still does" {
+  tab = with_socks_and_a_hat("79.01")
+  choose(tab, "both")
+  tab.type(role(:field, "Date"), "2027-02-08")
+  tab.click("I've taken it")
+  expect warnings(tab) == [shortfall(7, "$20.99")] and problems(tab).size == 1
+
+  tab.type(role(:field, "Date"), "2027-02-05")
+  expect warnings(tab).is_empty() and not tab.is_visible(not_taken)
+  tab.click("I've taken it")
+  go_to(tab, "Diary")
+  expect standing(tab) == ["$79.01", "$0.00", "0"]
+}
+
+test "an early repayment still needs the tick for a count that it doesn't make agree" {
+  (chosen, day, named): (Str, Str, List<Text>) = each(
+    ("socks", "05", [shortfall(9, "$12.99")]),
+    ("socks", "08", [shortfall(7, "$12.99")]),
+    ("both", "05", [shortfall(7, "$12.99"), shortfall(9, "$12.99")]),
+  )
+
+  tab = with_socks_and_a_hat("87.01")
+  count(tab, 9, "74.02")
+  choose(tab, chosen)
+  tab.type(role(:field, "Date"), "2027-02-{day}")
+  tab.click("I've taken it")
+  expect warnings(tab) == named and tab.texts(css("h1")) == ["You're owed $20.99"]
 }
