@@ -71,7 +71,7 @@ fn evidence(clue: Clue) -> Text {
         "the decimal point in another place"
       }
 
-      "No. {typed.number}, on {words.day(typed.when.date)}, is written as {money(typed.amount)}, which has {slip}.{advice}"
+      "No. {typed.number}, on {words.day(typed.when.date)}, is written as {words.price(typed)}, which has {slip}.{advice}"
     }
     :miscounted(count, meant) if digits.swaps_of(count.cash).has(meant) =>
       "It's written as {money(count.cash)}, which has two of those digits swapped."
@@ -90,7 +90,8 @@ pub fn corrections(explanation: Explanation, passes_receipts: Bool = true) -> Te
   sentences = explanation.clues.map(clue => {
     if passes_receipts and clue.heir() is some(twin) {
       kept = if clue.subject()?.category() == :pocket_money { "signature" } else { "receipt" }
-      "{correction(clue)} No. {twin.number} gets its {kept}."
+      mark = if twin.is_estimated() { ", and is no longer an estimate" } else { "" }
+      "{correction(clue)} No. {twin.number} gets its {kept}{mark}."
     } else {
       correction(clue)
     }

@@ -1,5 +1,8 @@
 // What a person does on the page, for the page tests. Their clock starts on Monday, March 1, 2027.
+import json
 import test_tabs { BrowserTab, css, open_tab, role }
+import ./rules/book { Book, Profile }
+import ./rules/diary { Diary }
 import ./rules/helpers
 
 // Opens a diary for Daniel, who had $100.00 on February 1, unless it's told otherwise.
@@ -9,6 +12,14 @@ pub fn open_diary(on: Str = "2027-02-01", cash: Str = "100") -> BrowserTab {
   tab.type("Cash in the purse", cash)
   tab.type("Counted on", on)
   tab.click("Open the diary")
+  tab
+}
+
+// Opens the page on a diary that's already written.
+pub fn open_with(diary: Diary) -> BrowserTab {
+  tab = open_tab("/")
+  book = Book { profile: Profile { relative: "Daniel" }, diary }
+  tab.store(:unsent, "cash-diary", "\{\"book\":{json.encode(book)}}")
   tab
 }
 

@@ -33,8 +33,12 @@ pub fn verdict(check: Check) -> Text {
   if check.is_unresolved() { difference(check.difference()) } else { "Agrees" }
 }
 
+pub fn price(of: Entry) -> Text {
+  if of.is_estimated() { "an estimated {money(of.amount)}" } else { money(of.amount) }
+}
+
 pub fn entry(named: Entry) -> Text {
-  "No. {named.number}, “{named.title}”, {money(named.amount)} on {full_day(named.when.date)}"
+  "No. {named.number}, “{named.title}”, {price(named)} on {full_day(named.when.date)}"
 }
 
 // One warning for each entry, which names all of its lookalikes.

@@ -433,6 +433,7 @@ fn left_out(diary: Diary, check: Check, miss: Miss) -> Clue {
     title: usual.title,
     amount: usual.amount,
     kind: usual.kind.through_purse(),
+    is_worked_back: false,
   }
 
   :missing(entry, miss.rhythm, miss.times_seen)

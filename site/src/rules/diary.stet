@@ -42,6 +42,8 @@ pub type Diary {
   claim every method except [take_back_repayment, reprice] { keeps_repayments(old self, self) }
   // Nor does anything but `repay` mark an entry as paid back.
   claim every method except [repay, reprice] { keeps_repayments(self, old self) }
+  // No change to an entry hides that it was worked back from a count, or makes it seem so.
+  claim every method { keeps_origins(old self, self) }
 
 pub Diary is Json
 
@@ -151,7 +153,8 @@ pub fn Diary.add(edit self, entry: Entry) -> Int {
   number
 }
 
-// Replaces the entry that has the same number. Its repayment, if any, stays as it was.
+// Replaces the entry that has the same number. Its repayment, if any, stays as it was, and so
+// does whether it was worked back.
 pub fn Diary.amend(edit self, entry: Entry) {
   spec is_allowed = (old @entries).get(entry.number) is some(was)
     and (was.repaid is none
@@ -165,7 +168,8 @@ pub fn Diary.amend(edit self, entry: Entry) {
   claim if fails { identical(self, old self) }
   claim if succeeds {
     (old @entries).get(entry.number) is some(was)
-      and @entries.get(entry.number) == Entry { ..entry, repaid: was.repaid }
+      and @entries.get(entry.number)
+        == Entry { ..entry, repaid: was.repaid, is_worked_back: was.is_worked_back }
   }
 
   was = @entries.get(entry.number) else fail Refusal.missing
@@ -178,7 +182,7 @@ pub fn Diary.amend(edit self, entry: Entry) {
     }
   }
 
-  @entries[entry.number] = Entry { ..entry, repaid: was.repaid }
+  @entries[entry.number] = Entry { ..entry, repaid: was.repaid, is_worked_back: was.is_worked_back }
 }
 
 // Corrects an entry's amount, and so that of its repayment, if it has one.
@@ -335,5 +339,11 @@ fn keeps_repayments(was: Diary, now: Diary) -> Bool {
       or (now.entries.get(number) is some(kept)
         and kept.repaid == entry.repaid
         and kept.amount == entry.amount)
+  }
+}
+
+spec fn keeps_origins(was: Diary, now: Diary) -> Bool {
+  every number, entry in was.entries {
+    if now.entries.get(number) is some(kept) { kept.is_worked_back == entry.is_worked_back }
   }
 }

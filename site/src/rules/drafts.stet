@@ -65,6 +65,8 @@ pub fn EntryDraft.like(entry: Entry, date: Date) -> EntryDraft {
   }
 }
 
+pub fn EntryDraft.is_worked_back(self) -> Bool { @original?.is_worked_back == true }
+
 // The title that's used if she doesn't give one.
 pub fn EntryDraft.usual_title(self) -> Str? {
   match @form {
@@ -123,6 +125,7 @@ pub fn EntryDraft.finish(self, diary: Diary, today: Date) -> Entry fails Gap {
     kind,
     has_receipt: @has_receipt,
     note,
+    is_worked_back: @is_worked_back(),
   }
 }
 

@@ -54,6 +54,7 @@ pub data Entry {
   has_receipt: Bool = false,
   note: Text = "",
   repaid: When? = none,
+  is_worked_back: Bool = false,  // It was added at whatever amount made a count agree.
 }
 
 pub fn Entry.category(self) -> Category? {
@@ -75,6 +76,9 @@ pub fn Entry.label(self) -> Str {
 }
 
 pub fn Entry.is_undocumented(self) -> Bool { @kind is not :income(_) and not @has_receipt }
+
+// Only a receipt or a signature makes a worked-back amount a known one, and only while she has it.
+pub fn Entry.is_estimated(self) -> Bool { @is_worked_back and not @has_receipt }
 
 // When cash went into or out of the purse. Her own money never does, until she's paid back.
 pub fn Entry.moved_at(self) -> When? {

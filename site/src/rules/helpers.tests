@@ -41,6 +41,11 @@ pub fn receive(edit diary: Diary, on: Int, amount: Amount) -> ignorable Int {
   write(edit diary, on, "Allowance", amount, :income(:allowance))
 }
 
+pub fn estimate(edit diary: Diary, on: Int, title: Str, amount: Amount) -> ignorable Int {
+  when = diary.end_of(day(on))
+  diary.add(Entry { when, title, amount, kind: :purchase(:food), is_worked_back: true })
+}
+
 pub fn numbered(diary: Diary, number: Int) -> Entry {
   diary.entries.get(number) else panic("no entry has that number")
 }

@@ -115,6 +115,18 @@ pub fn Report.undocumented(self) -> List<Entry> {
   @spending().filter(entry => entry.is_undocumented())
 }
 
+// She may have changed an estimate into money in, and it's still an estimate.
+pub fn Report.estimated(self) -> List<Entry> {
+  claim every entry: Entry {
+    result.has(entry)
+      == ((@sections.any(section => section.entries.has(entry)) or @income.has(entry))
+        and entry.is_worked_back
+        and not entry.has_receipt)
+  }
+
+  (@spending() + @income).filter(entry => entry.is_estimated())
+}
+
 pub fn Report.income_from(self, source: Source) -> List<Entry> {
   @income.filter(entry => entry.kind == :income(source))
 }
@@ -326,6 +338,15 @@ pub proof fn years_carry_over(diary: Diary, earlier: Year, later: Year) {
   require later.follows(earlier)
   claim report(diary, later).opening_cash == report(diary, earlier).closing_cash
   claim report(diary, later).owed_at_start == report(diary, earlier).owed_at_end
+}
+
+// A year's estimates are just the entries of that year that were worked back and have no receipt.
+pub proof fn no_estimate_is_hidden(diary: Diary, year: Year, entry: Entry) {
+  claim report(diary, year).estimated().has(entry)
+    == (diary.entries.values().has(entry)
+      and year.has(entry.when.date)
+      and entry.is_worked_back
+      and not entry.has_receipt)
 }
 
 // The latest year's report has every difference in the diary.

@@ -1,6 +1,7 @@
 // The cash book as a CSV file, for an accountant's spreadsheet.
 import csv
 import ./diary { Diary }
+import ./entries { Entry }
 import ./ledger { Line }
 import ./money { Money }
 
@@ -22,10 +23,10 @@ fn cells(line: Line) -> List<Text> {
   (what, note): (List<Text>, Text) = match line.event {
     :opening(_) => (["", "Opened the diary", "", ""], "")
     :count(check) => (["", "Counted the purse", "", ""], check.to.note)
-    :repayment(entry) => (["{entry.number}", "Paid back: {entry.title}", "", ""], "")
+    :repayment(entry) => (["{entry.number}", "Paid back: {entry.title}", "", ""], marked(entry, ""))
     :entry(entry) => {
       mark = if entry.is_undocumented() { "yes" } else { "" }
-      (["{entry.number}", entry.title, entry.label(), mark], entry.note)
+      (["{entry.number}", entry.title, entry.label(), mark], marked(entry, entry.note))
     }
   }
 
@@ -37,4 +38,10 @@ fn cells(line: Line) -> List<Text> {
     line.balance,
   ]
   ["{line.when.date}"] + what + sums.map(sum => sum.map(it => "{it}") else "") + [note]
+}
+
+// The mark leads the note, so that the columns are the same in every year's sheet.
+fn marked(entry: Entry, note: Str) -> Text {
+  if not entry.is_estimated() { return note }
+  if note.is_empty() { "Estimated" } else { "Estimated · {note}" }
 }

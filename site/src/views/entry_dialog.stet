@@ -83,6 +83,11 @@ view EntryForm(diary: Diary, relative: Str, first: EntryDraft) {
         "You were paid back for this on {words.day(when.date)}, so the amount and who paid can't change. A repayment can be taken back under Owed to you."
       </p>
     }
+    if @draft.is_worked_back() and not @draft.has_receipt {
+      <p class="alert">
+        "This amount is an estimate, worked back from a count. It stays marked until you have its receipt or signature."
+      </p>
+    }
     if @finished is some(entry) and clues.lookalike_of(diary, entry) is some(twin) {
       <p class="alert warning" role="status">
         "This looks like {words.entry(twin)}. Is it the same thing?"
@@ -188,7 +193,7 @@ view Fields(edit draft: EntryDraft, diary: Diary, relative: Str, is_repaid: Bool
     </label>
   }
   <label>"Note" <input placeholder="Optional" value={edit @draft.note}/></label>
-  if @draft.form != :income {
+  if @draft.form != :income or @draft.is_worked_back() {
     <label>
       <input type="checkbox" checked={edit @draft.has_receipt}/>
       if @draft.form == :pocket_money { "{relative} signed for it" } else { "I have the receipt" }

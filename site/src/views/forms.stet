@@ -1,6 +1,7 @@
 // What the forms share.
 import time { Date }
 import ../rules/diary { Diary, Refusal }
+import ../rules/entries { Entry }
 import ../store
 import ../words
 
@@ -58,6 +59,10 @@ pub view SideOfCount(diary: Diary, date: Date?, edit before_count: Int?) {
       <option value="">"After I counted"</option>
     </select>
   </label>
+}
+
+pub view EstimateMark(entry: Entry) {
+  if entry.is_estimated() { " " <span class="badge warning">"Estimated"</span> }
 }
 
 pub view ProblemAlert(problem: Problem?) {

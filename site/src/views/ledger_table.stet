@@ -10,6 +10,7 @@ import ../screens
 import ../words
 import ./count_dialog
 import ./entry_dialog
+import ./forms { EstimateMark }
 
 pub data Row {
   id: Text,
@@ -17,6 +18,7 @@ pub data Row {
   date: Date,
   title: Text,
   detail: Text = "",
+  mark: Text = "",
   kind: Text,
   receipt: Text = "",
   purse: Money? = none,
@@ -27,7 +29,7 @@ pub data Row {
 pub Row is fields.Fields
 
 pub const columns: List<Column> = [
-  data_table.column("title", "What", cell_class: "wrap", also_shows: ["detail"]),
+  data_table.column("title", "What", cell_class: "wrap", also_shows: ["detail", "mark"]),
   data_table.column("date", "Date"),
   data_table.column("kind", "Category", filter: true, cell_class: "wide-only"),
   data_table.column("receipt", "Receipt", filter: true),
@@ -60,6 +62,7 @@ fn row_of(line: Line, position: Int) -> Row {
       id: "entry-{entry.number}",
       title: entry.title,
       detail: detail_of(entry),
+      mark: mark_of(entry),
       kind: entry.label(),
       receipt: receipt_of(entry),
     }
@@ -68,6 +71,7 @@ fn row_of(line: Line, position: Int) -> Row {
       id: "repayment-{entry.number}",
       title: "Paid back: {entry.title}",
       detail: "For No. {entry.number}",
+      mark: mark_of(entry),
       kind: "Paid back to you",
     }
   }
@@ -75,6 +79,10 @@ fn row_of(line: Line, position: Int) -> Row {
 
 fn detail_of(entry: Entry) -> Text {
   if entry.note.is_empty() { "No. {entry.number}" } else { "No. {entry.number} · {entry.note}" }
+}
+
+fn mark_of(entry: Entry) -> Str {
+  if entry.is_estimated() { "Estimated" } else { "" }
 }
 
 fn receipt_of(entry: Entry) -> Text {
@@ -143,6 +151,7 @@ view Title(row: Row, line: Line) {
       </button>
       " "
       <small class="muted">{row.detail}</small>
+      <EstimateMark entry={entry}/>
     }
   }
 }

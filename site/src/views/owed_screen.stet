@@ -12,7 +12,7 @@ import ../rules/repayments
 import ../store
 import ../words
 import ./entry_dialog
-import ./forms
+import ./forms { EstimateMark }
 import ./repay_dialog { RepayDialog }
 
 data Row { number: Int, title: Text, date: Date, has_receipt: Bool, repaid: Date?, amount: Money }
@@ -120,6 +120,7 @@ view Cell(diary: Diary, row: Row, field: Str) {
     "title" => {
       <button class="link" on.click={entry_dialog.edit_entry(entry)}>{row.title}</button>
       <span class="muted">" No. {row.number}"</span>
+      <EstimateMark entry={entry}/>
     }
     "date" => "{words.day(row.date)}"
     "repaid" => if row.repaid is some(date) { "{words.day(date)}" }

@@ -8,7 +8,7 @@ import ../rules/report { total }
 import ../screens
 import ../store
 import ../words
-import ./forms { Problem, ProblemAlert, SideOfCount }
+import ./forms { EstimateMark, Problem, ProblemAlert, SideOfCount }
 
 pub view RepayDialog(diary: Diary, numbers: List<Int>, on.close, on.paid) {
   var date: Date? = store.today
@@ -40,7 +40,8 @@ pub view RepayDialog(diary: Diary, numbers: List<Int>, on.close, on.paid) {
       <ul class="list">
         for outlay in @outlays {
           <li>
-            <div>"{outlay.title} "</div><span class="money">{words.money(outlay.amount)}</span>
+            <div>{outlay.title}<EstimateMark entry={outlay}/>" "</div>
+            <span class="money">{words.money(outlay.amount)}</span>
           </li>
         }
       </ul>

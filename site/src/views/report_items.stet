@@ -25,6 +25,10 @@ pub view Items(account: Report, lists_all: Bool) {
       <Group name="Money in" entries={account.income}/>
     } else {
       <Group name="No receipt or signature" entries={missing}/>
+      <Group
+        name="Estimated money in"
+        entries={account.income.filter(entry => entry.is_estimated())}
+      />
     }
   </section>
 }
@@ -48,6 +52,7 @@ view Item(entry: Entry) {
     <td>
       {entry.title}
       if entry.is_undocumented() { " " <span class="mark">"Undocumented"</span> }
+      if entry.is_estimated() { " " <span class="mark">"Estimated"</span> }
       if entry.kind is :outlay(_) { " " <small class="hers">{who_paid(entry)}</small> }
       if not entry.note.is_empty() { " " <small>{entry.note}</small> }
     </td>

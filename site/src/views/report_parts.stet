@@ -163,6 +163,19 @@ view CategoryRow(section: Section, largest: Money) {
   </tr>
 }
 
+pub view Estimates(account: Report) {
+  marked = account.estimated()
+
+  if marked.is_empty() { return }
+  <section class="estimates">
+    <h2>"Estimates"</h2>
+    <p>
+      "Of the figures above, {words.money(total(marked))} is estimated, in {marked.size.with_noun("entry", "entries")} marked below. "
+      "An estimate was worked back from a count of the purse, and has no receipt or signature."
+    </p>
+  </section>
+}
+
 pub view Corrections(corrections: List<Correction>) {
   if corrections.is_empty() { return }
   <section class="corrections">

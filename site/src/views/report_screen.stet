@@ -6,7 +6,9 @@ import ../rules/report { Report, Year }
 import ../store
 import ../words { full_day }
 import ./report_items { Items }
-import ./report_parts { Categories, Corrections, CountChanges, Notes, Summary, Unresolved }
+import ./report_parts {
+  Categories, Corrections, CountChanges, Estimates, Notes, Summary, Unresolved,
+}
 
 pub view ReportScreen(book: Book) {
   var years_back = 0
@@ -41,6 +43,7 @@ view Sheet(book: Book, account: Report, lists_all: Bool) {
     <Unresolved account={account}/>
     <Summary account={account}/>
     <Categories account={account}/>
+    <Estimates account={account}/>
     <Corrections corrections={book.corrections_in(account.year)}/>
     <CountChanges changes={book.count_changes_in(account.year, store.today)}/>
     <Notes account={account}/>

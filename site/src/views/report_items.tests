@@ -1,0 +1,117 @@
+// An estimate's mark, wherever its entry is shown.
+import csv
+import test_tabs { BrowserTab, css, open_tab, role }
+import ../rules/helpers
+import ../rules/money { Money }
+import ../steps {
+  count, download_backup, go_to, ledger_rows, offer_backup, open_with, pay_back, review_first,
+}
+
+with test_tabs
+
+fn with_an_estimate() -> BrowserTab {
+  var diary = helpers.opened_with(100.00)
+  helpers.buy(edit diary, 30, "Lunch", 8.40)
+  helpers.estimate(edit diary, 37, "Groceries", 15.37)
+  open_with(diary)
+}
+
+// Checks the diary, the spreadsheet and both kinds of report. No. 2 is marked if there's a total.
+fn expect_estimates(tab: BrowserTab, total: Str?) {
+  marked: List<Bool> = if total is none { [] } else { [true] }
+  go_to(tab, "Diary")
+  expect ledger_rows(tab).filter(row => row.contains("Estimated")).map(row => row.contains("No. 2"))
+    == marked
+  go_to(tab, "Settings")
+  tab.click("Export for a spreadsheet")
+  rows = csv.rows(tab.downloads().last()?.text() else panic("nothing was downloaded"), ',')
+  expect rows.filter(row => row[9].starts_with("Estimated")).map(row => row[1] == "2") == marked
+  go_to(tab, "Report")
+  for _ in 0..2 {
+    items = tab.texts(css(".items tbody tr")).filter(row => row.contains("Estimated"))
+    expect items.map(row => row.starts_with("No. 2")) == marked
+    expect tab.texts(css(".estimates p")).map(text => {
+      text.starts_with("Of the figures above, {total else "nothing"} is estimated, in 1 entry")
+    }) == marked
+
+    tab.click("List every entry")
+  }
+
+  go_to(tab, "Diary")
+}
+
+test "an estimate keeps its mark whatever else she changes" {
+  (field, text, total) = each(
+    ("What was it?", "Market", "$15.37"),
+    ("Amount", "16", "$16.00"),
+    ("Note", "At the corner shop", "$15.37"),
+    ("Date", "2027-02-09", "$15.37"),
+  )
+
+  tab = with_an_estimate()
+  tab.click("Edit Groceries, No. 2")
+  tab.type(role(:field, field), text)
+  tab.click("Save")
+  expect_estimates(tab, total)
+}
+
+test "an estimate keeps its mark as any kind of entry, and loses it just while it's vouched for" {
+  (form, tick) = each(
+    ("Purchase", "I have the receipt"),
+    ("Pocket money", "Daniel signed for it"),
+    ("I paid", "I have the receipt"),
+    ("Money in", "I have the receipt"),
+  )
+
+  tab = with_an_estimate()
+  totals: List<(Str, Str?)> = [(form, "$15.37"), (tick, none), (tick, "$15.37")]
+  for (step, total) in totals {
+    for label in ["Edit Groceries, No. 2", step, "Save"] { tab.click(label) }
+    expect_estimates(tab, total)
+  }
+}
+
+test "a backup that's restored in another browser keeps the mark" {
+  backup = download_backup(with_an_estimate())
+  phone = open_tab("/", browser: "phone")
+  offer_backup(phone, backup)
+  phone.click("Restore it")
+  expect_estimates(phone, "$15.37")
+}
+
+test "an estimate that she's owed for is marked as she pays herself back, and afterward" {
+  tab = with_an_estimate()
+  for label in ["Edit Groceries, No. 2", "I paid", "Save"] { tab.click(label) }
+  go_to(tab, "Owed to you")
+  expect tab.has_text(css(".unpaid"), "Groceries No. 2 Estimated")
+  tab.click("Pay it all back")
+  expect tab.texts(css("dialog li")) == ["Groceries Estimated $15.37"]
+  tab.click("Cancel")
+  pay_back(tab, 9)
+  expect ledger_rows(tab)[0].starts_with("Paid back: Groceries For No. 2 Estimated")
+}
+
+test "a correction to an estimate calls it one, and leaves it marked" {
+  tab = with_an_estimate()
+  count(tab, 20, "78.03")
+  review_first(tab)
+  expect tab.has_text(
+    css("dialog"),
+    "Change No. 2, “Groceries”, an estimated $15.37 on Feb 6, 2027, to $13.57.",
+  )
+  tab.click("Approve")
+  expect_estimates(tab, "$13.57")
+}
+
+test "each year gives the total of its own estimates" {
+  var diary = helpers.opened_with(100.00)
+  for (on, cents) in [(30, 1537), (365, 200), (366, 450)] {
+    helpers.estimate(edit diary, on, "Groceries", Money.units(cents))
+  }
+
+  tab = open_with(diary)
+  go_to(tab, "Report")
+  expect tab.has_text(css(".estimates"), "$4.50 is estimated, in 1 entry")
+  tab.type("Year", "2027")
+  expect tab.has_text(css(".estimates"), "$17.37 is estimated, in 2 entries")
+}
