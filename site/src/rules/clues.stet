@@ -426,24 +426,24 @@ fn inside(diary: Diary, check: Check, date: Date) -> When {
 }
 
 // The entry that would have been left out. Cash has gone missing, so it wasn't she who paid.
-fn left_out(diary: Diary, check: Check, miss: Miss) -> Clue {
+fn left_out(diary: Diary, check: Check, miss: Miss) -> Clue? {
   usual = miss.usual
   entry = Entry {
     when: inside(diary, check, miss.date),
     title: usual.title,
-    amount: usual.amount,
+    amount: try miss.price,
     kind: usual.kind.through_purse(),
     is_worked_back: false,
   }
 
-  :missing(entry, miss.rhythm, miss.times_seen)
+  Clue.missing(entry, miss.rhythm, miss.times_seen)
 }
 
 // Whether the clue is to add what was missed, on its day, at its usual price and inside the check.
 pub spec fn Clue.makes_up_for(self, miss: Miss, check: Check) -> Bool {
   self is :missing(entry, _, _)
-    and (entry.title, entry.amount, entry.when.date)
-      == (miss.usual.title, miss.usual.amount, miss.date)
+    and (entry.title, entry.when.date) == (miss.usual.title, miss.date)
+    and miss.price == entry.amount
     and (entry.kind is :income(_)) == (miss.usual.kind is :income(_))
     and entry.kind is not :outlay(_)
     and entry.repaid is none
@@ -455,12 +455,14 @@ pub spec fn Clue.makes_up_for(self, miss: Miss, check: Check) -> Bool {
 fn misses_of(diary: Diary, check: Check, habit: Habit) -> List<Clue> {
   claim if check.is_of(diary) {
     every miss in habit.misses(check.to.when.date) {
-      if miss.date >= check.from.when.date { result.any(clue => clue.makes_up_for(miss, check)) }
+      if miss.date >= check.from.when.date and miss.price is not none {
+        result.any(clue => clue.makes_up_for(miss, check))
+      }
     }
   }
 
   misses = habit.misses(check.to.when.date).filter(miss => miss.date >= check.from.when.date)
-  misses.map(miss => left_out(diary, check, miss))
+  misses.filter_map(miss => left_out(diary, check, miss))
 }
 
 // One list for each habit.
@@ -468,7 +470,7 @@ pub fn missed_habits(diary: Diary, check: Check) -> List<List<Clue>> {
   claim if check.is_of(diary) {
     every habit in habits.find_habits(diary) {
       every miss in habit.misses(check.to.when.date) {
-        if miss.date >= check.from.when.date {
+        if miss.date >= check.from.when.date and miss.price is not none {
           result.any(missed => missed.any(clue => clue.makes_up_for(miss, check)))
         }
       }

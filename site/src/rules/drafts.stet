@@ -129,11 +129,12 @@ pub fn EntryDraft.finish(self, diary: Diary, today: Date) -> Entry fails Gap {
   }
 }
 
-// The latest entry for each title that has what she has typed so far, newest first.
+// The latest entry for each title that has what she has typed so far, newest first. Its price
+// is copied, so it's never an estimate.
 pub fn EntryDraft.precedents(self, diary: Diary) -> List<Entry> {
   if @title.is_blank() { return [] }
   var seen = Set<Text>(), found = List<Entry>()
-  for entry in diary.entries.values().sorted_by(entry => -entry.number) {
+  for entry in habits.known(diary.entries.values()).sorted_by(entry => -entry.number) {
     if (entry.kind is :income(_)) != (@form == :income) { continue }
     if not text_search.contains(entry.title, @title) or seen.has(habits.title_key(entry)) {
       continue

@@ -179,13 +179,9 @@ spec fn offers_each_swap(found: [Explanation], diary: Diary, check: Check) -> Bo
 spec fn offers_each_miss(found: [Explanation], diary: Diary, check: Check) -> Bool {
   every habit in habits.find_habits(diary) {
     every miss in habit.misses(check.to.when.date) {
-      spec change = if miss.usual.kind is :income(_) {
-        miss.usual.amount
-      } else {
-        -miss.usual.amount
-      }
-
-      if miss.date >= check.from.when.date and check.difference() == change {
+      if miss.date >= check.from.when.date
+          and miss.price is some(price)
+          and check.difference() == if miss.usual.kind is :income(_) { price } else { -price } {
         any clue: Clue { clue.makes_up_for(miss, check) and has_alone(found, clue) }
       }
     }

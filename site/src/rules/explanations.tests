@@ -2,7 +2,7 @@ import time { Date }
 import ./entries { Kind }
 import ./habits { Rhythm }
 import ./helpers {
-  buy, count, day, differences, due_on, lay_out, numbered, opened_with, receive, write,
+  buy, count, day, differences, due_on, estimate, lay_out, numbered, opened_with, receive, write,
 }
 import ./money { Money }
 
@@ -530,4 +530,16 @@ test "two lookalikes among several repayments take her word" {
   id = count(edit diary, 20, 82.24)
   expect offered(diary) == ["1 was repaid and 2 was repaid"] and doubted(diary).has((2, 1))
   expect apply(edit diary, id, explain(diary, 1)[0]) fails DoesNotFit {}
+}
+
+test "an estimate of money in is no price for the allowance that was missed" {
+  var diary = opened_with(100.00)
+  for on in [2, 9] { receive(edit diary, on, 22.22) }
+  number = estimate(edit diary, 16, "Allowance", 11.11)
+  diary.amend(Entry { ..numbered(diary, number), kind: :income(:allowance) })
+  count(edit diary, 17, 155.55)
+  id = count(edit diary, 25, 166.66)
+  expect offered(diary).is_empty()
+  diary.amend_count(id, 177.77, "")
+  expect offered(diary) == ["Allowance missing on 23"]
 }

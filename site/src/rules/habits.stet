@@ -3,6 +3,7 @@ import time { Date }
 import unicode
 import ./diary { Diary }
 import ./entries { Entry }
+import ./money { Amount }
 
 // `slack` is how many days early or late it may be, and still count as on time.
 pub table Rhythm | label: Str        | days: Int | slack: Int {
@@ -44,8 +45,16 @@ fn Rhythm.nearest_turn(self, anchor: Date, date: Date) -> Date? {
 pub type Habit { pub readonly rhythm: Rhythm, pub readonly entries: List<Entry> }
   where entries.size >= 2
 
-// A day on which a habit was due, and its last regular entry, which has the price at the time.
-pub data Miss { date: Date, usual: Entry, rhythm: Rhythm, times_seen: Int }
+// A day on which a habit was due, with its last regular entry and its price at the time. An
+// estimate is never a price, so there's none if it had only been estimated until then.
+pub data Miss { date: Date, usual: Entry, price: Amount?, rhythm: Rhythm, times_seen: Int }
+
+// Whether one of these entries has that price, and not as an estimate.
+pub spec fn is_known(price: Amount, entries: [Entry]) -> Bool {
+  entries.any(entry => entry.amount == price and (entry.has_receipt or not entry.is_worked_back))
+}
+
+pub fn known(entries: [Entry]) -> List<Entry> { entries.filter(entry => not entry.is_estimated()) }
 
 pub fn title_key(entry: Entry) -> Text { unicode.name_key(entry.title) }
 
@@ -90,14 +99,14 @@ fn Rhythm.anchor_of(self, recent: [Entry]) -> Date {
 }
 
 // The entry for the latest turn that was kept. If that has two, it's the one at the commoner price.
-fn Rhythm.usual_of(self, recent: [Entry], anchor: Date) -> Entry {
+fn Rhythm.usual_of(self, recent: [Entry], anchor: Date) -> Entry? {
   on_time = recent.filter(entry => {
     @nearest_turn(anchor, entry.when.date) is some(due) and @is_near(due, entry.when.date)
   })
 
   on_time.max_by(entry => {
     (@steps_between(anchor, entry.when.date), recent.count(other => other.amount == entry.amount))
-  }) else panic("the anchor's own entry is on time")
+  })
 }
 
 // The turns that were missed between the entry at `at` and the next.
@@ -111,14 +120,21 @@ fn Habit.misses_after(self, at: Int) -> List<Miss> {
   })
 
   anchor = @rhythm.anchor_of(recent)
-  usual = @rhythm.usual_of(recent, anchor)
+  usual = @rhythm.usual_of(recent, anchor) else panic("the anchor's own entry is on time")
+  priced = @rhythm.usual_of(known(recent), anchor) else known(@entries[..=at]).last()
   var misses = List<Miss>(), step = @rhythm.steps_between(anchor, last)
   while misses.size < max_misses {
     date = @rhythm.after(anchor, step) else break
     step += 1
     if date < last or @rhythm.is_near(date, last) { continue }
     if next is some(seen) and (seen < date or @rhythm.is_near(date, seen)) { break }
-    misses.push(Miss { date, usual, rhythm: @rhythm, times_seen: @entries.size })
+    misses.push(Miss {
+      date,
+      usual,
+      price: priced?.amount,
+      rhythm: @rhythm,
+      times_seen: @entries.size,
+    })
   }
 
   misses
@@ -127,6 +143,9 @@ fn Habit.misses_after(self, at: Int) -> List<Miss> {
 // The days, up to `until`, on which it was due and has no entry.
 pub fn Habit.misses(self, until: Date) -> List<Miss> {
   claim every miss in result { miss.date <= until }
+  claim every miss in result {
+    if miss.price is some(price) { is_known(price, @entries) }
+  }
 
   var misses = List<Miss>()
   for at in 0..@entries.size { misses.append(@misses_after(at)) }
@@ -136,6 +155,10 @@ pub fn Habit.misses(self, until: Date) -> List<Miss> {
 // What has fallen due since its last entry. Two entries may be chance, so a reminder takes three.
 // It's put down to her only if she has always paid, since one favor isn't a habit.
 pub fn due_by(diary: Diary, today: Date) -> List<Miss> {
+  claim every miss in result {
+    if miss.price is some(price) { is_known(price, diary.entries.values()) }
+  }
+
   var due = List<Miss>()
   for habit in find_habits(diary) {
     last = habit.entries[habit.entries.size - 1]

@@ -1,4 +1,4 @@
-import ./helpers { buy, day, due_on, lay_out, opened_with }
+import ./helpers { buy, day, due_on, estimate, lay_out, numbered, opened_with }
 
 fn bought_on(days: [Int]) -> Diary {
   var diary = opened_with(50.00)
@@ -31,7 +31,7 @@ test "a week that she paid for, at another price and spelled otherwise, isn't mi
   var diary = bought_on([1, 8])
   lay_out(edit diary, 15, "SWIMMING", 5.00)
   expect missed(diary, 22) == [22]
-  expect due_by(diary, day(22)).map(miss => miss.usual.amount) == [5.00]
+  expect due_by(diary, day(22)).map(miss => miss.price) == [5.00]
 }
 
 test "a reminder needs three entries, and stops when the habit has lapsed" {
@@ -70,7 +70,7 @@ test "a turn that's early, late or extra doesn't move the next one, or change it
 
   if goes_on { buy(edit diary, turns[6], "Swimming", 4.50) }
   misses = find_habits(diary).flat_map(habit => habit.misses(day(turns[6] - 1)))
-  expect misses.map(miss => (miss.date, miss.usual.amount)) == [(day(skipped), 4.50)]
+  expect misses.map(miss => (miss.date, miss.price)) == [(day(skipped), 4.50)]
 }
 
 test "a turn on December 31 doesn't move a habit from the 30th" {
@@ -81,4 +81,14 @@ test "a turn on December 31 doesn't move a habit from the 30th" {
 test "a habit that moves to another day, or starts again after a break, is followed there" {
   expect missed(bought_on([1, 8, 15, 18, 25]), 33) == [32]
   expect missed(bought_on([1, 8, 15, 102]), 110) == [22, 29, 36, 43, 109]
+}
+
+test "an estimate counts as a turn, but is no price until it has its receipt" {
+  estimates = each(1, 9)
+  var diary = bought_on([1, 8])
+  for turn in 0..estimates { estimate(edit diary, 15 + 7 * turn, "Swimming", 4.77) }
+  due = day(15 + 7 * estimates)
+  expect due_by(diary, due).map(miss => (miss.date, miss.price)) == [(due, 4.50)]
+  diary.amend(Entry { ..numbered(diary, 2 + estimates), has_receipt: true })
+  expect due_by(diary, due).map(miss => (miss.date, miss.price)) == [(due, 4.77)]
 }

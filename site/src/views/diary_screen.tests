@@ -1,4 +1,5 @@
 import test_tabs { css, role, wait }
+import ../rules/helpers
 import ../steps { buy, count, go_to, lay_out, ledger_rows, open_diary, standing, write }
 
 with test_tabs
@@ -76,4 +77,20 @@ test "a page that's left open overnight moves on to the new day" {
   wait(16h)
   tab.click("Write an entry")
   expect tab.value(role(:field, "Date")) == "2027-03-02"
+}
+
+test "neither a reminder nor an earlier title fills in an estimate's amount" {
+  (is_first_known, reminder, amount, titles): (Bool, Str, Str, List<Text>) = each(
+    (true, "Groceries · $12.00 · Feb 27", "12.00", ["Groceries $12.00"]),
+    (false, "Groceries · Feb 27", "", []),
+  )
+
+  var diary = helpers.opened_with(100.00)
+  if is_first_known { helpers.buy(edit diary, 30, "Groceries", 12.00) }
+  for on in [37, 44, 51] { helpers.estimate(edit diary, on, "Groceries", 15.37) }
+  tab = steps.open_with(diary)
+  tab.click(reminder)
+  expect tab.value("Amount") == amount
+  tab.type("What was it?", "Groc")
+  expect tab.texts(css("[role=option]")) == titles
 }

@@ -52,7 +52,9 @@ pub view Reminders(diary: Diary) {
     <span class="muted"><Icon name={icons.calendar_clock}/>" Usually due by now"</span>
     for miss in @due key miss.usual.number {
       <button class="small" on.click={write_up(diary, miss)}>
-        "{miss.usual.title} · {words.money(miss.usual.amount)} · {words.day(miss.date)}"
+        "{miss.usual.title} · "
+        if miss.price is some(price) { "{words.money(price)} · " }
+        {words.day(miss.date)}
       </button>
     }
   </div>
@@ -60,5 +62,9 @@ pub view Reminders(diary: Diary) {
 
 fn write_up(diary: Diary, miss: Miss) {
   before_count = forms.likely_next_count(diary, miss.date)
-  entry_dialog.open(EntryDraft { ..EntryDraft.like(miss.usual, miss.date), before_count })
+  entry_dialog.open(EntryDraft {
+    ..EntryDraft.like(miss.usual, miss.date),
+    amount: miss.price,
+    before_count,
+  })
 }
