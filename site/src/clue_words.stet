@@ -34,7 +34,7 @@ const no_other_sign =
 fn question(clue: Clue) -> Text {
   match clue {
     :duplicate(extra, _) => "Was “{extra.title}” written down twice?"
-    :missing(usual, _, _) => "Was “{usual.title}” left out?"
+    :missing(usual, _, _) | :missing_weekday(usual, _) => "Was “{usual.title}” left out?"
     :swapped(typed, meant) => "Was “{typed.title}” really {money(meant)}?"
     :miscounted(count, meant) =>
       "Did you really count {money(meant)} on {words.day(count.when.date)}?"
@@ -55,6 +55,9 @@ fn evidence(clue: Clue) -> Text {
     :duplicate(extra, twin) => "No. {extra.number} looks just like {entry(twin)}."
     :missing(usual, rhythm, times) => {
       "It comes {rhythm.label} and is in the diary {times} times, but not around {words.day(usual.when.date)}."
+    }
+    :missing_weekday(usual, weeks) => {
+      "It isn't on {words.day(usual.when.date)}, but is on that weekday in {weeks} of the 4 weeks before, when it has cost {money(usual.amount)}."
     }
     :swapped(typed, meant) => {
       advice = if typed.repaid is not none {
@@ -127,7 +130,7 @@ pub fn approved(made: Correction) -> Text {
 fn correction(clue: Clue) -> Text {
   match clue {
     :duplicate(extra, twin) => "Delete {entry(extra)}, as a duplicate of No. {twin.number}."
-    :missing(usual, _, _) => {
+    :missing(usual, _, _) | :missing_weekday(usual, _) => {
       "Add “{usual.title}”, {money(usual.amount)} on {full_day(usual.when.date)}, with no receipt."
     }
     :swapped(typed, meant) if typed.repaid is some(when) => {

@@ -14,6 +14,7 @@ part proofs/clues
 pub type Clue =
   | duplicate(extra: Entry, twin: Entry)
   | missing(entry: Entry, rhythm: Rhythm, times_seen: Int)
+  | missing_weekday(entry: Entry, weeks_seen: Int)
   | swapped(entry: Entry, meant: Amount)  // Two digits, or else the decimal point, are misplaced.
   | miscounted(count: Count, meant: Cash)
   | wrong_payer(entry: Entry)
@@ -40,7 +41,15 @@ pub fn Clue.subject(self) -> Entry? {
       | :wrong_payer(entry)
       | :unwritten_repayment(entry, _)
       | :wrong_side(entry, _) => entry
-    :missing(_, _, _) | :miscounted(_, _) => none
+    :missing(_, _, _) | :missing_weekday(_, _) | :miscounted(_, _) => none
+  }
+}
+
+// The entry that the clue would add.
+pub fn Clue.added(self) -> Entry? {
+  match self {
+    :missing(entry, _, _) | :missing_weekday(entry, _) => entry
+    else => none
   }
 }
 
@@ -56,13 +65,21 @@ pub fn Clue.is_same_fix(self, other: Clue) -> Bool {
     return @subject() == other.subject() and @heir() == other.heir()
   }
 
+  if @added() is some(mine) and other.added() is some(theirs) {
+    return (mine.when, mine.purse_change()) == (theirs.when, theirs.purse_change())
+      and share_title(mine, theirs)
+  }
+
   self == other
 }
 
 // The days of the lines in the cash book that the clue would add, remove or change.
 pub fn Clue.days(self) -> List<Date> {
   match self {
-    :duplicate(entry, _) | :missing(entry, _, _) | :wrong_payer(entry) => [entry.when.date]
+    :duplicate(entry, _)
+      | :missing(entry, _, _)
+      | :missing_weekday(entry, _)
+      | :wrong_payer(entry) => [entry.when.date]
     :swapped(entry, _) => [entry.when.date, (entry.repaid else entry.when).date]
     :unwritten_repayment(entry, when) => [entry.when.date, when.date]
     :miscounted(count, _) => [count.when.date]
@@ -77,7 +94,8 @@ pub fn Clue.is_true_to(self, diary: Diary) -> Bool {
   match self {
     :duplicate(entry, _) => entry.kind is not :outlay(_)
     :swapped(entry, _) => entry.owed() == 0
-    :missing(entry, _, _) => entry.kind is not :outlay(_) and not entry.has_receipt
+    :missing(entry, _, _) | :missing_weekday(entry, _) =>
+      entry.kind is not :outlay(_) and not entry.has_receipt
     :miscounted(count, _) => diary.counts.has(count)
     :wrong_side(entry, count) => entry.kind is not :outlay(_) and diary.counts.has(count)
     :wrong_payer(_) | :unwritten_repayment(_, _) => true
@@ -96,7 +114,10 @@ pub spec fn Clue.entry_after(self, number: Int, was: Entry?, fresh: Int) -> Entr
         and twin.kind is not :income(_)
         and extra.has_receipt
         and not twin.has_receipt => was.map(kept => Entry { ..kept, has_receipt: true })
-    :missing(entry, _, _) if fresh == number => Entry { ..entry, number }
+    :missing(entry, _, _) | :missing_weekday(entry, _) if fresh == number => Entry {
+      ..entry,
+      number,
+    }
     :swapped(entry, meant) if entry.number == number => Entry { ..entry, amount: meant }
     :unwritten_repayment(entry, when) if entry.number == number => Entry { ..entry, repaid: when }
     :wrong_side(entry, count) if entry.number == number => Entry {
@@ -133,7 +154,10 @@ pub spec fn Clue.owed_change(self) -> Money {
 // The entry that a duplicate, swapped digits or a missed habit would have been a slip in.
 pub spec fn Clue.slip(self) -> Entry? {
   match self {
-    :duplicate(entry, _) | :swapped(entry, _) | :missing(entry, _, _) => entry
+    :duplicate(entry, _)
+      | :swapped(entry, _)
+      | :missing(entry, _, _)
+      | :missing_weekday(entry, _) => entry
     else => none
   }
 }
@@ -173,7 +197,7 @@ pub fn Clue.correct(self, edit diary: Diary) {
 
   claim if succeeds { diary.owed() == old diary.owed() + @owed_change() }
   claim if succeeds {
-    diary.next_number == old diary.next_number + if self is :missing(_, _, _) { 1 } else { 0 }
+    diary.next_number == old diary.next_number + if @added() is not none { 1 } else { 0 }
   }
 
   // A slip can always be corrected.
@@ -191,7 +215,7 @@ pub fn Clue.correct(self, edit diary: Diary) {
         diary.amend(Entry { ..kept, has_receipt: true })
       }
     }
-    :missing(entry, _, _) => _ = diary.add(entry)
+    :missing(entry, _, _) | :missing_weekday(entry, _) => _ = diary.add(entry)
     :swapped(entry, meant) => diary.reprice(entry.number, meant)
     :miscounted(count, meant) => diary.amend_count(count.id(), meant, count.note)
     :wrong_payer(entry) => diary.amend(with_other_payer(entry))
@@ -204,7 +228,7 @@ pub fn Clue.correct(self, edit diary: Diary) {
 pub fn Clue.accounts_for(self, check: Check) -> Money {
   match self {
     :duplicate(extra, _) => -extra.purse_change()
-    :missing(entry, _, _) => entry.purse_change()
+    :missing(entry, _, _) | :missing_weekday(entry, _) => entry.purse_change()
     :swapped(entry, meant) => Entry { ..entry, amount: meant }.purse_change() - entry.purse_change()
     :miscounted(count, meant) => {
       if count.id() == check.id() { count.cash - meant } else { meant - count.cash }
@@ -425,17 +449,20 @@ fn inside(diary: Diary, check: Check, date: Date) -> When {
   if date == check.to.when.date { check.to.when } else { diary.end_of(date) }
 }
 
-// The entry that would have been left out. Cash has gone missing, so it wasn't she who paid.
-fn left_out(diary: Diary, check: Check, miss: Miss) -> Clue? {
-  usual = miss.usual
-  entry = Entry {
-    when: inside(diary, check, miss.date),
+// An entry like `usual` that would have been left out. Cash has gone missing, so it wasn't she who
+// paid.
+pub fn entry_like(usual: Entry, diary: Diary, check: Check, date: Date, amount: Amount) -> Entry {
+  Entry {
+    when: inside(diary, check, date),
     title: usual.title,
-    amount: try miss.price,
+    amount,
     kind: usual.kind.through_purse(),
     is_worked_back: false,
   }
+}
 
+fn left_out(diary: Diary, check: Check, miss: Miss) -> Clue? {
+  entry = entry_like(miss.usual, diary, check, miss.date, try miss.price)
   Clue.missing(entry, miss.rhythm, miss.times_seen)
 }
 

@@ -7,6 +7,7 @@ import ./digits
 import ./entries { Entry }
 import ./habits
 import ./money { Amount }
+import ./omissions
 import ./repayments { Doubt }
 
 // One slip, or a few that add up to the difference together.
@@ -38,7 +39,7 @@ pub spec fn entry_after(was: Diary, made: [Clue], number: Int) -> Entry? {
 
   last = made.last() else return was.entries.get(number)
   earlier = made[..made.size - 1]
-  fresh = was.next_number + earlier.count(clue => clue is :missing(_, _, _))
+  fresh = was.next_number + earlier.count(clue => clue.added() is not none)
   last.entry_after(number, entry_after(was, earlier, number), fresh)
 }
 
@@ -76,7 +77,7 @@ fn corrected(diary: Diary, explanation: Explanation) -> Diary? {
     invariant if at == 0 { identical(trial, diary) }
     invariant if at == 1 { explanation.clues[0].is_confined(diary, trial) }
     invariant trial.next_number
-      == diary.next_number + explanation.clues[..at].count(made => made is :missing(_, _, _))
+      == diary.next_number + explanation.clues[..at].count(made => made.added() is not none)
     invariant trial.owed() == diary.owed() + explanation.clues[..at].sum(made => made.owed_change())
 
     clue.correct(edit trial) catch _ { return none }
@@ -130,7 +131,7 @@ fn Explanation.rank(self) -> Int {
   match @clues[0] {
     :wrong_side(_, _) if not @also_clears.is_empty() => 0
     _ if not @also_clears.is_empty() => 1
-    :duplicate(_, _) | :missing(_, _, _) => 2
+    :duplicate(_, _) | :missing(_, _, _) | :missing_weekday(_, _) => 2
     :swapped(_, _) | :miscounted(_, _) => 3
     :wrong_payer(_) | :unwritten_repayment(_, _) => 4
     :wrong_side(_, _) => 5
@@ -307,7 +308,8 @@ fn with_further_guesses(first: [Explanation], diary: Diary, at: Int) -> List<Exp
 
   check = check_at(diary, at)
   slips = clues.moves(diary, at) + clues.miscounts(diary, at) + clues.late_duplicates(diary, check)
-  further = alone(slips, check) + together([all_repaid(diary, check)], check)
+  groups = omissions.on_set_weekdays(diary, check) + [all_repaid(diary, check)]
+  further = alone(slips, check) + together(groups, check)
   var all = first.list()
   for guess in further {
     if not all.any(earlier => earlier.is_same_fix(guess)) { all.push(guess) }

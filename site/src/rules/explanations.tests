@@ -10,6 +10,7 @@ fn short_name(clue: Clue) -> Text {
   match clue {
     :duplicate(extra, twin) => "{extra.number} repeats {twin.number}"
     :missing(entry, _, _) => "{entry.title} missing on {entry.when.date.day}"
+    :missing_weekday(entry, _) => "{entry.title} at {entry.amount} on {entry.when.date.day}"
     :swapped(entry, meant) => "{entry.number} is {meant}"
     :miscounted(_, meant) => "count is {meant}"
     :wrong_payer(entry) => "{entry.number} has the wrong payer"
@@ -542,4 +543,53 @@ test "an estimate of money in is no price for the allowance that was missed" {
   expect offered(diary).is_empty()
   diary.amend_count(id, 177.77, "")
   expect offered(diary) == ["Allowance missing on 23"]
+}
+
+// A bus on each of these days, and then a count that agrees on day 31.
+fn with_buses(fares: [(Int, Int)]) -> Diary {
+  var diary = opened_with(200.00)
+  for (on, cents) in fares { buy(edit diary, on, "Bus", Money.units(cents)) }
+  count(edit diary, 31, checks.purse_now(diary))
+  diary
+}
+
+fn offered_if_short(diary: Diary, on: Int, by: Money) -> List<Text> {
+  var counted = copy diary
+  count(edit counted, on, checks.purse_now(diary) - by)
+  offered(counted)
+}
+
+test "a set weekday takes three of the four weeks before, and is tried at each of their prices" {
+  diary = with_buses([(5, 111), (8, 222), (12, 333), (15, 222), (15, 444), (26, 555), (27, 666)])
+  for cents in [111, 333, 555] {
+    price = Money.units(cents)
+    expect offered_if_short(diary, 37, price).has("Bus at {price} on 2")
+  }
+
+  // Friday has three fares, but in only two weeks.
+  for cents in [222, 444, 666] {
+    price = Money.units(cents)
+    expect not offered_if_short(diary, 37, price).any(name => name.starts_with("Bus at"))
+  }
+}
+
+test "a title's missed weekdays are tried all together at their latest prices, and not in pairs" {
+  diary = with_buses([
+    (5, 300), (8, 400), (12, 300), (15, 400), (19, 300), (22, 400), (26, 311), (29, 422),
+  ])
+  expect offered_if_short(diary, 37, 7.33) == ["Bus at 3.11 on 2 and Bus at 4.22 on 5"]
+  expect offered_if_short(diary, 37, 7.00).is_empty()
+  expect offered_if_short(diary, 40, 7.33).is_empty()
+  expect offered_if_short(diary, 40, 10.44)
+    == ["Bus at 3.11 on 2 and Bus at 4.22 on 5 and Bus at 3.11 on 9"]
+}
+
+test "a missed weekday doesn't push out a pair, and what both rules find is offered once" {
+  var diary = opened_with(200.00)
+  for on in [5, 12, 19, 26] { buy(edit diary, on, "Swimming", 4.44) }
+  for on in [6, 8, 13, 15, 20, 22, 27, 29, 34, 41, 43] { buy(edit diary, on, "Bus", 8.88) }
+  count(edit diary, 31, 111.20)
+  expect offered_if_short(diary, 44, 8.88)[..2]
+    == ["Swimming missing on 2 and Swimming missing on 9", "Bus at 8.88 on 5"]
+  expect offered_if_short(diary, 44, 4.44) == ["Swimming missing on 2", "Swimming missing on 9"]
 }

@@ -58,13 +58,18 @@ pub fn known(entries: [Entry]) -> List<Entry> { entries.filter(entry => not entr
 
 pub fn title_key(entry: Entry) -> Text { unicode.name_key(entry.title) }
 
-pub fn find_habits(diary: Diary) -> List<Habit> {
+// The entries of each title, oldest first. Money in is kept apart from expenses.
+pub fn titles(diary: Diary) -> List<List<Entry>> {
   var by_title = Map<(Text, Bool), List<Entry>>()
   for _, entry in diary.entries {
     by_title.get_or_insert((title_key(entry), entry.kind is :income(_)), []).push(entry)
   }
 
-  by_title.values().filter_map(group => habit_of(group.sorted_by(entry => entry.when.date)))
+  by_title.values().map(group => group.sorted_by(entry => entry.when.date))
+}
+
+pub fn find_habits(diary: Diary) -> List<Habit> {
+  titles(diary).filter_map(group => habit_of(group))
 }
 
 // It's a habit if at least half of the gaps between its days fit one rhythm.

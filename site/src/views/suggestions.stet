@@ -80,7 +80,7 @@ view Suggestion(diary: Diary, check: Check, explanation: Explanation) {
 view ClueIcon(clue: Clue) {
   match clue {
     :duplicate(_, _) => <Icon name={icons.files}/>
-    :missing(_, _, _) => <Icon name={icons.calendar_clock}/>
+    :missing(_, _, _) | :missing_weekday(_, _) => <Icon name={icons.calendar_clock}/>
     :swapped(_, _) | :miscounted(_, _) => <Icon name={icons.arrow_left_right}/>
     :wrong_payer(_) | :unwritten_repayment(_, _) => <Icon name={icons.hand_coins}/>
     :wrong_side(_, _) => <Icon name={icons.calendar_days}/>

@@ -1,4 +1,5 @@
 import test_tabs { BrowserTab, css, open_tab, role }
+import ../rules/helpers
 import ../steps {
   buy, count, fill_entry, go_to, january, lay_out, open_diary, pay_back, review_first, standing,
   verdicts, write,
@@ -425,4 +426,26 @@ test "a count that's short by all that she's owed suggests that she took it all"
   tab.click("Approve")
   go_to(tab, "Diary")
   expect standing(tab) == ["$79.01", "$0.00", "0"]
+}
+
+test "a fare that was missed on a set weekday is added, or else both of the week's are" {
+  tuesday = "Add “Bus”, $3.20 on Feb 2, 2027, with no receipt."
+  friday = "Add “Bus”, $3.20 on Feb 5, 2027, with no receipt."
+  has_tuesday = each(true, false)
+  var diary = helpers.opened_with(200.00)
+  for on in [5, 8, 12, 15, 19, 22, 26, 29] { helpers.buy(edit diary, on, "Bus", 3.20) }
+  helpers.count(edit diary, 31, 174.40)
+  tab = steps.open_with(diary)
+  if has_tuesday { buy(tab, 2, "Bus", "3.20") }
+  count(tab, 7, "168")
+  expect verdicts(tab)[0] == if has_tuesday { "Feb 7 $3.20 short" } else { "Feb 7 $6.40 short" }
+  expect tab.count(css(".suggestion")) == 1
+  expect tab.texts(css(".suggestion p")).last()
+    == "It isn't on Feb 5, but is on that weekday in 4 of the 4 weeks before, when it has cost $3.20."
+  review_first(tab)
+  changes = if has_tuesday { "{friday}" } else { "{tuesday} {friday}" }
+  expect tab.texts(css("dialog p"))[0].starts_with("{changes} The count will then agree")
+  tab.click("Approve")
+  expect steps.ledger_rows(tab)
+    == ["Bus No. 9 Feb 2 Missing −$3.20 $171.20", "Bus No. 10 Feb 5 Missing −$3.20 $168.00"]
 }
