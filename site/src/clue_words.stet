@@ -50,14 +50,20 @@ fn new_side(dated: Entry, count: Count) -> Str {
   if dated.when.is_by(count.when) { "after" } else { "before" }
 }
 
+fn if_estimated(added: Entry) -> Text {
+  if not added.is_worked_back { return "" }
+  " The {money(added.amount)} is an estimate, worked back from the count."
+}
+
 fn evidence(clue: Clue) -> Text {
   match clue {
     :duplicate(extra, twin) => "No. {extra.number} looks just like {entry(twin)}."
     :missing(usual, rhythm, times) => {
-      "It comes {rhythm.label} and is in the diary {times} times, but not around {words.day(usual.when.date)}."
+      "It comes {rhythm.label} and is in the diary {times} times, but not around {words.day(usual.when.date)}.{if_estimated(usual)}"
     }
     :missing_weekday(usual, weeks) => {
-      "It isn't on {words.day(usual.when.date)}, but is on that weekday in {weeks} of the 4 weeks before, when it has cost {money(usual.amount)}."
+      price = if usual.is_worked_back { "" } else { ", when it has cost {money(usual.amount)}" }
+      "It isn't on {words.day(usual.when.date)}, but is on that weekday in {weeks} of the 4 weeks before{price}.{if_estimated(usual)}"
     }
     :swapped(typed, meant) => {
       advice = if typed.repaid is not none {
@@ -131,7 +137,7 @@ fn correction(clue: Clue) -> Text {
   match clue {
     :duplicate(extra, twin) => "Delete {entry(extra)}, as a duplicate of No. {twin.number}."
     :missing(usual, _, _) | :missing_weekday(usual, _) => {
-      "Add “{usual.title}”, {money(usual.amount)} on {full_day(usual.when.date)}, with no receipt."
+      "Add “{usual.title}”, {money(usual.amount)} on {full_day(usual.when.date)}, with no receipt.{if_estimated(usual)}"
     }
     :swapped(typed, meant) if typed.repaid is some(when) => {
       "Change {entry(typed)}, and its repayment on {full_day(when.date)}, to {money(meant)}."

@@ -131,7 +131,8 @@ fn Explanation.rank(self) -> Int {
   match @clues[0] {
     :wrong_side(_, _) if not @also_clears.is_empty() => 0
     _ if not @also_clears.is_empty() => 1
-    :duplicate(_, _) | :missing(_, _, _) | :missing_weekday(_, _) => 2
+    :duplicate(_, _) => 2
+    :missing(entry, _, _) | :missing_weekday(entry, _) => if entry.is_worked_back { 6 } else { 2 }
     :swapped(_, _) | :miscounted(_, _) => 3
     :wrong_payer(_) | :unwritten_repayment(_, _) => 4
     :wrong_side(_, _) => 5
@@ -309,7 +310,10 @@ fn with_further_guesses(first: [Explanation], diary: Diary, at: Int) -> List<Exp
   check = check_at(diary, at)
   slips = clues.moves(diary, at) + clues.miscounts(diary, at) + clues.late_duplicates(diary, check)
   groups = omissions.on_set_weekdays(diary, check) + [all_repaid(diary, check)]
-  further = alone(slips, check) + together(groups, check)
+
+  // Estimates come last, so one is left out if a known price has made the same fix.
+  further =
+    alone(slips, check) + together(groups, check) + alone(omissions.estimates(diary, check), check)
   var all = first.list()
   for guess in further {
     if not all.any(earlier => earlier.is_same_fix(guess)) { all.push(guess) }

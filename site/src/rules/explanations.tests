@@ -8,6 +8,8 @@ import ./money { Money }
 
 fn short_name(clue: Clue) -> Text {
   match clue {
+    :missing(entry, _, _) | :missing_weekday(entry, _) if entry.is_worked_back =>
+      "{entry.title} estimated on {entry.when.date.day}"
     :duplicate(extra, twin) => "{extra.number} repeats {twin.number}"
     :missing(entry, _, _) => "{entry.title} missing on {entry.when.date.day}"
     :missing_weekday(entry, _) => "{entry.title} at {entry.amount} on {entry.when.date.day}"
@@ -592,4 +594,41 @@ test "a missed weekday doesn't push out a pair, and what both rules find is offe
   expect offered_if_short(diary, 44, 8.88)[..2]
     == ["Swimming missing on 2 and Swimming missing on 9", "Bus at 8.88 on 5"]
   expect offered_if_short(diary, 44, 4.44) == ["Swimming missing on 2", "Swimming missing on 9"]
+}
+
+test "an estimate is within the last eight known prices before its day, ends included" {
+  var diary = opened_with(500.00)
+  for week, cents in [100, 1000, 2000, 1500, 1500, 1500, 1500, 1500, 1500] {
+    buy(edit diary, 2 + 14 * week, "Groceries", Money.units(cents))
+  }
+
+  estimate(edit diary, 128, "Groceries", 30.00)
+  count(edit diary, 129, 349.00)
+  buy(edit diary, 156, "Groceries", 40.00)
+  for (cents, expected) in [
+    (999, ""), (1000, "estimated"), (1500, "missing"), (2000, "estimated"), (2001, ""),
+  ] {
+    var counted = copy diary
+    count(edit counted, 145, 349.00 - Money.units(cents))
+    expect offered(counted).join("")
+      == if expected.is_empty() { "" } else { "Groceries {expected} on 22" }
+  }
+}
+
+test "a fare on a set weekday may be estimated, after every other fix, but money in never is" {
+  var diary = with_buses([(12, 300), (15, 500), (19, 300), (22, 500), (26, 300), (29, 500)])
+  lay_out(edit diary, 30, "Hat", 4.44)
+  buy(edit diary, 35, "Cake", 4.44)
+  count(edit diary, 34, 171.56)
+  expect offered(diary) == ["7 was repaid", "8 crosses 3", "Bus estimated on 2"]
+
+  var income = opened_with(100.00)
+  for (on, cents) in [(2, 1000), (9, 3000), (16, 1000)] {
+    receive(edit income, on, Money.units(cents))
+  }
+
+  count(edit income, 17, 150.00)
+  for cents in [2222, -2222] {
+    expect offered_if_short(income, 25, Money.units(cents)).is_empty()
+  }
 }

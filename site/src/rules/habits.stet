@@ -73,7 +73,7 @@ pub fn find_habits(diary: Diary) -> List<Habit> {
 }
 
 // It's a habit if at least half of the gaps between its days fit one rhythm.
-fn habit_of(entries: List<Entry>) -> Habit? {
+pub fn habit_of(entries: List<Entry>) -> Habit? {
   dates = Set.of(entries.map(entry => entry.when.date)).keys()
   if dates.size < 2 { return none }
   rhythm = try Rhythm.all.first_where(rhythm => 2 * gaps_that_fit(dates, rhythm) >= dates.size - 1)

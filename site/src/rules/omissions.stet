@@ -5,9 +5,13 @@ import ./clues { Clue }
 import ./diary { Diary }
 import ./entries { Entry }
 import ./habits
+import ./money { Amount }
 
 // A title keeps to a weekday if it was on that day in this many of the four weeks before.
 const set_weeks = 3
+
+// An estimate has to be within the range of this many of its title's latest prices.
+const recent_prices = 8
 
 // A day that lacks a title, and the title's entries on that weekday in the four weeks before.
 data Gap { date: Date, earlier: List<Entry> }
@@ -61,4 +65,39 @@ pub fn on_set_weekdays(diary: Diary, check: Check) -> List<List<Clue>> {
   }
 
   found
+}
+
+// Each expense that was missed, as a habit or on a set weekday, at whatever the count is short by.
+pub fn estimates(diary: Diary, check: Check) -> List<Clue> {
+  claim every clue in result { clue.added() is some(entry) and entry.is_estimated() }
+
+  shortfall = Amount.of(-check.difference()) else return []
+  expenses_by_title(diary).flat_map(entries => {
+    prices = priced(entries)
+    missed_at(shortfall, entries, diary, check)
+      .filter(clue => { clue.added() is some(entry) and is_in_range(entry, prices) })
+  })
+}
+
+fn missed_at(shortfall: Amount, entries: [Entry], diary: Diary, check: Check) -> List<Clue> {
+  misses = habits.habit_of(entries).map(habit => habit.misses(check.to.when.date)) else []
+  regular = misses.filter(miss => miss.date >= check.from.when.date).map(miss => {
+    entry = clues.entry_like(miss.usual, diary, check, miss.date, shortfall)
+    Clue.missing(Entry { ..entry, is_worked_back: true }, miss.rhythm, miss.times_seen)
+  })
+
+  on_weekdays = gaps_in(entries, check).map(gap => {
+    entry = clues.entry_like(gap.earlier[gap.earlier.size - 1], diary, check, gap.date, shortfall)
+    Clue.missing_weekday(Entry { ..entry, is_worked_back: true }, gap.weeks())
+  })
+
+  regular + on_weekdays
+}
+
+// `prices` has the latest first.
+fn is_in_range(guess: Entry, prices: [Entry]) -> Bool {
+  var recent = prices.filter(entry => entry.when.date < guess.when.date)
+  recent.truncate(recent_prices)
+  recent.any(entry => entry.amount <= guess.amount)
+    and recent.any(entry => entry.amount >= guess.amount)
 }

@@ -1,5 +1,6 @@
 import test_tabs { BrowserTab, css, open_tab, role }
 import ../rules/helpers
+import ../rules/money { Amount }
 import ../steps {
   buy, count, fill_entry, go_to, january, lay_out, open_diary, pay_back, review_first, standing,
   verdicts, write,
@@ -448,4 +449,53 @@ test "a fare that was missed on a set weekday is added, or else both of the week
   tab.click("Approve")
   expect steps.ledger_rows(tab)
     == ["Bus No. 9 Feb 2 Missing −$3.20 $171.20", "Bus No. 10 Feb 5 Missing −$3.20 $168.00"]
+}
+
+fn with_groceries_on_saturdays(counted: Str) -> BrowserTab {
+  var diary = helpers.opened_with(200.00)
+  prices: List<Amount> = [12.00, 18.50, 14.25, 16.10]
+  for week, price in prices { helpers.buy(edit diary, 9 + 7 * week, "Groceries", price) }
+  helpers.count(edit diary, 31, 139.15)
+  tab = steps.open_with(diary)
+  count(tab, 7, counted)
+  tab
+}
+
+const worked_back = "The $15.37 is an estimate, worked back from the count."
+
+test "a price that varies is added as an estimate, and is no price for the next week" {
+  tab = with_groceries_on_saturdays("123.78")
+  expect tab.texts(css(".suggestion li")) == [
+    "Was “Groceries” left out? It comes every week and is in the diary 4 times, but not around Feb 6. {worked_back}",
+  ]
+  review_first(tab)
+  change = "Add “Groceries”, $15.37 on Feb 6, 2027, with no receipt. {worked_back}"
+  expect tab.has_text(css("dialog"), change)
+  tab.click("Approve")
+  expect steps.ledger_rows(tab) == ["Groceries No. 5 Estimated Feb 6 Missing −$15.37 $123.78"]
+  go_to(tab, "Report")
+  for _ in 0..2 {
+    expect tab.texts(css(".categories tfoot")) == ["All spending $76.22 $76.22"]
+    expect tab.has_text(css(".estimates"), "$15.37 is estimated")
+    expect tab.has_text(css(".corrections li"), change)
+    tab.click("List every entry")
+  }
+
+  go_to(tab, "Diary")
+  count(tab, 14, "108.41")
+  expect tab.texts(css(".suggestion p"))
+    == ["It comes every week and is in the diary 5 times, but not around Feb 13. {worked_back}"]
+}
+
+test "a shortfall above every price isn't estimated, nor is one that an earlier price fits" {
+  expect questions(with_groceries_on_saturdays("120.64")).is_empty()
+  tab = with_groceries_on_saturdays("124.90")
+  expect questions(tab) == ["Was “Groceries” left out?"]
+  review_first(tab)
+  expect tab.has_text(
+    css("dialog"),
+    "Add “Groceries”, $14.25 on Feb 6, 2027, with no receipt. The count will",
+  )
+  tab.click("Approve")
+  expect steps.ledger_rows(tab) == ["Groceries No. 5 Feb 6 Missing −$14.25 $124.90"]
 }
