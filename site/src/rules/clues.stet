@@ -466,6 +466,11 @@ fn left_out(diary: Diary, check: Check, miss: Miss) -> Clue? {
   Clue.missing(entry, miss.rhythm, miss.times_seen)
 }
 
+// Whether it adds an entry at the price of one of these that isn't an estimate.
+pub spec fn Clue.has_price_from(self, entries: [Entry]) -> Bool {
+  @added() is some(entry) and habits.is_known(entry.amount, entries)
+}
+
 // Whether the clue is to add what was missed, on its day, at its usual price and inside the check.
 pub spec fn Clue.makes_up_for(self, miss: Miss, check: Check) -> Bool {
   self is :missing(entry, _, _)
@@ -480,6 +485,7 @@ pub spec fn Clue.makes_up_for(self, miss: Miss, check: Check) -> Bool {
 
 // The days in the check on which this habit was missed.
 fn misses_of(diary: Diary, check: Check, habit: Habit) -> List<Clue> {
+  claim every clue in result { clue.has_price_from(habit.entries) }
   claim if check.is_of(diary) {
     every miss in habit.misses(check.to.when.date) {
       if miss.date >= check.from.when.date and miss.price is not none {
@@ -494,6 +500,10 @@ fn misses_of(diary: Diary, check: Check, habit: Habit) -> List<Clue> {
 
 // One list for each habit.
 pub fn missed_habits(diary: Diary, check: Check) -> List<List<Clue>> {
+  claim every missed in result {
+    every clue in missed { clue.has_price_from(diary.entries.values()) }
+  }
+
   claim if check.is_of(diary) {
     every habit in habits.find_habits(diary) {
       every miss in habit.misses(check.to.when.date) {

@@ -55,14 +55,14 @@ pub spec fn is_corrected(was: Diary, made: [Clue], now: Diary) -> Bool {
     and every number: Int { now.entries.get(number) == entry_after(was, made, number) }
 }
 
-// The diary as it would be with the explanation's corrections made.
-fn corrected(diary: Diary, explanation: Explanation) -> Diary? {
-  claim if result is some(now) { is_corrected(diary, explanation.clues, now) }
+// The diary as it would be with these corrections made.
+fn corrected(diary: Diary, slips: [Clue]) -> Diary? {
+  claim if result is some(now) { is_corrected(diary, slips, now) }
   claim if result is some(now) {
-    now.owed() == diary.owed() + explanation.clues.sum(clue => clue.owed_change())
+    now.owed() == diary.owed() + slips.sum(clue => clue.owed_change())
   }
 
-  claim if explanation.clues is [clue] {
+  claim if slips is [clue] {
     every at in 1..diary.counts.size {
       spec check = check_at(diary, at)
       if clue.is_slip_in(diary, check) and clue.accounts_for(check) == check.difference() {
@@ -72,13 +72,13 @@ fn corrected(diary: Diary, explanation: Explanation) -> Diary? {
   }
 
   var trial = copy diary
-  for at, clue in explanation.clues {
-    invariant is_corrected(diary, explanation.clues[..at], trial)
+  for at, clue in slips {
+    invariant is_corrected(diary, slips[..at], trial)
     invariant if at == 0 { identical(trial, diary) }
-    invariant if at == 1 { explanation.clues[0].is_confined(diary, trial) }
+    invariant if at == 1 { slips[0].is_confined(diary, trial) }
     invariant trial.next_number
-      == diary.next_number + explanation.clues[..at].count(made => made.added() is not none)
-    invariant trial.owed() == diary.owed() + explanation.clues[..at].sum(made => made.owed_change())
+      == diary.next_number + slips[..at].count(made => made.added() is not none)
+    invariant trial.owed() == diary.owed() + slips[..at].sum(made => made.owed_change())
 
     clue.correct(edit trial) catch _ { return none }
   }
@@ -90,9 +90,14 @@ fn corrected(diary: Diary, explanation: Explanation) -> Diary? {
 pub fn explain(diary: Diary, at: Int) -> List<Explanation> {
   require 1 <= at < diary.counts.size
   claim every explanation in result {
-    corrected(diary, explanation) is some(now)
+    corrected(diary, explanation.clues) is some(now)
       and is_settled(diary, now, at)
       and check_at(now, at).expected == now.counts[at].cash
+  }
+
+  claim every explanation in result {
+    corrected(diary, explanation.clues) is some(now)
+      and gives_each_change(explanation, diary, now, at)
   }
 
   claim if check_at(diary, at).difference() == 0 { result.is_empty() }
@@ -102,13 +107,34 @@ pub fn explain(diary: Diary, at: Int) -> List<Explanation> {
   claim offers_each_swap(result, diary, check_at(diary, at))
   claim offers_each_miss(result, diary, check_at(diary, at))
 
+  if not check_at(diary, at).is_unresolved() { return [] }
+  all = checks.all_checks(diary)
+  fitting = fitting_guesses(diary, at)
+  found = fitting.map(guess => with_cleared(guess, diary, at, all))
+  sorted = found.sorted_by(explanation => explanation.rank())
+  prove every guess in fitting { sorted.has(with_cleared(guess, diary, at, all)) }
+  prove every clue: Clue {
+    if has_alone(fitting, clue) { has_alone(sorted, clue) }
+  }
+
+  sorted
+}
+
+fn fitting_guesses(diary: Diary, at: Int) -> List<Explanation> {
+  require 1 <= at < diary.counts.size
+  claim every guess in result {
+    corrected(diary, guess.clues) is some(now) and is_settled(diary, now, at)
+  }
+
+  claim if check_at(diary, at).is_unresolved() {
+    offers_a_duplicate(result, diary, check_at(diary, at))
+      and offers_each_swap(result, diary, check_at(diary, at))
+      and offers_each_miss(result, diary, check_at(diary, at))
+  }
+
   check = check_at(diary, at)
-  if not check.is_unresolved() { return [] }
   tried = with_further_guesses(guesses(diary, check), diary, at)
-  others = checks.all_checks(diary).filter(other => other.is_unresolved() and other != check)
-  fitting = tried.filter(guess => settles(diary, guess, at))
-  found =
-    fitting.map(guess => Explanation { ..guess, also_clears: cleared_by(diary, guess, others) })
+  found = tried.filter(guess => settles(diary, guess, at))
   prove every clue: Clue {
     if clue.is_slip_in(diary, check)
         and clue.accounts_for(check) == check.difference()
@@ -117,13 +143,27 @@ pub fn explain(diary: Diary, at: Int) -> List<Explanation> {
     }
   }
 
-  found.sorted_by(explanation => explanation.rank())
+  found
 }
 
-// Which of these checks the explanation would make agree.
-fn cleared_by(diary: Diary, explanation: Explanation, open: [Check]) -> List<Check> {
-  now = corrected(diary, explanation) else return []
-  open.filter(check => checks.check_of(now, check.id())?.difference() == 0)
+// The guess, along with whichever of the diary's other checks it would clear.
+fn with_cleared(guess: Explanation, diary: Diary, at: Int, all: [Check]) -> Explanation {
+  proved require all.size == diary.counts.size - 1
+  proved require every other in 1..diary.counts.size { all[other - 1] == check_at(diary, other) }
+  claim result.clues == guess.clues
+  claim if corrected(diary, guess.clues) is some(now) and is_settled(diary, now, at) {
+    gives_each_change(result, diary, now, at)
+  }
+
+  now = corrected(diary, guess.clues) else panic("it has been tried")
+  var cleared = List<Check>()
+  for index, check in all {
+    if index + 1 != at and check.is_unresolved() and not check_at(now, index + 1).is_unresolved() {
+      cleared.push(check)
+    }
+  }
+
+  Explanation { ..guess, also_clears: cleared }
 }
 
 // Its place in the order that she's shown, where the lowest is first.
@@ -136,6 +176,15 @@ fn Explanation.rank(self) -> Int {
     :swapped(_, _) | :miscounted(_, _) => 3
     :wrong_payer(_) | :unwritten_repayment(_, _) => 4
     :wrong_side(_, _) => 5
+  }
+}
+
+// Whether it has each other count whose difference isn't the same `now`, as that stood.
+spec fn gives_each_change(explanation: Explanation, was: Diary, now: Diary, at: Int) -> Bool {
+  now.counts.size == was.counts.size and every other in 1..was.counts.size {
+    other == at
+      or check_at(now, other).difference() == check_at(was, other).difference()
+      or explanation.also_clears.has(check_at(was, other))
   }
 }
 
@@ -197,7 +246,7 @@ pub fn explain_count(diary: Diary, count_id: Int) -> List<Explanation> {
 
 fn settles(diary: Diary, explanation: Explanation, at: Int) -> Bool {
   claim if result {
-    corrected(diary, explanation) is some(now) and is_settled(diary, now, at)
+    corrected(diary, explanation.clues) is some(now) and is_settled(diary, now, at)
   }
 
   claim if 1 <= at < diary.counts.size and explanation.clues is [clue] {
@@ -205,12 +254,12 @@ fn settles(diary: Diary, explanation: Explanation, at: Int) -> Bool {
     if clue.is_slip_in(diary, check) and clue.accounts_for(check) == check.difference() { result }
   }
 
-  corrected(diary, explanation) is some(now) and is_settled(diary, now, at)
+  corrected(diary, explanation.clues) is some(now) and is_settled(diary, now, at)
 }
 
 // What to ask her first, if the explanation would have the purse pay for two lookalikes.
 pub fn doubts_about(diary: Diary, explanation: Explanation) -> List<Doubt> {
-  repayments.doubts_between(diary, corrected(diary, explanation) else return [])
+  repayments.doubts_between(diary, corrected(diary, explanation.clues) else return [])
 }
 
 // Makes an explanation's corrections, but only if it's one that the diary would offer right now.
@@ -266,7 +315,7 @@ pub fn apply(edit diary: Diary, count_id: Int, explanation: Explanation, cleared
   }
 
   if not explain_count(diary, count_id).has(explanation) { fail DoesNotFit {} }
-  now = corrected(diary, explanation) else fail DoesNotFit {}
+  now = corrected(diary, explanation.clues) else fail DoesNotFit {}
   if not repayments.are_cleared(repayments.doubts_between(diary, now), cleared) {
     fail DoesNotFit {}
   }

@@ -666,8 +666,8 @@ test "just what the rules name and what fits is offered, each fix once and in or
       now
     })
 
-    named =
-      guesses(diary, check).filter_map(guess => corrected(diary, guess)) + model.fixes(diary, at)
+    named = guesses(diary, check).filter_map(guess => corrected(diary, guess.clues))
+      + model.fixes(diary, at)
     fitting =
       Set.of(named.filter(now => is_settled(diary, now, at)).map(now => model.outcome(diary, now)))
     expect approved.map(now => model.outcome(diary, now)).sorted() == fitting.keys().sorted()

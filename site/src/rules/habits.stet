@@ -54,14 +54,26 @@ pub spec fn is_known(price: Amount, entries: [Entry]) -> Bool {
   entries.any(entry => entry.amount == price and (entry.has_receipt or not entry.is_worked_back))
 }
 
+pub spec fn Miss.is_priced_from(self, entries: [Entry]) -> Bool {
+  if @price is some(price) { is_known(price, entries) } else { true }
+}
+
 pub fn known(entries: [Entry]) -> List<Entry> { entries.filter(entry => not entry.is_estimated()) }
 
 pub fn title_key(entry: Entry) -> Text { unicode.name_key(entry.title) }
 
 // The entries of each title, oldest first. Money in is kept apart from expenses.
 pub fn titles(diary: Diary) -> List<List<Entry>> {
+  claim every group in result {
+    every entry in group { diary.entries.values().has(entry) }
+  }
+
   var by_title = Map<(Text, Bool), List<Entry>>()
   for _, entry in diary.entries {
+    invariant every _, group in by_title {
+      every kept in group { diary.entries.values().has(kept) }
+    }
+
     by_title.get_or_insert((title_key(entry), entry.kind is :income(_)), []).push(entry)
   }
 
@@ -69,11 +81,17 @@ pub fn titles(diary: Diary) -> List<List<Entry>> {
 }
 
 pub fn find_habits(diary: Diary) -> List<Habit> {
+  claim every habit in result {
+    every entry in habit.entries { diary.entries.values().has(entry) }
+  }
+
   titles(diary).filter_map(group => habit_of(group))
 }
 
 // It's a habit if at least half of the gaps between its days fit one rhythm.
 pub fn habit_of(entries: List<Entry>) -> Habit? {
+  claim if result is some(habit) { habit.entries == entries }
+
   dates = Set.of(entries.map(entry => entry.when.date)).keys()
   if dates.size < 2 { return none }
   rhythm = try Rhythm.all.first_where(rhythm => 2 * gaps_that_fit(dates, rhythm) >= dates.size - 1)
@@ -105,6 +123,8 @@ fn Rhythm.anchor_of(self, recent: [Entry]) -> Date {
 
 // The entry for the latest turn that was kept. If that has two, it's the one at the commoner price.
 fn Rhythm.usual_of(self, recent: [Entry], anchor: Date) -> Entry? {
+  claim if result is some(usual) { recent.has(usual) }
+
   on_time = recent.filter(entry => {
     @nearest_turn(anchor, entry.when.date) is some(due) and @is_near(due, entry.when.date)
   })
@@ -116,6 +136,8 @@ fn Rhythm.usual_of(self, recent: [Entry], anchor: Date) -> Entry? {
 
 // The turns that were missed between the entry at `at` and the next.
 fn Habit.misses_after(self, at: Int) -> List<Miss> {
+  claim every miss in result { miss.is_priced_from(@entries) }
+
   last = @entries[at].when.date
   next = @entries.get(at + 1)?.when.date
   if next == @rhythm.after(last, 1) { return [] }
@@ -127,8 +149,11 @@ fn Habit.misses_after(self, at: Int) -> List<Miss> {
   anchor = @rhythm.anchor_of(recent)
   usual = @rhythm.usual_of(recent, anchor) else panic("the anchor's own entry is on time")
   priced = @rhythm.usual_of(known(recent), anchor) else known(@entries[..=at]).last()
+  prove if priced is some(entry) { @entries.has(entry) and not entry.is_estimated() }
   var misses = List<Miss>(), step = @rhythm.steps_between(anchor, last)
   while misses.size < max_misses {
+    invariant every miss in misses { miss.price == priced?.amount }
+
     date = @rhythm.after(anchor, step) else break
     step += 1
     if date < last or @rhythm.is_near(date, last) { continue }
@@ -148,9 +173,7 @@ fn Habit.misses_after(self, at: Int) -> List<Miss> {
 // The days, up to `until`, on which it was due and has no entry.
 pub fn Habit.misses(self, until: Date) -> List<Miss> {
   claim every miss in result { miss.date <= until }
-  claim every miss in result {
-    if miss.price is some(price) { is_known(price, @entries) }
-  }
+  claim every miss in result { miss.is_priced_from(@entries) }
 
   var misses = List<Miss>()
   for at in 0..@entries.size { misses.append(@misses_after(at)) }
@@ -160,9 +183,7 @@ pub fn Habit.misses(self, until: Date) -> List<Miss> {
 // What has fallen due since its last entry. Two entries may be chance, so a reminder takes three.
 // It's put down to her only if she has always paid, since one favor isn't a habit.
 pub fn due_by(diary: Diary, today: Date) -> List<Miss> {
-  claim every miss in result {
-    if miss.price is some(price) { is_known(price, diary.entries.values()) }
-  }
+  claim every miss in result { miss.is_priced_from(diary.entries.values()) }
 
   var due = List<Miss>()
   for habit in find_habits(diary) {

@@ -35,6 +35,10 @@ pub fn of_restoring(backup: Book, over: Book) -> Losses {
   claim if identical(backup, over) { result.is_empty() and result.repaid.is_empty() }
 
   kept = backup.diary
+  prove every entry in repayments.repaid(over.diary).reversed() {
+    over.diary.entries.get(entry.number) == entry
+  }
+
   Losses {
     entries: over.diary.entries.values().count(entry => kept.entries.get(entry.number) != entry),
     counts: over.diary.counts.count(count => not kept.counts.has(count)),

@@ -31,6 +31,10 @@ fn expenses_by_title(diary: Diary) -> List<List<Entry>> {
 
 // One title's missed days, from that of the check's first count to that of its second.
 fn gaps_in(entries: [Entry], check: Check) -> List<Gap> {
+  claim every gap in result {
+    every entry in gap.earlier { entries.has(entry) }
+  }
+
   seen = Set.of(entries.map(entry => entry.when.date))
 
   // Any three of four weeks include one of the last two.
@@ -49,6 +53,8 @@ fn gaps_in(entries: [Entry], check: Check) -> List<Gap> {
 
 // The gap filled at each price that its title had on those days, beginning with the latest.
 fn Gap.fillings(self, diary: Diary, check: Check) -> List<Clue> {
+  claim every clue in result { clue.has_price_from(@earlier) }
+
   priced(@earlier).map(usual => {
     Clue.missing_weekday(clues.entry_like(usual, diary, check, @date, usual.amount), @weeks())
   })
@@ -56,14 +62,26 @@ fn Gap.fillings(self, diary: Diary, check: Check) -> List<Clue> {
 
 // Each missed weekday alone at each price, and then all of a title's together at their latest.
 pub fn on_set_weekdays(diary: Diary, check: Check) -> List<List<Clue>> {
-  var found = List<List<Clue>>()
-  for entries in expenses_by_title(diary) {
-    days = gaps_in(entries, check).map(gap => gap.fillings(diary, check))
-    for clue in days.flat_map(fillings => fillings) { found.push([clue]) }
-    latest = days.filter_map(fillings => fillings.first())
-    if days.size > 1 and latest.size == days.size { found.push(latest) }
+  claim every group in result {
+    every clue in group { clue.has_price_from(diary.entries.values()) }
   }
 
+  expenses_by_title(diary).flat_map(entries => weekdays_of(entries, diary, check))
+}
+
+fn weekdays_of(entries: [Entry], diary: Diary, check: Check) -> List<List<Clue>> {
+  claim every group in result {
+    every clue in group { clue.has_price_from(entries) }
+  }
+
+  days = gaps_in(entries, check).map(gap => gap.fillings(diary, check))
+  prove every fillings in days {
+    every clue in fillings { clue.has_price_from(entries) }
+  }
+
+  var found = days.flat_map(fillings => fillings).map(clue => [clue].list())
+  latest = days.filter_map(fillings => fillings.first())
+  if days.size > 1 and latest.size == days.size { found.push(latest) }
   found
 }
 
@@ -80,6 +98,8 @@ pub fn estimates(diary: Diary, check: Check) -> List<Clue> {
 }
 
 fn missed_at(shortfall: Amount, entries: [Entry], diary: Diary, check: Check) -> List<Clue> {
+  claim every clue in result { clue.added() is some(entry) and entry.is_estimated() }
+
   misses = habits.habit_of(entries).map(habit => habit.misses(check.to.when.date)) else []
   regular = misses.filter(miss => miss.date >= check.from.when.date).map(miss => {
     entry = clues.entry_like(miss.usual, diary, check, miss.date, shortfall)

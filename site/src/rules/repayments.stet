@@ -330,6 +330,15 @@ pub fn repay_all(
         }
     }
 
+    invariant paid.counts == diary.counts
+    invariant every position in 1..diary.counts.size {
+      spec check = checks.check_at(diary, position)
+      if not when.is_by(check.from.when) and when.is_by(check.to.when) {
+        checks.check_at(paid, position).expected
+          == check.expected - numbers[..at].sum(it => price_of(diary, it))
+      }
+    }
+
     paid.repay(number, when)
   }
 

@@ -163,6 +163,13 @@ pub fn report(diary: Diary, year: Year) -> Report {
     result.sections.count(section => section.category == category) <= 1
   }
 
+  claim every entry: Entry {
+    result.income.has(entry)
+      == (diary.entries.values().has(entry)
+        and year.has(entry.when.date)
+        and entry.kind is :income(_))
+  }
+
   // Each total is of just the entries that it's named for.
   claim result.income.sum(entry => entry.amount) == received_in(diary, year)
   claim result.paid_from_purse == spent_in(diary, year)
