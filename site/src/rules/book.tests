@@ -1,3 +1,4 @@
+import ./model
 import ./helpers { buy, count, day, lay_out, numbered, opened_with }
 import ./entries { Entry }
 
@@ -77,4 +78,15 @@ test "a move is listed in the entry's old year, though no count is in that" {
   expect numbered(book.diary, 1).when.date == day(367)
   expect report.years_of(diary, day(800), 1).map(year => book.corrections_in(year).size)
     == [1, 1, 0]
+}
+
+test "whatever she approves, a backup reads back just as it was written" (seed: u64) {
+  diary = model.busy_diary(seed)
+  for counted in diary.counts {
+    for offer in explanations.explain_count(diary, counted.id()) {
+      var book = Book { profile: Profile { relative: "Daniel" }, diary }
+      book.approve(counted.id(), offer, day(60), cleared: explanations.doubts_about(diary, offer))
+      expect json.try_decode<Book>(json.encode(book)) == book
+    }
+  }
 }
