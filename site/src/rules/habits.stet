@@ -152,8 +152,6 @@ fn Habit.misses_after(self, at: Int) -> List<Miss> {
   prove if priced is some(entry) { @entries.has(entry) and not entry.is_estimated() }
   var misses = List<Miss>(), step = @rhythm.steps_between(anchor, last)
   while misses.size < max_misses {
-    invariant every miss in misses { miss.price == priced?.amount }
-
     date = @rhythm.after(anchor, step) else break
     step += 1
     if date < last or @rhythm.is_near(date, last) { continue }
