@@ -137,6 +137,7 @@ fn Rhythm.usual_of(self, recent: [Entry], anchor: Date) -> Entry? {
 // The turns that were missed between the entry at `at` and the next.
 fn Habit.misses_after(self, at: Int) -> List<Miss> {
   claim every miss in result { miss.is_priced_from(@entries) }
+  claim every miss in result { miss.price is not none or @entries[0].is_estimated() }
 
   last = @entries[at].when.date
   next = @entries.get(at + 1)?.when.date
@@ -172,6 +173,7 @@ fn Habit.misses_after(self, at: Int) -> List<Miss> {
 pub fn Habit.misses(self, until: Date) -> List<Miss> {
   claim every miss in result { miss.date <= until }
   claim every miss in result { miss.is_priced_from(@entries) }
+  claim every miss in result { miss.price is not none or @entries[0].is_estimated() }
 
   var misses = List<Miss>()
   for at in 0..@entries.size { misses.append(@misses_after(at)) }

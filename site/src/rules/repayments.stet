@@ -28,6 +28,9 @@ pub fn repaid(diary: Diary) -> List<Entry> {
   }
 
   found = diary.entries.values().filter(entry => entry.repaid is not none)
+
+  // This step keeps the proof quick.
+  prove every entry in found { diary.entries.get(entry.number) == entry }
   found.sorted_by(entry => ((entry.repaid else entry.when).date, entry.number)).reversed()
 }
 
