@@ -96,13 +96,13 @@ the three days, for two entries of one kind and category. These are only tested:
   tick. For an explanation, it's proved that she said yes.
 - The entry form's warning about a lookalike, which doesn't stop her from saving.
 
-She may also have taken the money without writing it down. So the repayment form names each count
-that's short by exactly the price of one chosen entry bought before it, or by the total of the chosen
-entries bought before it, unless the repayment is dated so that it makes that count agree. It pays only
-once she ticks "I haven't taken this already". **Other shortfalls raise no question,** such as one that's a cent off, or that's
-the sum of two out of three entries. It's proved that every such count is found, and no other, and that
-she isn't paid without her word on each as it then stands. That the form shows them and passes on her
-tick is only tested.
+She may also have taken the money without writing it down. So the repayment form names each count that's
+short by exactly the price of one chosen entry bought before it, or by the total of the chosen entries
+bought before it, unless the repayment is dated so that it makes that count agree. It pays only once she
+ticks "I haven't taken this already". **Other shortfalls raise no question,** such as one that's a cent
+off, or that's the sum of two out of three entries. It's proved that every such count is found, and no
+other, and that she isn't paid without her word on each as it then stands, unless it then agrees. That
+the form shows them and passes on her tick is only tested.
 
 **A mismatch is confined to the days between two counts.** It's proved that each movement of cash
 between the first count and the last is in exactly one check, and that leaving an entry out throws
@@ -110,22 +110,36 @@ off that check by its amount, and no other. The running balance and the chart ar
 
 **An explanation matches to the cent.** This is checked on every call: each guess is tried on a copy
 of the diary, and again when it's approved. It's proved that nothing gets past that check, so the
-count then agrees exactly, and so does every count that agreed before. One that fits can still be a
-coincidence.
+count then agrees exactly, and every other count's difference is as it was or is cleared. One that fits
+can still be a coincidence.
 
 It's also proved that a single slip between the two counts is offered whenever it's the size of the
 difference: a purchase or money in that has a lookalike within three days, a swap of an entry's digits,
-or a day on which a regular entry was missed. That starts from the list of an amount's swaps and the list of
-missed days, and working those out is only tested, as is learning what's regular. So are finding a
-miscount, a mix-up of payers or several slips together, and the order of the suggestions.
+a misplaced decimal point, or a day on which a regular entry was missed, at its price. That starts from
+the list of an amount's swaps and the list of missed days, and working those out is only tested, as is
+learning what's regular. It's proved that the search for moves finds only his own entries within seven
+days of a count, and takes them across no other.
 
-**None is applied without her approval.** It's proved that the page applies one only after a yes in
-the dialog about that very explanation, and has no other way to. It's proved that the diary then
-changes in just the way that the explanation says. Any entry or count that it doesn't name stays as
-it was, what she's owed moves only by a change of payer or a repayment that it names, and the
-correction is added to the record. If it deletes a duplicate expense that has a receipt or signature,
-and the twin has none, the twin gets it, and the dialog and the report say so. That the twin which it
-names is one that stays is only tested, as is that the dialog puts each change into the right words.
+That the other slips are found is only tested, and so are the order and that no fix comes twice. For
+moves, miscounts that cancel, late duplicates, set weekdays, several repayments and estimates, the
+tests include a comparison with a plain model of the rules, on drawn diaries.
+
+**None is applied without her approval.** It's proved that the page applies one only after a yes in the
+dialog about that very explanation, and has no other way to. It's proved that the diary then changes in
+just the way that the explanation says. Any entry or count that it doesn't name stays as it was, what
+she's owed moves only by a change of payer or a repayment that it names, and the correction is added to
+the record. No other count's difference changes unless the explanation gives that count as it stood, so
+a yes is refused if it would now clear one that she wasn't told of. If it deletes a duplicate expense
+that has a receipt or signature, and the twin has none, the twin gets it, and the dialog and the report
+say so. That the twin which it names is one that stays is only tested, as is that the dialog puts each
+change into the right words.
+
+**An estimate never passes for a known amount.** It's proved that whatever the search for estimates
+would add is marked, that no change to an entry makes the diary forget that it was worked back, and that
+a year's estimates are just its worked-back entries with no receipt or signature. It's proved that each
+price that's worked out for a reminder, a missed regular entry or a set weekday is that of an unmarked
+entry. These are only tested: that the screens use those prices, the range of an estimate, the words,
+the mark on each screen and in the spreadsheet, the printed total, and the backup.
 
 **Unresolved differences always appear in the report.** It's proved that a year's report holds every
 difference that has a day in that year or an earlier one, and that the latest year's holds them all.
@@ -170,13 +184,23 @@ refused if another tab has changed the diary since she was asked.
 - After a count, the diary goes on from the cash that was found. The difference stays unresolved
   until the entries or the count are corrected. A note goes in the report, and doesn't resolve it.
 - On the day of a count, an entry is before it or after it, and the form asks which.
-- Regular entries are learned, from one title that comes every week, two weeks or month. Two entries
-  are enough for an explanation, and three for a reminder. One that's early, late or extra doesn't
-  move the next, nor does a short month, but two in a row on a new day do. A missed one is looked for
-  at its latest price, and up to four times in a row. A reminder opens as "I paid" only if she has
-  always paid.
+- Regular entries are learned, from one title that comes every week, two weeks or month. Two entries are
+  enough for an explanation, and three for a reminder. One that's early, late or extra doesn't move the
+  next, nor does a short month, but two in a row on a new day do. A missed one is looked for at its
+  latest price that isn't an estimate, and up to four times in a row. A reminder opens as "I paid" only
+  if she has always paid.
 - Duplicates within three days and missed regular entries are also tried in pairs, and all of one
   habit's misses together. Other slips are tried alone, unless the list above says otherwise.
+- A set weekday may be missed on the day of either count. A title's missed days aren't tried together
+  if one of them has only estimates to go by. An estimate doesn't take a place among the last eight
+  prices.
+- Two suggestions are the same fix if they change the diary in the same way, apart from the category or
+  the spelling of an entry that they add.
+- An estimate is also marked where she's owed for it, and on its repayment. In the spreadsheet, the mark
+  begins the Note column. One that she changes into money in stays marked and in the year's total, and
+  its form keeps the box for a receipt.
+- The entry form doesn't offer an estimate as an earlier entry to copy. A reminder for a title that has
+  had only estimates has no amount.
 - A miscount isn't offered if it would change another count's difference without clearing it. An
   entry that she has been paid back for is never offered as the duplicate to delete.
 - A correction that was approved before receipts were passed on reads as it did, and passes none.
@@ -184,8 +208,9 @@ refused if another tab has changed the diary since she was asked.
   purchases. It names each other entry, and asks about them first. It doesn't ask about two of his own
   purchases, which often repeat.
 - If the diary has a later date than this device's clock, the report goes on to that year.
-- The report lists an approved correction in its count's year, and in any other where it changed
-  something. Changes by hand to entries, to a count's note or to the opening day aren't logged.
+- The report lists an approved correction in the year of each count that it cleared, and in any other
+  where it changed something. Changes by hand to entries, to a count's note or to the opening day aren't
+  logged.
 - A line about a changed count prints in every year from that of the count before (for the opening
   count, its own) through that of the change, or of the diary's last day if the clock is behind it.
   If the diary no longer reaches any of those years, the line goes in the nearest that it does. It
