@@ -115,3 +115,17 @@ test "each year gives the total of its own estimates" {
   tab.type("Year", "2027")
   expect tab.has_text(css(".estimates"), "$17.37 is estimated, in 2 entries")
 }
+
+test "an estimate that gets its duplicate's receipt is no longer one, and the dialog says so" {
+  tab = with_an_estimate()
+  count(tab, 7, "76.23")
+  go_to(tab, "Diary")
+  tab.click("Write an entry")
+  steps.fill_entry(tab, "Purchase", 12, "Groceries", "15.37", category: "Food and drink")
+  for label in ["I have the receipt", "Save"] { tab.click(label) }
+  count(tab, 14, "76.23")
+  review_first(tab)
+  expect tab.has_text(css("dialog"), "No. 2 gets its receipt, and is no longer an estimate.")
+  tab.click("Approve")
+  expect_estimates(tab, none)
+}
