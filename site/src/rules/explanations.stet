@@ -143,6 +143,9 @@ fn fitting_guesses(diary: Diary, at: Int) -> List<Explanation> {
     }
   }
 
+  // These two steps keep the proof quick.
+  prove offers_each_miss(tried, diary, check)
+  prove offers_each_miss(found, diary, check)
   found
 }
 
