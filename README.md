@@ -6,11 +6,13 @@ pages are experimental. The diary stays in the browser.
 
 ## Open questions
 
-- **Does "several repayments" cover just one?** If the count is short by the only thing that she's
-  owed for, that's still everything that she's owed for, so its repayment is suggested. If she bought
-  it since the count before, this comes after the question of whether the purse paid for it.
-- **Should a price that fits one day rule out an estimate for another?** It doesn't now. Each missed
-  day is judged alone, so an estimate is left out only if a known price fits that title on that day.
+- **Should an expense that she has been paid back for be split as it stands?** It's refused now, since
+  only an approved explanation may change a repayment's amount. The form tells her to take the repayment
+  back, split the entry, and write the repayment down again. The other way is to mark both parts as paid
+  back on that day, which would turn one repayment into two with the same total.
+- **Should the checks also see a split receipt as a whole?** They see each part as an entry, as they do
+  if she reworks it by hand. So if $30.00 is split into $18.00 and $12.00, a second copy of the $30.00
+  looks like neither, and raises no question before she's paid back for it.
 
 ## Using it
 
@@ -18,13 +20,28 @@ Start a diary with the cash that's in the purse, or look around the sample, whic
 differences to investigate.
 
 - **Diary.** Write down purchases, pocket money, money in, and things you paid for yourself. Tick
-  whether you have the receipt. Each entry gets a number, which you can write on it.
+  whether you have the receipt. Each entry gets a number, which you can write on it. If one receipt
+  covers several categories, open its entry and press Split.
 - **Counts.** Count the purse now and then. If it's off, the page shows the days between that count
   and the one before, and looks there for the slips that are listed below.
 - **Owed to you.** See what you're owed, and pay yourself back from the purse.
 - **Report.** Print the year by category, with undocumented items and estimates marked, and any counts
   that you changed or deleted.
 - **Settings.** Choose when the year begins, download or restore a backup, or export a spreadsheet.
+
+## Splitting an entry
+
+A saved expense can be split, whether the purse paid or she did, but money in and pocket money can't.
+She gives the other part a title, which starts as the entry's own and can't be blank, an amount from a
+cent to less than the entry's, and a category that's neither the entry's own nor Pocket money.
+
+That amount comes off the entry, which keeps its number, title, category and note. It becomes a new entry
+with the next number, and the same day, payer and receipt tick. Either part can then be changed, deleted
+or split like any entry. A refused split says why and changes nothing, and Undo takes back a whole one.
+
+The diary, the report and the spreadsheet say "Split from No. 1" beside the new entry, with the number
+that's on the paper receipt, even for a part of a part. Those words stay whatever she changes, and backups
+keep them. A split isn't listed among the report's corrections.
 
 ## What's suggested
 
@@ -201,6 +218,16 @@ refused if another tab has changed the diary since she was asked.
   its form keeps the box for a receipt.
 - The entry form doesn't offer an estimate as an earlier entry to copy. A reminder for a title that has
   had only estimates has no amount.
+- One purchase counts as everything that she's owed for, so its repayment is suggested. If she bought it
+  since the count before, this comes after the question of whether the purse paid for it.
+- Each missed day is judged alone, so an estimate is left out only if a known price fits that title on
+  that day.
+- Both parts of a split estimate are estimates, and both are on the same side of that day's count.
+- Pocket money can't be split even if she paid it herself. A form with unsaved changes has to be saved
+  or canceled before its entry is split.
+- In the spreadsheet, "Split from No. 1" is in the Note column, after any "Estimated" and before her note.
+  A part's repayment doesn't repeat it.
+- Two parts of one receipt that have the same title and price look alike, as any two entries would.
 - A miscount isn't offered if it would change another count's difference without clearing it. An
   entry that she has been paid back for is never offered as the duplicate to delete.
 - A correction that was approved before receipts were passed on reads as it did, and passes none.
