@@ -458,6 +458,7 @@ pub fn entry_like(usual: Entry, diary: Diary, check: Check, date: Date, amount: 
     amount,
     kind: usual.kind.through_purse(),
     is_worked_back: false,
+    split_from: none,
   }
 }
 

@@ -1,7 +1,7 @@
 // The diary: its entries, its counts of the purse, and every way in which they can change.
 import json { Json }
 import time { Date }
-import ./entries { Entry, When }
+import ./entries { Category, Entry, When }
 import ./money { Amount, Cash, Money }
 
 // What was found in the purse.
@@ -20,6 +20,9 @@ pub type Refusal =
   | is_repaid  // The change would alter a repayment, which has to be taken back first.
   | looks_paid  // The purse would pay for two lookalikes, and she hasn't said that they differ.
   | looks_taken  // A count is short by this very money, and she hasn't said that it's still owed.
+  | cannot_split  // It's money in or pocket money.
+  | part_amount  // The part is less than a cent, or would leave nothing of the entry.
+  | part_category  // The part would be under the entry's own category, or be pocket money.
 
 pub type Diary {
   pub readonly entries: Map<Int, Entry>,
@@ -42,7 +45,7 @@ pub type Diary {
   claim every method except [take_back_repayment, reprice] { keeps_repayments(old self, self) }
   // Nor does anything but `repay` mark an entry as paid back.
   claim every method except [repay, reprice] { keeps_repayments(self, old self) }
-  // No change to an entry hides that it was worked back from a count, or makes it seem so.
+  // No change to an entry hides that it was worked back or split off, or makes it seem so.
   claim every method { keeps_origins(old self, self) }
 
 pub Diary is Json
@@ -154,7 +157,7 @@ pub fn Diary.add(edit self, entry: Entry) -> Int {
 }
 
 // Replaces the entry that has the same number. Its repayment, if any, stays as it was, and so
-// does whether it was worked back.
+// does whether it was worked back or split off.
 pub fn Diary.amend(edit self, entry: Entry) {
   spec is_allowed = (old @entries).get(entry.number) is some(was)
     and (was.repaid is none
@@ -168,8 +171,12 @@ pub fn Diary.amend(edit self, entry: Entry) {
   claim if fails { identical(self, old self) }
   claim if succeeds {
     (old @entries).get(entry.number) is some(was)
-      and @entries.get(entry.number)
-        == Entry { ..entry, repaid: was.repaid, is_worked_back: was.is_worked_back }
+      and @entries.get(entry.number) == Entry {
+        ..entry,
+        repaid: was.repaid,
+        is_worked_back: was.is_worked_back,
+        split_from: was.split_from,
+      }
   }
 
   was = @entries.get(entry.number) else fail Refusal.missing
@@ -182,7 +189,33 @@ pub fn Diary.amend(edit self, entry: Entry) {
     }
   }
 
-  @entries[entry.number] = Entry { ..entry, repaid: was.repaid, is_worked_back: was.is_worked_back }
+  @entries[entry.number] = Entry {
+    ..entry,
+    repaid: was.repaid,
+    is_worked_back: was.is_worked_back,
+    split_from: was.split_from,
+  }
+}
+
+// Takes part of an expense off it, as a new entry in another category, and returns that one's
+// number. One that she has been paid back for is refused, since its repayment's amount would
+// change.
+pub fn Diary.split(edit self, number: Int, title: Str, amount: Money, category: Category) -> Int {
+  whole = copy (@entries.get(number) else fail Refusal.missing)
+  if not whole.can_be_split() { fail Refusal.cannot_split }
+  if whole.repaid is not none { fail Refusal.is_repaid }
+  if amount <= 0 or amount >= whole.amount { fail Refusal.part_amount }
+  if not whole.can_split_into(category) { fail Refusal.part_category }
+
+  @entries[number] = Entry { ..whole, amount: whole.amount - amount }
+  @add(Entry {
+    ..whole,
+    title,
+    amount,
+    kind: if whole.kind is :outlay(_) { :outlay(category) } else { :purchase(category) },
+    note: "",
+    split_from: whole.split_from else number,
+  })
 }
 
 // Corrects an entry's amount, and so that of its repayment, if it has one.
@@ -344,6 +377,8 @@ fn keeps_repayments(was: Diary, now: Diary) -> Bool {
 
 spec fn keeps_origins(was: Diary, now: Diary) -> Bool {
   every number, entry in was.entries {
-    if now.entries.get(number) is some(kept) { kept.is_worked_back == entry.is_worked_back }
+    if now.entries.get(number) is some(kept) {
+      kept.is_worked_back == entry.is_worked_back and kept.split_from == entry.split_from
+    }
   }
 }

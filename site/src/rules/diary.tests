@@ -1,4 +1,6 @@
-import ./helpers { buy, day, lay_out, numbered, opened_with, receive }
+import ./helpers {
+  buy, count, day, differences, estimate, lay_out, numbered, opened_with, receive, write,
+}
 
 test "her spending is owed to her, and leaves the purse alone until she's paid back" {
   var diary = opened_with(50.00)
@@ -51,4 +53,57 @@ test "a saved diary that repays a purchase from the purse can't be read" {
   saved = json.encode(diary)
   expect json.try_decode<Diary>(saved) == diary
   expect json.try_decode<Diary>(saved.replace("outlay", "purchase")) is none
+}
+
+test "a split's parts stay on their side of that day's count, and each names the first number" {
+  var diary = opened_with(100.00)
+  buy(edit diary, 2, "Supermarket", 23.40)
+  count(edit diary, 2, 76.60)
+  diary.amend(Entry { ..numbered(diary, 1), has_receipt: true, note: "For the trip" })
+  whole = copy numbered(diary, 1)
+  expect diary.split(1, "Toothpaste", 3.15, :care) == 2
+  expect diary.split(2, "Sponge", 1.15, :household) == 3
+  expect numbered(diary, 1) == Entry { ..whole, amount: 20.25 }
+  expect numbered(diary, 2).amount == 2.00 and differences(diary) == [0.00]
+  expect numbered(diary, 3) == Entry {
+    number: 3,
+    when: whole.when,
+    title: "Sponge",
+    amount: 1.15,
+    kind: :purchase(:household),
+    has_receipt: true,
+    split_from: 1,
+  }
+}
+
+test "a split that's refused changes nothing" {
+  var diary = opened_with(100.00)
+  buy(edit diary, 2, "Supermarket", 23.40)
+  receive(edit diary, 2, 60.00)
+  write(edit diary, 2, "Pocket money", 15.00, :purchase(:pocket_money))
+  write(edit diary, 2, "Pocket money", 15.00, :outlay(:pocket_money))
+  diary.repay(lay_out(edit diary, 3, "Socks", 12.99), diary.end_of(day(4)))
+  was = copy diary
+  amounts: List<Money> = [-1.00, 0.00, 23.40, 23.41, 1_000_000.00]
+  for amount in amounts {
+    expect diary.split(1, "Part", amount, :care) fails :part_amount
+  }
+
+  expect diary.split(1, "Part", 1.00, :food) fails :part_category
+  expect diary.split(1, "Part", 1.00, :pocket_money) fails :part_category
+  for number in 2..=4 {
+    expect diary.split(number, "Part", 1.00, :care) fails :cannot_split
+  }
+
+  expect diary.split(5, "Part", 1.00, :care) fails :is_repaid
+  expect diary.split(6, "Part", 1.00, :care) fails :missing
+  expect diary == was
+}
+
+test "both parts of an estimate are estimates, and no edit hides where a part came from" {
+  var diary = opened_with(100.00)
+  part = diary.split(estimate(edit diary, 2, "Groceries", 15.37), "Soap", 2.00, :care)
+  diary.amend(Entry { ..numbered(diary, part), is_worked_back: false, split_from: none })
+  expect diary.entries.values().map(entry => (entry.is_estimated(), entry.split_from else 0))
+    == [(true, 0), (true, 1)]
 }

@@ -126,6 +126,7 @@ pub fn EntryDraft.finish(self, diary: Diary, today: Date) -> Entry fails Gap {
     has_receipt: @has_receipt,
     note,
     is_worked_back: @is_worked_back(),
+    split_from: @original?.split_from,
   }
 }
 

@@ -55,6 +55,7 @@ pub data Entry {
   note: Text = "",
   repaid: When? = none,
   is_worked_back: Bool = false,  // It was added at whatever amount made a count agree.
+  split_from: Int? = none,  // The number on the paper receipt, if it was split off another entry.
 }
 
 pub fn Entry.category(self) -> Category? {
@@ -79,6 +80,15 @@ pub fn Entry.is_undocumented(self) -> Bool { @kind is not :income(_) and not @ha
 
 // Only a receipt or a signature makes a worked-back amount a known one, and only while she has it.
 pub fn Entry.is_estimated(self) -> Bool { @is_worked_back and not @has_receipt }
+
+pub fn Entry.can_be_split(self) -> Bool {
+  @category() is some(category) and category != :pocket_money
+}
+
+// Whether a part of it may be put under this category.
+pub fn Entry.can_split_into(self, category: Category) -> Bool {
+  category != @category() and category != :pocket_money
+}
 
 // When cash went into or out of the purse. Her own money never does, until she's paid back.
 pub fn Entry.moved_at(self) -> When? {

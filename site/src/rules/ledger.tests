@@ -38,6 +38,7 @@ type Step =
   | write(Place, price: Pick, kind: Pick)
   | rewrite(number: Pick, Place, price: Pick, kind: Pick)
   | erase(number: Pick)
+  | split(number: Pick, price: Pick)
   | pay_back(number: Pick, Place)
   | take_back(number: Pick)
   | look(Day, short_by: Pick)
@@ -64,6 +65,11 @@ fn Step.take_in(self, edit diary: Diary) {
     :rewrite(number, place, price, kind) =>
       diary.amend(entry_at(place.within(diary), number + 1, price, kind))
     :erase(number) => diary.remove(number + 1)
+    :split(number, price) => {
+      was = (helpers.differences(diary), checks.purse_now(diary), diary.owed())
+      _ = diary.split(number + 1, "Tea", prices[price], :care)
+      expect (helpers.differences(diary), checks.purse_now(diary), diary.owed()) == was
+    }
     :pay_back(number, place) => {
       when = place.within(diary)
       doubts = repayments.doubts_about(diary, [number + 1])

@@ -27,6 +27,9 @@ pub table explain(refusal: Refusal) -> Str {
   :is_repaid      => "You've been paid back for this. Take that back first, under Owed to you."
   :looks_paid     => "Check that these are different purchases, or delete the extra entry."
   :looks_taken    => "Check that you haven't taken this money already."
+  :cannot_split   => "Money in and pocket money can't be split."
+  :part_amount    => "The amount has to be at least a cent, and less than the entry's."
+  :part_category  => "Choose a category that isn't the entry's own, or Pocket money."
 }
 
 // Saving a form that was opened before someone else's change would silently take that change back.
