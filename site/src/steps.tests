@@ -1,4 +1,5 @@
 // What a person does on the page, for the page tests. Their clock starts on Monday, March 1, 2027.
+import csv
 import json
 import test_tabs { BrowserTab, css, open_tab, role }
 import ./rules/book { Book, Profile }
@@ -100,6 +101,13 @@ pub fn download_backup(tab: BrowserTab) -> Text {
   go_to(tab, "Settings")
   tab.click("Download a backup")
   tab.downloads().last()?.text() else panic("nothing was downloaded")
+}
+
+// The rows below the headings. This leaves the page on Settings.
+pub fn export_spreadsheet(tab: BrowserTab) -> List<List<Text>> {
+  go_to(tab, "Settings")
+  tab.click("Export for a spreadsheet")
+  csv.rows(tab.downloads().last()?.text() else panic("nothing was downloaded"), ',')[1..]
 }
 
 // Chooses a backup to restore, and leaves the question open.

@@ -90,6 +90,9 @@ pub fn Entry.can_split_into(self, category: Category) -> Bool {
   category != @category() and category != :pocket_money
 }
 
+// What leads from a part to the paper receipt, which has only the first number on it.
+pub fn Entry.split_mark(self) -> Text? { @split_from.map(first => "Split from No. {first}") }
+
 // When cash went into or out of the purse. Her own money never does, until she's paid back.
 pub fn Entry.moved_at(self) -> When? {
   if @kind is :outlay(_) { @repaid } else { @when }

@@ -23,10 +23,11 @@ fn cells(line: Line) -> List<Text> {
   (what, note): (List<Text>, Text) = match line.event {
     :opening(_) => (["", "Opened the diary", "", ""], "")
     :count(check) => (["", "Counted the purse", "", ""], check.to.note)
-    :repayment(entry) => (["{entry.number}", "Paid back: {entry.title}", "", ""], marked(entry, ""))
+    :repayment(entry) => (["{entry.number}", "Paid back: {entry.title}", "", ""], marked(entry, []))
     :entry(entry) => {
       mark = if entry.is_undocumented() { "yes" } else { "" }
-      (["{entry.number}", entry.title, entry.label(), mark], marked(entry, entry.note))
+      notes: List<Text> = [entry.split_mark() else "", entry.note]
+      (["{entry.number}", entry.title, entry.label(), mark], marked(entry, notes))
     }
   }
 
@@ -40,8 +41,8 @@ fn cells(line: Line) -> List<Text> {
   ["{line.when.date}"] + what + sums.map(sum => sum.map(it => "{it}") else "") + [note]
 }
 
-// The mark leads the note, so that the columns are the same in every year's sheet.
-fn marked(entry: Entry, note: Str) -> Text {
-  if not entry.is_estimated() { return note }
-  if note.is_empty() { "Estimated" } else { "Estimated · {note}" }
+// Marks lead the note, so that the columns are the same in every year's sheet.
+fn marked(entry: Entry, notes: List<Text>) -> Text {
+  marks: List<Text> = if entry.is_estimated() { ["Estimated"] } else { [] }
+  (marks + notes).filter(note => not note.is_empty()).join(" · ")
 }

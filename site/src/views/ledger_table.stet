@@ -78,7 +78,8 @@ fn row_of(line: Line, position: Int) -> Row {
 }
 
 fn detail_of(entry: Entry) -> Text {
-  if entry.note.is_empty() { "No. {entry.number}" } else { "No. {entry.number} · {entry.note}" }
+  details: List<Text> = ["No. {entry.number}", entry.split_mark() else "", entry.note]
+  details.filter(detail => not detail.is_empty()).join(" · ")
 }
 
 fn mark_of(entry: Entry) -> Str {

@@ -53,6 +53,7 @@ view Item(entry: Entry) {
       {entry.title}
       if entry.is_undocumented() { " " <span class="mark">"Undocumented"</span> }
       if entry.is_estimated() { " " <span class="mark">"Estimated"</span> }
+      if entry.split_mark() is some(mark) { " " <small>{mark}</small> }
       if entry.kind is :outlay(_) { " " <small class="hers">{who_paid(entry)}</small> }
       if not entry.note.is_empty() { " " <small>{entry.note}</small> }
     </td>

@@ -1,10 +1,12 @@
-// An estimate's mark, wherever its entry is shown.
+// The marks of an estimate and of a split, wherever their entries are shown.
 import csv
 import test_tabs { BrowserTab, css, open_tab, role }
+import ../rules/entries { Entry }
 import ../rules/helpers
 import ../rules/money { Money }
 import ../steps {
-  count, download_backup, go_to, ledger_rows, offer_backup, open_with, pay_back, review_first,
+  count, download_backup, export_spreadsheet, go_to, ledger_rows, offer_backup, open_with, pay_back,
+  review_first,
 }
 
 with test_tabs
@@ -128,4 +130,26 @@ test "an estimate that gets its duplicate's receipt is no longer one, and the di
   expect tab.has_text(css("dialog"), "No. 2 gets its receipt, and is no longer an estimate.")
   tab.click("Approve")
   expect_estimates(tab, none)
+}
+
+test "a part of an estimate has both marks and its note, and the year's estimates are as large" {
+  var diary = helpers.opened_with(100.00)
+  part = diary.split(helpers.estimate(edit diary, 37, "Groceries", 15.37), "Soap", 2.00, :care)
+  diary.amend(Entry { ..helpers.numbered(diary, part), note: "Two bars" })
+  tab = open_with(diary)
+  expect ledger_rows(tab)[..2] == [
+    "Soap No. 2 · Split from No. 1 · Two bars Estimated Feb 6 Health and care Missing −$2.00 $84.63",
+    "Groceries No. 1 Estimated Feb 6 Food and drink Missing −$13.37 $86.63",
+  ]
+  expect export_spreadsheet(tab).map(row => row[9])
+    == ["", "Estimated", "Estimated · Split from No. 1 · Two bars"]
+  go_to(tab, "Report")
+  for _ in 0..2 {
+    expect tab.texts(css(".items tbody tr")) == [
+      "No. 1 Feb 6, 2027 Groceries Undocumented Estimated $13.37",
+      "No. 2 Feb 6, 2027 Soap Undocumented Estimated Split from No. 1 Two bars $2.00",
+    ]
+    expect tab.has_text(css(".estimates"), "$15.37 is estimated, in 2 entries")
+    tab.click("List every entry")
+  }
 }
