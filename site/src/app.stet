@@ -20,6 +20,7 @@ import ./views/entry_dialog { EntryDialog }
 import ./views/owed_screen { OwedScreen }
 import ./views/report_screen { ReportScreen }
 import ./views/settings_screen { SettingsScreen }
+import ./views/split_dialog { SplitDialog }
 import ./views/suggestions { says_it_happened, says_they_differ }
 import ./views/welcome { Welcome }
 
@@ -98,6 +99,7 @@ view Shell(book: Book) {
     </main>
   </div>
   <EntryDialog book={book}/>
+  <SplitDialog diary={book.diary}/>
   <CountDialog book={book}/>
 }
 

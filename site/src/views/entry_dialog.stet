@@ -9,6 +9,7 @@ import ../rules/entries { Category, Entry, Source }
 import ../store
 import ../words
 import ./forms { Problem, ProblemAlert, SideOfCount }
+import ./split_dialog
 
 // What the form starts with, for as long as it's open.
 var opened: EntryDraft? = none
@@ -72,6 +73,18 @@ view EntryForm(diary: Diary, relative: Str, first: EntryDraft) {
     @opened = none
   }
 
+  fn split(entry: Entry) {
+    if @repaid is some(when) {
+      fail Problem(
+        "To split this, take its repayment back under Owed to you. Then split it, and write the repayment down again, dated {words.day(when.date)}."
+      )
+    }
+
+    if @draft != first { fail Problem("Save your changes before you split this.") }
+    split_dialog.open(entry)
+    @opened = none
+  }
+
   <form on.submit={save_and_close()}>
     <h2 id="entry-heading">
       if first.original is some(entry) { "Entry No. {entry.number}" } else { "Write an entry" }
@@ -105,6 +118,11 @@ view EntryForm(diary: Diary, relative: Str, first: EntryDraft) {
         </button>
       }
       <button type="button" class="ghost" on.click={@opened = none}>"Cancel"</button>
+      if first.original is some(entry) and entry.can_be_split() {
+        <button type="button" on.click={split(entry) catch found { @problem = found }}>
+          "Split"
+        </button>
+      }
       if first.original is none {
         <button type="button" on.click={save_and_go_on()}>"Save and write another"</button>
       }
