@@ -1,6 +1,7 @@
 // The diary: its entries, its counts of the purse, and every way in which they can change.
 import json { Json }
 import time { Date }
+import ./checks
 import ./entries { Category, Entry, When }
 import ./money { Amount, Cash, Money }
 
@@ -197,10 +198,53 @@ pub fn Diary.amend(edit self, entry: Entry) {
   }
 }
 
-// Takes part of an expense off it, as a new entry in another category, and returns that one's
-// number. One that she has been paid back for is refused, since its repayment's amount would
-// change.
+// Takes part of an expense off it, as a new entry in another category, and returns its number.
+// It's refused once she has been paid back, since the repayment's amount would have to change.
 pub fn Diary.split(edit self, number: Int, title: Str, amount: Money, category: Category) -> Int {
+  spec is_allowed = (old @entries).get(number) is some(was)
+    and was.kind is not :income(_)
+    and was.category() != :pocket_money
+    and was.repaid is none
+    and 0 < amount < was.amount
+    and was.category() != category
+    and category != :pocket_money
+  claim succeeds == is_allowed
+  claim if fails { identical(self, old self) }
+
+  // The two parts add up to the old amount, and the first keeps everything else.
+  claim if succeeds {
+    (old @entries).get(number) is some(was)
+      and @entries.get(number) is some(kept)
+      and @entries.get(result) is some(part)
+      and kept.amount + part.amount == was.amount
+      and kept == Entry { ..was, amount: kept.amount }
+  }
+
+  // The new part is what she typed, and is otherwise the same purchase.
+  claim if succeeds {
+    (old @entries).get(number) is some(was)
+      and @entries.get(result) is some(part)
+      and result == old @next_number
+      and part.title == title
+      and part.amount == amount
+      and part.category() == category
+      and part.note.is_empty()
+      and part.when == was.when
+      and (part.kind is :outlay(_)) == (was.kind is :outlay(_))
+      and part.has_receipt == was.has_receipt
+      and part.is_worked_back == was.is_worked_back
+      and part.split_from == (was.split_from else number)
+  }
+
+  // No other entry changes, comes or goes.
+  claim @counts == old @counts and every other: Int {
+    other == number or other == old @next_number or @entries.get(other) == (old @entries).get(other)
+  }
+
+  // Neither of them gains or loses a cent by it, and no count's difference comes or goes.
+  claim @owed() == old @owed() and @purse_change() == old @purse_change()
+  claim every at in 1..@counts.size { checks.check_at(self, at) == checks.check_at(old self, at) }
+
   whole = copy (@entries.get(number) else fail Refusal.missing)
   if not whole.can_be_split() { fail Refusal.cannot_split }
   if whole.repaid is not none { fail Refusal.is_repaid }
@@ -208,14 +252,19 @@ pub fn Diary.split(edit self, number: Int, title: Str, amount: Money, category: 
   if not whole.can_split_into(category) { fail Refusal.part_category }
 
   @entries[number] = Entry { ..whole, amount: whole.amount - amount }
-  @add(Entry {
+  fresh = @next_number
+  @entries[fresh] = Entry {
     ..whole,
+    number: fresh,
     title,
     amount,
     kind: if whole.kind is :outlay(_) { :outlay(category) } else { :purchase(category) },
     note: "",
     split_from: whole.split_from else number,
-  })
+  }
+
+  @next_number += 1
+  fresh
 }
 
 // Corrects an entry's amount, and so that of its repayment, if it has one.
