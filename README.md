@@ -12,7 +12,8 @@ pages are experimental. The diary stays in the browser.
   back on that day, which would turn one repayment into two with the same total.
 - **Should the checks also see a split receipt as a whole?** They see each part as an entry, as they do
   if she reworks it by hand. So if $30.00 is split into $18.00 and $12.00, a second copy of the $30.00
-  looks like neither, and raises no question before she's paid back for it.
+  looks like neither, and raises no question before she's paid back for it. Nor does a count that's $30.00
+  short, if she's paid back for the two parts along with something else from before it.
 
 ## Using it
 
@@ -94,13 +95,15 @@ or for none. Writing, changing or deleting one entry or count leaves all the oth
 she's still owed for, and isn't owed for it afterward. No edit or removal makes a repayment, or alters
 one's day or amount, and only an approved explanation can correct its amount, along with the entry's.
 No change puts a repayment on a day before its purchase, or before a count that the purchase follows.
-Taking one back returns its cash to the purse, and Undo and restoring a backup replace the whole diary.
+An entry that she has been paid back for can't be split. Taking a repayment back returns its cash to the
+purse, and Undo and restoring a backup replace the whole diary.
 
 One purchase may have been written as two entries, so the page asks before it pays for the second.
 Two expenses with the same title and price look alike **up to 14 days apart** if either was written as
 "I paid", even if it's a regular purchase. Any other two with the same title and price look alike
 within three days, and so do two at one price in one category on one day. One that's less close is
-missed, such as a coat that's written again 15 days later.
+missed, such as a coat that's written again 15 days later, or a whole receipt that's written again after
+it was split.
 
 That's checked on every repayment and every approval. It's proved that neither leaves her paid back
 for an entry whose lookalike the purse has paid for too, where that's new, unless she says that those
@@ -157,6 +160,15 @@ a year's estimates are just its worked-back entries with no receipt or signature
 price that's worked out for a reminder, a missed regular entry or a set weekday is that of an unmarked
 entry. These are only tested: that the screens use those prices, the range of an estimate, the words,
 the mark on each screen and in the spreadsheet, the printed total, and the backup.
+
+**A split's two parts add up to the old amount, and no other entry changes.** That's proved, and so is
+that the purse, what she's owed and each count's difference stay as they were. It's proved that the first
+part changes only in its amount, and that the new one has the next number, the same day, payer and receipt
+tick, and the first number, and is an estimate just if the entry was. No change to an entry loses that
+first number. It's proved that a split is refused just for money in, pocket money, an entry that's gone or
+paid back, or an amount or category that isn't allowed, and then changes nothing. These are only tested:
+the form and its refusal of a blank title or a changed entry, Undo, the words "Split from No. 1" wherever
+they're shown, the backup, and that the report lists no correction.
 
 **Unresolved differences always appear in the report.** It's proved that a year's report holds every
 difference that has a day in that year or an earlier one, and that the latest year's holds them all.
