@@ -163,6 +163,15 @@ pub fn doubts_between(was: Diary, now: Diary) -> List<Doubt> {
     }
   }
 
+  // This step keeps the proof quick.
+  prove every _, hers in now.entries {
+    if was.entries.get(hers.number) is some(earlier)
+        and earlier.owed() > 0
+        and hers.purse_change() < 0 {
+      changed.has(hers) and as_written(was, hers).kind is :outlay(_)
+    }
+  }
+
   found
 }
 
