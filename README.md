@@ -85,6 +85,10 @@ what a screen draws, what a form hands to the rules, or the browser's storage, s
 those back against answers worked out by hand. Proofs about what the page may do rest on Stet's
 experimental model of a page.
 
+**The checks see each part of a split receipt as an entry, and never the whole.** So none of the rules
+below finds a second copy of the whole receipt, or swapped digits in its total. Nor is she asked about
+a count that's short by that total, if she's paid back one part at a time.
+
 **Her money and his are kept apart.** It's proved that an entry is hers just when its form says
 "I paid", that writing it down leaves the purse alone and adds just its price to what she's owed, and
 that no other new entry changes what she's owed. A repayment takes just the price from the purse, and
@@ -98,18 +102,22 @@ No change puts a repayment on a day before its purchase, or before a count that 
 An entry that she has been paid back for can't be split. Taking a repayment back returns its cash to the
 purse, and Undo and restoring a backup replace the whole diary.
 
-One purchase may have been written as two entries, so the page asks before it pays for the second.
-Two expenses with the same title and price look alike **up to 14 days apart** if either was written as
-"I paid", even if it's a regular purchase. Any other two with the same title and price look alike
-within three days, and so do two at one price in one category on one day. One that's less close is
-missed, such as a coat that's written again 15 days later, or a whole receipt that's written again after
-it was split.
+Those proofs are about a single entry. One purchase may have been written as two entries, so the page
+asks before it pays for the second. Two entries look alike if they have the same price, and:
 
-That's checked on every repayment and every approval. It's proved that neither leaves her paid back
-for an entry whose lookalike the purse has paid for too, where that's new, unless she says that those
-very two differ, and that only the sample repays in any other way. The 14 days are proved for titles
-that are spelled the same, whether she's paid back or an explanation says that the purse paid. So are
-the three days, for two entries of one kind and category. These are only tested:
+- the same title, **up to 14 days apart,** if either was written as "I paid", even for a regular purchase;
+- the same title within three days, whoever paid; or
+- the same category and day.
+
+**Anything less alike raises no question,** such as a coat that's written again 15 days later, or the
+next day under another title.
+
+The page checks for lookalikes on every repayment and every approval. It's proved that neither leaves
+her newly paid back for something whose lookalike the purse has paid for too, unless she says that those
+two differ. It's also proved that only the sample diary skips that check. That two entries are seen to
+look alike is proved for titles that are spelled the same: for the 14 days, whether she's paid back or an
+explanation says that the purse paid, and for the three days, if they're of one kind and category. These
+are only tested:
 
 - Any other likeness, such as titles that differ in their capitals.
 - That the warning names each lookalike that was found, and that the repayment form passes on her
@@ -133,15 +141,21 @@ of the diary, and again when it's approved. It's proved that nothing gets past t
 count then agrees exactly, and every other count's difference is as it was or is cleared. One that fits
 can still be a coincidence.
 
-It's also proved that a single slip between the two counts is offered whenever it's the size of the
-difference: a purchase or money in that has a lookalike within three days, a swap of an entry's digits,
-a misplaced decimal point, or a day on which a regular entry was missed, at its price. That starts from
-the list of an amount's swaps and the list of missed days, and working those out is only tested, as is
-learning what's regular. It's proved that the search for moves finds only his own entries within seven
-days of a count, and takes them across no other.
+It's also proved that these slips between the two counts are offered, if one alone is the size of the
+difference:
 
-That the other slips are found is only tested, and so are the order and that no fix comes twice. For
-moves, miscounts that cancel, late duplicates, set weekdays, several repayments and estimates, the
+- *A duplicate,* if a purchase or money in has a lookalike within three days. The proof says that some
+  duplicate of that amount is offered, and not which.
+- *A misplaced decimal point* in an entry.
+- *Swapped digits* in an entry. Listing an amount's swaps is only tested.
+- *A missed regular entry,* at its price. Learning what's regular, which days were missed and which price
+  to use is only tested.
+
+It's proved that the search for moves finds only his own entries within seven days of a count, and takes
+them across no other.
+
+That any other slip is found is only tested, as are pairs of slips, the order, and that no fix comes twice.
+For moves, miscounts that cancel, late duplicates, set weekdays, several repayments and estimates, the
 tests include a comparison with a plain model of the rules, on drawn diaries.
 
 **None is applied without her approval.** It's proved that the page applies one only after a yes in the
@@ -157,22 +171,27 @@ change into the right words.
 **An estimate never passes for a known amount.** It's proved that whatever the search for estimates
 would add is marked, that no change to an entry makes the diary forget that it was worked back, and that
 a year's estimates are just its worked-back entries with no receipt or signature. It's proved that each
-price that's worked out for a reminder, a missed regular entry or a set weekday is that of an unmarked
-entry. These are only tested: that the screens use those prices, the range of an estimate, the words,
-the mark on each screen and in the spreadsheet, the printed total, and the backup.
+price that's worked out for a reminder, a missed regular entry or a set weekday is that of some unmarked
+entry. These are only tested: that it's the right entry, that the screens use those prices, the range of
+an estimate, the words, the mark on each screen and in the spreadsheet, the printed total, and the backup.
 
-**A split's two parts add up to the old amount, and no other entry changes.** That's proved, and so is
-that the purse, what she's owed and each count's difference stay as they were. It's proved that the first
-part changes only in its amount, and that the new one has the next number, the same day, payer and receipt
-tick, and the first number, and is an estimate just if the entry was. No change to an entry loses that
-first number. It's proved that a split is refused just for money in, pocket money, an entry that's gone or
-paid back, or an amount or category that isn't allowed, and then changes nothing. These are only tested:
-the form and its refusal of a blank title or a changed entry, Undo, the words "Split from No. 1" wherever
-they're shown, the backup, and that the report lists no correction.
+**A split's two parts add up to the old amount, and no other entry changes.** That's proved, and so
+are these:
+
+- The purse, what she's owed and each count's difference stay as they were.
+- The first part changes only in its amount. The new one has the next number and the same day, payer and
+  receipt tick, and is an estimate just if the entry was.
+- The new part records the number on the paper receipt, and no change to it loses that.
+- A split is refused just for money in, pocket money, an entry that's gone or paid back, or an amount or
+  category that isn't allowed, and then changes nothing.
+
+These are only tested: the form and its refusal of a blank title or a changed entry, Undo, the words
+"Split from No. 1" wherever they're shown, the backup, and that the report lists no correction.
 
 **Unresolved differences always appear in the report.** It's proved that a year's report holds every
 difference that has a day in that year or an earlier one, and that the latest year's holds them all.
-Which corrections and notes a year lists is only tested.
+Which corrections and notes a year lists is only tested. If she clears a difference by writing, changing
+or deleting an entry by hand, it's resolved, and the report doesn't say that there was one.
 
 **No change or deletion of a count takes a difference out of the report without a trace.** The report
 lists each deletion of a count, and each change by hand to a count's cash, under "Counts changed by
@@ -195,16 +214,18 @@ their backup and Undo. A count that an approved explanation changes is listed am
 The split of money in by source, the totals that the sheet works out as it's drawn, the mark beside
 an undocumented entry, the printed sheet and the spreadsheet are only tested.
 
-**No diary is erased without her yes.** That's proved of erasing it, restoring a backup and clearing
-the sample. It's only tested of starting a diary over one that can't be read, and so is that a dialog
-refuses to change or remove an entry or a count that has changed since it opened.
+**No diary is erased without her yes.** It's proved that erasing it, restoring a backup and clearing
+the sample each come after a yes to a question. These are only tested: what that question says, that she's
+asked before a new diary replaces one that can't be read, that Undo never erases another tab's work, and
+that a dialog refuses to change or remove an entry or a count that has changed since it opened.
 
 **A backup says what it would lose.** Before one replaces a diary, the question says how many of this
 browser's entries and counts it lacks or has differently, names each repayment that it lacks, and says
 if lines about corrections or changed counts would go. It's proved that a repayment is found whenever
 the backup lacks its entry or has that unpaid, and that nothing is found lost only if the backup has
-every entry, count and line. The numbers and the words are only tested, and so is that her yes is
-refused if another tab has changed the diary since she was asked.
+every entry, count and line. These are only tested: that a repayment is named if the backup has another
+day or amount for it, the numbers and the words, and that her yes is refused if another tab has changed
+the diary since she was asked.
 
 ## What was decided where the brief is silent
 
