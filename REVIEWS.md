@@ -69,3 +69,98 @@ Each of these was seen, and could hurt her. README.md allows them, or says nothi
    from "Download it as it is" isn't a backup, even once whatever made it unreadable has been put right.
 7. **On a 360 by 640 phone, the toast from the last change covers the entry form's Delete, Cancel and Split,**
    with its Undo just where Split is.
+
+## January 9, 2027, a second look
+
+Five more bugs were found: four in what's suggested for a difference, and one in the entry form. Every total
+added up, and nothing panicked. The code hasn't changed since the review above, whose findings still stand.
+
+**What was tried,** all on the released page in Chromium, served from a subfolder: mix-ups of payer, unwritten
+repayments, entries written three times, regular entries that change their rhythm or price, and a repayment
+across the new year. These held up: killing the browser just after a save and after an erasure, full storage
+(she's warned), time zones a day apart, Back during an approval, and picking an earlier title by keyboard.
+Paying back 730 entries at once took under a second a step. The slowest screen took 7 seconds, with 107
+suggestions for a 90-day gap between counts in a ten-year diary. Approving one took as long.
+
+Today is again Mar 1, 2027, and days are in 2027 unless they say otherwise.
+
+### Bugs
+
+**1. "Did you pay for it yourself?" isn't asked if the purchase has a lookalike, and the one fix offered
+deletes it.**
+
+- *Input.* Open on Feb 1 with $100.00. Write "Shirt" and "Slippers" as purchases on Feb 2, each $15.00, under
+  Clothes, with receipts. She really paid for the slippers herself. Count $85.00 on Feb 14, which is $15.00 over.
+- *Right.* "Did you pay for “Slippers” yourself?" is offered too, as it is if the shirt cost $15.01. README.md
+  lists "The other of them paid" with no exception, and says that an explanation that would pay for two
+  lookalikes "is still offered, since they may be different purchases".
+- *Seen.* Only "Was “Slippers” written down twice?". If she approves it, a real purchase leaves the year's
+  spending, and she's owed $0.00 where it should be $15.00. Two $3.20 fares for "Bus" lose the question too if
+  they're three days apart, and keep it if they're four.
+
+**2. One unwritten repayment isn't offered if she bought the thing since the last count and is owed for
+something else too.**
+
+- *Input.* Open on Feb 1 with $100.00. She pays $12.99 for "Socks" on Feb 2, and $8.00 for "Hat" on Feb 3. She
+  takes the $12.99 without writing it down. Count $87.01 on Feb 7.
+- *Right.* "Did you already pay yourself back for “Socks”?" is offered, as it is with no hat. README.md lists
+  "she took one repayment without writing it down". The repayment form also says that she may have taken this
+  money, and "can put that right on the count's screen".
+- *Seen.* That screen has only "Was “Socks” paid for from the purse?", which isn't what happened. If she
+  approves it, the report says that she spent $8.00 and was paid back $0.00, where it was $20.99 and $12.99.
+  The test "her money may have been taken for his, or his for hers" expects today's answer to such a case.
+
+**3. A regular entry that changes its rhythm is still looked for on the old one, months later.**
+
+- *Input.* Open on Jul 1, 2026 with $100.00. A $50.00 allowance comes every second Monday from Jul 6 to Dec 7,
+  2026, and then every Monday to Feb 8. She forgets to write Feb 15's. Count $1,150.00 on Feb 14, and
+  $1,200.00 on Feb 21.
+- *Right.* "Was “Allowance” left out?", around Feb 15, and a reminder for that day. It has come ten weeks in a
+  row, and README.md says that a missed title "that comes every week" is suggested. Both are given if the diary
+  has only those ten.
+- *Seen.* "There's no duplicate, swap of digits or missed regular expense that fits", and a reminder for Feb 22.
+- *Likewise,* write $10.00 of pocket money on 26 Mondays from Jan 5, 2026, and then $40.00 on the 15th of each
+  month from July to January. A missed Feb 15 gets no suggestion and no reminder.
+
+**4. A purchase that's written three times isn't explained, if the two extra copies share a later day.**
+
+- *Input.* Open on Feb 1 with $100.00. "Lunch", $9.50, is No. 1 on Feb 2, and Nos. 2 and 3 on Feb 3. Count
+  $90.50 on Feb 20, which is $19.00 over.
+- *Right.* Deleting Nos. 2 and 3 together, since README.md says that duplicates within three days are tried in
+  pairs. That's offered if all three are on Feb 3. Unlike the first review's bug 2, no single slip fits here.
+- *Seen.* "Nothing in the diary explains it to the cent".
+- *Likewise,* with No. 3 on Feb 4 the pair is offered, but the dialog and the report delete No. 3 "as a
+  duplicate of No. 2", which the same fix deletes. By README.md, the twin that's named is one that stays.
+
+**5. "Save and write another" wipes a mistyped amount, and gives a false alarm.**
+
+- *Input.* In a new entry, type "$4.50" or "12,50" as the amount, and press "Save and write another".
+- *Right.* What "Save" does, which keeps the text and says that it isn't valid.
+- *Seen.* The field is emptied, and the form says "Enter the amount." A notice says "This page has changed, and
+  your text may not have been saved." It's still there a minute after she has put the amount right and saved
+  the entry, so she may write it again. Three such notices cover the form's buttons in a desktop window.
+
+### For the owner to decide
+
+1. **A regular entry that's a few days off its day is missed, if a count falls in between.** A $20.00 "Haircut"
+   is on the 6th of four months. February's is two days late, and isn't written down. Feb 7's count agrees,
+   Feb 14's is $20.00 short, and nothing is suggested, though the reminder says "Haircut · $20.00 · Feb 6". One
+   that comes every fourth Saturday, and is missed on Feb 13, is taken to be due on Feb 16, with the same result.
+2. **Two other missed entries get no suggestion.** One is the first week at a new price: pocket money is $10.00
+   for four weeks, a $12.00 week is missed, and two $12.00 weeks follow. The other is a day's two fares, where
+   "Bus" is written twice every Monday.
+3. **Moving the opening back throws away a real count, with no trace.** Open on Feb 1 with $100.00, and have
+   Feb 7's count $40.00 short. She moves the opening to Jan 1, as the page advises for older receipts, and the
+   form keeps the $100.00. She writes a $40.00 coat on Jan 10. February's shortfall is gone from the report,
+   and nothing says that the purse had $100.00 on Feb 1.
+4. **A count that's written late comes after all of that day's entries, and its form doesn't ask.** She counts
+   $100.00 in the morning, writes that day's $10.00 lunch and $3.20 fare, and then writes the count. It's
+   $13.20 over, with no suggestion.
+5. **"Erase this diary?" erases whichever diary is there by the time she says yes.** Leave it open on the
+   sample, start a real diary in another tab, and go back and say yes. The real one is gone. Restoring a backup
+   is refused if another tab has changed the diary, by README.md, but erasing isn't.
+6. **A repayment for last year's purchase has no line in this year's report.** She pays $40.00 on Dec 20, 2026,
+   and is paid back on Jan 5. The report for 2027 shows $40.00 going to her and never says what for, even with
+   "List every entry".
+7. **A daily fare buries the question about lookalikes.** Paying back 90 days of a $2.50 "Bus" shows 65,000
+   characters, nearly all of them warnings, and one tick clears them all.
