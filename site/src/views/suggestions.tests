@@ -499,3 +499,36 @@ test "a shortfall above every price isn't estimated, nor is one that an earlier 
   tab.click("Approve")
   expect steps.ledger_rows(tab) == ["Groceries No. 5 Feb 6 Missing −$14.25 $124.90"]
 }
+
+test "she's asked if she paid for either of two lookalikes, after the duplicate" {
+  tab = open_diary()
+  for title in ["Shirt", "Slippers"] { write(tab, "Purchase", 2, title, "15", category: "Clothes") }
+  count(tab, 14, "85")
+  expect questions(tab) == [
+    "Was “Slippers” written down twice?",
+    "Did you pay for “Shirt” yourself?",
+    "Did you pay for “Slippers” yourself?",
+  ]
+  tab.click(css(".suggestion:last-of-type button"))
+  tab.click("Approve")
+  expect verdicts(tab) == ["Feb 14 Agrees"]
+  go_to(tab, "Report")
+  expect tab.texts(css(".categories tfoot")) == ["All spending $30.00 $30.00"]
+  go_to(tab, "Diary")
+  expect standing(tab) == ["$85.00", "$15.00", "0"]
+
+  // The purse still doesn't pay for both without her word.
+  go_to(tab, "Owed to you")
+  tab.click("Pay it all back")
+  expect tab.is_visible("These are different purchases")
+}
+
+test "she's asked if she paid for either of two fares that are three days apart" {
+  tab = open_diary()
+  for day in [2, 5] { buy(tab, day, "Bus", "3.20") }
+  count(tab, 14, "96.80")
+  mix_up = "Did you pay for “Bus” yourself?"
+  expect questions(tab) == ["Was “Bus” written down twice?", mix_up, mix_up]
+  expect tab.texts(css(".suggestion p")).map(evidence => evidence.first_bytes(5))
+    == ["No. 2", "No. 1", "No. 2"]
+}
