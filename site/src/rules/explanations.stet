@@ -107,6 +107,9 @@ pub fn explain(diary: Diary, at: Int) -> List<Explanation> {
   claim offers_each_swap(result, diary, check_at(diary, at))
   claim offers_each_miss(result, diary, check_at(diary, at))
 
+  // So is a mix-up of her money and his, whatever else fits.
+  claim offers_each_payer(result, diary, check_at(diary, at))
+
   if not check_at(diary, at).is_unresolved() { return [] }
   all = checks.all_checks(diary)
   fitting = fitting_guesses(diary, at)
@@ -239,6 +242,18 @@ spec fn offers_each_miss(found: [Explanation], diary: Diary, check: Check) -> Bo
         any clue: Clue { clue.makes_up_for(miss, check) and has_alone(found, clue) }
       }
     }
+  }
+}
+
+// If the count would agree had the other of them paid for something since the count before, she's
+// asked whether they did. That leaves out what she has been paid back for, whose payer can't
+// change.
+spec fn offers_each_payer(found: [Explanation], diary: Diary, check: Check) -> Bool {
+  every _, entry in diary.entries {
+    spec is_since = not entry.when.is_by(check.from.when) and entry.when.is_by(check.to.when)
+    spec is_over = entry.kind is :purchase(_) and check.difference() == entry.amount
+    spec is_short = entry.owed() > 0 and check.difference() == -entry.amount
+    if is_since and (is_over or is_short) { has_alone(found, :wrong_payer(entry)) }
   }
 }
 
