@@ -150,6 +150,7 @@ difference:
 - *Swapped digits* in an entry. Listing an amount's swaps is only tested.
 - *A missed regular entry,* at its price. Learning what's regular, which days were missed and which price
   to use is only tested.
+- *A mix-up of payer,* whatever else fits, unless she has been paid back for the entry.
 
 It's proved that the search for moves finds only his own entries within seven days of a count, and takes
 them across no other.

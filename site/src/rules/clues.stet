@@ -151,18 +151,19 @@ pub spec fn Clue.owed_change(self) -> Money {
   }
 }
 
-// The entry that a duplicate, swapped digits or a missed habit would have been a slip in.
+// The entry whose cash the clue would put right, as it is while the purse pays for it.
 pub spec fn Clue.slip(self) -> Entry? {
   match self {
     :duplicate(entry, _)
       | :swapped(entry, _)
       | :missing(entry, _, _)
       | :missing_weekday(entry, _) => entry
+    :wrong_payer(entry) => Entry { ..entry, kind: entry.kind.through_purse() }
     else => none
   }
 }
 
-// Whether it's one of those three slips, and is inside the check.
+// Whether it's a slip in one entry's cash, and is inside the check.
 pub spec fn Clue.is_slip_in(self, diary: Diary, check: Check) -> Bool {
   @slip() is some(entry)
     and (entry.repaid is none or self is :swapped(_, _))
@@ -609,19 +610,18 @@ fn is_cancelled(diary: Diary, at: Int) -> Bool {
 
 // Ways in which her money and his may have been confused.
 pub fn mix_ups(diary: Diary, check: Check) -> List<Clue> {
-  var clues = List<Clue>()
-  for entry in diary.entries.values().sorted_by(entry => entry.number) {
-    if entry.kind is :income(_) or entry.repaid is not none { continue }
-    if not entry.when.is_by(check.to.when) { continue }
-    if not entry.when.is_by(check.from.when) {
-      // To say that she paid for one of two twins would have the purse pay for the thing twice.
-      if entry.kind is :outlay(_) or twin_of(diary, entry) is none {
-        clues.push(:wrong_payer(entry))
-      }
-    } else if entry.kind is :outlay(_) {
-      clues.push(:unwritten_repayment(entry, check.to.when))
-    }
+  claim every _, entry in diary.entries {
+    every clue in mix_ups_in(entry, check) { result.has(clue) }
   }
 
-  clues
+  diary.entries.values()
+    .sorted_by(entry => entry.number)
+    .flat_map(entry => mix_ups_in(entry, check))
+}
+
+fn mix_ups_in(entry: Entry, check: Check) -> List<Clue> {
+  if entry.kind is :income(_) or entry.repaid is not none { return [] }
+  if not entry.when.is_by(check.to.when) { return [] }
+  if not entry.when.is_by(check.from.when) { return [:wrong_payer(entry)] }
+  if entry.kind is :outlay(_) { [:unwritten_repayment(entry, check.to.when)] } else { [] }
 }

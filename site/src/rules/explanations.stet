@@ -133,6 +133,7 @@ fn fitting_guesses(diary: Diary, at: Int) -> List<Explanation> {
     offers_a_duplicate(result, diary, check_at(diary, at))
       and offers_each_swap(result, diary, check_at(diary, at))
       and offers_each_miss(result, diary, check_at(diary, at))
+      and offers_each_payer(result, diary, check_at(diary, at))
   }
 
   check = check_at(diary, at)
@@ -347,6 +348,7 @@ fn guesses(diary: Diary, check: Check) -> List<Explanation> {
   claim offers_a_duplicate(result, diary, check)
   claim offers_each_swap(result, diary, check)
   claim if check.is_of(diary) { offers_each_miss(result, diary, check) }
+  claim offers_each_payer(result, diary, check)
 
   by_habit = clues.missed_habits(diary, check)
   strong = clues.duplicates(diary, check) + by_habit.flat_map(missed => missed)
@@ -366,6 +368,7 @@ fn guesses(diary: Diary, check: Check) -> List<Explanation> {
 
   all = found + alone(weak, check)
   prove every clue in clues.swaps(diary, check) { is_tried(all, clue, check) }
+  prove every clue in clues.mix_ups(diary, check) { is_tried(all, clue, check) }
   all
 }
 

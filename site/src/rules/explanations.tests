@@ -41,7 +41,13 @@ test "a duplicate is offered only if it matches to the cent" {
   buy(edit diary, 2, "Lunch", 8.40)
   buy(edit diary, 3, "lunch", 8.40)
   id = count(edit diary, 5, 41.60)
-  expect offered(diary) == ["2 repeats 1", "2 crosses 5", "1 crosses 5"]
+  expect offered(diary) == [
+    "2 repeats 1",
+    "1 has the wrong payer",
+    "2 has the wrong payer",
+    "2 crosses 5",
+    "1 crosses 5",
+  ]
   for cents in [4159, 4161, 3320] {
     diary.amend_count(id, Money.units(cents), "")
     expect offered(diary).is_empty()
@@ -54,14 +60,28 @@ test "of two twins, the one with the receipt is kept" {
   second = buy(edit diary, 2, "Café", 8.40)
   diary.amend(Entry { ..numbered(diary, second), has_receipt: true })
   count(edit diary, 5, 41.60)
-  expect offered(diary) == ["1 repeats 2", "1 crosses 5", "2 crosses 5"]
+  expect offered(diary) == [
+    "1 repeats 2",
+    "1 has the wrong payer",
+    "2 has the wrong payer",
+    "1 crosses 5",
+    "2 crosses 5",
+  ]
 }
 
 test "a duplicate is matched with the entry of its own title, and not another at that price" {
   var diary = opened_with(50.00)
   for title in ["Cake", "Lunch", "Lunch"] { buy(edit diary, 2, title, 8.40) }
   count(edit diary, 5, 33.20)
-  expect offered(diary) == ["3 repeats 2", "1 crosses 5", "2 crosses 5", "3 crosses 5"]
+  expect offered(diary) == [
+    "3 repeats 2",
+    "1 has the wrong payer",
+    "2 has the wrong payer",
+    "3 has the wrong payer",
+    "1 crosses 5",
+    "2 crosses 5",
+    "3 crosses 5",
+  ]
 }
 
 test "a twin may be before the last count, or have been paid by her" {
