@@ -532,3 +532,16 @@ test "she's asked if she paid for either of two fares that are three days apart"
   expect tab.texts(css(".suggestion p")).map(evidence => evidence.first_bytes(5))
     == ["No. 2", "No. 1", "No. 2"]
 }
+
+test "one repayment that she didn't write is suggested, though she's owed for a hat too" {
+  tab = open_diary()
+  lay_out(tab, 2, "Socks", "12.99")
+  lay_out(tab, 3, "Hat", "8")
+  count(tab, 7, "87.01")
+  expect questions(tab)
+    == ["Was “Socks” paid for from the purse?", "Did you already pay yourself back for “Socks”?"]
+  tab.click(css(".suggestion:last-of-type button"))
+  tab.click("Approve")
+  go_to(tab, "Report")
+  expect tab.texts(css(".guardian dd")) == ["$0.00", "+$20.99", "−$12.99", "$8.00"]
+}
