@@ -109,6 +109,7 @@ pub fn explain(diary: Diary, at: Int) -> List<Explanation> {
 
   // So is a mix-up of her money and his, whatever else fits.
   claim offers_each_payer(result, diary, check_at(diary, at))
+  claim offers_each_repayment(result, diary, check_at(diary, at))
 
   if not check_at(diary, at).is_unresolved() { return [] }
   all = checks.all_checks(diary)
@@ -255,6 +256,18 @@ spec fn offers_each_payer(found: [Explanation], diary: Diary, check: Check) -> B
     spec is_over = entry.kind is :purchase(_) and check.difference() == entry.amount
     spec is_short = entry.owed() > 0 and check.difference() == -entry.amount
     if is_since and (is_over or is_short) { has_alone(found, :wrong_payer(entry)) }
+  }
+}
+
+// If the count is short by the price of something from before it that she's still owed for, she's
+// asked whether she took that.
+spec fn offers_each_repayment(found: [Explanation], diary: Diary, check: Check) -> Bool {
+  every _, entry in diary.entries {
+    if entry.owed() > 0
+        and entry.when.is_by(check.to.when)
+        and check.difference() == -entry.amount {
+      has_alone(found, :unwritten_repayment(entry, check.to.when))
+    }
   }
 }
 
