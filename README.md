@@ -151,6 +151,7 @@ difference:
 - *A missed regular entry,* at its price. Learning what's regular, which days were missed and which price
   to use is only tested.
 - *A mix-up of payer,* whatever else fits, unless she has been paid back for the entry.
+- *One unwritten repayment,* whatever else fits, and whatever else she's owed for.
 
 It's proved that the search for moves finds only his own entries within seven days of a count, and takes
 them across no other.
@@ -252,8 +253,8 @@ the diary since she was asked.
   its form keeps the box for a receipt.
 - The entry form doesn't offer an estimate as an earlier entry to copy. A reminder for a title that has
   had only estimates has no amount.
-- One purchase counts as everything that she's owed for, so its repayment is suggested. If she bought it
-  since the count before, this comes after the question of whether the purse paid for it.
+- If she bought something since the count before, its unwritten repayment is suggested after the question
+  of whether the purse paid for it.
 - Each missed day is judged alone, so an estimate is left out only if a known price fits that title on
   that day.
 - Both parts of a split estimate are estimates, and both are on the same side of that day's count.

@@ -159,16 +159,18 @@ pub spec fn Clue.slip(self) -> Entry? {
       | :missing(entry, _, _)
       | :missing_weekday(entry, _) => entry
     :wrong_payer(entry) => Entry { ..entry, kind: entry.kind.through_purse() }
+    :unwritten_repayment(entry, when) => Entry { ..entry, repaid: when }
     else => none
   }
 }
 
 // Whether it's a slip in one entry's cash, and is inside the check.
 pub spec fn Clue.is_slip_in(self, diary: Diary, check: Check) -> Bool {
-  @slip() is some(entry)
-    and (entry.repaid is none or self is :swapped(_, _))
-    and check.covers(entry)
-    and @is_true_to(diary)
+  @slip() is some(entry) and check.covers(entry) and @is_true_to(diary) and match self {
+    :swapped(_, _) => true
+    :unwritten_repayment(hers, when) => hers.owed() > 0 and hers.when.is_by(when)
+    else => entry.repaid is none
+  }
 }
 
 // Whether correcting a slip has moved its own check by just its amount, and no other.
@@ -622,6 +624,8 @@ pub fn mix_ups(diary: Diary, check: Check) -> List<Clue> {
 fn mix_ups_in(entry: Entry, check: Check) -> List<Clue> {
   if entry.kind is :income(_) or entry.repaid is not none { return [] }
   if not entry.when.is_by(check.to.when) { return [] }
-  if not entry.when.is_by(check.from.when) { return [:wrong_payer(entry)] }
-  if entry.kind is :outlay(_) { [:unwritten_repayment(entry, check.to.when)] } else { [] }
+  var found = List<Clue>()
+  if not entry.when.is_by(check.from.when) { found.push(:wrong_payer(entry)) }
+  if entry.kind is :outlay(_) { found.push(:unwritten_repayment(entry, check.to.when)) }
+  found
 }

@@ -135,6 +135,7 @@ fn fitting_guesses(diary: Diary, at: Int) -> List<Explanation> {
       and offers_each_swap(result, diary, check_at(diary, at))
       and offers_each_miss(result, diary, check_at(diary, at))
       and offers_each_payer(result, diary, check_at(diary, at))
+      and offers_each_repayment(result, diary, check_at(diary, at))
   }
 
   check = check_at(diary, at)
@@ -361,7 +362,7 @@ fn guesses(diary: Diary, check: Check) -> List<Explanation> {
   claim offers_a_duplicate(result, diary, check)
   claim offers_each_swap(result, diary, check)
   claim if check.is_of(diary) { offers_each_miss(result, diary, check) }
-  claim offers_each_payer(result, diary, check)
+  claim offers_each_payer(result, diary, check) and offers_each_repayment(result, diary, check)
 
   by_habit = clues.missed_habits(diary, check)
   strong = clues.duplicates(diary, check) + by_habit.flat_map(missed => missed)

@@ -162,7 +162,7 @@ test "her money may have been taken for his, or his for hers" {
   id = count(edit diary, 5, 50.00)
   expect offered(diary) == ["2 has the wrong payer", "2 crosses 5"]
   diary.amend_count(id, 33.35, "")
-  expect offered(diary) == ["3 has the wrong payer"]
+  expect offered(diary) == ["3 has the wrong payer", "3 was repaid"]
   diary.amend_count(id, 30.01, "")
   expect offered(diary) == ["1 was repaid"]
 }
