@@ -83,3 +83,28 @@ test "a saved diary that can't be read is offered as a file" {
   tab.click("Download it as it is")
   expect tab.downloads()[0].text() == `{"book": 7}`
 }
+
+test "a yes erases nothing if another tab has started a diary or written in this one" {
+  is_anns = each(true, false)
+  tab = open_diary()
+  go_to(tab, "Settings")
+  tab.click("Erase this diary")
+
+  other = open_tab("/")
+  if is_anns {
+    go_to(other, "Settings")
+    for label in ["Erase this diary", "Erase it"] { other.click(label) }
+    other.type("Whose money is it?", "Ann")
+    other.type("Cash in the purse", "50")
+    other.click("Open the diary")
+  } else {
+    buy(other, 2, "Lunch", "8.40")
+  }
+
+  tab.click("Erase it")
+  expect other.texts(css("h1")) == [if is_anns { "Ann's purse" } else { "Daniel's purse" }]
+  expect tab.is_visible("The diary has changed since you were asked. Nothing was erased.")
+
+  for label in ["Erase this diary", "Erase it"] { tab.click(label) }
+  expect tab.is_visible("Start a diary") and other.is_visible("Start a diary")
+}
