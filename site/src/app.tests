@@ -1,5 +1,5 @@
 import json
-import test_tabs { css, open_tab }
+import test_tabs { BrowserTab, css, open_tab }
 import ./rules/book { Profile }
 import ./rules/diary { Diary }
 import ./rules/helpers
@@ -85,4 +85,50 @@ test "a diary of five years is still checked and corrected" {
   tab.click("Approve")
   go_to(tab, "Diary")
   expect standing(tab) == ["$7.50", "$0.00", "0"]
+}
+
+// Every question whose yes does away with what's saved.
+table Question       | answer: Str  | outcome: Str {
+  erase              | "Erase it"   | "erased"
+  clear_sample       | "Clear it"   | "cleared"
+  restore            | "Restore it" | "restored"
+  restore_unreadable | "Restore it" | "restored"
+  replace_unreadable | "Replace it" | "replaced"
+}
+
+fn book_of(relative: Str, is_sample: Bool = false) -> Text {
+  json.encode(Book { profile: Profile { relative }, diary: helpers.opened_with(100.00), is_sample })
+}
+
+fn Question.ask(self, tab: BrowserTab) {
+  book = match self {
+    :erase | :restore => book_of("Daniel")
+    :clear_sample => book_of("Daniel", is_sample: true)
+    :restore_unreadable | :replace_unreadable => `{"relative":"Daniel"}`
+  }
+
+  tab.store(:unsent, "cash-diary", "\{\"book\":{book}}")
+  if self is :erase | :restore { go_to(tab, "Settings") }
+  match self {
+    :erase => tab.click("Erase this diary")
+    :clear_sample => tab.click("Start my own")
+    :restore | :restore_unreadable => steps.offer_backup(tab, book_of("Ben"))
+    :replace_unreadable => tab.click("Look around a sample diary")
+  }
+}
+
+test "whatever she's asked, a yes does away with only what was saved when she was asked" {
+  question = each(Question.all)
+  tab = open_tab("/")
+  question.ask(tab)
+  seen = tab.stored(:unsent, "cash-diary") else panic("it was saved")
+
+  // Another tab leaves it alone, changes it, starts another, or saves one that can't be read.
+  now = each(seen, seen.replace("Daniel", "Dan"), "\{\"book\":{book_of("Ann")}}", `{"book":7}`)
+  if now != seen { tab.store(:unsent, "cash-diary", now) }
+  tab.click(question.answer)
+  is_untouched = tab.stored(:unsent, "cash-diary") == now
+  expect is_untouched == (now != seen)
+  refusal = "The diary has changed since you were asked. Nothing was {question.outcome}."
+  expect tab.is_visible(refusal) == is_untouched
 }
