@@ -217,9 +217,11 @@ The split of money in by source, the totals that the sheet works out as it's dra
 an undocumented entry, the printed sheet and the spreadsheet are only tested.
 
 **No diary is erased without her yes.** It's proved that erasing it, restoring a backup and clearing
-the sample each come after a yes to a question. These are only tested: what that question says, that she's
-asked before a new diary replaces one that can't be read, that Undo never erases another tab's work, and
-that a dialog refuses to change or remove an entry or a count that has changed since it opened.
+the sample each come after a yes to a question, and all go through the one function that asks it. If what's
+saved has changed since she was asked, her yes erases nothing, and the page says so. That's only tested, and
+so are these: what the question says, that she's asked before a new diary replaces one that can't be read,
+that Undo never erases another tab's work, and that a dialog refuses to change or remove an entry or a count
+that has changed since it opened.
 
 **A backup says what it would lose.** Before one replaces a diary, the question says how many of this
 browser's entries and counts it lacks or has differently, names each repayment that it lacks, and says

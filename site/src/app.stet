@@ -46,15 +46,15 @@ claim never uses Diary.repay except [repayments.repay_all, Clue.correct, sample.
 // Only an approved explanation changes what she was paid back.
 claim never uses Diary.reprice except [Clue.correct]
 
-// No diary is erased or replaced without a yes, even if it's the sample.
+// No diary is erased or replaced without a yes, even if it's the sample, and there's no way round
+// the function that sees whether it has changed since she was asked.
 claim before store.replace_book(_) { dialog.confirm returned true }
 
-claim before store.leave_sample() { dialog.confirm returned true }
+claim never uses store.replace_book except [store.ask_to_replace]
 
-// Apart from those two, only starting a diary, changing it and Undo write what's saved.
+// Apart from that, only starting a diary, changing it and Undo write what's saved.
 claim never uses Storage.set except [
   store.replace_book,
-  store.leave_sample,
   store.begin,
   store.change_diary,
   store.set_profile,
@@ -133,8 +133,12 @@ view Banners(book: Book) {
 action ask_to_leave_sample() {
   skip if running
 
-  detail = "Anything that you've written in it goes too."
-  if await dialog.confirm("Clear the sample?", detail: detail, accept: "Clear it") {
-    store.leave_sample()
-  }
+  _ = await store.ask_to_replace(
+    none,
+    "Clear the sample?",
+    detail: "Anything that you've written in it goes too.",
+    accept: "Clear it",
+    refusal: "Nothing was cleared.",
+    is_destructive: false,
+  )
 }

@@ -3,6 +3,7 @@ import json { Json }
 import locale
 import storage
 import time { Date }
+import widgets/dialog
 import widgets/toasts
 import ./rules/book { Book, Profile }
 import ./rules/diary { Diary, Refusal }
@@ -41,9 +42,34 @@ pub fn begin(first: Book) {
   @saved.change(it => if it.book is none { it.book = copy first })
 }
 
-pub fn leave_sample() {
-  announce.stop()
-  @saved.change(it => if it.book?.is_sample == true { it.book = none })
+// Asks whether to put `other` in place of what's saved, and returns whether that was done. Her yes
+// covers only what was there when she was asked. If that has changed, she's told `refusal`.
+pub fn ask_to_replace(
+  take other: Book?,
+  question: Str,
+  detail: Str,
+  accept: Str,
+  refusal: Str,
+  is_destructive: Bool = true,
+) -> Bool {
+  // The text has what this tab can't read, or hasn't yet heard of.
+  seen = (copy @book, saved_text())
+  if not await dialog.confirm(
+    question,
+    detail: detail,
+    accept: accept,
+    is_destructive: is_destructive,
+  ) {
+    return false
+  }
+
+  if (copy @book, saved_text()) != seen {
+    toasts.show("The diary has changed since you were asked. {refusal}", kind: :warning)
+    return false
+  }
+
+  replace_book(other)
+  true
 }
 
 pub fn replace_book(other: Book?) {

@@ -3,7 +3,6 @@ import browser
 import icons { Icon }
 import json
 import uploads
-import widgets/dialog
 import widgets/toasts
 import ../rules/book { Book }
 import ../rules/entries { Entry }
@@ -55,25 +54,16 @@ task ask_to_restore {
 
   backup = copy (@offered else return)
   entries = backup.diary.entries.size.with_noun("entry", "entries")
-  seen = copy store.book
   var detail = "It's {backup.profile.relative}'s diary, with {entries}. It will replace whatever is in this browser."
-  if seen is some(book) { detail.add(" {what_is_lost(backup, book)}") }
-  if await dialog.confirm(
+  if store.book is some(book) { detail.add(" {what_is_lost(backup, book)}") }
+  _ = await store.ask_to_replace(
+    backup,
     "Restore this backup?",
     detail: detail,
     accept: "Restore it",
-    is_destructive: seen is not none,
-  ) {
-    // She hasn't been told about anything that another tab has written meanwhile.
-    if store.book == seen {
-      store.replace_book(backup)
-    } else {
-      toasts.show(
-        "The diary has changed since you were asked. Nothing was restored.",
-        kind: :warning,
-      )
-    }
-  }
+    refusal: "Nothing was restored.",
+    is_destructive: store.book is not none,
+  )
 
   @offered = none
 }

@@ -1,7 +1,6 @@
 // Names, the accounting year, and copies of the diary.
 import icons { Icon }
 import locale
-import widgets/dialog
 import ../rules/book { Book, Currency, Profile }
 import ../store
 import ./backups { RestoreButton }
@@ -85,13 +84,11 @@ view ProfileForm(saved: Profile) {
 action ask_to_erase() {
   skip if running
 
-  detail = "Every entry and count will be gone, unless you have a backup."
-  if await dialog.confirm(
+  _ = await store.ask_to_replace(
+    none,
     "Erase this diary?",
-    detail: detail,
+    detail: "Every entry and count will be gone, unless you have a backup.",
     accept: "Erase it",
-    is_destructive: true,
-  ) {
-    store.replace_book(none)
-  }
+    refusal: "Nothing was erased.",
+  )
 }

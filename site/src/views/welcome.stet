@@ -2,7 +2,6 @@
 import icons { Icon }
 import router
 import time { Date }
-import widgets/dialog
 import ../rules/book { Book, Currency, Profile }
 import ../rules/diary { Diary }
 import ../rules/money { Cash }
@@ -39,17 +38,15 @@ action begin(book: Book) {
   skip if running
 
   if store.is_unreadable {
-    if not await dialog.confirm(
+    if not await store.ask_to_replace(
+      book,
       "Replace the diary that can't be read?",
       detail: "You won't be able to download it afterward.",
       accept: "Replace it",
-      is_destructive: true,
+      refusal: "Nothing was replaced.",
     ) {
       return
     }
-
-    // Another tab may have restored it meanwhile.
-    if store.book is none { store.replace_book(copy book) }
   } else {
     store.begin(book)
   }
