@@ -149,3 +149,24 @@ test "Delete doesn't erase what another tab has made of the entry" {
   expect standing(tab)[0] == "$50.00"
   expect problems(tab) == ["This has changed since you opened it. Cancel, and open it again."]
 }
+
+test "either way of saving keeps a mistyped amount and points to it, with no notice" {
+  typed = each("$4.50", "12,50")
+  tab = open_diary()
+  tab.click("Write an entry")
+  fill_entry(tab, "Purchase", 4, "Tea", typed, category: "Food and drink")
+  for button in ["Save", "Save and write another"] {
+    tab.click(button)
+    expect tab.value("Amount") == typed and tab.is_focused(css("input:invalid"))
+    expect problems(tab).is_empty() and ledger_rows(tab).size == 1
+  }
+
+  tab.type("Amount", "4.50")
+  tab.click("Save and write another")
+  expect ledger_rows(tab) == [
+    "Tea No. 1 Feb 4 Food and drink Missing −$4.50 $95.50",
+    "Opened the diary Feb 1 Count $100.00",
+  ]
+  expect tab.value("Amount") == "" and tab.is_focused("What was it?")
+  expect not tab.screen().contains("may not have been saved")
+}
