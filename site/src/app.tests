@@ -132,3 +132,24 @@ test "whatever she's asked, a yes does away with only what was saved when she wa
   refusal = "The diary has changed since you were asked. Nothing was {question.outcome}."
   expect tab.is_visible(refusal) == is_untouched
 }
+
+test "no button of any form wipes a mistyped amount, unless it closes the form" {
+  set_time_limit(120s)
+  openers: List<Text> = each(
+    ["Write an entry"],
+    ["Edit Lunch, No. 1"],
+    ["Edit Lunch, No. 1", "Split"],
+    ["Count the purse"],
+    ["Opened the diary"],
+  )
+
+  var diary = helpers.opened_with(100.00)
+  helpers.buy(edit diary, 33, "Lunch", 8.40)
+  tab = steps.open_with(diary)
+  for label in openers { tab.click(label) }
+  amount = css("dialog input[inputmode=decimal]")
+  tab.type(amount, "$4.50")
+  tab.click(css("dialog button", text: each(tab.texts(css("dialog button")))))
+  expect tab.count(amount) == 0 or tab.value(amount) == "$4.50"
+  expect not tab.screen().contains("may not have been saved")
+}
