@@ -287,6 +287,8 @@ the diary since she was asked.
 - A backup has a repayment if the entry of that number was paid back on the same day, for the same
   amount. An entry or a count that only the backup has isn't a loss. If just the settings would be
   lost, the question says so.
+- A mistyped amount or date stays in the entry form, and has to be put right before she saves, splits or
+  chooses another kind of entry.
 - An amount is under a million. A browser holds one diary, and receipts stay on paper.
 
 ## The code

@@ -8,7 +8,7 @@ import ../rules/drafts { EntryDraft, Form }
 import ../rules/entries { Category, Entry, Source }
 import ../store
 import ../words
-import ./forms { Problem, ProblemAlert, SideOfCount }
+import ./forms { CheckedButton, Problem, ProblemAlert, SideOfCount }
 import ./split_dialog
 
 // What the form starts with, for as long as it's open.
@@ -119,12 +119,12 @@ view EntryForm(diary: Diary, relative: Str, first: EntryDraft) {
       }
       <button type="button" class="ghost" on.click={@opened = none}>"Cancel"</button>
       if first.original is some(entry) and entry.can_be_split() {
-        <button type="button" on.click={split(entry) catch found { @problem = found }}>
+        <CheckedButton on.press={split(entry) catch found { @problem = found }}>
           "Split"
-        </button>
+        </CheckedButton>
       }
       if first.original is none {
-        <button type="button" on.click={save_and_go_on()}>"Save and write another"</button>
+        <CheckedButton on.press={save_and_go_on()}>"Save and write another"</CheckedButton>
       }
       <button class="primary">"Save"</button>
     </footer>
@@ -135,14 +135,13 @@ view FormChoice(edit form: Form, relative: Str, is_locked: Bool) {
   <div class="form-choice">
     <div class="segmented" role="group" aria-label="Kind of entry">
       for choice in Form.all {
-        <button
-          type="button"
+        <CheckedButton
           aria-pressed={@form == choice}
           disabled={is_locked}
-          on.click={@form = choice}
+          on.press={@form = choice}
         >
           {choice.label}
-        </button>
+        </CheckedButton>
       }
     </div>
     <small class={if @form == :outlay { "hers" } else { "muted" }}>

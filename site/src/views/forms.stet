@@ -1,4 +1,5 @@
 // What the forms share.
+import browser
 import time { Date }
 import ../rules/diary { Diary, Refusal }
 import ../rules/entries { Entry }
@@ -62,6 +63,17 @@ pub view SideOfCount(diary: Diary, date: Date?, edit before_count: Int?) {
       <option value="">"After I counted"</option>
     </select>
   </label>
+}
+
+// A button that stops at a mistyped field, as a form's submit button does. After a plain button's
+// press, the page would wipe that text.
+pub view CheckedButton(children: view(), on.press, ...button) {
+  fn press(click: Event?) {
+    owner = click?.current_target?.as<HTMLButtonElement>()?.form else panic("it's in a form")
+    if owner.report_validity() { on.press() }
+  }
+
+  <button type="button" on.click={press(browser.event_of(event.handle))} ...>children()</button>
 }
 
 pub view EstimateMark(entry: Entry) {
