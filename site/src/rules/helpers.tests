@@ -46,6 +46,11 @@ pub fn estimate(edit diary: Diary, on: Int, title: Str, amount: Amount) -> ignor
   diary.add(Entry { when, title, amount, kind: :purchase(:food), is_worked_back: true })
 }
 
+// Splits a gift off an entry, and returns its number.
+pub fn split(edit diary: Diary, number: Int, title: Str, amount: Amount) -> ignorable Int {
+  diary.split(number, title, amount, :gifts)
+}
+
 pub fn numbered(diary: Diary, number: Int) -> Entry {
   diary.entries.get(number) else panic("no entry has that number")
 }

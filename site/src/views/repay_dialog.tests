@@ -1,4 +1,7 @@
 import test_tabs { BrowserTab, css, open_tab, role }
+import ../rules/diary { Diary }
+import ../rules/entries { Kind }
+import ../rules/helpers
 import ../steps {
   count, fill_entry, go_to, lay_out, open_diary, pay_back, problems, standing, verdicts,
 }
@@ -168,4 +171,86 @@ test "an early repayment still needs the tick for a count that it doesn't make a
   tab.type(role(:field, "Date"), "2027-02-{day}")
   tab.click("I've taken it")
   expect warnings(tab) == named and tab.texts(css("h1")) == ["You're owed $20.99"]
+}
+
+// Writes a coat of February 3, and splits a scarf off it.
+fn add_split_coat(edit diary: Diary, kind: Kind = :outlay(:clothes)) {
+  helpers.split(edit diary, helpers.write(edit diary, 34, "Coat", 49.99, kind), "Scarf", 9.99)
+}
+
+fn choose_entry(tab: BrowserTab, title: Str) {
+  go_to(tab, "Owed to you")
+  at = tab.texts(css(".unpaid tbody tr")).find_last_where(row => row.starts_with(title))
+  tab.click(css(".unpaid tbody tr:nth-child({(at else panic("it isn't owed")) + 1}) input"))
+  tab.click(css("main > header button"))
+}
+
+fn expect_it_takes_a_tick(tab: BrowserTab, tick: Str) {
+  owed = tab.texts(css("h1"))
+  tab.click("I've taken it")
+  expect problems(tab).size == 1 and tab.texts(css("h1")) == owed
+  for label in [tick, "I've taken it"] { tab.click(label) }
+  expect tab.texts(css("h1")) != owed
+}
+
+const split_coat = "No. 1 and No. 2 (one split receipt), “Coat”, $49.99 on Feb 3, 2027"
+
+test "a split receipt that's written again isn't paid for again without her tick" {
+  (kind, repaid): (Kind, List<Int>) =
+    each((:outlay(:clothes), [1, 2]), (:outlay(:clothes), [2]), (:purchase(:clothes), []))
+  var diary = helpers.opened_with(100.00)
+  add_split_coat(edit diary, kind: kind)
+  for number in repaid { diary.repay(number, diary.end_of(helpers.day(35))) }
+  tab = steps.open_with(diary)
+  tab.click("Write an entry")
+  fill_entry(tab, "I paid", 3, "Coat", "49.99", category: "Clothes")
+  expect warnings(tab) == ["This looks like {split_coat}. Is it the same thing?"]
+  tab.click("Save")
+  choose_entry(tab, "Coat")
+  expect warnings(tab).has("No. 3 looks like {split_coat}. The purse would pay for both.")
+  expect_it_takes_a_tick(tab, "These are different purchases")
+}
+
+test "either part of a split second copy takes her tick, and its form warns her" {
+  (title, number) = each(("Coat", 2), ("Scarf", 3))
+  var diary = helpers.opened_with(200.00)
+  diary.repay(helpers.lay_out(edit diary, 34, "Coat", 49.99), diary.end_of(helpers.day(35)))
+  add_split_coat(edit diary)
+  tab = steps.open_with(diary)
+  first = "No. 1, “Coat”, $49.99 on Feb 3, 2027"
+  tab.click("Edit {title}, No. {number}")
+  expect warnings(tab)
+    == ["With the rest of its receipt, this looks like {first}. Is it the same thing?"]
+  tab.click("Cancel")
+  choose_entry(tab, title)
+  expect warnings(tab)
+    == ["No. 2 and No. 3 (one split receipt) look like {first}. The purse would pay for both."]
+  expect_it_takes_a_tick(tab, "These are different purchases")
+}
+
+test "a coat that's a cent off a split receipt raises no question" {
+  var diary = helpers.opened_with(100.00)
+  add_split_coat(edit diary)
+  tab = steps.open_with(diary)
+  pay_back(tab, 4)
+  tab.click("Write an entry")
+  fill_entry(tab, "I paid", 3, "Coat", "49.98", category: "Clothes")
+  expect warnings(tab).is_empty()
+  tab.click("Save")
+  choose_entry(tab, "Coat")
+  expect warnings(tab).is_empty()
+  tab.click("I've taken it")
+  expect tab.texts(css("h1")) == ["You aren't owed anything"]
+}
+
+test "a count that's short by a split receipt stops the repayment of any part" {
+  var diary = helpers.opened_with(100.00)
+  add_split_coat(edit diary)
+  helpers.write(edit diary, 33, "Taxi", 11.00, :outlay(:travel))
+  helpers.count(edit diary, 38, 50.01)
+  tab = steps.open_with(diary)
+  chosen = each("all", "Coat", "Scarf")
+  if chosen == "all" { choose(tab, chosen) } else { choose_entry(tab, chosen) }
+  expect warnings(tab).has(shortfall(7, "$49.99"))
+  expect_it_takes_a_tick(tab, not_taken)
 }
