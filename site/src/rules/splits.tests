@@ -1,0 +1,81 @@
+// Splits a receipt in a drawn diary, and compares what she's told with what she was told unsplit.
+import random
+import ./diary { Diary }
+import ./entries { Entry, Kind }
+import ./helpers { count, day, numbered, opened_with, split, write }
+import ./money { Money }
+import ./checks
+import ./repayments
+import ./clues
+
+// A few titles and prices, so that entries, parts and shortfalls match by chance. No. 1 is unsplit.
+fn drawn_receipts(edit rng: random.Rng) -> Diary {
+  var diary = opened_with(500.00)
+  kinds: List<Kind> = [:purchase(:clothes), :outlay(:food), :outlay(:clothes)]
+  for at in 0..3 + rng.below(5) {
+    (title, price) = (["Coat", "Hat"][rng.below(2)], Money.units(100 * (2 + rng.below(3))))
+    number =
+      write(edit diary, [2, 2, 4, 12, 18][rng.below(5)], title, price, kinds[min(rng.below(5), 2)])
+    if at > 0 and rng.below(2) == 0 { split(edit diary, number, "Hat", 1.00) }
+  }
+
+  for on in [10, 20] {
+    expected = checks.purse_at(diary, diary.end_of(day(on)))
+    count(edit diary, on, expected - Money.units(100 * rng.below(10)))
+  }
+
+  diary
+}
+
+// At least one of these.
+fn some_of(numbers: [Int], edit rng: random.Rng) -> List<Int> {
+  var chosen = numbers.list()
+  rng.shuffle(edit chosen)
+  chosen.truncate(1 + rng.below(numbers.size))
+  chosen
+}
+
+// Each pair that she's asked about before she's paid, by its receipts' numbers and their price.
+fn pairs_asked(diary: Diary, paying: [Int]) -> List<(Int, Int, Money)> {
+  repayments.doubts_about(diary, paying).map(doubt => {
+    (one, other) = (doubt.entry.number, doubt.twin.number)
+    (min(one, other), max(one, other), doubt.entry.amount)
+  })
+}
+
+fn is_warned(diary: Diary, entry: Entry) -> Bool { clues.lookalike_of(diary, entry) is not none }
+
+test "splitting a receipt takes away no question before the purse pays for it" (seed: u64) {
+  var rng = random.new(seed)
+  var was = drawn_receipts(edit rng)
+  var now = copy was
+  var parts: List<Int> = [1, split(edit now, 1, ["Coat", "Scarf"][rng.below(2)], 1.00)]
+  if rng.below(2) == 0 { parts.push(split(edit now, 1, "Pin", 0.50)) }
+
+  // Whatever she's paid back for unsplit, now or earlier, she's paid back for some part of.
+  var paying = List<Int>(), paying_parts = List<Int>()
+  for entry in repayments.unpaid(was) {
+    chosen = if entry.number == 1 { some_of(parts, edit rng) } else { [entry.number].list() }
+    match rng.below(4) {
+      0 => {}
+      1 => {
+        was.repay(entry.number, was.end_of(day(25)))
+        for number in chosen { now.repay(number, now.end_of(day(25))) }
+      }
+      else => {
+        paying.push(entry.number)
+        paying_parts.append(chosen)
+      }
+    }
+  }
+
+  for pair in pairs_asked(was, paying) { expect pairs_asked(now, paying_parts).has(pair) }
+  for check in repayments.shortfalls(was, paying) {
+    expect repayments.shortfalls(now, paying_parts).has(check)
+  }
+
+  expect is_warned(now, Entry { ..numbered(was, 1), number: 0 })
+  if is_warned(was, numbered(was, 1)) {
+    for number in parts { expect is_warned(now, numbered(now, number)) }
+  }
+}
