@@ -5,6 +5,7 @@ import ./rules/checks { Check }
 import ./rules/entries { Entry }
 import ./rules/money { Money, magnitude }
 import ./rules/repayments { Doubt }
+import ./rules/wholes { Whole }
 import ./store
 
 pub live currency = store.book?.profile.currency else :usd
@@ -37,20 +38,31 @@ pub fn price(of: Entry) -> Text {
   if of.is_estimated() { "an estimated {money(of.amount)}" } else { money(of.amount) }
 }
 
-pub fn entry(named: Entry) -> Text {
-  "No. {named.number}, “{named.title}”, {price(named)} on {full_day(named.when.date)}"
+pub fn entry(named: Entry) -> Text { whole(Whole.of(named)) }
+
+pub fn whole(named: Whole) -> Text {
+  one = named.entry
+  "{numbers(named)}, “{one.title}”, {price(one)} on {full_day(one.when.date)}"
 }
 
-// One warning for each entry, which names all of its lookalikes.
+// This is "No. 1" for an entry, and names each part of a split receipt.
+pub fn numbers(of: Whole) -> Text {
+  var names = of.numbers().map(number => "No. {number}")
+  last = names.pop() else panic("it has a part")
+  if names.is_empty() { last } else { "{names.join(", ")} and {last} (one split receipt)" }
+}
+
+// One warning for each entry or split receipt, which names all of its lookalikes.
 pub fn doubts(raised: [Doubt]) -> List<Text> {
-  var by_number = Map<Int, List<Text>>()
+  var by_subject = Map<Text, List<Text>>()
   for doubt in raised {
-    by_number.get_or_insert(doubt.entry.number, []).push(entry(doubt.twin))
+    subject = "{numbers(doubt.purchase)} {if doubt.purchase.is_split() { "look" } else { "looks" }}"
+    by_subject.get_or_insert(subject, []).push(whole(doubt.twin))
   }
 
-  by_number.map((number, twins) => {
+  by_subject.map((subject, twins) => {
     paid_for = if twins.size == 1 { "both" } else { "them all" }
-    "No. {number} looks like {twins.join(", and like ")}. The purse would pay for {paid_for}."
+    "{subject} like {twins.join(", and like ")}. The purse would pay for {paid_for}."
   })
 }
 

@@ -323,13 +323,6 @@ pub proof fn likeness_is_mutual(one: Entry, other: Entry) {
   claim look_alike(one, other) == look_alike(other, one)
 }
 
-// The lookalike to warn her about as she writes this entry.
-pub fn lookalike_of(diary: Diary, entry: Entry) -> Entry? {
-  claim (result is not none) == diary.entries.values().any(other => look_alike(entry, other))
-
-  most_like(entry, diary.entries.values().filter(other => look_alike(entry, other)))
-}
-
 // The entry that this one is likeliest to be a copy of.
 fn twin_of(diary: Diary, entry: Entry) -> Entry? {
   claim (result is not none) == diary.entries.values().any(other => may_be_copies(entry, other))
@@ -347,8 +340,11 @@ fn twin_of(diary: Diary, entry: Entry) -> Entry? {
   most_like(entry, diary.entries.values().filter(other => may_be_copies(entry, other)))
 }
 
-fn most_like(entry: Entry, twins: [Entry]) -> Entry? {
-  twins.min_by(twin => (not share_title(entry, twin), days_apart(entry, twin), twin.number))
+fn most_like(entry: Entry, twins: [Entry]) -> Entry? { twins.min_by(twin => distance(entry, twin)) }
+
+// Of an entry's lookalikes, the one that's least far from it is likeliest to be the same thing.
+pub fn distance(entry: Entry, twin: Entry) -> (Bool, Int, Int) {
+  (not share_title(entry, twin), days_apart(entry, twin), twin.number)
 }
 
 // Whether the diary has this purchase or income, between the check's two counts.

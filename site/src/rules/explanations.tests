@@ -2,7 +2,8 @@ import time { Date }
 import ./entries { Kind }
 import ./habits { Rhythm }
 import ./helpers {
-  buy, count, day, differences, due_on, estimate, lay_out, numbered, opened_with, receive, write,
+  buy, count, day, differences, due_on, estimate, lay_out, numbered, opened_with, receive, split,
+  write,
 }
 import ./model
 import ./money { Money }
@@ -200,7 +201,7 @@ test "a clue that misstates the diary, or hides a change to her money, corrects 
 // for.
 fn doubted(diary: Diary) -> List<(Int, Int)> {
   doubts = doubts_about(diary, explain(diary, diary.counts.size - 1)[0])
-  doubts.map(doubt => (doubt.entry.number, doubt.twin.number))
+  doubts.map(doubt => (doubt.purchase.entry.number, doubt.twin.entry.number))
 }
 
 test "whichever slip would pay again for something of hers, it takes her word" {
@@ -694,4 +695,26 @@ test "just what the rules name and what fits is offered, each fix once and in or
     places = approved.map(now => place_in_order(diary, now))
     expect places == places.sorted()
   }
+}
+
+test "a fix that has the purse pay for part of a receipt asks about the whole" {
+  var diary = opened_with(200.00)
+  diary.repay(lay_out(edit diary, 2, "Coat", 49.99), diary.end_of(day(3)))
+  split(edit diary, lay_out(edit diary, 2, "Coat", 49.99), "Scarf", 9.99)
+  id = count(edit diary, 20, 140.02)
+  expect offered(diary) == ["3 has the wrong payer", "3 was repaid"]
+  for offer in explain(diary, 1) {
+    asked = doubts_about(diary, offer)
+    expect asked.map(doubt => (doubt.purchase.numbers(), doubt.twin.numbers())) == [([2, 3], [1])]
+    expect apply(edit diary, id, offer) fails DoesNotFit {}
+  }
+}
+
+test "a fix that makes a purchase look like her split receipt asks about that" {
+  var diary = opened_with(200.00)
+  scarf = split(edit diary, lay_out(edit diary, 2, "Coat", 49.99), "Scarf", 9.99)
+  diary.repay(scarf, diary.end_of(day(3)))
+  buy(edit diary, 9, "Coat", 94.99)
+  count(edit diary, 20, 140.02)
+  expect offered(diary)[0] == "3 is 49.99" and doubted(diary) == [(3, 1)]
 }

@@ -4,6 +4,7 @@ import ./clues
 import ./diary { Diary, Refusal }
 import ./entries { Entry, When }
 import ./money { Money }
+import ./wholes { Whole }
 
 part proofs/repayments
 
@@ -34,152 +35,154 @@ pub fn repaid(diary: Diary) -> List<Entry> {
   found.sorted_by(entry => ((entry.repaid else entry.when).date, entry.number)).reversed()
 }
 
-// An entry that the purse is about to pay for, and a lookalike that it would pay for too.
-pub data Doubt { entry: Entry, twin: Entry }
+// An entry or a split receipt that she's asked about, and its lookalike.
+pub data Doubt { purchase: Whole, twin: Whole }
 
-// Whether one of the doubts is about these two entries.
-pub spec fn names_pair(doubts: [Doubt], one: Entry, other: Entry) -> Bool {
+fn Doubt.numbers(self) -> (List<Int>, List<Int>) { (@purchase.numbers(), @twin.numbers()) }
+
+// Whether one of the doubts is about these two, each of which is given by its entries' numbers.
+pub spec fn names_pair(doubts: [Doubt], one: [Int], other: [Int]) -> Bool {
   any doubt in doubts {
-    (doubt.entry.number == one.number and doubt.twin.number == other.number)
-      or (doubt.entry.number == other.number and doubt.twin.number == one.number)
+    (doubt.purchase.numbers() == one and doubt.twin.numbers() == other)
+      or (doubt.purchase.numbers() == other and doubt.twin.numbers() == one)
   }
 }
 
-// The diary can't repay one entry twice, but one purchase may have been written as two entries.
-fn lookalikes(entries: [Entry], others: [Entry]) -> List<Doubt> {
+// The diary can't repay one entry twice, but one purchase may have been written down twice.
+fn lookalikes(purchases: [Whole], others: [Whole]) -> List<Doubt> {
   claim every doubt: Doubt {
     result.has(doubt)
-      == (entries.has(doubt.entry)
+      == (purchases.has(doubt.purchase)
         and others.has(doubt.twin)
-        and clues.look_alike(doubt.entry, doubt.twin))
+        and clues.look_alike(doubt.purchase.entry, doubt.twin.entry))
   }
 
-  claim every entry in entries {
+  claim every purchase in purchases {
     every twin in others {
-      if clues.is_repeat(entry, twin) { result.has(Doubt { entry, twin }) }
+      if clues.is_repeat(purchase.entry, twin.entry) { result.has(Doubt { purchase, twin }) }
     }
   }
 
-  entries.flat_map(entry => lookalikes_of(entry, others))
+  purchases.flat_map(purchase => lookalikes_of(purchase, others))
 }
 
-fn lookalikes_of(entry: Entry, others: [Entry]) -> List<Doubt> {
+fn lookalikes_of(purchase: Whole, others: [Whole]) -> List<Doubt> {
   claim every doubt: Doubt {
     result.has(doubt)
-      == (doubt.entry == entry and others.has(doubt.twin) and clues.look_alike(entry, doubt.twin))
+      == (doubt.purchase == purchase
+        and others.has(doubt.twin)
+        and clues.look_alike(purchase.entry, doubt.twin.entry))
   }
 
   claim every twin in others {
-    if clues.is_repeat(entry, twin) { result.has(Doubt { entry, twin }) }
+    if clues.is_repeat(purchase.entry, twin.entry) { result.has(Doubt { purchase, twin }) }
   }
 
-  others.filter(other => clues.look_alike(entry, other)).map(twin => Doubt { entry, twin })
+  others
+    .filter(other => clues.look_alike(purchase.entry, other.entry))
+    .map(twin => Doubt { purchase, twin })
 }
 
-// What to ask her before she's paid back for these entries.
+// What to warn her of as she writes this entry: the closest lookalike of it, and of its whole.
+pub fn doubts_on_writing(diary: Diary, entry: Entry) -> List<Doubt> {
+  claim result.any(doubt => doubt.purchase == Whole.of(entry))
+    == wholes.all_in(with_written(diary, entry)).any(other => clues.look_alike(entry, other.entry))
+
+  all = wholes.all_in(with_written(diary, entry))
+  all.filter(purchase => purchase.has_any([entry.number])).filter_map(purchase => {
+    lookalikes_of(purchase, all).min_by(doubt => clues.distance(purchase.entry, doubt.twin.entry))
+  })
+}
+
+fn with_written(diary: Diary, entry: Entry) -> List<Entry> {
+  diary.entries.values().filter(other => other.number != entry.number) + [entry]
+}
+
+// What to ask her before she's paid back for these entries. To pay for any part of a split receipt
+// raises the questions about the whole.
 pub fn doubts_about(diary: Diary, numbers: [Int]) -> List<Doubt> {
   claim every doubt in result {
-    numbers.has(doubt.entry.number)
-      and diary.entries.get(doubt.twin.number) == doubt.twin
-      and (doubt.twin.owed() == 0 or numbers.has(doubt.twin.number))
-      and clues.look_alike(doubt.entry, doubt.twin)
+    doubt.purchase.has_any(numbers)
+      and wholes.all_in(diary.entries.values()).has(doubt.twin)
+      and (doubt.twin.is_paid() or doubt.twin.has_any(numbers))
+      and clues.look_alike(doubt.purchase.entry, doubt.twin.entry)
   }
 
   // She's asked about every lookalike, since one that's harmless says nothing of the next.
-  claim every _, outlay in diary.entries {
-    every _, other in diary.entries {
-      spec is_paid = other.owed() == 0 or numbers.has(other.number)
-      if numbers.has(outlay.number) and is_paid and clues.look_alike(outlay, other) {
-        names_pair(result, outlay, other)
+  claim every hers in wholes.all_in(diary.entries.values()) {
+    every other in wholes.all_in(diary.entries.values()) {
+      spec is_paid = other.is_paid() or other.has_any(numbers)
+      spec is_alike =
+        clues.look_alike(hers.entry, other.entry) or clues.is_repeat(hers.entry, other.entry)
+      if hers.has_any(numbers) and is_paid and is_alike {
+        names_pair(result, hers.numbers(), other.numbers())
       }
     }
   }
 
-  claim every _, outlay in diary.entries {
-    every _, other in diary.entries {
-      spec is_paid = other.owed() == 0 or numbers.has(other.number)
-      if numbers.has(outlay.number) and is_paid and clues.is_repeat(outlay, other) {
-        names_pair(result, outlay, other)
-      }
-    }
-  }
-
-  outlays = numbers.filter_map(number => diary.entries.get(number))
-  found = lookalikes(outlays, diary.entries.values()).filter(doubt => {
+  all = wholes.all_in(diary.entries.values())
+  paying = all.filter(purchase => purchase.has_any(numbers))
+  found = lookalikes(paying.sorted_by(purchase => purchase.entry.when.date), all).filter(doubt => {
     twin = doubt.twin
-    twin.owed() == 0 or (numbers.has(twin.number) and twin.number < doubt.entry.number)
+    twin.is_paid() or (twin.has_any(numbers) and twin.entry.number < doubt.purchase.entry.number)
   })
 
-  prove every _, one in diary.entries {
-    every _, other in diary.entries {
-      spec is_paid = other.owed() == 0 or numbers.has(other.number)
-      if numbers.has(one.number) and is_paid and clues.look_alike(one, other) {
-        found.has(Doubt { entry: one, twin: other }) or found.has(Doubt { entry: other, twin: one })
+  prove every one in all {
+    every other in all {
+      spec is_paid = other.is_paid() or other.has_any(numbers)
+      if one.has_any(numbers) and is_paid and clues.look_alike(one.entry, other.entry) {
+        found.has(Doubt { purchase: one, twin: other })
+          or found.has(Doubt { purchase: other, twin: one })
       }
     }
   } by {
-    clues.likeness_is_mutual(one, other)
+    clues.likeness_is_mutual(one.entry, other.entry)
   }
 
   found
 }
 
-// What to ask her before `was` becomes `now`. His own purchases often repeat, so two of them raise
-// no doubt, unless one had been written down as hers. Nor does gaining a receipt, which pays
-// nothing.
+// What to ask her before `was` becomes `now`.
 pub fn doubts_between(was: Diary, now: Diary) -> List<Doubt> {
   claim pays_for_no_new_twins(was, now, result)
   claim pays_for_no_repeat(was, now, result)
 
-  paid = now.entries.values().filter(entry => entry.owed() == 0)
-  changed = paid.filter(entry => {
-    was.entries.get(entry.number)
-        .map(earlier => Entry { ..earlier, has_receipt: entry.has_receipt })
-      != entry
-  })
-
-  written = changed.map(entry => as_written(was, entry))
-  prove every entry in changed { written.has(as_written(was, entry)) }
-  found = lookalikes(written, paid).filter(doubt => {
-    doubt.entry.kind is :outlay(_) or doubt.twin.kind is :outlay(_)
-  })
-
-  prove every hers in paid {
-    every other in paid {
-      if hers.kind is :outlay(_) and clues.look_alike(hers, other) {
-        (not changed.has(hers) or found.has(Doubt { entry: hers, twin: other }))
-          and (not changed.has(other)
-            or found.has(Doubt { entry: as_written(was, other), twin: hers }))
-      }
-    }
-  } by {
-    clues.likeness_is_mutual(hers, as_written(was, other))
-  }
-
-  prove every hers in changed {
-    every twin in paid {
-      spec entry = as_written(was, hers)
-      if clues.is_repeat(entry, twin) { found.has(Doubt { entry, twin }) }
-    }
-  }
-
-  // This step keeps the proof quick.
-  prove every _, hers in now.entries {
-    if was.entries.get(hers.number) is some(earlier)
-        and earlier.owed() > 0
-        and hers.purse_change() < 0 {
-      changed.has(hers) and as_written(was, hers).kind is :outlay(_)
-    }
-  }
-
-  found
+  // A part leaves its whole if the purse is said to have paid for it, so only `was` may have that.
+  settled = unpaid(was).filter(entry => is_paid_in(now, entry)).map(entry => entry.number)
+  found = doubts_of_changes(was, now)
+  named = Set.of(found.map(doubt => doubt.numbers()))
+  found + doubts_about(was, settled).filter(doubt => not named.has(doubt.numbers()))
 }
 
-// An entry that was hers until now still counts as hers, when it comes to asking about it.
-fn as_written(was: Diary, entry: Entry) -> Entry {
-  :purchase(category) = entry.kind else return entry
-  was_hers = was.entries.get(entry.number)?.kind is some(:outlay(_))
-  if was_hers { Entry { ..entry, kind: :outlay(category) } } else { entry }
+fn is_paid_in(diary: Diary, entry: Entry) -> Bool {
+  diary.entries.get(entry.number) is some(kept) and kept.owed() == 0
+}
+
+// The lookalikes of whatever the purse pays for anew or otherwise. His own purchases often repeat,
+// so two of them raise no doubt, unless one had been written down as hers.
+fn doubts_of_changes(was: Diary, now: Diary) -> List<Doubt> {
+  claim pays_for_no_new_twins(was, now, result)
+  claim pays_for_no_repeat(was, now, result)
+
+  paid = wholes.all_in(now.entries.values()).filter(purchase => purchase.is_paid())
+  changed = paid.filter(purchase => purchase.parts.any(part => is_changed(was, part)))
+  written = changed.map(purchase => as_written(was, purchase))
+  lookalikes(written, paid).filter(doubt => {
+    doubt.purchase.entry.kind is :outlay(_) or doubt.twin.entry.kind is :outlay(_)
+  })
+}
+
+// Gaining a receipt pays nothing, so it's no change.
+fn is_changed(was: Diary, entry: Entry) -> Bool {
+  was.entries.get(entry.number).map(earlier => Entry { ..earlier, has_receipt: entry.has_receipt })
+    != entry
+}
+
+// A purchase that was hers until now still counts as hers, when it comes to asking about it.
+fn as_written(was: Diary, purchase: Whole) -> Whole {
+  :purchase(category) = purchase.entry.kind else return purchase
+  if was.entries.get(purchase.entry.number)?.kind is not some(:outlay(_)) { return purchase }
+  Whole { ..purchase, entry: Entry { ..purchase.entry, kind: :outlay(category) } }
 }
 
 // If she has been paid back for an entry, and the purse has also paid for one that looks like it,
@@ -188,7 +191,8 @@ pub spec fn pays_for_no_new_twins(was: Diary, now: Diary, apart_from: [Doubt]) -
   every _, hers in now.entries {
     every _, other in now.entries {
       if hers.repaid is not none and other.owed() == 0 and clues.look_alike(hers, other) {
-        (had_already(was, hers) and had_already(was, other)) or names_pair(apart_from, hers, other)
+        (had_already(was, hers) and had_already(was, other))
+          or names_pair(apart_from, [hers.number], [other.number])
       }
     }
   }
@@ -212,7 +216,7 @@ pub spec fn pays_for_no_repeat(was: Diary, now: Diary, apart_from: [Doubt]) -> B
           and other.number != hers.number
           and other.title == hers.title
           and -14 <= hers.when.date.day_number() - other.when.date.day_number() <= 14 {
-        names_pair(apart_from, hers, other)
+        names_pair(apart_from, [hers.number], [other.number])
       }
     }
   }
@@ -366,7 +370,7 @@ pub fn repay_all(
           and other.owed() == 0
           and clues.look_alike(hers, other)
           and (numbers.has(hers.number) or numbers.has(other.number)) {
-        names_pair(doubts, hers, other)
+        names_pair(doubts, [hers.number], [other.number])
       }
     }
   } by {
@@ -378,7 +382,7 @@ pub fn repay_all(
   prove every _, hers in paid.entries {
     every _, other in paid.entries {
       if numbers.has(hers.number) and other.owed() == 0 and clues.is_repeat(hers, other) {
-        names_pair(doubts, hers, other)
+        names_pair(doubts, [hers.number], [other.number])
       }
     }
   } by {

@@ -10,7 +10,7 @@ test "naming a purchase twice in one repayment pays for nothing" {
 }
 
 fn paid_twins(diary: Diary, paying: [Int]) -> List<Int> {
-  doubts_about(diary, paying).map(doubt => doubt.twin.number)
+  doubts_about(diary, paying).map(doubt => doubt.twin.entry.number)
 }
 
 test "a lookalike is raised once the purse has paid for it, or is about to" {

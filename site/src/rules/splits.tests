@@ -38,12 +38,14 @@ fn some_of(numbers: [Int], edit rng: random.Rng) -> List<Int> {
 // Each pair that she's asked about before she's paid, by its receipts' numbers and their price.
 fn pairs_asked(diary: Diary, paying: [Int]) -> List<(Int, Int, Money)> {
   repayments.doubts_about(diary, paying).map(doubt => {
-    (one, other) = (doubt.entry.number, doubt.twin.number)
-    (min(one, other), max(one, other), doubt.entry.amount)
+    (one, other) = (doubt.purchase.entry.number, doubt.twin.entry.number)
+    (min(one, other), max(one, other), doubt.twin.entry.amount)
   })
 }
 
-fn is_warned(diary: Diary, entry: Entry) -> Bool { clues.lookalike_of(diary, entry) is not none }
+fn is_warned(diary: Diary, entry: Entry) -> Bool {
+  not repayments.doubts_on_writing(diary, entry).is_empty()
+}
 
 test "splitting a receipt takes away no question before the purse pays for it" (seed: u64) {
   var rng = random.new(seed)

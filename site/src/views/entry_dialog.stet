@@ -2,10 +2,10 @@
 import widgets/combobox
 import widgets/dialog
 import ../rules/book { Book }
-import ../rules/clues
 import ../rules/diary { Diary }
 import ../rules/drafts { EntryDraft, Form }
 import ../rules/entries { Category, Entry, Source }
+import ../rules/repayments
 import ../store
 import ../words
 import ./forms { CheckedButton, Problem, ProblemAlert, SideOfCount }
@@ -32,6 +32,7 @@ view EntryForm(diary: Diary, relative: Str, first: EntryDraft) {
   var draft = first
   var problem: Problem? = none
   live finished: Entry? = @draft.finish(diary, store.today) catch _ { none }
+  live doubts = @finished.map(entry => repayments.doubts_on_writing(diary, entry)) else []
   live repaid = first.original?.repaid
 
   fn save() {
@@ -101,9 +102,14 @@ view EntryForm(diary: Diary, relative: Str, first: EntryDraft) {
         "This amount is an estimate, worked back from a count. It stays marked until you have its receipt or signature."
       </p>
     }
-    if @finished is some(entry) and clues.lookalike_of(diary, entry) is some(twin) {
+    for at, doubt in @doubts key at {
+      subject = if doubt.purchase.is_split() {
+        "With the rest of its receipt, this"
+      } else {
+        "This"
+      }
       <p class="alert warning" role="status">
-        "This looks like {words.entry(twin)}. Is it the same thing?"
+        "{subject} looks like {words.whole(doubt.twin)}. Is it the same thing?"
       </p>
     }
     <ProblemAlert problem={@problem}/>
