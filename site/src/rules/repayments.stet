@@ -4,6 +4,7 @@ import ./clues
 import ./diary { Diary, Refusal }
 import ./entries { Entry, When }
 import ./money { Money }
+import ./sums
 import ./wholes { Whole }
 
 part proofs/repayments
@@ -228,13 +229,28 @@ pub fn are_cleared<T: Equal>(raised: [T], cleared: [T]) -> Bool {
 }
 
 // Whether a count is short by the price of one of these entries from before it, or of all of those.
+// In either, any split receipt may stand in for whichever of its parts are among them.
 spec fn may_be_taken(diary: Diary, numbers: [Int], check: Check) -> Bool {
-  check.to.cash < check.expected
-    and (numbers.any(
-      number => check.to.cash + price_by(diary, number, check.to.when) == check.expected
-    )
-      or check.to.cash + numbers.sum(number => price_by(diary, number, check.to.when))
-        == check.expected)
+  spec short = check.expected - check.to.cash
+  spec chosen = numbers.sum(number => price_by(diary, number, check.to.when))
+  spec receipts = split_among(diary, numbers).filter(whole => whole.entry.when.is_by(check.to.when))
+  short > 0
+    and (numbers.any(number => price_by(diary, number, check.to.when) == short)
+      or receipts.any(whole => whole.entry.amount == short)
+      or sums.is_sum_of_some(short - chosen, receipts.map(whole => rest_of(whole, numbers, check))))
+}
+
+fn split_among(diary: Diary, numbers: [Int]) -> List<Whole> {
+  wholes.split_in(diary.entries.values()).filter(whole => whole.has_any(numbers))
+}
+
+// What a split receipt adds to the total of these entries from before the count.
+fn rest_of(whole: Whole, numbers: [Int], check: Check) -> Money {
+  claim result >= 0
+
+  whole.parts
+    .filter(part => not (numbers.has(part.number) and part.when.is_by(check.to.when)))
+    .sum(part => part.amount)
 }
 
 spec fn price_by(diary: Diary, number: Int, when: When) -> Money {
@@ -264,12 +280,14 @@ pub fn shortfalls(diary: Diary, numbers: [Int], repaid: When? = none) -> List<Ch
 
   claim every check in result { may_be_taken(diary, numbers, check) }
 
-  matching = checks.all_checks(diary).filter(check => is_short_by(diary, numbers, check))
+  split = split_among(diary, numbers)
+  matching = checks.all_checks(diary).filter(check => is_short_by(diary, numbers, split, check))
   when = repaid else return matching
   matching.filter(check => not is_put_right(diary, numbers, when, check))
 }
 
-fn is_short_by(diary: Diary, numbers: [Int], check: Check) -> Bool {
+fn is_short_by(diary: Diary, numbers: [Int], split: [Whole], check: Check) -> Bool {
+  proved require split == split_among(diary, numbers)
   claim result == may_be_taken(diary, numbers, check)
 
   short = -check.difference()
@@ -277,7 +295,13 @@ fn is_short_by(diary: Diary, numbers: [Int], check: Check) -> Bool {
   outlays = numbers.filter_map(number => diary.entries.get(number))
   bought = outlays.filter(entry => entry.when.is_by(check.to.when))
   proof prices_add_up(diary, numbers, check.to.when)
-  bought.any(entry => entry.amount == short) or bought.sum(entry => entry.amount) == short
+  receipts = split.filter(whole => whole.entry.when.is_by(check.to.when))
+  bought.any(entry => entry.amount == short)
+    or receipts.any(whole => whole.entry.amount == short)
+    or sums.some_add_up_to(
+      short - bought.sum(entry => entry.amount),
+      receipts.map(whole => rest_of(whole, numbers, check)),
+    )
 }
 
 // Pays her back for all of these, or for none if any is refused. `cleared` has the lookalikes that
