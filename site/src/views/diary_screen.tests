@@ -94,3 +94,10 @@ test "neither a reminder nor an earlier title fills in an estimate's amount" {
   tab.type("What was it?", "Groc")
   expect tab.texts(css("[role=option]")) == titles
 }
+
+test "a reminder is for the whole of a split receipt" {
+  var diary = helpers.opened_with(100.00)
+  for on in [32, 39, 46] { helpers.buy(edit diary, on, "Club", 8.00) }
+  helpers.split(edit diary, 3, "Tea", 2.00)
+  expect steps.open_with(diary).texts(css(".reminders button")) == ["Club · $8.00 · Feb 22"]
+}

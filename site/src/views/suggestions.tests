@@ -545,3 +545,21 @@ test "one repayment that she didn't write is suggested, though she's owed for a 
   go_to(tab, "Report")
   expect tab.texts(css(".guardian dd")) == ["$0.00", "+$20.99", "−$12.99", "$8.00"]
 }
+
+test "an extra visit that's split under one title doesn't move the regular one" {
+  var diary = Diary(helpers.day(-91), 200.00)
+
+  // These are the 5th of October to January.
+  for on in [-87, -56, -26, 5] { helpers.buy(edit diary, on, "Chemist", 15.00) }
+  helpers.split(edit diary, helpers.buy(edit diary, 20, "Chemist", 9.00), "Chemist", 4.00)
+  helpers.count(edit diary, 31, 131.00)
+  tab = steps.open_with(diary)
+  expect tab.texts(css(".reminders button")) == ["Chemist · $15.00 · Feb 5"]
+  count(tab, 10, "116")
+  expect questions(tab) == ["Was “Chemist” left out?"]
+  review_first(tab)
+  expect tab.has_text(
+    css("dialog"),
+    "Add “Chemist”, $15.00 on Feb 5, 2027, with no receipt. The count will",
+  )
+}
