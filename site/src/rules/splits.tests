@@ -1,12 +1,15 @@
 // Splits a receipt in a drawn diary, and compares what she's told with what she was told unsplit.
 import random
+import ./checks
+import ./clues { Clue }
 import ./diary { Diary }
 import ./entries { Entry, Kind }
+import ./habits { Miss }
 import ./helpers { count, day, numbered, opened_with, split, write }
+import ./model
 import ./money { Money }
-import ./checks
+import ./omissions
 import ./repayments
-import ./clues
 
 // A few titles and prices, so that entries, parts and shortfalls match by chance. No. 1 is unsplit.
 fn drawn_receipts(edit rng: random.Rng) -> Diary {
@@ -80,4 +83,28 @@ test "splitting a receipt takes away no question before the purse pays for it" (
   if is_warned(was, numbered(was, 1)) {
     for number in parts { expect is_warned(now, numbered(now, number)) }
   }
+}
+
+// The reminders, and all that each count's search takes to have been left out.
+fn missed(diary: Diary) -> (List<Miss>, List<List<Clue>>) {
+  left_out = checks.all_checks(diary).flat_map(check => {
+    clues.missed_habits(diary, check)
+      + omissions.on_set_weekdays(diary, check)
+      + [omissions.estimates(diary, check)]
+  })
+
+  (habits.due_by(diary, day(50)), left_out)
+}
+
+test "splitting receipts changes no reminder, and nothing that's taken to be missed" (seed: u64) {
+  var rng = random.new(seed)
+  was = model.busy_diary(seed)
+  var now = copy was
+  for number, entry in was.entries {
+    if entry.can_be_split() and rng.below(3) == 0 {
+      split(edit now, number, [entry.title.upper_ascii(), "Part {number}"][rng.below(2)], 0.37)
+    }
+  }
+
+  expect missed(now) == missed(was)
 }
