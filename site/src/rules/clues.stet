@@ -7,6 +7,7 @@ import ./digits
 import ./entries { Entry, When }
 import ./habits { Habit, Miss, Rhythm }
 import ./money { Amount, Cash, Money }
+import ./wholes
 
 part proofs/clues
 
@@ -501,7 +502,7 @@ fn misses_of(diary: Diary, check: Check, habit: Habit) -> List<Clue> {
 // One list for each habit.
 pub fn missed_habits(diary: Diary, check: Check) -> List<List<Clue>> {
   claim every missed in result {
-    every clue in missed { clue.has_price_from(diary.entries.values()) }
+    every clue in missed { clue.has_price_from(wholes.with_entries(diary)) }
   }
 
   claim if check.is_of(diary) {

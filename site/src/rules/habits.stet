@@ -4,6 +4,7 @@ import unicode
 import ./diary { Diary }
 import ./entries { Entry }
 import ./money { Amount }
+import ./wholes
 
 // `slack` is how many days early or late it may be, and still count as on time.
 pub table Rhythm | label: Str        | days: Int | slack: Int {
@@ -62,16 +63,33 @@ pub fn known(entries: [Entry]) -> List<Entry> { entries.filter(entry => not entr
 
 pub fn title_key(entry: Entry) -> Text { unicode.name_key(entry.title) }
 
+// The diary's entries, with each split receipt in place of the parts that have its title.
+fn occasions(diary: Diary) -> List<Entry> {
+  claim every entry in result { wholes.with_entries(diary).has(entry) }
+
+  var stand_ins = Map<Int, Entry>()
+  for whole in wholes.split_in(diary.entries.values()) {
+    for part in whole.parts {
+      if title_key(part) == title_key(whole.entry) { stand_ins[part.number] = whole.entry }
+    }
+  }
+
+  diary.entries.values().filter_map(entry => {
+    whole = stand_ins.get(entry.number) else return entry
+    if whole.number == entry.number { whole } else { none }
+  })
+}
+
 // The entries of each title, oldest first. Money in is kept apart from expenses.
 pub fn titles(diary: Diary) -> List<List<Entry>> {
   claim every group in result {
-    every entry in group { diary.entries.values().has(entry) }
+    every entry in group { wholes.with_entries(diary).has(entry) }
   }
 
   var by_title = Map<(Text, Bool), List<Entry>>()
-  for _, entry in diary.entries {
+  for entry in occasions(diary) {
     invariant every _, group in by_title {
-      every kept in group { diary.entries.values().has(kept) }
+      every kept in group { wholes.with_entries(diary).has(kept) }
     }
 
     by_title.get_or_insert((title_key(entry), entry.kind is :income(_)), []).push(entry)
@@ -82,7 +100,7 @@ pub fn titles(diary: Diary) -> List<List<Entry>> {
 
 pub fn find_habits(diary: Diary) -> List<Habit> {
   claim every habit in result {
-    every entry in habit.entries { diary.entries.values().has(entry) }
+    every entry in habit.entries { wholes.with_entries(diary).has(entry) }
   }
 
   titles(diary).filter_map(group => habit_of(group))
@@ -183,7 +201,7 @@ pub fn Habit.misses(self, until: Date) -> List<Miss> {
 // What has fallen due since its last entry. Two entries may be chance, so a reminder takes three.
 // It's put down to her only if she has always paid, since one favor isn't a habit.
 pub fn due_by(diary: Diary, today: Date) -> List<Miss> {
-  claim every miss in result { miss.is_priced_from(diary.entries.values()) }
+  claim every miss in result { miss.is_priced_from(wholes.with_entries(diary)) }
 
   var due = List<Miss>()
   for habit in find_habits(diary) {

@@ -1,4 +1,4 @@
-import ./helpers { buy, day, due_on, estimate, lay_out, numbered, opened_with }
+import ./helpers { buy, day, due_on, estimate, lay_out, numbered, opened_with, split }
 
 fn bought_on(days: [Int]) -> Diary {
   var diary = opened_with(50.00)
@@ -91,4 +91,16 @@ test "an estimate counts as a turn, but is no price until it has its receipt" {
   expect due_by(diary, due).map(miss => (miss.date, miss.price)) == [(due, 4.50)]
   diary.amend(Entry { ..numbered(diary, 2 + estimates), has_receipt: true })
   expect due_by(diary, due).map(miss => (miss.date, miss.price)) == [(due, 4.77)]
+}
+
+test "a part with its own title is still regular by itself, and so is one that has left its whole" {
+  var diary = opened_with(50.00)
+  for on in [1, 8, 15] {
+    split(edit diary, buy(edit diary, on, "Club", 8.00), "Tea", 2.00)
+  }
+
+  expect due_by(diary, day(22)).map(miss => (miss.usual.title, miss.price))
+    == [("Club", 8.00), ("Tea", 2.00)]
+  diary.amend(Entry { ..numbered(diary, 6), kind: :outlay(:gifts) })
+  expect due_by(diary, day(22)).map(miss => miss.price) == [6.00, 2.00]
 }

@@ -6,6 +6,7 @@ import ./diary { Diary }
 import ./entries { Entry }
 import ./habits
 import ./money { Amount }
+import ./wholes
 
 // A title keeps to a weekday if it was on that day in this many of the four weeks before.
 const set_weeks = 3
@@ -63,7 +64,7 @@ fn Gap.fillings(self, diary: Diary, check: Check) -> List<Clue> {
 // Each missed weekday alone at each price, and then all of a title's together at their latest.
 pub fn on_set_weekdays(diary: Diary, check: Check) -> List<List<Clue>> {
   claim every group in result {
-    every clue in group { clue.has_price_from(diary.entries.values()) }
+    every clue in group { clue.has_price_from(wholes.with_entries(diary)) }
   }
 
   expenses_by_title(diary).flat_map(entries => weekdays_of(entries, diary, check))

@@ -1,5 +1,6 @@
 // A receipt that has been split is still one purchase. This file puts its parts back together.
 import time { Date }
+import ./diary { Diary }
 import ./entries { Entry }
 import ./money { Amount }
 
@@ -59,4 +60,10 @@ fn joined(group: [Entry]) -> Whole? {
 // Each of these entries by itself, and then each split receipt.
 pub fn all_in(entries: [Entry]) -> List<Whole> {
   entries.map(entry => Whole.of(entry)) + split_in(entries)
+}
+
+// The diary's entries, and then each split receipt as it would be written unsplit.
+pub fn with_entries(diary: Diary) -> List<Entry> {
+  entries = diary.entries.values()
+  entries + split_in(entries).map(whole => whole.entry)
 }
