@@ -563,3 +563,83 @@ test "an extra visit that's split under one title doesn't move the regular one" 
     "Add “Chemist”, $15.00 on Feb 5, 2027, with no receipt. The count will",
   )
 }
+
+// Approves the suggestion at this position, from 1, and expects its dialog to give these changes.
+fn approve(tab: BrowserTab, position: Int, changes: Str) {
+  tab.click(css(".suggestion:nth-of-type({position}) button"))
+  expect tab.texts(css("dialog p"))
+    == ["{changes} The count will then agree, and the report will list this correction."]
+  tab.click("Approve")
+  expect verdicts(tab)[0].ends_with("Agrees") and tab.has_text(css(".approved"), changes)
+}
+
+test "a count that's short by a split receipt offers both of its mix-ups, for every part" {
+  (position, mark) = each((1, "as paid from the purse"), (2, "as paid back on Feb 7, 2027"))
+  var diary = helpers.opened_with(100.00)
+  helpers.split(edit diary, helpers.lay_out(edit diary, 34, "Coat", 49.99), "Scarf", 9.99)
+  helpers.write(edit diary, 33, "Taxi", 11.00, :outlay(:travel))
+  tab = steps.open_with(diary)
+  count(tab, 7, "50.01")
+  expect questions(tab)
+    == ["Was “Coat” paid for from the purse?", "Did you already pay yourself back for “Coat”?"]
+  expect tab.texts(css(".suggestion p"))[position - 1]
+    .starts_with("No. 1 and No. 2 (one split receipt), on Feb 3, are for just that amount.")
+  approve(
+    tab,
+    position,
+    "Mark No. 1, “Coat”, $40.00 on Feb 3, 2027, {mark}. Mark No. 2, “Scarf”, $9.99 on Feb 3, 2027, {mark}.",
+  )
+  go_to(tab, "Diary")
+  expect standing(tab) == ["$50.01", "$11.00", "0"]
+}
+
+// Each copy of the supermarket's receipt says whether it has toothpaste split off.
+fn with_supermarkets(are_split: [Bool], counted: Str) -> BrowserTab {
+  var diary = helpers.opened_with(100.00)
+  for is_split in are_split {
+    number = helpers.buy(edit diary, 33, "Supermarket", 23.40)
+    if is_split { helpers.split(edit diary, number, "Toothpaste", 3.15) }
+  }
+
+  tab = steps.open_with(diary)
+  count(tab, 7, counted)
+  tab
+}
+
+test "a receipt that's written twice is a duplicate, whichever copy is split" {
+  (are_split, evidence, changes): (List<Bool>, Str, Str) = each(
+    (
+      [true, false],
+      "No. 3 looks just like No. 1 and No. 2 (one split receipt), “Supermarket”, $23.40 on Feb 2, 2027.",
+      "Delete No. 3, “Supermarket”, $23.40 on Feb 2, 2027, as a duplicate of No. 1 and No. 2 (one split receipt).",
+    ),
+    (
+      [false, true],
+      "No. 2 and No. 3 (one split receipt) look just like No. 1, “Supermarket”, $23.40 on Feb 2, 2027.",
+      "Delete No. 2, “Supermarket”, $20.25 on Feb 2, 2027, as part of a duplicate of No. 1. Delete No. 3, “Toothpaste”, $3.15 on Feb 2, 2027, as part of a duplicate of No. 1.",
+    ),
+  )
+
+  tab = with_supermarkets(are_split, "76.60")
+  expect tab.texts(css(".suggestion:first-of-type li"))
+    == ["Was “Supermarket” written down twice? {evidence}"]
+  approve(tab, 1, changes)
+  go_to(tab, "Report")
+  expect tab.texts(css(".categories tfoot")) == ["All spending $23.40 $23.40"]
+  expect tab.has_text(css(".corrections li"), changes)
+}
+
+test "one suggestion marks both parts of a split receipt as paid by her" {
+  tab = with_supermarkets([true], "100")
+  expect questions(tab) == [
+    "Did you pay for “Supermarket” yourself?",
+    "Did “Supermarket” come after the count of Feb 7?",
+  ]
+  approve(
+    tab,
+    1,
+    "Mark No. 1, “Supermarket”, $20.25 on Feb 2, 2027, as paid by the guardian. Mark No. 2, “Toothpaste”, $3.15 on Feb 2, 2027, as paid by the guardian.",
+  )
+  go_to(tab, "Diary")
+  expect standing(tab) == ["$100.00", "$23.40", "0"]
+}
