@@ -4,6 +4,7 @@ import ./checks
 import ./clues { Clue }
 import ./diary { Diary }
 import ./entries { Entry, Kind }
+import ./explanations
 import ./habits { Miss }
 import ./helpers { count, day, numbered, opened_with, split, write }
 import ./model
@@ -107,4 +108,49 @@ test "splitting receipts changes no reminder, and nothing that's taken to be mis
   }
 
   expect missed(now) == missed(was)
+}
+
+// The diary as it would be had nothing been split. A fix that missed a part leaves a line for it.
+fn unsplit(diary: Diary) -> List<Text> {
+  var totals = Map<Text, Money>()
+  for _, entry in diary.entries {
+    side = diary.counts.count(it => entry.when.is_by(it.when))
+    repaid = entry.repaid.map(when => "{when.date}") else ""
+    marks = "{entry.kind is :outlay(_)} {repaid} {entry.has_receipt} {entry.is_worked_back}"
+    receipt = entry.split_from else entry.number
+    totals.get_or_insert("{receipt} {entry.when.date} {side} {marks}", 0) += entry.amount
+  }
+
+  totals.map((line, total) => "{line} {total}").sorted() + diary.counts.map(it => "{it.cash}")
+}
+
+// What each suggestion for a count comes to, and whether it takes her word about a lookalike.
+fn outcomes(diary: Diary, at: Int, keeps_amounts_of: [Int]) -> List<(List<Text>, Bool)> {
+  explanations.explain(diary, at).filter_map(offer => {
+    if offer.clues is [:swapped(entry, _)] and keeps_amounts_of.has(entry.number) { return none }
+    var now = copy diary
+    doubts = explanations.doubts_about(diary, offer)
+    explanations.apply(edit now, diary.counts[at].id(), offer, cleared: doubts)
+    (unsplit(now), not doubts.is_empty())
+  })
+}
+
+test "split receipts get the fixes that they would unsplit, in order, but for their amounts" (
+  seed: u64,
+) {
+  var rng = random.new(seed)
+  var was = model.busy_diary(seed)
+  var now = copy was, receipts = List<Int>()
+  for number, entry in copy was.entries {
+    if not entry.can_be_split() or rng.below(3) > 0 { continue }
+
+    // No part is like anything else, or the size of a difference.
+    split(edit now, number, "Part {number}", Money.units(number))
+    receipts.push(number)
+
+    // This uses up the same number, so that an entry which a fix adds has the same in both.
+    was.remove(write(edit was, 2, "Unused", 1.00, :purchase(:other)))
+  }
+
+  for at in 1..was.counts.size { expect outcomes(now, at, []) == outcomes(was, at, receipts) }
 }
