@@ -6,16 +6,21 @@ import ./rules/diary { Count }
 import ./rules/digits
 import ./rules/entries { Entry }
 import ./rules/explanations { Explanation }
+import ./rules/wholes { Whole }
 import ./words { entry, full_day, money }
 
 // One thing that a suggestion asks, and why. The clue gives it its icon.
 pub data Point { clue: Clue, question: Text, evidence: Text }
 
-// Each clue is a point, except that several repayments only fit as a whole.
+// Each slip is a point, except that several repayments only fit together.
 pub fn points(explanation: Explanation) -> List<Point> {
-  all = explanation.clues
+  all = explanation.slips()
   if all is not [:unwritten_repayment(_, _), _, ..] {
-    return all.map(clue => Point { clue, question: question(clue), evidence: evidence(clue) })
+    return all.map(clue => Point {
+      clue,
+      question: question(clue),
+      evidence: evidence(clue, explanation.wholes),
+    })
   }
 
   names = all.filter_map(clue => clue.subject()).map(paid => "“{paid.title}”").join(", ")
@@ -43,6 +48,7 @@ fn question(clue: Clue) -> Text {
     :unwritten_repayment(paid, _) => "Did you already pay yourself back for “{paid.title}”?"
     :wrong_side(dated, count) =>
       "Did “{dated.title}” come {new_side(dated, count)} the count of {words.day(count.when.date)}?"
+    :shared_receipt(_) => panic("it's only part of a duplicate's fix")
   }
 }
 
@@ -55,9 +61,20 @@ fn if_estimated(added: Entry) -> Text {
   " The {money(added.amount)} is an estimate, worked back from the count."
 }
 
-fn evidence(clue: Clue) -> Text {
+// The split receipt that a slip's entry stands for, or else that entry by itself.
+fn whole_of(named: Entry, split: [Whole]) -> Whole {
+  split.first_where(whole => whole.entry == named) else Whole.of(named)
+}
+
+fn is_that_amount(named: Whole) -> Text {
+  verb = if named.is_split() { "are" } else { "is" }
+  "{words.numbers(named)}, on {words.day(named.entry.when.date)}, {verb} for just that amount"
+}
+
+fn evidence(clue: Clue, split: [Whole]) -> Text {
   match clue {
-    :duplicate(extra, twin) => "No. {extra.number} looks just like {entry(twin)}."
+    :duplicate(extra, twin) =>
+      "{words.looks(whole_of(extra, split))} just like {words.whole(whole_of(twin, split))}."
     :missing(usual, rhythm, times) => {
       "It comes {rhythm.label} and is in the diary {times} times, but not around {words.day(usual.when.date)}.{if_estimated(usual)}"
     }
@@ -86,27 +103,32 @@ fn evidence(clue: Clue) -> Text {
       "It's written as {money(count.cash)}, which has two of those digits swapped."
     :miscounted(count, _) => "It's written as {money(count.cash)}, and the next count is off by just as much the other way."
     :wrong_payer(paid) | :unwritten_repayment(paid, _) => {
-      "No. {paid.number}, on {words.day(paid.when.date)}, is for just that amount. {no_other_sign}"
+      "{is_that_amount(whole_of(paid, split))}. {no_other_sign}"
     }
     :wrong_side(dated, _) => {
-      "No. {dated.number}, on {words.day(dated.when.date)}, is for just that amount, and within a week of that count."
+      "{is_that_amount(whole_of(dated, split))}, and within a week of that count."
     }
+    :shared_receipt(_) => panic("it's only part of a duplicate's fix")
   }
 }
 
 // Exactly what approving it does to the diary.
 pub fn corrections(explanation: Explanation, passes_receipts: Bool = true) -> Text {
   sentences = explanation.clues.map(clue => {
-    if passes_receipts and clue.heir() is some(twin) {
-      kept = if clue.subject()?.category() == :pocket_money { "signature" } else { "receipt" }
-      mark = if twin.is_estimated() { ", and is no longer an estimate" } else { "" }
-      "{correction(clue)} No. {twin.number} gets its {kept}{mark}."
+    change = correction(clue, explanation.wholes)
+    if passes_receipts and clue is :duplicate(extra, _) and clue.heir() is some(twin) {
+      "{change} {inheritance(twin, extra.category() == :pocket_money)}"
     } else {
-      correction(clue)
+      change
     }
   })
 
   sentences.join(" ")
+}
+
+fn inheritance(heir: Entry, is_signature: Bool) -> Text {
+  mark = if heir.is_estimated() { ", and is no longer an estimate" } else { "" }
+  "No. {heir.number} gets its {if is_signature { "signature" } else { "receipt" }}{mark}."
 }
 
 // The differences that it clears, beginning with that of the count whose screen offered it.
@@ -133,9 +155,14 @@ pub fn approved(made: Correction) -> Text {
   corrections(made.explanation, passes_receipts: made.passes_receipts)
 }
 
-fn correction(clue: Clue) -> Text {
+fn correction(clue: Clue, split: [Whole]) -> Text {
   match clue {
-    :duplicate(extra, twin) => "Delete {entry(extra)}, as a duplicate of No. {twin.number}."
+    :duplicate(extra, twin) => {
+      share = if split.any(whole => whole.parts.has(extra)) { "part of " } else { "" }
+      kept = split.first_where(whole => whole.parts.has(twin)) else Whole.of(twin)
+      "Delete {entry(extra)}, as {share}a duplicate of {words.numbers(kept)}."
+    }
+    :shared_receipt(part) => inheritance(part, is_signature: false)
     :missing(usual, _, _) | :missing_weekday(usual, _) => {
       "Add “{usual.title}”, {money(usual.amount)} on {full_day(usual.when.date)}, with no receipt.{if_estimated(usual)}"
     }

@@ -52,12 +52,15 @@ pub fn numbers(of: Whole) -> Text {
   if names.is_empty() { last } else { "{names.join(", ")} and {last} (one split receipt)" }
 }
 
+pub fn looks(subject: Whole) -> Text {
+  "{numbers(subject)} {if subject.is_split() { "look" } else { "looks" }}"
+}
+
 // One warning for each entry or split receipt, which names all of its lookalikes.
 pub fn doubts(raised: [Doubt]) -> List<Text> {
   var by_subject = Map<Text, List<Text>>()
   for doubt in raised {
-    subject = "{numbers(doubt.purchase)} {if doubt.purchase.is_split() { "look" } else { "looks" }}"
-    by_subject.get_or_insert(subject, []).push(whole(doubt.twin))
+    by_subject.get_or_insert(looks(doubt.purchase), []).push(whole(doubt.twin))
   }
 
   by_subject.map((subject, twins) => {

@@ -7,11 +7,12 @@ import ./digits
 import ./entries { Entry, When }
 import ./habits { Habit, Miss, Rhythm }
 import ./money { Amount, Cash, Money }
-import ./wholes
+import ./wholes { Whole }
 
 part proofs/clues
 
 // A clue holds its entries as they were when it was found, so an edit since then makes it stale.
+// One may be a split receipt taken whole, until `part_by_part` makes it a clue for each part.
 pub type Clue =
   | duplicate(extra: Entry, twin: Entry)
   | missing(entry: Entry, rhythm: Rhythm, times_seen: Int)
@@ -21,6 +22,7 @@ pub type Clue =
   | wrong_payer(entry: Entry)
   | unwritten_repayment(entry: Entry, when: When)
   | wrong_side(entry: Entry, count: Count)
+  | shared_receipt(part: Entry)  // A duplicate's twin is split, and this is a later part of it.
 
 // A receipt that's found in a pocket a few days later is easily written down again.
 const duplicate_days = 3
@@ -42,7 +44,7 @@ pub fn Clue.subject(self) -> Entry? {
       | :wrong_payer(entry)
       | :unwritten_repayment(entry, _)
       | :wrong_side(entry, _) => entry
-    :missing(_, _, _) | :missing_weekday(_, _) | :miscounted(_, _) => none
+    :missing(_, _, _) | :missing_weekday(_, _) | :miscounted(_, _) | :shared_receipt(_) => none
   }
 }
 
@@ -56,8 +58,37 @@ pub fn Clue.added(self) -> Entry? {
 
 // The twin that's given the receipt or signature of the duplicate that's deleted, if it needs it.
 pub fn Clue.heir(self) -> Entry? {
-  :duplicate(extra, twin) = self else return none
-  if extra.has_receipt and twin.is_undocumented() { twin } else { none }
+  match self {
+    :duplicate(extra, twin) if extra.has_receipt and twin.is_undocumented() => twin
+    :shared_receipt(part) => part
+    else => none
+  }
+}
+
+// The split receipts that the clue takes whole.
+pub fn Clue.split_receipts(self, diary: Diary) -> List<Whole> {
+  twin = if self is :duplicate(_, entry) { some(entry) } else { none }
+  [@subject(), twin]
+    .filter_map(named => wholes.behind(diary, try named))
+    .filter(whole => whole.is_split())
+}
+
+// The same fix, made to each part of those receipts.
+pub fn Clue.part_by_part(self, diary: Diary) -> List<Clue> {
+  parts = wholes.behind(diary, @subject() else return [self]).parts
+  match self {
+    :duplicate(_, twin) => {
+      kept = wholes.behind(diary, twin).parts
+      deletions = parts.map(part => Clue.duplicate(part, kept[0]))
+      if not twin.is_undocumented() or not parts.any(part => part.has_receipt) { return deletions }
+      deletions
+        + kept[1..].filter(part => part.is_undocumented()).map(part => Clue.shared_receipt(part))
+    }
+    :wrong_payer(_) => parts.map(part => Clue.wrong_payer(part))
+    :unwritten_repayment(_, when) => parts.map(part => Clue.unwritten_repayment(part, when))
+    :wrong_side(_, count) => parts.map(part => Clue.wrong_side(part, count))
+    else => [self]
+  }
 }
 
 // Whether two clues come to the same fix, though their reasons may differ.
@@ -85,6 +116,7 @@ pub fn Clue.days(self) -> List<Date> {
     :unwritten_repayment(entry, when) => [entry.when.date, when.date]
     :miscounted(count, _) => [count.when.date]
     :wrong_side(entry, count) => [entry.when.date, count.when.date]
+    :shared_receipt(_) => []
   }
 }
 
@@ -99,7 +131,7 @@ pub fn Clue.is_true_to(self, diary: Diary) -> Bool {
       entry.kind is not :outlay(_) and not entry.has_receipt
     :miscounted(count, _) => diary.counts.has(count)
     :wrong_side(entry, count) => entry.kind is not :outlay(_) and diary.counts.has(count)
-    :wrong_payer(_) | :unwritten_repayment(_, _) => true
+    :wrong_payer(_) | :unwritten_repayment(_, _) | :shared_receipt(_) => true
   }
 }
 
@@ -115,6 +147,8 @@ pub spec fn Clue.entry_after(self, number: Int, was: Entry?, fresh: Int) -> Entr
         and twin.kind is not :income(_)
         and extra.has_receipt
         and not twin.has_receipt => was.map(kept => Entry { ..kept, has_receipt: true })
+    :shared_receipt(part) if part.number == number =>
+      was.map(kept => Entry { ..kept, has_receipt: true })
     :missing(entry, _, _) | :missing_weekday(entry, _) if fresh == number => Entry {
       ..entry,
       number,
@@ -213,18 +247,18 @@ pub fn Clue.correct(self, edit diary: Diary) {
 
   if not @is_true_to(diary) { fail Refusal.missing }
   match self {
-    :duplicate(extra, _) => {
-      diary.remove(extra.number)
-      if @heir() is some(twin) and diary.entries.get(twin.number) is some(kept) {
-        diary.amend(Entry { ..kept, has_receipt: true })
-      }
-    }
+    :duplicate(extra, _) => diary.remove(extra.number)
     :missing(entry, _, _) | :missing_weekday(entry, _) => _ = diary.add(entry)
     :swapped(entry, meant) => diary.reprice(entry.number, meant)
     :miscounted(count, meant) => diary.amend_count(count.id(), meant, count.note)
     :wrong_payer(entry) => diary.amend(with_other_payer(entry))
     :unwritten_repayment(entry, when) => diary.repay(entry.number, when)
     :wrong_side(entry, count) => diary.amend(Entry { ..entry, when: other_side(entry, count) })
+    :shared_receipt(_) => {}
+  }
+
+  if @heir() is some(twin) and diary.entries.get(twin.number) is some(kept) {
+    diary.amend(Entry { ..kept, has_receipt: true })
   }
 }
 
@@ -244,6 +278,7 @@ pub fn Clue.accounts_for(self, check: Check) -> Money {
     } else {
       entry.purse_change()
     }
+    :shared_receipt(_) => 0
   }
 }
 
@@ -324,33 +359,29 @@ pub proof fn likeness_is_mutual(one: Entry, other: Entry) {
   claim look_alike(one, other) == look_alike(other, one)
 }
 
-// The entry that this one is likeliest to be a copy of.
-fn twin_of(diary: Diary, entry: Entry) -> Entry? {
-  claim (result is not none) == diary.entries.values().any(other => may_be_copies(entry, other))
-  claim if result is some(twin) {
-    diary.entries.get(twin.number) == twin and may_be_copies(entry, twin)
-  }
+// Of these entries, the one that `entry` is likeliest to be a copy of.
+fn twin_of(entries: [Entry], entry: Entry) -> Entry? {
+  claim (result is not none) == entries.any(other => may_be_copies(entry, other))
+  claim if result is some(twin) { entries.has(twin) and may_be_copies(entry, twin) }
 
   // A twin with the same title is never passed over for one that only shares the price.
-  claim every _, other in diary.entries {
+  claim every other in entries {
     if may_be_copies(entry, other) and share_title(entry, other) {
       result is some(twin) and share_title(entry, twin)
     }
   }
 
-  most_like(entry, diary.entries.values().filter(other => may_be_copies(entry, other)))
+  entries.filter(other => may_be_copies(entry, other)).min_by(twin => distance(entry, twin))
 }
-
-fn most_like(entry: Entry, twins: [Entry]) -> Entry? { twins.min_by(twin => distance(entry, twin)) }
 
 // Of an entry's lookalikes, the one that's least far from it is likeliest to be the same thing.
 pub fn distance(entry: Entry, twin: Entry) -> (Bool, Int, Int) {
   (not share_title(entry, twin), days_apart(entry, twin), twin.number)
 }
 
-// Whether the diary has this purchase or income, between the check's two counts.
-pub spec fn is_in_question(diary: Diary, check: Check, entry: Entry) -> Bool {
-  diary.entries.get(entry.number) == entry and entry.kind is not :outlay(_) and check.covers(entry)
+// Whether it's a purchase or income, between the check's two counts.
+pub fn is_in_question(check: Check, entry: Entry) -> Bool {
+  entry.kind is not :outlay(_) and check.covers(entry)
 }
 
 // The entries whose cash the check covers, in the order that they were written.
@@ -362,55 +393,52 @@ fn covered_entries(diary: Diary, check: Check) -> List<Entry> {
   diary.entries.values().filter(entry => check.covers(entry)).sorted_by(entry => entry.number)
 }
 
-fn purse_entries(diary: Diary, check: Check) -> List<Entry> {
-  claim every entry: Entry { result.has(entry) == is_in_question(diary, check, entry) }
-
-  covered_entries(diary, check).filter(entry => entry.kind is not :outlay(_))
-}
-
 // Of two twins that are both in question, the one to keep has the receipt, or else came first.
 fn is_kept(check: Check, entry: Entry, twin: Entry) -> Bool {
   is_keeper = (not entry.has_receipt, entry.number) < (not twin.has_receipt, twin.number)
-  is_keeper and twin.kind is not :outlay(_) and check.covers(twin)
+  is_keeper and is_in_question(check, twin)
 }
 
 // The twin that this entry would be an extra copy of.
-fn original_of(diary: Diary, check: Check, entry: Entry) -> Entry? {
-  twin = try twin_of(diary, entry)
+fn original_of(entries: [Entry], check: Check, entry: Entry) -> Entry? {
+  twin = try twin_of(entries, entry)
   if is_kept(check, entry, twin) { none } else { twin }
 }
 
-pub fn duplicates(diary: Diary, check: Check) -> List<Clue> {
+// Those of these entries that may be copies of another of them. The closest pair is first.
+pub fn duplicates(entries: [Entry], check: Check) -> List<Clue> {
   claim every clue in result {
-    clue is :duplicate(extra, _) and is_in_question(diary, check, extra)
+    clue is :duplicate(extra, twin)
+      and entries.has(extra)
+      and entries.has(twin)
+      and is_in_question(check, extra)
   }
 
-  claim every _, entry in diary.entries {
-    if is_in_question(diary, check, entry)
-        and diary.entries.values().any(other => may_be_copies(entry, other)) {
+  claim every entry in entries {
+    if is_in_question(check, entry) and entries.any(other => may_be_copies(entry, other)) {
       result.any(clue => clue.accounts_for(check) == -entry.purse_change())
     }
   }
 
-  var pairs =
-    purse_entries(diary, check).filter_map(entry => (entry, try original_of(diary, check, entry)))
-  pairs.sort_by(((extra, twin)) => days_apart(extra, twin))
+  in_question = entries.filter(entry => is_in_question(check, entry))
+  var pairs = in_question.filter_map(entry => (entry, try original_of(entries, check, entry)))
+  pairs.sort_by(((extra, twin)) => (days_apart(extra, twin), extra.number))
   found = pairs.map(((extra, twin)) => Clue.duplicate(extra, twin))
-  prove every _, extra in diary.entries {
-    if is_in_question(diary, check, extra) and original_of(diary, check, extra) is some(twin) {
+  prove every extra in entries {
+    if is_in_question(check, extra) and original_of(entries, check, extra) is some(twin) {
       found.has(:duplicate(extra, twin))
     }
   } by {
-    prove purse_entries(diary, check).has(extra)
-    prove original_of(diary, check, extra) is some(twin) and pairs.has((extra, twin))
+    prove in_question.has(extra)
+    prove original_of(entries, check, extra) is some(twin) and pairs.has((extra, twin))
   }
 
-  prove every _, entry in diary.entries {
-    if is_in_question(diary, check, entry) and twin_of(diary, entry) is not none {
+  prove every entry in entries {
+    if is_in_question(check, entry) and twin_of(entries, entry) is not none {
       found.any(clue => clue.accounts_for(check) == -entry.purse_change())
     }
   } by {
-    one_twin_is_extra(diary, check, entry)
+    one_twin_is_extra(entries, check, entry)
   }
 
   found
@@ -418,7 +446,7 @@ pub fn duplicates(diary: Diary, check: Check) -> List<Clue> {
 
 // The expenses at the price of the difference that come just twice. The closest pair is first.
 pub fn late_duplicates(diary: Diary, check: Check) -> List<Clue> {
-  priced = diary.entries.values().filter(entry => {
+  priced = wholes.with_entries(diary).filter(entry => {
     entry.amount == check.difference() and entry.kind is not :income(_)
   })
 
@@ -586,7 +614,7 @@ fn moves_across(diary: Diary, at: Int) -> List<Clue> {
   }
 
   count = diary.counts[at]
-  near = diary.entries.values().filter(entry => {
+  near = wholes.with_entries(diary).filter(entry => {
     entry.kind is not :outlay(_)
       and days_from(count, entry) <= misdated_days
       and not entry.when.is_by(diary.counts[at - 1].when)
@@ -613,7 +641,7 @@ pub fn mix_ups(diary: Diary, check: Check) -> List<Clue> {
     every clue in mix_ups_in(entry, check) { result.has(clue) }
   }
 
-  diary.entries.values()
+  wholes.with_entries(diary)
     .sorted_by(entry => entry.number)
     .flat_map(entry => mix_ups_in(entry, check))
 }

@@ -9,6 +9,7 @@ import ./habits
 import ./money { Amount }
 import ./omissions
 import ./repayments { Doubt }
+import ./wholes { Whole }
 
 // One slip, or a few that add up to the difference together.
 pub data Explanation {
@@ -16,6 +17,26 @@ pub data Explanation {
   // Any other count that it would clear, as that stands. She's told of it, so it's part of what she
   // approves, and a change to it makes the explanation stale.
   also_clears: List<Check> = [],
+  // The split receipts that it takes whole. If there are any, `clues` has a clue for each of their
+  // parts, and `unsplit` has the slips as they were found.
+  wholes: List<Whole> = [],
+  unsplit: List<Clue> = [],
+}
+
+// What she's asked about, where a split receipt is one purchase.
+pub fn Explanation.slips(self) -> List<Clue> {
+  if @wholes.is_empty() { @clues } else { @unsplit }
+}
+
+// The guess as it would be made, to every part of any split receipt that it takes whole.
+fn Explanation.part_by_part(self, diary: Diary) -> Explanation {
+  split = @clues.flat_map(clue => clue.split_receipts(diary))
+  if split.is_empty() { return self }
+  Explanation {
+    clues: @clues.flat_map(clue => clue.part_by_part(diary)),
+    wholes: split,
+    unsplit: @clues,
+  }
 }
 
 // The explanation doesn't fit the diary, which may have changed since it was offered.
@@ -180,7 +201,7 @@ fn Explanation.rank(self) -> Int {
   match @clues[0] {
     :wrong_side(_, _) if not @also_clears.is_empty() => 0
     _ if not @also_clears.is_empty() => 1
-    :duplicate(_, _) => 2
+    :duplicate(_, _) | :shared_receipt(_) => 2
     :missing(entry, _, _) | :missing_weekday(entry, _) => if entry.is_worked_back { 6 } else { 2 }
     :swapped(_, _) | :miscounted(_, _) => 3
     :wrong_payer(_) | :unwritten_repayment(_, _) => 4
@@ -205,12 +226,13 @@ spec fn has_alone(found: [Explanation], clue: Clue) -> Bool {
 // duplicate of that amount is offered.
 spec fn offers_a_duplicate(found: [Explanation], diary: Diary, check: Check) -> Bool {
   every _, entry in diary.entries {
-    if clues.is_in_question(diary, check, entry)
+    if clues.is_in_question(check, entry)
         and diary.entries.values().any(other => clues.may_be_copies(entry, other))
         and check.difference() == -entry.purse_change() {
       any clue: Clue {
         clue is :duplicate(extra, _)
-          and clues.is_in_question(diary, check, extra)
+          and diary.entries.get(extra.number) == extra
+          and clues.is_in_question(check, extra)
           and extra.purse_change() == entry.purse_change()
           and has_alone(found, clue)
       }
@@ -359,13 +381,12 @@ pub fn apply(edit diary: Diary, count_id: Int, explanation: Explanation, cleared
 // A duplicate or a missed habit is suspicious in itself, so a few may be put together. Almost any
 // amount has digits to swap, and sums of those would match by chance, so they're only tried alone.
 fn guesses(diary: Diary, check: Check) -> List<Explanation> {
-  claim offers_a_duplicate(result, diary, check)
   claim offers_each_swap(result, diary, check)
   claim if check.is_of(diary) { offers_each_miss(result, diary, check) }
   claim offers_each_payer(result, diary, check) and offers_each_repayment(result, diary, check)
 
   by_habit = clues.missed_habits(diary, check)
-  strong = clues.duplicates(diary, check) + by_habit.flat_map(missed => missed)
+  strong = clues.duplicates(wholes.with_entries(diary), check) + by_habit.flat_map(missed => missed)
   weak = clues.swaps(diary, check) + clues.mix_ups(diary, check)
 
   var found = alone(strong, check)
@@ -383,23 +404,30 @@ fn guesses(diary: Diary, check: Check) -> List<Explanation> {
   all = found + alone(weak, check)
   prove every clue in clues.swaps(diary, check) { is_tried(all, clue, check) }
   prove every clue in clues.mix_ups(diary, check) { is_tried(all, clue, check) }
-  all
+  all.map(guess => guess.part_by_part(diary))
 }
 
 // Adds the slips that are never paired with others, leaving out any fix that's there already.
 fn with_further_guesses(first: [Explanation], diary: Diary, at: Int) -> List<Explanation> {
   require 1 <= at < diary.counts.size
   claim every guess in first { result.has(guess) }
+  claim offers_a_duplicate(result, diary, check_at(diary, at))
 
   check = check_at(diary, at)
-  slips = clues.moves(diary, at) + clues.miscounts(diary, at) + clues.late_duplicates(diary, check)
+
+  // Two entries may be duplicates even if a split receipt is a closer twin to one of them.
+  copies = clues.duplicates(diary.entries.values(), check)
+  slips = copies
+    + clues.moves(diary, at)
+    + clues.miscounts(diary, at)
+    + clues.late_duplicates(diary, check)
   groups = omissions.on_set_weekdays(diary, check) + [all_repaid(diary, check)]
 
   // Estimates come last, so one is left out if a known price has made the same fix.
   further =
     alone(slips, check) + together(groups, check) + alone(omissions.estimates(diary, check), check)
   var all = first.list()
-  for guess in further {
+  for guess in further.map(it => it.part_by_part(diary)) {
     if not all.any(earlier => earlier.is_same_fix(guess)) { all.push(guess) }
   }
 

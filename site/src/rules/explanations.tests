@@ -20,6 +20,7 @@ fn short_name(clue: Clue) -> Text {
     :wrong_payer(entry) => "{entry.number} has the wrong payer"
     :unwritten_repayment(entry, _) => "{entry.number} was repaid"
     :wrong_side(entry, count) => "{entry.number} crosses {count.when.date.day}"
+    :shared_receipt(part) => "{part.number} gets the receipt"
   }
 }
 
@@ -717,4 +718,63 @@ test "a fix that makes a purchase look like her split receipt asks about that" {
   buy(edit diary, 9, "Coat", 94.99)
   count(edit diary, 20, 140.02)
   expect offered(diary)[0] == "3 is 49.99" and doubted(diary) == [(3, 1)]
+}
+
+fn buy_split(edit diary: Diary, on: Int) {
+  split(edit diary, buy(edit diary, on, "Supermarket", 23.40), "Toothpaste", 3.15)
+}
+
+test "a receipt whose copies are both split is one fix, even days later" {
+  var diary = opened_with(100.00)
+  for on in [2, each(2, 12)] { buy_split(edit diary, on) }
+  id = count(edit diary, 30, 76.60)
+  expect offered_duplicates(diary) == ["3 repeats 1 and 4 repeats 1"]
+  apply(edit diary, id, explain(diary, 1)[0])
+  expect diary.entries.keys().sorted() == [1, 2]
+}
+
+test "a split duplicate is tried in a pair, and a part is still a duplicate by itself" {
+  var diary = with_swimming_weekly()
+  buy(edit diary, 11, "Supermarket", 23.40)
+  buy_split(edit diary, 11)
+  buy(edit diary, 12, "Toothpaste", 3.15)
+
+  // The diary expects 41.05.
+  id = count(edit diary, 20, 59.95)
+  expect offered(diary) == ["4 repeats 3 and 5 repeats 3 and Swimming missing on 16"]
+  diary.amend_count(id, 44.20, "")
+  expect offered_duplicates(diary) == ["6 repeats 5"]
+}
+
+test "two entries are still duplicates if a split receipt is closer to one of them" {
+  var diary = opened_with(100.00)
+  for on in [2, 4] { buy(edit diary, on, "Supermarket", 23.40) }
+  diary.amend(Entry { ..numbered(diary, 2), has_receipt: true })
+  buy_split(edit diary, 2)
+  count(edit diary, 30, 53.20)
+  expect offered_duplicates(diary) == ["3 repeats 1 and 4 repeats 1", "1 repeats 2"]
+}
+
+test "no fix changes a whole's amount, though one may change a part's" {
+  var diary = opened_with(100.00)
+  buy_split(edit diary, 2)
+  id = count(edit diary, 30, each(67.60, 97.66))
+  expect offered(diary).filter(name => not name.starts_with("count is")).is_empty()
+  diary.amend_count(id, 76.24, "")
+  expect offered(diary) == ["2 is 3.51"]
+}
+
+test "no fix is offered for a whole that it couldn't make to every part" {
+  var repaid = opened_with(100.00)
+  scarf = split(edit repaid, lay_out(edit repaid, 2, "Coat", 49.99), "Scarf", 9.99)
+  repaid.repay(scarf, repaid.end_of(day(3)))
+  count(edit repaid, 30, 40.02)
+  expect offered(repaid).is_empty()
+
+  // The toothpaste comes after the count of its day.
+  var counted = opened_with(100.00)
+  buy_split(edit counted, 2)
+  count(edit counted, 2, 103.15)
+  counted.amend(Entry { ..numbered(counted, 2), when: counted.end_of(day(2)) })
+  expect differences(counted) == [23.40] and offered(counted).is_empty()
 }

@@ -152,5 +152,13 @@ test "split receipts get the fixes that they would unsplit, in order, but for th
     was.remove(write(edit was, 2, "Unused", 1.00, :purchase(:other)))
   }
 
-  for at in 1..was.counts.size { expect outcomes(now, at, []) == outcomes(was, at, receipts) }
+  for at in 1..was.counts.size {
+    (offered, wanted) = (outcomes(now, at, []), outcomes(was, at, receipts))
+    expect offered.filter(outcome => wanted.has(outcome)) == wanted
+
+    // Any other deletes one entry, which is a duplicate among the entries by themselves.
+    for (lines, _) in offered.filter(outcome => not wanted.has(outcome)) {
+      expect lines.size == unsplit(now).size - 1
+    }
+  }
 }

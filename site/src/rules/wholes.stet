@@ -67,3 +67,10 @@ pub fn with_entries(diary: Diary) -> List<Entry> {
   entries = diary.entries.values()
   entries + split_in(entries).map(whole => whole.entry)
 }
+
+// The whole that one of those stands for.
+pub fn behind(diary: Diary, entry: Entry) -> Whole {
+  if diary.entries.get(entry.number) == entry { return Whole.of(entry) }
+  split_in(diary.entries.values()).first_where(whole => whole.entry == entry)
+    else panic("it's an entry or a split receipt")
+}

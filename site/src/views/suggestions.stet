@@ -72,14 +72,14 @@ view Suggestion(diary: Diary, check: Check, explanation: Explanation) {
       for warning in words.doubts(@doubts) { <li class="alert warning">{warning}</li> }
     </ul>
     <button on.click={ask_to_approve(check, explanation, @doubts)}>
-      if explanation.clues.size == 1 { "Review this fix" } else { "Review these together" }
+      if explanation.slips().size == 1 { "Review this fix" } else { "Review these together" }
     </button>
   </div>
 }
 
 view ClueIcon(clue: Clue) {
   match clue {
-    :duplicate(_, _) => <Icon name={icons.files}/>
+    :duplicate(_, _) | :shared_receipt(_) => <Icon name={icons.files}/>
     :missing(_, _, _) | :missing_weekday(_, _) => <Icon name={icons.calendar_clock}/>
     :swapped(_, _) | :miscounted(_, _) => <Icon name={icons.arrow_left_right}/>
     :wrong_payer(_) | :unwritten_repayment(_, _) => <Icon name={icons.hand_coins}/>

@@ -643,3 +643,22 @@ test "one suggestion marks both parts of a split receipt as paid by her" {
   go_to(tab, "Diary")
   expect standing(tab) == ["$100.00", "$23.40", "0"]
 }
+
+test "a duplicate's receipt goes to every part of its twin, and a backup keeps that correction" {
+  var diary = helpers.opened_with(100.00)
+  helpers.split(edit diary, helpers.lay_out(edit diary, 34, "Coat", 49.99), "Scarf", 9.99)
+  tab = steps.open_with(diary)
+  tab.click("Write an entry")
+  fill_entry(tab, "Purchase", 3, "Coat", "49.99", category: "Clothes")
+  for label in ["I have the receipt", "Save"] { tab.click(label) }
+  count(tab, 14, "100")
+  changes = "Delete No. 3, “Coat”, $49.99 on Feb 3, 2027, as a duplicate of No. 1 and No. 2 (one split receipt). No. 1 gets its receipt. No. 2 gets its receipt."
+  approve(tab, 1, changes)
+
+  phone = open_tab("/", browser: "phone")
+  steps.offer_backup(phone, steps.download_backup(tab))
+  phone.click("Restore it")
+  go_to(phone, "Report")
+  expect phone.texts(css(".categories tfoot")) == ["All spending $0.00 $49.99"]
+  expect phone.has_text(css(".corrections li"), changes)
+}
