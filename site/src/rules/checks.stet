@@ -43,7 +43,24 @@ pub fn all_checks(diary: Diary) -> List<Check> {
   claim result.size == diary.counts.size - 1
   claim every at in 1..diary.counts.size { result[at - 1] == check_at(diary, at) }
 
-  List.filled_by(diary.counts.size - 1, index => check_at(diary, index + 1))
+  moves = diary.entries.values()
+    .map(entry => (place_of(entry.moved_at() else entry.when), entry.purse_change()))
+  List.filled_by(diary.counts.size - 1, index => {
+    (from, to) = (diary.counts[index], diary.counts[index + 1])
+    (after, until) = (place_of(from.when), place_of(to.when))
+    change =
+      moves.sum(((at, cash)) => if not at.is_by(after) and at.is_by(until) { cash } else { 0 })
+    Check { from, to, expected: from.cash + change }
+  })
+}
+
+// A When whose day is a number, which is several times quicker to compare than a date.
+data Place { day: Int, turn: Int }
+
+fn place_of(when: When) -> Place { Place { day: when.date.day_number(), turn: when.turn } }
+
+fn Place.is_by(self, other: Place) -> Bool {
+  @day < other.day or (@day == other.day and @turn <= other.turn)
 }
 
 pub fn check_of(diary: Diary, count_id: Int) -> Check? {

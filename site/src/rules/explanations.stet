@@ -45,12 +45,13 @@ pub data DoesNotFit {}
 // Whether the count at `at` now agrees exactly, and no other difference was made or altered, unless
 // it was cleared too.
 pub fn is_settled(was: Diary, now: Diary, at: Int) -> Bool {
+  all = checks.all_checks(now)
   now.counts.size == was.counts.size
     and 1 <= at < now.counts.size
-    and check_at(now, at).difference() == 0
+    and all[at - 1].difference() == 0
     and every other in 1..now.counts.size {
-      check_at(now, other).difference() == 0
-        or check_at(now, other).difference() == check_at(was, other).difference()
+      all[other - 1].difference() == 0
+        or all[other - 1].difference() == check_at(was, other).difference()
     }
 }
 
