@@ -114,6 +114,7 @@ pub fn Book.approve(
 
   claim repayments.pays_for_no_new_twins(old @diary, @diary, cleared)
   claim repayments.pays_for_no_repeat(old @diary, @diary, cleared)
+  claim repayments.pays_for_no_whole_again(old @diary, @diary, cleared)
 
   // The difference is gone, and the record of it follows all the earlier ones.
   claim if succeeds {

@@ -65,8 +65,16 @@ pub fn Clue.heir(self) -> Entry? {
   }
 }
 
+// Whether it takes no split receipt whole.
+pub spec fn Clue.is_of_entries(self, diary: Diary) -> Bool {
+  (if @subject() is some(entry) { diary.entries.get(entry.number) == entry })
+    and (if self is :duplicate(_, twin) { diary.entries.get(twin.number) == twin })
+}
+
 // The split receipts that the clue takes whole.
 pub fn Clue.split_receipts(self, diary: Diary) -> List<Whole> {
+  claim if @is_of_entries(diary) { result.is_empty() }
+
   twin = if self is :duplicate(_, entry) { some(entry) } else { none }
   [@subject(), twin]
     .filter_map(named => wholes.behind(diary, try named))
@@ -638,7 +646,11 @@ fn is_cancelled(diary: Diary, at: Int) -> Bool {
 // Ways in which her money and his may have been confused.
 pub fn mix_ups(diary: Diary, check: Check) -> List<Clue> {
   claim every _, entry in diary.entries {
-    every clue in mix_ups_in(entry, check) { result.has(clue) }
+    spec is_open = entry.kind is not :income(_) and entry.repaid is none
+    if is_open and entry.when.is_by(check.to.when) {
+      (entry.when.is_by(check.from.when) or result.has(:wrong_payer(entry)))
+        and (entry.owed() == 0 or result.has(:unwritten_repayment(entry, check.to.when)))
+    }
   }
 
   wholes.with_entries(diary)

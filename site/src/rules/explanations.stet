@@ -30,6 +30,8 @@ pub fn Explanation.slips(self) -> List<Clue> {
 
 // The guess as it would be made, to every part of any split receipt that it takes whole.
 fn Explanation.part_by_part(self, diary: Diary) -> Explanation {
+  claim if @clues is [clue] and clue.is_of_entries(diary) { result == self }
+
   split = @clues.flat_map(clue => clue.split_receipts(diary))
   if split.is_empty() { return self }
   Explanation {
@@ -37,6 +39,14 @@ fn Explanation.part_by_part(self, diary: Diary) -> Explanation {
     wholes: split,
     unsplit: @clues,
   }
+}
+
+fn part_by_part(guesses: [Explanation], diary: Diary) -> List<Explanation> {
+  claim every clue: Clue {
+    if has_alone(guesses, clue) and clue.is_of_entries(diary) { has_alone(result, clue) }
+  }
+
+  guesses.map(guess => guess.part_by_part(diary))
 }
 
 // The explanation doesn't fit the diary, which may have changed since it was offered.
@@ -324,6 +334,7 @@ pub fn apply(edit diary: Diary, count_id: Int, explanation: Explanation, cleared
   claim if fails { identical(diary, old diary) }
   claim repayments.pays_for_no_new_twins(old diary, diary, cleared)
   claim repayments.pays_for_no_repeat(old diary, diary, cleared)
+  claim repayments.pays_for_no_whole_again(old diary, diary, cleared)
   claim if succeeds {
     (old diary).position_of(count_id) is some(at) and is_settled(old diary, diary, at)
   }
@@ -405,7 +416,10 @@ fn guesses(diary: Diary, check: Check) -> List<Explanation> {
   all = found + alone(weak, check)
   prove every clue in clues.swaps(diary, check) { is_tried(all, clue, check) }
   prove every clue in clues.mix_ups(diary, check) { is_tried(all, clue, check) }
-  all.map(guess => guess.part_by_part(diary))
+  prove offers_each_swap(all, diary, check) and offers_each_payer(all, diary, check)
+  prove offers_each_repayment(all, diary, check)
+  prove if check.is_of(diary) { offers_each_miss(all, diary, check) }
+  part_by_part(all, diary)
 }
 
 // Adds the slips that are never paired with others, leaving out any fix that's there already.
@@ -427,8 +441,42 @@ fn with_further_guesses(first: [Explanation], diary: Diary, at: Int) -> List<Exp
   // Estimates come last, so one is left out if a known price has made the same fix.
   further =
     alone(slips, check) + together(groups, check) + alone(omissions.estimates(diary, check), check)
+  with_new_fixes(first, duplicate_entries(diary, check) + part_by_part(further, diary))
+}
+
+// Two entries may be duplicates even if a split receipt is a closer twin to one of them.
+fn duplicate_entries(diary: Diary, check: Check) -> List<Explanation> {
+  claim offers_a_duplicate(result, diary, check)
+
+  slips = clues.duplicates(diary.entries.values(), check)
+  found = alone(slips, check)
+  prove every clue in slips {
+    clue is :duplicate(extra, _)
+      and diary.entries.get(extra.number) == extra
+      and clues.is_in_question(check, extra)
+      and clue.accounts_for(check) == -extra.purse_change()
+      and is_tried(found, clue, check)
+  }
+
+  prove every _, entry in diary.entries { diary.entries.values().has(entry) }
+  found
+}
+
+fn with_new_fixes(first: [Explanation], further: [Explanation]) -> List<Explanation> {
+  claim every guess in first { result.has(guess) }
+  claim every guess in further { result.any(kept => kept == guess or kept.is_same_fix(guess)) }
+  claim every clue: Clue {
+    if has_alone(further, clue) and clue is :duplicate(extra, _) {
+      any twin: Entry { has_alone(result, :duplicate(extra, twin)) }
+    }
+  }
+
   var all = first.list()
-  for guess in further.map(it => it.part_by_part(diary)) {
+  for at, guess in further {
+    invariant every done in further[..at] {
+      all.any(kept => kept == done or kept.is_same_fix(done))
+    }
+
     if not all.any(earlier => earlier.is_same_fix(guess)) { all.push(guess) }
   }
 

@@ -69,7 +69,11 @@ fn occasions(diary: Diary) -> List<Entry> {
 
   var stand_ins = Map<Int, Entry>()
   for whole in wholes.split_in(diary.entries.values()) {
+    invariant every _, kept in stand_ins { wholes.with_entries(diary).has(kept) }
+
     for part in whole.parts {
+      invariant every _, kept in stand_ins { wholes.with_entries(diary).has(kept) }
+
       if title_key(part) == title_key(whole.entry) { stand_ins[part.number] = whole.entry }
     }
   }

@@ -86,13 +86,33 @@ fn lookalikes_of(purchase: Whole, others: [Whole]) -> List<Doubt> {
 
 // What to warn her of as she writes this entry: the closest lookalike of it, and of its whole.
 pub fn doubts_on_writing(diary: Diary, entry: Entry) -> List<Doubt> {
-  claim result.any(doubt => doubt.purchase == Whole.of(entry))
-    == wholes.all_in(with_written(diary, entry)).any(other => clues.look_alike(entry, other.entry))
+  claim every doubt in result {
+    doubt.purchase.has_any([entry.number])
+      and clues.look_alike(doubt.purchase.entry, doubt.twin.entry)
+  }
+
+  claim every mine in wholes.all_in(with_written(diary, entry)) {
+    if mine.has_any([entry.number])
+        and wholes.all_in(with_written(diary, entry))
+          .any(other => clues.look_alike(mine.entry, other.entry)) {
+      result.any(doubt => doubt.purchase == mine)
+    }
+  }
 
   all = wholes.all_in(with_written(diary, entry))
-  all.filter(purchase => purchase.has_any([entry.number])).filter_map(purchase => {
-    lookalikes_of(purchase, all).min_by(doubt => clues.distance(purchase.entry, doubt.twin.entry))
-  })
+  all
+    .filter(purchase => purchase.has_any([entry.number]))
+    .filter_map(purchase => closest(purchase, all))
+}
+
+fn closest(purchase: Whole, others: [Whole]) -> Doubt? {
+  claim (result is not none) == others.any(other => clues.look_alike(purchase.entry, other.entry))
+  claim if result is some(doubt) {
+    doubt.purchase == purchase and clues.look_alike(purchase.entry, doubt.twin.entry)
+  }
+
+  alike = others.filter(other => clues.look_alike(purchase.entry, other.entry))
+  Doubt { purchase, twin: try alike.min_by(twin => clues.distance(purchase.entry, twin.entry)) }
 }
 
 fn with_written(diary: Diary, entry: Entry) -> List<Entry> {
@@ -121,7 +141,19 @@ pub fn doubts_about(diary: Diary, numbers: [Int]) -> List<Doubt> {
     }
   }
 
+  // The same for single entries, without the helper that the code uses.
+  claim every _, outlay in diary.entries {
+    every _, other in diary.entries {
+      spec is_paid = other.owed() == 0 or numbers.has(other.number)
+      spec is_alike = clues.look_alike(outlay, other) or clues.is_repeat(outlay, other)
+      if numbers.has(outlay.number) and is_paid and is_alike {
+        names_pair(result, [outlay.number], [other.number])
+      }
+    }
+  }
+
   all = wholes.all_in(diary.entries.values())
+  prove every _, entry in diary.entries { all.has(Whole.of(entry)) }
   paying = all.filter(purchase => purchase.has_any(numbers))
   found = lookalikes(paying.sorted_by(purchase => purchase.entry.when.date), all).filter(doubt => {
     twin = doubt.twin
@@ -147,12 +179,16 @@ pub fn doubts_about(diary: Diary, numbers: [Int]) -> List<Doubt> {
 pub fn doubts_between(was: Diary, now: Diary) -> List<Doubt> {
   claim pays_for_no_new_twins(was, now, result)
   claim pays_for_no_repeat(was, now, result)
+  claim pays_for_no_whole_again(was, now, result)
 
   // A part leaves its whole if the purse is said to have paid for it, so only `was` may have that.
   settled = unpaid(was).filter(entry => is_paid_in(now, entry)).map(entry => entry.number)
   found = doubts_of_changes(was, now)
   named = Set.of(found.map(doubt => doubt.numbers()))
-  found + doubts_about(was, settled).filter(doubt => not named.has(doubt.numbers()))
+  all = found + doubts_about(was, settled).filter(doubt => not named.has(doubt.numbers()))
+  proof wholes_are_asked_about(was, now, settled)
+  proof more_name_as_much(was, now, doubts_about(was, settled), all)
+  all
 }
 
 fn is_paid_in(diary: Diary, entry: Entry) -> Bool {
@@ -168,9 +204,57 @@ fn doubts_of_changes(was: Diary, now: Diary) -> List<Doubt> {
   paid = wholes.all_in(now.entries.values()).filter(purchase => purchase.is_paid())
   changed = paid.filter(purchase => purchase.parts.any(part => is_changed(was, part)))
   written = changed.map(purchase => as_written(was, purchase))
-  lookalikes(written, paid).filter(doubt => {
+  found = lookalikes(written, paid).filter(doubt => {
     doubt.purchase.entry.kind is :outlay(_) or doubt.twin.entry.kind is :outlay(_)
   })
+
+  prove every _, entry in now.entries {
+    if entry.owed() == 0 {
+      paid.has(Whole.of(entry))
+        and (not is_changed(was, entry) or written.has(as_written(was, Whole.of(entry))))
+    }
+  }
+
+  prove every _, entry in now.entries {
+    every _, other in now.entries {
+      spec purchase = as_written(was, Whole.of(entry))
+      spec is_alike =
+        clues.look_alike(purchase.entry, other) or clues.is_repeat(purchase.entry, other)
+      spec is_hers = purchase.entry.kind is :outlay(_) or other.kind is :outlay(_)
+      if entry.owed() == 0
+          and other.owed() == 0
+          and is_changed(was, entry)
+          and is_alike
+          and is_hers {
+        found.has(Doubt { purchase, twin: Whole.of(other) })
+          and names_pair(found, [entry.number], [other.number])
+      }
+    }
+  }
+
+  prove every _, hers in now.entries {
+    every _, other in now.entries {
+      if hers.repaid is not none
+          and other.owed() == 0
+          and clues.look_alike(hers, other)
+          and (is_changed(was, hers) or is_changed(was, other)) {
+        names_pair(found, [hers.number], [other.number])
+      }
+    }
+  } by {
+    clues.likeness_is_mutual(hers, as_written(was, Whole.of(other)).entry)
+  }
+
+  // This step keeps the proof quick.
+  prove every _, hers in now.entries {
+    if was.entries.get(hers.number) is some(earlier)
+        and earlier.owed() > 0
+        and hers.purse_change() < 0 {
+      is_changed(was, hers) and as_written(was, Whole.of(hers)).entry.kind is :outlay(_)
+    }
+  }
+
+  found
 }
 
 // Gaining a receipt pays nothing, so it's no change.
@@ -223,6 +307,20 @@ pub spec fn pays_for_no_repeat(was: Diary, now: Diary, apart_from: [Doubt]) -> B
   }
 }
 
+// If the purse now pays for any part of something that she was owed for, and also for any part of a
+// lookalike, the pair is named. Either may be an entry or a split receipt.
+pub spec fn pays_for_no_whole_again(was: Diary, now: Diary, apart_from: [Doubt]) -> Bool {
+  every hers in wholes.all_in(was.entries.values()) {
+    every other in wholes.all_in(was.entries.values()) {
+      if hers.parts.any(part => part.owed() > 0 and is_paid_in(now, part))
+          and other.parts.any(part => is_paid_in(now, part))
+          and clues.look_alike(hers.entry, other.entry) {
+        names_pair(apart_from, hers.numbers(), other.numbers())
+      }
+    }
+  }
+}
+
 // Whether she has given her word on every one of these lookalikes or shortfalls.
 pub fn are_cleared<T: Equal>(raised: [T], cleared: [T]) -> Bool {
   raised.all(question => cleared.has(question))
@@ -231,26 +329,34 @@ pub fn are_cleared<T: Equal>(raised: [T], cleared: [T]) -> Bool {
 // Whether a count is short by the price of one of these entries from before it, or of all of those.
 // In either, any split receipt may stand in for whichever of its parts are among them.
 spec fn may_be_taken(diary: Diary, numbers: [Int], check: Check) -> Bool {
+  opaque
+
   spec short = check.expected - check.to.cash
   spec chosen = numbers.sum(number => price_by(diary, number, check.to.when))
-  spec receipts = split_among(diary, numbers).filter(whole => whole.entry.when.is_by(check.to.when))
+  spec receipts = bought_by(split_among(diary, numbers), check)
   short > 0
     and (numbers.any(number => price_by(diary, number, check.to.when) == short)
       or receipts.any(whole => whole.entry.amount == short)
-      or sums.is_sum_of_some(short - chosen, receipts.map(whole => rest_of(whole, numbers, check))))
+      or sums.is_sum_of_some(short - chosen, rests_of(receipts, numbers, check)))
 }
 
 fn split_among(diary: Diary, numbers: [Int]) -> List<Whole> {
   wholes.split_in(diary.entries.values()).filter(whole => whole.has_any(numbers))
 }
 
-// What a split receipt adds to the total of these entries from before the count.
-fn rest_of(whole: Whole, numbers: [Int], check: Check) -> Money {
-  claim result >= 0
+fn bought_by(receipts: [Whole], check: Check) -> List<Whole> {
+  receipts.filter(whole => whole.entry.when.is_by(check.to.when))
+}
 
-  whole.parts
-    .filter(part => not (numbers.has(part.number) and part.when.is_by(check.to.when)))
-    .sum(part => part.amount)
+// What each split receipt would add to the total of these entries from before the count.
+fn rests_of(receipts: [Whole], numbers: [Int], check: Check) -> List<Money> {
+  claim result.all(rest => rest >= 0)
+
+  receipts.map(whole => {
+    whole.parts
+      .filter(part => not (numbers.has(part.number) and part.when.is_by(check.to.when)))
+      .sum(part => part.amount)
+  })
 }
 
 spec fn price_by(diary: Diary, number: Int, when: When) -> Money {
@@ -282,12 +388,17 @@ pub fn shortfalls(diary: Diary, numbers: [Int], repaid: When? = none) -> List<Ch
 
   split = split_among(diary, numbers)
   matching = checks.all_checks(diary).filter(check => is_short_by(diary, numbers, split, check))
+  prove every at in 1..diary.counts.size {
+    spec check = checks.check_at(diary, at)
+    matching.has(check) == may_be_taken(diary, numbers, check)
+  }
+
   when = repaid else return matching
   matching.filter(check => not is_put_right(diary, numbers, when, check))
 }
 
 fn is_short_by(diary: Diary, numbers: [Int], split: [Whole], check: Check) -> Bool {
-  proved require split == split_among(diary, numbers)
+  proved require identical(split, split_among(diary, numbers))
   claim result == may_be_taken(diary, numbers, check)
 
   short = -check.difference()
@@ -295,13 +406,16 @@ fn is_short_by(diary: Diary, numbers: [Int], split: [Whole], check: Check) -> Bo
   outlays = numbers.filter_map(number => diary.entries.get(number))
   bought = outlays.filter(entry => entry.when.is_by(check.to.when))
   proof prices_add_up(diary, numbers, check.to.when)
-  receipts = split.filter(whole => whole.entry.when.is_by(check.to.when))
+  receipts = bought_by(split, check)
+  total = bought.sum(entry => entry.amount)
+  prove short == check.expected - check.to.cash
+  prove total == numbers.sum(number => price_by(diary, number, check.to.when))
+  prove bought.any(entry => entry.amount == short)
+    == numbers.any(number => price_by(diary, number, check.to.when) == short)
+  prove identical(receipts, bought_by(split_among(diary, numbers), check))
   bought.any(entry => entry.amount == short)
     or receipts.any(whole => whole.entry.amount == short)
-    or sums.some_add_up_to(
-      short - bought.sum(entry => entry.amount),
-      receipts.map(whole => rest_of(whole, numbers, check)),
-    )
+    or sums.some_add_up_to(short - total, rests_of(receipts, numbers, check))
 }
 
 // Pays her back for all of these, or for none if any is refused. `cleared` has the lookalikes that
@@ -317,6 +431,7 @@ pub fn repay_all(
   claim if fails { identical(diary, old diary) }
   claim pays_for_no_new_twins(old diary, diary, cleared)
   claim pays_for_no_repeat(old diary, diary, cleared)
+  claim pays_for_no_whole_again(old diary, diary, cleared)
 
   // It never pays against a shortfall that may be this very money, without her word on that count,
   // unless that count then agrees.
@@ -371,6 +486,10 @@ pub fn repay_all(
     }
 
     invariant paid.counts == diary.counts
+    invariant every done in numbers[..at] {
+      diary.entries.get(done) is some(entry) and entry.owed() > 0
+    }
+
     invariant every position in 1..diary.counts.size {
       spec check = checks.check_at(diary, position)
       if not when.is_by(check.from.when) and when.is_by(check.to.when) {
@@ -413,5 +532,9 @@ pub fn repay_all(
     prove clues.is_repeat(diary.entries[hers.number], diary.entries[other.number])
   }
 
+  prove pays_for_no_new_twins(diary, paid, doubts)
+  prove pays_for_no_repeat(diary, paid, doubts)
+  proof wholes_are_asked_about(diary, paid, numbers)
+  proof more_name_as_much(diary, paid, doubts, cleared)
   diary = paid
 }
