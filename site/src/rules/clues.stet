@@ -255,19 +255,22 @@ pub fn Clue.correct(self, edit diary: Diary) {
 
   if not @is_true_to(diary) { fail Refusal.missing }
   match self {
-    :duplicate(extra, _) => diary.remove(extra.number)
+    :duplicate(extra, _) => {
+      diary.remove(extra.number)
+      if @heir() is some(twin) { give_receipt(edit diary, twin.number) }
+    }
+    :shared_receipt(part) => give_receipt(edit diary, part.number)
     :missing(entry, _, _) | :missing_weekday(entry, _) => _ = diary.add(entry)
     :swapped(entry, meant) => diary.reprice(entry.number, meant)
     :miscounted(count, meant) => diary.amend_count(count.id(), meant, count.note)
     :wrong_payer(entry) => diary.amend(with_other_payer(entry))
     :unwritten_repayment(entry, when) => diary.repay(entry.number, when)
     :wrong_side(entry, count) => diary.amend(Entry { ..entry, when: other_side(entry, count) })
-    :shared_receipt(_) => {}
   }
+}
 
-  if @heir() is some(twin) and diary.entries.get(twin.number) is some(kept) {
-    diary.amend(Entry { ..kept, has_receipt: true })
-  }
+fn give_receipt(edit diary: Diary, number: Int) {
+  if diary.entries.get(number) is some(kept) { diary.amend(Entry { ..kept, has_receipt: true }) }
 }
 
 // The difference that this slip would cause in the check, if it were the only one.

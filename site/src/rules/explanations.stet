@@ -199,6 +199,13 @@ fn with_cleared(guess: Explanation, diary: Diary, at: Int, all: [Check]) -> Expl
   now = corrected(diary, guess.clues) else panic("it has been tried")
   var cleared = List<Check>()
   for index, check in all {
+    invariant every other in 1..=index {
+      spec was = check_at(diary, other)
+      if other != at and was.is_unresolved() and not check_at(now, other).is_unresolved() {
+        cleared.has(was)
+      }
+    }
+
     if index + 1 != at and check.is_unresolved() and not check_at(now, index + 1).is_unresolved() {
       cleared.push(check)
     }
