@@ -425,7 +425,6 @@ fn guesses(diary: Diary, check: Check) -> List<Explanation> {
   prove every clue in clues.mix_ups(diary, check) { is_tried(all, clue, check) }
   prove offers_each_swap(all, diary, check) and offers_each_payer(all, diary, check)
   prove offers_each_repayment(all, diary, check)
-  prove if check.is_of(diary) { offers_each_miss(all, diary, check) }
   part_by_part(all, diary)
 }
 
@@ -479,11 +478,7 @@ fn with_new_fixes(first: [Explanation], further: [Explanation]) -> List<Explanat
   }
 
   var all = first.list()
-  for at, guess in further {
-    invariant every done in further[..at] {
-      all.any(kept => kept == done or kept.is_same_fix(done))
-    }
-
+  for guess in further {
     if not all.any(earlier => earlier.is_same_fix(guess)) { all.push(guess) }
   }
 

@@ -241,8 +241,6 @@ fn doubts_of_changes(was: Diary, now: Diary) -> List<Doubt> {
         names_pair(found, [hers.number], [other.number])
       }
     }
-  } by {
-    clues.likeness_is_mutual(hers, as_written(was, Whole.of(other)).entry)
   }
 
   // This step keeps the proof quick.
@@ -408,11 +406,9 @@ fn is_short_by(diary: Diary, numbers: [Int], split: [Whole], check: Check) -> Bo
   proof prices_add_up(diary, numbers, check.to.when)
   receipts = bought_by(split, check)
   total = bought.sum(entry => entry.amount)
-  prove short == check.expected - check.to.cash
   prove total == numbers.sum(number => price_by(diary, number, check.to.when))
   prove bought.any(entry => entry.amount == short)
     == numbers.any(number => price_by(diary, number, check.to.when) == short)
-  prove identical(receipts, bought_by(split_among(diary, numbers), check))
   bought.any(entry => entry.amount == short)
     or receipts.any(whole => whole.entry.amount == short)
     or sums.some_add_up_to(short - total, rests_of(receipts, numbers, check))

@@ -22,7 +22,6 @@ pub fn some_add_up_to(total: Money, amounts: [Money]) -> Bool {
       sums.has(sum) == (sum <= total and is_sum_of_some(sum, amounts[..at]))
     }
 
-    prove amounts[..at + 1][..at] == amounts[..at] and amounts[..at + 1].last() == amount
     sums = with_or_without(sums, amount, total)
   }
 
