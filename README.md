@@ -6,14 +6,10 @@ pages are experimental. The diary stays in the browser.
 
 ## Open questions
 
-- **Should an expense that she has been paid back for be split as it stands?** It's refused now, since
-  only an approved explanation may change a repayment's amount. The form tells her to take the repayment
-  back, split the entry, and write the repayment down again. The other way is to mark both parts as paid
-  back on that day, which would turn one repayment into two with the same total.
-- **Should the checks also see a split receipt as a whole?** They see each part as an entry, as they do
-  if she reworks it by hand. So if $30.00 is split into $18.00 and $12.00, a second copy of the $30.00
-  looks like neither, and raises no question before she's paid back for it. Nor does a count that's $30.00
-  short, if she's paid back for the two parts along with something else from before it.
+- **Should a part that's split again still be known at its old amount?** The checks know a receipt's whole
+  and each part as it now is. So if a $49.99 receipt has a $40.00 part, and she splits that into $35.00 and
+  $5.00, she's still asked about another $49.99, but no longer about another $40.00. The diary would have to
+  record which part each came from, where now it has only the number on the paper receipt.
 
 ## Using it
 
@@ -38,11 +34,23 @@ cent to less than the entry's, and a category that's neither the entry's own nor
 
 That amount comes off the entry, which keeps its number, title, category and note. It becomes a new entry
 with the next number, and the same day, payer and receipt tick. Either part can then be changed, deleted
-or split like any entry. A refused split says why and changes nothing, and Undo takes back a whole one.
+or split like any entry. A refused split says why and changes nothing, and Undo takes one back.
+An entry that she has been paid back for can't be split until the repayment is taken back.
 
 The diary, the report and the spreadsheet say "Split from No. 1" beside the new entry, with the number
 that's on the paper receipt, even for a part of a part. Those words stay whatever she changes, and backups
 keep them. A split isn't listed among the report's corrections.
+
+A receipt's parts that still share a day and a payer are also one purchase, the *whole*, at their total and
+with the title and category of the lowest number. It gets the warnings, ticks and suggestions that it would
+get unsplit, besides those for each part.
+
+- Paying for any part raises the whole's questions, and it counts as paid for once any part is.
+- A fix for the whole names and changes every part.
+- For missed entries and reminders, the whole stands in for the parts that have its title.
+- **No fix changes a whole's amount,** as for swapped digits or a decimal point in its total, since the part
+  would be a guess. Each part's own amount is still tried.
+- **A part with another day or payer leaves the whole,** and so does one that's changed into money in.
 
 ## What's suggested
 
@@ -65,8 +73,9 @@ In this order, and no fix twice:
 3. **Swaps and decimal points.** An entry or a count has two digits swapped, or an entry is exactly 10
    or 100 times too large or small.
 4. **Mix-ups of payer, and repayments.** The other of them paid, or she took one repayment without
-   writing it down. Or the count is short by the total of everything that she bought before it and is
-   still owed for, and she took it all on that day, before counting.
+   writing it down. These are offered whatever else fits. Or the count is short by the total of
+   everything that she bought before it and is still owed for, and she took it all on that day, before
+   counting.
 5. **Other moves,** across the latest count.
 6. **Estimates.** An expense was missed, as a regular entry or on a set weekday, and neither rule's
    prices fit. If the shortfall is from the lowest to the highest of its last eight prices before that
@@ -84,10 +93,6 @@ amount is never a price for a suggested entry or a reminder.
 what a screen draws, what a form hands to the rules, or the browser's storage, so page tests read
 those back against answers worked out by hand. Proofs about what the page may do rest on Stet's
 experimental model of a page.
-
-**The checks see each part of a split receipt as an entry, and never the whole.** So none of the rules
-below finds a second copy of the whole receipt, or swapped digits in its total. Nor is she asked about
-a count that's short by that total, if she's paid back one part at a time.
 
 **Her money and his are kept apart.** It's proved that an entry is hers just when its form says
 "I paid", that writing it down leaves the purse alone and adds just its price to what she's owed, and
@@ -124,13 +129,23 @@ are only tested:
   tick. For an explanation, it's proved that she said yes.
 - The entry form's warning about a lookalike, which doesn't stop her from saving.
 
+A split receipt is compared in the same way, as a whole. It's proved that each receipt whose parts share a
+day and a payer is found, with just those parts, at their total and under the lowest number's title. It's
+proved that no repayment or approval has the purse pay for any part of something that she's owed for, and
+any part of a lookalike, unless she says that they differ. That a fix to an amount asks about a whole that
+it then looks like is only tested.
+
 She may also have taken the money without writing it down. So the repayment form names each count that's
 short by exactly the price of one chosen entry bought before it, or by the total of the chosen entries
-bought before it, unless the repayment is dated so that it makes that count agree. It pays only once she
-ticks "I haven't taken this already". **Other shortfalls raise no question,** such as one that's a cent
-off, or that's the sum of two out of three entries. It's proved that every such count is found, and no
-other, and that she isn't paid without her word on each as it then stands, unless it then agrees. That
-the form shows them and passes on her tick is only tested.
+bought before it, unless the repayment is dated so that it makes that count agree. In either, any split
+receipt may stand in for its chosen parts. It pays only once she ticks "I haven't taken this already".
+**Other shortfalls raise no question,** such as one that's a cent off, or that's the sum of two out of three
+entries. It's proved that every such count is found, and no other, and that she isn't paid without her word
+on each as it then stands, unless it then agrees. That the form shows them and passes on her tick is only
+tested, as is the sum that a split receipt adds to the total.
+
+That splitting an unsplit receipt takes away no warning, tick, reminder or suggestion, other than a change
+to its amount, is tested by comparing drawn diaries before and after.
 
 **A mismatch is confined to the days between two counts.** It's proved that each movement of cash
 between the first count and the last is in exactly one check, and that leaving an entry out throws
@@ -142,7 +157,7 @@ count then agrees exactly, and every other count's difference is as it was or is
 can still be a coincidence.
 
 It's also proved that these slips between the two counts are offered, if one alone is the size of the
-difference:
+difference. That's for single entries, and a whole's fixes are only tested.
 
 - *A duplicate,* if a purchase or money in has a lookalike within three days. The proof says that some
   duplicate of that amount is offered, and not which.
@@ -154,7 +169,7 @@ difference:
 - *One unwritten repayment,* whatever else fits, and whatever else she's owed for.
 
 It's proved that the search for moves finds only his own entries within seven days of a count, and takes
-them across no other.
+them across no other. For a whole, that goes by its lowest number.
 
 That any other slip is found is only tested, as are pairs of slips, the order, and that no fix comes twice.
 For moves, miscounts that cancel, late duplicates, set weekdays, several repayments and estimates, the
@@ -174,8 +189,9 @@ change into the right words.
 would add is marked, that no change to an entry makes the diary forget that it was worked back, and that
 a year's estimates are just its worked-back entries with no receipt or signature. It's proved that each
 price that's worked out for a reminder, a missed regular entry or a set weekday is that of some unmarked
-entry. These are only tested: that it's the right entry, that the screens use those prices, the range of
-an estimate, the words, the mark on each screen and in the spreadsheet, the printed total, and the backup.
+entry, or of a whole with no marked part. These are only tested: that it's the right entry, that the screens
+use those prices, the range of an estimate, the words, the mark on each screen and in the spreadsheet, the
+printed total, and the backup.
 
 **A split's two parts add up to the old amount, and no other entry changes.** That's proved, and so
 are these:
@@ -265,6 +281,10 @@ the diary since she was asked.
 - In the spreadsheet, "Split from No. 1" is in the Note column, after any "Estimated" and before her note.
   A part's repayment doesn't repeat it.
 - Two parts of one receipt that have the same title and price look alike, as any two entries would.
+- A whole has its receipt if every part does, and a duplicate's receipt goes to every part that lacks it.
+  It gets no fix that couldn't be made to every part, as when she has been paid back for just one. Parts
+  that she has changed to total a million or more make no whole.
+- The entry form offers each part as an earlier entry to copy, and not the whole.
 - A miscount isn't offered if it would change another count's difference without clearing it. An
   entry that she has been paid back for is never offered as the duplicate to delete.
 - A correction that was approved before receipts were passed on reads as it did, and passes none.
@@ -299,8 +319,8 @@ the diary since she was asked.
     stet release                      # writes site/dist, for any host of plain files
 
 In site/src, rules/ has the rules and their claims, with no vars or views. Begin with entries.stet,
-diary.stet and checks.stet. rules/proofs/ has the longer proofs' steps. store.stet has what's saved,
-app.stet has the claims about the whole page, and views/ has the screens.
+diary.stet, wholes.stet and checks.stet. rules/proofs/ has the longer proofs' steps. store.stet has what's
+saved, app.stet has the claims about the whole page, and views/ has the screens.
 
 The page uses Stet's look, icons, data_table, dialog, toasts, combobox and uploads. It leaves these:
 
