@@ -68,6 +68,10 @@ pub fn is_settled(was: Diary, now: Diary, at: Int) -> Bool {
 // The entry of some number, once these corrections have been made one after another.
 pub spec fn entry_after(was: Diary, made: [Clue], number: Int) -> Entry? {
   require Int.min_value() <= number <= Int.max_value()
+  claim if was.entries.has(number)
+      and not made.any(clue => clue.subject()?.number == number or clue.heir()?.number == number) {
+    result == was.entries.get(number)
+  }
 
   last = made.last() else return was.entries.get(number)
   earlier = made[..made.size - 1]
