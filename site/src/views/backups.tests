@@ -1,4 +1,4 @@
-import test_tabs { BrowserTab, css, open_tab }
+import test_tabs { BrowserTab, css, open_tab, role }
 import ../steps {
   buy, count, download_backup, go_to, lay_out, offer_backup, open_diary, pay_back, review_first,
   standing,
@@ -107,4 +107,35 @@ test "whatever another tab does while she's asked, her yes doesn't erase it" {
   is_untouched = tab.stored(:unsent, "cash-diary") == changed
   expect is_untouched
     and tab.is_visible("The diary has changed since you were asked. Nothing was restored.")
+}
+
+// An earlier version of the page wrote this, once a duplicate's receipt had gone to a split twin.
+const split_twin_backup: [u8] = embed "split_twin_backup.json"
+
+test "an old backup with a correction to a split receipt reads as it did, and loses nothing" {
+  tab = open_tab("/")
+  offer_backup(tab, split_twin_backup.utf8_lossy())
+  tab.click("Restore it")
+  go_to(tab, "Report")
+  expect tab.texts(css(".categories tfoot")) == ["All spending $0.00 $23.40"]
+  expect tab.texts(css(".corrections li")) == [
+    "The count of Feb 20, 2027 was $23.40 over. Approved on Mar 1, 2027: Delete No. 3, “Supermarket”, $23.40 on Feb 9, 2027, as a duplicate of No. 1 and No. 2 (one split receipt). No. 1 gets its receipt. No. 2 gets its receipt.",
+  ]
+  expect download_backup(tab) == split_twin_backup.utf8_lossy().replace("\n", "")
+}
+
+test "that correction is still saved just as it was then" {
+  tab = open_diary()
+  buy(tab, 2, "Supermarket", "23.40")
+  for label in ["Edit Supermarket, No. 1", "Split"] { tab.click(label) }
+  tab.type("What was the other part?", "Toothpaste")
+  tab.type("Amount", "3.15")
+  tab.type(role(:field, "Category"), "Health and care")
+  for label in ["Split it", "Write an entry"] { tab.click(label) }
+  steps.fill_entry(tab, "Purchase", 9, "Supermarket", "23.40", category: "Food and drink")
+  for label in ["I have the receipt", "Save"] { tab.click(label) }
+  for day in [7, 20] { count(tab, day, "76.60") }
+  review_first(tab)
+  tab.click("Approve")
+  expect download_backup(tab) == split_twin_backup.utf8_lossy().replace("\n", "")
 }

@@ -254,3 +254,21 @@ test "a count that's short by a split receipt stops the repayment of any part" {
   expect warnings(tab).has(shortfall(7, "$49.99"))
   expect_it_takes_a_tick(tab, not_taken)
 }
+
+test "a part that's split again is known only at its new amounts, and the receipt at its total" {
+  (price, named): (Str, List<Text>) = each(
+    ("49.99", ["No. 1, No. 2 and No. 3 (one split receipt), “Coat”, $49.99"]),
+    ("35.00", ["No. 1, “Coat”, $35.00"]),
+    ("40.00", []),
+  )
+
+  var diary = helpers.opened_with(200.00)
+  add_split_coat(edit diary)
+  _ = diary.split(1, "Belt", 5.00, :other)
+  tab = steps.open_with(diary)
+  pay_back(tab, 4)
+  lay_out(tab, 3, "Coat", price)
+  choose_entry(tab, "Coat")
+  expect warnings(tab)
+    == named.map(twin => "No. 4 looks like {twin} on Feb 3, 2027. The purse would pay for both.")
+}

@@ -662,3 +662,92 @@ test "a duplicate's receipt goes to every part of its twin, and a backup keeps t
   expect phone.texts(css(".categories tfoot")) == ["All spending $0.00 $49.99"]
   expect phone.has_text(css(".corrections li"), changes)
 }
+
+test "a split receipt is moved across a count as one, and one correction gives both moves" {
+  tab = with_supermarkets([true], "100")
+  expect questions(tab)[1] == "Did “Supermarket” come after the count of Feb 7?"
+  place = "to Feb 7, 2027, just after the count that found $100.00."
+  changes = "Move No. 1, “Supermarket”, $20.25 on Feb 2, 2027, {place} Move No. 2, “Toothpaste”, $3.15 on Feb 2, 2027, {place}"
+  approve(tab, 2, changes)
+  go_to(tab, "Diary")
+  expect steps.ledger_rows(tab)[..3] == [
+    "Toothpaste No. 2 · Split from No. 1 Feb 7 Gifts Missing −$3.15 $76.60",
+    "Supermarket No. 1 Feb 7 Food and drink Missing −$20.25 $79.75",
+    "Counted the purse Agrees Feb 7 Count $100.00",
+  ]
+  expect standing(tab) == ["$76.60", "$0.00", "0"]
+  go_to(tab, "Report")
+  expect tab.texts(css(".corrections li"))
+    == ["The count of Feb 7, 2027 was $23.40 over. Approved on Mar 1, 2027: {changes}"]
+}
+
+test "Undo brings back every part of a duplicate, and takes its correction away" {
+  tab = with_supermarkets([false, true], "76.60")
+  review_first(tab)
+  tab.click("Approve")
+  expect tab.texts(css(".ledger tbody small")) == ["No. 1"]
+  tab.click("Undo")
+  expect tab.texts(css(".ledger tbody small")) == ["No. 1", "No. 2", "No. 3 · Split from No. 2"]
+  expect verdicts(tab) == ["Feb 7 $23.40 over"]
+  go_to(tab, "Report")
+  expect tab.count(css(".corrections")) == 0
+}
+
+test "an approval is refused if another tab has changed a later part of the duplicate" {
+  tab = with_supermarkets([false, true], "76.60")
+  review_first(tab)
+  other = open_tab("/")
+  other.click("Edit Toothpaste, No. 3")
+  other.type("Note", "Mint")
+  other.click("Save")
+  tab.click("Approve")
+  expect tab.is_visible("The diary has changed, and that no longer fits. Nothing was corrected.")
+  expect tab.texts(css(".ledger tbody small"))
+    == ["No. 1", "No. 2", "No. 3 · Split from No. 2 · Mint"]
+}
+
+// What each suggestion's dialog says that it would change.
+fn proposed_changes(tab: BrowserTab) -> List<Text> {
+  List.filled_by(tab.count(css(".suggestion")), at => {
+    tab.click(css(".suggestion:nth-of-type({at + 1}) button"))
+    changes: Text = tab.texts(css("dialog p"))[0].cut_text(" The count will then agree").0
+    tab.click("No, leave it")
+    changes
+  })
+}
+
+fn addition(title: Str, amount: Str, day: Int) -> Text {
+  "Add “{title}”, {amount} on Feb {day}, 2027, with no receipt."
+}
+
+test "three pairs at most are offered" {
+  var diary = helpers.opened_with(100.00)
+  for on in [4, 11, 18, 25] { helpers.receive(edit diary, on, 50.00) }
+  helpers.count(edit diary, 31, 300.00)
+  tab = steps.open_with(diary)
+  count(tab, 23, "400")
+  expect proposed_changes(tab) == [8, 15, 22].map(day => {
+    "{addition("Allowance", "$50.00", 1)} {addition("Allowance", "$50.00", day)}"
+  })
+
+  expect tab.count(css(".suggestions > button")) == 0
+}
+
+test "a pair is tried only if no single missed entry fits" {
+  has_haircuts = each(true, false)
+  var diary = Diary(helpers.day(-30), 200.00)
+  for on in [-10, 4, 18] {
+    helpers.write(edit diary, on, "Pocket money", 10.00, :purchase(:pocket_money))
+  }
+
+  if has_haircuts {
+    for on in [-21, 10] { helpers.buy(edit diary, on, "Haircut", 20.00) }
+  }
+
+  helpers.count(edit diary, 31, if has_haircuts { 130.00 } else { 170.00 })
+  tab = steps.open_with(diary)
+  count(tab, 20, if has_haircuts { "110" } else { "150" })
+  pair = "{addition("Pocket money", "$10.00", 1)} {addition("Pocket money", "$10.00", 15)}"
+  expect proposed_changes(tab)
+    == [if has_haircuts { addition("Haircut", "$20.00", 10) } else { pair }]
+}
