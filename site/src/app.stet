@@ -99,7 +99,7 @@ view Shell(book: Book) {
     </main>
   </div>
   <EntryDialog book={book}/>
-  <SplitDialog diary={book.diary}/>
+  <SplitDialog/>
   <CountDialog book={book}/>
 }
 

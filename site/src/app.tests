@@ -32,12 +32,13 @@ test "Back returns to the screen before, and an address that's wrong still shows
 }
 
 test "no dialog changes or removes something that's no longer as it shows" {
-  (screen, opener, button) = each(
-    ("Diary", "Edit Lunch, No. 1", "Save"),
-    ("Diary", "Edit Lunch, No. 1", "Delete"),
-    ("Counts", "Edit count or note", "Save"),
-    ("Counts", "Edit count or note", "Delete"),
-    ("Owed to you", "Take back the repayment of No. 2", "Take it back"),
+  reopen = "Cancel, and open it again."
+  (screen, opener, button, advice) = each(
+    ("Diary", "Edit Lunch, No. 1", "Save", reopen),
+    ("Diary", "Edit Lunch, No. 1", "Delete", reopen),
+    ("Counts", "Edit count or note", "Save", reopen),
+    ("Counts", "Edit count or note", "Delete", reopen),
+    ("Owed to you", "Take back the repayment of No. 2", "Take it back", "Nothing was taken back."),
   )
 
   tab = open_diary()
@@ -53,7 +54,8 @@ test "no dialog changes or removes something that's no longer as it shows" {
   tab.store(:unsent, "cash-diary", changed)
   tab.click(button)
   is_untouched = tab.stored(:unsent, "cash-diary") == changed
-  expect is_untouched and tab.has_text(css("body"), "This has changed since you opened it.")
+  expect is_untouched
+    and tab.has_text(css("body"), "This has changed since you opened it. {advice}")
 }
 
 test "clicking and typing at random never breaks the page" {

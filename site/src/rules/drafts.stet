@@ -35,6 +35,13 @@ pub table Gap | message: Str {
   future      | "That day hasn't come yet."
 }
 
+// Every form needs a day, and one that has come.
+pub fn past_day(entered: Date?, today: Date) -> Date fails Gap {
+  date = entered else fail Gap.date
+  if date > today { fail Gap.future }
+  date
+}
+
 pub fn EntryDraft.of(entry: Entry, diary: Diary) -> EntryDraft {
   EntryDraft {
     ..EntryDraft.like(entry, entry.when.date),
@@ -104,9 +111,7 @@ pub fn EntryDraft.finish(self, diary: Diary, today: Date) -> Entry fails Gap {
   title = if typed.is_empty() { @usual_title() else fail Gap.title } else { typed }
   amount = @amount else fail Gap.amount
   kind = @kind() else fail Gap.category
-  date = @date else fail Gap.date
-  if date > today { fail Gap.future }
-
+  date = past_day(@date, today)
   var when = diary.place(date, @before_count)
 
   // An entry that hasn't moved keeps its place among the others of its day.

@@ -9,7 +9,7 @@ import ../rules/money { Cash }
 import ../screens
 import ../store
 import ../words
-import ./forms { Problem, ProblemAlert }
+import ./forms { CashField, Problem, ProblemAlert }
 
 type Task = new | change(Count)
 
@@ -36,7 +36,7 @@ view NewCount() {
   var problem: Problem? = none
 
   fn save() {
-    found = @cash else fail Problem("Enter the cash in the purse, even if it's 0.")
+    found = forms.counted_cash(@cash)
     counted_on = forms.past_day(@date)
     id = forms.save(it => it.add_count(counted_on, found))
     store.announce("Counted {words.money(found)}.")
@@ -50,7 +50,7 @@ view NewCount() {
       "Count what's really there, and the diary will then compare it with its own total."
     </p>
     <div class="pair">
-      <CashField cash={edit @cash}/>
+      <CashField autofocus cash={edit @cash}/>
       <label>"Date" <input type="date" value={edit @date}/></label>
     </div>
     <Tally on.total={@cash = value}/>
@@ -60,13 +60,6 @@ view NewCount() {
       <button class="primary">"Check it"</button>
     </footer>
   </form>
-}
-
-view CashField(edit cash: Cash?) {
-  <label>
-    "Cash in the purse"
-    <input autofocus inputmode="decimal" placeholder="0.00" value={edit @cash}/>
-  </label>
 }
 
 view Tally(on.total: Cash?) {
@@ -97,8 +90,8 @@ view ChangeCount(count: Count, diary: Diary) {
   live is_opening = count.id() == diary.opening().id()
 
   fn save() {
-    if not diary.counts.has(count) { fail forms.changed_meanwhile }
-    found = @cash else fail Problem("Enter the cash in the purse, even if it's 0.")
+    forms.check_count(count)
+    found = forms.counted_cash(@cash)
     opened_on = if @is_opening { forms.past_day(@date) } else { none }
     (id, remark) = (count.id(), @note.trim())
     forms.save(it => {
@@ -111,7 +104,7 @@ view ChangeCount(count: Count, diary: Diary) {
   }
 
   fn remove() {
-    if not diary.counts.has(count) { fail forms.changed_meanwhile }
+    forms.check_count(count)
     id = count.id()
     forms.save(it => it.remove_count(id))
     store.announce("Deleted the count of {words.day(count.when.date)}.")
@@ -122,7 +115,7 @@ view ChangeCount(count: Count, diary: Diary) {
     <h2 id="count-heading">
       if @is_opening { "The opening count" } else { "The count of {words.day(count.when.date)}" }
     </h2>
-    <CashField cash={edit @cash}/>
+    <CashField autofocus cash={edit @cash}/>
     if @is_opening {
       <label>"Date" <input type="date" value={edit @date}/></label>
     } else {

@@ -37,38 +37,30 @@ view EntryForm(diary: Diary, relative: Str, first: EntryDraft) {
 
   fn save() {
     entry = @draft.finish(diary, store.today) catch gap { fail Problem(gap.message) }
-    if first.original is none {
-      number = forms.save(it => it.add(entry))
-      store.announce("“{entry.title}” is No. {number} in the diary.")
-    } else {
-      if diary.entries.get(entry.number) != first.original { fail forms.changed_meanwhile }
+    if first.original is some(shown) {
+      forms.check_entry(shown)
       forms.save(it => it.amend(entry))
       store.announce("Changed No. {entry.number}.")
+    } else {
+      number = forms.save(it => it.add(entry))
+      store.announce("“{entry.title}” is No. {number} in the diary.")
     }
   }
 
   fn save_and_close() {
-    save() catch found {
-      @problem = found
-      return
-    }
-
+    save()
     @opened = none
   }
 
   fn save_and_go_on() {
-    save() catch found {
-      @problem = found
-      return
-    }
-
+    save()
     @problem = none
     @draft = EntryDraft { form: @draft.form, date: @draft.date, before_count: @draft.before_count }
     Window.focus("entry-title")
   }
 
   fn remove(entry: Entry) {
-    if diary.entries.get(entry.number) != entry { fail forms.changed_meanwhile }
+    forms.check_entry(entry)
     forms.save(it => it.remove(entry.number))
     store.announce("Deleted “{entry.title}”.")
     @opened = none
@@ -86,7 +78,7 @@ view EntryForm(diary: Diary, relative: Str, first: EntryDraft) {
     @opened = none
   }
 
-  <form on.submit={save_and_close()}>
+  <form on.submit={save_and_close() catch found { @problem = found }}>
     <h2 id="entry-heading">
       if first.original is some(entry) { "Entry No. {entry.number}" } else { "Write an entry" }
     </h2>
@@ -130,7 +122,9 @@ view EntryForm(diary: Diary, relative: Str, first: EntryDraft) {
         </CheckedButton>
       }
       if first.original is none {
-        <CheckedButton on.press={save_and_go_on()}>"Save and write another"</CheckedButton>
+        <CheckedButton on.press={save_and_go_on() catch found { @problem = found }}>
+          "Save and write another"
+        </CheckedButton>
       }
       <button class="primary">"Save"</button>
     </footer>

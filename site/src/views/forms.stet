@@ -1,8 +1,10 @@
 // What the forms share.
 import browser
 import time { Date }
-import ../rules/diary { Diary, Refusal }
+import ../rules/diary { Count, Diary, Refusal }
+import ../rules/drafts
 import ../rules/entries { Entry }
+import ../rules/money { Cash }
 import ../store
 import ../words
 
@@ -12,9 +14,19 @@ pub data Problem { message: Text }
 pub fn Problem.new(message: Str) -> Problem { Problem { message } }
 
 pub fn past_day(entered: Date?) -> Date {
-  date = entered else fail Problem("Enter the date.")
-  if date > store.today { fail Problem("That day hasn't come yet.") }
-  date
+  drafts.past_day(entered, store.today) catch gap { fail Problem(gap.message) }
+}
+
+pub fn counted_cash(entered: Cash?) -> Cash {
+  entered else fail Problem("Enter the cash in the purse, even if it's 0.")
+}
+
+pub fn relative_name(entered: Str) -> Text {
+  if entered.is_blank() {
+    fail Problem("Enter the name of the person whose money it is.")
+  }
+
+  entered.trim()
 }
 
 pub table explain(refusal: Refusal) -> Str {
@@ -33,9 +45,23 @@ pub table explain(refusal: Refusal) -> Str {
   :part_category  => "Choose a category that isn't the entry's own, or Pocket money."
 }
 
+const open_it_again = "Cancel, and open it again."
+
 // Saving a form that was opened before someone else's change would silently take that change back.
-pub const changed_meanwhile =
-  Problem("This has changed since you opened it. Cancel, and open it again.")
+fn check_unchanged<T: Equal>(shown: T, saved: T?, advice: Str) {
+  if saved != shown {
+    fail Problem("This has changed since you opened it. {advice}")
+  }
+}
+
+// Fails unless the diary still has the entry just as she was shown it.
+pub fn check_entry(shown: Entry, advice: Str = open_it_again) {
+  check_unchanged(shown, store.book?.diary.entries.get(shown.number), advice)
+}
+
+pub fn check_count(shown: Count) {
+  check_unchanged(shown, store.book?.diary.count_of(shown.id()), open_it_again)
+}
 
 // Changes the diary, or fails with the reason why not.
 pub fn save<R: Owned>(make_change: pure fn(edit Diary) -> R fails Refusal) -> R fails Problem {
@@ -47,6 +73,13 @@ pub fn save<R: Owned>(make_change: pure fn(edit Diary) -> R fails Refusal) -> R 
 pub fn likely_next_count(diary: Diary, date: Date?) -> Int? {
   day = try date
   if day == store.today { none } else { diary.counts_on(day).last()?.id() }
+}
+
+pub view CashField(edit cash: Cash?, ...input) {
+  <label>
+    "Cash in the purse"
+    <input inputmode="decimal" placeholder="0.00" value={edit @cash} .../>
+  </label>
 }
 
 // Asks which side of a count something was on, if the purse was counted that day.
@@ -74,10 +107,6 @@ pub view CheckedButton(children: view(), on.press, ...button) {
   }
 
   <button type="button" on.click={press(browser.event_of(event.handle))} ...>children()</button>
-}
-
-pub view EstimateMark(entry: Entry) {
-  if entry.is_estimated() { " " <span class="badge warning">"Estimated"</span> }
 }
 
 pub view ProblemAlert(problem: Problem?) {

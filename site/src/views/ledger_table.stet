@@ -10,7 +10,7 @@ import ../screens
 import ../words
 import ./count_dialog
 import ./entry_dialog
-import ./forms { EstimateMark }
+import ./estimate_mark { EstimateMark }
 
 pub data Row {
   id: Text,

@@ -12,7 +12,8 @@ import ../rules/repayments
 import ../store
 import ../words
 import ./entry_dialog
-import ./forms { EstimateMark }
+import ./estimate_mark { EstimateMark }
+import ./forms
 import ./repay_dialog { RepayDialog }
 
 data Row { number: Int, title: Text, date: Date, has_receipt: Bool, repaid: Date?, amount: Money }
@@ -152,12 +153,10 @@ action take_back(entry: Entry) {
   }
 
   number = entry.number
-  if store.book?.diary.entries.get(number) != entry {
-    toasts.show("This has changed since you opened it. Nothing was taken back.", kind: :warning)
-    return
-  }
-
-  forms.save(it => it.take_back_repayment(number)) catch problem {
+  {
+    forms.check_entry(entry, advice: "Nothing was taken back.")
+    forms.save(it => it.take_back_repayment(number))
+  } catch problem {
     toasts.show(problem.message, kind: :warning)
     return
   }

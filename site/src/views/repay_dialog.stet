@@ -8,7 +8,8 @@ import ../rules/report { total }
 import ../screens
 import ../store
 import ../words
-import ./forms { EstimateMark, Problem, ProblemAlert, SideOfCount }
+import ./estimate_mark { EstimateMark }
+import ./forms { Problem, ProblemAlert, SideOfCount }
 
 pub view RepayDialog(diary: Diary, numbers: List<Int>, on.close, on.paid) {
   var date: Date? = store.today

@@ -38,14 +38,11 @@ view ProfileForm(saved: Profile) {
   var problem: Problem? = none
 
   fn save() {
-    if @profile.relative.is_blank() {
-      fail Problem("Enter the name of the person whose money it is.")
-    }
-
+    relative = forms.relative_name(@profile.relative)
     @problem = none
     store.set_profile(Profile {
       ..@profile,
-      relative: @profile.relative.trim(),
+      relative,
       guardian: @profile.guardian.trim(),
     }) catch refusal {
       fail Problem(forms.explain(refusal))

@@ -1,7 +1,6 @@
 // The form for putting part of an expense under another category.
 import unicode
 import widgets/dialog
-import ../rules/diary { Diary }
 import ../rules/drafts { Gap }
 import ../rules/entries { Category, Entry }
 import ../rules/money { Money }
@@ -14,15 +13,15 @@ var opened: Entry? = none
 
 pub fn open(whole: Entry) { @opened = whole }
 
-pub view SplitDialog(diary: Diary) {
+pub view SplitDialog() {
   if @opened is some(whole) {
     <dialog.AlertDialog aria-labelledby="split-heading" on.close={@opened = none}>
-      <SplitForm key={whole.number} diary={diary} whole={whole}/>
+      <SplitForm key={whole.number} whole={whole}/>
     </dialog.AlertDialog>
   }
 }
 
-view SplitForm(diary: Diary, whole: Entry) {
+view SplitForm(whole: Entry) {
   var title = whole.title
 
   // This is any sum, so that the form can give this entry's limits for one that's outside them.
@@ -36,7 +35,7 @@ view SplitForm(diary: Diary, whole: Entry) {
     share = @amount else fail Problem(Gap.amount.message)
     chosen = @category else fail Problem(Gap.category.message)
     source = whole.number
-    if diary.entries.get(source) != whole { fail forms.changed_meanwhile }
+    forms.check_entry(whole)
     number = forms.save(it => it.split(source, typed, share, chosen))
     store.announce("“{typed}” was split off as No. {number}.")
     @opened = none

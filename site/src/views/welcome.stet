@@ -9,7 +9,7 @@ import ../rules/sample
 import ../screens { Screen }
 import ../store
 import ./backups { RestoreButton, UnreadableAlert }
-import ./forms { Problem, ProblemAlert }
+import ./forms { CashField, Problem, ProblemAlert }
 
 pub view Welcome() {
   <main class="welcome">
@@ -79,12 +79,8 @@ view OpeningForm() {
   var problem: Problem? = none
 
   fn open() {
-    if @relative.is_blank() {
-      fail Problem("Enter the name of the person whose money it is.")
-    }
-
-    counted = @cash else fail Problem("Enter the cash in the purse, even if it's 0.")
-    profile = Profile { relative: @relative.trim(), currency: @currency }
+    profile = Profile { relative: forms.relative_name(@relative), currency: @currency }
+    counted = forms.counted_cash(@cash)
     begin(Book { profile, diary: Diary(forms.past_day(@date), counted) })
   }
 
@@ -92,10 +88,7 @@ view OpeningForm() {
     <h2>"Start a diary"</h2>
     <label>"Whose money is it?" <input placeholder="First name" value={edit @relative}/></label>
     <div class="pair">
-      <label>
-        "Cash in the purse"
-        <input inputmode="decimal" placeholder="0.00" value={edit @cash}/>
-      </label>
+      <CashField cash={edit @cash}/>
       <label>
         "Currency"
         <select value={edit @currency}>
