@@ -1,9 +1,11 @@
 import json
 import test_tabs { BrowserTab, css, open_tab }
 import ./rules/book { Profile }
-import ./rules/diary { Diary }
-import ./rules/helpers
-import ./steps { buy, count, go_to, lay_out, open_diary, open_sample, pay_back, standing }
+import ./rules/helpers { buy, count, day_of, feb, jan, opened_with, receive }
+import ./steps {
+  enter_count, enter_outlay, enter_purchase, go_to, offer_backup, open_diary, open_sample,
+  open_with, pay_back, standing,
+}
 
 with test_tabs
 
@@ -42,10 +44,10 @@ test "no dialog changes or removes something that's no longer as it shows" {
   )
 
   tab = open_diary()
-  buy(tab, 2, "Lunch", "8.41")
-  lay_out(tab, 9, "Socks", "12.41")
-  pay_back(tab, 10)
-  count(tab, 11, "70.41")
+  enter_purchase(tab, feb(2), "Lunch", "8.41")
+  enter_outlay(tab, feb(9), "Socks", "12.41")
+  pay_back(tab, feb(10))
+  enter_count(tab, feb(11), "70.41")
   go_to(tab, screen)
   tab.click(opener)
 
@@ -65,16 +67,17 @@ test "clicking and typing at random never breaks the page" {
 
 // Each week has an allowance, ten purchases and a count, and the last week has a mistyped haircut.
 fn five_years() -> Book {
-  var diary = Diary(helpers.day(-1800), 20.00)
+  opened = day_of(2022, 1, 26)
+  var diary = opened_with(20.00, on: opened)
   for week in 0..260 {
-    first = -1800 + 7 * week
-    helpers.receive(edit diary, first, 77.70)
-    for at in 0..10 { helpers.buy(edit diary, first + at % 7, "Thing {at}", 7.77) }
-    helpers.count(edit diary, first + 6, 20.00)
+    first = opened + 7 * week
+    receive(edit diary, first, 77.70)
+    for at in 0..10 { buy(edit diary, first + at % 7, "Thing {at}", 7.77) }
+    count(edit diary, first + 6, 20.00)
   }
 
-  helpers.buy(edit diary, 30, "Haircut", 21.50)
-  helpers.count(edit diary, 31, 7.50)
+  buy(edit diary, jan(30), "Haircut", 21.50)
+  count(edit diary, jan(31), 7.50)
   Book { profile: Profile { relative: "Daniel" }, diary }
 }
 
@@ -99,7 +102,7 @@ table Question       | answer: Str  | outcome: Str {
 }
 
 fn book_of(relative: Str, is_sample: Bool = false) -> Text {
-  json.encode(Book { profile: Profile { relative }, diary: helpers.opened_with(100.00), is_sample })
+  json.encode(Book { profile: Profile { relative }, diary: opened_with(100.00), is_sample })
 }
 
 fn Question.ask(self, tab: BrowserTab) {
@@ -114,7 +117,7 @@ fn Question.ask(self, tab: BrowserTab) {
   match self {
     :erase => tab.click("Erase this diary")
     :clear_sample => tab.click("Start my own")
-    :restore | :restore_unreadable => steps.offer_backup(tab, book_of("Ben"))
+    :restore | :restore_unreadable => offer_backup(tab, book_of("Ben"))
     :replace_unreadable => tab.click("Look around a sample diary")
   }
 }
@@ -145,9 +148,9 @@ test "no button of any form wipes a mistyped amount, unless it closes the form" 
     ["Opened the diary"],
   )
 
-  var diary = helpers.opened_with(100.00)
-  helpers.buy(edit diary, 33, "Lunch", 8.40)
-  tab = steps.open_with(diary)
+  var diary = opened_with(100.00)
+  buy(edit diary, feb(2), "Lunch", 8.40)
+  tab = open_with(diary)
   for label in openers { tab.click(label) }
   amount = css("dialog input[inputmode=decimal]")
   tab.type(amount, "$4.50")

@@ -1,17 +1,18 @@
 // What a person does on the page, for the page tests. Their clock starts on Monday, March 1, 2027.
+// A step that's named enter goes through a form, where rules/helpers.tests writes a Diary directly.
 import csv
 import json
 import test_tabs { BrowserTab, css, open_tab, role }
 import ./rules/book { Book, Profile }
 import ./rules/diary { Diary }
-import ./rules/helpers
+import ./rules/helpers { day, feb }
 
 // Opens a diary for Daniel, who had $100.00 on February 1, unless it's told otherwise.
-pub fn open_diary(on: Str = "2027-02-01", cash: Str = "100") -> BrowserTab {
+pub fn open_diary(on: Int = feb(1), cash: Str = "100") -> BrowserTab {
   tab = open_tab("/")
   tab.type("Whose money is it?", "Daniel")
   tab.type("Cash in the purse", cash)
-  tab.type("Counted on", on)
+  tab.type("Counted on", "{day(on)}")
   tab.click("Open the diary")
   tab
 }
@@ -35,16 +36,11 @@ pub fn standing(tab: BrowserTab) -> List<Text> { tab.texts(css(".stats dt + dd")
 
 pub fn ledger_rows(tab: BrowserTab) -> List<Text> { tab.texts(css(".ledger tbody tr")) }
 
-// Days are counted from February 1, so 0 is January 31.
-fn date_of(day: Int) -> Text { "{helpers.day(31 + day)}" }
-
-pub fn january(day: Int) -> Int { day - 31 }
-
 // Fills in the entry form without saving it.
 pub fn fill_entry(
   tab: BrowserTab,
   form: Str,
-  day: Int,
+  on: Int,
   title: Str,
   amount: Str,
   category: Str = "",
@@ -52,22 +48,22 @@ pub fn fill_entry(
   tab.click(css("dialog .segmented button", text: form))
   tab.type("What was it?", title)
   tab.type("Amount", amount)
-  tab.type(css("dialog input[type=date]"), date_of(day))
+  tab.type(css("dialog input[type=date]"), "{day(on)}")
   if not category.is_empty() { tab.type(role(:field, "Category"), category) }
 }
 
-pub fn write(tab: BrowserTab, form: Str, day: Int, title: Str, amount: Str, category: Str = "") {
+pub fn enter(tab: BrowserTab, form: Str, on: Int, title: Str, amount: Str, category: Str = "") {
   tab.click("Write an entry")
-  fill_entry(tab, form, day, title, amount, category: category)
+  fill_entry(tab, form, on, title, amount, category: category)
   tab.click("Save")
 }
 
-pub fn buy(tab: BrowserTab, day: Int, title: Str, amount: Str) {
-  write(tab, "Purchase", day, title, amount, category: "Food and drink")
+pub fn enter_purchase(tab: BrowserTab, on: Int, title: Str, amount: Str) {
+  enter(tab, "Purchase", on, title, amount, category: "Food and drink")
 }
 
-pub fn lay_out(tab: BrowserTab, day: Int, title: Str, amount: Str) {
-  write(tab, "I paid", day, title, amount, category: "Clothes")
+pub fn enter_outlay(tab: BrowserTab, on: Int, title: Str, amount: Str) {
+  enter(tab, "I paid", on, title, amount, category: "Clothes")
 }
 
 pub fn problems(tab: BrowserTab) -> List<Text> { tab.texts(css("form .alert.danger")) }
@@ -75,10 +71,10 @@ pub fn problems(tab: BrowserTab) -> List<Text> { tab.texts(css("form .alert.dang
 pub fn go_to(tab: BrowserTab, screen: Str) { tab.click(css("nav a", showing: screen)) }
 
 // This leaves the page on the count's own screen.
-pub fn count(tab: BrowserTab, day: Int, cash: Str) {
+pub fn enter_count(tab: BrowserTab, on: Int, cash: Str) {
   tab.click("Count the purse")
   tab.type("Cash in the purse", cash)
-  tab.type(css("dialog input[type=date]"), date_of(day))
+  tab.type(css("dialog input[type=date]"), "{day(on)}")
   tab.click("Check it")
 }
 
@@ -87,10 +83,10 @@ pub fn verdicts(tab: BrowserTab) -> List<Text> { tab.texts(css(".count-list a"))
 pub fn review_first(tab: BrowserTab) { tab.click(css(".suggestion:first-of-type button")) }
 
 // Pays her back for all that she's owed, on her word that any lookalikes differ.
-pub fn pay_back(tab: BrowserTab, day: Int) {
+pub fn pay_back(tab: BrowserTab, on: Int) {
   go_to(tab, "Owed to you")
   tab.click("Pay it all back")
-  tab.type(role(:field, "Date"), date_of(day))
+  tab.type(role(:field, "Date"), "{day(on)}")
   if tab.is_visible("These are different purchases") { tab.click("These are different purchases") }
   tab.click("I've taken it")
   go_to(tab, "Diary")

@@ -1,4 +1,6 @@
-import ./helpers { buy, day, due_on, estimate, lay_out, numbered, opened_with, split }
+import ./helpers {
+  buy, day, day_of, due_on, estimate, feb, jan, lay_out, numbered, opened_with, split,
+}
 
 fn bought_on(days: [Int]) -> Diary {
   var diary = opened_with(50.00)
@@ -14,9 +16,8 @@ fn missed(diary: Diary, until: Int) -> List<Int> {
 test "a gap in a rhythm is a miss, whatever order the entries were written in" {
   expect missed(bought_on([22, 1, 8]), 30) == [15, 29]
   expect missed(bought_on([1, 15, 43]), 50) == [29]
-
-  // These are January 31 and February 28, and then April 28. The miss is on March 31.
-  expect missed(bought_on([31, 59, 118]), 120) == [90]
+  expect missed(bought_on([jan(31), feb(28), day_of(2027, 4, 28)]), day_of(2027, 4, 30))
+    == [day_of(2027, 3, 31)]
 }
 
 test "being a day or two off isn't a miss" { expect missed(bought_on([1, 8, 17, 22]), 28) == [] }
@@ -74,8 +75,8 @@ test "a turn that's early, late or extra doesn't move the next one, or change it
 }
 
 test "a turn on December 31 doesn't move a habit from the 30th" {
-  // These are the 30th of August to November, and then December 31. The miss is on January 30.
-  expect missed(bought_on([242, 273, 303, 334, 365]), 400) == [395]
+  turns = [8, 9, 10, 11].map(month => day_of(2027, month, 30)) + [day_of(2027, 12, 31)]
+  expect missed(bought_on(turns), day_of(2028, 2, 4)) == [day_of(2028, 1, 30)]
 }
 
 test "a habit that moves to another day, or starts again after a break, is followed there" {

@@ -6,10 +6,19 @@ import ./entries { Entry, Kind }
 import ./habits { Rhythm }
 import ./money { Amount, Cash, Money }
 
-// Day 1 is Friday, January 1, 2027, and the numbers run on past the end of the month.
+// Every test gives a day by its number in this calendar. Day 1 is Friday, January 1, 2027, and the
+// numbers run on past the end of the month.
 pub fn day(number: Int) -> Date {
   Date { year: 2027, month: 1, day: 1 }.plus_days(number - 1) else panic("there's no such day")
 }
+
+pub fn day_of(year: time.Year, month: time.Month, date: Int) -> Int {
+  time.days_between(day(0), Date { year, month, day: date })
+}
+
+pub fn jan(date: Int) -> Int { day_of(2027, 1, date) }
+
+pub fn feb(date: Int) -> Int { day_of(2027, 2, date) }
 
 // The day on which something regular comes round, by the calendar alone.
 pub fn due_on(first: Date, rhythm: Rhythm, turn: Int) -> Int {
@@ -22,7 +31,7 @@ pub fn due_on(first: Date, rhythm: Rhythm, turn: Int) -> Int {
   time.days_between(day(0), date else panic("that's too far off"))
 }
 
-pub fn opened_with(cash: Cash) -> Diary { Diary(day(1), cash) }
+pub fn opened_with(cash: Cash, on: Int = 1) -> Diary { Diary(day(on), cash) }
 
 // Writes an entry at the end of a day, and returns its number.
 pub fn write(edit diary: Diary, on: Int, title: Str, amount: Amount, kind: Kind) -> ignorable Int {

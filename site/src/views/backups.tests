@@ -1,7 +1,8 @@
 import test_tabs { BrowserTab, css, open_tab, role }
+import ../rules/helpers { feb }
 import ../steps {
-  buy, count, download_backup, go_to, lay_out, offer_backup, open_diary, pay_back, review_first,
-  standing,
+  download_backup, enter_count, enter_outlay, enter_purchase, fill_entry, go_to, offer_backup,
+  open_diary, pay_back, review_first, standing,
 }
 
 with test_tabs
@@ -17,11 +18,11 @@ fn losses(tab: BrowserTab, backup: Str) -> Text {
 
 test "an older backup says what it would lose, and names the repayment that it lacks" {
   tab = open_diary()
-  lay_out(tab, 2, "Socks", "12.99")
+  enter_outlay(tab, feb(2), "Socks", "12.99")
   backup = download_backup(tab)
-  pay_back(tab, 5)
-  buy(tab, 6, "Tea", "2")
-  count(tab, 7, "85.01")
+  pay_back(tab, feb(5))
+  enter_purchase(tab, feb(6), "Tea", "2")
+  enter_count(tab, feb(7), "85.01")
   expect losses(tab, backup)
     == "2 entries and 1 count would be lost or changed. It lacks the repayment of $12.99 for No. 1, “Socks”, on Feb 5, 2027. Don't take that again."
   tab.click("Cancel")
@@ -42,11 +43,11 @@ type Change = entry | receipt | deletion | repayment | count | note | approval |
 fn Change.make(self, tab: BrowserTab) {
   go_to(tab, if self is :note | :approval | :recount { "Counts" } else { "Diary" })
   match self {
-    :entry => buy(tab, 9, "Tea", "2")
+    :entry => enter_purchase(tab, feb(9), "Tea", "2")
     :receipt => for step in ["Edit Hat, No. 1", "I have the receipt", "Save"] { tab.click(step) }
     :deletion => for step in ["Edit Hat, No. 1", "Delete"] { tab.click(step) }
-    :repayment => pay_back(tab, 9)
-    :count => count(tab, 9, "50")
+    :repayment => pay_back(tab, feb(9))
+    :count => enter_count(tab, feb(9), "50")
     :note => edit_count(tab, "Note for the report", "Ann counted it too.")
     :approval => {
       review_first(tab)
@@ -80,9 +81,9 @@ table Change.loses(self) -> Str {
 
 fn with_a_hat_and_two_lunches() -> BrowserTab {
   tab = open_diary()
-  lay_out(tab, 2, "Hat", "7")
-  for _ in 0..2 { buy(tab, 3, "Lunch", "8.88") }
-  count(tab, 7, "91.12")
+  enter_outlay(tab, feb(2), "Hat", "7")
+  for _ in 0..2 { enter_purchase(tab, feb(3), "Lunch", "8.88") }
+  enter_count(tab, feb(7), "91.12")
   tab
 }
 
@@ -126,15 +127,15 @@ test "an old backup with a correction to a split receipt reads as it did, and lo
 
 test "that correction is still saved just as it was then" {
   tab = open_diary()
-  buy(tab, 2, "Supermarket", "23.40")
+  enter_purchase(tab, feb(2), "Supermarket", "23.40")
   for label in ["Edit Supermarket, No. 1", "Split"] { tab.click(label) }
   tab.type("What was the other part?", "Toothpaste")
   tab.type("Amount", "3.15")
   tab.type(role(:field, "Category"), "Health and care")
   for label in ["Split it", "Write an entry"] { tab.click(label) }
-  steps.fill_entry(tab, "Purchase", 9, "Supermarket", "23.40", category: "Food and drink")
+  fill_entry(tab, "Purchase", feb(9), "Supermarket", "23.40", category: "Food and drink")
   for label in ["I have the receipt", "Save"] { tab.click(label) }
-  for day in [7, 20] { count(tab, day, "76.60") }
+  for on in [7, 20] { enter_count(tab, feb(on), "76.60") }
   review_first(tab)
   tab.click("Approve")
   expect download_backup(tab) == split_twin_backup.utf8_lossy().replace("\n", "")

@@ -1,10 +1,9 @@
 import json
 import test_tabs { BrowserTab, css, open_tab, role }
 import ../rules/book { Book, Profile }
-import ../rules/diary { Diary }
-import ../rules/helpers
+import ../rules/helpers { count, day_of, feb, jan, opened_with }
 import ../rules/money { Cash }
-import ../steps { count, download_backup, go_to, offer_backup, open_diary }
+import ../steps { download_backup, enter_count, go_to, offer_backup, open_diary }
 
 with test_tabs
 
@@ -30,7 +29,7 @@ fn reported(tab: BrowserTab, year: Str) -> (List<Text>, List<Text>) {
 
 test "a count that's changed to agree leaves a line in the report, and a note adds none" {
   tab = open_diary()
-  count(tab, 7, "50")
+  enter_count(tab, feb(7), "50")
   change_count(tab, "Cash in the purse", "100")
   line = "The count of Feb 7, 2027 was changed on Mar 1, 2027 from $50.00 to $100.00. It had been $50.00 short."
   expect reported(tab, "2027") == ([], [line])
@@ -41,7 +40,7 @@ test "a count that's changed to agree leaves a line in the report, and a note ad
 
 test "a change to the opening count gives the difference that the next count had" {
   tab = open_diary()
-  count(tab, 7, "50")
+  enter_count(tab, feb(7), "50")
   go_to(tab, "Diary")
   tab.click("Opened the diary")
   tab.type("Cash in the purse", "50")
@@ -51,7 +50,7 @@ test "a change to the opening count gives the difference that the next count had
 }
 
 fn with_a_deleted_count() -> BrowserTab {
-  tab = open_diary(on: "2026-12-20")
+  tab = open_diary(on: day_of(2026, 12, 20))
   tab.click("Count the purse")
   tab.type("Cash in the purse", "80")
   tab.type(role(:field, "Date"), "2027-01-03")
@@ -85,11 +84,9 @@ test "Undo takes the line away along with its change" {
 test "whichever count is changed or deleted, each year still shows each difference that it did" {
   set_time_limit(240s)
   (which, changed_to): (Int, Cash?) = (each(0..3), each(none, 100.00, 93.00, 70.00))
-
-  // The counts are in 2025, 2026 and 2027.
-  var diary = Diary(helpers.day(-400), 100.00)
-  helpers.count(edit diary, -100, each(100.00, 93.00))
-  helpers.count(edit diary, 20, each(100.00, 93.00, 70.00))
+  var diary = opened_with(100.00, on: day_of(2025, 11, 26))
+  count(edit diary, day_of(2026, 9, 22), each(100.00, 93.00))
+  count(edit diary, jan(20), each(100.00, 93.00, 70.00))
   tab = open_tab("/")
   book = Book { profile: Profile { relative: "Daniel" }, diary }
   tab.store(:unsent, "cash-diary", "\{\"book\":{json.encode(book)}}")

@@ -1,21 +1,22 @@
 import test_tabs { css, role }
+import ../rules/helpers { feb }
 import ../steps {
-  buy, count, fill_entry, go_to, lay_out, ledger_rows, open_diary, problems, standing, verdicts,
-  write,
+  enter, enter_count, enter_outlay, enter_purchase, go_to, ledger_rows, open_diary, problems,
+  standing, verdicts,
 }
 
 with test_tabs
 
 test "a count shows its working, with just the entries since the count before" {
   tab = open_diary()
-  buy(tab, 2, "Tea", "2")
-  write(tab, "Money in", 8, "", "50")
-  buy(tab, 9, "Lunch", "8.40")
-  lay_out(tab, 10, "Socks", "12.99")
-  buy(tab, 20, "Pizza", "11")
-  count(tab, 7, "98")
+  enter_purchase(tab, feb(2), "Tea", "2")
+  enter(tab, "Money in", feb(8), "", "50")
+  enter_purchase(tab, feb(9), "Lunch", "8.40")
+  enter_outlay(tab, feb(10), "Socks", "12.99")
+  enter_purchase(tab, feb(20), "Pizza", "11")
+  enter_count(tab, feb(7), "98")
   expect tab.is_visible("The purse agreed to the cent")
-  count(tab, 14, "136.43")
+  enter_count(tab, feb(14), "136.43")
 
   expect tab.texts(css(".verdict > *"))
     == ["The purse was $3.17 short", "It arose between your counts on Feb 7 and Feb 14."]
@@ -30,7 +31,7 @@ test "a count shows its working, with just the entries since the count before" {
 
 test "a forgotten entry from the day of the count goes before it, unless she says otherwise" {
   tab = open_diary()
-  count(tab, 28, "85")
+  enter_count(tab, feb(28), "85")
   tab.click("Add a forgotten entry")
   tab.click("Pocket money")
   tab.type("Amount", "15")
@@ -50,12 +51,12 @@ test "a forgotten entry from the day of the count goes before it, unless she say
 
 test "an entry that's written after today's count comes after it, and an older one before" {
   tab = open_diary()
-  count(tab, 28, "98")
+  enter_count(tab, feb(28), "98")
   tab.click("Count the purse")
   tab.type("Cash in the purse", "98")
   tab.click("Check it")
   go_to(tab, "Diary")
-  buy(tab, 28, "Tea", "2")
+  enter_purchase(tab, feb(28), "Tea", "2")
   tab.click("Write an entry")
   tab.click("Pocket money")
   tab.type("Amount", "15")
@@ -77,7 +78,7 @@ test "notes and coins are added up" {
 
 test "a note leaves a difference unresolved, and a count can be corrected or deleted" {
   tab = open_diary()
-  count(tab, 7, "97")
+  enter_count(tab, feb(7), "97")
   tab.click("Edit count or note")
   tab.type("Note for the report", "Coins fell out.")
   tab.click("Save")
@@ -95,7 +96,7 @@ test "a note leaves a difference unresolved, and a count can be corrected or del
 
 test "the opening can be moved back, but a refused move changes nothing" {
   tab = open_diary()
-  buy(tab, 2, "Tea", "2")
+  enter_purchase(tab, feb(2), "Tea", "2")
   tab.click("Opened the diary")
   tab.type("Cash in the purse", "60")
   tab.type(role(:field, "Date"), "2027-02-03")

@@ -1,6 +1,9 @@
 import test_tabs { css, role, wait }
-import ../rules/helpers
-import ../steps { buy, count, go_to, lay_out, ledger_rows, open_diary, standing, write }
+import ../rules/helpers { buy, estimate, feb, jan, opened_with, split }
+import ../steps {
+  enter, enter_count, enter_outlay, enter_purchase, go_to, ledger_rows, open_diary, open_with,
+  standing,
+}
 
 with test_tabs
 
@@ -11,10 +14,10 @@ test "the chart steps with the purse, and shades only the days of a mismatch" {
   tab.click("Opened the diary")
   tab.type(role(:field, "Date"), "2027-02-10")
   tab.click("Save")
-  buy(tab, 12, "Lunch", "30")
-  lay_out(tab, 13, "Socks", "12")
-  count(tab, 14, "70")
-  count(tab, 20, "65")
+  enter_purchase(tab, feb(12), "Lunch", "30")
+  enter_outlay(tab, feb(13), "Socks", "12")
+  enter_count(tab, feb(14), "70")
+  enter_count(tab, feb(20), "65")
   go_to(tab, "Diary")
   expect tab.attribute(css("polyline"), "points")?.replace(".00", "")
     == "0,0 10,0 10,30 15,30 15,30 20,30 20,30 50,30 50,35 100,35"
@@ -28,7 +31,7 @@ test "the chart steps with the purse, and shades only the days of a mismatch" {
 
 test "a regular entry that has fallen due is offered, and only saved if she saves it" {
   tab = open_diary()
-  for day in [1, 8, 15] { write(tab, "Pocket money", day, "", "15") }
+  for on in [1, 8, 15] { enter(tab, "Pocket money", feb(on), "", "15") }
   tab.click("Pocket money · $15.00 · Feb 22")
   tab.click("Cancel")
   expect standing(tab)[0] == "$55.00"
@@ -42,8 +45,8 @@ test "a regular entry that has fallen due is offered, and only saved if she save
 
 test "a reminder isn't put down to her just because she paid last time" {
   tab = open_diary()
-  for day in [1, 8] { buy(tab, day, "Lunch", "8") }
-  lay_out(tab, 15, "Lunch", "8")
+  for on in [1, 8] { enter_purchase(tab, feb(on), "Lunch", "8") }
+  enter_outlay(tab, feb(15), "Lunch", "8")
   tab.click("Lunch · $8.00 · Feb 22")
   tab.click("Save")
   expect standing(tab) == ["$76.00", "$8.00", "0"]
@@ -53,7 +56,7 @@ test "whoever paid for each turn, a reminder opens as hers just if she paid for 
   tab = open_diary()
   payers = [each("Purchase", "I paid"), each("Purchase", "I paid"), each("Purchase", "I paid")]
   for week, form in payers {
-    write(tab, form, 1 + 7 * week, "Lunch", "8", category: "Other")
+    enter(tab, form, feb(1 + 7 * week), "Lunch", "8", category: "Other")
   }
 
   tab.click("Lunch · $8.00 · Feb 22")
@@ -63,8 +66,8 @@ test "whoever paid for each turn, a reminder opens as hers just if she paid for 
 
 test "a search finds an entry, which opens as itself" {
   tab = open_diary()
-  buy(tab, 2, "Lunch", "8.40")
-  buy(tab, 3, "Coat", "120")
+  enter_purchase(tab, feb(2), "Lunch", "8.40")
+  enter_purchase(tab, feb(3), "Coat", "120")
   expect tab.is_visible("That's below zero. Is some money in missing?")
   tab.type("Search", "lunch")
   expect ledger_rows(tab) == ["Lunch No. 1 Feb 2 Food and drink Missing −$8.40 $91.60"]
@@ -85,10 +88,10 @@ test "neither a reminder nor an earlier title fills in an estimate's amount" {
     (false, "Groceries · Feb 27", "", []),
   )
 
-  var diary = helpers.opened_with(100.00)
-  if is_first_known { helpers.buy(edit diary, 30, "Groceries", 12.00) }
-  for on in [37, 44, 51] { helpers.estimate(edit diary, on, "Groceries", 15.37) }
-  tab = steps.open_with(diary)
+  var diary = opened_with(100.00)
+  if is_first_known { buy(edit diary, jan(30), "Groceries", 12.00) }
+  for on in [feb(6), feb(13), feb(20)] { estimate(edit diary, on, "Groceries", 15.37) }
+  tab = open_with(diary)
   tab.click(reminder)
   expect tab.value("Amount") == amount
   tab.type("What was it?", "Groc")
@@ -96,8 +99,8 @@ test "neither a reminder nor an earlier title fills in an estimate's amount" {
 }
 
 test "a reminder is for the whole of a split receipt" {
-  var diary = helpers.opened_with(100.00)
-  for on in [32, 39, 46] { helpers.buy(edit diary, on, "Club", 8.00) }
-  helpers.split(edit diary, 3, "Tea", 2.00)
-  expect steps.open_with(diary).texts(css(".reminders button")) == ["Club · $8.00 · Feb 22"]
+  var diary = opened_with(100.00)
+  for on in [feb(1), feb(8), feb(15)] { buy(edit diary, on, "Club", 8.00) }
+  split(edit diary, 3, "Tea", 2.00)
+  expect open_with(diary).texts(css(".reminders button")) == ["Club · $8.00 · Feb 22"]
 }

@@ -1,14 +1,17 @@
 import test_tabs { css, open_tab, role }
-import ../steps { buy, fill_entry, lay_out, ledger_rows, open_diary, problems, standing, write }
+import ../rules/helpers { feb }
+import ../steps {
+  enter, enter_outlay, enter_purchase, fill_entry, ledger_rows, open_diary, problems, standing,
+}
 
 with test_tabs
 
 test "each kind of entry goes in the right column, newest first" {
   tab = open_diary()
-  buy(tab, 4, "Lunch", "8.40")
-  write(tab, "Money in", 2, "", "50")
-  lay_out(tab, 5, "Socks", "12.99")
-  write(tab, "Pocket money", 3, "", "15")
+  enter_purchase(tab, feb(4), "Lunch", "8.40")
+  enter(tab, "Money in", feb(2), "", "50")
+  enter_outlay(tab, feb(5), "Socks", "12.99")
+  enter(tab, "Pocket money", feb(3), "", "15")
   expect ledger_rows(tab) == [
     "Socks No. 3 Feb 5 Clothes Missing −$12.99 $126.60",
     "Lunch No. 1 Feb 4 Food and drink Missing −$8.40 $126.60",
@@ -48,7 +51,7 @@ test "a form with a gap or an impossible day says so, and keeps what was typed" 
 test "an amount that isn't a price is never saved" {
   tab = open_diary()
   tab.click("Write an entry")
-  fill_entry(tab, "Pocket money", 2, "", each("0", "-5", "1.234", "five", "1000000"))
+  fill_entry(tab, "Pocket money", feb(2), "", each("0", "-5", "1.234", "five", "1000000"))
   tab.click("Save and write another")
   tab.click("Save")
   tab.click("Cancel")
@@ -57,7 +60,7 @@ test "an amount that isn't a price is never saved" {
 
 test "an entry can be changed or deleted, and either can be undone" {
   tab = open_diary()
-  buy(tab, 4, "Lunch", "8.40")
+  enter_purchase(tab, feb(4), "Lunch", "8.40")
   tab.click("Edit Lunch, No. 1")
   tab.click("I paid")
   tab.click("I have the receipt")
@@ -77,7 +80,7 @@ test "a pile of receipts is written in one go, and an earlier title fills in the
   set_time_limit(120s)
   tab = open_diary()
   tab.click("Write an entry")
-  fill_entry(tab, "Purchase", 4, "Café lunch", "8.40", category: "Food and drink")
+  fill_entry(tab, "Purchase", feb(4), "Café lunch", "8.40", category: "Food and drink")
   tab.click("I have the receipt")
   tab.double_click("Save and write another")
   expect tab.value("Amount") == "" and not tab.is_checked("I have the receipt")
@@ -94,8 +97,8 @@ test "two tabs both keep their entries, and Undo can't erase the other's" {
   tab = open_diary()
   other = open_tab("/")
   other.click("Write an entry")
-  fill_entry(other, "Pocket money", 3, "", "15")
-  buy(tab, 4, "Lunch", "8.40")
+  fill_entry(other, "Pocket money", feb(3), "", "15")
+  enter_purchase(tab, feb(4), "Lunch", "8.40")
   other.click("Save")
   tab.click("Undo")
   expect tab.is_visible("That can't be undone, since the diary has changed again.")
@@ -104,7 +107,7 @@ test "two tabs both keep their entries, and Undo can't erase the other's" {
 
 test "a form that was left open doesn't take back another tab's change" {
   tab = open_diary()
-  buy(tab, 4, "Lunch", "8.40")
+  enter_purchase(tab, feb(4), "Lunch", "8.40")
   other = open_tab("/")
   for (opener, field) in [
     ("Edit Lunch, No. 1", "Amount"),
@@ -123,23 +126,23 @@ test "a form that was left open doesn't take back another tab's change" {
 test "the page says so when it can't save" {
   tab = open_diary()
   tab.set_storage_full(true)
-  buy(tab, 4, "Lunch", "8.40")
+  enter_purchase(tab, feb(4), "Lunch", "8.40")
   expect tab.has_text(css("main > .alert"), "couldn't save")
 }
 
 test "the warning names the entry with the same title, and not another at that price" {
   tab = open_diary()
-  lay_out(tab, 2, "Hat", "12.99")
-  lay_out(tab, 2, "Socks", "12.99")
+  enter_outlay(tab, feb(2), "Hat", "12.99")
+  enter_outlay(tab, feb(2), "Socks", "12.99")
   tab.click("Write an entry")
-  fill_entry(tab, "I paid", 2, "Socks", "12.99", category: "Clothes")
+  fill_entry(tab, "I paid", feb(2), "Socks", "12.99", category: "Clothes")
   expect tab.texts(css(".alert.warning"))
     == ["This looks like No. 2, “Socks”, $12.99 on Feb 2, 2027. Is it the same thing?"]
 }
 
 test "Delete doesn't erase what another tab has made of the entry" {
   tab = open_diary()
-  buy(tab, 4, "Lunch", "8.40")
+  enter_purchase(tab, feb(4), "Lunch", "8.40")
   other = open_tab("/")
   for each_tab in [tab, other] { each_tab.click("Edit Lunch, No. 1") }
   other.type("What was it?", "Dinner")
@@ -154,7 +157,7 @@ test "either way of saving keeps a mistyped amount and points to it, with no not
   typed = each("$4.50", "12,50")
   tab = open_diary()
   tab.click("Write an entry")
-  fill_entry(tab, "Purchase", 4, "Tea", typed, category: "Food and drink")
+  fill_entry(tab, "Purchase", feb(4), "Tea", typed, category: "Food and drink")
   for button in ["Save", "Save and write another"] {
     tab.click(button)
     expect tab.value("Amount") == typed and tab.is_focused(css("input:invalid"))

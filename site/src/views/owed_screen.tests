@@ -1,15 +1,17 @@
 import test_tabs { BrowserTab, css, open_tab, role }
+import ../rules/helpers { feb }
 import ../steps {
-  buy, count, go_to, lay_out, ledger_rows, open_diary, pay_back, problems, standing, write,
+  enter, enter_count, enter_outlay, enter_purchase, go_to, ledger_rows, open_diary, pay_back,
+  problems, standing,
 }
 
 with test_tabs
 
 fn owed_for_socks_and_a_hat() -> BrowserTab {
   tab = open_diary()
-  lay_out(tab, 5, "Socks", "12.99")
-  lay_out(tab, 3, "Hat", "7")
-  buy(tab, 4, "Lunch", "8.40")
+  enter_outlay(tab, feb(5), "Socks", "12.99")
+  enter_outlay(tab, feb(3), "Hat", "7")
+  enter_purchase(tab, feb(4), "Lunch", "8.40")
   go_to(tab, "Owed to you")
   tab
 }
@@ -70,8 +72,8 @@ test "a repaid entry is locked until its repayment is taken back" {
 
 test "she's stopped if the purse has already paid for what looks like the same thing" {
   tab = open_diary()
-  buy(tab, 4, "Coat", "80")
-  lay_out(tab, 5, "Coat", "80")
+  enter_purchase(tab, feb(4), "Coat", "80")
+  enter_outlay(tab, feb(5), "Coat", "80")
   go_to(tab, "Owed to you")
   tab.click("Pay it all back")
   expect tab.texts(css(".alert.warning")) == [
@@ -87,8 +89,8 @@ test "she's stopped if the purse has already paid for what looks like the same t
 
 test "a repayment that's written up late can go before that day's count" {
   tab = open_diary()
-  lay_out(tab, 3, "Hat", "7")
-  count(tab, 7, "93")
+  enter_outlay(tab, feb(3), "Hat", "7")
+  enter_count(tab, feb(7), "93")
   go_to(tab, "Owed to you")
   tab.click("Pay it all back")
   tab.type(role(:field, "Date"), "2027-02-07")
@@ -99,16 +101,16 @@ test "a repayment that's written up late can go before that day's count" {
 
 test "a hat at the same price doesn't hide the socks that she has been paid for" {
   tab = open_diary()
-  lay_out(tab, 2, "Hat", "12.99")
-  lay_out(tab, 2, "Socks", "12.99")
-  pay_back(tab, 3)
-  lay_out(tab, 2, "Socks", "12.99")
-  count(tab, 4, "74.02")
+  enter_outlay(tab, feb(2), "Hat", "12.99")
+  enter_outlay(tab, feb(2), "Socks", "12.99")
+  pay_back(tab, feb(3))
+  enter_outlay(tab, feb(2), "Socks", "12.99")
+  enter_count(tab, feb(4), "74.02")
   if each(true, false) {
     go_to(tab, "Owed to you")
     tab.click("Pay it all back")
   } else {
-    count(tab, 9, "61.03")
+    enter_count(tab, feb(9), "61.03")
   }
 
   expect tab.texts(css(".alert.warning")) == [
@@ -118,12 +120,12 @@ test "a hat at the same price doesn't hide the socks that she has been paid for"
 
 test "her tick doesn't cover a lookalike that turns up afterward" {
   tab = open_diary()
-  write(tab, "Purchase", 2, "Hat", "12.99", category: "Clothes")
-  lay_out(tab, 2, "Socks", "12.99")
+  enter(tab, "Purchase", feb(2), "Hat", "12.99", category: "Clothes")
+  enter_outlay(tab, feb(2), "Socks", "12.99")
   go_to(tab, "Owed to you")
   tab.click("Pay it all back")
   tab.click("These are different purchases")
-  buy(open_tab("/"), 3, "Socks", "12.99")
+  enter_purchase(open_tab("/"), feb(3), "Socks", "12.99")
   tab.click("I've taken it")
   expect heading(tab) == "You're owed $12.99"
   expect not tab.is_checked("These are different purchases")
@@ -134,11 +136,11 @@ test "her tick doesn't cover a lookalike that turns up afterward" {
 
 test "she can't be paid back before a count for something that she bought after it" {
   tab = open_diary()
-  count(tab, 7, "100")
+  enter_count(tab, feb(7), "100")
   go_to(tab, "Diary")
-  lay_out(tab, 7, "Hat", "7")
+  enter_outlay(tab, feb(7), "Hat", "7")
   is_repaid_first = each(false, true)
-  if is_repaid_first { pay_back(tab, 7) }
+  if is_repaid_first { pay_back(tab, feb(7)) }
   tab.click("Edit Hat, No. 1")
   tab.type("Before or after that day's count?", "After I counted")
   tab.click("Save")

@@ -1,9 +1,10 @@
 import test_tabs { BrowserTab, css, open_tab, role }
 import ../rules/diary { Diary }
 import ../rules/entries { Kind }
-import ../rules/helpers
+import ../rules/helpers { count, day, feb, lay_out, opened_with, split, write }
 import ../steps {
-  count, fill_entry, go_to, lay_out, open_diary, pay_back, problems, standing, verdicts,
+  enter_count, enter_outlay, fill_entry, go_to, open_diary, open_with, pay_back, problems, standing,
+  verdicts,
 }
 
 with test_tabs
@@ -11,17 +12,17 @@ with test_tabs
 fn warnings(tab: BrowserTab) -> List<Text> { tab.texts(css("dialog .alert.warning")) }
 
 // She has been paid back for a coat of February 2, and the form for another is filled in.
-fn with_a_second_coat(day: Int) -> BrowserTab {
+fn with_a_second_coat(on: Int) -> BrowserTab {
   tab = open_diary()
-  lay_out(tab, 2, "Coat", "49.99")
-  pay_back(tab, 3)
+  enter_outlay(tab, feb(2), "Coat", "49.99")
+  pay_back(tab, feb(3))
   tab.click("Write an entry")
-  fill_entry(tab, "I paid", day, "Coat", "49.99", category: "Clothes")
+  fill_entry(tab, "I paid", on, "Coat", "49.99", category: "Clothes")
   tab
 }
 
 test "a coat that's written again 14 days later isn't paid back without her tick" {
-  tab = with_a_second_coat(16)
+  tab = with_a_second_coat(feb(16))
   expect warnings(tab)
     == ["This looks like No. 1, “Coat”, $49.99 on Feb 2, 2027. Is it the same thing?"]
   tab.click("Save")
@@ -36,7 +37,7 @@ test "a coat that's written again 14 days later isn't paid back without her tick
 }
 
 test "a coat 15 days later raises no question" {
-  tab = with_a_second_coat(17)
+  tab = with_a_second_coat(feb(17))
   expect warnings(tab).is_empty()
   tab.click("Save")
   go_to(tab, "Owed to you")
@@ -51,9 +52,9 @@ const not_taken = "I haven't taken this already"
 
 fn with_socks_and_a_hat(counted: Str) -> BrowserTab {
   tab = open_diary()
-  lay_out(tab, 2, "Socks", "12.99")
-  lay_out(tab, 3, "Hat", "8")
-  count(tab, 7, counted)
+  enter_outlay(tab, feb(2), "Socks", "12.99")
+  enter_outlay(tab, feb(3), "Hat", "8")
+  enter_count(tab, feb(7), counted)
   tab
 }
 
@@ -65,8 +66,8 @@ fn choose(tab: BrowserTab, chosen: Str) {
   tab.click(css("main > header button"))
 }
 
-fn shortfall(day: Int, amount: Str) -> Text {
-  "The count of Feb {day}, 2027 was {amount} short, so you may have taken the money already. You can put that right on the count's screen."
+fn shortfall(date: Str, amount: Str) -> Text {
+  "The count of {date}, 2027 was {amount} short, so you may have taken the money already. You can put that right on the count's screen."
 }
 
 test "a count that's short by one price, or by the total, is named, and stops the repayment" {
@@ -75,7 +76,7 @@ test "a count that's short by one price, or by the total, is named, and stops th
 
   tab = with_socks_and_a_hat(counted)
   choose(tab, chosen)
-  expect warnings(tab) == [shortfall(7, short_by)]
+  expect warnings(tab) == [shortfall("Feb 7", short_by)]
   tab.click("I've taken it")
   expect problems(tab) == ["Check that you haven't taken this money already."]
   expect tab.texts(css("h1")) == ["You're owed $20.99"]
@@ -107,8 +108,8 @@ test "any other shortfall raises no question" {
 
 test "a count from before she paid raises no question" {
   tab = open_diary()
-  lay_out(tab, 8, "Socks", "12.99")
-  count(tab, 7, "87.01")
+  enter_outlay(tab, feb(8), "Socks", "12.99")
+  enter_count(tab, feb(7), "87.01")
   choose(tab, "socks")
   expect warnings(tab).is_empty()
   tab.click("I've taken it")
@@ -119,10 +120,10 @@ test "her tick doesn't cover a count that turns up afterward" {
   tab = with_socks_and_a_hat("87.01")
   choose(tab, "both")
   tab.click(not_taken)
-  count(open_tab("/"), 9, "79.01")
+  enter_count(open_tab("/"), feb(9), "79.01")
   tab.click("I've taken it")
   expect tab.texts(css("h1")) == ["You're owed $20.99"] and not tab.is_checked(not_taken)
-  expect warnings(tab) == [shortfall(7, "$12.99"), shortfall(9, "$8.00")]
+  expect warnings(tab) == [shortfall("Feb 7", "$12.99"), shortfall("Feb 9", "$8.00")]
   tab.click(not_taken)
   tab.click("I've taken it")
   expect tab.texts(css("h1")) == ["You aren't owed anything"]
@@ -133,8 +134,8 @@ test "a lookalike and a shortfall each take a tick of their own" {
     each((not_taken, "These are different purchases"), ("These are different purchases", not_taken))
 
   tab = open_diary()
-  for day in [2, 6] { lay_out(tab, day, "Socks", "12.99") }
-  count(tab, 7, "87.01")
+  for on in [2, 6] { enter_outlay(tab, feb(on), "Socks", "12.99") }
+  enter_count(tab, feb(7), "87.01")
   choose(tab, "both")
   tab.click(first)
   tab.click("I've taken it")
@@ -149,7 +150,7 @@ test "a repayment that makes a short count agree needs no tick, and a later one 
   choose(tab, "both")
   tab.type(role(:field, "Date"), "2027-02-08")
   tab.click("I've taken it")
-  expect warnings(tab) == [shortfall(7, "$20.99")] and problems(tab).size == 1
+  expect warnings(tab) == [shortfall("Feb 7", "$20.99")] and problems(tab).size == 1
 
   tab.type(role(:field, "Date"), "2027-02-05")
   expect warnings(tab).is_empty() and not tab.is_visible(not_taken)
@@ -159,23 +160,23 @@ test "a repayment that makes a short count agree needs no tick, and a later one 
 }
 
 test "an early repayment still needs the tick for a count that it doesn't make agree" {
-  (chosen, day, named): (Str, Str, List<Text>) = each(
-    ("socks", "05", [shortfall(9, "$12.99")]),
-    ("socks", "08", [shortfall(7, "$12.99")]),
-    ("both", "05", [shortfall(7, "$12.99"), shortfall(9, "$12.99")]),
+  (chosen, on, named): (Str, Int, List<Text>) = each(
+    ("socks", feb(5), [shortfall("Feb 9", "$12.99")]),
+    ("socks", feb(8), [shortfall("Feb 7", "$12.99")]),
+    ("both", feb(5), [shortfall("Feb 7", "$12.99"), shortfall("Feb 9", "$12.99")]),
   )
 
   tab = with_socks_and_a_hat("87.01")
-  count(tab, 9, "74.02")
+  enter_count(tab, feb(9), "74.02")
   choose(tab, chosen)
-  tab.type(role(:field, "Date"), "2027-02-{day}")
+  tab.type(role(:field, "Date"), "{day(on)}")
   tab.click("I've taken it")
   expect warnings(tab) == named and tab.texts(css("h1")) == ["You're owed $20.99"]
 }
 
 // Writes a coat of February 3, and splits a scarf off it.
 fn add_split_coat(edit diary: Diary, kind: Kind = :outlay(:clothes)) {
-  helpers.split(edit diary, helpers.write(edit diary, 34, "Coat", 49.99, kind), "Scarf", 9.99)
+  split(edit diary, write(edit diary, feb(3), "Coat", 49.99, kind), "Scarf", 9.99)
 }
 
 fn choose_entry(tab: BrowserTab, title: Str) {
@@ -198,12 +199,12 @@ const split_coat = "No. 1 and No. 2 (one split receipt), “Coat”, $49.99 on F
 test "a split receipt that's written again isn't paid for again without her tick" {
   (kind, repaid): (Kind, List<Int>) =
     each((:outlay(:clothes), [1, 2]), (:outlay(:clothes), [2]), (:purchase(:clothes), []))
-  var diary = helpers.opened_with(100.00)
+  var diary = opened_with(100.00)
   add_split_coat(edit diary, kind: kind)
-  for number in repaid { diary.repay(number, diary.end_of(helpers.day(35))) }
-  tab = steps.open_with(diary)
+  for number in repaid { diary.repay(number, diary.end_of(day(feb(4)))) }
+  tab = open_with(diary)
   tab.click("Write an entry")
-  fill_entry(tab, "I paid", 3, "Coat", "49.99", category: "Clothes")
+  fill_entry(tab, "I paid", feb(3), "Coat", "49.99", category: "Clothes")
   expect warnings(tab) == ["This looks like {split_coat}. Is it the same thing?"]
   tab.click("Save")
   choose_entry(tab, "Coat")
@@ -213,10 +214,10 @@ test "a split receipt that's written again isn't paid for again without her tick
 
 test "either part of a split second copy takes her tick, and its form warns her" {
   (title, number) = each(("Coat", 2), ("Scarf", 3))
-  var diary = helpers.opened_with(200.00)
-  diary.repay(helpers.lay_out(edit diary, 34, "Coat", 49.99), diary.end_of(helpers.day(35)))
+  var diary = opened_with(200.00)
+  diary.repay(lay_out(edit diary, feb(3), "Coat", 49.99), diary.end_of(day(feb(4))))
   add_split_coat(edit diary)
-  tab = steps.open_with(diary)
+  tab = open_with(diary)
   first = "No. 1, “Coat”, $49.99 on Feb 3, 2027"
   tab.click("Edit {title}, No. {number}")
   expect warnings(tab)
@@ -229,12 +230,12 @@ test "either part of a split second copy takes her tick, and its form warns her"
 }
 
 test "a coat that's a cent off a split receipt raises no question" {
-  var diary = helpers.opened_with(100.00)
+  var diary = opened_with(100.00)
   add_split_coat(edit diary)
-  tab = steps.open_with(diary)
-  pay_back(tab, 4)
+  tab = open_with(diary)
+  pay_back(tab, feb(4))
   tab.click("Write an entry")
-  fill_entry(tab, "I paid", 3, "Coat", "49.98", category: "Clothes")
+  fill_entry(tab, "I paid", feb(3), "Coat", "49.98", category: "Clothes")
   expect warnings(tab).is_empty()
   tab.click("Save")
   choose_entry(tab, "Coat")
@@ -244,14 +245,14 @@ test "a coat that's a cent off a split receipt raises no question" {
 }
 
 test "a count that's short by a split receipt stops the repayment of any part" {
-  var diary = helpers.opened_with(100.00)
+  var diary = opened_with(100.00)
   add_split_coat(edit diary)
-  helpers.write(edit diary, 33, "Taxi", 11.00, :outlay(:travel))
-  helpers.count(edit diary, 38, 50.01)
-  tab = steps.open_with(diary)
+  write(edit diary, feb(2), "Taxi", 11.00, :outlay(:travel))
+  count(edit diary, feb(7), 50.01)
+  tab = open_with(diary)
   chosen = each("all", "Coat", "Scarf")
   if chosen == "all" { choose(tab, chosen) } else { choose_entry(tab, chosen) }
-  expect warnings(tab).has(shortfall(7, "$49.99"))
+  expect warnings(tab).has(shortfall("Feb 7", "$49.99"))
   expect_it_takes_a_tick(tab, not_taken)
 }
 
@@ -262,12 +263,12 @@ test "a part that's split again is known only at its new amounts, and the receip
     ("40.00", []),
   )
 
-  var diary = helpers.opened_with(200.00)
+  var diary = opened_with(200.00)
   add_split_coat(edit diary)
   _ = diary.split(1, "Belt", 5.00, :other)
-  tab = steps.open_with(diary)
-  pay_back(tab, 4)
-  lay_out(tab, 3, "Coat", price)
+  tab = open_with(diary)
+  pay_back(tab, feb(4))
+  enter_outlay(tab, feb(3), "Coat", price)
   choose_entry(tab, "Coat")
   expect warnings(tab)
     == named.map(twin => "No. 4 looks like {twin} on Feb 3, 2027. The purse would pay for both.")

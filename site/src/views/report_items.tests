@@ -2,19 +2,19 @@
 import csv
 import test_tabs { BrowserTab, css, open_tab, role }
 import ../rules/entries { Entry }
-import ../rules/helpers
+import ../rules/helpers { buy, day_of, estimate, feb, jan, numbered, opened_with }
 import ../rules/money { Money }
 import ../steps {
-  count, download_backup, export_spreadsheet, go_to, ledger_rows, offer_backup, open_with, pay_back,
-  review_first,
+  download_backup, enter_count, export_spreadsheet, fill_entry, go_to, ledger_rows, offer_backup,
+  open_with, pay_back, review_first,
 }
 
 with test_tabs
 
 fn with_an_estimate() -> BrowserTab {
-  var diary = helpers.opened_with(100.00)
-  helpers.buy(edit diary, 30, "Lunch", 8.40)
-  helpers.estimate(edit diary, 37, "Groceries", 15.37)
+  var diary = opened_with(100.00)
+  buy(edit diary, jan(30), "Lunch", 8.40)
+  estimate(edit diary, feb(6), "Groceries", 15.37)
   open_with(diary)
 }
 
@@ -89,13 +89,13 @@ test "an estimate that she's owed for is marked as she pays herself back, and af
   tab.click("Pay it all back")
   expect tab.texts(css("dialog li")) == ["Groceries Estimated $15.37"]
   tab.click("Cancel")
-  pay_back(tab, 9)
+  pay_back(tab, feb(9))
   expect ledger_rows(tab)[0].starts_with("Paid back: Groceries For No. 2 Estimated")
 }
 
 test "a correction to an estimate calls it one, and leaves it marked" {
   tab = with_an_estimate()
-  count(tab, 20, "78.03")
+  enter_count(tab, feb(20), "78.03")
   review_first(tab)
   expect tab.has_text(
     css("dialog"),
@@ -106,9 +106,9 @@ test "a correction to an estimate calls it one, and leaves it marked" {
 }
 
 test "each year gives the total of its own estimates" {
-  var diary = helpers.opened_with(100.00)
-  for (on, cents) in [(30, 1537), (365, 200), (366, 450)] {
-    helpers.estimate(edit diary, on, "Groceries", Money.units(cents))
+  var diary = opened_with(100.00)
+  for (on, cents) in [(jan(30), 1537), (day_of(2027, 12, 31), 200), (day_of(2028, 1, 1), 450)] {
+    estimate(edit diary, on, "Groceries", Money.units(cents))
   }
 
   tab = open_with(diary)
@@ -120,12 +120,12 @@ test "each year gives the total of its own estimates" {
 
 test "an estimate that gets its duplicate's receipt is no longer one, and the dialog says so" {
   tab = with_an_estimate()
-  count(tab, 7, "76.23")
+  enter_count(tab, feb(7), "76.23")
   go_to(tab, "Diary")
   tab.click("Write an entry")
-  steps.fill_entry(tab, "Purchase", 12, "Groceries", "15.37", category: "Food and drink")
+  fill_entry(tab, "Purchase", feb(12), "Groceries", "15.37", category: "Food and drink")
   for label in ["I have the receipt", "Save"] { tab.click(label) }
-  count(tab, 14, "76.23")
+  enter_count(tab, feb(14), "76.23")
   review_first(tab)
   expect tab.has_text(css("dialog"), "No. 2 gets its receipt, and is no longer an estimate.")
   tab.click("Approve")
@@ -133,9 +133,9 @@ test "an estimate that gets its duplicate's receipt is no longer one, and the di
 }
 
 test "a part of an estimate has both marks and its note, and the year's estimates are as large" {
-  var diary = helpers.opened_with(100.00)
-  part = diary.split(helpers.estimate(edit diary, 37, "Groceries", 15.37), "Soap", 2.00, :care)
-  diary.amend(Entry { ..helpers.numbered(diary, part), note: "Two bars" })
+  var diary = opened_with(100.00)
+  part = diary.split(estimate(edit diary, feb(6), "Groceries", 15.37), "Soap", 2.00, :care)
+  diary.amend(Entry { ..numbered(diary, part), note: "Two bars" })
   tab = open_with(diary)
   expect ledger_rows(tab)[..2] == [
     "Soap No. 2 · Split from No. 1 · Two bars Estimated Feb 6 Health and care Missing −$2.00 $84.63",

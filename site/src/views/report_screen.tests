@@ -1,9 +1,10 @@
 import json
 import test_tabs { BrowserTab, css, open_tab, role }
 import ../rules/book { Book, Profile }
-import ../rules/helpers
+import ../rules/helpers { count, day_of, feb, opened_with }
 import ../steps {
-  buy, count, fill_entry, go_to, lay_out, open_diary, open_sample, review_first, write,
+  enter, enter_count, enter_outlay, enter_purchase, fill_entry, go_to, open_diary, open_sample,
+  review_first,
 }
 
 with test_tabs
@@ -11,22 +12,22 @@ with test_tabs
 // The purse should have 100 + 50 − 8.40 − 3.20 − 15 − 12.99 = 110.41, and is found 3.17 short.
 fn a_month() -> BrowserTab {
   tab = open_diary()
-  write(tab, "Money in", 1, "", "50")
+  enter(tab, "Money in", feb(1), "", "50")
   tab.click("Write an entry")
-  fill_entry(tab, "Purchase", 9, "Lunch", "8.40", category: "Food and drink")
+  fill_entry(tab, "Purchase", feb(9), "Lunch", "8.40", category: "Food and drink")
   tab.click("I have the receipt")
   tab.click("Save")
-  buy(tab, 2, "Apples", "3.20")
-  write(tab, "Pocket money", 3, "", "15")
-  lay_out(tab, 4, "Socks", "12.99")
+  enter_purchase(tab, feb(2), "Apples", "3.20")
+  enter(tab, "Pocket money", feb(3), "", "15")
+  enter_outlay(tab, feb(4), "Socks", "12.99")
   go_to(tab, "Owed to you")
   tab.click("Pay it all back")
   tab.type(role(:field, "Date"), "2027-02-05")
   tab.click("I've taken it")
   go_to(tab, "Diary")
-  lay_out(tab, 6, "Hat", "7")
-  count(tab, 1, "150")
-  count(tab, 14, "107.24")
+  enter_outlay(tab, feb(6), "Hat", "7")
+  enter_count(tab, feb(1), "150")
+  enter_count(tab, feb(14), "107.24")
   go_to(tab, "Report")
   tab
 }
@@ -89,7 +90,7 @@ test "a difference across the new year is in both years' reports" {
   tab.click("Opened the diary")
   tab.type(role(:field, "Date"), "2026-12-20")
   tab.click("Save")
-  count(tab, 1, "97")
+  enter_count(tab, feb(1), "97")
   go_to(tab, "Report")
   expect tab.texts(css(".purse dd")) == ["$100.00", "$0.00", "$0.00", "−$3.00", "$97.00"]
   tab.type("Year", "2026")
@@ -102,8 +103,8 @@ test "a difference across the new year is in both years' reports" {
 
 test "an approved correction takes its difference's place" {
   tab = open_diary()
-  for _ in 0..2 { buy(tab, 3, "Lunch", "8.88") }
-  count(tab, 7, "91.12")
+  for _ in 0..2 { enter_purchase(tab, feb(3), "Lunch", "8.88") }
+  enter_count(tab, feb(7), "91.12")
   tab.click(css(".suggestion:first-of-type button"))
   tab.click("Approve")
   go_to(tab, "Report")
@@ -115,9 +116,9 @@ test "an approved correction takes its difference's place" {
 
 test "what she's owed carries into the next year, and a correction stays with its count's year" {
   tab = open_diary()
-  lay_out(tab, 2, "Hat", "7")
-  for _ in 0..2 { buy(tab, 3, "Lunch", "8.88") }
-  count(tab, 7, "91.12")
+  enter_outlay(tab, feb(2), "Hat", "7")
+  for _ in 0..2 { enter_purchase(tab, feb(3), "Lunch", "8.88") }
+  enter_count(tab, feb(7), "91.12")
   review_first(tab)
   tab.click("Approve")
   go_to(tab, "Settings")
@@ -131,9 +132,9 @@ test "what she's owed carries into the next year, and a correction stays with it
 }
 
 test "a difference is in the report even if this device's clock is a year behind the diary" {
-  var diary = helpers.opened_with(50.00)
-  helpers.count(edit diary, 370, 50.00)
-  helpers.count(edit diary, 380, 45.00)
+  var diary = opened_with(50.00)
+  count(edit diary, day_of(2028, 1, 5), 50.00)
+  count(edit diary, day_of(2028, 1, 15), 45.00)
   tab = open_tab("/?screen=report")
   book = Book { profile: Profile { relative: "Daniel" }, diary }
   tab.store(:unsent, "cash-diary", "\{\"book\":{json.encode(book)}}")
@@ -146,7 +147,7 @@ test "a correction is listed in the year whose entry it changed, though its coun
   tab.type("The year begins in", "March")
   tab.click("Save")
   go_to(tab, "Diary")
-  buy(tab, 27, "Haircut", "21.50")
+  enter_purchase(tab, feb(27), "Haircut", "21.50")
   tab.click("Count the purse")
   tab.type("Cash in the purse", "87.50")
   tab.click("Check it")
@@ -161,8 +162,8 @@ test "a correction is listed in the year whose entry it changed, though its coun
 test "a note for the report is in it once, whether its count is off, agrees or was corrected" {
   (cash, is_corrected) = each(("78.50", false), ("87.50", false), ("87.50", true))
   tab = open_diary()
-  buy(tab, 3, "Haircut", "21.50")
-  count(tab, 7, cash)
+  enter_purchase(tab, feb(3), "Haircut", "21.50")
+  enter_count(tab, feb(7), cash)
   tab.click("Edit count or note")
   tab.type("Note for the report", "Ann counted it too.")
   tab.click("Save")

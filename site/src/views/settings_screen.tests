@@ -1,12 +1,13 @@
 import csv
 import test_tabs { css, open_tab }
-import ../steps { buy, count, go_to, lay_out, open_diary, standing }
+import ../rules/helpers { feb }
+import ../steps { enter_count, enter_outlay, enter_purchase, go_to, open_diary, standing }
 
 with test_tabs
 
 test "the year can begin in another month, and the report names her" {
   tab = open_diary()
-  buy(tab, 28, "Lunch", "8.40")
+  enter_purchase(tab, feb(28), "Lunch", "8.40")
   go_to(tab, "Settings")
   tab.type("Your name", "Maria Keller")
   tab.type("The year begins in", "March")
@@ -21,8 +22,8 @@ test "the year can begin in another month, and the report names her" {
 
 test "a backup restores the diary on another device, and a damaged one is refused" {
   tab = open_diary()
-  lay_out(tab, 3, "Socks", "12.99")
-  count(tab, 7, "97")
+  enter_outlay(tab, feb(3), "Socks", "12.99")
+  enter_count(tab, feb(7), "97")
   go_to(tab, "Settings")
   tab.click("Download a backup")
   backup = tab.downloads()[0].text()
@@ -39,7 +40,7 @@ test "a backup restores the diary on another device, and a damaged one is refuse
   expect standing(phone) == ["$97.00", "$12.99", "1"]
 
   // It replaces a diary only if she says so, and she can choose the same file again.
-  buy(phone, 9, "Tea", "2")
+  enter_purchase(phone, feb(9), "Tea", "2")
   for (answer, purse) in [("Cancel", "$95.00"), ("Restore it", "$97.00")] {
     go_to(phone, "Settings")
     phone.type(css("input[type=file]"), "backup.json")
@@ -51,9 +52,9 @@ test "a backup restores the diary on another device, and a damaged one is refuse
 
 test "the spreadsheet has every line, and no formula" {
   tab = open_diary()
-  buy(tab, 2, "=1+1", "8.40")
-  lay_out(tab, 3, "Socks, wool", "12.99")
-  count(tab, 7, "90")
+  enter_purchase(tab, feb(2), "=1+1", "8.40")
+  enter_outlay(tab, feb(3), "Socks, wool", "12.99")
+  enter_count(tab, feb(7), "90")
   go_to(tab, "Settings")
   tab.click("Export for a spreadsheet")
   expect csv.rows(tab.downloads()[0].text(), ',').map(row => row.join("|"))[1..] == [
@@ -98,7 +99,7 @@ test "a yes erases nothing if another tab has started a diary or written in this
     other.type("Cash in the purse", "50")
     other.click("Open the diary")
   } else {
-    buy(other, 2, "Lunch", "8.40")
+    enter_purchase(other, feb(2), "Lunch", "8.40")
   }
 
   tab.click("Erase it")

@@ -1,8 +1,8 @@
 import test_tabs { BrowserTab, css, open_tab, role }
-import ../rules/helpers
+import ../rules/helpers { buy, day_of, feb, opened_with }
 import ../steps {
-  buy, count, download_backup, export_spreadsheet, fill_entry, go_to, january, ledger_rows,
-  offer_backup, open_diary, pay_back, problems, standing, write,
+  download_backup, enter, enter_count, export_spreadsheet, fill_entry, go_to, ledger_rows,
+  offer_backup, open_diary, open_with, pay_back, problems, standing,
 }
 
 with test_tabs
@@ -10,9 +10,9 @@ with test_tabs
 fn with_a_supermarket_receipt() -> BrowserTab {
   tab = open_diary()
   tab.click("Write an entry")
-  fill_entry(tab, "Purchase", 2, "Supermarket", "23.40", category: "Food and drink")
+  fill_entry(tab, "Purchase", feb(2), "Supermarket", "23.40", category: "Food and drink")
   for label in ["I have the receipt", "Save"] { tab.click(label) }
-  count(tab, 7, "76.60")
+  enter_count(tab, feb(7), "76.60")
   go_to(tab, "Diary")
   tab
 }
@@ -134,7 +134,7 @@ test "money in, pocket money and an entry that isn't saved yet have no Split" {
   )
   tab = open_diary()
   tab.click("Write an entry")
-  fill_entry(tab, form, 2, "Cash", "15", category: category)
+  fill_entry(tab, form, feb(2), "Cash", "15", category: category)
   expect not tab.is_visible("Split")
   for label in ["Save", "Edit Cash, No. 1"] { tab.click(label) }
   expect tab.is_visible("Delete") and not tab.is_visible("Split")
@@ -142,7 +142,7 @@ test "money in, pocket money and an entry that isn't saved yet have no Split" {
 
 fn with_a_market_that_she_paid() -> BrowserTab {
   tab = open_diary()
-  write(tab, "I paid", 3, "Market", "30.00", category: "Food and drink")
+  enter(tab, "I paid", feb(3), "Market", "30.00", category: "Food and drink")
   tab
 }
 
@@ -157,7 +157,7 @@ test "she's owed for both parts of something that she paid for" {
 
 test "something that she has been paid back for is split only once the repayment is taken back" {
   tab = with_a_market_that_she_paid()
-  pay_back(tab, 5)
+  pay_back(tab, feb(5))
   for label in ["Edit Market, No. 1", "Split"] { tab.click(label) }
   expect problems(tab) == [
     "To split this, take its repayment back under Owed to you. Then split it, and write the repayment down again, dated Feb 5.",
@@ -169,14 +169,14 @@ test "something that she has been paid back for is split only once the repayment
   for label in ["Take back the repayment of No. 1", "Take it back"] { tab.click(label) }
   go_to(tab, "Diary")
   split(tab, "Market, No. 1", "Gloves", "12.00", "Clothes")
-  pay_back(tab, 5)
+  pay_back(tab, feb(5))
   expect standing(tab) == ["$70.00", "$0.00", "0"] and entry_rows(tab).size == 4
 }
 
 test "a part stays in its entry's year, has no note, and isn't a correction" {
-  tab = open_diary(on: "2026-12-20")
+  tab = open_diary(on: day_of(2026, 12, 20))
   tab.click("Write an entry")
-  fill_entry(tab, "Purchase", january(-1), "Chemist", "15.00", category: "Health and care")
+  fill_entry(tab, "Purchase", day_of(2026, 12, 30), "Chemist", "15.00", category: "Health and care")
   tab.type("Note", "For the trip")
   tab.click("Save")
   split(tab, "Chemist, No. 1", none, "4.50", "Gifts")
@@ -220,9 +220,9 @@ test "a part outlasts the entry that it was split from" {
 
 test "both forms fit a small phone" {
   set_time_limit(120s)
-  var diary = helpers.opened_with(100.00)
-  helpers.buy(edit diary, 33, "Supermarket", 23.40)
-  tab = steps.open_with(diary)
+  var diary = opened_with(100.00)
+  buy(edit diary, feb(2), "Supermarket", 23.40)
+  tab = open_with(diary)
   tab.resize(360, 740)
   for label in ["Edit Supermarket, No. 1", "Split"] {
     tab.click(label)
@@ -256,7 +256,7 @@ test "a split is refused if another tab has split, repaid or deleted the entry m
   fill_split(tab, "Market, No. 1", "Gloves", "12.00", "Clothes")
   match each("split", "repay", "delete") {
     "split" => split(other, "Market, No. 1", "Gloves", "12.00", "Clothes")
-    "repay" => pay_back(other, 5)
+    "repay" => pay_back(other, feb(5))
     else => for label in ["Edit Market, No. 1", "Delete"] { other.click(label) }
   }
 

@@ -1,9 +1,11 @@
 import test_tabs { BrowserTab, css, open_tab, role }
-import ../rules/helpers
+import ../rules/helpers {
+  buy, count, day_of, feb, jan, lay_out, opened_with, receive, split, write,
+}
 import ../rules/money { Amount }
 import ../steps {
-  buy, count, fill_entry, go_to, january, lay_out, open_diary, pay_back, review_first, standing,
-  verdicts, write,
+  download_backup, enter, enter_count, enter_outlay, enter_purchase, fill_entry, go_to, ledger_rows,
+  offer_backup, open_diary, open_with, pay_back, review_first, standing, verdicts,
 }
 
 with test_tabs
@@ -12,8 +14,8 @@ fn questions(tab: BrowserTab) -> List<Text> { tab.texts(css(".suggestion h3")) }
 
 fn with_a_mistyped_haircut() -> BrowserTab {
   tab = open_diary()
-  buy(tab, 3, "Haircut", "21.50")
-  count(tab, 7, "87.50")
+  enter_purchase(tab, feb(3), "Haircut", "21.50")
+  enter_count(tab, feb(7), "87.50")
   tab
 }
 
@@ -53,11 +55,11 @@ test "an approval is refused if another tab has changed the entry meanwhile" {
 
 test "a duplicate and a missed week are offered together, and the added entry has no receipt" {
   tab = open_diary()
-  write(tab, "Pocket money", 1, "", "15")
-  write(tab, "Pocket money", 8, "", "15")
-  buy(tab, 12, "Lunch", "8.88")
-  buy(tab, 12, "Lunch", "8.88")
-  count(tab, 16, "46.12")
+  enter(tab, "Pocket money", feb(1), "", "15")
+  enter(tab, "Pocket money", feb(8), "", "15")
+  enter_purchase(tab, feb(12), "Lunch", "8.88")
+  enter_purchase(tab, feb(12), "Lunch", "8.88")
+  enter_count(tab, feb(16), "46.12")
   expect questions(tab) == ["Was “Lunch” written down twice?", "Was “Pocket money” left out?"]
   tab.click("Review these together")
   expect tab.has_text(
@@ -73,8 +75,8 @@ test "a duplicate and a missed week are offered together, and the added entry ha
 
 test "a purchase that she really paid for becomes owed to her" {
   tab = open_diary()
-  buy(tab, 3, "Lunch", "8.88")
-  count(tab, 7, "100")
+  enter_purchase(tab, feb(3), "Lunch", "8.88")
+  enter_count(tab, feb(7), "100")
   expect questions(tab)
     == ["Did you pay for “Lunch” yourself?", "Did “Lunch” come after the count of Feb 7?"]
   review_first(tab)
@@ -85,9 +87,9 @@ test "a purchase that she really paid for becomes owed to her" {
 
 test "swapped digits are found in something that she has been paid back for" {
   tab = open_diary()
-  lay_out(tab, 2, "Hat", "21.50")
-  pay_back(tab, 3)
-  count(tab, 7, "87.50")
+  enter_outlay(tab, feb(2), "Hat", "21.50")
+  pay_back(tab, feb(3))
+  enter_count(tab, feb(7), "87.50")
   expect questions(tab)[0] == "Was “Hat” really $12.50?"
   review_first(tab)
   expect tab.has_text(
@@ -101,16 +103,16 @@ test "swapped digits are found in something that she has been paid back for" {
 
 test "a near miss gets no suggestion" {
   tab = open_diary()
-  buy(tab, 3, "Haircut", "21.50")
-  count(tab, 7, "87.51")
+  enter_purchase(tab, feb(3), "Haircut", "21.50")
+  enter_count(tab, feb(7), "87.51")
   expect questions(tab).is_empty()
     and tab.is_visible("Nothing in the diary explains it to the cent")
 }
 
 test "three suggestions are shown at first, and the rest on request" {
   tab = open_diary()
-  for day in 2..=5 { buy(tab, day, "Thing {day}", "{day}.12") }
-  count(tab, 7, "85.43")
+  for on in 2..=5 { enter_purchase(tab, feb(on), "Thing {on}", "{on}.12") }
+  enter_count(tab, feb(7), "85.43")
   expect questions(tab).size == 3
   tab.click("Show 1 more")
   expect questions(tab)[3..] == ["Was “Thing 5” really $5.21?"]
@@ -121,7 +123,7 @@ test "an approval is shown with its own count, and no other" {
   review_first(tab)
   tab.click("Approve")
   expect tab.count(css(".approved")) == 1
-  count(tab, 9, "87.50")
+  enter_count(tab, feb(9), "87.50")
   expect tab.count(css(".approved")) == 0
 }
 
@@ -146,11 +148,11 @@ test "a change to who paid, a repayment or a count is put to her just as it's th
   )
 
   tab = open_diary()
-  lay_out(tab, 2, "Hat", "11.11")
-  buy(tab, 4, "Lunch", "8.88")
-  lay_out(tab, 5, "Socks", "7.77")
-  count(tab, 3, "100")
-  count(tab, 7, cash)
+  enter_outlay(tab, feb(2), "Hat", "11.11")
+  enter_purchase(tab, feb(4), "Lunch", "8.88")
+  enter_outlay(tab, feb(5), "Socks", "7.77")
+  enter_count(tab, feb(3), "100")
+  enter_count(tab, feb(7), cash)
   review_first(tab)
   expect tab.has_text(css("dialog"), change)
   tab.click("Approve")
@@ -161,15 +163,15 @@ test "a change to who paid, a repayment or a count is put to her just as it's th
 // The same socks are in the diary twice, No. 1 has been paid back, and the purse is short again.
 fn with_socks_written_twice() -> BrowserTab {
   tab = open_diary()
-  for _ in 0..2 { lay_out(tab, 2, "Socks", "12.99") }
+  for _ in 0..2 { enter_outlay(tab, feb(2), "Socks", "12.99") }
   go_to(tab, "Owed to you")
   tab.click(css(".unpaid tbody tr:first-child input"))
   tab.click("Pay back $12.99")
   tab.type(role(:field, "Date"), "2027-02-03")
   tab.click("I've taken it")
   go_to(tab, "Diary")
-  count(tab, 4, "87.01")
-  count(tab, 9, "74.02")
+  enter_count(tab, feb(4), "87.01")
+  enter_count(tab, feb(9), "74.02")
   tab
 }
 
@@ -198,13 +200,13 @@ test "an explanation pays for a lookalike only if she says that it's a different
 
 test "an approval is refused if another tab has paid for a lookalike meanwhile" {
   tab = open_diary()
-  lay_out(tab, 2, "Socks", "12.99")
-  count(tab, 4, "100")
-  count(tab, 9, "87.01")
+  enter_outlay(tab, feb(2), "Socks", "12.99")
+  enter_count(tab, feb(4), "100")
+  enter_count(tab, feb(9), "87.01")
   tab.click("Review this fix")
 
   other = open_tab("/")
-  lay_out(other, 1, "Socks", "12.99")
+  enter_outlay(other, feb(1), "Socks", "12.99")
   go_to(other, "Owed to you")
   other.click(css(".unpaid tbody tr:first-child input"))
   other.click("Pay back $12.99")
@@ -218,11 +220,11 @@ test "an approval is refused if another tab has paid for a lookalike meanwhile" 
 
 test "her word about one lookalike doesn't cover another that turns up before she approves" {
   tab = open_diary()
-  write(tab, "Purchase", 2, "Hat", "12.99", category: "Clothes")
-  buy(tab, 3, "Market", "12.99")
-  lay_out(tab, 2, "Socks", "12.99")
-  count(tab, 4, "74.02")
-  count(tab, 8, "61.03")
+  enter(tab, "Purchase", feb(2), "Hat", "12.99", category: "Clothes")
+  enter_purchase(tab, feb(3), "Market", "12.99")
+  enter_outlay(tab, feb(2), "Socks", "12.99")
+  enter_count(tab, feb(4), "74.02")
+  enter_count(tab, feb(8), "61.03")
   tab.click("Review this fix")
   tab.click("They're different")
 
@@ -238,11 +240,11 @@ test "her word about one lookalike doesn't cover another that turns up before sh
 
 test "an explanation asks about the same socks four days apart, before it asks for approval" {
   tab = open_diary()
-  lay_out(tab, 2, "Socks", "12.99")
-  pay_back(tab, 7)
-  lay_out(tab, 6, "Socks", "12.99")
-  count(tab, 8, "87.01")
-  count(tab, 13, "74.02")
+  enter_outlay(tab, feb(2), "Socks", "12.99")
+  pay_back(tab, feb(7))
+  enter_outlay(tab, feb(6), "Socks", "12.99")
+  enter_count(tab, feb(8), "87.01")
+  enter_count(tab, feb(13), "74.02")
   expect questions(tab) == ["Did you already pay yourself back for “Socks”?"]
   tab.click("Review this fix")
   expect tab.is_visible("Are these different purchases?")
@@ -258,13 +260,13 @@ test "a duplicate's receipt or signature goes to the twin that stays" {
   )
 
   tab = open_diary()
-  write(tab, form, 6, "Scarf", "8.40", category: category)
+  enter(tab, form, feb(6), "Scarf", "8.40", category: category)
   tab.click("Write an entry")
-  fill_entry(tab, form, 8, "Scarf", "8.40", category: category)
+  fill_entry(tab, form, feb(8), "Scarf", "8.40", category: category)
   tab.click(tick)
   tab.click("Save")
-  count(tab, 7, "91.60")
-  count(tab, 14, "91.60")
+  enter_count(tab, feb(7), "91.60")
+  enter_count(tab, feb(14), "91.60")
   review_first(tab)
   change = "Delete No. 2, “Scarf”, $8.40 on Feb 8, 2027, as a duplicate of No. 1. No. 1 gets its {proof_name}."
   expect tab.has_text(css("dialog"), change)
@@ -281,8 +283,8 @@ test "a duplicate's receipt or signature goes to the twin that stays" {
 test "a misplaced decimal point is put right" {
   (typed, shown) = each(("125", "$125.00"), ("1250", "$1,250.00"), ("1.25", "$1.25"))
   tab = open_diary(cash: "200")
-  buy(tab, 2, "Chemist", typed)
-  count(tab, 7, "187.50")
+  enter_purchase(tab, feb(2), "Chemist", typed)
+  enter_count(tab, feb(7), "187.50")
   expect tab.texts(css(".suggestion li")) == [
     "Was “Chemist” really $12.50? No. 1, on Feb 2, is written as {shown}, which has the decimal point in another place.",
   ]
@@ -308,7 +310,7 @@ test "a miscount is on both screens, and its dialog and its correction give both
   )
 
   tab = open_diary()
-  for cash in ["90", "100"] { count(tab, 7, cash) }
+  for cash in ["90", "100"] { enter_count(tab, feb(7), cash) }
   tab.click(css(screen))
   expect questions(tab) == ["Did you really count $100.00 on Feb 7?"]
   tab.click("Review this fix")
@@ -328,20 +330,20 @@ test "a miscount is on both screens, and its dialog and its correction give both
 
 test "an approval is refused if it would now clear a count that its dialog didn't give" {
   tab = open_diary(cash: "74.50")
-  count(tab, 5, "47.50")
+  enter_count(tab, feb(5), "47.50")
   review_first(tab)
   expect tab.has_text(css("dialog"), "from $47.50 to $74.50. The count will then agree")
-  count(open_tab("/"), 9, "74.50")
+  enter_count(open_tab("/"), feb(9), "74.50")
   tab.click("Approve")
   expect tab.is_visible("The diary has changed, and that no longer fits. Nothing was corrected.")
   expect verdicts(tab) == ["Feb 9 $27.00 over", "Feb 5 $27.00 short"]
 }
 
 // The purse was counted on December 31, and found short by the price of the scarf.
-fn with_a_scarf_in_january(day: Int) -> BrowserTab {
-  tab = open_diary(on: "2026-12-20")
-  buy(tab, january(day), "Scarf", "8.40")
-  count(tab, january(0), "91.60")
+fn with_a_scarf(on: Int) -> BrowserTab {
+  tab = open_diary(on: day_of(2026, 12, 20))
+  enter_purchase(tab, on, "Scarf", "8.40")
+  enter_count(tab, day_of(2026, 12, 31), "91.60")
   tab
 }
 
@@ -349,8 +351,8 @@ const move_the_scarf = "Did “Scarf” come before the count of Dec 31, 2026?"
 const change_the_count = "Did you really count $100.00 on Dec 31, 2026?"
 
 test "a move that clears two counts is first on both screens, and is in both years' reports" {
-  tab = with_a_scarf_in_january(2)
-  count(tab, january(10), "91.60")
+  tab = with_a_scarf(jan(2))
+  enter_count(tab, jan(10), "91.60")
   expect verdicts(tab) == ["Jan 10 $8.40 over", "Dec 31, 2026 $8.40 short"]
   expect questions(tab) == [move_the_scarf, change_the_count, "Did you pay for “Scarf” yourself?"]
   tab.click(css(earlier_count))
@@ -372,18 +374,18 @@ test "a move that clears two counts is first on both screens, and is in both yea
 }
 
 test "an entry is moved from seven days away, and not from eight" {
-  (day, expected): (Int, List<Text>) =
-    each((7, [move_the_scarf, change_the_count]), (8, [change_the_count]))
-  tab = with_a_scarf_in_january(day)
-  count(tab, january(10), "91.60")
+  (on, expected): (Int, List<Text>) =
+    each((jan(7), [move_the_scarf, change_the_count]), (jan(8), [change_the_count]))
+  tab = with_a_scarf(on)
+  enter_count(tab, jan(10), "91.60")
   tab.click(css(earlier_count))
   expect questions(tab) == expected
 }
 
 test "a move is suggested if there's no next count, but not if it would alter that one's difference" {
-  tab = with_a_scarf_in_january(2)
+  tab = with_a_scarf(jan(2))
   expect questions(tab) == [move_the_scarf]
-  count(tab, january(10), "90")
+  enter_count(tab, jan(10), "90")
   expect questions(tab).is_empty()
   tab.click(css(earlier_count))
   expect questions(tab).is_empty()
@@ -391,8 +393,8 @@ test "a move is suggested if there's no next count, but not if it would alter th
 
 test "a lunch that's written again six days later is a duplicate, unless there's a third" {
   tab = open_diary()
-  for day in [2, 8] { buy(tab, day, "Lunch", "9.50") }
-  count(tab, 14, "90.50")
+  for on in [2, 8] { enter_purchase(tab, feb(on), "Lunch", "9.50") }
+  enter_count(tab, feb(14), "90.50")
   tab.click("Show 1 more")
   mix_up = "Did you pay for “Lunch” yourself?"
   others: List<Text> = [mix_up, mix_up, "Did “Lunch” come after the count of Feb 14?"]
@@ -407,16 +409,16 @@ test "a lunch that's written again six days later is a duplicate, unless there's
   tab.click("No, leave it")
 
   go_to(tab, "Diary")
-  buy(tab, 22, "Lunch", "9.50")
+  enter_purchase(tab, feb(22), "Lunch", "9.50")
   go_to(tab, "Counts")
   expect questions(tab) == others
 }
 
 test "a count that's short by all that she's owed suggests that she took it all" {
   tab = open_diary()
-  lay_out(tab, 2, "Socks", "12.99")
-  lay_out(tab, 3, "Hat", "8")
-  count(tab, 7, "79.01")
+  enter_outlay(tab, feb(2), "Socks", "12.99")
+  enter_outlay(tab, feb(3), "Hat", "8")
+  enter_count(tab, feb(7), "79.01")
   expect questions(tab) == ["Did you already pay yourself back for these 2 purchases?"]
   expect tab.has_text(css(".suggestion p"), "comes to just that amount: “Socks”, “Hat”.")
   review_first(tab)
@@ -433,12 +435,12 @@ test "a fare that was missed on a set weekday is added, or else both of the week
   tuesday = "Add “Bus”, $3.20 on Feb 2, 2027, with no receipt."
   friday = "Add “Bus”, $3.20 on Feb 5, 2027, with no receipt."
   has_tuesday = each(true, false)
-  var diary = helpers.opened_with(200.00)
-  for on in [5, 8, 12, 15, 19, 22, 26, 29] { helpers.buy(edit diary, on, "Bus", 3.20) }
-  helpers.count(edit diary, 31, 174.40)
-  tab = steps.open_with(diary)
-  if has_tuesday { buy(tab, 2, "Bus", "3.20") }
-  count(tab, 7, "168")
+  var diary = opened_with(200.00)
+  for on in [5, 8, 12, 15, 19, 22, 26, 29] { buy(edit diary, jan(on), "Bus", 3.20) }
+  count(edit diary, jan(31), 174.40)
+  tab = open_with(diary)
+  if has_tuesday { enter_purchase(tab, feb(2), "Bus", "3.20") }
+  enter_count(tab, feb(7), "168")
   expect verdicts(tab)[0] == if has_tuesday { "Feb 7 $3.20 short" } else { "Feb 7 $6.40 short" }
   expect tab.count(css(".suggestion")) == 1
   expect tab.texts(css(".suggestion p")).last()
@@ -447,17 +449,17 @@ test "a fare that was missed on a set weekday is added, or else both of the week
   changes = if has_tuesday { "{friday}" } else { "{tuesday} {friday}" }
   expect tab.texts(css("dialog p"))[0].starts_with("{changes} The count will then agree")
   tab.click("Approve")
-  expect steps.ledger_rows(tab)
+  expect ledger_rows(tab)
     == ["Bus No. 9 Feb 2 Missing −$3.20 $171.20", "Bus No. 10 Feb 5 Missing −$3.20 $168.00"]
 }
 
 fn with_groceries_on_saturdays(counted: Str) -> BrowserTab {
-  var diary = helpers.opened_with(200.00)
+  var diary = opened_with(200.00)
   prices: List<Amount> = [12.00, 18.50, 14.25, 16.10]
-  for week, price in prices { helpers.buy(edit diary, 9 + 7 * week, "Groceries", price) }
-  helpers.count(edit diary, 31, 139.15)
-  tab = steps.open_with(diary)
-  count(tab, 7, counted)
+  for week, price in prices { buy(edit diary, jan(9) + 7 * week, "Groceries", price) }
+  count(edit diary, jan(31), 139.15)
+  tab = open_with(diary)
+  enter_count(tab, feb(7), counted)
   tab
 }
 
@@ -472,7 +474,7 @@ test "a price that varies is added as an estimate, and is no price for the next 
   change = "Add “Groceries”, $15.37 on Feb 6, 2027, with no receipt. {worked_back}"
   expect tab.has_text(css("dialog"), change)
   tab.click("Approve")
-  expect steps.ledger_rows(tab) == ["Groceries No. 5 Estimated Feb 6 Missing −$15.37 $123.78"]
+  expect ledger_rows(tab) == ["Groceries No. 5 Estimated Feb 6 Missing −$15.37 $123.78"]
   go_to(tab, "Report")
   for _ in 0..2 {
     expect tab.texts(css(".categories tfoot")) == ["All spending $76.22 $76.22"]
@@ -482,7 +484,7 @@ test "a price that varies is added as an estimate, and is no price for the next 
   }
 
   go_to(tab, "Diary")
-  count(tab, 14, "108.41")
+  enter_count(tab, feb(14), "108.41")
   expect tab.texts(css(".suggestion p"))
     == ["It comes every week and is in the diary 5 times, but not around Feb 13. {worked_back}"]
 }
@@ -497,13 +499,16 @@ test "a shortfall above every price isn't estimated, nor is one that an earlier 
     "Add “Groceries”, $14.25 on Feb 6, 2027, with no receipt. The count will",
   )
   tab.click("Approve")
-  expect steps.ledger_rows(tab) == ["Groceries No. 5 Feb 6 Missing −$14.25 $124.90"]
+  expect ledger_rows(tab) == ["Groceries No. 5 Feb 6 Missing −$14.25 $124.90"]
 }
 
 test "she's asked if she paid for either of two lookalikes, after the duplicate" {
   tab = open_diary()
-  for title in ["Shirt", "Slippers"] { write(tab, "Purchase", 2, title, "15", category: "Clothes") }
-  count(tab, 14, "85")
+  for title in ["Shirt", "Slippers"] {
+    enter(tab, "Purchase", feb(2), title, "15", category: "Clothes")
+  }
+
+  enter_count(tab, feb(14), "85")
   expect questions(tab) == [
     "Was “Slippers” written down twice?",
     "Did you pay for “Shirt” yourself?",
@@ -525,8 +530,8 @@ test "she's asked if she paid for either of two lookalikes, after the duplicate"
 
 test "she's asked if she paid for either of two fares that are three days apart" {
   tab = open_diary()
-  for day in [2, 5] { buy(tab, day, "Bus", "3.20") }
-  count(tab, 14, "96.80")
+  for on in [2, 5] { enter_purchase(tab, feb(on), "Bus", "3.20") }
+  enter_count(tab, feb(14), "96.80")
   mix_up = "Did you pay for “Bus” yourself?"
   expect questions(tab) == ["Was “Bus” written down twice?", mix_up, mix_up]
   expect tab.texts(css(".suggestion p")).map(evidence => evidence.first_bytes(5))
@@ -535,9 +540,9 @@ test "she's asked if she paid for either of two fares that are three days apart"
 
 test "one repayment that she didn't write is suggested, though she's owed for a hat too" {
   tab = open_diary()
-  lay_out(tab, 2, "Socks", "12.99")
-  lay_out(tab, 3, "Hat", "8")
-  count(tab, 7, "87.01")
+  enter_outlay(tab, feb(2), "Socks", "12.99")
+  enter_outlay(tab, feb(3), "Hat", "8")
+  enter_count(tab, feb(7), "87.01")
   expect questions(tab)
     == ["Was “Socks” paid for from the purse?", "Did you already pay yourself back for “Socks”?"]
   tab.click(css(".suggestion:last-of-type button"))
@@ -547,15 +552,16 @@ test "one repayment that she didn't write is suggested, though she's owed for a 
 }
 
 test "an extra visit that's split under one title doesn't move the regular one" {
-  var diary = Diary(helpers.day(-91), 200.00)
+  var diary = opened_with(200.00, on: day_of(2026, 10, 1))
+  for on in [day_of(2026, 10, 5), day_of(2026, 11, 5), day_of(2026, 12, 5), jan(5)] {
+    buy(edit diary, on, "Chemist", 15.00)
+  }
 
-  // These are the 5th of October to January.
-  for on in [-87, -56, -26, 5] { helpers.buy(edit diary, on, "Chemist", 15.00) }
-  helpers.split(edit diary, helpers.buy(edit diary, 20, "Chemist", 9.00), "Chemist", 4.00)
-  helpers.count(edit diary, 31, 131.00)
-  tab = steps.open_with(diary)
+  split(edit diary, buy(edit diary, jan(20), "Chemist", 9.00), "Chemist", 4.00)
+  count(edit diary, jan(31), 131.00)
+  tab = open_with(diary)
   expect tab.texts(css(".reminders button")) == ["Chemist · $15.00 · Feb 5"]
-  count(tab, 10, "116")
+  enter_count(tab, feb(10), "116")
   expect questions(tab) == ["Was “Chemist” left out?"]
   review_first(tab)
   expect tab.has_text(
@@ -575,11 +581,11 @@ fn approve(tab: BrowserTab, position: Int, changes: Str) {
 
 test "a count that's short by a split receipt offers both of its mix-ups, for every part" {
   (position, mark) = each((1, "as paid from the purse"), (2, "as paid back on Feb 7, 2027"))
-  var diary = helpers.opened_with(100.00)
-  helpers.split(edit diary, helpers.lay_out(edit diary, 34, "Coat", 49.99), "Scarf", 9.99)
-  helpers.write(edit diary, 33, "Taxi", 11.00, :outlay(:travel))
-  tab = steps.open_with(diary)
-  count(tab, 7, "50.01")
+  var diary = opened_with(100.00)
+  split(edit diary, lay_out(edit diary, feb(3), "Coat", 49.99), "Scarf", 9.99)
+  write(edit diary, feb(2), "Taxi", 11.00, :outlay(:travel))
+  tab = open_with(diary)
+  enter_count(tab, feb(7), "50.01")
   expect questions(tab)
     == ["Was “Coat” paid for from the purse?", "Did you already pay yourself back for “Coat”?"]
   expect tab.texts(css(".suggestion p"))[position - 1]
@@ -595,14 +601,14 @@ test "a count that's short by a split receipt offers both of its mix-ups, for ev
 
 // Each copy of the supermarket's receipt says whether it has toothpaste split off.
 fn with_supermarkets(are_split: [Bool], counted: Str) -> BrowserTab {
-  var diary = helpers.opened_with(100.00)
+  var diary = opened_with(100.00)
   for is_split in are_split {
-    number = helpers.buy(edit diary, 33, "Supermarket", 23.40)
-    if is_split { helpers.split(edit diary, number, "Toothpaste", 3.15) }
+    number = buy(edit diary, feb(2), "Supermarket", 23.40)
+    if is_split { split(edit diary, number, "Toothpaste", 3.15) }
   }
 
-  tab = steps.open_with(diary)
-  count(tab, 7, counted)
+  tab = open_with(diary)
+  enter_count(tab, feb(7), counted)
   tab
 }
 
@@ -645,18 +651,18 @@ test "one suggestion marks both parts of a split receipt as paid by her" {
 }
 
 test "a duplicate's receipt goes to every part of its twin, and a backup keeps that correction" {
-  var diary = helpers.opened_with(100.00)
-  helpers.split(edit diary, helpers.lay_out(edit diary, 34, "Coat", 49.99), "Scarf", 9.99)
-  tab = steps.open_with(diary)
+  var diary = opened_with(100.00)
+  split(edit diary, lay_out(edit diary, feb(3), "Coat", 49.99), "Scarf", 9.99)
+  tab = open_with(diary)
   tab.click("Write an entry")
-  fill_entry(tab, "Purchase", 3, "Coat", "49.99", category: "Clothes")
+  fill_entry(tab, "Purchase", feb(3), "Coat", "49.99", category: "Clothes")
   for label in ["I have the receipt", "Save"] { tab.click(label) }
-  count(tab, 14, "100")
+  enter_count(tab, feb(14), "100")
   changes = "Delete No. 3, “Coat”, $49.99 on Feb 3, 2027, as a duplicate of No. 1 and No. 2 (one split receipt). No. 1 gets its receipt. No. 2 gets its receipt."
   approve(tab, 1, changes)
 
   phone = open_tab("/", browser: "phone")
-  steps.offer_backup(phone, steps.download_backup(tab))
+  offer_backup(phone, download_backup(tab))
   phone.click("Restore it")
   go_to(phone, "Report")
   expect phone.texts(css(".categories tfoot")) == ["All spending $0.00 $49.99"]
@@ -670,7 +676,7 @@ test "a split receipt is moved across a count as one, and one correction gives b
   changes = "Move No. 1, “Supermarket”, $20.25 on Feb 2, 2027, {place} Move No. 2, “Toothpaste”, $3.15 on Feb 2, 2027, {place}"
   approve(tab, 2, changes)
   go_to(tab, "Diary")
-  expect steps.ledger_rows(tab)[..3] == [
+  expect ledger_rows(tab)[..3] == [
     "Toothpaste No. 2 · Split from No. 1 Feb 7 Gifts Missing −$3.15 $76.60",
     "Supermarket No. 1 Feb 7 Food and drink Missing −$20.25 $79.75",
     "Counted the purse Agrees Feb 7 Count $100.00",
@@ -716,18 +722,18 @@ fn proposed_changes(tab: BrowserTab) -> List<Text> {
   })
 }
 
-fn addition(title: Str, amount: Str, day: Int) -> Text {
-  "Add “{title}”, {amount} on Feb {day}, 2027, with no receipt."
+fn addition(title: Str, amount: Str, date: Str) -> Text {
+  "Add “{title}”, {amount} on {date}, 2027, with no receipt."
 }
 
 test "three pairs at most are offered" {
-  var diary = helpers.opened_with(100.00)
-  for on in [4, 11, 18, 25] { helpers.receive(edit diary, on, 50.00) }
-  helpers.count(edit diary, 31, 300.00)
-  tab = steps.open_with(diary)
-  count(tab, 23, "400")
-  expect proposed_changes(tab) == [8, 15, 22].map(day => {
-    "{addition("Allowance", "$50.00", 1)} {addition("Allowance", "$50.00", day)}"
+  var diary = opened_with(100.00)
+  for on in [jan(4), jan(11), jan(18), jan(25)] { receive(edit diary, on, 50.00) }
+  count(edit diary, jan(31), 300.00)
+  tab = open_with(diary)
+  enter_count(tab, feb(23), "400")
+  expect proposed_changes(tab) == ["Feb 8", "Feb 15", "Feb 22"].map(date => {
+    "{addition("Allowance", "$50.00", "Feb 1")} {addition("Allowance", "$50.00", date)}"
   })
 
   expect tab.count(css(".suggestions > button")) == 0
@@ -735,19 +741,20 @@ test "three pairs at most are offered" {
 
 test "a pair is tried only if no single missed entry fits" {
   has_haircuts = each(true, false)
-  var diary = Diary(helpers.day(-30), 200.00)
-  for on in [-10, 4, 18] {
-    helpers.write(edit diary, on, "Pocket money", 10.00, :purchase(:pocket_money))
+  var diary = opened_with(200.00, on: day_of(2026, 12, 1))
+  for on in [day_of(2026, 12, 21), jan(4), jan(18)] {
+    write(edit diary, on, "Pocket money", 10.00, :purchase(:pocket_money))
   }
 
   if has_haircuts {
-    for on in [-21, 10] { helpers.buy(edit diary, on, "Haircut", 20.00) }
+    for on in [day_of(2026, 12, 10), jan(10)] { buy(edit diary, on, "Haircut", 20.00) }
   }
 
-  helpers.count(edit diary, 31, if has_haircuts { 130.00 } else { 170.00 })
-  tab = steps.open_with(diary)
-  count(tab, 20, if has_haircuts { "110" } else { "150" })
-  pair = "{addition("Pocket money", "$10.00", 1)} {addition("Pocket money", "$10.00", 15)}"
+  count(edit diary, jan(31), if has_haircuts { 130.00 } else { 170.00 })
+  tab = open_with(diary)
+  enter_count(tab, feb(20), if has_haircuts { "110" } else { "150" })
+  pair =
+    "{addition("Pocket money", "$10.00", "Feb 1")} {addition("Pocket money", "$10.00", "Feb 15")}"
   expect proposed_changes(tab)
-    == [if has_haircuts { addition("Haircut", "$20.00", 10) } else { pair }]
+    == [if has_haircuts { addition("Haircut", "$20.00", "Feb 10") } else { pair }]
 }
