@@ -1,10 +1,10 @@
 import json
 import test_tabs { BrowserTab, css, open_tab }
-import ./rules/book { Profile }
-import ./rules/helpers { buy, count, day_of, feb, jan, opened_with, receive }
+import ./rules/diary { Diary }
+import ./rules/helpers { book_of, buy, count, day_of, feb, jan, opened_with, receive }
 import ./steps {
   enter_count, enter_outlay, enter_purchase, go_to, offer_backup, open_diary, open_sample,
-  open_with, pay_back, standing,
+  open_with, pay_back, saved, saved_form, set_saved, standing,
 }
 
 with test_tabs
@@ -52,10 +52,10 @@ test "no dialog changes or removes something that's no longer as it shows" {
   tab.click(opener)
 
   // Another tab changes all three amounts.
-  changed = tab.stored(:unsent, "cash-diary")?.replace(".41", ".42") else panic("it was saved")
-  tab.store(:unsent, "cash-diary", changed)
+  changed = saved(tab).replace(".41", ".42")
+  set_saved(tab, changed)
   tab.click(button)
-  is_untouched = tab.stored(:unsent, "cash-diary") == changed
+  is_untouched = saved(tab) == changed
   expect is_untouched
     and tab.has_text(css("body"), "This has changed since you opened it. {advice}")
 }
@@ -66,7 +66,7 @@ test "clicking and typing at random never breaks the page" {
 }
 
 // Each week has an allowance, ten purchases and a count, and the last week has a mistyped haircut.
-fn five_years() -> Book {
+fn five_years() -> Diary {
   opened = day_of(2022, 1, 26)
   var diary = opened_with(20.00, on: opened)
   for week in 0..260 {
@@ -78,13 +78,12 @@ fn five_years() -> Book {
 
   buy(edit diary, jan(30), "Haircut", 21.50)
   count(edit diary, jan(31), 7.50)
-  Book { profile: Profile { relative: "Daniel" }, diary }
+  diary
 }
 
 test "a diary of five years is still checked and corrected" {
   set_time_limit(240s)
-  tab = open_tab("/")
-  tab.store(:unsent, "cash-diary", "\{\"book\":{json.encode(five_years())}}")
+  tab = open_with(five_years())
   tab.click("Look into $9.00 over")
   tab.click(css(".suggestion:first-of-type button"))
   tab.click("Approve")
@@ -101,23 +100,23 @@ table Question       | answer: Str  | outcome: Str {
   replace_unreadable | "Replace it" | "replaced"
 }
 
-fn book_of(relative: Str, is_sample: Bool = false) -> Text {
-  json.encode(Book { profile: Profile { relative }, diary: opened_with(100.00), is_sample })
+fn backup_of(relative: Str, is_sample: Bool = false) -> Text {
+  json.encode(Book { ..book_of(opened_with(100.00), relative: relative), is_sample })
 }
 
 fn Question.ask(self, tab: BrowserTab) {
   book = match self {
-    :erase | :restore => book_of("Daniel")
-    :clear_sample => book_of("Daniel", is_sample: true)
+    :erase | :restore => backup_of("Daniel")
+    :clear_sample => backup_of("Daniel", is_sample: true)
     :restore_unreadable | :replace_unreadable => `{"relative":"Daniel"}`
   }
 
-  tab.store(:unsent, "cash-diary", "\{\"book\":{book}}")
+  set_saved(tab, saved_form(book))
   if self is :erase | :restore { go_to(tab, "Settings") }
   match self {
     :erase => tab.click("Erase this diary")
     :clear_sample => tab.click("Start my own")
-    :restore | :restore_unreadable => offer_backup(tab, book_of("Ben"))
+    :restore | :restore_unreadable => offer_backup(tab, backup_of("Ben"))
     :replace_unreadable => tab.click("Look around a sample diary")
   }
 }
@@ -126,13 +125,13 @@ test "whatever she's asked, a yes does away with only what was saved when she wa
   question = each(Question.all)
   tab = open_tab("/")
   question.ask(tab)
-  seen = tab.stored(:unsent, "cash-diary") else panic("it was saved")
+  seen = saved(tab)
 
   // Another tab leaves it alone, changes it, starts another, or saves one that can't be read.
-  now = each(seen, seen.replace("Daniel", "Dan"), "\{\"book\":{book_of("Ann")}}", `{"book":7}`)
-  if now != seen { tab.store(:unsent, "cash-diary", now) }
+  now = each(seen, seen.replace("Daniel", "Dan"), saved_form(backup_of("Ann")), `{"book":7}`)
+  if now != seen { set_saved(tab, now) }
   tab.click(question.answer)
-  is_untouched = tab.stored(:unsent, "cash-diary") == now
+  is_untouched = saved(tab) == now
   expect is_untouched == (now != seen)
   refusal = "The diary has changed since you were asked. Nothing was {question.outcome}."
   expect tab.is_visible(refusal) == is_untouched

@@ -1,5 +1,5 @@
+import ./helpers { book_of, buy, count, day, lay_out, numbered, opened_with }
 import ./model
-import ./helpers { buy, count, day, lay_out, numbered, opened_with }
 import ./entries { Entry }
 
 // The year ends on day 365, and the purse should then have 76.27.
@@ -24,7 +24,7 @@ test "whatever the slip, each year whose figures its correction changes lists it
   offers = explanations.explain_count(diary, id)
   expect not offers.is_empty()
   for offer in offers {
-    var book = Book { profile: Profile { relative: "Daniel" }, diary }
+    var book = book_of(diary)
     book.approve(id, offer, day(800))
     for year in report.years_of(diary, day(800), 1) {
       (was, now) = (report.report(diary, year), report.report(book.diary, year))
@@ -52,7 +52,7 @@ test "a correction is listed in the year of the twin that gets its receipt" {
   has_receipt = each(false, true)
   diary.amend(Entry { ..numbered(diary, 2), has_receipt })
   id = count(edit diary, 370, 91.60)
-  var book = Book { profile: Profile { relative: "Daniel" }, diary }
+  var book = book_of(diary)
   book.approve(id, explanations.explain_count(diary, id)[0], day(371))
   expect report.years_of(diary, day(371), 1).map(year => book.corrections_in(year).size)
     == [if has_receipt { 1 } else { 0 }, 1]
@@ -62,7 +62,7 @@ test "a miscount is listed in both counts' years, from whichever screen it's app
   var diary = opened_with(100.00)
   ids = [count(edit diary, 365, 90.00), count(edit diary, 370, 100.00)]
   id = ids[each(0, 1)]
-  var book = Book { profile: Profile { relative: "Daniel" }, diary }
+  var book = book_of(diary)
   book.approve(id, explanations.explain_count(diary, id)[0], day(800))
   expect report.years_of(diary, day(800), 1).map(year => book.corrections_in(year).size)
     == [1, 1, 0]
@@ -73,7 +73,7 @@ test "a move is listed in the entry's old year, though no count is in that" {
   var diary = opened_with(100.00)
   buy(edit diary, 364, "Scarf", 8.88)
   id = count(edit diary, 367, 100.00)
-  var book = Book { profile: Profile { relative: "Daniel" }, diary }
+  var book = book_of(diary)
   book.approve(id, explanations.explain_count(diary, id)[1], day(800))
   expect numbered(book.diary, 1).when.date == day(367)
   expect report.years_of(diary, day(800), 1).map(year => book.corrections_in(year).size)
@@ -84,7 +84,7 @@ test "whatever she approves, a backup reads back just as it was written" (seed: 
   diary = model.busy_diary(seed)
   for counted in diary.counts {
     for offer in explanations.explain_count(diary, counted.id()) {
-      var book = Book { profile: Profile { relative: "Daniel" }, diary }
+      var book = book_of(diary)
       book.approve(counted.id(), offer, day(60), cleared: explanations.doubts_about(diary, offer))
       expect json.try_decode<Book>(json.encode(book)) == book
     }

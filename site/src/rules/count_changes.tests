@@ -1,9 +1,7 @@
-import ./book { Book, Profile }
-import ./helpers { buy, count, day, opened_with }
+import ./book { Book }
+import ./helpers { book_of, buy, count, day, opened_with }
 import ./money { Cash, Money }
 import ./report
-
-fn book_of(diary: Diary) -> Book { Book { profile: Profile { relative: "Daniel" }, diary } }
 
 // The years whose reports have the book's one line.
 fn printed_in(book: Book, today: Date) -> List<Int> {

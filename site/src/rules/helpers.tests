@@ -1,5 +1,6 @@
 // Short ways to write dates, entries and diaries in tests.
 import time { Date }
+import ./book { Book, Profile }
 import ./checks
 import ./diary { Diary }
 import ./entries { Entry, Kind }
@@ -32,6 +33,10 @@ pub fn due_on(first: Date, rhythm: Rhythm, turn: Int) -> Int {
 }
 
 pub fn opened_with(cash: Cash, on: Int = 1) -> Diary { Diary(day(on), cash) }
+
+pub fn book_of(diary: Diary, relative: Str = "Daniel") -> Book {
+  Book { profile: Profile { relative }, diary }
+}
 
 // Writes an entry at the end of a day, and returns its number.
 pub fn write(edit diary: Diary, on: Int, title: Str, amount: Amount, kind: Kind) -> ignorable Int {

@@ -1,5 +1,4 @@
-import ./book { Profile }
-import ./helpers { day, lay_out, numbered, opened_with }
+import ./helpers { book_of, day, lay_out, numbered, opened_with }
 
 test "a repayment is named if its day or amount differs, and not if its entry was only retitled" {
   var diary = opened_with(100.00)
@@ -7,7 +6,7 @@ test "a repayment is named if its day or amount differs, and not if its entry wa
     diary.repay(lay_out(edit diary, 2, title, 21.50), diary.end_of(day(5)))
   }
 
-  backup = Book { profile: Profile { relative: "Daniel" }, diary }
+  backup = book_of(diary)
   diary.amend(Entry { ..numbered(diary, 1), title: "Wool socks" })
   diary.take_back_repayment(2)
   diary.repay(2, diary.end_of(day(6)))

@@ -1,8 +1,8 @@
-import test_tabs { BrowserTab, css, open_tab, role }
+import test_tabs { BrowserTab, css, open_tab }
 import ../rules/helpers { feb }
 import ../steps {
-  download_backup, enter_count, enter_outlay, enter_purchase, fill_entry, go_to, offer_backup,
-  open_diary, pay_back, review_first, standing,
+  change_count, download_backup, enter_count, enter_outlay, enter_purchase, enter_split,
+  enter_with_receipt, go_to, offer_backup, open_diary, pay_back, review_first, saved, standing,
 }
 
 with test_tabs
@@ -41,32 +41,26 @@ test "with no diary in the browser, the question says nothing of losses" {
 type Change = entry | receipt | deletion | repayment | count | note | approval | recount | settings
 
 fn Change.make(self, tab: BrowserTab) {
-  go_to(tab, if self is :note | :approval | :recount { "Counts" } else { "Diary" })
+  go_to(tab, if self == :approval { "Counts" } else { "Diary" })
   match self {
     :entry => enter_purchase(tab, feb(9), "Tea", "2")
     :receipt => for step in ["Edit Hat, No. 1", "I have the receipt", "Save"] { tab.click(step) }
     :deletion => for step in ["Edit Hat, No. 1", "Delete"] { tab.click(step) }
     :repayment => pay_back(tab, feb(9))
     :count => enter_count(tab, feb(9), "50")
-    :note => edit_count(tab, "Note for the report", "Ann counted it too.")
+    :note => change_count(tab, "Note for the report", "Ann counted it too.")
     :approval => {
       review_first(tab)
       tab.click("Approve")
     }
     // The count ends up as it was, with two more lines about it.
-    :recount => for cash in ["80", "91.12"] { edit_count(tab, "Cash in the purse", cash) }
+    :recount => for cash in ["80", "91.12"] { change_count(tab, "Cash in the purse", cash) }
     :settings => {
       go_to(tab, "Settings")
       tab.type("Your name", "Maria")
       tab.click("Save")
     }
   }
-}
-
-fn edit_count(tab: BrowserTab, field: Str, text: Str) {
-  tab.click("Edit count or note")
-  tab.type(field, text)
-  tab.click("Save")
 }
 
 table Change.loses(self) -> Str {
@@ -103,9 +97,9 @@ test "whatever another tab does while she's asked, her yes doesn't erase it" {
   tab = with_a_hat_and_two_lunches()
   expect losses(tab, download_backup(tab)) == "Nothing would be lost."
   change.make(open_tab("/"))
-  changed = tab.stored(:unsent, "cash-diary")
+  changed = saved(tab)
   tab.click("Restore it")
-  is_untouched = tab.stored(:unsent, "cash-diary") == changed
+  is_untouched = saved(tab) == changed
   expect is_untouched
     and tab.is_visible("The diary has changed since you were asked. Nothing was restored.")
 }
@@ -128,13 +122,8 @@ test "an old backup with a correction to a split receipt reads as it did, and lo
 test "that correction is still saved just as it was then" {
   tab = open_diary()
   enter_purchase(tab, feb(2), "Supermarket", "23.40")
-  for label in ["Edit Supermarket, No. 1", "Split"] { tab.click(label) }
-  tab.type("What was the other part?", "Toothpaste")
-  tab.type("Amount", "3.15")
-  tab.type(role(:field, "Category"), "Health and care")
-  for label in ["Split it", "Write an entry"] { tab.click(label) }
-  fill_entry(tab, "Purchase", feb(9), "Supermarket", "23.40", category: "Food and drink")
-  for label in ["I have the receipt", "Save"] { tab.click(label) }
+  enter_split(tab, "Supermarket, No. 1", "Toothpaste", "3.15", "Health and care")
+  enter_with_receipt(tab, feb(9), "Supermarket", "23.40", "Food and drink")
   for on in [7, 20] { enter_count(tab, feb(on), "76.60") }
   review_first(tab)
   tab.click("Approve")

@@ -1,18 +1,11 @@
-import json
 import test_tabs { BrowserTab, css, open_tab, role }
-import ../rules/book { Book, Profile }
 import ../rules/helpers { count, day_of, feb, jan, opened_with }
 import ../rules/money { Cash }
-import ../steps { download_backup, enter_count, go_to, offer_backup, open_diary }
+import ../steps {
+  change_count, download_backup, enter_count, go_to, offer_backup, open_diary, open_with,
+}
 
 with test_tabs
-
-fn change_count(tab: BrowserTab, field: Str, text: Str) {
-  go_to(tab, "Counts")
-  tab.click("Edit count or note")
-  tab.type(field, text)
-  tab.click("Save")
-}
 
 fn delete_count(tab: BrowserTab) {
   go_to(tab, "Counts")
@@ -87,9 +80,7 @@ test "whichever count is changed or deleted, each year still shows each differen
   var diary = opened_with(100.00, on: day_of(2025, 11, 26))
   count(edit diary, day_of(2026, 9, 22), each(100.00, 93.00))
   count(edit diary, jan(20), each(100.00, 93.00, 70.00))
-  tab = open_tab("/")
-  book = Book { profile: Profile { relative: "Daniel" }, diary }
-  tab.store(:unsent, "cash-diary", "\{\"book\":{json.encode(book)}}")
+  tab = open_with(diary)
   years = ["2025", "2026", "2027"]
   before = years.map(year => reported(tab, year).0)
 

@@ -2,27 +2,20 @@ import test_tabs { BrowserTab, css, open_tab, role }
 import ../rules/helpers { feb }
 import ../steps {
   enter, enter_count, enter_outlay, enter_purchase, go_to, ledger_rows, open_diary, pay_back,
-  problems, standing,
+  problems, standing, with_socks_and_a_hat,
 }
 
 with test_tabs
 
-fn owed_for_socks_and_a_hat() -> BrowserTab {
-  tab = open_diary()
-  enter_outlay(tab, feb(5), "Socks", "12.99")
-  enter_outlay(tab, feb(3), "Hat", "7")
-  enter_purchase(tab, feb(4), "Lunch", "8.40")
-  go_to(tab, "Owed to you")
-  tab
-}
-
 fn heading(tab: BrowserTab) -> Text { tab.texts(css("h1"))[0] }
 
 test "she pays herself back for what she ticks, and then for the rest" {
-  tab = owed_for_socks_and_a_hat()
-  expect heading(tab) == "You're owed $19.99"
+  tab = with_socks_and_a_hat()
+  enter_purchase(tab, feb(4), "Lunch", "8.40")
+  go_to(tab, "Owed to you")
+  expect heading(tab) == "You're owed $20.99"
   expect tab.texts(css(".unpaid tbody tr"))
-    == ["Hat No. 2 Feb 3 Missing $7.00", "Socks No. 1 Feb 5 Missing $12.99"]
+    == ["Hat No. 2 Feb 3 Missing $8.00", "Socks No. 1 Feb 5 Missing $12.99"]
   tab.click(css(".unpaid tbody tr:last-child input"))
   tab.click("Pay back $12.99")
   tab.type(role(:field, "Date"), "2027-02-04")
@@ -30,30 +23,34 @@ test "she pays herself back for what she ticks, and then for the rest" {
   expect problems(tab) == ["You can't be paid back before the day that you paid."]
   tab.type(role(:field, "Date"), "2027-02-06")
   tab.click("I've taken it")
-  expect heading(tab) == "You're owed $7.00"
+  expect heading(tab) == "You're owed $8.00"
   expect tab.texts(css(".repaid tbody tr")) == ["Socks No. 1 Feb 5 Feb 6 $12.99 Take back"]
 
   tab.click("Pay it all back")
   tab.click("I've taken it")
   expect heading(tab) == "You aren't owed anything"
   go_to(tab, "Diary")
-  expect standing(tab) == ["$71.61", "$0.00", "0"]
+  expect standing(tab) == ["$70.61", "$0.00", "0"]
   expect ledger_rows(tab)[0]
-    == "Paid back: Hat For No. 2 Mar 1 Paid back to you +$7.00 −$7.00 $71.61"
+    == "Paid back: Hat For No. 2 Mar 1 Paid back to you +$8.00 −$8.00 $70.61"
 }
 
 test "two tabs can't both pay her back for the same things" {
-  tab = owed_for_socks_and_a_hat()
+  tab = with_socks_and_a_hat()
+  enter_purchase(tab, feb(4), "Lunch", "8.40")
+  go_to(tab, "Owed to you")
   other = open_tab("/?screen=owed")
   for each_tab in [tab, other] { each_tab.click("Pay it all back") }
   for each_tab in [tab, other] { each_tab.click("I've taken it") }
   expect problems(other) == ["You've already been paid back for that, or it wasn't your money."]
   go_to(tab, "Diary")
-  expect standing(tab) == ["$71.61", "$0.00", "0"]
+  expect standing(tab) == ["$70.61", "$0.00", "0"]
 }
 
 test "a repaid entry is locked until its repayment is taken back" {
-  tab = owed_for_socks_and_a_hat()
+  tab = with_socks_and_a_hat()
+  enter_purchase(tab, feb(4), "Lunch", "8.40")
+  go_to(tab, "Owed to you")
   tab.click("Pay it all back")
   tab.click("I've taken it")
   tab.click("Socks")
@@ -67,7 +64,7 @@ test "a repaid entry is locked until its repayment is taken back" {
   tab.click("Take it back")
   expect tab.texts(css(".unpaid tbody tr")) == ["Socks No. 1 Feb 5 Kept $12.99"]
   go_to(tab, "Diary")
-  expect standing(tab) == ["$84.60", "$12.99", "0"]
+  expect standing(tab) == ["$83.60", "$12.99", "0"]
 }
 
 test "she's stopped if the purse has already paid for what looks like the same thing" {

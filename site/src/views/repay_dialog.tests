@@ -3,8 +3,8 @@ import ../rules/diary { Diary }
 import ../rules/entries { Kind }
 import ../rules/helpers { count, day, feb, lay_out, opened_with, split, write }
 import ../steps {
-  enter_count, enter_outlay, fill_entry, go_to, open_diary, open_with, pay_back, problems, standing,
-  verdicts,
+  choose, enter_count, enter_outlay, fill_entry, go_to, open_diary, open_with, pay_back, problems,
+  standing, verdicts, with_socks_and_a_hat,
 }
 
 with test_tabs
@@ -50,31 +50,15 @@ test "a coat 15 days later raises no question" {
 
 const not_taken = "I haven't taken this already"
 
-fn with_socks_and_a_hat(counted: Str) -> BrowserTab {
-  tab = open_diary()
-  enter_outlay(tab, feb(2), "Socks", "12.99")
-  enter_outlay(tab, feb(3), "Hat", "8")
-  enter_count(tab, feb(7), counted)
-  tab
-}
-
-// Opens the form for the socks, the hat or both.
-fn choose(tab: BrowserTab, chosen: Str) {
-  go_to(tab, "Owed to you")
-  if chosen == "socks" { tab.click(css(".unpaid tbody tr:first-child input")) }
-  if chosen == "hat" { tab.click(css(".unpaid tbody tr:last-child input")) }
-  tab.click(css("main > header button"))
-}
-
 fn shortfall(date: Str, amount: Str) -> Text {
   "The count of {date}, 2027 was {amount} short, so you may have taken the money already. You can put that right on the count's screen."
 }
 
 test "a count that's short by one price, or by the total, is named, and stops the repayment" {
-  (counted, chosen, short_by) =
-    each(("87.01", "socks", "$12.99"), ("87.01", "both", "$12.99"), ("79.01", "both", "$20.99"))
+  (counted, chosen, short_by): (Str, Str?, Str) =
+    each(("87.01", "Socks", "$12.99"), ("87.01", none, "$12.99"), ("79.01", none, "$20.99"))
 
-  tab = with_socks_and_a_hat(counted)
+  tab = with_socks_and_a_hat(counted: counted)
   choose(tab, chosen)
   expect warnings(tab) == [shortfall("Feb 7", short_by)]
   tab.click("I've taken it")
@@ -85,8 +69,8 @@ test "a count that's short by one price, or by the total, is named, and stops th
 }
 
 test "with her tick she's paid, and the count is still short" {
-  tab = with_socks_and_a_hat("87.01")
-  choose(tab, "both")
+  tab = with_socks_and_a_hat(counted: "87.01")
+  choose(tab, none)
   tab.click(not_taken)
   tab.click("I've taken it")
   go_to(tab, "Diary")
@@ -97,9 +81,9 @@ test "with her tick she's paid, and the count is still short" {
 
 test "any other shortfall raises no question" {
   (counted, chosen, owed) =
-    each(("87.01", "hat", "$12.99"), ("79.01", "hat", "$12.99"), ("79.01", "socks", "$8.00"))
+    each(("87.01", "Hat", "$12.99"), ("79.01", "Hat", "$12.99"), ("79.01", "Socks", "$8.00"))
 
-  tab = with_socks_and_a_hat(counted)
+  tab = with_socks_and_a_hat(counted: counted)
   choose(tab, chosen)
   expect warnings(tab).is_empty() and not tab.is_visible(not_taken)
   tab.click("I've taken it")
@@ -110,15 +94,15 @@ test "a count from before she paid raises no question" {
   tab = open_diary()
   enter_outlay(tab, feb(8), "Socks", "12.99")
   enter_count(tab, feb(7), "87.01")
-  choose(tab, "socks")
+  choose(tab, "Socks")
   expect warnings(tab).is_empty()
   tab.click("I've taken it")
   expect tab.texts(css("h1")) == ["You aren't owed anything"]
 }
 
 test "her tick doesn't cover a count that turns up afterward" {
-  tab = with_socks_and_a_hat("87.01")
-  choose(tab, "both")
+  tab = with_socks_and_a_hat(counted: "87.01")
+  choose(tab, none)
   tab.click(not_taken)
   enter_count(open_tab("/"), feb(9), "79.01")
   tab.click("I've taken it")
@@ -136,7 +120,7 @@ test "a lookalike and a shortfall each take a tick of their own" {
   tab = open_diary()
   for on in [2, 6] { enter_outlay(tab, feb(on), "Socks", "12.99") }
   enter_count(tab, feb(7), "87.01")
-  choose(tab, "both")
+  choose(tab, none)
   tab.click(first)
   tab.click("I've taken it")
   expect tab.texts(css("h1")) == ["You're owed $25.98"] and not tab.is_checked(second)
@@ -146,8 +130,8 @@ test "a lookalike and a shortfall each take a tick of their own" {
 }
 
 test "a repayment that makes a short count agree needs no tick, and a later one still does" {
-  tab = with_socks_and_a_hat("79.01")
-  choose(tab, "both")
+  tab = with_socks_and_a_hat(counted: "79.01")
+  choose(tab, none)
   tab.type(role(:field, "Date"), "2027-02-08")
   tab.click("I've taken it")
   expect warnings(tab) == [shortfall("Feb 7", "$20.99")] and problems(tab).size == 1
@@ -160,13 +144,13 @@ test "a repayment that makes a short count agree needs no tick, and a later one 
 }
 
 test "an early repayment still needs the tick for a count that it doesn't make agree" {
-  (chosen, on, named): (Str, Int, List<Text>) = each(
-    ("socks", feb(5), [shortfall("Feb 9", "$12.99")]),
-    ("socks", feb(8), [shortfall("Feb 7", "$12.99")]),
-    ("both", feb(5), [shortfall("Feb 7", "$12.99"), shortfall("Feb 9", "$12.99")]),
+  (chosen, on, named): (Str?, Int, List<Text>) = each(
+    ("Socks", feb(5), [shortfall("Feb 9", "$12.99")]),
+    ("Socks", feb(8), [shortfall("Feb 7", "$12.99")]),
+    (none, feb(5), [shortfall("Feb 7", "$12.99"), shortfall("Feb 9", "$12.99")]),
   )
 
-  tab = with_socks_and_a_hat("87.01")
+  tab = with_socks_and_a_hat(counted: "87.01")
   enter_count(tab, feb(9), "74.02")
   choose(tab, chosen)
   tab.type(role(:field, "Date"), "{day(on)}")
@@ -177,13 +161,6 @@ test "an early repayment still needs the tick for a count that it doesn't make a
 // Writes a coat of February 3, and splits a scarf off it.
 fn add_split_coat(edit diary: Diary, kind: Kind = :outlay(:clothes)) {
   split(edit diary, write(edit diary, feb(3), "Coat", 49.99, kind), "Scarf", 9.99)
-}
-
-fn choose_entry(tab: BrowserTab, title: Str) {
-  go_to(tab, "Owed to you")
-  at = tab.texts(css(".unpaid tbody tr")).find_last_where(row => row.starts_with(title))
-  tab.click(css(".unpaid tbody tr:nth-child({(at else panic("it isn't owed")) + 1}) input"))
-  tab.click(css("main > header button"))
 }
 
 fn expect_it_takes_a_tick(tab: BrowserTab, tick: Str) {
@@ -207,7 +184,7 @@ test "a split receipt that's written again isn't paid for again without her tick
   fill_entry(tab, "I paid", feb(3), "Coat", "49.99", category: "Clothes")
   expect warnings(tab) == ["This looks like {split_coat}. Is it the same thing?"]
   tab.click("Save")
-  choose_entry(tab, "Coat")
+  choose(tab, "Coat")
   expect warnings(tab).has("No. 3 looks like {split_coat}. The purse would pay for both.")
   expect_it_takes_a_tick(tab, "These are different purchases")
 }
@@ -223,7 +200,7 @@ test "either part of a split second copy takes her tick, and its form warns her"
   expect warnings(tab)
     == ["With the rest of its receipt, this looks like {first}. Is it the same thing?"]
   tab.click("Cancel")
-  choose_entry(tab, title)
+  choose(tab, title)
   expect warnings(tab)
     == ["No. 2 and No. 3 (one split receipt) look like {first}. The purse would pay for both."]
   expect_it_takes_a_tick(tab, "These are different purchases")
@@ -238,7 +215,7 @@ test "a coat that's a cent off a split receipt raises no question" {
   fill_entry(tab, "I paid", feb(3), "Coat", "49.98", category: "Clothes")
   expect warnings(tab).is_empty()
   tab.click("Save")
-  choose_entry(tab, "Coat")
+  choose(tab, "Coat")
   expect warnings(tab).is_empty()
   tab.click("I've taken it")
   expect tab.texts(css("h1")) == ["You aren't owed anything"]
@@ -250,8 +227,7 @@ test "a count that's short by a split receipt stops the repayment of any part" {
   write(edit diary, feb(2), "Taxi", 11.00, :outlay(:travel))
   count(edit diary, feb(7), 50.01)
   tab = open_with(diary)
-  chosen = each("all", "Coat", "Scarf")
-  if chosen == "all" { choose(tab, chosen) } else { choose_entry(tab, chosen) }
+  choose(tab, each(none, "Coat", "Scarf"))
   expect warnings(tab).has(shortfall("Feb 7", "$49.99"))
   expect_it_takes_a_tick(tab, not_taken)
 }
@@ -269,7 +245,7 @@ test "a part that's split again is known only at its new amounts, and the receip
   tab = open_with(diary)
   pay_back(tab, feb(4))
   enter_outlay(tab, feb(3), "Coat", price)
-  choose_entry(tab, "Coat")
+  choose(tab, "Coat")
   expect warnings(tab)
     == named.map(twin => "No. 4 looks like {twin} on Feb 3, 2027. The purse would pay for both.")
 }

@@ -5,8 +5,8 @@ import ../rules/entries { Entry }
 import ../rules/helpers { buy, day_of, estimate, feb, jan, numbered, opened_with }
 import ../rules/money { Money }
 import ../steps {
-  download_backup, enter_count, export_spreadsheet, fill_entry, go_to, ledger_rows, offer_backup,
-  open_with, pay_back, review_first,
+  download_backup, enter_count, enter_with_receipt, export_spreadsheet, go_to, ledger_rows,
+  offer_backup, open_with, pay_back, review_first,
 }
 
 with test_tabs
@@ -122,9 +122,7 @@ test "an estimate that gets its duplicate's receipt is no longer one, and the di
   tab = with_an_estimate()
   enter_count(tab, feb(7), "76.23")
   go_to(tab, "Diary")
-  tab.click("Write an entry")
-  fill_entry(tab, "Purchase", feb(12), "Groceries", "15.37", category: "Food and drink")
-  for label in ["I have the receipt", "Save"] { tab.click(label) }
+  enter_with_receipt(tab, feb(12), "Groceries", "15.37", "Food and drink")
   enter_count(tab, feb(14), "76.23")
   review_first(tab)
   expect tab.has_text(css("dialog"), "No. 2 gets its receipt, and is no longer an estimate.")

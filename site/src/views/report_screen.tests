@@ -1,10 +1,8 @@
-import json
 import test_tabs { BrowserTab, css, open_tab, role }
-import ../rules/book { Book, Profile }
 import ../rules/helpers { count, day_of, feb, opened_with }
 import ../steps {
-  enter, enter_count, enter_outlay, enter_purchase, fill_entry, go_to, open_diary, open_sample,
-  review_first,
+  enter, enter_count, enter_outlay, enter_purchase, enter_with_receipt, go_to, open_diary,
+  open_sample, open_with, review_first, saved_form, set_saved,
 }
 
 with test_tabs
@@ -13,10 +11,7 @@ with test_tabs
 fn a_month() -> BrowserTab {
   tab = open_diary()
   enter(tab, "Money in", feb(1), "", "50")
-  tab.click("Write an entry")
-  fill_entry(tab, "Purchase", feb(9), "Lunch", "8.40", category: "Food and drink")
-  tab.click("I have the receipt")
-  tab.click("Save")
+  enter_with_receipt(tab, feb(9), "Lunch", "8.40", "Food and drink")
   enter_purchase(tab, feb(2), "Apples", "3.20")
   enter(tab, "Pocket money", feb(3), "", "15")
   enter_outlay(tab, feb(4), "Socks", "12.99")
@@ -135,9 +130,8 @@ test "a difference is in the report even if this device's clock is a year behind
   var diary = opened_with(50.00)
   count(edit diary, day_of(2028, 1, 5), 50.00)
   count(edit diary, day_of(2028, 1, 15), 45.00)
-  tab = open_tab("/?screen=report")
-  book = Book { profile: Profile { relative: "Daniel" }, diary }
-  tab.store(:unsent, "cash-diary", "\{\"book\":{json.encode(book)}}")
+  tab = open_with(diary)
+  go_to(tab, "Report")
   expect tab.texts(css(".unresolved tbody strong")) == ["$5.00 short"]
 }
 
@@ -181,7 +175,7 @@ const lost_receipt_backup: [u8] = embed "lost_receipt_backup.json"
 
 test "a correction from before receipts were passed on reads as it did" {
   tab = open_tab("/?screen=counts")
-  tab.store(:unsent, "cash-diary", "\{\"book\":{lost_receipt_backup.utf8_lossy()}}")
+  set_saved(tab, saved_form(lost_receipt_backup.utf8_lossy()))
   change = "Delete No. 2, “Scarf”, $8.40 on Jan 1, 2028, as a duplicate of No. 1."
   expect tab.texts(css(".approved"))
     == ["It was $8.40 over. On Jan 6, 2028 you approved this: {change}"]

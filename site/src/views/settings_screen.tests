@@ -1,7 +1,9 @@
 import csv
 import test_tabs { css, open_tab }
 import ../rules/helpers { feb }
-import ../steps { enter_count, enter_outlay, enter_purchase, go_to, open_diary, standing }
+import ../steps {
+  enter_count, enter_outlay, enter_purchase, go_to, open_diary, set_saved, standing,
+}
 
 with test_tabs
 
@@ -79,7 +81,7 @@ test "erasing asks first" {
 
 test "a saved diary that can't be read is offered as a file" {
   tab = open_tab("/")
-  tab.store(:unsent, "cash-diary", `{"book": 7}`)
+  set_saved(tab, `{"book": 7}`)
   tab.reload()
   tab.click("Download it as it is")
   expect tab.downloads()[0].text() == `{"book": 7}`

@@ -1,38 +1,24 @@
 import test_tabs { BrowserTab, css, open_tab, role }
 import ../rules/helpers { buy, day_of, feb, opened_with }
 import ../steps {
-  download_backup, enter, enter_count, export_spreadsheet, fill_entry, go_to, ledger_rows,
-  offer_backup, open_diary, open_with, pay_back, problems, standing,
+  download_backup, enter, enter_count, enter_split, enter_with_receipt, export_spreadsheet,
+  fill_entry, fill_split, go_to, ledger_rows, offer_backup, open_diary, open_with, pay_back,
+  problems, saved, standing,
 }
 
 with test_tabs
 
 fn with_a_supermarket_receipt() -> BrowserTab {
   tab = open_diary()
-  tab.click("Write an entry")
-  fill_entry(tab, "Purchase", feb(2), "Supermarket", "23.40", category: "Food and drink")
-  for label in ["I have the receipt", "Save"] { tab.click(label) }
+  enter_with_receipt(tab, feb(2), "Supermarket", "23.40", "Food and drink")
   enter_count(tab, feb(7), "76.60")
   go_to(tab, "Diary")
   tab
 }
 
-// Opens the split form of an entry, such as "Lunch, No. 1", and fills it in without saving it.
-fn fill_split(tab: BrowserTab, entry: Str, title: Str?, amount: Str, category: Str) {
-  for label in ["Edit {entry}", "Split"] { tab.click(label) }
-  if title is some(typed) { tab.type("What was the other part?", typed) }
-  tab.type("Amount", amount)
-  tab.type(role(:field, "Category"), category)
-}
-
-fn split(tab: BrowserTab, entry: Str, title: Str?, amount: Str, category: Str) {
-  fill_split(tab, entry, title, amount, category)
-  tab.click("Split it")
-}
-
 fn with_toothpaste_split_off() -> BrowserTab {
   tab = with_a_supermarket_receipt()
-  split(tab, "Supermarket, No. 1", "Toothpaste", "3.15", "Health and care")
+  enter_split(tab, "Supermarket, No. 1", "Toothpaste", "3.15", "Health and care")
   tab
 }
 
@@ -61,8 +47,8 @@ test "a split moves part of an entry to another category, and Undo takes it all 
 
 test "a part of a part gives the first number, on every screen and in a restored backup" {
   tab = with_toothpaste_split_off()
-  split(tab, "Supermarket, No. 1", "Socks", "6.00", "Clothes")
-  split(tab, "Toothpaste, No. 2", "Sponge", "1.15", "Household")
+  enter_split(tab, "Supermarket, No. 1", "Socks", "6.00", "Clothes")
+  enter_split(tab, "Toothpaste, No. 2", "Sponge", "1.15", "Household")
   phone = open_tab("/", browser: "phone")
   offer_backup(phone, download_backup(tab))
   phone.click("Restore it")
@@ -94,7 +80,7 @@ const out_of_range = "The amount has to be at least a cent, and less than the en
 
 test "a split that's refused says why and changes nothing, and one may leave just a cent" {
   tab = with_a_supermarket_receipt()
-  saved = tab.stored(:unsent, "cash-diary")
+  before = saved(tab)
   for (title, amount, category, message) in [
     ("Toothpaste", "", "Health and care", "Enter the amount."),
     ("Toothpaste", "0.00", "Health and care", out_of_range),
@@ -104,10 +90,10 @@ test "a split that's refused says why and changes nothing, and one may leave jus
     (" \u{a0}", "3.15", "Health and care", "Say what it was."),
     ("Toothpaste", "3.15", "Choose…", "Choose a category."),
   ] {
-    split(tab, "Supermarket, No. 1", title, amount, category)
+    enter_split(tab, "Supermarket, No. 1", title, amount, category)
     expect problems(tab) == [message]
     tab.click("Cancel")
-    is_untouched = tab.stored(:unsent, "cash-diary") == saved
+    is_untouched = saved(tab) == before
     expect is_untouched
   }
 
@@ -148,7 +134,7 @@ fn with_a_market_that_she_paid() -> BrowserTab {
 
 test "she's owed for both parts of something that she paid for" {
   tab = with_a_market_that_she_paid()
-  split(tab, "Market, No. 1", "Gloves", "12.00", "Clothes")
+  enter_split(tab, "Market, No. 1", "Gloves", "12.00", "Clothes")
   expect standing(tab) == ["$100.00", "$30.00", "0"]
   go_to(tab, "Owed to you")
   expect tab.texts(css(".unpaid tbody tr"))
@@ -168,7 +154,7 @@ test "something that she has been paid back for is split only once the repayment
   go_to(tab, "Owed to you")
   for label in ["Take back the repayment of No. 1", "Take it back"] { tab.click(label) }
   go_to(tab, "Diary")
-  split(tab, "Market, No. 1", "Gloves", "12.00", "Clothes")
+  enter_split(tab, "Market, No. 1", "Gloves", "12.00", "Clothes")
   pay_back(tab, feb(5))
   expect standing(tab) == ["$70.00", "$0.00", "0"] and entry_rows(tab).size == 4
 }
@@ -179,7 +165,7 @@ test "a part stays in its entry's year, has no note, and isn't a correction" {
   fill_entry(tab, "Purchase", day_of(2026, 12, 30), "Chemist", "15.00", category: "Health and care")
   tab.type("Note", "For the trip")
   tab.click("Save")
-  split(tab, "Chemist, No. 1", none, "4.50", "Gifts")
+  enter_split(tab, "Chemist, No. 1", none, "4.50", "Gifts")
   expect entry_rows(tab) == [
     "Chemist No. 2 · Split from No. 1 Dec 30, 2026 Gifts Missing −$4.50 $85.00",
     "Chemist No. 1 · For the trip Dec 30, 2026 Health and care Missing −$10.50 $89.50",
@@ -255,14 +241,14 @@ test "a split is refused if another tab has split, repaid or deleted the entry m
   other = open_tab("/")
   fill_split(tab, "Market, No. 1", "Gloves", "12.00", "Clothes")
   match each("split", "repay", "delete") {
-    "split" => split(other, "Market, No. 1", "Gloves", "12.00", "Clothes")
+    "split" => enter_split(other, "Market, No. 1", "Gloves", "12.00", "Clothes")
     "repay" => pay_back(other, feb(5))
     else => for label in ["Edit Market, No. 1", "Delete"] { other.click(label) }
   }
 
-  changed = other.stored(:unsent, "cash-diary")
+  changed = saved(other)
   tab.click("Split it")
-  is_untouched = tab.stored(:unsent, "cash-diary") == changed
+  is_untouched = saved(tab) == changed
   expect is_untouched
     and problems(tab) == ["This has changed since you opened it. Cancel, and open it again."]
 }

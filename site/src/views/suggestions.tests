@@ -4,8 +4,9 @@ import ../rules/helpers {
 }
 import ../rules/money { Amount }
 import ../steps {
-  download_backup, enter, enter_count, enter_outlay, enter_purchase, fill_entry, go_to, ledger_rows,
-  offer_backup, open_diary, open_with, pay_back, review_first, standing, verdicts,
+  download_backup, enter, enter_count, enter_outlay, enter_purchase, enter_with_receipt, fill_entry,
+  go_to, ledger_rows, offer_backup, open_diary, open_with, pay_back, review_first, standing,
+  verdicts,
 }
 
 with test_tabs
@@ -654,9 +655,7 @@ test "a duplicate's receipt goes to every part of its twin, and a backup keeps t
   var diary = opened_with(100.00)
   split(edit diary, lay_out(edit diary, feb(3), "Coat", 49.99), "Scarf", 9.99)
   tab = open_with(diary)
-  tab.click("Write an entry")
-  fill_entry(tab, "Purchase", feb(3), "Coat", "49.99", category: "Clothes")
-  for label in ["I have the receipt", "Save"] { tab.click(label) }
+  enter_with_receipt(tab, feb(3), "Coat", "49.99", "Clothes")
   enter_count(tab, feb(14), "100")
   changes = "Delete No. 3, “Coat”, $49.99 on Feb 3, 2027, as a duplicate of No. 1 and No. 2 (one split receipt). No. 1 gets its receipt. No. 2 gets its receipt."
   approve(tab, 1, changes)

@@ -1,5 +1,5 @@
 import test_tabs { css, open_tab, role }
-import ../steps { ledger_rows, open_diary, open_sample, standing }
+import ../steps { ledger_rows, open_diary, open_sample, saved, set_saved, standing }
 
 with test_tabs
 
@@ -41,13 +41,13 @@ test "the sample gives way to her own diary, after a yes" {
 
 test "a saved diary that can't be read is replaced only after a yes" {
   tab = open_tab("/")
-  tab.store(:unsent, "cash-diary", `{"book": 7}`)
+  set_saved(tab, `{"book": 7}`)
   tab.reload()
   tab.type("Whose money is it?", "Daniel")
   tab.type("Cash in the purse", "100")
   button = each("Look around a sample diary", "Open the diary")
   tab.click(button)
-  expect tab.stored(:unsent, "cash-diary") == `{"book": 7}`
+  expect saved(tab) == `{"book": 7}`
   tab.click("Cancel")
   expect tab.is_visible("Download it as it is")
   tab.click(button)
