@@ -8,6 +8,7 @@ import ./entries { Entry, When }
 import ./habits { Habit, Miss, Rhythm }
 import ./money { Amount, Cash, Money }
 import ./wholes { Whole }
+import ./likeness
 
 part proofs/clues
 
@@ -24,14 +25,8 @@ pub type Clue =
   | wrong_side(entry: Entry, count: Count)
   | shared_receipt(part: Entry)  // A duplicate's twin is split, and this is a later part of it.
 
-// A receipt that's found in a pocket a few days later is easily written down again.
-const duplicate_days = 3
-
 // One may turn up later still, but then it's only suspected if the purchase isn't a regular one.
 const late_duplicate_days = 14
-
-// A question costs her less than being paid twice, so it's asked even about a regular purchase.
-const lookalike_days = 14
 
 // How far from a count an entry may be dated, and still belong on its other side.
 const misdated_days = 7
@@ -107,7 +102,7 @@ pub fn Clue.is_same_fix(self, other: Clue) -> Bool {
 
   if @added() is some(mine) and other.added() is some(theirs) {
     return (mine.when, mine.purse_change()) == (theirs.when, theirs.purse_change())
-      and share_title(mine, theirs)
+      and likeness.share_title(mine, theirs)
   }
 
   self == other
@@ -312,82 +307,24 @@ fn with_other_payer(entry: Entry) -> Entry {
   }
 }
 
-fn days_apart(one: Entry, other: Entry) -> Int {
-  time.days_between(one.when.date, other.when.date).abs()
-}
-
-fn share_title(one: Entry, other: Entry) -> Bool {
-  habits.title_key(one) == habits.title_key(other)
-}
-
-// Whether two entries are close enough to guess that one is a duplicate. It doesn't matter who
-// paid.
-pub fn may_be_copies(one: Entry, other: Entry) -> Bool {
-  claim if result { one.number != other.number and one.amount == other.amount }
-
-  // Whatever else may be, the same words and price within three days are.
-  claim if one.number != other.number
-      and (one.title, one.amount, one.kind) == (other.title, other.amount, other.kind)
-      and -3 <= one.when.date.day_number() - other.when.date.day_number() <= 3 {
-    result
-  }
-
-  one.number != other.number
-    and one.amount == other.amount
-    and (one.kind is :income(_)) == (other.kind is :income(_))
-    and days_apart(one, other) <= duplicate_days
-    and (share_title(one, other)
-      or (days_apart(one, other) == 0 and one.category() == other.category()))
-}
-
-// Whether two expenses have the same title and price within 14 days, and she paid for either.
-pub spec fn is_repeat(one: Entry, other: Entry) -> Bool {
-  one.number != other.number
-    and (one.title, one.amount) == (other.title, other.amount)
-    and one.kind is not :income(_)
-    and other.kind is not :income(_)
-    and (one.kind is :outlay(_) or other.kind is :outlay(_))
-    and -14 <= one.when.date.day_number() - other.when.date.day_number() <= 14
-}
-
-// Whether to ask her if two entries are the same thing, written twice.
-pub fn look_alike(one: Entry, other: Entry) -> Bool {
-  claim if result { one.number != other.number and one.amount == other.amount }
-  claim if may_be_copies(one, other) { result }
-  claim if is_repeat(one, other) { result }
-
-  may_be_copies(one, other)
-    or (one.number != other.number
-      and one.amount == other.amount
-      and (one.kind is :income(_)) == (other.kind is :income(_))
-      and (one.kind is :outlay(_) or other.kind is :outlay(_))
-      and days_apart(one, other) <= lookalike_days
-      and share_title(one, other))
-}
-
-pub proof fn likeness_is_mutual(one: Entry, other: Entry) {
-  claim may_be_copies(one, other) == may_be_copies(other, one)
-  claim look_alike(one, other) == look_alike(other, one)
-}
-
 // Of these entries, the one that `entry` is likeliest to be a copy of.
 fn twin_of(entries: [Entry], entry: Entry) -> Entry? {
-  claim (result is not none) == entries.any(other => may_be_copies(entry, other))
-  claim if result is some(twin) { entries.has(twin) and may_be_copies(entry, twin) }
+  claim (result is not none)
+    == entries.any(other => likeness.are_alike_enough_to_delete(entry, other))
+  claim if result is some(twin) {
+    entries.has(twin) and likeness.are_alike_enough_to_delete(entry, twin)
+  }
 
   // A twin with the same title is never passed over for one that only shares the price.
   claim every other in entries {
-    if may_be_copies(entry, other) and share_title(entry, other) {
-      result is some(twin) and share_title(entry, twin)
+    if likeness.are_alike_enough_to_delete(entry, other) and likeness.share_title(entry, other) {
+      result is some(twin) and likeness.share_title(entry, twin)
     }
   }
 
-  entries.filter(other => may_be_copies(entry, other)).min_by(twin => distance(entry, twin))
-}
-
-// Of an entry's lookalikes, the one that's least far from it is likeliest to be the same thing.
-pub fn distance(entry: Entry, twin: Entry) -> (Bool, Int, Int) {
-  (not share_title(entry, twin), days_apart(entry, twin), twin.number)
+  entries
+    .filter(other => likeness.are_alike_enough_to_delete(entry, other))
+    .min_by(twin => likeness.distance(entry, twin))
 }
 
 // Whether it's a purchase or income, between the check's two counts.
@@ -426,14 +363,15 @@ pub fn duplicates(entries: [Entry], check: Check) -> List<Clue> {
   }
 
   claim every entry in entries {
-    if is_in_question(check, entry) and entries.any(other => may_be_copies(entry, other)) {
+    if is_in_question(check, entry)
+        and entries.any(other => likeness.are_alike_enough_to_delete(entry, other)) {
       result.any(clue => clue.accounts_for(check) == -entry.purse_change())
     }
   }
 
   in_question = entries.filter(entry => is_in_question(check, entry))
   var pairs = in_question.filter_map(entry => (entry, try original_of(entries, check, entry)))
-  pairs.sort_by(((extra, twin)) => (days_apart(extra, twin), extra.number))
+  pairs.sort_by(((extra, twin)) => (likeness.days_apart(extra, twin), extra.number))
   found = pairs.map(((extra, twin)) => Clue.duplicate(extra, twin))
   prove every extra in entries {
     if is_in_question(check, extra) and original_of(entries, check, extra) is some(twin) {
@@ -471,15 +409,15 @@ pub fn late_duplicates(diary: Diary, check: Check) -> List<Clue> {
     }
   })
 
-  closest = pairs.sorted_by(((extra, twin)) => (days_apart(extra, twin), extra.number))
+  closest = pairs.sorted_by(((extra, twin)) => (likeness.days_apart(extra, twin), extra.number))
   closest.map(((extra, twin)) => Clue.duplicate(extra, twin))
 }
 
 fn repeats_of(entry: Entry, others: [Entry]) -> List<Entry> {
   others.filter(other => {
     other.number != entry.number
-      and days_apart(entry, other) <= late_duplicate_days
-      and share_title(entry, other)
+      and likeness.days_apart(entry, other) <= late_duplicate_days
+      and likeness.share_title(entry, other)
   })
 }
 

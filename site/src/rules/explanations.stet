@@ -10,6 +10,7 @@ import ./money { Amount }
 import ./omissions
 import ./repayments { Doubt }
 import ./wholes { Whole }
+import ./likeness
 
 // One slip, or a few that add up to the difference together.
 pub data Explanation {
@@ -249,7 +250,7 @@ spec fn has_alone(found: [Explanation], clue: Clue) -> Bool {
 spec fn offers_a_duplicate(found: [Explanation], diary: Diary, check: Check) -> Bool {
   every _, entry in diary.entries {
     if clues.is_in_question(check, entry)
-        and diary.entries.values().any(other => clues.may_be_copies(entry, other))
+        and diary.entries.values().any(other => likeness.are_alike_enough_to_delete(entry, other))
         and check.difference() == -entry.purse_change() {
       any clue: Clue {
         clue is :duplicate(extra, _)

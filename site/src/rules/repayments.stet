@@ -6,6 +6,7 @@ import ./entries { Entry, When }
 import ./money { Money }
 import ./sums
 import ./wholes { Whole }
+import ./likeness
 
 part proofs/repayments
 
@@ -55,12 +56,14 @@ fn lookalikes(purchases: [Whole], others: [Whole]) -> List<Doubt> {
     result.has(doubt)
       == (purchases.has(doubt.purchase)
         and others.has(doubt.twin)
-        and clues.look_alike(doubt.purchase.entry, doubt.twin.entry))
+        and likeness.are_alike_enough_to_ask(doubt.purchase.entry, doubt.twin.entry))
   }
 
   claim every purchase in purchases {
     every twin in others {
-      if clues.is_repeat(purchase.entry, twin.entry) { result.has(Doubt { purchase, twin }) }
+      if likeness.match_exactly_within_14_days(purchase.entry, twin.entry) {
+        result.has(Doubt { purchase, twin })
+      }
     }
   }
 
@@ -72,15 +75,17 @@ fn lookalikes_of(purchase: Whole, others: [Whole]) -> List<Doubt> {
     result.has(doubt)
       == (doubt.purchase == purchase
         and others.has(doubt.twin)
-        and clues.look_alike(purchase.entry, doubt.twin.entry))
+        and likeness.are_alike_enough_to_ask(purchase.entry, doubt.twin.entry))
   }
 
   claim every twin in others {
-    if clues.is_repeat(purchase.entry, twin.entry) { result.has(Doubt { purchase, twin }) }
+    if likeness.match_exactly_within_14_days(purchase.entry, twin.entry) {
+      result.has(Doubt { purchase, twin })
+    }
   }
 
   others
-    .filter(other => clues.look_alike(purchase.entry, other.entry))
+    .filter(other => likeness.are_alike_enough_to_ask(purchase.entry, other.entry))
     .map(twin => Doubt { purchase, twin })
 }
 
@@ -88,13 +93,13 @@ fn lookalikes_of(purchase: Whole, others: [Whole]) -> List<Doubt> {
 pub fn doubts_on_writing(diary: Diary, entry: Entry) -> List<Doubt> {
   claim every doubt in result {
     doubt.purchase.has_any([entry.number])
-      and clues.look_alike(doubt.purchase.entry, doubt.twin.entry)
+      and likeness.are_alike_enough_to_ask(doubt.purchase.entry, doubt.twin.entry)
   }
 
   claim every mine in wholes.all_in(with_written(diary, entry)) {
     if mine.has_any([entry.number])
         and wholes.all_in(with_written(diary, entry))
-          .any(other => clues.look_alike(mine.entry, other.entry)) {
+          .any(other => likeness.are_alike_enough_to_ask(mine.entry, other.entry)) {
       result.any(doubt => doubt.purchase == mine)
     }
   }
@@ -106,13 +111,15 @@ pub fn doubts_on_writing(diary: Diary, entry: Entry) -> List<Doubt> {
 }
 
 fn closest(purchase: Whole, others: [Whole]) -> Doubt? {
-  claim (result is not none) == others.any(other => clues.look_alike(purchase.entry, other.entry))
+  claim (result is not none)
+    == others.any(other => likeness.are_alike_enough_to_ask(purchase.entry, other.entry))
   claim if result is some(doubt) {
-    doubt.purchase == purchase and clues.look_alike(purchase.entry, doubt.twin.entry)
+    doubt.purchase == purchase
+      and likeness.are_alike_enough_to_ask(purchase.entry, doubt.twin.entry)
   }
 
-  alike = others.filter(other => clues.look_alike(purchase.entry, other.entry))
-  Doubt { purchase, twin: try alike.min_by(twin => clues.distance(purchase.entry, twin.entry)) }
+  alike = others.filter(other => likeness.are_alike_enough_to_ask(purchase.entry, other.entry))
+  Doubt { purchase, twin: try alike.min_by(twin => likeness.distance(purchase.entry, twin.entry)) }
 }
 
 fn with_written(diary: Diary, entry: Entry) -> List<Entry> {
@@ -126,15 +133,15 @@ pub fn doubts_about(diary: Diary, numbers: [Int]) -> List<Doubt> {
     doubt.purchase.has_any(numbers)
       and wholes.all_in(diary.entries.values()).has(doubt.twin)
       and (doubt.twin.is_paid() or doubt.twin.has_any(numbers))
-      and clues.look_alike(doubt.purchase.entry, doubt.twin.entry)
+      and likeness.are_alike_enough_to_ask(doubt.purchase.entry, doubt.twin.entry)
   }
 
   // She's asked about every lookalike, since one that's harmless says nothing of the next.
   claim every hers in wholes.all_in(diary.entries.values()) {
     every other in wholes.all_in(diary.entries.values()) {
       spec is_paid = other.is_paid() or other.has_any(numbers)
-      spec is_alike =
-        clues.look_alike(hers.entry, other.entry) or clues.is_repeat(hers.entry, other.entry)
+      spec is_alike = likeness.are_alike_enough_to_ask(hers.entry, other.entry)
+        or likeness.match_exactly_within_14_days(hers.entry, other.entry)
       if hers.has_any(numbers) and is_paid and is_alike {
         names_pair(result, hers.numbers(), other.numbers())
       }
@@ -145,7 +152,8 @@ pub fn doubts_about(diary: Diary, numbers: [Int]) -> List<Doubt> {
   claim every _, outlay in diary.entries {
     every _, other in diary.entries {
       spec is_paid = other.owed() == 0 or numbers.has(other.number)
-      spec is_alike = clues.look_alike(outlay, other) or clues.is_repeat(outlay, other)
+      spec is_alike = likeness.are_alike_enough_to_ask(outlay, other)
+        or likeness.match_exactly_within_14_days(outlay, other)
       if numbers.has(outlay.number) and is_paid and is_alike {
         names_pair(result, [outlay.number], [other.number])
       }
@@ -163,13 +171,15 @@ pub fn doubts_about(diary: Diary, numbers: [Int]) -> List<Doubt> {
   prove every one in all {
     every other in all {
       spec is_paid = other.is_paid() or other.has_any(numbers)
-      if one.has_any(numbers) and is_paid and clues.look_alike(one.entry, other.entry) {
+      if one.has_any(numbers)
+          and is_paid
+          and likeness.are_alike_enough_to_ask(one.entry, other.entry) {
         found.has(Doubt { purchase: one, twin: other })
           or found.has(Doubt { purchase: other, twin: one })
       }
     }
   } by {
-    clues.likeness_is_mutual(one.entry, other.entry)
+    likeness.is_mutual(one.entry, other.entry)
   }
 
   found
@@ -218,8 +228,8 @@ fn doubts_of_changes(was: Diary, now: Diary) -> List<Doubt> {
   prove every _, entry in now.entries {
     every _, other in now.entries {
       spec purchase = as_written(was, Whole.of(entry))
-      spec is_alike =
-        clues.look_alike(purchase.entry, other) or clues.is_repeat(purchase.entry, other)
+      spec is_alike = likeness.are_alike_enough_to_ask(purchase.entry, other)
+        or likeness.match_exactly_within_14_days(purchase.entry, other)
       spec is_hers = purchase.entry.kind is :outlay(_) or other.kind is :outlay(_)
       if entry.owed() == 0
           and other.owed() == 0
@@ -236,7 +246,7 @@ fn doubts_of_changes(was: Diary, now: Diary) -> List<Doubt> {
     every _, other in now.entries {
       if hers.repaid is not none
           and other.owed() == 0
-          and clues.look_alike(hers, other)
+          and likeness.are_alike_enough_to_ask(hers, other)
           and (is_changed(was, hers) or is_changed(was, other)) {
         names_pair(found, [hers.number], [other.number])
       }
@@ -273,7 +283,9 @@ fn as_written(was: Diary, purchase: Whole) -> Whole {
 pub spec fn pays_for_no_new_twins(was: Diary, now: Diary, apart_from: [Doubt]) -> Bool {
   every _, hers in now.entries {
     every _, other in now.entries {
-      if hers.repaid is not none and other.owed() == 0 and clues.look_alike(hers, other) {
+      if hers.repaid is not none
+          and other.owed() == 0
+          and likeness.are_alike_enough_to_ask(hers, other) {
         (had_already(was, hers) and had_already(was, other))
           or names_pair(apart_from, [hers.number], [other.number])
       }
@@ -312,7 +324,7 @@ pub spec fn pays_for_no_whole_again(was: Diary, now: Diary, apart_from: [Doubt])
     every other in wholes.all_in(was.entries.values()) {
       if hers.parts.any(part => part.owed() > 0 and is_paid_in(now, part))
           and other.parts.any(part => is_paid_in(now, part))
-          and clues.look_alike(hers.entry, other.entry) {
+          and likeness.are_alike_enough_to_ask(hers.entry, other.entry) {
         names_pair(apart_from, hers.numbers(), other.numbers())
       }
     }
@@ -507,7 +519,7 @@ pub fn repay_all(
     every _, other in paid.entries {
       if hers.repaid is not none
           and other.owed() == 0
-          and clues.look_alike(hers, other)
+          and likeness.are_alike_enough_to_ask(hers, other)
           and (numbers.has(hers.number) or numbers.has(other.number)) {
         names_pair(doubts, [hers.number], [other.number])
       }
@@ -515,17 +527,22 @@ pub fn repay_all(
   } by {
     spec one = diary.entries[hers.number]
     spec two = diary.entries[other.number]
-    clues.likeness_is_mutual(one, two)
+    likeness.is_mutual(one, two)
   }
 
   prove every _, hers in paid.entries {
     every _, other in paid.entries {
-      if numbers.has(hers.number) and other.owed() == 0 and clues.is_repeat(hers, other) {
+      if numbers.has(hers.number)
+          and other.owed() == 0
+          and likeness.match_exactly_within_14_days(hers, other) {
         names_pair(doubts, [hers.number], [other.number])
       }
     }
   } by {
-    prove clues.is_repeat(diary.entries[hers.number], diary.entries[other.number])
+    prove likeness.match_exactly_within_14_days(
+      diary.entries[hers.number],
+      diary.entries[other.number],
+    )
   }
 
   prove pays_for_no_new_twins(diary, paid, doubts)

@@ -1,5 +1,6 @@
 import ./entries { Kind }
-import ./helpers { buy, count, day, lay_out, numbered, opened_with, split, write }
+import ./helpers { buy, count, day, lay_out, opened_with, split }
+import ./likeness
 
 test "naming a purchase twice in one repayment pays for nothing" {
   var diary = opened_with(50.00)
@@ -39,24 +40,6 @@ test "two lookalikes are both paid for only on her word, together or one after t
   cleared = doubts_about(diary, [first])
   repay_all(edit diary, [first], when, cleared: cleared)
   expect diary.owed() == 0 and diary.purse_change() == -25.98
-}
-
-test "one title and price look alike for 14 days if she paid for either, and otherwise for three" {
-  kinds: List<Kind> = [:outlay(:clothes), :purchase(:gifts), :income(:refund)]
-  for first, first_kind in kinds {
-    for second, second_kind in kinds {
-      reach = [[14, 14, -1], [14, 3, -1], [-1, -1, 3]][first][second]
-      for apart in 0..=16 {
-        var diary = opened_with(50.00)
-        write(edit diary, 2, "Coat", 9.00, first_kind)
-        write(edit diary, 2 + apart, "coat", 9.00, second_kind)
-        (one, other) = (numbered(diary, 1), numbered(diary, 2))
-        expect clues.look_alike(one, other) == (apart <= reach)
-        expect clues.look_alike(one, Entry { ..other, title: "Hat" })
-          == (apart == 0 and first == second)
-      }
-    }
-  }
 }
 
 test "a shortfall is matched against just what was bought before its count, even on that day" {

@@ -1,6 +1,8 @@
 // Steps toward the claim that a duplicate is always found.
 part of clues
 
+import ../likeness
+
 spec fn has_extra(entries: [Entry], check: Check, change: Money) -> Bool {
   any extra in entries {
     is_in_question(check, extra)
@@ -21,7 +23,7 @@ proof fn one_twin_is_extra(entries: [Entry], check: Check, entry: Entry) {
   claim has_extra(entries, check, entry.purse_change())
 
   if twin_of(entries, entry) is some(twin) and original_of(entries, check, entry) is none {
-    likeness_is_mutual(entry, twin)
+    likeness.is_mutual(entry, twin)
     prove twin.purse_change() == entry.purse_change()
     one_twin_is_extra(entries, check, twin)
   }
