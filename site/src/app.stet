@@ -25,13 +25,13 @@ import ./views/suggestions { says_it_happened, says_they_differ }
 import ./views/welcome { Welcome }
 
 // No explanation is applied without a yes, and there's no way round the function that asks for one.
-// `explain` and `doubts_about` only try corrections out, on a copy.
+// `explain` and `doubts_raised_by` only try corrections out, on a copy.
 claim before store.approve(_, _, _) { dialog.confirm returned true }
 
 claim never uses Clue.correct except [
   store.approve,
   explanations.explain,
-  explanations.doubts_about,
+  explanations.doubts_raised_by,
 ]
 
 // The yes is to that very explanation, and another question's yes is to those very lookalikes.

@@ -8,7 +8,7 @@ import widgets/toasts
 import ./rules/book { Book, Profile }
 import ./rules/diary { Diary, Refusal }
 import ./rules/explanations { Explanation }
-import ./rules/repayments { Doubt }
+import ./rules/doubts { Doubt }
 
 const storage_key = "cash-diary"
 

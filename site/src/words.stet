@@ -4,7 +4,7 @@ import time { Date }
 import ./rules/checks { Check }
 import ./rules/entries { Entry }
 import ./rules/money { Money, magnitude }
-import ./rules/repayments { Doubt }
+import ./rules/doubts { Doubt }
 import ./rules/wholes { Whole }
 import ./store
 

@@ -6,7 +6,7 @@ import ./count_changes { CountChange }
 import ./diary { Diary, Refusal }
 import ./explanations { DoesNotFit, Explanation }
 import ./money { Money }
-import ./repayments { Doubt }
+import ./doubts { Doubt }
 import ./report { Year }
 
 pub table Currency | code: Str | label: Str {
@@ -112,9 +112,7 @@ pub fn Book.approve(
     explanations.is_corrected(old @diary, explanation.clues, @diary)
   }
 
-  claim repayments.pays_for_no_new_twins(old @diary, @diary, cleared)
-  claim repayments.pays_for_no_repeat(old @diary, @diary, cleared)
-  claim repayments.pays_for_no_whole_again(old @diary, @diary, cleared)
+  claim doubts.pays_nothing_twice_unasked(old @diary, @diary, cleared)
 
   // The difference is gone, and the record of it follows all the earlier ones.
   claim if succeeds {

@@ -85,7 +85,12 @@ test "whatever she approves, a backup reads back just as it was written" (seed: 
   for counted in diary.counts {
     for offer in explanations.explain_count(diary, counted.id()) {
       var book = book_of(diary)
-      book.approve(counted.id(), offer, day(60), cleared: explanations.doubts_about(diary, offer))
+      book.approve(
+        counted.id(),
+        offer,
+        day(60),
+        cleared: explanations.doubts_raised_by(diary, offer),
+      )
       expect json.try_decode<Book>(json.encode(book)) == book
     }
   }

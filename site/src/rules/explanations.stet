@@ -2,13 +2,15 @@
 // offered only if the count then agrees to the cent.
 import ./checks { Check, check_at }
 import ./clues { Clue }
+import ./debts
 import ./diary { Count, Diary }
 import ./digits
 import ./entries { Entry }
 import ./habits
 import ./money { Amount }
 import ./omissions
-import ./repayments { Doubt }
+import ./doubts { Doubt }
+import ./repayments
 import ./wholes { Whole }
 import ./likeness
 
@@ -336,17 +338,15 @@ fn settles(diary: Diary, explanation: Explanation, at: Int) -> Bool {
 }
 
 // What to ask her first, if the explanation would have the purse pay for two lookalikes.
-pub fn doubts_about(diary: Diary, explanation: Explanation) -> List<Doubt> {
-  repayments.doubts_between(diary, corrected(diary, explanation.clues) else return [])
+pub fn doubts_raised_by(diary: Diary, explanation: Explanation) -> List<Doubt> {
+  doubts.before_changing(diary, corrected(diary, explanation.clues) else return [])
 }
 
 // Makes an explanation's corrections, but only if it's one that the diary would offer right now.
 // `cleared` has the lookalikes that she has said are different purchases.
 pub fn apply(edit diary: Diary, count_id: Int, explanation: Explanation, cleared: [Doubt] = []) {
   claim if fails { identical(diary, old diary) }
-  claim repayments.pays_for_no_new_twins(old diary, diary, cleared)
-  claim repayments.pays_for_no_repeat(old diary, diary, cleared)
-  claim repayments.pays_for_no_whole_again(old diary, diary, cleared)
+  claim doubts.pays_nothing_twice_unasked(old diary, diary, cleared)
   claim if succeeds {
     (old diary).position_of(count_id) is some(at) and is_settled(old diary, diary, at)
   }
@@ -395,9 +395,7 @@ pub fn apply(edit diary: Diary, count_id: Int, explanation: Explanation, cleared
 
   if not explain_count(diary, count_id).has(explanation) { fail DoesNotFit {} }
   now = corrected(diary, explanation.clues) else fail DoesNotFit {}
-  if not repayments.are_cleared(repayments.doubts_between(diary, now), cleared) {
-    fail DoesNotFit {}
-  }
+  if not repayments.are_cleared(doubts.before_changing(diary, now), cleared) { fail DoesNotFit {} }
 
   diary = now
 }
@@ -492,7 +490,7 @@ fn with_new_fixes(first: [Explanation], further: [Explanation]) -> List<Explanat
 
 // A repayment, just before the count, of all that she had bought by then and is still owed for.
 fn all_repaid(diary: Diary, check: Check) -> List<Clue> {
-  bought = repayments.unpaid(diary).filter(entry => entry.when.is_by(check.to.when))
+  bought = debts.unpaid(diary).filter(entry => entry.when.is_by(check.to.when))
   bought.map(entry => Clue.unwritten_repayment(entry, check.to.when))
 }
 

@@ -201,7 +201,7 @@ test "a clue that misstates the diary, or hides a change to her money, corrects 
 // The numbers of the lookalikes that the last count's first explanation would have the purse pay
 // for.
 fn doubted(diary: Diary) -> List<(Int, Int)> {
-  doubts = doubts_about(diary, explain(diary, diary.counts.size - 1)[0])
+  doubts = doubts_raised_by(diary, explain(diary, diary.counts.size - 1)[0])
   doubts.map(doubt => (doubt.purchase.entry.number, doubt.twin.entry.number))
 }
 
@@ -218,7 +218,7 @@ test "whichever slip would pay again for something of hers, it takes her word" {
 
   explanation = explain(diary, 2)[0]
   expect apply(edit diary, id, explanation) fails DoesNotFit {}
-  cleared = doubts_about(diary, explanation)
+  cleared = doubts_raised_by(diary, explanation)
   apply(edit diary, id, explanation, cleared: cleared)
   expect differences(diary) == [0.00, 0.00]
 }
@@ -437,7 +437,7 @@ test "however often a purchase was written, no approval deletes its last receipt
   id = count(edit diary, 9, checks.purse_now(diary) + if is_over_by_two { 17.76 } else { 8.88 })
   for offer in explain_count(diary, id) {
     var now = copy diary
-    apply(edit now, id, offer, cleared: doubts_about(diary, offer))
+    apply(edit now, id, offer, cleared: doubts_raised_by(diary, offer))
     expect now.entries.values().any(entry => entry.has_receipt) == copies.any(it => it.has_receipt)
   }
 }
@@ -680,7 +680,7 @@ test "just what the rules name and what fits is offered, each fix once and in or
     if not check.is_unresolved() { continue }
     approved = explain(diary, at).map(offer => {
       var now = copy diary
-      apply(edit now, check.id(), offer, cleared: doubts_about(diary, offer))
+      apply(edit now, check.id(), offer, cleared: doubts_raised_by(diary, offer))
       others = checks.all_checks(diary).filter(other => other != check)
       expect offer.also_clears == others.filter(
         other => checks.check_of(now, other.id())?.difference() != other.difference()
@@ -705,7 +705,7 @@ test "a fix that has the purse pay for part of a receipt asks about the whole" {
   id = count(edit diary, 20, 140.02)
   expect offered(diary) == ["3 has the wrong payer", "3 was repaid"]
   for offer in explain(diary, 1) {
-    asked = doubts_about(diary, offer)
+    asked = doubts_raised_by(diary, offer)
     expect asked.map(doubt => (doubt.purchase.numbers(), doubt.twin.numbers())) == [([2, 3], [1])]
     expect apply(edit diary, id, offer) fails DoesNotFit {}
   }

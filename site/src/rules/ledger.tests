@@ -1,9 +1,12 @@
 import json
+import ./debts
+import ./doubts
 import ./entries { Kind }
 import ./explanations
 import ./repayments
 import ./helpers { buy, count, day, lay_out, opened_with, receive }
 import ./sample
+import ./shortfalls
 
 test "the balance skips her spending, drops when she's paid back, and follows a count" {
   var diary = opened_with(50.00)
@@ -72,8 +75,8 @@ fn Step.take_in(self, edit diary: Diary) {
     }
     :pay_back(number, place) => {
       when = place.within(diary)
-      doubts = repayments.doubts_about(diary, [number + 1])
-      short = repayments.shortfalls(diary, [number + 1])
+      doubts = doubts.before_repaying(diary, [number + 1])
+      short = shortfalls.before_repaying(diary, [number + 1])
       repayments.repay_all(edit diary, [number + 1], when, cleared: doubts, not_taken: short)
     }
     :take_back(number) => diary.take_back_repayment(number + 1)
@@ -87,7 +90,7 @@ fn Step.take_in(self, edit diary: Diary) {
       offer = explanations.explain_count(diary, id).get(choice) else return
 
       // Whatever is offered can be approved, and takes her word just when she's asked for it.
-      doubts = explanations.doubts_about(diary, offer)
+      doubts = explanations.doubts_raised_by(diary, offer)
       if not doubts.is_empty() {
         expect explanations.apply(edit diary, id, offer) fails explanations.DoesNotFit {}
       }
@@ -114,7 +117,7 @@ test "in whatever order a diary is written and corrected, its lines agree with i
     expect check.from.cash + money_in(inside) - money_out(inside) == check.expected
   }
 
-  expect all.size == diary.counts.size + diary.entries.size + repayments.repaid(diary).size
+  expect all.size == diary.counts.size + diary.entries.size + debts.repaid(diary).size
   expect all.last()?.balance == checks.purse_now(diary)
   expect all.sum(line => line.event.guardian_change() else 0) == -diary.owed()
   expect json.try_decode<Diary>(json.encode(diary)) == diary

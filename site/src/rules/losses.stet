@@ -1,7 +1,7 @@
 // What restoring a backup would take away from the book that it replaces.
 import ./book { Book }
+import ./debts
 import ./entries { Entry }
-import ./repayments
 
 // These are the things that the backup lacks, or has differently.
 pub data Losses {
@@ -35,14 +35,14 @@ pub fn of_restoring(backup: Book, over: Book) -> Losses {
   claim if identical(backup, over) { result.is_empty() and result.repaid.is_empty() }
 
   kept = backup.diary
-  prove every entry in repayments.repaid(over.diary).reversed() {
+  prove every entry in debts.repaid(over.diary).reversed() {
     over.diary.entries.get(entry.number) == entry
   }
 
   Losses {
     entries: over.diary.entries.values().count(entry => kept.entries.get(entry.number) != entry),
     counts: over.diary.counts.count(count => not kept.counts.has(count)),
-    repaid: repayments.repaid(over.diary).reversed().filter(entry => {
+    repaid: debts.repaid(over.diary).reversed().filter(entry => {
       other = kept.entries.get(entry.number)
       other?.repaid?.date != entry.repaid?.date or other?.amount != entry.amount
     }),

@@ -2,7 +2,9 @@
 import random
 import ./checks
 import ./clues { Clue }
+import ./debts
 import ./diary { Diary }
+import ./doubts
 import ./entries { Entry, Kind }
 import ./explanations
 import ./habits { Miss }
@@ -10,7 +12,8 @@ import ./helpers { count, day, numbered, opened_with, split, write }
 import ./model
 import ./money { Money }
 import ./omissions
-import ./repayments
+import ./shortfalls
+import ./warnings
 
 // A few titles and prices, so that entries, parts and shortfalls match by chance. No. 1 is unsplit.
 fn drawn_receipts(edit rng: random.Rng) -> Diary {
@@ -41,14 +44,14 @@ fn some_of(numbers: [Int], edit rng: random.Rng) -> List<Int> {
 
 // Each pair that she's asked about before she's paid, by its receipts' numbers and their price.
 fn pairs_asked(diary: Diary, paying: [Int]) -> List<(Int, Int, Money)> {
-  repayments.doubts_about(diary, paying).map(doubt => {
+  doubts.before_repaying(diary, paying).map(doubt => {
     (one, other) = (doubt.purchase.entry.number, doubt.twin.entry.number)
     (min(one, other), max(one, other), doubt.twin.entry.amount)
   })
 }
 
 fn is_warned(diary: Diary, entry: Entry) -> Bool {
-  not repayments.doubts_on_writing(diary, entry).is_empty()
+  not warnings.on_writing(diary, entry).is_empty()
 }
 
 test "splitting a receipt takes away no question before the purse pays for it" (seed: u64) {
@@ -60,7 +63,7 @@ test "splitting a receipt takes away no question before the purse pays for it" (
 
   // Whatever she's paid back for unsplit, now or earlier, she's paid back for some part of.
   var paying = List<Int>(), paying_parts = List<Int>()
-  for entry in repayments.unpaid(was) {
+  for entry in debts.unpaid(was) {
     chosen = if entry.number == 1 { some_of(parts, edit rng) } else { [entry.number].list() }
     match rng.below(4) {
       0 => {}
@@ -76,8 +79,8 @@ test "splitting a receipt takes away no question before the purse pays for it" (
   }
 
   for pair in pairs_asked(was, paying) { expect pairs_asked(now, paying_parts).has(pair) }
-  for check in repayments.shortfalls(was, paying) {
-    expect repayments.shortfalls(now, paying_parts).has(check)
+  for check in shortfalls.before_repaying(was, paying) {
+    expect shortfalls.before_repaying(now, paying_parts).has(check)
   }
 
   expect is_warned(now, Entry { ..numbered(was, 1), number: 0 })
@@ -129,7 +132,7 @@ fn outcomes(diary: Diary, at: Int, keeps_amounts_of: [Int]) -> List<(List<Text>,
   explanations.explain(diary, at).filter_map(offer => {
     if offer.clues is [:swapped(entry, _)] and keeps_amounts_of.has(entry.number) { return none }
     var now = copy diary
-    doubts = explanations.doubts_about(diary, offer)
+    doubts = explanations.doubts_raised_by(diary, offer)
     explanations.apply(edit now, diary.counts[at].id(), offer, cleared: doubts)
     (unsplit(now), not doubts.is_empty())
   })

@@ -5,7 +5,7 @@ import ../rules/book { Book }
 import ../rules/diary { Diary }
 import ../rules/drafts { EntryDraft, Form }
 import ../rules/entries { Category, Entry, Source }
-import ../rules/repayments
+import ../rules/warnings
 import ../store
 import ../words
 import ./forms { CheckedButton, Problem, ProblemAlert, SideOfCount }
@@ -32,7 +32,7 @@ view EntryForm(diary: Diary, relative: Str, first: EntryDraft) {
   var draft = first
   var problem: Problem? = none
   live finished: Entry? = @draft.finish(diary, store.today) catch _ { none }
-  live doubts = @finished.map(entry => repayments.doubts_on_writing(diary, entry)) else []
+  live doubts = @finished.map(entry => warnings.on_writing(diary, entry)) else []
   live repaid = first.original?.repaid
 
   fn save() {

@@ -5,10 +5,10 @@ import extra/data_table { Column }
 import widgets/dialog
 import widgets/toasts
 import ../rules/book { Book }
+import ../rules/debts
 import ../rules/diary { Diary }
 import ../rules/entries { Entry }
 import ../rules/money { Money }
-import ../rules/repayments
 import ../store
 import ../words
 import ./entry_dialog
@@ -48,7 +48,7 @@ const repaid_columns: List<Column> = [
 pub view OwedScreen(book: Book) {
   var paying: List<Int>? = none
   live owed = book.diary.owed()
-  live rows = repayments.unpaid(book.diary).map(row_of)
+  live rows = debts.unpaid(book.diary).map(row_of)
   live table = data_table.table(@rows, row => "{row.number}", unpaid_columns, selectable: true)
   live ticked = @table.selected_rows()
   live chosen = if @ticked.is_empty() { @rows } else { @ticked }
@@ -100,7 +100,7 @@ pub view OwedScreen(book: Book) {
 }
 
 view Repaid(diary: Diary) {
-  live rows = repayments.repaid(diary).map(row_of)
+  live rows = debts.repaid(diary).map(row_of)
   live table = data_table.table(@rows, row => "{row.number}", repaid_columns)
 
   if not @rows.is_empty() {

@@ -3,8 +3,10 @@ import time { Date }
 import widgets/dialog
 import ../rules/checks { Check }
 import ../rules/diary { Diary }
-import ../rules/repayments { Doubt }
+import ../rules/doubts { Doubt }
+import ../rules/repayments
 import ../rules/report { total }
+import ../rules/shortfalls
 import ../screens
 import ../store
 import ../words
@@ -18,9 +20,9 @@ pub view RepayDialog(diary: Diary, numbers: List<Int>, on.close, on.paid) {
   var not_taken: List<Check> = []
   var problem: Problem? = none
   live outlays = numbers.filter_map(number => diary.entries.get(number))
-  live doubts = repayments.doubts_about(diary, numbers)
+  live doubts = doubts.before_repaying(diary, numbers)
   live place = @date.map(day => diary.place(day, @before_count))
-  live shortfalls = repayments.shortfalls(diary, numbers, repaid: @place)
+  live shortfalls = shortfalls.before_repaying(diary, numbers, repaid: @place)
   live in_purse = @place.map(when => checks.purse_at(diary, when))
 
   fn repay() {

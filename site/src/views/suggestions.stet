@@ -8,7 +8,7 @@ import ../rules/checks { Check }
 import ../rules/clues { Clue }
 import ../rules/diary { Diary }
 import ../rules/explanations { Explanation }
-import ../rules/repayments { Doubt }
+import ../rules/doubts { Doubt }
 import ../store
 import ../words
 
@@ -51,7 +51,7 @@ fn advice(check: Check) -> Text {
 }
 
 view Suggestion(diary: Diary, check: Check, explanation: Explanation) {
-  live doubts = explanations.doubts_about(diary, explanation)
+  live doubts = explanations.doubts_raised_by(diary, explanation)
 
   <div class="suggestion">
     <ul>
