@@ -40,7 +40,7 @@ fn question(clue: Clue) -> Text {
   match clue {
     :duplicate(extra, _) => "Was “{extra.title}” written down twice?"
     :missing(usual, _, _) | :missing_weekday(usual, _) => "Was “{usual.title}” left out?"
-    :swapped(typed, meant) => "Was “{typed.title}” really {money(meant)}?"
+    :mistyped(typed, meant) => "Was “{typed.title}” really {money(meant)}?"
     :miscounted(count, meant) =>
       "Did you really count {money(meant)} on {words.day(count.when.date)}?"
     :wrong_payer(paid) if paid.kind is :outlay(_) => "Was “{paid.title}” paid for from the purse?"
@@ -82,7 +82,7 @@ fn evidence(clue: Clue, split: [Whole]) -> Text {
       price = if usual.is_worked_back { "" } else { ", when it has cost {money(usual.amount)}" }
       "It isn't on {words.day(usual.when.date)}, but is on that weekday in {weeks} of the 4 weeks before{price}.{if_estimated(usual)}"
     }
-    :swapped(typed, meant) => {
+    :mistyped(typed, meant) => {
       advice = if typed.repaid is not none {
         " This fits only if that's also what you took from the purse."
       } else if typed.has_receipt and typed.kind is not :income(_) {
@@ -166,10 +166,10 @@ fn correction(clue: Clue, split: [Whole]) -> Text {
     :missing(usual, _, _) | :missing_weekday(usual, _) => {
       "Add “{usual.title}”, {money(usual.amount)} on {full_day(usual.when.date)}, with no receipt.{if_estimated(usual)}"
     }
-    :swapped(typed, meant) if typed.repaid is some(when) => {
+    :mistyped(typed, meant) if typed.repaid is some(when) => {
       "Change {entry(typed)}, and its repayment on {full_day(when.date)}, to {money(meant)}."
     }
-    :swapped(typed, meant) => "Change {entry(typed)}, to {money(meant)}."
+    :mistyped(typed, meant) => "Change {entry(typed)}, to {money(meant)}."
     :miscounted(count, meant) => {
       "Change the count of {full_day(count.when.date)} from {money(count.cash)} to {money(meant)}."
     }

@@ -12,7 +12,7 @@ pub live currency = store.book?.profile.currency else :usd
 
 pub fn money(amount: Money) -> Text { locale.money(amount, @currency.code) }
 
-pub fn whole_money(amount: Money) -> Text { locale.money(amount, @currency.code, decimals: 0) }
+pub fn rounded_money(amount: Money) -> Text { locale.money(amount, @currency.code, decimals: 0) }
 
 pub fn signed(amount: Money) -> Text {
   sign = if amount < 0 { "−" } else if amount > 0 { "+" } else { "" }

@@ -1,5 +1,6 @@
 // Things in the diary that look like slips. This file only guesses, and explanations.stet decides
 // which guesses may be shown.
+import json { Json }
 import time { Date }
 import ./checks { Check, check_at }
 import ./diary { Count, Diary, Refusal }
@@ -18,12 +19,15 @@ pub type Clue =
   | duplicate(extra: Entry, twin: Entry)
   | missing(entry: Entry, rhythm: Rhythm, times_seen: Int)
   | missing_weekday(entry: Entry, weeks_seen: Int)
-  | swapped(entry: Entry, meant: Amount)  // Two digits, or else the decimal point, are misplaced.
+  | mistyped(entry: Entry, meant: Amount)  // Two digits, or else the decimal point, are misplaced.
   | miscounted(count: Count, meant: Cash)
   | wrong_payer(entry: Entry)
   | unwritten_repayment(entry: Entry, when: When)
   | wrong_side(entry: Entry, count: Count)
   | shared_receipt(part: Entry)  // A duplicate's twin is split, and this is a later part of it.
+
+// Corrections were first saved when only swapped digits were looked for.
+pub Clue is Json { mistyped as "swapped" }
 
 // One may turn up later still, but then it's only suspected if the purchase isn't a regular one.
 const late_duplicate_days = 14
@@ -35,7 +39,7 @@ const misdated_days = 7
 pub fn Clue.subject(self) -> Entry? {
   match self {
     :duplicate(entry, _)
-      | :swapped(entry, _)
+      | :mistyped(entry, _)
       | :wrong_payer(entry)
       | :unwritten_repayment(entry, _)
       | :wrong_side(entry, _) => entry
@@ -115,7 +119,7 @@ pub fn Clue.days(self) -> List<Date> {
       | :missing(entry, _, _)
       | :missing_weekday(entry, _)
       | :wrong_payer(entry) => [entry.when.date]
-    :swapped(entry, _) => [entry.when.date, (entry.repaid else entry.when).date]
+    :mistyped(entry, _) => [entry.when.date, (entry.repaid else entry.when).date]
     :unwritten_repayment(entry, when) => [entry.when.date, when.date]
     :miscounted(count, _) => [count.when.date]
     :wrong_side(entry, count) => [entry.when.date, count.when.date]
@@ -129,7 +133,7 @@ pub fn Clue.is_true_to(self, diary: Diary) -> Bool {
   if @subject() is some(entry) and diary.entries.get(entry.number) != entry { return false }
   match self {
     :duplicate(entry, _) => entry.kind is not :outlay(_)
-    :swapped(entry, _) => entry.owed() == 0
+    :mistyped(entry, _) => entry.owed() == 0
     :missing(entry, _, _) | :missing_weekday(entry, _) =>
       entry.kind is not :outlay(_) and not entry.has_receipt
     :miscounted(count, _) => diary.counts.has(count)
@@ -156,7 +160,7 @@ pub spec fn Clue.entry_after(self, number: Int, was: Entry?, fresh: Int) -> Entr
       ..entry,
       number,
     }
-    :swapped(entry, meant) if entry.number == number => Entry { ..entry, amount: meant }
+    :mistyped(entry, meant) if entry.number == number => Entry { ..entry, amount: meant }
     :unwritten_repayment(entry, when) if entry.number == number => Entry { ..entry, repaid: when }
     :wrong_side(entry, count) if entry.number == number => Entry {
       ..entry,
@@ -193,7 +197,7 @@ pub spec fn Clue.owed_change(self) -> Money {
 pub spec fn Clue.slip(self) -> Entry? {
   match self {
     :duplicate(entry, _)
-      | :swapped(entry, _)
+      | :mistyped(entry, _)
       | :missing(entry, _, _)
       | :missing_weekday(entry, _) => entry
     :wrong_payer(entry) => Entry { ..entry, kind: entry.kind.through_purse() }
@@ -205,7 +209,7 @@ pub spec fn Clue.slip(self) -> Entry? {
 // Whether it's a slip in one entry's cash, and is inside the check.
 pub spec fn Clue.is_slip_in(self, diary: Diary, check: Check) -> Bool {
   @slip() is some(entry) and check.covers(entry) and @is_true_to(diary) and match self {
-    :swapped(_, _) => true
+    :mistyped(_, _) => true
     :unwritten_repayment(hers, when) => hers.owed() > 0 and hers.when.is_by(when)
     else => entry.repaid is none
   }
@@ -256,7 +260,7 @@ pub fn Clue.correct(self, edit diary: Diary) {
     }
     :shared_receipt(part) => give_receipt(edit diary, part.number)
     :missing(entry, _, _) | :missing_weekday(entry, _) => _ = diary.add(entry)
-    :swapped(entry, meant) => diary.reprice(entry.number, meant)
+    :mistyped(entry, meant) => diary.reprice(entry.number, meant)
     :miscounted(count, meant) => diary.amend_count(count.id(), meant, count.note)
     :wrong_payer(entry) => diary.amend(with_other_payer(entry))
     :unwritten_repayment(entry, when) => diary.repay(entry.number, when)
@@ -273,7 +277,8 @@ pub fn Clue.accounts_for(self, check: Check) -> Money {
   match self {
     :duplicate(extra, _) => -extra.purse_change()
     :missing(entry, _, _) | :missing_weekday(entry, _) => entry.purse_change()
-    :swapped(entry, meant) => Entry { ..entry, amount: meant }.purse_change() - entry.purse_change()
+    :mistyped(entry, meant) =>
+      Entry { ..entry, amount: meant }.purse_change() - entry.purse_change()
     :miscounted(count, meant) => {
       if count.id() == check.id() { count.cash - meant } else { meant - count.cash }
     }
@@ -495,32 +500,32 @@ pub fn missed_habits(diary: Diary, check: Check) -> List<List<Clue>> {
   habits.find_habits(diary).map(habit => misses_of(diary, check, habit))
 }
 
-fn swaps_in(entry: Entry) -> List<Clue> {
+fn mistypings_of(entry: Entry) -> List<Clue> {
   claim every meant: Amount {
     if digits.swaps_of(entry.amount).has(meant) or digits.is_shifted(entry.amount, meant) {
-      result.has(:swapped(entry, meant))
+      result.has(:mistyped(entry, meant))
     }
   }
 
   // 0.50 for 0.05 is both.
   swapped = digits.swaps_of(entry.amount)
   shifted = digits.shifts_of(entry.amount).filter(shift => not swapped.has(shift))
-  (swapped + shifted).filter_map(meant => Clue.swapped(entry, try Amount.of(meant)))
+  (swapped + shifted).filter_map(meant => Clue.mistyped(entry, try Amount.of(meant)))
 }
 
-pub fn swaps(diary: Diary, check: Check) -> List<Clue> {
+pub fn mistypings(diary: Diary, check: Check) -> List<Clue> {
   claim every _, entry in diary.entries {
     every meant: Amount {
       if check.covers(entry)
           and (digits.swaps_of(entry.amount).has(meant) or digits.is_shifted(entry.amount, meant)) {
-        result.has(:swapped(entry, meant))
+        result.has(:mistyped(entry, meant))
       }
     }
   }
 
-  in_entries = covered_entries(diary, check).flat_map(entry => swaps_in(entry))
+  in_entries = covered_entries(diary, check).flat_map(entry => mistypings_of(entry))
   prove every entry in covered_entries(diary, check) {
-    every clue in swaps_in(entry) { in_entries.has(clue) }
+    every clue in mistypings_of(entry) { in_entries.has(clue) }
   }
 
   in_counts = [check.to, check.from].flat_map(count => {

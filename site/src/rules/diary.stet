@@ -245,22 +245,22 @@ pub fn Diary.split(edit self, number: Int, title: Str, amount: Money, category: 
   claim @owed() == old @owed() and @purse_change() == old @purse_change()
   claim every at in 1..@counts.size { checks.check_at(self, at) == checks.check_at(old self, at) }
 
-  whole = copy (@entries.get(number) else fail Refusal.missing)
-  if not whole.can_be_split() { fail Refusal.cannot_split }
-  if whole.repaid is not none { fail Refusal.is_repaid }
-  if amount <= 0 or amount >= whole.amount { fail Refusal.part_amount }
-  if not whole.can_split_into(category) { fail Refusal.part_category }
+  entry = copy (@entries.get(number) else fail Refusal.missing)
+  if not entry.can_be_split() { fail Refusal.cannot_split }
+  if entry.repaid is not none { fail Refusal.is_repaid }
+  if amount <= 0 or amount >= entry.amount { fail Refusal.part_amount }
+  if not entry.can_split_into(category) { fail Refusal.part_category }
 
-  @entries[number] = Entry { ..whole, amount: whole.amount - amount }
+  @entries[number] = Entry { ..entry, amount: entry.amount - amount }
   fresh = @next_number
   @entries[fresh] = Entry {
-    ..whole,
+    ..entry,
     number: fresh,
     title,
     amount,
-    kind: if whole.kind is :outlay(_) { :outlay(category) } else { :purchase(category) },
+    kind: if entry.kind is :outlay(_) { :outlay(category) } else { :purchase(category) },
     note: "",
-    split_from: whole.split_from else number,
+    split_from: entry.split_from else number,
   }
 
   @next_number += 1

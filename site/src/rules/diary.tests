@@ -60,14 +60,14 @@ test "a split's parts stay on their side of that day's count, and each names the
   buy(edit diary, 2, "Supermarket", 23.40)
   count(edit diary, 2, 76.60)
   diary.amend(Entry { ..numbered(diary, 1), has_receipt: true, note: "For the trip" })
-  whole = copy numbered(diary, 1)
+  was = copy numbered(diary, 1)
   expect diary.split(1, "Toothpaste", 3.15, :care) == 2
   expect diary.split(2, "Sponge", 1.15, :household) == 3
-  expect numbered(diary, 1) == Entry { ..whole, amount: 20.25 }
+  expect numbered(diary, 1) == Entry { ..was, amount: 20.25 }
   expect numbered(diary, 2).amount == 2.00 and differences(diary) == [0.00]
   expect numbered(diary, 3) == Entry {
     number: 3,
-    when: whole.when,
+    when: was.when,
     title: "Sponge",
     amount: 1.15,
     kind: :purchase(:household),

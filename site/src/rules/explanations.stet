@@ -143,7 +143,7 @@ pub fn explain(diary: Diary, at: Int) -> List<Explanation> {
 
   // A duplicate, a swap or a missed habit that's there to be found is offered.
   claim offers_a_duplicate(result, diary, check_at(diary, at))
-  claim offers_each_swap(result, diary, check_at(diary, at))
+  claim offers_each_mistyping(result, diary, check_at(diary, at))
   claim offers_each_miss(result, diary, check_at(diary, at))
 
   // So is a mix-up of her money and his, whatever else fits.
@@ -171,7 +171,7 @@ fn fitting_guesses(diary: Diary, at: Int) -> List<Explanation> {
 
   claim if check_at(diary, at).is_unresolved() {
     offers_a_duplicate(result, diary, check_at(diary, at))
-      and offers_each_swap(result, diary, check_at(diary, at))
+      and offers_each_mistyping(result, diary, check_at(diary, at))
       and offers_each_miss(result, diary, check_at(diary, at))
       and offers_each_payer(result, diary, check_at(diary, at))
       and offers_each_repayment(result, diary, check_at(diary, at))
@@ -228,7 +228,7 @@ fn Explanation.rank(self) -> Int {
     _ if not @also_clears.is_empty() => 1
     :duplicate(_, _) | :shared_receipt(_) => 2
     :missing(entry, _, _) | :missing_weekday(entry, _) => if entry.is_worked_back { 6 } else { 2 }
-    :swapped(_, _) | :miscounted(_, _) => 3
+    :mistyped(_, _) | :miscounted(_, _) => 3
     :wrong_payer(_) | :unwritten_repayment(_, _) => 4
     :wrong_side(_, _) => 5
   }
@@ -267,7 +267,7 @@ spec fn offers_a_duplicate(found: [Explanation], diary: Diary, check: Check) -> 
 
 // Each swap of an entry's digits or shift of its decimal point that would make up the difference is
 // offered, whoever paid.
-spec fn offers_each_swap(found: [Explanation], diary: Diary, check: Check) -> Bool {
+spec fn offers_each_mistyping(found: [Explanation], diary: Diary, check: Check) -> Bool {
   every _, entry in diary.entries {
     every meant: Amount {
       spec change = Entry { ..entry, amount: meant }.purse_change() - entry.purse_change()
@@ -275,7 +275,7 @@ spec fn offers_each_swap(found: [Explanation], diary: Diary, check: Check) -> Bo
           and (digits.swaps_of(entry.amount).has(meant) or digits.is_shifted(entry.amount, meant))
           and change != 0
           and check.difference() == change {
-        has_alone(found, :swapped(entry, meant))
+        has_alone(found, :mistyped(entry, meant))
       }
     }
   }
@@ -403,13 +403,13 @@ pub fn apply(edit diary: Diary, count_id: Int, explanation: Explanation, cleared
 // A duplicate or a missed habit is suspicious in itself, so a few may be put together. Almost any
 // amount has digits to swap, and sums of those would match by chance, so they're only tried alone.
 fn guesses(diary: Diary, check: Check) -> List<Explanation> {
-  claim offers_each_swap(result, diary, check)
+  claim offers_each_mistyping(result, diary, check)
   claim if check.is_of(diary) { offers_each_miss(result, diary, check) }
   claim offers_each_payer(result, diary, check) and offers_each_repayment(result, diary, check)
 
   by_habit = clues.missed_habits(diary, check)
   strong = clues.duplicates(wholes.with_entries(diary), check) + by_habit.flat_map(missed => missed)
-  weak = clues.swaps(diary, check) + clues.mix_ups(diary, check)
+  weak = clues.mistypings(diary, check) + clues.mix_ups(diary, check)
 
   var found = alone(strong, check)
   if found.is_empty() { found = in_pairs(strong, check) }
@@ -424,9 +424,9 @@ fn guesses(diary: Diary, check: Check) -> List<Explanation> {
   }
 
   all = found + alone(weak, check)
-  prove every clue in clues.swaps(diary, check) { is_tried(all, clue, check) }
+  prove every clue in clues.mistypings(diary, check) { is_tried(all, clue, check) }
   prove every clue in clues.mix_ups(diary, check) { is_tried(all, clue, check) }
-  prove offers_each_swap(all, diary, check) and offers_each_payer(all, diary, check)
+  prove offers_each_mistyping(all, diary, check) and offers_each_payer(all, diary, check)
   prove offers_each_repayment(all, diary, check)
   part_by_part(all, diary)
 }

@@ -15,7 +15,7 @@ fn short_name(clue: Clue) -> Text {
     :duplicate(extra, twin) => "{extra.number} repeats {twin.number}"
     :missing(entry, _, _) => "{entry.title} missing on {entry.when.date.day}"
     :missing_weekday(entry, _) => "{entry.title} at {entry.amount} on {entry.when.date.day}"
-    :swapped(entry, meant) => "{entry.number} is {meant}"
+    :mistyped(entry, meant) => "{entry.number} is {meant}"
     :miscounted(_, meant) => "count is {meant}"
     :wrong_payer(entry) => "{entry.number} has the wrong payer"
     :unwritten_repayment(entry, _) => "{entry.number} was repaid"
@@ -190,7 +190,7 @@ test "a clue that misstates the diary, or hides a change to her money, corrects 
   (lunch, socks) = (numbered(diary, 1), numbered(diary, 2))
   misleading: List<Clue> = [
     :duplicate(Entry { ..lunch, title: "Tea" }, lunch),
-    :swapped(socks, 21.99),
+    :mistyped(socks, 21.99),
     :missing(socks, :weekly, 2),
     :miscounted(Count { ..diary.opening(), cash: 5.00 }, 0.50),
   ]

@@ -130,7 +130,7 @@ fn unsplit(diary: Diary) -> List<Text> {
 // What each suggestion for a count comes to, and whether it takes her word about a lookalike.
 fn outcomes(diary: Diary, at: Int, keeps_amounts_of: [Int]) -> List<(List<Text>, Bool)> {
   explanations.explain(diary, at).filter_map(offer => {
-    if offer.clues is [:swapped(entry, _)] and keeps_amounts_of.has(entry.number) { return none }
+    if offer.clues is [:mistyped(entry, _)] and keeps_amounts_of.has(entry.number) { return none }
     var now = copy diary
     doubts = explanations.doubts_raised_by(diary, offer)
     explanations.apply(edit now, diary.counts[at].id(), offer, cleared: doubts)

@@ -17,8 +17,8 @@ pub view PurseChart(lines: [Line]) {
       <span class="key off">"Didn't agree"</span>
     </figcaption>
     <div class="scale" aria-hidden="true">
-      <span>{words.whole_money(@drawn.high)}</span>
-      <span>{words.whole_money(@drawn.low)}</span>
+      <span>{words.rounded_money(@drawn.high)}</span>
+      <span>{words.rounded_money(@drawn.low)}</span>
     </div>
     <div class="plot">
       <svg viewBox="0 0 100 100" preserveAspectRatio="none" aria-hidden="true">

@@ -81,7 +81,7 @@ view ClueIcon(clue: Clue) {
   match clue {
     :duplicate(_, _) | :shared_receipt(_) => <Icon name={icons.files}/>
     :missing(_, _, _) | :missing_weekday(_, _) => <Icon name={icons.calendar_clock}/>
-    :swapped(_, _) | :miscounted(_, _) => <Icon name={icons.arrow_left_right}/>
+    :mistyped(_, _) | :miscounted(_, _) => <Icon name={icons.arrow_left_right}/>
     :wrong_payer(_) | :unwritten_repayment(_, _) => <Icon name={icons.hand_coins}/>
     :wrong_side(_, _) => <Icon name={icons.calendar_days}/>
   }
