@@ -6,9 +6,9 @@ import site
 import widgets/dialog
 import widgets/toasts
 import ./rules/book { Book }
-import ./rules/clues { Clue }
 import ./rules/diary { Diary }
 import ./rules/explanations
+import ./rules/fixes { Fix }
 import ./rules/repayments
 import ./rules/sample
 import ./screens { Screen }
@@ -28,7 +28,7 @@ import ./views/welcome { Welcome }
 // `explain` and `doubts_raised_by` only try corrections out, on a copy.
 claim before store.approve(_, _, _) { dialog.confirm returned true }
 
-claim never uses Clue.correct except [
+claim never uses Fix.correct except [
   store.approve,
   explanations.explain,
   explanations.doubts_raised_by,
@@ -41,10 +41,10 @@ claim before store.approve(_, approved, cleared) {
 }
 
 // Every repayment goes through one of the two functions that look for lookalikes.
-claim never uses Diary.repay except [repayments.repay_all, Clue.correct, sample.sample_book]
+claim never uses Diary.repay except [repayments.repay_all, Fix.correct, sample.sample_book]
 
 // Only an approved explanation changes what she was paid back.
-claim never uses Diary.reprice except [Clue.correct]
+claim never uses Diary.reprice except [Fix.correct]
 
 // No diary is erased or replaced without a yes, even if it's the sample, and there's no way round
 // the function that sees whether it has changed since she was asked.

@@ -1,13 +1,16 @@
 // All that's saved about one relative.
 import json { Json }
 import time { Date }
-import ./checks
+import ./checks { Check }
 import ./count_changes { CountChange }
 import ./diary { Diary, Refusal }
+import ./entries { Entry }
 import ./explanations { DoesNotFit, Explanation }
+import ./fixes { Fix }
 import ./money { Money }
 import ./doubts { Doubt }
 import ./report { Year }
+import ./wholes { Whole }
 
 pub table Currency | code: Str | label: Str {
   usd              | "USD"     | "US dollars"
@@ -26,13 +29,43 @@ pub data Profile {
   first_month: time.Month = 1,  // The month in which the accounting year begins.
 }
 
+// What's kept of an explanation. Saved diaries and backups have this shape, so it has to stay.
+pub data SavedExplanation {
+  fixes: List<Fix>,
+  also_clears: List<Check> = [],
+  wholes: List<Whole> = [],  // The split receipts that it took whole.
+  // If there are any, this has each slip's fix as it would be unsplit. Nothing here shows it, but
+  // it's still written, so that a correction is the same whichever version of the page saved it.
+  unsplit: List<Fix> = [],
+}
+
+pub SavedExplanation is Json { fixes as "clues" }
+
+pub fn SavedExplanation.of(explanation: Explanation) -> SavedExplanation {
+  claim result.fixes == explanation.fixes() and result.also_clears == explanation.also_clears
+
+  slips = explanation.slips
+  split = slips.flat_map(slip => slip.wholes()).filter(whole => whole.is_split())
+  SavedExplanation {
+    fixes: explanation.fixes(),
+    also_clears: explanation.also_clears,
+    wholes: split,
+    unsplit: if split.is_empty() { [] } else { slips.map(slip => slip.fix_if_unsplit()) },
+  }
+}
+
+// The split receipt that a fix's entry was part of, or else that entry by itself.
+pub fn SavedExplanation.whole_of(self, part: Entry) -> Whole {
+  @wholes.first_where(whole => whole.parts.has(part)) else Whole.of(part)
+}
+
 // An explanation that she approved. It's kept for the report, so that no difference just vanishes.
 pub data Correction {
   approved_on: Date,
   counted_on: Date,
   count_id: Int,
   difference: Money,
-  explanation: Explanation,
+  explanation: SavedExplanation,
   // Early versions of the page deleted a duplicate's receipt with it.
   passes_receipts: Bool = false,
 }
@@ -59,10 +92,10 @@ pub fn Book.corrections_in(self, year: Year) -> List<Correction> {
   @corrections.filter(correction => {
     year.has(correction.counted_on)
       or correction.explanation.also_clears.any(check => year.has(check.to.when.date))
-      or correction.explanation.clues.any(clue => clue.days().any(day => year.has(day)))
+      or correction.explanation.fixes.any(fix => fix.days().any(day => year.has(day)))
       or (correction.passes_receipts
-        and correction.explanation.clues.any(
-          clue => clue.heir() is some(twin) and year.has(twin.when.date)
+        and correction.explanation.fixes.any(
+          fix => fix.heir() is some(twin) and year.has(twin.when.date)
         ))
   })
 }
@@ -109,7 +142,7 @@ pub fn Book.approve(
   claim @profile == old @profile and @is_sample == old @is_sample
   claim @count_changes == old @count_changes
   claim if succeeds {
-    explanations.is_corrected(old @diary, explanation.clues, @diary)
+    explanations.is_corrected(old @diary, explanation.fixes(), @diary)
   }
 
   claim doubts.pays_nothing_twice_unasked(old @diary, @diary, cleared)
@@ -125,7 +158,7 @@ pub fn Book.approve(
             counted_on: (old @diary).counts[at].when.date,
             count_id,
             difference: checks.check_at(old @diary, at).difference(),
-            explanation,
+            explanation: SavedExplanation.of(explanation),
             passes_receipts: true,
           },
         ]
@@ -138,7 +171,7 @@ pub fn Book.approve(
     counted_on: check.to.when.date,
     count_id,
     difference: check.difference(),
-    explanation,
+    explanation: SavedExplanation.of(explanation),
     passes_receipts: true,
   })
 }

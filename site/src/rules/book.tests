@@ -40,7 +40,7 @@ const first_backup: [u8] = embed "first_backup.json"
 test "an old backup is read, and its entries can still be edited" {
   var book = json.decode<Book>(first_backup.utf8_lossy())
   expect checks.purse_now(book.diary) == 29.50 and helpers.differences(book.diary) == [0.00]
-  expect book.corrections[0].explanation.clues is [:missing(_, :weekly, 2)]
+  expect book.corrections[0].explanation.fixes is [:add_regular(_, :weekly, 2)]
   expect book.diary.amend(Entry { ..numbered(book.diary, 3), has_receipt: true }) succeeds
 }
 

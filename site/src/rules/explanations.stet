@@ -1,56 +1,31 @@
 // Decides which guesses explain a difference. Each is tried out on a copy of the diary, and is
 // offered only if the count then agrees to the cent.
 import ./checks { Check, check_at }
-import ./clues { Clue }
+import ./clues
 import ./debts
 import ./diary { Count, Diary }
 import ./digits
 import ./entries { Entry }
+import ./fixes { Fix }
 import ./habits
 import ./money { Amount }
 import ./omissions
 import ./doubts { Doubt }
 import ./repayments
+import ./slips { Slip }
 import ./wholes { Whole }
 import ./likeness
 
 // One slip, or a few that add up to the difference together.
 pub data Explanation {
-  clues: List<Clue>,
+  slips: List<Slip>,
   // Any other count that it would clear, as that stands. She's told of it, so it's part of what she
   // approves, and a change to it makes the explanation stale.
   also_clears: List<Check> = [],
-  // The split receipts that it takes whole. If there are any, `clues` has a clue for each of their
-  // parts, and `unsplit` has the slips as they were found.
-  wholes: List<Whole> = [],
-  unsplit: List<Clue> = [],
 }
 
-// What she's asked about, where a split receipt is one purchase.
-pub fn Explanation.slips(self) -> List<Clue> {
-  if @wholes.is_empty() { @clues } else { @unsplit }
-}
-
-// The guess as it would be made, to every part of any split receipt that it takes whole.
-fn Explanation.part_by_part(self, diary: Diary) -> Explanation {
-  claim if @clues is [clue] and clue.is_of_entries(diary) { result == self }
-
-  split = @clues.flat_map(clue => clue.split_receipts(diary))
-  if split.is_empty() { return self }
-  Explanation {
-    clues: @clues.flat_map(clue => clue.part_by_part(diary)),
-    wholes: split,
-    unsplit: @clues,
-  }
-}
-
-fn part_by_part(guesses: [Explanation], diary: Diary) -> List<Explanation> {
-  claim every clue: Clue {
-    if has_alone(guesses, clue) and clue.is_of_entries(diary) { has_alone(result, clue) }
-  }
-
-  guesses.map(guess => guess.part_by_part(diary))
-}
+// All that approving it would do.
+pub fn Explanation.fixes(self) -> List<Fix> { @slips.flat_map(slip => slip.fixes()) }
 
 // The explanation doesn't fit the diary, which may have changed since it was offered.
 pub data DoesNotFit {}
@@ -69,57 +44,57 @@ pub fn is_settled(was: Diary, now: Diary, at: Int) -> Bool {
 }
 
 // The entry of some number, once these corrections have been made one after another.
-pub spec fn entry_after(was: Diary, made: [Clue], number: Int) -> Entry? {
+pub spec fn entry_after(was: Diary, made: [Fix], number: Int) -> Entry? {
   require Int.min_value() <= number <= Int.max_value()
   claim if was.entries.has(number)
-      and not made.any(clue => clue.subject()?.number == number or clue.heir()?.number == number) {
+      and not made.any(fix => fix.subject()?.number == number or fix.heir()?.number == number) {
     result == was.entries.get(number)
   }
 
   last = made.last() else return was.entries.get(number)
   earlier = made[..made.size - 1]
-  fresh = was.next_number + earlier.count(clue => clue.added() is not none)
+  fresh = was.next_number + earlier.count(fix => fix.added() is not none)
   last.entry_after(number, entry_after(was, earlier, number), fresh)
 }
 
-pub spec fn count_after(was: Count, made: [Clue]) -> Count {
+pub spec fn count_after(was: Count, made: [Fix]) -> Count {
   last = made.last() else return was
   last.count_after(count_after(was, made[..made.size - 1]))
 }
 
 // Whether `now` is `was` with these corrections, and with no other change.
-pub spec fn is_corrected(was: Diary, made: [Clue], now: Diary) -> Bool {
+pub spec fn is_corrected(was: Diary, made: [Fix], now: Diary) -> Bool {
   now.counts.size == was.counts.size
     and every at, count in was.counts { now.counts[at] == count_after(count, made) }
     and every number: Int { now.entries.get(number) == entry_after(was, made, number) }
 }
 
 // The diary as it would be with these corrections made.
-fn corrected(diary: Diary, slips: [Clue]) -> Diary? {
-  claim if result is some(now) { is_corrected(diary, slips, now) }
+fn corrected(diary: Diary, fixes: [Fix]) -> Diary? {
+  claim if result is some(now) { is_corrected(diary, fixes, now) }
   claim if result is some(now) {
-    now.owed() == diary.owed() + slips.sum(clue => clue.owed_change())
+    now.owed() == diary.owed() + fixes.sum(fix => fix.owed_change())
   }
 
-  claim if slips is [clue] {
+  claim if fixes is [fix] {
     every at in 1..diary.counts.size {
       spec check = check_at(diary, at)
-      if clue.is_slip_in(diary, check) and clue.accounts_for(check) == check.difference() {
+      if fix.is_inside(diary, check) and fix.accounts_for(check) == check.difference() {
         result is some(now) and is_settled(diary, now, at)
       }
     }
   }
 
   var trial = copy diary
-  for at, clue in slips {
-    invariant is_corrected(diary, slips[..at], trial)
+  for at, fix in fixes {
+    invariant is_corrected(diary, fixes[..at], trial)
     invariant if at == 0 { identical(trial, diary) }
-    invariant if at == 1 { slips[0].is_confined(diary, trial) }
+    invariant if at == 1 { fixes[0].is_confined(diary, trial) }
     invariant trial.next_number
-      == diary.next_number + slips[..at].count(made => made.added() is not none)
-    invariant trial.owed() == diary.owed() + slips[..at].sum(made => made.owed_change())
+      == diary.next_number + fixes[..at].count(made => made.added() is not none)
+    invariant trial.owed() == diary.owed() + fixes[..at].sum(made => made.owed_change())
 
-    clue.correct(edit trial) catch _ { return none }
+    fix.correct(edit trial) catch _ { return none }
   }
 
   trial
@@ -129,13 +104,13 @@ fn corrected(diary: Diary, slips: [Clue]) -> Diary? {
 pub fn explain(diary: Diary, at: Int) -> List<Explanation> {
   require 1 <= at < diary.counts.size
   claim every explanation in result {
-    corrected(diary, explanation.clues) is some(now)
+    corrected(diary, explanation.fixes()) is some(now)
       and is_settled(diary, now, at)
       and check_at(now, at).expected == now.counts[at].cash
   }
 
   claim every explanation in result {
-    corrected(diary, explanation.clues) is some(now)
+    corrected(diary, explanation.fixes()) is some(now)
       and gives_each_change(explanation, diary, now, at)
   }
 
@@ -156,8 +131,8 @@ pub fn explain(diary: Diary, at: Int) -> List<Explanation> {
   found = fitting.map(guess => with_cleared(guess, diary, at, all))
   sorted = found.sorted_by(explanation => explanation.rank())
   prove every guess in fitting { sorted.has(with_cleared(guess, diary, at, all)) }
-  prove every clue: Clue {
-    if has_alone(fitting, clue) { has_alone(sorted, clue) }
+  prove every fix: Fix {
+    if has_alone(fitting, fix) { has_alone(sorted, fix) }
   }
 
   sorted
@@ -166,7 +141,7 @@ pub fn explain(diary: Diary, at: Int) -> List<Explanation> {
 fn fitting_guesses(diary: Diary, at: Int) -> List<Explanation> {
   require 1 <= at < diary.counts.size
   claim every guess in result {
-    corrected(diary, guess.clues) is some(now) and is_settled(diary, now, at)
+    corrected(diary, guess.fixes()) is some(now) and is_settled(diary, now, at)
   }
 
   claim if check_at(diary, at).is_unresolved() {
@@ -180,11 +155,11 @@ fn fitting_guesses(diary: Diary, at: Int) -> List<Explanation> {
   check = check_at(diary, at)
   tried = with_further_guesses(guesses(diary, check), diary, at)
   found = tried.filter(guess => settles(diary, guess, at))
-  prove every clue: Clue {
-    if clue.is_slip_in(diary, check)
-        and clue.accounts_for(check) == check.difference()
-        and has_alone(tried, clue) {
-      has_alone(found, clue)
+  prove every fix: Fix {
+    if fix.is_inside(diary, check)
+        and fix.accounts_for(check) == check.difference()
+        and has_alone(tried, fix) {
+      has_alone(found, fix)
     }
   }
 
@@ -198,12 +173,12 @@ fn fitting_guesses(diary: Diary, at: Int) -> List<Explanation> {
 fn with_cleared(guess: Explanation, diary: Diary, at: Int, all: [Check]) -> Explanation {
   proved require all.size == diary.counts.size - 1
   proved require every other in 1..diary.counts.size { all[other - 1] == check_at(diary, other) }
-  claim result.clues == guess.clues
-  claim if corrected(diary, guess.clues) is some(now) and is_settled(diary, now, at) {
+  claim result.fixes() == guess.fixes()
+  claim if corrected(diary, guess.fixes()) is some(now) and is_settled(diary, now, at) {
     gives_each_change(result, diary, now, at)
   }
 
-  now = corrected(diary, guess.clues) else panic("it has been tried")
+  now = corrected(diary, guess.fixes()) else panic("it has been tried")
   var cleared = List<Check>()
   for index, check in all {
     invariant every other in 1..=index {
@@ -221,19 +196,6 @@ fn with_cleared(guess: Explanation, diary: Diary, at: Int, all: [Check]) -> Expl
   Explanation { ..guess, also_clears: cleared }
 }
 
-// Its place in the order that she's shown, where the lowest is first.
-fn Explanation.rank(self) -> Int {
-  match @clues[0] {
-    :wrong_side(_, _) if not @also_clears.is_empty() => 0
-    _ if not @also_clears.is_empty() => 1
-    :duplicate(_, _) | :shared_receipt(_) => 2
-    :missing(entry, _, _) | :missing_weekday(entry, _) => if entry.is_worked_back { 6 } else { 2 }
-    :mistyped(_, _) | :miscounted(_, _) => 3
-    :wrong_payer(_) | :unwritten_repayment(_, _) => 4
-    :wrong_side(_, _) => 5
-  }
-}
-
 // Whether it has each other count whose difference isn't the same `now`, as that stood.
 spec fn gives_each_change(explanation: Explanation, was: Diary, now: Diary, at: Int) -> Bool {
   now.counts.size == was.counts.size and every other in 1..was.counts.size {
@@ -243,8 +205,8 @@ spec fn gives_each_change(explanation: Explanation, was: Diary, now: Diary, at: 
   }
 }
 
-spec fn has_alone(found: [Explanation], clue: Clue) -> Bool {
-  found.any(explanation => explanation.clues is [only] and only == clue)
+spec fn has_alone(found: [Explanation], fix: Fix) -> Bool {
+  found.any(explanation => explanation.fixes() is [only] and only == fix)
 }
 
 // If an entry between the two counts may be a copy, and the difference is its amount, then a
@@ -254,12 +216,12 @@ spec fn offers_a_duplicate(found: [Explanation], diary: Diary, check: Check) -> 
     if clues.is_in_question(check, entry)
         and diary.entries.values().any(other => likeness.are_alike_enough_to_delete(entry, other))
         and check.difference() == -entry.purse_change() {
-      any clue: Clue {
-        clue is :duplicate(extra, _)
+      any fix: Fix {
+        fix is :delete(extra, _)
           and diary.entries.get(extra.number) == extra
           and clues.is_in_question(check, extra)
           and extra.purse_change() == entry.purse_change()
-          and has_alone(found, clue)
+          and has_alone(found, fix)
       }
     }
   }
@@ -275,21 +237,7 @@ spec fn offers_each_mistyping(found: [Explanation], diary: Diary, check: Check) 
           and (digits.swaps_of(entry.amount).has(meant) or digits.is_shifted(entry.amount, meant))
           and change != 0
           and check.difference() == change {
-        has_alone(found, :mistyped(entry, meant))
-      }
-    }
-  }
-}
-
-// Each day between the two counts on which a habit was missed is offered, if the difference is its
-// usual amount.
-spec fn offers_each_miss(found: [Explanation], diary: Diary, check: Check) -> Bool {
-  every habit in habits.find_habits(diary) {
-    every miss in habit.misses(check.to.when.date) {
-      if miss.date >= check.from.when.date
-          and miss.price is some(price)
-          and check.difference() == if miss.usual.kind is :income(_) { price } else { -price } {
-        any clue: Clue { clue.makes_up_for(miss, check) and has_alone(found, clue) }
+        has_alone(found, :reprice(entry, meant))
       }
     }
   }
@@ -303,7 +251,7 @@ spec fn offers_each_payer(found: [Explanation], diary: Diary, check: Check) -> B
     spec is_since = not entry.when.is_by(check.from.when) and entry.when.is_by(check.to.when)
     spec is_over = entry.kind is :purchase(_) and check.difference() == entry.amount
     spec is_short = entry.owed() > 0 and check.difference() == -entry.amount
-    if is_since and (is_over or is_short) { has_alone(found, :wrong_payer(entry)) }
+    if is_since and (is_over or is_short) { has_alone(found, :change_payer(entry)) }
   }
 }
 
@@ -314,7 +262,7 @@ spec fn offers_each_repayment(found: [Explanation], diary: Diary, check: Check) 
     if entry.owed() > 0
         and entry.when.is_by(check.to.when)
         and check.difference() == -entry.amount {
-      has_alone(found, :unwritten_repayment(entry, check.to.when))
+      has_alone(found, :repay(entry, check.to.when))
     }
   }
 }
@@ -326,20 +274,20 @@ pub fn explain_count(diary: Diary, count_id: Int) -> List<Explanation> {
 
 fn settles(diary: Diary, explanation: Explanation, at: Int) -> Bool {
   claim if result {
-    corrected(diary, explanation.clues) is some(now) and is_settled(diary, now, at)
+    corrected(diary, explanation.fixes()) is some(now) and is_settled(diary, now, at)
   }
 
-  claim if 1 <= at < diary.counts.size and explanation.clues is [clue] {
+  claim if 1 <= at < diary.counts.size and explanation.fixes() is [fix] {
     spec check = check_at(diary, at)
-    if clue.is_slip_in(diary, check) and clue.accounts_for(check) == check.difference() { result }
+    if fix.is_inside(diary, check) and fix.accounts_for(check) == check.difference() { result }
   }
 
-  corrected(diary, explanation.clues) is some(now) and is_settled(diary, now, at)
+  corrected(diary, explanation.fixes()) is some(now) and is_settled(diary, now, at)
 }
 
 // What to ask her first, if the explanation would have the purse pay for two lookalikes.
 pub fn doubts_raised_by(diary: Diary, explanation: Explanation) -> List<Doubt> {
-  doubts.before_changing(diary, corrected(diary, explanation.clues) else return [])
+  doubts.before_changing(diary, corrected(diary, explanation.fixes()) else return [])
 }
 
 // Makes an explanation's corrections, but only if it's one that the diary would offer right now.
@@ -371,112 +319,40 @@ pub fn apply(edit diary: Diary, count_id: Int, explanation: Explanation, cleared
   }
 
   // The diary changes in just the way that she approved.
-  claim if succeeds { is_corrected(old diary, explanation.clues, diary) }
+  claim if succeeds { is_corrected(old diary, explanation.fixes(), diary) }
 
-  // The same in her terms: an entry or a count that no clue names is as it was, and what she's owed
-  // moves only by a clue that says so.
+  // The same in her terms: an entry or a count that no fix names is as it was, and what she's owed
+  // moves only by a fix that says so.
   claim every number, entry in old diary.entries {
-    if not explanation.clues.any(
-      clue => clue.subject()?.number == number or clue.heir()?.number == number
-    ) {
+    if not explanation.fixes()
+        .any(fix => fix.subject()?.number == number or fix.heir()?.number == number) {
       diary.entries.get(number) == entry
     }
   }
 
   claim every at, count in old diary.counts {
-    if not explanation.clues.any(clue => clue is :miscounted(named, _) and named == count) {
+    if not explanation.fixes().any(fix => fix is :recount(named, _) and named == count) {
       diary.counts[at] == count
     }
   }
 
   claim if succeeds {
-    diary.owed() == old diary.owed() + explanation.clues.sum(clue => clue.owed_change())
+    diary.owed() == old diary.owed() + explanation.fixes().sum(fix => fix.owed_change())
   }
 
   if not explain_count(diary, count_id).has(explanation) { fail DoesNotFit {} }
-  now = corrected(diary, explanation.clues) else fail DoesNotFit {}
+  now = corrected(diary, explanation.fixes()) else fail DoesNotFit {}
   if not repayments.are_cleared(doubts.before_changing(diary, now), cleared) { fail DoesNotFit {} }
 
   diary = now
 }
 
-// A duplicate or a missed habit is suspicious in itself, so a few may be put together. Almost any
-// amount has digits to swap, and sums of those would match by chance, so they're only tried alone.
-fn guesses(diary: Diary, check: Check) -> List<Explanation> {
-  claim offers_each_mistyping(result, diary, check)
-  claim if check.is_of(diary) { offers_each_miss(result, diary, check) }
-  claim offers_each_payer(result, diary, check) and offers_each_repayment(result, diary, check)
-
-  by_habit = clues.missed_habits(diary, check)
-  strong = clues.duplicates(wholes.with_entries(diary), check) + by_habit.flat_map(missed => missed)
-  weak = clues.mistypings(diary, check) + clues.mix_ups(diary, check)
-
-  var found = alone(strong, check)
-  if found.is_empty() { found = in_pairs(strong, check) }
-  prove every missed in by_habit {
-    every clue in missed { strong.has(clue) }
-  }
-
-  for missed in by_habit {
-    invariant every clue in strong { is_tried(found, clue, check) }
-
-    if missed.size > 2 and adds_up(missed, check) { found.push(Explanation { clues: missed }) }
-  }
-
-  all = found + alone(weak, check)
-  prove every clue in clues.mistypings(diary, check) { is_tried(all, clue, check) }
-  prove every clue in clues.mix_ups(diary, check) { is_tried(all, clue, check) }
-  prove offers_each_mistyping(all, diary, check) and offers_each_payer(all, diary, check)
-  prove offers_each_repayment(all, diary, check)
-  part_by_part(all, diary)
-}
-
-// Adds the slips that are never paired with others, leaving out any fix that's there already.
-fn with_further_guesses(first: [Explanation], diary: Diary, at: Int) -> List<Explanation> {
-  require 1 <= at < diary.counts.size
-  claim every guess in first { result.has(guess) }
-  claim offers_a_duplicate(result, diary, check_at(diary, at))
-
-  check = check_at(diary, at)
-
-  // Two entries may be duplicates even if a split receipt is a closer twin to one of them.
-  copies = clues.duplicates(diary.entries.values(), check)
-  slips = copies
-    + clues.moves(diary, at)
-    + clues.miscounts(diary, at)
-    + clues.late_duplicates(diary, check)
-  groups = omissions.on_set_weekdays(diary, check) + [all_repaid(diary, check)]
-
-  // Estimates come last, so one is left out if a known price has made the same fix.
-  further =
-    alone(slips, check) + together(groups, check) + alone(omissions.estimates(diary, check), check)
-  with_new_fixes(first, duplicate_entries(diary, check) + part_by_part(further, diary))
-}
-
-// Two entries may be duplicates even if a split receipt is a closer twin to one of them.
-fn duplicate_entries(diary: Diary, check: Check) -> List<Explanation> {
-  claim offers_a_duplicate(result, diary, check)
-
-  slips = clues.duplicates(diary.entries.values(), check)
-  found = alone(slips, check)
-  prove every clue in slips {
-    clue is :duplicate(extra, _)
-      and diary.entries.get(extra.number) == extra
-      and clues.is_in_question(check, extra)
-      and clue.accounts_for(check) == -extra.purse_change()
-      and is_tried(found, clue, check)
-  }
-
-  prove every _, entry in diary.entries { diary.entries.values().has(entry) }
-  found
-}
-
 fn with_new_fixes(first: [Explanation], further: [Explanation]) -> List<Explanation> {
   claim every guess in first { result.has(guess) }
   claim every guess in further { result.any(kept => kept == guess or kept.is_same_fix(guess)) }
-  claim every clue: Clue {
-    if has_alone(further, clue) and clue is :duplicate(extra, _) {
-      any twin: Entry { has_alone(result, :duplicate(extra, twin)) }
+  claim every fix: Fix {
+    if has_alone(further, fix) and fix is :delete(extra, _) {
+      any twin: Entry { has_alone(result, :delete(extra, twin)) }
     }
   }
 
@@ -488,47 +364,147 @@ fn with_new_fixes(first: [Explanation], further: [Explanation]) -> List<Explanat
   all
 }
 
-// A repayment, just before the count, of all that she had bought by then and is still owed for.
-fn all_repaid(diary: Diary, check: Check) -> List<Clue> {
-  bought = debts.unpaid(diary).filter(entry => entry.when.is_by(check.to.when))
-  bought.map(entry => Clue.unwritten_repayment(entry, check.to.when))
-}
-
 fn Explanation.is_same_fix(self, other: Explanation) -> Bool {
-  @clues.size == other.clues.size
-    and @clues.all(clue => other.clues.any(it => it.is_same_fix(clue)))
+  @fixes().size == other.fixes().size
+    and @fixes().all(fix => other.fixes().any(it => it.is_same_as(fix)))
 }
 
-fn adds_up(slips: [Clue], check: Check) -> Bool {
-  slips.sum(clue => clue.accounts_for(check)) == check.difference()
+// A duplicate or a missed habit is suspicious in itself, so a few may be put together. Almost any
+// amount has digits to swap, and sums of those would match by chance, so they're only tried alone.
+fn guesses(diary: Diary, check: Check) -> List<Explanation> {
+  claim offers_each_mistyping(result, diary, check)
+  claim if check.is_of(diary) { offers_each_miss(result, diary, check) }
+  claim offers_each_payer(result, diary, check) and offers_each_repayment(result, diary, check)
+
+  purchases = wholes.all_in(diary.entries.values())
+  by_habit = clues.missed_habits(diary, check)
+  strong = clues.duplicates(purchases, check) + by_habit.flat_map(missed => missed)
+  weak = clues.mistypings(diary, check) + clues.mix_ups(purchases, check)
+
+  var found = alone(strong, check)
+  if found.is_empty() { found = in_pairs(strong, check) }
+  prove every missed in by_habit {
+    every slip in missed { strong.has(slip) }
+  }
+
+  for missed in by_habit {
+    invariant every slip in strong { is_tried(found, slip, check) }
+
+    if missed.size > 2 and adds_up(missed, check) { found.push(Explanation { slips: missed }) }
+  }
+
+  all = found + alone(weak, check)
+  prove every slip in clues.mistypings(diary, check) { is_tried(all, slip, check) }
+  prove every slip in clues.mix_ups(purchases, check) { is_tried(all, slip, check) }
+  prove offers_each_mistyping(all, diary, check) and offers_each_payer(all, diary, check)
+  prove offers_each_repayment(all, diary, check)
+  all
 }
 
-// Whether the clue is among the guesses by itself, if it's of the right size.
-spec fn is_tried(found: [Explanation], clue: Clue, check: Check) -> Bool {
-  clue.accounts_for(check) != check.difference() or has_alone(found, clue)
+// Adds the slips that are never paired with others, leaving out any fix that's there already.
+fn with_further_guesses(first: [Explanation], diary: Diary, at: Int) -> List<Explanation> {
+  require 1 <= at < diary.counts.size
+  claim every guess in first { result.has(guess) }
+  claim offers_a_duplicate(result, diary, check_at(diary, at))
+
+  check = check_at(diary, at)
+  purchases = wholes.all_in(diary.entries.values())
+  slips = clues.moves(purchases, diary, at)
+    + clues.miscounts(diary, at)
+    + clues.late_duplicates(purchases, check)
+  groups = omissions.on_set_weekdays(diary, check) + [all_repaid(diary, check)]
+
+  // Estimates come last, so one is left out if a known price has made the same fix.
+  further =
+    alone(slips, check) + together(groups, check) + alone(omissions.estimates(diary, check), check)
+  with_new_fixes(first, duplicate_entries(diary, check) + further)
 }
 
-fn alone(slips: [Clue], check: Check) -> List<Explanation> {
-  claim every clue in slips { is_tried(result, clue, check) }
+// Two entries may be duplicates even if a split receipt is a closer twin to one of them.
+fn duplicate_entries(diary: Diary, check: Check) -> List<Explanation> {
+  claim offers_a_duplicate(result, diary, check)
 
-  slips.filter(clue => adds_up([clue], check)).map(clue => Explanation { clues: [clue] })
+  slips = clues.duplicates(diary.entries.values().map(entry => Whole.of(entry)), check)
+  found = alone(slips, check)
+  prove every slip in slips {
+    slip is :duplicate(Whole { entry: extra, .. }, _)
+      and diary.entries.get(extra.number) == extra
+      and clues.is_in_question(check, extra)
+      and slip.accounts_for(check) == -extra.purse_change()
+      and is_tried(found, slip, check)
+  }
+
+  prove every _, entry in diary.entries { diary.entries.values().has(entry) }
+  found
 }
 
-fn together(groups: [List<Clue>], check: Check) -> List<Explanation> {
-  groups.filter(group => adds_up(group, check)).map(group => Explanation { clues: group })
+// A repayment, just before the count, of all that she had bought by then and is still owed for.
+fn all_repaid(diary: Diary, check: Check) -> List<Slip> {
+  bought = debts.unpaid(diary).filter(entry => entry.when.is_by(check.to.when))
+  bought.map(entry => Slip.unwritten_repayment(Whole.of(entry), check.to.when))
+}
+
+fn adds_up(slips: [Slip], check: Check) -> Bool {
+  slips.sum(slip => slip.accounts_for(check)) == check.difference()
+}
+
+// Whether the slip is among the guesses by itself, if it's of the right size.
+spec fn is_tried(found: [Explanation], slip: Slip, check: Check) -> Bool {
+  not slip.is_of_entries()
+    or slip.accounts_for(check) != check.difference()
+    or has_alone(found, slip.fix_if_unsplit())
+}
+
+fn alone(slips: [Slip], check: Check) -> List<Explanation> {
+  claim every slip in slips { is_tried(result, slip, check) }
+
+  slips.filter(slip => adds_up([slip], check)).map(slip => Explanation { slips: [slip] })
+}
+
+fn together(groups: [List<Slip>], check: Check) -> List<Explanation> {
+  groups.filter(group => adds_up(group, check)).map(group => Explanation { slips: group })
 }
 
 // A purchase that's made every day has many twins, so only the first few pairs are worth showing.
 const max_pairs = 3
 
-fn in_pairs(slips: [Clue], check: Check) -> List<Explanation> {
+fn in_pairs(slips: [Slip], check: Check) -> List<Explanation> {
   var found = List<Explanation>()
   for at, first in slips {
     for second in slips[at + 1..] {
-      if adds_up([first, second], check) { found.push(Explanation { clues: [first, second] }) }
+      if adds_up([first, second], check) { found.push(Explanation { slips: [first, second] }) }
       if found.size == max_pairs { return found }
     }
   }
 
   found
+}
+
+// Its place in the order that she's shown, where the lowest is first.
+fn Explanation.rank(self) -> Int {
+  match @slips[0] {
+    :wrong_side(_, _) if not @also_clears.is_empty() => 0
+    _ if not @also_clears.is_empty() => 1
+    :duplicate(_, _) => 2
+    :missing(entry, _, _) | :missing_weekday(entry, _) => if entry.is_worked_back { 6 } else { 2 }
+    :mistyped(_, _) | :miscounted(_, _) => 3
+    :wrong_payer(_) | :unwritten_repayment(_, _) => 4
+    :wrong_side(_, _) => 5
+  }
+}
+
+// Each day between the two counts on which a habit was missed is offered, if the difference is its
+// usual amount.
+spec fn offers_each_miss(found: [Explanation], diary: Diary, check: Check) -> Bool {
+  every habit in habits.find_habits(diary) {
+    every miss in habit.misses(check.to.when.date) {
+      if miss.date >= check.from.when.date
+          and miss.price is some(price)
+          and check.difference() == if miss.usual.kind is :income(_) { price } else { -price } {
+        any slip: Slip {
+          clues.makes_up_for(slip, miss, check) and has_alone(found, slip.fix_if_unsplit())
+        }
+      }
+    }
+  }
 }

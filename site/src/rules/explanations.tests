@@ -8,26 +8,26 @@ import ./helpers {
 import ./model
 import ./money { Money }
 
-fn short_name(clue: Clue) -> Text {
-  match clue {
-    :missing(entry, _, _) | :missing_weekday(entry, _) if entry.is_worked_back =>
+fn short_name(fix: Fix) -> Text {
+  match fix {
+    :add_regular(entry, _, _) | :add_on_weekday(entry, _) if entry.is_worked_back =>
       "{entry.title} estimated on {entry.when.date.day}"
-    :duplicate(extra, twin) => "{extra.number} repeats {twin.number}"
-    :missing(entry, _, _) => "{entry.title} missing on {entry.when.date.day}"
-    :missing_weekday(entry, _) => "{entry.title} at {entry.amount} on {entry.when.date.day}"
-    :mistyped(entry, meant) => "{entry.number} is {meant}"
-    :miscounted(_, meant) => "count is {meant}"
-    :wrong_payer(entry) => "{entry.number} has the wrong payer"
-    :unwritten_repayment(entry, _) => "{entry.number} was repaid"
-    :wrong_side(entry, count) => "{entry.number} crosses {count.when.date.day}"
-    :shared_receipt(part) => "{part.number} gets the receipt"
+    :delete(extra, twin) => "{extra.number} repeats {twin.number}"
+    :add_regular(entry, _, _) => "{entry.title} missing on {entry.when.date.day}"
+    :add_on_weekday(entry, _) => "{entry.title} at {entry.amount} on {entry.when.date.day}"
+    :reprice(entry, meant) => "{entry.number} is {meant}"
+    :recount(_, meant) => "count is {meant}"
+    :change_payer(entry) => "{entry.number} has the wrong payer"
+    :repay(entry, _) => "{entry.number} was repaid"
+    :move(entry, count) => "{entry.number} crosses {count.when.date.day}"
+    :give_receipt(part) => "{part.number} gets the receipt"
   }
 }
 
 // What's offered for the last count.
 fn offered(diary: Diary) -> List<Text> {
   found = explain(diary, diary.counts.size - 1)
-  found.map(explanation => explanation.clues.map(short_name).join(" and "))
+  found.map(explanation => explanation.fixes().map(short_name).join(" and "))
 }
 
 fn with_swimming_weekly() -> Diary {
@@ -113,7 +113,7 @@ test "a count isn't blamed if that would upset the next one" {
   var diary = opened_with(74.50)
   count(edit diary, 5, 47.50)
   next = count(edit diary, 9, 47.50)
-  expect explain(diary, 1).map(it => short_name(it.clues[0])) == ["count is 47.50"]
+  expect explain(diary, 1).map(it => short_name(it.fixes()[0])) == ["count is 47.50"]
   diary.amend_count(next, 74.50, "")
 
   // Now either the middle count was mistyped, which would clear both checks, or the last one was.
@@ -183,19 +183,19 @@ test "an explanation can't be applied twice, or after its entry has been edited"
   expect apply(edit diary, id, fresh) fails DoesNotFit {}
 }
 
-test "a clue that misstates the diary, or hides a change to her money, corrects nothing" {
+test "a fix that misstates the diary, or hides a change to her money, corrects nothing" {
   var diary = opened_with(50.00)
   buy(edit diary, 2, "Lunch", 8.40)
   lay_out(edit diary, 2, "Socks", 12.99)
   (lunch, socks) = (numbered(diary, 1), numbered(diary, 2))
-  misleading: List<Clue> = [
-    :duplicate(Entry { ..lunch, title: "Tea" }, lunch),
-    :mistyped(socks, 21.99),
-    :missing(socks, :weekly, 2),
-    :miscounted(Count { ..diary.opening(), cash: 5.00 }, 0.50),
+  misleading: List<Fix> = [
+    :delete(Entry { ..lunch, title: "Tea" }, lunch),
+    :reprice(socks, 21.99),
+    :add_regular(socks, :weekly, 2),
+    :recount(Count { ..diary.opening(), cash: 5.00 }, 0.50),
   ]
 
-  for clue in misleading { expect clue.correct(edit diary) fails :missing }
+  for fix in misleading { expect fix.correct(edit diary) fails :missing }
 }
 
 // The numbers of the lookalikes that the last count's first explanation would have the purse pay
@@ -688,7 +688,7 @@ test "just what the rules name and what fits is offered, each fix once and in or
       now
     })
 
-    named = guesses(diary, check).filter_map(guess => corrected(diary, guess.clues))
+    named = guesses(diary, check).filter_map(guess => corrected(diary, guess.fixes()))
       + model.fixes(diary, at)
     fitting =
       Set.of(named.filter(now => is_settled(diary, now, at)).map(now => model.outcome(diary, now)))

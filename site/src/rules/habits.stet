@@ -59,20 +59,25 @@ pub spec fn Miss.is_priced_from(self, entries: [Entry]) -> Bool {
   if @price is some(price) { is_known(price, entries) } else { true }
 }
 
+// All that a price may be learned from, which is each entry, and each split receipt at its total.
+pub spec fn history(diary: Diary) -> [Entry] {
+  diary.entries.values() + wholes.split_in(diary.entries.values()).map(whole => whole.entry)
+}
+
 pub fn known(entries: [Entry]) -> List<Entry> { entries.filter(entry => not entry.is_estimated()) }
 
 pub fn title_key(entry: Entry) -> Text { unicode.name_key(entry.title) }
 
 // The diary's entries, with each split receipt in place of the parts that have its title.
 fn occasions(diary: Diary) -> List<Entry> {
-  claim every entry in result { wholes.with_entries(diary).has(entry) }
+  claim every entry in result { history(diary).has(entry) }
 
   var stand_ins = Map<Int, Entry>()
   for whole in wholes.split_in(diary.entries.values()) {
-    invariant every _, kept in stand_ins { wholes.with_entries(diary).has(kept) }
+    invariant every _, kept in stand_ins { history(diary).has(kept) }
 
     for part in whole.parts {
-      invariant every _, kept in stand_ins { wholes.with_entries(diary).has(kept) }
+      invariant every _, kept in stand_ins { history(diary).has(kept) }
 
       if title_key(part) == title_key(whole.entry) { stand_ins[part.number] = whole.entry }
     }
@@ -87,13 +92,13 @@ fn occasions(diary: Diary) -> List<Entry> {
 // The entries of each title, oldest first. Money in is kept apart from expenses.
 pub fn titles(diary: Diary) -> List<List<Entry>> {
   claim every group in result {
-    every entry in group { wholes.with_entries(diary).has(entry) }
+    every entry in group { history(diary).has(entry) }
   }
 
   var by_title = Map<(Text, Bool), List<Entry>>()
   for entry in occasions(diary) {
     invariant every _, group in by_title {
-      every kept in group { wholes.with_entries(diary).has(kept) }
+      every kept in group { history(diary).has(kept) }
     }
 
     by_title.get_or_insert((title_key(entry), entry.kind is :income(_)), []).push(entry)
@@ -104,7 +109,7 @@ pub fn titles(diary: Diary) -> List<List<Entry>> {
 
 pub fn find_habits(diary: Diary) -> List<Habit> {
   claim every habit in result {
-    every entry in habit.entries { wholes.with_entries(diary).has(entry) }
+    every entry in habit.entries { history(diary).has(entry) }
   }
 
   titles(diary).filter_map(group => habit_of(group))
@@ -205,7 +210,7 @@ pub fn Habit.misses(self, until: Date) -> List<Miss> {
 // What has fallen due since its last entry. Two entries may be chance, so a reminder takes three.
 // It's put down to her only if she has always paid, since one favor isn't a habit.
 pub fn due_by(diary: Diary, today: Date) -> List<Miss> {
-  claim every miss in result { miss.is_priced_from(wholes.with_entries(diary)) }
+  claim every miss in result { miss.is_priced_from(history(diary)) }
 
   var due = List<Miss>()
   for habit in find_habits(diary) {

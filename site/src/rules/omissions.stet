@@ -1,12 +1,12 @@
 // Guesses at an expense that was left out, where it isn't just a habit at its latest price.
 import time { Date }
 import ./checks { Check }
-import ./clues { Clue }
+import ./clues
 import ./diary { Diary }
 import ./entries { Entry }
 import ./habits
 import ./money { Amount }
-import ./wholes
+import ./slips { Slip }
 
 // A title keeps to a weekday if it was on that day in this many of the four weeks before.
 const set_weeks = 3
@@ -53,63 +53,64 @@ fn gaps_in(entries: [Entry], check: Check) -> List<Gap> {
 }
 
 // The gap filled at each price that its title had on those days, beginning with the latest.
-fn Gap.fillings(self, diary: Diary, check: Check) -> List<Clue> {
-  claim every clue in result { clue.has_price_from(@earlier) }
+fn Gap.fillings(self, diary: Diary, check: Check) -> List<Slip> {
+  claim every slip in result { clues.has_price_from(slip, @earlier) }
 
   priced(@earlier).map(usual => {
-    Clue.missing_weekday(clues.entry_like(usual, diary, check, @date, usual.amount), @weeks())
+    Slip.missing_weekday(clues.entry_like(usual, diary, check, @date, usual.amount), @weeks())
   })
 }
 
 // Each missed weekday alone at each price, and then all of a title's together at their latest.
-pub fn on_set_weekdays(diary: Diary, check: Check) -> List<List<Clue>> {
+pub fn on_set_weekdays(diary: Diary, check: Check) -> List<List<Slip>> {
   claim every group in result {
-    every clue in group { clue.has_price_from(wholes.with_entries(diary)) }
+    every slip in group { clues.has_price_from(slip, habits.history(diary)) }
   }
 
   expenses_by_title(diary).flat_map(entries => weekdays_of(entries, diary, check))
 }
 
-fn weekdays_of(entries: [Entry], diary: Diary, check: Check) -> List<List<Clue>> {
+fn weekdays_of(entries: [Entry], diary: Diary, check: Check) -> List<List<Slip>> {
   claim every group in result {
-    every clue in group { clue.has_price_from(entries) }
+    every slip in group { clues.has_price_from(slip, entries) }
   }
 
   days = gaps_in(entries, check).map(gap => gap.fillings(diary, check))
   prove every fillings in days {
-    every clue in fillings { clue.has_price_from(entries) }
+    every slip in fillings { clues.has_price_from(slip, entries) }
   }
 
-  var found = days.flat_map(fillings => fillings).map(clue => [clue].list())
+  var found = days.flat_map(fillings => fillings).map(slip => [slip].list())
   latest = days.filter_map(fillings => fillings.first())
   if days.size > 1 and latest.size == days.size { found.push(latest) }
   found
 }
 
 // Each expense that was missed, as a habit or on a set weekday, at whatever the count is short by.
-pub fn estimates(diary: Diary, check: Check) -> List<Clue> {
-  claim every clue in result { clue.added() is some(entry) and entry.is_estimated() }
+pub fn estimates(diary: Diary, check: Check) -> List<Slip> {
+  claim every slip in result { slip.left_out() is some(entry) and entry.is_estimated() }
 
   shortfall = Amount.of(-check.difference()) else return []
   expenses_by_title(diary).flat_map(entries => {
     prices = priced(entries)
-    missed_at(shortfall, entries, diary, check)
-      .filter(clue => { clue.added() is some(entry) and is_in_range(entry, prices) })
+    missed_at(shortfall, entries, diary, check).filter(slip => {
+      slip.left_out() is some(entry) and is_in_range(entry, prices)
+    })
   })
 }
 
-fn missed_at(shortfall: Amount, entries: [Entry], diary: Diary, check: Check) -> List<Clue> {
-  claim every clue in result { clue.added() is some(entry) and entry.is_estimated() }
+fn missed_at(shortfall: Amount, entries: [Entry], diary: Diary, check: Check) -> List<Slip> {
+  claim every slip in result { slip.left_out() is some(entry) and entry.is_estimated() }
 
   misses = habits.habit_of(entries).map(habit => habit.misses(check.to.when.date)) else []
   regular = misses.filter(miss => miss.date >= check.from.when.date).map(miss => {
     entry = clues.entry_like(miss.usual, diary, check, miss.date, shortfall)
-    Clue.missing(Entry { ..entry, is_worked_back: true }, miss.rhythm, miss.times_seen)
+    Slip.missing(Entry { ..entry, is_worked_back: true }, miss.rhythm, miss.times_seen)
   })
 
   on_weekdays = gaps_in(entries, check).map(gap => {
     entry = clues.entry_like(gap.earlier[gap.earlier.size - 1], diary, check, gap.date, shortfall)
-    Clue.missing_weekday(Entry { ..entry, is_worked_back: true }, gap.weeks())
+    Slip.missing_weekday(Entry { ..entry, is_worked_back: true }, gap.weeks())
   })
 
   regular + on_weekdays

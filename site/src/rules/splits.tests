@@ -1,7 +1,7 @@
 // Splits a receipt in a drawn diary, and compares what she's told with what she was told unsplit.
 import random
 import ./checks
-import ./clues { Clue }
+import ./clues
 import ./debts
 import ./diary { Diary }
 import ./doubts
@@ -13,6 +13,7 @@ import ./model
 import ./money { Money }
 import ./omissions
 import ./shortfalls
+import ./slips { Slip }
 import ./warnings
 
 // A few titles and prices, so that entries, parts and shortfalls match by chance. No. 1 is unsplit.
@@ -90,7 +91,7 @@ test "splitting a receipt takes away no question before the purse pays for it" (
 }
 
 // The reminders, and all that each count's search takes to have been left out.
-fn missed(diary: Diary) -> (List<Miss>, List<List<Clue>>) {
+fn missed(diary: Diary) -> (List<Miss>, List<List<Slip>>) {
   left_out = checks.all_checks(diary).flat_map(check => {
     clues.missed_habits(diary, check)
       + omissions.on_set_weekdays(diary, check)
@@ -130,7 +131,7 @@ fn unsplit(diary: Diary) -> List<Text> {
 // What each suggestion for a count comes to, and whether it takes her word about a lookalike.
 fn outcomes(diary: Diary, at: Int, keeps_amounts_of: [Int]) -> List<(List<Text>, Bool)> {
   explanations.explain(diary, at).filter_map(offer => {
-    if offer.clues is [:mistyped(entry, _)] and keeps_amounts_of.has(entry.number) { return none }
+    if offer.slips is [:mistyped(entry, _)] and keeps_amounts_of.has(entry.number) { return none }
     var now = copy diary
     doubts = explanations.doubts_raised_by(diary, offer)
     explanations.apply(edit now, diary.counts[at].id(), offer, cleared: doubts)

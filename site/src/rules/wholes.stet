@@ -1,6 +1,5 @@
 // A receipt that has been split is still one purchase. This file puts its parts back together.
 import time { Date }
-import ./diary { Diary }
 import ./entries { Entry }
 import ./money { Amount }
 
@@ -131,20 +130,4 @@ pub fn all_in(entries: [Entry]) -> List<Whole> {
   claim every whole in result { whole.parts.all(part => entries.has(part)) }
 
   entries.map(entry => Whole.of(entry)) + split_in(entries)
-}
-
-// The diary's entries, and then each split receipt as it would be written unsplit.
-pub fn with_entries(diary: Diary) -> List<Entry> {
-  claim every _, entry in diary.entries { result.has(entry) }
-  claim every whole in split_in(diary.entries.values()) { result.has(whole.entry) }
-
-  entries = diary.entries.values()
-  entries + split_in(entries).map(whole => whole.entry)
-}
-
-// The whole that one of those stands for.
-pub fn behind(diary: Diary, entry: Entry) -> Whole {
-  if diary.entries.get(entry.number) == entry { return Whole.of(entry) }
-  split_in(diary.entries.values()).first_where(whole => whole.entry == entry)
-    else panic("it's an entry or a split receipt")
 }

@@ -1,5 +1,5 @@
 // The report's totals, its differences and its corrections.
-import ../clue_words
+import ../fix_words
 import ../rules/book { Correction }
 import ../rules/checks { Check }
 import ../rules/count_changes { CountChange }
@@ -183,8 +183,8 @@ pub view Corrections(corrections: List<Correction>) {
     <ul>
       for at, correction in corrections key at {
         <li>
-          "{clue_words.cleared_by(correction)} "
-          "Approved on {full_day(correction.approved_on)}: {clue_words.approved(correction)}"
+          "{fix_words.cleared_by(correction)} "
+          "Approved on {full_day(correction.approved_on)}: {fix_words.approved(correction)}"
         </li>
       }
     </ul>

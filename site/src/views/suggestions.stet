@@ -2,13 +2,14 @@
 import icons { Icon }
 import widgets/dialog
 import widgets/toasts
-import ../clue_words
-import ../rules/book { Book }
+import ../fix_words
+import ../rules/book { Book, SavedExplanation }
 import ../rules/checks { Check }
-import ../rules/clues { Clue }
 import ../rules/diary { Diary }
 import ../rules/explanations { Explanation }
 import ../rules/doubts { Doubt }
+import ../rules/slips { Slip }
+import ../slip_words
 import ../store
 import ../words
 
@@ -55,9 +56,9 @@ view Suggestion(diary: Diary, check: Check, explanation: Explanation) {
 
   <div class="suggestion">
     <ul>
-      for at, point in clue_words.points(explanation) key at {
+      for at, point in slip_words.points(explanation) key at {
         <li>
-          <span class="clue-icon"><ClueIcon clue={point.clue}/></span>
+          <span class="clue-icon"><SlipIcon slip={point.slip}/></span>
           <div>
             <h3>{point.question}</h3>
             <p>{point.evidence}</p>
@@ -72,14 +73,14 @@ view Suggestion(diary: Diary, check: Check, explanation: Explanation) {
       for warning in words.doubts(@doubts) { <li class="alert warning">{warning}</li> }
     </ul>
     <button on.click={ask_to_approve(check, explanation, @doubts)}>
-      if explanation.slips().size == 1 { "Review this fix" } else { "Review these together" }
+      if explanation.slips.size == 1 { "Review this fix" } else { "Review these together" }
     </button>
   </div>
 }
 
-view ClueIcon(clue: Clue) {
-  match clue {
-    :duplicate(_, _) | :shared_receipt(_) => <Icon name={icons.files}/>
+view SlipIcon(slip: Slip) {
+  match slip {
+    :duplicate(_, _) => <Icon name={icons.files}/>
     :missing(_, _, _) | :missing_weekday(_, _) => <Icon name={icons.calendar_clock}/>
     :mistyped(_, _) | :miscounted(_, _) => <Icon name={icons.arrow_left_right}/>
     :wrong_payer(_) | :unwritten_repayment(_, _) => <Icon name={icons.hand_coins}/>
@@ -103,11 +104,16 @@ pub fn says_they_differ(doubts: List<Doubt>) -> Bool {
 pub fn says_it_happened(check: Check, explanation: Explanation) -> Bool {
   claim if result { dialog.confirm returned true }
 
-  changes = clue_words.corrections(explanation)
+  changes = fix_words.corrections(SavedExplanation.of(explanation))
   outcome = if explanation.also_clears.is_empty() {
     "The count will then agree"
   } else {
-    both = clue_words.differences(explanation, check.id(), check.to.when.date, words.verdict(check))
+    both = fix_words.differences(
+      explanation.also_clears,
+      check.id(),
+      check.to.when.date,
+      words.verdict(check),
+    )
     "{both} Both will then agree"
   }
 
@@ -146,10 +152,10 @@ pub view Approved(book: Book, check: Check) {
     cleared = if correction.explanation.also_clears.is_empty() {
       "It was {words.difference(difference)}."
     } else {
-      clue_words.cleared_by(correction)
+      fix_words.cleared_by(correction)
     }
 
-    changes = clue_words.approved(correction)
+    changes = fix_words.approved(correction)
     <p class="alert success approved">
       "{cleared} On {words.day(correction.approved_on)} you approved this: {changes}"
     </p>
