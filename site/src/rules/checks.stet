@@ -68,6 +68,12 @@ pub fn check_of(diary: Diary, count_id: Int) -> Check? {
   if at == 0 { none } else { check_at(diary, at) }
 }
 
+// Whether the next count's difference cancels that of the count at this position.
+pub fn is_cancelled(diary: Diary, at: Int) -> Bool {
+  1 <= at < diary.counts.size - 1
+    and check_at(diary, at).difference() + check_at(diary, at + 1).difference() == 0
+}
+
 // What should be in the purse at some point: the latest count by then, and all that has moved
 // since.
 pub fn purse_at(diary: Diary, when: When) -> Money {

@@ -1,20 +1,17 @@
-// Decides which guesses explain a difference. Each is tried out on a copy of the diary, and is
-// offered only if the count then agrees to the cent.
+// Decides which of search.stet's guesses explain a difference. Each is tried out on a copy of the
+// diary, and is offered only if the count then agrees to the cent.
 import ./checks { Check, check_at }
-import ./clues
-import ./debts
 import ./diary { Count, Diary }
-import ./digits
 import ./entries { Entry }
 import ./fixes { Fix }
-import ./habits
-import ./money { Amount }
-import ./omissions
 import ./doubts { Doubt }
 import ./repayments
+import ./search
+import ./search/offers {
+  has_alone, offers_a_duplicate, offers_each_miss, offers_each_mistyping, offers_each_payer,
+  offers_each_repayment,
+}
 import ./slips { Slip }
-import ./wholes { Whole }
-import ./likeness
 
 // One slip, or a few that add up to the difference together.
 pub data Explanation {
@@ -129,7 +126,7 @@ pub fn explain(diary: Diary, at: Int) -> List<Explanation> {
   all = checks.all_checks(diary)
   fitting = fitting_guesses(diary, at)
   found = fitting.map(guess => with_cleared(guess, diary, at, all))
-  sorted = found.sorted_by(explanation => explanation.rank())
+  sorted = found.sorted_by(explanation => search.rank(explanation))
   prove every guess in fitting { sorted.has(with_cleared(guess, diary, at, all)) }
   prove every fix: Fix {
     if has_alone(fitting, fix) { has_alone(sorted, fix) }
@@ -153,7 +150,7 @@ fn fitting_guesses(diary: Diary, at: Int) -> List<Explanation> {
   }
 
   check = check_at(diary, at)
-  tried = with_further_guesses(guesses(diary, check), diary, at)
+  tried = search.guesses(diary, at)
   found = tried.filter(guess => settles(diary, guess, at))
   prove every fix: Fix {
     if fix.is_inside(diary, check)
@@ -202,68 +199,6 @@ spec fn gives_each_change(explanation: Explanation, was: Diary, now: Diary, at: 
     other == at
       or check_at(now, other).difference() == check_at(was, other).difference()
       or explanation.also_clears.has(check_at(was, other))
-  }
-}
-
-spec fn has_alone(found: [Explanation], fix: Fix) -> Bool {
-  found.any(explanation => explanation.fixes() is [only] and only == fix)
-}
-
-// If an entry between the two counts may be a copy, and the difference is its amount, then a
-// duplicate of that amount is offered.
-spec fn offers_a_duplicate(found: [Explanation], diary: Diary, check: Check) -> Bool {
-  every _, entry in diary.entries {
-    if clues.is_in_question(check, entry)
-        and diary.entries.values().any(other => likeness.are_alike_enough_to_delete(entry, other))
-        and check.difference() == -entry.purse_change() {
-      any fix: Fix {
-        fix is :delete(extra, _)
-          and diary.entries.get(extra.number) == extra
-          and clues.is_in_question(check, extra)
-          and extra.purse_change() == entry.purse_change()
-          and has_alone(found, fix)
-      }
-    }
-  }
-}
-
-// Each swap of an entry's digits or shift of its decimal point that would make up the difference is
-// offered, whoever paid.
-spec fn offers_each_mistyping(found: [Explanation], diary: Diary, check: Check) -> Bool {
-  every _, entry in diary.entries {
-    every meant: Amount {
-      spec change = Entry { ..entry, amount: meant }.purse_change() - entry.purse_change()
-      if check.covers(entry)
-          and (digits.swaps_of(entry.amount).has(meant) or digits.is_shifted(entry.amount, meant))
-          and change != 0
-          and check.difference() == change {
-        has_alone(found, :reprice(entry, meant))
-      }
-    }
-  }
-}
-
-// If the count would agree had the other of them paid for something since the count before, she's
-// asked whether they did. That leaves out what she has been paid back for, whose payer can't
-// change.
-spec fn offers_each_payer(found: [Explanation], diary: Diary, check: Check) -> Bool {
-  every _, entry in diary.entries {
-    spec is_since = not entry.when.is_by(check.from.when) and entry.when.is_by(check.to.when)
-    spec is_over = entry.kind is :purchase(_) and check.difference() == entry.amount
-    spec is_short = entry.owed() > 0 and check.difference() == -entry.amount
-    if is_since and (is_over or is_short) { has_alone(found, :change_payer(entry)) }
-  }
-}
-
-// If the count is short by the price of something from before it that she's still owed for, she's
-// asked whether she took that.
-spec fn offers_each_repayment(found: [Explanation], diary: Diary, check: Check) -> Bool {
-  every _, entry in diary.entries {
-    if entry.owed() > 0
-        and entry.when.is_by(check.to.when)
-        and check.difference() == -entry.amount {
-      has_alone(found, :repay(entry, check.to.when))
-    }
   }
 }
 
@@ -345,166 +280,4 @@ pub fn apply(edit diary: Diary, count_id: Int, explanation: Explanation, cleared
   if not repayments.are_cleared(doubts.before_changing(diary, now), cleared) { fail DoesNotFit {} }
 
   diary = now
-}
-
-fn with_new_fixes(first: [Explanation], further: [Explanation]) -> List<Explanation> {
-  claim every guess in first { result.has(guess) }
-  claim every guess in further { result.any(kept => kept == guess or kept.is_same_fix(guess)) }
-  claim every fix: Fix {
-    if has_alone(further, fix) and fix is :delete(extra, _) {
-      any twin: Entry { has_alone(result, :delete(extra, twin)) }
-    }
-  }
-
-  var all = first.list()
-  for guess in further {
-    if not all.any(earlier => earlier.is_same_fix(guess)) { all.push(guess) }
-  }
-
-  all
-}
-
-fn Explanation.is_same_fix(self, other: Explanation) -> Bool {
-  @fixes().size == other.fixes().size
-    and @fixes().all(fix => other.fixes().any(it => it.is_same_as(fix)))
-}
-
-// A duplicate or a missed habit is suspicious in itself, so a few may be put together. Almost any
-// amount has digits to swap, and sums of those would match by chance, so they're only tried alone.
-fn guesses(diary: Diary, check: Check) -> List<Explanation> {
-  claim offers_each_mistyping(result, diary, check)
-  claim if check.is_of(diary) { offers_each_miss(result, diary, check) }
-  claim offers_each_payer(result, diary, check) and offers_each_repayment(result, diary, check)
-
-  purchases = wholes.all_in(diary.entries.values())
-  by_habit = clues.missed_habits(diary, check)
-  strong = clues.duplicates(purchases, check) + by_habit.flat_map(missed => missed)
-  weak = clues.mistypings(diary, check) + clues.mix_ups(purchases, check)
-
-  var found = alone(strong, check)
-  if found.is_empty() { found = in_pairs(strong, check) }
-  prove every missed in by_habit {
-    every slip in missed { strong.has(slip) }
-  }
-
-  for missed in by_habit {
-    invariant every slip in strong { is_tried(found, slip, check) }
-
-    if missed.size > 2 and adds_up(missed, check) { found.push(Explanation { slips: missed }) }
-  }
-
-  all = found + alone(weak, check)
-  prove every slip in clues.mistypings(diary, check) { is_tried(all, slip, check) }
-  prove every slip in clues.mix_ups(purchases, check) { is_tried(all, slip, check) }
-  prove offers_each_mistyping(all, diary, check) and offers_each_payer(all, diary, check)
-  prove offers_each_repayment(all, diary, check)
-  all
-}
-
-// Adds the slips that are never paired with others, leaving out any fix that's there already.
-fn with_further_guesses(first: [Explanation], diary: Diary, at: Int) -> List<Explanation> {
-  require 1 <= at < diary.counts.size
-  claim every guess in first { result.has(guess) }
-  claim offers_a_duplicate(result, diary, check_at(diary, at))
-
-  check = check_at(diary, at)
-  purchases = wholes.all_in(diary.entries.values())
-  slips = clues.moves(purchases, diary, at)
-    + clues.miscounts(diary, at)
-    + clues.late_duplicates(purchases, check)
-  groups = omissions.on_set_weekdays(diary, check) + [all_repaid(diary, check)]
-
-  // Estimates come last, so one is left out if a known price has made the same fix.
-  further =
-    alone(slips, check) + together(groups, check) + alone(omissions.estimates(diary, check), check)
-  with_new_fixes(first, duplicate_entries(diary, check) + further)
-}
-
-// Two entries may be duplicates even if a split receipt is a closer twin to one of them.
-fn duplicate_entries(diary: Diary, check: Check) -> List<Explanation> {
-  claim offers_a_duplicate(result, diary, check)
-
-  slips = clues.duplicates(diary.entries.values().map(entry => Whole.of(entry)), check)
-  found = alone(slips, check)
-  prove every slip in slips {
-    slip is :duplicate(Whole { entry: extra, .. }, _)
-      and diary.entries.get(extra.number) == extra
-      and clues.is_in_question(check, extra)
-      and slip.accounts_for(check) == -extra.purse_change()
-      and is_tried(found, slip, check)
-  }
-
-  prove every _, entry in diary.entries { diary.entries.values().has(entry) }
-  found
-}
-
-// A repayment, just before the count, of all that she had bought by then and is still owed for.
-fn all_repaid(diary: Diary, check: Check) -> List<Slip> {
-  bought = debts.unpaid(diary).filter(entry => entry.when.is_by(check.to.when))
-  bought.map(entry => Slip.unwritten_repayment(Whole.of(entry), check.to.when))
-}
-
-fn adds_up(slips: [Slip], check: Check) -> Bool {
-  slips.sum(slip => slip.accounts_for(check)) == check.difference()
-}
-
-// Whether the slip is among the guesses by itself, if it's of the right size.
-spec fn is_tried(found: [Explanation], slip: Slip, check: Check) -> Bool {
-  not slip.is_of_entries()
-    or slip.accounts_for(check) != check.difference()
-    or has_alone(found, slip.fix_if_unsplit())
-}
-
-fn alone(slips: [Slip], check: Check) -> List<Explanation> {
-  claim every slip in slips { is_tried(result, slip, check) }
-
-  slips.filter(slip => adds_up([slip], check)).map(slip => Explanation { slips: [slip] })
-}
-
-fn together(groups: [List<Slip>], check: Check) -> List<Explanation> {
-  groups.filter(group => adds_up(group, check)).map(group => Explanation { slips: group })
-}
-
-// A purchase that's made every day has many twins, so only the first few pairs are worth showing.
-const max_pairs = 3
-
-fn in_pairs(slips: [Slip], check: Check) -> List<Explanation> {
-  var found = List<Explanation>()
-  for at, first in slips {
-    for second in slips[at + 1..] {
-      if adds_up([first, second], check) { found.push(Explanation { slips: [first, second] }) }
-      if found.size == max_pairs { return found }
-    }
-  }
-
-  found
-}
-
-// Its place in the order that she's shown, where the lowest is first.
-fn Explanation.rank(self) -> Int {
-  match @slips[0] {
-    :wrong_side(_, _) if not @also_clears.is_empty() => 0
-    _ if not @also_clears.is_empty() => 1
-    :duplicate(_, _) => 2
-    :missing(entry, _, _) | :missing_weekday(entry, _) => if entry.is_worked_back { 6 } else { 2 }
-    :mistyped(_, _) | :miscounted(_, _) => 3
-    :wrong_payer(_) | :unwritten_repayment(_, _) => 4
-    :wrong_side(_, _) => 5
-  }
-}
-
-// Each day between the two counts on which a habit was missed is offered, if the difference is its
-// usual amount.
-spec fn offers_each_miss(found: [Explanation], diary: Diary, check: Check) -> Bool {
-  every habit in habits.find_habits(diary) {
-    every miss in habit.misses(check.to.when.date) {
-      if miss.date >= check.from.when.date
-          and miss.price is some(price)
-          and check.difference() == if miss.usual.kind is :income(_) { price } else { -price } {
-        any slip: Slip {
-          clues.makes_up_for(slip, miss, check) and has_alone(found, slip.fix_if_unsplit())
-        }
-      }
-    }
-  }
 }

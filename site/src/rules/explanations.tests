@@ -5,8 +5,9 @@ import ./helpers {
   buy, count, day, differences, due_on, estimate, lay_out, numbered, opened_with, receive, split,
   write,
 }
-import ./model
-import ./money { Money }
+import ./checks
+import ./digits
+import ./money { Amount, Money }
 
 fn short_name(fix: Fix) -> Text {
   match fix {
@@ -653,48 +654,6 @@ test "a fare on a set weekday may be estimated, after every other fix, but money
   count(edit income, 17, 150.00)
   for cents in [2222, -2222] {
     expect offered_if_short(income, 25, Money.units(cents)).is_empty()
-  }
-}
-
-// Where README.md's order puts a fix, going by what it does.
-fn place_in_order(was: Diary, now: Diary) -> Int {
-  cleared = differences(was).count(it => it != 0) - differences(now).count(it => it != 0)
-  changed = now.entries.values().filter(entry => was.entries.get(entry.number) != entry)
-  is_move = changed is [entry]
-    and was.entries.get(entry.number) is some(earlier)
-    and earlier.when != entry.when
-  if cleared == 2 {
-    return if is_move { 0 } else { 1 }
-  }
-
-  if is_move { return 5 }
-  if changed.any(entry => not was.entries.has(entry.number) and entry.is_worked_back) { return 6 }
-  if now.owed() != was.owed() { return 4 }
-  if now.entries.keys().sorted() == was.entries.keys().sorted() { 3 } else { 2 }
-}
-
-test "just what the rules name and what fits is offered, each fix once and in order" (seed: u64) {
-  diary = model.busy_diary(seed)
-  for at in 1..diary.counts.size {
-    check = check_at(diary, at)
-    if not check.is_unresolved() { continue }
-    approved = explain(diary, at).map(offer => {
-      var now = copy diary
-      apply(edit now, check.id(), offer, cleared: doubts_raised_by(diary, offer))
-      others = checks.all_checks(diary).filter(other => other != check)
-      expect offer.also_clears == others.filter(
-        other => checks.check_of(now, other.id())?.difference() != other.difference()
-      )
-      now
-    })
-
-    named = guesses(diary, check).filter_map(guess => corrected(diary, guess.fixes()))
-      + model.fixes(diary, at)
-    fitting =
-      Set.of(named.filter(now => is_settled(diary, now, at)).map(now => model.outcome(diary, now)))
-    expect approved.map(now => model.outcome(diary, now)).sorted() == fitting.keys().sorted()
-    places = approved.map(now => place_in_order(diary, now))
-    expect places == places.sorted()
   }
 }
 

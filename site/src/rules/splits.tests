@@ -1,7 +1,6 @@
 // Splits a receipt in a drawn diary, and compares what she's told with what she was told unsplit.
 import random
 import ./checks
-import ./clues
 import ./debts
 import ./diary { Diary }
 import ./doubts
@@ -11,7 +10,7 @@ import ./habits { Miss }
 import ./helpers { count, day, numbered, opened_with, split, write }
 import ./model
 import ./money { Money }
-import ./omissions
+import ./search/misses
 import ./shortfalls
 import ./slips { Slip }
 import ./warnings
@@ -93,9 +92,9 @@ test "splitting a receipt takes away no question before the purse pays for it" (
 // The reminders, and all that each count's search takes to have been left out.
 fn missed(diary: Diary) -> (List<Miss>, List<List<Slip>>) {
   left_out = checks.all_checks(diary).flat_map(check => {
-    clues.missed_habits(diary, check)
-      + omissions.on_set_weekdays(diary, check)
-      + [omissions.estimates(diary, check)]
+    misses.regular(diary, check)
+      + misses.on_set_weekdays(diary, check)
+      + [misses.estimates(diary, check)]
   })
 
   (habits.due_by(diary, day(50)), left_out)

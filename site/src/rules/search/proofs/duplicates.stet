@@ -1,5 +1,5 @@
 // Steps toward the claim that a duplicate is always found.
-part of clues
+part of duplicates
 
 spec fn has_extra(purchases: [Whole], check: Check, change: Money) -> Bool {
   any extra in purchases {
