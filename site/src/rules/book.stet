@@ -42,12 +42,12 @@ pub data SavedExplanation {
 pub SavedExplanation is Json { fixes as "clues" }
 
 pub fn SavedExplanation.of(explanation: Explanation) -> SavedExplanation {
-  claim result.fixes == explanation.fixes() and result.also_clears == explanation.also_clears
+  claim result.fixes == explanation.fixes and result.also_clears == explanation.also_clears
 
   slips = explanation.slips
   split = slips.flat_map(slip => slip.wholes()).filter(whole => whole.is_split())
   SavedExplanation {
-    fixes: explanation.fixes(),
+    fixes: explanation.fixes,
     also_clears: explanation.also_clears,
     wholes: split,
     unsplit: if split.is_empty() { [] } else { slips.map(slip => slip.fix_if_unsplit()) },
@@ -142,7 +142,7 @@ pub fn Book.approve(
   claim @profile == old @profile and @is_sample == old @is_sample
   claim @count_changes == old @count_changes
   claim if succeeds {
-    explanations.is_corrected(old @diary, explanation.fixes(), @diary)
+    explanations.is_corrected(old @diary, explanation.fixes, @diary)
   }
 
   claim doubts.pays_nothing_twice_unasked(old @diary, @diary, cleared)

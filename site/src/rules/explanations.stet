@@ -14,15 +14,20 @@ import ./search/offers {
 import ./slips { Slip }
 
 // One slip, or a few that add up to the difference together.
-pub data Explanation {
-  slips: List<Slip>,
+pub type Explanation {
+  pub readonly slips: List<Slip>,  // What she's asked about.
+  pub readonly fixes: List<Fix>,   // What her yes then does.
   // Any other count that it would clear, as that stands. She's told of it, so it's part of what she
   // approves, and a change to it makes the explanation stale.
-  also_clears: List<Check> = [],
+  pub readonly also_clears: List<Check> = [],
 }
 
-// All that approving it would do.
-pub fn Explanation.fixes(self) -> List<Fix> { @slips.flat_map(slip => slip.fixes()) }
+pub fn Explanation.of(slips: [Slip]) -> Explanation {
+  claim result.slips == slips
+  claim if slips is [slip] and slip.is_of_entries() { result.fixes == [slip.fix_if_unsplit()] }
+
+  Explanation { slips, fixes: slips.flat_map(slip => slip.fixes()) }
+}
 
 // The explanation doesn't fit the diary, which may have changed since it was offered.
 pub data DoesNotFit {}
@@ -55,6 +60,8 @@ pub spec fn entry_after(was: Diary, made: [Fix], number: Int) -> Entry? {
 }
 
 pub spec fn count_after(was: Count, made: [Fix]) -> Count {
+  claim if not made.any(fix => fix is :recount(named, _) and named == was) { result == was }
+
   last = made.last() else return was
   last.count_after(count_after(was, made[..made.size - 1]))
 }
@@ -101,13 +108,13 @@ fn corrected(diary: Diary, fixes: [Fix]) -> Diary? {
 pub fn explain(diary: Diary, at: Int) -> List<Explanation> {
   require 1 <= at < diary.counts.size
   claim every explanation in result {
-    corrected(diary, explanation.fixes()) is some(now)
+    corrected(diary, explanation.fixes) is some(now)
       and is_settled(diary, now, at)
       and check_at(now, at).expected == now.counts[at].cash
   }
 
   claim every explanation in result {
-    corrected(diary, explanation.fixes()) is some(now)
+    corrected(diary, explanation.fixes) is some(now)
       and gives_each_change(explanation, diary, now, at)
   }
 
@@ -138,7 +145,7 @@ pub fn explain(diary: Diary, at: Int) -> List<Explanation> {
 fn fitting_guesses(diary: Diary, at: Int) -> List<Explanation> {
   require 1 <= at < diary.counts.size
   claim every guess in result {
-    corrected(diary, guess.fixes()) is some(now) and is_settled(diary, now, at)
+    corrected(diary, guess.fixes) is some(now) and is_settled(diary, now, at)
   }
 
   claim if check_at(diary, at).is_unresolved() {
@@ -170,12 +177,12 @@ fn fitting_guesses(diary: Diary, at: Int) -> List<Explanation> {
 fn with_cleared(guess: Explanation, diary: Diary, at: Int, all: [Check]) -> Explanation {
   proved require all.size == diary.counts.size - 1
   proved require every other in 1..diary.counts.size { all[other - 1] == check_at(diary, other) }
-  claim result.fixes() == guess.fixes()
-  claim if corrected(diary, guess.fixes()) is some(now) and is_settled(diary, now, at) {
+  claim result.slips == guess.slips and result.fixes == guess.fixes
+  claim if corrected(diary, guess.fixes) is some(now) and is_settled(diary, now, at) {
     gives_each_change(result, diary, now, at)
   }
 
-  now = corrected(diary, guess.fixes()) else panic("it has been tried")
+  now = corrected(diary, guess.fixes) else panic("it has been tried")
   var cleared = List<Check>()
   for index, check in all {
     invariant every other in 1..=index {
@@ -209,20 +216,20 @@ pub fn explain_count(diary: Diary, count_id: Int) -> List<Explanation> {
 
 fn settles(diary: Diary, explanation: Explanation, at: Int) -> Bool {
   claim if result {
-    corrected(diary, explanation.fixes()) is some(now) and is_settled(diary, now, at)
+    corrected(diary, explanation.fixes) is some(now) and is_settled(diary, now, at)
   }
 
-  claim if 1 <= at < diary.counts.size and explanation.fixes() is [fix] {
+  claim if 1 <= at < diary.counts.size and explanation.fixes is [fix] {
     spec check = check_at(diary, at)
     if fix.is_inside(diary, check) and fix.accounts_for(check) == check.difference() { result }
   }
 
-  corrected(diary, explanation.fixes()) is some(now) and is_settled(diary, now, at)
+  corrected(diary, explanation.fixes) is some(now) and is_settled(diary, now, at)
 }
 
 // What to ask her first, if the explanation would have the purse pay for two lookalikes.
 pub fn doubts_raised_by(diary: Diary, explanation: Explanation) -> List<Doubt> {
-  doubts.before_changing(diary, corrected(diary, explanation.fixes()) else return [])
+  doubts.before_changing(diary, corrected(diary, explanation.fixes) else return [])
 }
 
 // Makes an explanation's corrections, but only if it's one that the diary would offer right now.
@@ -254,29 +261,30 @@ pub fn apply(edit diary: Diary, count_id: Int, explanation: Explanation, cleared
   }
 
   // The diary changes in just the way that she approved.
-  claim if succeeds { is_corrected(old diary, explanation.fixes(), diary) }
+  claim if succeeds { is_corrected(old diary, explanation.fixes, diary) }
 
   // The same in her terms: an entry or a count that no fix names is as it was, and what she's owed
   // moves only by a fix that says so.
   claim every number, entry in old diary.entries {
-    if not explanation.fixes()
-        .any(fix => fix.subject()?.number == number or fix.heir()?.number == number) {
+    if not explanation.fixes.any(
+      fix => fix.subject()?.number == number or fix.heir()?.number == number
+    ) {
       diary.entries.get(number) == entry
     }
   }
 
   claim every at, count in old diary.counts {
-    if not explanation.fixes().any(fix => fix is :recount(named, _) and named == count) {
+    if not explanation.fixes.any(fix => fix is :recount(named, _) and named == count) {
       diary.counts[at] == count
     }
   }
 
   claim if succeeds {
-    diary.owed() == old diary.owed() + explanation.fixes().sum(fix => fix.owed_change())
+    diary.owed() == old diary.owed() + explanation.fixes.sum(fix => fix.owed_change())
   }
 
   if not explain_count(diary, count_id).has(explanation) { fail DoesNotFit {} }
-  now = corrected(diary, explanation.fixes()) else fail DoesNotFit {}
+  now = corrected(diary, explanation.fixes) else fail DoesNotFit {}
   if not repayments.are_cleared(doubts.before_changing(diary, now), cleared) { fail DoesNotFit {} }
 
   diary = now

@@ -28,7 +28,7 @@ fn short_name(fix: Fix) -> Text {
 // What's offered for the last count.
 fn offered(diary: Diary) -> List<Text> {
   found = explain(diary, diary.counts.size - 1)
-  found.map(explanation => explanation.fixes().map(short_name).join(" and "))
+  found.map(explanation => explanation.fixes.map(short_name).join(" and "))
 }
 
 fn with_swimming_weekly() -> Diary {
@@ -114,7 +114,7 @@ test "a count isn't blamed if that would upset the next one" {
   var diary = opened_with(74.50)
   count(edit diary, 5, 47.50)
   next = count(edit diary, 9, 47.50)
-  expect explain(diary, 1).map(it => short_name(it.fixes()[0])) == ["count is 47.50"]
+  expect explain(diary, 1).map(it => short_name(it.fixes[0])) == ["count is 47.50"]
   diary.amend_count(next, 74.50, "")
 
   // Now either the middle count was mistyped, which would clear both checks, or the last one was.

@@ -16,9 +16,9 @@ test "on any day, the sample has one mystery and three slips that are each expla
   })
 
   expect found[0].is_empty()
-  expect found[1][0].fixes() is [:add_regular(Entry { title: "Swimming", .. }, :weekly, _)]
-  expect found[2][0].fixes() is [:reprice(Entry { title: "Birthday present for Sam", .. }, _)]
-  expect found[3][0].fixes() is [:delete(Entry { title: "Bowling", has_receipt: false, .. }, _)]
+  expect found[1][0].fixes is [:add_regular(Entry { title: "Swimming", .. }, :weekly, _)]
+  expect found[2][0].fixes is [:reprice(Entry { title: "Birthday present for Sam", .. }, _)]
+  expect found[3][0].fixes is [:delete(Entry { title: "Bowling", has_receipt: false, .. }, _)]
 
   for at in 1..4 { sample.approve(open[at].id(), found[at][0], day(400)) }
   expect differences(sample.diary).filter(difference => difference != 0) == [-3.17]

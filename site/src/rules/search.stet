@@ -79,6 +79,11 @@ fn strong_suspects(purchases: [Whole], diary: Diary, check: Check) -> List<Expla
   by_habit = misses.regular(diary, check)
   suspects = duplicates.within_three_days(purchases, check) + by_habit.flat_map(missed => missed)
   singles = alone(suspects, check)
+  prove every missed in by_habit {
+    every slip in missed { suspects.has(slip) and is_tried(singles, slip, check) }
+  }
+
+  prove if check.is_of(diary) { offers_each_miss(singles, diary, check) }
   pairs = if singles.is_empty() { in_pairs(suspects, check) } else { [] }
   singles + pairs + together(by_habit.filter(missed => missed.size > 2), check)
 }
@@ -88,7 +93,19 @@ fn duplicate_entries(diary: Diary, check: Check) -> List<Explanation> {
   claim offers_a_duplicate(result, diary, check)
 
   entries = diary.entries.values().map(entry => Whole.of(entry))
-  alone(duplicates.within_three_days(entries, check), check)
+  slips = duplicates.within_three_days(entries, check)
+  found = alone(slips, check)
+  prove every slip in slips {
+    slip.fix_if_unsplit() is :delete(extra, _)
+      and slip.is_of_entries()
+      and diary.entries.get(extra.number) == extra
+      and duplicates.is_in_question(check, extra)
+      and slip.accounts_for(check) == -extra.purse_change()
+      and is_tried(found, slip, check)
+  }
+
+  prove every _, entry in diary.entries { entries.has(Whole.of(entry)) }
+  found
 }
 
 // Almost any amount has digits to swap, and sums of those would match by chance, so they're only
@@ -97,6 +114,8 @@ fn mistyped_amounts(diary: Diary, check: Check, at: Int) -> List<Explanation> {
   claim offers_each_mistyping(result, diary, check)
 
   mistyped = alone(mistypings.of_entries(diary, check) + miscounts.swapped(check), check)
+  prove every slip in mistypings.of_entries(diary, check) { is_tried(mistyped, slip, check) }
+  prove offers_each_mistyping(mistyped, diary, check)
   with_new_fixes(mistyped, alone(miscounts.cancelled(diary, at), check))
 }
 
@@ -105,27 +124,44 @@ fn mix_ups_of_payer(purchases: [Whole], diary: Diary, check: Check) -> List<Expl
   claim offers_each_payer(result, diary, check) and offers_each_repayment(result, diary, check)
 
   singles = alone(mix_ups.one_at_a_time(purchases, check), check)
+  prove every slip in mix_ups.one_at_a_time(purchases, check) { is_tried(singles, slip, check) }
+  prove every _, entry in diary.entries {
+    spec paid = Whole.of(entry)
+    spec is_open = entry.kind is not :income(_) and entry.repaid is none
+    if is_open and entry.when.is_by(check.to.when) {
+      (entry.when.is_by(check.from.when) or is_tried(singles, :wrong_payer(paid), check))
+        and (entry.owed() == 0
+          or is_tried(singles, :unwritten_repayment(paid, check.to.when), check))
+    }
+  }
+
+  prove offers_each_payer(singles, diary, check)
+  prove offers_each_repayment(singles, diary, check)
   with_new_fixes(singles, together([mix_ups.all_repaid(diary, check)], check))
+}
+
+// Whether the slip is among the guesses by itself, if it's of single entries and the right size.
+spec fn is_tried(found: [Explanation], slip: Slip, check: Check) -> Bool {
+  if slip.is_of_entries() and slip.accounts_for(check) == check.difference() {
+    has_alone(found, slip.fix_if_unsplit())
+  }
 }
 
 // Each of these slips that's the size of the difference by itself.
 fn alone(slips: [Slip], check: Check) -> List<Explanation> {
-  claim every slip in slips {
-    if slip.is_of_entries() and slip.accounts_for(check) == check.difference() {
-      has_alone(result, slip.fix_if_unsplit())
-    }
-  }
+  claim every slip in slips { is_tried(result, slip, check) }
 
-  slips
-    .filter(slip => slip.accounts_for(check) == check.difference())
-    .map(slip => Explanation { slips: [slip] })
+  fitting = slips.filter(slip => slip.accounts_for(check) == check.difference())
+  found = fitting.map(slip => Explanation.of([slip]))
+  prove every slip in fitting { found.has(Explanation.of([slip])) }
+  found
 }
 
 // Each of these groups whose slips add up to the difference.
 fn together(groups: [List<Slip>], check: Check) -> List<Explanation> {
   groups
     .filter(group => group.sum(slip => slip.accounts_for(check)) == check.difference())
-    .map(group => Explanation { slips: group })
+    .map(group => Explanation.of(group))
 }
 
 // A purchase that's made every day has many twins, so only the first few pairs are worth showing.
@@ -137,7 +173,7 @@ fn in_pairs(slips: [Slip], check: Check) -> List<Explanation> {
   for first in 0..slips.size {
     for second in first + 1..slips.size {
       if sizes[first] + sizes[second] != check.difference() { continue }
-      found.push(Explanation { slips: [slips[first], slips[second]] })
+      found.push(Explanation.of([slips[first], slips[second]]))
       if found.size == max_pairs { return found }
     }
   }
@@ -149,7 +185,7 @@ fn in_pairs(slips: [Slip], check: Check) -> List<Explanation> {
 fn with_new_fixes(first: [Explanation], further: [Explanation]) -> List<Explanation> {
   claim every guess in first { result.has(guess) }
   claim every guess in further {
-    result.any(kept => kept == guess or are_the_same(kept.fixes(), guess.fixes()))
+    result.any(kept => kept == guess or is_same_fix(kept, guess))
   }
 
   claim every fix: Fix {
@@ -158,17 +194,15 @@ fn with_new_fixes(first: [Explanation], further: [Explanation]) -> List<Explanat
     }
   }
 
-  var all = first.list(), made = first.map(guess => guess.fixes())
+  var all = first.list()
   for guess in further {
-    fixes = guess.fixes()
-    if made.any(earlier => are_the_same(earlier, fixes)) { continue }
-    all.push(guess)
-    made.push(fixes)
+    if not all.any(earlier => is_same_fix(earlier, guess)) { all.push(guess) }
   }
 
   all
 }
 
-fn are_the_same(one: [Fix], other: [Fix]) -> Bool {
-  one.size == other.size and one.all(fix => other.any(it => it.is_same_as(fix)))
+fn is_same_fix(one: Explanation, other: Explanation) -> Bool {
+  one.fixes.size == other.fixes.size
+    and one.fixes.all(fix => other.fixes.any(it => it.is_same_as(fix)))
 }

@@ -10,7 +10,7 @@ fn unmodeled_fixes(diary: Diary, check: Check) -> List<Diary> {
     + mix_ups.one_at_a_time(purchases, check)
   (strong_suspects(purchases, diary, check) + alone(others, check)).filter_map(guess => {
     var now = copy diary
-    for fix in guess.fixes() {
+    for fix in guess.fixes {
       fix.correct(edit now) catch _ { return none }
     }
 

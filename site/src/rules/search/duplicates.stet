@@ -116,6 +116,9 @@ fn repeats_of(entry: Entry, others: [Whole]) -> List<Whole> {
 }
 
 fn closest_first(pairs: [(Whole, Whole)]) -> List<Slip> {
+  claim every slip in result { slip is :duplicate(extra, twin) and pairs.has((extra, twin)) }
+  claim every pair in pairs { result.has(:duplicate(pair.0, pair.1)) }
+
   pairs
     .sorted_by(((extra, twin)) => (days_apart(extra.entry, twin.entry), extra.entry.number))
     .map(((extra, twin)) => Slip.duplicate(extra, twin))

@@ -14,7 +14,7 @@ import ./misses
 
 // Whether one of the explanations makes this fix and no other.
 pub spec fn has_alone(found: [Explanation], fix: Fix) -> Bool {
-  found.any(explanation => explanation.fixes() is [only] and only == fix)
+  found.any(explanation => explanation.fixes is [only] and only == fix)
 }
 
 // If an entry between the two counts may be a copy, and the difference is its amount, then a
