@@ -134,7 +134,6 @@ pub fn explain(diary: Diary, at: Int) -> List<Explanation> {
   fitting = fitting_guesses(diary, at)
   found = fitting.map(guess => with_cleared(guess, diary, at, all))
   sorted = found.sorted_by(explanation => search.rank(explanation))
-  prove every guess in fitting { sorted.has(with_cleared(guess, diary, at, all)) }
   prove every fix: Fix {
     if has_alone(fitting, fix) { has_alone(sorted, fix) }
   }

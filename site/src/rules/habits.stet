@@ -77,8 +77,6 @@ fn occasions(diary: Diary) -> List<Entry> {
     invariant every _, kept in stand_ins { history(diary).has(kept) }
 
     for part in whole.parts {
-      invariant every _, kept in stand_ins { history(diary).has(kept) }
-
       if title_key(part) == title_key(whole.entry) { stand_ins[part.number] = whole.entry }
     }
   }

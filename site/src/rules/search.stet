@@ -151,10 +151,9 @@ spec fn is_tried(found: [Explanation], slip: Slip, check: Check) -> Bool {
 fn alone(slips: [Slip], check: Check) -> List<Explanation> {
   claim every slip in slips { is_tried(result, slip, check) }
 
-  fitting = slips.filter(slip => slip.accounts_for(check) == check.difference())
-  found = fitting.map(slip => Explanation.of([slip]))
-  prove every slip in fitting { found.has(Explanation.of([slip])) }
-  found
+  slips
+    .filter(slip => slip.accounts_for(check) == check.difference())
+    .map(slip => Explanation.of([slip]))
 }
 
 // Each of these groups whose slips add up to the difference.

@@ -36,7 +36,6 @@ pub fn within_three_days(purchases: [Whole], check: Check) -> List<Slip> {
       found.has(:duplicate(extra, twin))
     }
   } by {
-    prove in_question.has(extra)
     prove original_of(purchases, check, extra.entry) is some(twin) and pairs.has((extra, twin))
   }
 
