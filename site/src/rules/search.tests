@@ -1,6 +1,9 @@
+import ./digits
 import ./explanations { apply, doubts_raised_by, explain, is_settled }
-import ./helpers { differences }
+import ./helpers { buy, count, differences, opened_with }
 import ./model
+import ./money { Money }
+import ./search/offered { Price, offered }
 
 // The diary after each guess of the kinds that model.tests leaves out.
 fn unmodeled_fixes(diary: Diary, check: Check) -> List<Diary> {
@@ -57,4 +60,34 @@ test "just what the rules name and what fits is offered, each fix once and in or
     places = approved.map(now => place_in_order(diary, now))
     expect places == places.sorted()
   }
+}
+
+type Shopping = List<Price> where 1 <= it.size <= 12
+
+test "whichever purchase was written twice or mistyped, the truth is offered" (
+  prices: Shopping,
+  pick: u8,
+  is_doubled: Bool,
+) {
+  wrong = Int(pick) % prices.size
+  var diary = opened_with(2000.00), truth = ""
+  for at, cents in prices {
+    price = Money.units(cents)
+    typed = if at == wrong and not is_doubled {
+      digits.swaps_of(price).last() else return
+    } else {
+      price
+    }
+
+    number = buy(edit diary, 1 + at, "Thing {at}", typed)
+    if at == wrong { truth = "{number} is {price}" }
+    if at == wrong and is_doubled {
+      truth = "{buy(edit diary, 1 + at, "Thing {at}", price)} repeats {number}"
+    }
+  }
+
+  id = count(edit diary, 20, 2000.00 - Money.units(prices.sum()))
+  at = offered(diary).find(truth) else panic("{truth} wasn't offered")
+  apply(edit diary, id, explain(diary, 1)[at])
+  expect diary.purse_change() == -Money.units(prices.sum())
 }
