@@ -89,9 +89,7 @@ fn evidence(slip: Slip) -> Text {
     :miscounted(count, meant) if digits.swaps_of(count.cash).has(meant) =>
       "It's written as {money(count.cash)}, which has two of those digits swapped."
     :miscounted(count, _) => "It's written as {money(count.cash)}, and the next count is off by just as much the other way."
-    :wrong_payer(paid) | :unwritten_repayment(paid, _) => {
-      "{is_that_amount(paid)}. {no_other_sign}"
-    }
-    :wrong_side(dated, _) => { "{is_that_amount(dated)}, and within a week of that count." }
+    :wrong_payer(paid) | :unwritten_repayment(paid, _) => "{is_that_amount(paid)}. {no_other_sign}"
+    :wrong_side(dated, _) => "{is_that_amount(dated)}, and within a week of that count."
   }
 }

@@ -18,6 +18,6 @@ ul { display: grid; flex: 1 1 20rem; gap: 0.75rem; min-width: 0; margin: 0; padd
 li { display: flex; gap: 0.8rem; margin: 0; overflow-wrap: anywhere; }
 h3 { font: 600 1.2rem var(--font-heading); }
 li p { margin-top: 0.2rem; }
-.clue-icon { color: var(--warning); font-size: 1.3rem; line-height: 1.1; }
+.slip-icon { color: var(--warning); font-size: 1.3rem; line-height: 1.1; }
 .suggestion > button { background: var(--primary); color: var(--primary-foreground); }
 li.alert.warning { border: 1px solid var(--warning); font-weight: 600; }

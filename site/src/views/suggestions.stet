@@ -58,7 +58,7 @@ view Suggestion(diary: Diary, check: Check, explanation: Explanation) {
     <ul>
       for at, point in slip_words.points(explanation) key at {
         <li>
-          <span class="clue-icon"><SlipIcon slip={point.slip}/></span>
+          <span class="slip-icon"><SlipIcon slip={point.slip}/></span>
           <div>
             <h3>{point.question}</h3>
             <p>{point.evidence}</p>
