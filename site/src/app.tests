@@ -1,13 +1,42 @@
 import json
-import test_tabs { BrowserTab, css, open_tab }
+import test_tabs { BrowserTab, css, open_tab, role }
 import ./rules/diary { Diary }
 import ./rules/helpers { book_of, buy, count, day_of, feb, jan, opened_with, receive }
 import ./steps {
   enter_count, enter_outlay, enter_purchase, go_to, offer_backup, open_diary, open_sample,
-  open_with, pay_back, saved, saved_form, set_saved, standing,
+  open_with, pay_back, review_first, saved, saved_form, set_saved, standing,
 }
 
 with test_tabs
+
+test "README.md's example runs as shown" {
+  tab = open_tab("/")
+  tab.type("Whose money is it?", "Daniel")
+  tab.type("Cash in the purse", "100")
+  for label in ["Open the diary", "Write an entry"] { tab.click(label) }
+  tab.type("What was it?", "Haircut")
+  tab.type("Amount", "21.50")
+  tab.type(role(:field, "Category"), "Health and care")
+  for label in ["I have the receipt", "Save"] { tab.click(label) }
+  expect standing(tab)[0] == "$78.50"
+
+  tab.click("Count the purse")
+  tab.type("Cash in the purse", "87.50")
+  tab.click("Check it")
+  expect tab.is_visible("The purse was $9.00 over")
+  expect tab.texts(css(".suggestion:first-of-type :is(h3, button)"))
+    == ["Was “Haircut” really $12.50?", "Review this fix"]
+  review_first(tab)
+  tab.click("Approve")
+  expect tab.is_visible("The purse agreed to the cent")
+
+  go_to(tab, "Report")
+  expect tab.has_text(css(".unresolved"), "There are none.") and tab.is_visible("Print")
+  expect tab.texts(css(".categories tbody tr")) == ["Health and care – $12.50"]
+  expect tab.texts(css(".corrections li")) == [
+    "The count of Mar 1, 2027 was $9.00 over. Approved on Mar 1, 2027: Change No. 1, “Haircut”, $21.50 on Mar 1, 2027, to $12.50.",
+  ]
+}
 
 test "every screen and the entry form fit a small phone" {
   set_time_limit(120s)
@@ -85,7 +114,7 @@ test "a diary of five years is still checked and corrected" {
   set_time_limit(240s)
   tab = open_with(five_years())
   tab.click("Look into $9.00 over")
-  tab.click(css(".suggestion:first-of-type button"))
+  review_first(tab)
   tab.click("Approve")
   go_to(tab, "Diary")
   expect standing(tab) == ["$7.50", "$0.00", "0"]
