@@ -89,10 +89,10 @@ They come in this order:
    known price fits that title on that day. It's added at the shortfall, if that's from the lowest
    to the highest of its last eight known prices before that day.
 
-All of a regular entry's missed turns are also tried together. Duplicates within three days and
-missed turns may be tried in pairs, within the [limits](#limits). Other slips are tried alone,
-unless the list says otherwise. No fix comes twice, and two are the same if they differ only in the
-category or spelling of an entry that they add.
+If a regular entry has three or more missed turns, they're also tried all together. Duplicates
+within three days and missed turns may be tried in pairs, within the [limits](#limits). Other slips
+are tried alone, unless the list says otherwise. No fix comes twice, and two are the same if they
+differ only in the category or spelling of an entry that they add.
 
 ### Regular entries
 
