@@ -1,4 +1,4 @@
-import test_tabs { css, open_tab, role }
+import test_tabs { css, open_tab }
 import ../steps { ledger_rows, open_diary, open_sample, saved, set_saved, standing }
 
 with test_tabs
